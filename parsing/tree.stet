@@ -1,0 +1,51 @@
+// What a phrase is read as: a tree of groups and items.
+
+// A stretch of the phrase in bytes, so that `phrase[span.start..span.end]` is its text.
+pub data Span { start: Size, end: Size }
+
+pub type Kind = all_of | one_of
+
+pub data Item { text: Text, span: Span }
+
+pub data Group {
+  kind: Kind,
+  members: List<Node>,
+  // This is false if only punctuation joins the members, in which case all-of is a guess.
+  is_stated: Bool,
+}
+
+pub type Content = item(Item) | group(Group)
+
+pub data Node { content: Content }
+
+// A list that names nothing is a group with no members.
+pub fn Node.empty() -> Node {
+  Node { content: :group(Group { kind: :all_of, members: [], is_stated: false }) }
+}
+
+pub fn Node.is_empty(self) -> Bool { @content is :group(group) and group.members.is_empty() }
+
+// Returns the items in the order that they were written, without their grouping.
+pub fn Node.items(self) -> List<Item> {
+  match @content {
+    :item(item) => [item]
+    :group(group) => group.members.flat_map(member => member.items())
+  }
+}
+
+// A node prints as `one(red | all(black | white))`. That's for people, and can't be read back.
+pub Node is Shown {
+  fn text(self) -> Text {
+    match @content {
+      :item(item) => item.text
+      :group(group) => {
+        label = match group.kind {
+          :all_of => "all"
+          :one_of => "one"
+        }
+
+        "{label}({group.members.map(member => member.text()).join(" | ")})"
+      }
+    }
+  }
+}

@@ -1,0 +1,50 @@
+// Cuts text into the smallest parts that a joining word or a known name is made of.
+
+import unicode
+import ./tree { Span }
+
+// A run of letters and digits, or any one other character. Whitespace is in no piece. Two pieces
+// have the same key if they differ only in case or in how they were typed.
+pub data Piece { span: Span, key: Text }
+
+pub fn split(text: Str) -> List<Piece> {
+  var spans = List<Span>(), is_in_word = false
+  for (start, char) in unicode.char_indices(text) {
+    end = start + char.utf8_size()
+    if is_in_word and is_word_char(char) {
+      spans[spans.size - 1].end = end
+    } else if not char.is_space() {
+      spans.push(Span { start, end })
+    }
+
+    is_in_word = is_word_char(char)
+  }
+
+  spans.map(span => Piece { span, key: key_of(text[span.start..span.end]) })
+}
+
+fn key_of(piece: Str) -> Text {
+  match piece {
+    "’" => "'"
+    "\u{2010}" | "\u{2011}" => "-"
+    else => unicode.name_key(piece)
+  }
+}
+
+pub fn is_word_char(char: Char) -> Bool {
+  unicode.is_letter(char)
+    or is_numeral(char)
+    or unicode.category(char) is :nonspacing_mark | :spacing_mark | :enclosing_mark
+}
+
+// This includes fractions such as ½.
+pub fn is_numeral(char: Char) -> Bool {
+  unicode.category(char) is :decimal_number | :letter_number | :other_number
+}
+
+pub fn Piece.is_punctuation(self) -> Bool { @key is "," | ";" | "(" | ")" | "[" | "]" | "\{" | "}" }
+
+fn keys(text: Str) -> List<Text> { split(text).map(piece => piece.key) }
+
+expect keys(" R&D,\u{a0}2nd-hand ") == ["r", "&", "d", ",", "2nd", "-", "hand"]
+expect keys("CAFE\u{301}’s") == keys("café's")

@@ -1,0 +1,54 @@
+// The words of a language that a list is built from.
+
+import ./phrase_table { PhraseTable }
+import ./pieces
+import ./tree { Kind }
+
+// What a joining word does.
+pub type Role = joins(Kind)
+
+// `text` may be several words. Its case and spacing don't matter.
+pub data JoiningWord { text: Text, role: Role }
+
+pub const english_words: List<JoiningWord> = with_role(:joins(:all_of), [
+  "and", "&", "and also", "as well as", "along with", "together with",
+]) + with_role(:joins(:one_of), ["or", "or else", "and/or"])
+
+fn with_role(role: Role, texts: [Str]) -> List<JoiningWord> {
+  texts.map(text => JoiningWord { text, role })
+}
+
+pub type VocabularyError = blank_word | has_punctuation(Text) | conflicting_roles(Text)
+
+pub VocabularyError is Shown {
+  fn text(self) -> Text {
+    match self {
+      :blank_word => "a joining word is blank"
+      :has_punctuation(word) => "the joining word \"{word}\" has a comma, a semicolon or a bracket"
+      :conflicting_roles(word) => "the joining word \"{word}\" has two different roles"
+    }
+  }
+}
+
+// Build one, and use it for many phrases.
+pub type Vocabulary { internal words: PhraseTable<Role> }
+
+pub fn Vocabulary.new(words: [JoiningWord]) -> Vocabulary fails VocabularyError {
+  var vocabulary = Vocabulary { words: PhraseTable.new() }
+  for word in words {
+    phrase = pieces.split(word.text)
+    if phrase.is_empty() { fail :blank_word }
+
+    // Such a word would hide the punctuation that it holds.
+    if phrase.any(piece => piece.is_punctuation()) { fail :has_punctuation(word.text) }
+    if vocabulary.words.put(phrase, word.role) is some(earlier) and earlier != word.role {
+      fail :conflicting_roles(word.text)
+    }
+  }
+
+  vocabulary
+}
+
+pub fn Vocabulary.english() -> Vocabulary {
+  Vocabulary.new(english_words) catch _ { panic("the English table is valid") }
+}

@@ -1,0 +1,44 @@
+// Cuts a list's tokens into terms, each of which will be one item.
+
+import ./chain { Link }
+import ./tokens { Token }
+
+// A term has at least one token, and `link` is what came before it.
+pub data Term { link: Link, tokens: [Token] }
+
+// What the next token begins, as seen from the one before it.
+type Ahead = nothing | item
+
+pub fn split(tokens: [Token]) -> List<Term> {
+  is_joining = find_joining(tokens)
+  var terms = List<Term>(), link = Link {}, start = 0
+  for at, token in tokens {
+    if not is_joining[at] { continue }
+    if start < at {
+      terms.push(Term { link, tokens: tokens[start..at] })
+      link = Link {}
+    }
+
+    start = at + 1
+    if token.symbol is :word(:joins(kind)) { link.kind = kind }
+  }
+
+  if start < tokens.size { terms.push(Term { link, tokens: tokens[start..] }) }
+  terms
+}
+
+// Says which tokens come between terms. A joining word with nothing to join is part of a term, so
+// that Oregon isn't lost from "WA and OR".
+fn find_joining(tokens: [Token]) -> List<Bool> {
+  var is_joining = List.filled(tokens.size, false), ahead = Ahead.nothing
+  for at, token in reverse tokens {
+    is_joining[at] = match token.symbol {
+      :text => false
+      :word(:joins(_)) => at > 0 and ahead != :nothing
+    }
+
+    ahead = if is_joining[at] { :nothing } else { :item }
+  }
+
+  is_joining
+}

@@ -3,6 +3,7 @@
 ## Open questions about the spec
 - **Is a list with no joining word all-of or one-of?** `red, green, blue` is marked all-of, with `is_stated` false.
 - **Is `1,2,3` a number?** A comma with a digit on each side never divides, so it stays one item, as `1,000` and `3,5` do.
+- **How much does a comma settle?** `a, b and c, or d` may have three options or two, so both come back as rivals. So do both readings of `eggs and toast, tea or coffee`. A conjunction that isn't in the last segment before `, and`, `, or` or the end stays within its own commas.
 - **Are words shared without a hyphen?** No. Only a dictionary could tell `red and white wine` from `bread and white wine`.
 
 ## Rules that must always hold
@@ -12,3 +13,8 @@
 4. If nothing settles how "and" and "or" group, I'm told so, and get the rival groupings: none twice, no more than my limit, and word of any that were left out.
 5. Nothing that I wrote is lost or made up. Every word is in one item or is a joining word, and an item's text is what its spans point to.
 6. What I named as an exception is never listed as included.
+
+## Other rules
+- A joining word has to stand apart, so `R&D` and `rock-and-roll` are single items. One with nothing to join is text, as `OR` is in `WA, OR, and CA`.
+- In `tea or coffee, milk or sugar`, the last conjunction repeats an earlier one, so it doesn't decide what the commas mean.
+- Empty places between commas are skipped, and a line break is only whitespace.

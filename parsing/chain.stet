@@ -7,57 +7,104 @@
 import ./choices { Choices }
 import ./tree { Group, Kind, Node }
 
-// What joins an operand to the one before it. It has no kind if it's only punctuation.
-pub data Link { kind: Kind? = none }
+// What joins an operand to the one before it.
+pub data Link {
+  // This is none if there's only punctuation.
+  kind: Kind? = none,
+  has_punctuation: Bool = false,
+  // How many operands make up the left side, if something has settled that.
+  reach: Size? = none,
+  // If this is true, a later link can't choose to begin a new group with this link's operand.
+  is_tight: Bool = false,
+}
 
 // The first operand's link is ignored.
 pub data Operand { link: Link, node: Node }
 
-// A group that's still waiting for its last member.
-type OpenGroup { kind: Kind, is_stated: Bool, members: List<Node> }
+// `leading` has the kinds of the groups that begin with the first operand, outermost first.
+pub data Chain { node: Node, leading: List<Kind> }
+
+// A finished part of the tree, with the position of its first operand and whether that has a tight
+// link.
+type Member { node: Node, start: Size, is_tied: Bool }
+
+// A group that's still waiting for its last member. `cuts` has the positions of the members at
+// which a link may choose to begin its left side.
+type OpenGroup { kind: Kind, is_stated: Bool, members: List<Member> = [], cuts: List<Size> = [] }
 
 // The groups in `open` alternate in kind. Each is the last member of the one before it, and `last`
 // is the last member of the innermost.
-type Builder { open: List<OpenGroup>, last: Node }
+type Builder { open: List<OpenGroup>, last: Member }
 
 // Where a link's left side begins: at the last operand, or at a member of an open group.
 type Cut = last | member(Size, Size)
 
-pub fn group(take operands: List<Operand>, edit choices: Choices) -> Node {
-  var builder = Builder { open: [], last: Node.empty() }
+pub fn group(take operands: List<Operand>, edit choices: Choices) -> Chain {
+  var builder = Builder { open: [], last: Member.blank() }, leading = List<Kind>()
   for index, operand in take operands {
+    link = operand.link
     if index > 0 {
-      kind = operand.link.kind else Kind.all_of
-      builder.cut_at(builder.choose_cut(kind, edit choices))
-      builder.join(kind, is_stated: operand.link.kind is not none)
+      kind = link.kind else Kind.all_of
+      cut = if link.reach is some(reach) {
+        builder.find_cut(index - reach)
+      } else {
+        builder.choose_cut(kind, edit choices)
+      }
+
+      builder.cut_at(cut)
+      if builder.last.start == 0 { leading.push(kind) }
+      builder.join(kind, is_stated: link.kind is not none)
     }
 
-    builder.last = take operand.node
+    builder.last = Member {
+      node: take operand.node,
+      start: index,
+      is_tied: index > 0 and link.is_tight,
+    }
   }
 
   builder.close_to(0)
-  take builder.last
+  Chain { node: take builder.last.node, leading: leading.reversed() }
 }
+
+fn Member.blank() -> Member { Member { node: Node.empty(), start: 0, is_tied: false } }
 
 // In the first reading "and" reaches back as little as it can and "or" as far as it can, which is
 // the usual precedence.
 fn Builder.choose_cut(self, kind: Kind, edit choices: Choices) -> Cut {
-  count = 1 + @open.sum(open => if open.kind == kind { 0 } else { open.members.size })
+  can_cut_last = not @last.is_tied or @open.last()?.kind == kind
+  at_last = if can_cut_last { 1 } else { 0 }
+  count = at_last + @open.sum(open => if open.kind == kind { 0 } else { open.cuts.size })
   picked = choices.pick(count)
-  var reach = match kind {
+  var skipped = match kind {
     :all_of => picked
     :one_of => count - 1 - picked
   }
 
-  if reach == 0 { return :last }
+  if skipped < at_last { return :last }
 
+  skipped -= at_last
   for level, open in reverse @open {
     if open.kind == kind { continue }
-    if reach <= open.members.size { return :member(level, open.members.size - reach) }
-    reach -= open.members.size
+    if skipped < open.cuts.size {
+      return :member(level, open.cuts[open.cuts.size - 1 - skipped])
+    }
+
+    skipped -= open.cuts.size
   }
 
   panic("a choice is one of those that were counted")
+}
+
+fn Builder.find_cut(self, start: Int) -> Cut {
+  if @last.start == start { return :last }
+  for level, open in reverse @open {
+    if open.members.find_last_where(member => member.start == start) is some(position) {
+      return :member(level, position)
+    }
+  }
+
+  panic("no link within a settled reach goes past its start")
 }
 
 // Makes everything from the cut onward into `last`.
@@ -66,6 +113,7 @@ fn Builder.cut_at(edit self, cut: Cut) {
   @close_to(level + 1)
   if position > 0 {
     edit open = @open[level]
+    open.cuts.truncate(open.cuts.partition_point(other => other < position))
     tail = OpenGroup { kind: open.kind, is_stated: true, members: open.members.split_off(position) }
     @open.push(tail)
   }
@@ -76,14 +124,21 @@ fn Builder.cut_at(edit self, cut: Cut) {
 // Finishes the innermost groups until `depth` are left open.
 fn Builder.close_to(edit self, depth: Int) {
   while @open.size > depth and @open.pop() is some(open) {
-    var members = take open.members
-    members.push(replace(edit @last, Node.empty()))
-    @last = Node { content: :group(Group { kind: open.kind, members, is_stated: open.is_stated }) }
+    (start, is_tied) = (open.members[0].start, open.members[0].is_tied)
+    var members = List<Node>()
+    for member in take open.members { members.push(take member.node) }
+    members.push(replace(edit @last.node, Node.empty()))
+    node = Node { content: :group(Group { kind: open.kind, members, is_stated: open.is_stated }) }
+    @last = Member { node, start, is_tied }
   }
 }
 
 // Moves `last` into a group of this kind, which is the innermost one if that will do.
 fn Builder.join(edit self, kind: Kind, is_stated: Bool) {
-  if @open.last()?.kind != kind { @open.push(OpenGroup { kind, is_stated, members: [] }) }
-  @open[@open.size - 1].members.push(replace(edit @last, Node.empty()))
+  if @open.last()?.kind != kind { @open.push(OpenGroup { kind, is_stated }) }
+  edit open = @open[@open.size - 1]
+
+  // Taking a whole group breaks no tie, so a link always has some cut to choose.
+  if open.members.is_empty() or not @last.is_tied { open.cuts.push(open.members.size) }
+  open.members.push(replace(edit @last, Member.blank()))
 }

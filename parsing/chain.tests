@@ -9,7 +9,7 @@ fn groupings(kinds: [Kind]) -> List<Text> {
 
   var choices = Choices.new(), found = List<Text>()
   loop {
-    found.push("{group(operands, edit choices)}")
+    found.push("{group(operands, edit choices).node}")
     if not choices.advance() { return found }
   }
 }

@@ -2,6 +2,7 @@
 
 import ./chain { Operand }
 import ./choices { Choices }
+import ./series
 import ./terms
 import ./tokens { Token }
 import ./tree { Item, Node, Span }
@@ -10,7 +11,7 @@ pub fn read_list(phrase: Str, tokens: [Token], edit choices: Choices) -> Node {
   operands = terms.split(tokens)
     .map(term => Operand { link: term.link, node: read_item(phrase, term.tokens) })
 
-  chain.group(operands, edit choices)
+  series.group(operands, edit choices)
 }
 
 fn read_item(phrase: Str, tokens: [Token]) -> Node {

@@ -20,7 +20,11 @@ pub fn split(tokens: [Token]) -> List<Term> {
     }
 
     start = at + 1
-    if token.symbol is :word(:joins(kind)) { link.kind = kind }
+    match token.symbol {
+      :comma => link.has_punctuation = true
+      :word(:joins(kind)) => link.kind = kind
+      :text => panic("text is always part of a term")
+    }
   }
 
   if start < tokens.size { terms.push(Term { link, tokens: tokens[start..] }) }
@@ -30,11 +34,13 @@ pub fn split(tokens: [Token]) -> List<Term> {
 // Says which tokens come between terms. A joining word with nothing to join is part of a term, so
 // that Oregon isn't lost from "WA and OR".
 fn find_joining(tokens: [Token]) -> List<Bool> {
+  first = tokens.find_where(token => token.symbol is not :comma) else tokens.size
   var is_joining = List.filled(tokens.size, false), ahead = Ahead.nothing
   for at, token in reverse tokens {
     is_joining[at] = match token.symbol {
       :text => false
-      :word(:joins(_)) => at > 0 and ahead != :nothing
+      :comma => true
+      :word(:joins(_)) => at > first and ahead != :nothing
     }
 
     ahead = if is_joining[at] { :nothing } else { :item }

@@ -1,0 +1,97 @@
+// Groups operands that are divided by commas, or clauses that are divided by semicolons.
+//
+// Punctuation cuts the operands into segments, and each segment is grouped by itself. A run is a
+// stretch of segments with only bare commas between them. Those commas stand for a conjunction:
+// either the one that follows the run, as in "a, b, or c", or one in its last segment, as in
+// "a, b or c".
+
+import ./chain { Chain, Link, Operand }
+import ./choices { Choices }
+import ./tree { Kind, Node }
+
+// `kinds` has each kind of conjunction that's inside the segment.
+type Segment { link: Link, grouped: Chain, kinds: List<Kind> }
+
+// What a run's bare commas stand for: a kind of their own, or the kind of the group at this depth
+// in the last segment, which the other segments then join.
+type Commas = own_kind | joining(Size)
+
+pub fn group(take operands: List<Operand>, edit choices: Choices) -> Node {
+  if operands.is_empty() { return Node.empty() }
+
+  var segments = List<Segment>()
+  for piece in take cut_before(operands, operand => operand.link.has_punctuation) {
+    link = piece[0].link
+    kinds = Kind.all.filter(kind => piece[1..].any(operand => operand.link.kind == kind))
+    segments.push(Segment { link, grouped: chain.group(piece, edit choices), kinds })
+  }
+
+  runs = cut_before(segments, segment => segment.link.kind is not none)
+  conjunctions = runs[1..].filter_map(run => run[0].link.kind)
+  var outer = List<Operand>(), reach: Size? = none
+  for index, run in take runs {
+    is_last = index == conjunctions.size
+    kind = if is_last { conjunctions.last() } else { conjunctions.get(index) }
+    var link = Link { kind: run[0].link.kind, reach }
+    options = options_for_commas(run, kind)
+    nodes = apply(options[choices.pick(options.size)], run)
+
+    // A bare comma stays in one group with the conjunction that it stands for.
+    reach = if nodes.size > 1 { 1 } else { none }
+    for position, node in take nodes {
+      outer.push(Operand { link, node })
+      link = Link { kind, reach: if is_last or position > 0 { 1 } else { none }, is_tight: true }
+    }
+  }
+
+  chain.group(outer, edit choices).node
+}
+
+// Returns the ways to read a run's commas, likeliest first. `kind` is that of the conjunction after
+// the run, or else the one before it.
+fn options_for_commas(run: [Segment], kind: Kind?) -> List<Commas> {
+  if run.size == 1 { return [:own_kind] }
+
+  // In "tea or coffee, milk or sugar", the second "or" is like the first, and ends no list.
+  earlier = run[..run.size - 1].flat_map(segment => segment.kinds)
+  leading = run[run.size - 1].grouped.leading
+  var joinings = List<Commas>()
+  for depth, inner in leading {
+    if inner != kind and not earlier.has(inner) { joinings.push(:joining(depth)) }
+  }
+
+  if kind is not none or joinings.is_empty() { return [Commas.own_kind] + joinings }
+
+  // "Eggs and toast, tea or coffee" mixes conjunctions, and may be one choice or two courses.
+  if earlier.has(:all_of) { joinings.push(:own_kind) }
+  joinings
+}
+
+// Returns the members that a run adds to the list.
+fn apply(commas: Commas, take run: List<Segment>) -> List<Node> {
+  var nodes = List<Node>()
+  for segment in take run { nodes.push(take segment.grouped.node) }
+  :joining(depth) = commas else return nodes
+
+  var last = nodes.remove(nodes.size - 1)
+  prepend(edit last, depth, nodes)
+  [last]
+}
+
+fn prepend(edit node: Node, depth: Size, take members: List<Node>) {
+  :group(inner) = edit node.content else panic("a chain's leading groups are nested in each other")
+  if depth > 0 { return prepend(edit inner.members[0], depth - 1, members) }
+  members.append(replace(edit inner.members, []))
+  inner.members = members
+}
+
+// Cuts a list into pieces that aren't empty, with a new one at each item that passes the test.
+fn cut_before<T: Owned>(take items: List<T>, begins_piece: fn(T) -> Bool) -> List<List<T>> {
+  var pieces = List<List<T>>()
+  for item in take items {
+    if pieces.is_empty() or begins_piece(item) { pieces.push([]) }
+    pieces[pieces.size - 1].push(item)
+  }
+
+  pieces
+}

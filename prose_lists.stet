@@ -36,12 +36,12 @@ pub type Parsed = settled(Node) | ambiguous(Rivals)
 pub fn parse(phrase: Str, vocabulary: Vocabulary, limit: Limit) -> Parsed {
   scanned = tokens.scan(phrase, vocabulary)
   var choices = Choices.new()
-  first = reader.read_list(phrase, scanned, edit choices)
+  first = reader.read_tokens(phrase, scanned, edit choices)
   if not choices.advance() { return :settled(first) }
 
   var rivals = Rivals { readings: [first], has_more: true }
   while rivals.has_more and rivals.readings.size < limit {
-    rivals.readings.push(reader.read_list(phrase, scanned, edit choices))
+    rivals.readings.push(reader.read_tokens(phrase, scanned, edit choices))
     rivals.has_more = choices.advance()
   }
 

@@ -3,43 +3,52 @@
 import ./chain { Link }
 import ./tokens { Token }
 
-// A term has at least one token, and `link` is what came before it.
-pub data Term { link: Link, tokens: [Token] }
+// A term has at least one token, and `link` is what came before it. Semicolons divide a list into
+// clauses.
+pub data Term { link: Link, begins_clause: Bool, tokens: [Token] }
 
 // What the next token begins, as seen from the one before it.
 type Ahead = nothing | item
 
 pub fn split(tokens: [Token]) -> List<Term> {
   is_joining = find_joining(tokens)
-  var terms = List<Term>(), link = Link {}, start = 0
+  var terms = List<Term>(), link = Link {}, begins_clause = false, start = 0
   for at, token in tokens {
     if not is_joining[at] { continue }
     if start < at {
-      terms.push(Term { link, tokens: tokens[start..at] })
+      terms.push(Term { link, begins_clause, tokens: tokens[start..at] })
       link = Link {}
+      begins_clause = false
     }
 
     start = at + 1
     match token.symbol {
       :comma => link.has_punctuation = true
+      :semicolon => {
+        link.has_punctuation = true
+        begins_clause = true
+      }
       :word(:joins(kind)) => link.kind = kind
       :text => panic("text is always part of a term")
     }
   }
 
-  if start < tokens.size { terms.push(Term { link, tokens: tokens[start..] }) }
+  if start < tokens.size {
+    terms.push(Term { link, begins_clause, tokens: tokens[start..] })
+  }
+
   terms
 }
 
 // Says which tokens come between terms. A joining word with nothing to join is part of a term, so
 // that Oregon isn't lost from "WA and OR".
 fn find_joining(tokens: [Token]) -> List<Bool> {
-  first = tokens.find_where(token => token.symbol is not :comma) else tokens.size
+  first = tokens.find_where(token => token.symbol is not :comma | :semicolon) else tokens.size
   var is_joining = List.filled(tokens.size, false), ahead = Ahead.nothing
   for at, token in reverse tokens {
     is_joining[at] = match token.symbol {
       :text => false
-      :comma => true
+      :comma | :semicolon => true
       :word(:joins(_)) => at > first and ahead != :nothing
     }
 

@@ -4,7 +4,7 @@ import ./pieces { Piece }
 import ./tree { Span }
 import ./vocabulary { Role, Vocabulary }
 
-pub type Symbol = text | comma | word(Role)
+pub type Symbol = text | comma | semicolon | word(Role)
 
 pub data Token { symbol: Symbol, span: Span }
 
@@ -30,6 +30,7 @@ pub fn scan(phrase: Str, vocabulary: Vocabulary) -> List<Token> {
 // Returns the symbol that begins at a piece, and how many pieces it takes.
 fn Scanner.symbol_at(self, at: Size) -> (Symbol, Size) {
   if @pieces[at].key == "," { return (:comma, 1) }
+  if @pieces[at].key == ";" { return (:semicolon, 1) }
   if @is_break(at) {
     for found in reverse @vocabulary.words.matches(@pieces[at..]) {
       if @is_break(at + found.size) { return (:word(found.value), found.size) }

@@ -31,6 +31,16 @@ fn key_of(piece: Str) -> Text {
   }
 }
 
+pub fn char_at(text: Str, at: Size) -> Char? {
+  var rest = text[at..]
+  rest.next_char()
+}
+
+pub fn char_before(text: Str, at: Size) -> Char? {
+  var rest = text[..at]
+  rest.next_back()
+}
+
 pub fn is_word_char(char: Char) -> Bool {
   unicode.is_letter(char)
     or is_numeral(char)

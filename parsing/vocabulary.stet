@@ -31,10 +31,14 @@ pub VocabularyError is Shown {
 }
 
 // Build one, and use it for many phrases.
-pub type Vocabulary { internal words: PhraseTable<Role> }
+pub type Vocabulary { internal words: PhraseTable<Role>, internal names: PhraseTable<Name> }
 
-pub fn Vocabulary.new(words: [JoiningWord]) -> Vocabulary fails VocabularyError {
-  var vocabulary = Vocabulary { words: PhraseTable.new() }
+internal data Name {}
+
+// `names` are never split, and are recognized in any case and spacing.
+pub fn Vocabulary.new(words: [JoiningWord], names: [Text] = []) -> Vocabulary
+    fails VocabularyError {
+  var vocabulary = Vocabulary { words: PhraseTable.new(), names: PhraseTable.new() }
   for word in words {
     phrase = pieces.split(word.text)
     if phrase.is_empty() { fail :blank_word }
@@ -46,9 +50,10 @@ pub fn Vocabulary.new(words: [JoiningWord]) -> Vocabulary fails VocabularyError 
     }
   }
 
+  for name in names { _ = vocabulary.names.put(pieces.split(name), Name {}) }
   vocabulary
 }
 
-pub fn Vocabulary.english() -> Vocabulary {
-  Vocabulary.new(english_words) catch _ { panic("the English table is valid") }
+pub fn Vocabulary.english(names: [Text] = []) -> Vocabulary {
+  Vocabulary.new(english_words, names) catch _ { panic("the English table is valid") }
 }

@@ -18,4 +18,5 @@
 - A joining word has to stand apart, so `R&D` and `rock-and-roll` are single items. One with nothing to join is text, as `OR` is in `WA, OR, and CA`.
 - In `tea or coffee, milk or sugar`, the last conjunction repeats an earlier one, so it doesn't decide what the commas mean.
 - Known names that overlap are all kept whole, so they end up in one item. A name matches only whole words.
+- A quoted item keeps its quotation marks. The marks are `" "`, `' '`, `“ ”`, `‘ ’`, `„ “`, `« »` and `「 」`. A `"` after a digit opens nothing, and a single mark with no partner is an apostrophe.
 - Empty places between commas are skipped, and a line break is only whitespace.

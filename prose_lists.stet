@@ -3,6 +3,7 @@
 pub module
 
 import ./parsing/choices { Choices }
+import ./parsing/errors
 import ./parsing/reader
 import ./parsing/tokens
 import ./parsing/tree
@@ -14,6 +15,8 @@ pub type Item = tree.Item
 pub type Kind = tree.Kind
 pub type Node = tree.Node
 pub type Span = tree.Span
+
+pub type ParseError = errors.ParseError
 
 pub type JoiningWord = vocabularies.JoiningWord
 pub type Role = vocabularies.Role
@@ -33,7 +36,7 @@ pub data Rivals { readings: List<Node>, has_more: Bool }
 pub type Parsed = settled(Node) | ambiguous(Rivals)
 
 // Reads a phrase as a list. Each reading that's returned costs one pass over the phrase.
-pub fn parse(phrase: Str, vocabulary: Vocabulary, limit: Limit) -> Parsed {
+pub fn parse(phrase: Str, vocabulary: Vocabulary, limit: Limit) -> Parsed fails ParseError {
   scanned = tokens.scan(phrase, vocabulary)
   var choices = Choices.new()
   first = reader.read_tokens(phrase, scanned, edit choices)

@@ -1,7 +1,10 @@
-// Marks the parts of a phrase that are never split: known names, and commas within numbers.
+// Marks the parts of a phrase that are never split: known names, quoted passages, and commas within
+// numbers.
 
 import unicode
+import ./errors { ParseError }
 import ./pieces { Piece }
+import ./quotes
 import ./tree { Span }
 import ./vocabulary { Vocabulary }
 
@@ -20,6 +23,12 @@ pub fn find(phrase: Str, all: [Piece], vocabulary: Vocabulary) -> List<Bool> {
     if piece.key == "," and is_between_digits(phrase, piece.span) {
       cover(edit is_protected, piece.span)
     }
+  }
+
+  quoted = quotes.find(phrase)
+  for passage in quoted.passages { cover(edit is_protected, passage) }
+  if quoted.unclosed.filter(at => not is_protected[at]).min() is some(at) {
+    fail ParseError.unclosed_quote(at)
   }
 
   is_protected

@@ -1,0 +1,47 @@
+import prose_lists { Vocabulary }
+import ./helpers { settled }
+
+test "a quoted passage is never split" {
+  passage = each(
+    `"War and Peace; or, not"`,
+    `" a, b "`,
+    "'a, b'",
+    "“a, b”",
+    "‘a, b’",
+    "„a, b“",
+    "« a, b »",
+    "「a, b」",
+  )
+
+  expect settled(passage) == passage
+  expect settled("x, the {passage} one or {passage}") == "one(x | the {passage} one | {passage})"
+  expect settled("{passage},{passage}") == "all({passage} | {passage})"
+}
+
+test "marks inside a passage don't end it" {
+  passage = each(
+    `"a "b, c" d, e"`,
+    "“a “b, c” d, e”",
+    `“12" pipe, red”`,
+    `"a « b, c"`,
+    "'Ben's, and Jerry's'",
+    "'fish 'n' chips, peas'",
+    "'the boys' and girls' club, Leeds'",
+  )
+
+  expect settled("{passage} or x") == "one({passage} | x)"
+}
+
+test "apostrophes and inch marks quote nothing" {
+  expect settled("men's, women’s and kids' shoes") == "all(men's | women’s | kids' shoes)"
+  expect settled("'80s, '90s and kids' music") == "all('80s | '90s | kids' music)"
+  expect settled("'Emma', kids' books") == "all('Emma' | kids' books)"
+  expect settled("'cats' and 'dogs'") == "all('cats' | 'dogs')"
+  expect settled(`12" pipe, 6½" nail or 5'10" pole`) == `one(12" pipe | 6½" nail | 5'10" pole)`
+}
+
+test "a passage that's never closed is refused, unless a name accounts for its mark" {
+  expect settled(`Emma, "War and Peace`) fails :unclosed_quote(6)
+  expect settled("«a, “b") fails :unclosed_quote(0)
+  expect settled(`x"y, "a, b"`, Vocabulary.english([`x"y`])) == `all(x"y | "a, b")`
+}

@@ -18,6 +18,8 @@ pub type Span = tree.Span
 
 pub type ParseError = errors.ParseError
 
+pub const max_bracket_depth = errors.max_bracket_depth
+
 pub type JoiningWord = vocabularies.JoiningWord
 pub type Role = vocabularies.Role
 pub type Vocabulary = vocabularies.Vocabulary

@@ -1,12 +1,17 @@
 // Why a phrase can't be read. Each case holds the offset of an opening mark.
 
+// Brackets are read by recursion, and this keeps a hostile phrase from using up the stack.
+pub const max_bracket_depth = 100
+
 // Guessing where an unclosed mark ends could split a passage, or merge items that are separate.
-pub type ParseError = unclosed_quote(Size)
+pub type ParseError = unclosed_quote(Size) | unclosed_bracket(Size) | too_deep(Size)
 
 pub ParseError is Shown {
   fn text(self) -> Text {
     match self {
       :unclosed_quote(at) => "the quotation mark at byte {at} is never closed"
+      :unclosed_bracket(at) => "the bracket at byte {at} is never closed"
+      :too_deep(at) => "the bracket at byte {at} is nested more than {max_bracket_depth} deep"
     }
   }
 }

@@ -1,6 +1,6 @@
 // Builds one reading of a phrase from its tokens.
 
-import ./chain { Operand }
+import ./chain { Link, Operand }
 import ./choices { Choices }
 import ./series
 import ./terms { Term }
@@ -8,7 +8,7 @@ import ./tokens { Token }
 import ./tree { Item, Node, Span }
 
 pub fn read_tokens(phrase: Str, tokens: [Token], edit choices: Choices) -> Node {
-  read_list(phrase, terms.split(tokens), edit choices)
+  read_list(phrase, terms.split(tokens, follows_item: false), edit choices)
 }
 
 // Each clause is finished before the clauses are joined, so no comma reaches past a semicolon.
@@ -21,15 +21,55 @@ fn read_list(phrase: Str, list: [Term], edit choices: Choices) -> Node {
     start = end
   }
 
-  series.group(clauses, edit choices)
+  join(clauses, edit choices)
 }
 
 fn read_clause(phrase: Str, clause: [Term], edit choices: Choices) -> Node {
-  operands = clause.map(term => Operand { link: term.link, node: read_item(phrase, term.tokens) })
+  var operands = List<Operand>()
+  for term in clause {
+    operands.push(Operand { link: term.link, node: read_term(phrase, term.tokens, edit choices) })
+  }
+
+  join(operands, edit choices)
+}
+
+fn join(take operands: List<Operand>, edit choices: Choices) -> Node {
+  operands.retain(operand => not operand.node.is_empty())
   series.group(operands, edit choices)
 }
 
+// Brackets are looked into if they're the whole term, or if they end it and hold a list. Others are
+// part of the item's text, as in "item(s)" and "juice (apple or pear) in cartons".
+fn read_term(phrase: Str, tokens: [Token], edit choices: Choices) -> Node {
+  head = tokens[..tokens.size - 1]
+  :brackets(inside) = tokens[head.size].symbol else return read_item(phrase, tokens)
+  if head.is_empty() { return read_tokens(phrase, inside, edit choices) }
+  if not terms.has_list(inside) { return read_item(phrase, tokens) }
+
+  // Only the last brackets are looked into, so that a row of them doesn't deepen the tree.
+  text = [Token { symbol: :text, span: span_of(head) }]
+  subject = if head.size == 1 { head } else { text[..] }
+  var list = terms.split(inside, follows_item: true)
+
+  // "Tea (or coffee)" is read as "(tea, or coffee)".
+  if edit list.get(0) is some(first) and first.link.kind is not none {
+    first.link.has_punctuation = true
+    list.insert(0, Term { link: Link {}, begins_clause: false, tokens: subject })
+    return read_list(phrase, list, edit choices)
+  }
+
+  var node = read_term(phrase, subject, edit choices)
+  details = read_list(phrase, list, edit choices)
+  if node.is_empty() { return details }
+  if not details.is_empty() { node.details.push(details) }
+  node
+}
+
 fn read_item(phrase: Str, tokens: [Token]) -> Node {
-  span = Span { start: tokens[0].span.start, end: tokens[tokens.size - 1].span.end }
+  span = span_of(tokens)
   Node { content: :item(Item { text: phrase[span.start..span.end], span }) }
+}
+
+fn span_of(tokens: [Token]) -> Span {
+  Span { start: tokens[0].span.start, end: tokens[tokens.size - 1].span.end }
 }

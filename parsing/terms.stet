@@ -10,8 +10,15 @@ pub data Term { link: Link, begins_clause: Bool, tokens: [Token] }
 // What the next token begins, as seen from the one before it.
 type Ahead = nothing | item
 
-pub fn split(tokens: [Token]) -> List<Term> {
-  is_joining = find_joining(tokens)
+// Whether the tokens of a pair of brackets hold more than plain text.
+pub fn has_list(tokens: [Token]) -> Bool {
+  find_joining(tokens, follows_item: true).has(true)
+    or tokens.any(token => token.symbol is :brackets(inside) and has_list(inside))
+}
+
+// `follows_item` says that the list may begin with a conjunction, as it does in "tea (or coffee)".
+pub fn split(tokens: [Token], follows_item: Bool) -> List<Term> {
+  is_joining = find_joining(tokens, follows_item)
   var terms = List<Term>(), link = Link {}, begins_clause = false, start = 0
   for at, token in tokens {
     if not is_joining[at] { continue }
@@ -29,7 +36,7 @@ pub fn split(tokens: [Token]) -> List<Term> {
         begins_clause = true
       }
       :word(:joins(kind)) => link.kind = kind
-      :text => panic("text is always part of a term")
+      :text | :brackets(_) => panic("text and brackets are always part of a term")
     }
   }
 
@@ -42,14 +49,14 @@ pub fn split(tokens: [Token]) -> List<Term> {
 
 // Says which tokens come between terms. A joining word with nothing to join is part of a term, so
 // that Oregon isn't lost from "WA and OR".
-fn find_joining(tokens: [Token]) -> List<Bool> {
+fn find_joining(tokens: [Token], follows_item: Bool) -> List<Bool> {
   first = tokens.find_where(token => token.symbol is not :comma | :semicolon) else tokens.size
   var is_joining = List.filled(tokens.size, false), ahead = Ahead.nothing
   for at, token in reverse tokens {
     is_joining[at] = match token.symbol {
-      :text => false
+      :text | :brackets(_) => false
       :comma | :semicolon => true
-      :word(:joins(_)) => at > first and ahead != :nothing
+      :word(:joins(_)) => (follows_item or at > first) and ahead != :nothing
     }
 
     ahead = if is_joining[at] { :nothing } else { :item }

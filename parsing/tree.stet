@@ -16,7 +16,11 @@ pub data Group {
 
 pub type Content = item(Item) | group(Group)
 
-pub data Node { content: Content }
+pub data Node {
+  content: Content,
+  // A list in brackets after this node, as in "fruit (apples or pears)".
+  details: List<Node> = [],
+}
 
 // A list that names nothing is a group with no members.
 pub fn Node.empty() -> Node {
@@ -25,7 +29,8 @@ pub fn Node.empty() -> Node {
 
 pub fn Node.is_empty(self) -> Bool { @content is :group(group) and group.members.is_empty() }
 
-// Returns the items in the order that they were written, without their grouping.
+// Returns the items in the order that they were written, without their grouping. Those in
+// `details` aren't included.
 pub fn Node.items(self) -> List<Item> {
   match @content {
     :item(item) => [item]
@@ -36,16 +41,17 @@ pub fn Node.items(self) -> List<Item> {
 // A node prints as `one(red | all(black | white))`. That's for people, and can't be read back.
 pub Node is Shown {
   fn text(self) -> Text {
-    match @content {
+    var text = match @content {
       :item(item) => item.text
-      :group(group) => {
-        label = match group.kind {
-          :all_of => "all"
-          :one_of => "one"
-        }
-
-        "{label}({group.members.map(member => member.text()).join(" | ")})"
+      :group(group) => match group.kind {
+        :all_of => "all({listed(group.members)})"
+        :one_of => "one({listed(group.members)})"
       }
     }
+
+    if not @details.is_empty() { text.add(" details({listed(@details)})") }
+    text
   }
 }
+
+fn listed(nodes: [Node]) -> Text { nodes.map(node => node.text()).join(" | ") }

@@ -20,4 +20,5 @@
 - Known names that overlap are all kept whole, so they end up in one item. A name matches only whole words.
 - A quoted item keeps its quotation marks. The marks are `" "`, `' '`, `“ ”`, `‘ ’`, `„ “`, `« »` and `「 」`. A `"` after a digit opens nothing, and a single mark with no partner is an apostrophe.
 - Brackets that hold no list, or that have more of the item after them, stay in the item's text. A closing bracket that closes nothing is text. `tea (or coffee)` is a choice of two.
+- "Etc." and its like count only where an item could end, so `or similar devices` is an item. A full stop that ends the phrase is dropped, unless it's in a known name or ends initials such as `U.S.`.
 - Empty places between commas are skipped, and a line break is only whitespace.

@@ -33,14 +33,35 @@ fn read_clause(phrase: Str, clause: [Term], edit choices: Choices) -> Node {
   join(operands, edit choices)
 }
 
+// An operand that names nothing, such as "etc.", is a note on the list and not a member of it.
 fn join(take operands: List<Operand>, edit choices: Choices) -> Node {
-  operands.retain(operand => not operand.node.is_empty())
-  series.group(operands, edit choices)
+  var members = List<Operand>(), notes = Node.empty()
+  for operand in take operands {
+    if not operand.node.is_empty() {
+      members.push(operand)
+      continue
+    }
+
+    // In "red, blue or similar", the conjunction still says what the comma means.
+    if edit members.get(members.size - 1) is some(last) and last.link.kind is none {
+      last.link.kind = operand.link.kind
+    }
+
+    notes.add_notes(take operand.node)
+  }
+
+  var node = series.group(members, edit choices)
+  node.add_notes(notes)
+  node
 }
 
 // Brackets are looked into if they're the whole term, or if they end it and hold a list. Others are
 // part of the item's text, as in "item(s)" and "juice (apple or pear) in cartons".
 fn read_term(phrase: Str, tokens: [Token], edit choices: Choices) -> Node {
+  if tokens is [only] and only.symbol is :word(:trails_off(_)) {
+    return Node { ..Node.empty(), trails_off: only.span }
+  }
+
   head = tokens[..tokens.size - 1]
   :brackets(inside) = tokens[head.size].symbol else return read_item(phrase, tokens)
   if head.is_empty() { return read_tokens(phrase, inside, edit choices) }
@@ -54,14 +75,14 @@ fn read_term(phrase: Str, tokens: [Token], edit choices: Choices) -> Node {
   // "Tea (or coffee)" is read as "(tea, or coffee)".
   if edit list.get(0) is some(first) and first.link.kind is not none {
     first.link.has_punctuation = true
-    list.insert(0, Term { link: Link {}, begins_clause: false, tokens: subject })
+    list.insert(0, Term { link: Link {}, tokens: subject })
     return read_list(phrase, list, edit choices)
   }
 
   var node = read_term(phrase, subject, edit choices)
-  details = read_list(phrase, list, edit choices)
-  if node.is_empty() { return details }
-  if not details.is_empty() { node.details.push(details) }
+  var details = read_list(phrase, list, edit choices)
+  if node.is_empty() { swap(edit node, edit details) }
+  if details.is_empty() { node.add_notes(details) } else { node.details.push(details) }
   node
 }
 

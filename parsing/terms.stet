@@ -1,11 +1,11 @@
-// Cuts a list's tokens into terms, each of which will be one item.
+// Cuts a list's tokens into terms, each of which is an item, a pair of brackets or an "etc.".
 
 import ./chain { Link }
 import ./tokens { Token }
 
 // A term has at least one token, and `link` is what came before it. Semicolons divide a list into
 // clauses.
-pub data Term { link: Link, begins_clause: Bool, tokens: [Token] }
+pub data Term { link: Link, begins_clause: Bool = false, tokens: [Token] }
 
 // What the next token begins, as seen from the one before it.
 type Ahead = nothing | item
@@ -19,32 +19,40 @@ pub fn has_list(tokens: [Token]) -> Bool {
 // `follows_item` says that the list may begin with a conjunction, as it does in "tea (or coffee)".
 pub fn split(tokens: [Token], follows_item: Bool) -> List<Term> {
   is_joining = find_joining(tokens, follows_item)
-  var terms = List<Term>(), link = Link {}, begins_clause = false, start = 0
+  var terms = List<Term>(), next = Term { link: Link {}, tokens: [] }, start = 0
   for at, token in tokens {
     if not is_joining[at] { continue }
-    if start < at {
-      terms.push(Term { link, begins_clause, tokens: tokens[start..at] })
-      link = Link {}
-      begins_clause = false
-    }
-
+    finish(edit terms, edit next, tokens[start..at])
     start = at + 1
     match token.symbol {
-      :comma => link.has_punctuation = true
+      :comma => next.link.has_punctuation = true
       :semicolon => {
-        link.has_punctuation = true
-        begins_clause = true
+        next.link.has_punctuation = true
+        next.begins_clause = true
       }
-      :word(:joins(kind)) => link.kind = kind
+      :word(:joins(kind)) => next.link.kind = kind
+      :word(:trails_off(kind)) => {
+        next.link.kind = kind else next.link.kind
+        finish(edit terms, edit next, tokens[at..start])
+      }
       :text | :brackets(_) => panic("text and brackets are always part of a term")
     }
   }
 
-  if start < tokens.size {
-    terms.push(Term { link, begins_clause, tokens: tokens[start..] })
-  }
-
+  finish(edit terms, edit next, tokens[start..])
   terms
+}
+
+// Gives the next term its tokens, if there are any, and starts another.
+fn finish(edit terms: List<Term>, edit next: Term, tokens: [Token]) {
+  from tokens
+
+  if tokens.is_empty() { return }
+
+  // If nothing comes between two terms, as in "a etc. (b)", they're divided as if by a comma.
+  if next.link.kind is none { next.link.has_punctuation = true }
+  terms.push(Term { ..next, tokens })
+  next = Term { link: Link {}, tokens: [] }
 }
 
 // Says which tokens come between terms. A joining word with nothing to join is part of a term, so
@@ -55,11 +63,15 @@ fn find_joining(tokens: [Token], follows_item: Bool) -> List<Bool> {
   for at, token in reverse tokens {
     is_joining[at] = match token.symbol {
       :text | :brackets(_) => false
-      :comma | :semicolon => true
+      :comma | :semicolon | :word(:trails_off(_)) => true
       :word(:joins(_)) => (follows_item or at > first) and ahead != :nothing
     }
 
-    ahead = if is_joining[at] { :nothing } else { :item }
+    ahead = if is_joining[at] and token.symbol is not :word(:trails_off(_)) {
+      :nothing
+    } else {
+      :item
+    }
   }
 
   is_joining

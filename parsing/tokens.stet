@@ -1,5 +1,6 @@
 // Finds the joining words and the punctuation in a phrase. Everything else is text.
 
+import unicode
 import ./errors { ParseError, max_bracket_depth }
 import ./pieces { Piece }
 import ./protection
@@ -33,6 +34,8 @@ pub fn scan(phrase: Str, vocabulary: Vocabulary) -> List<Token> {
       span = Span { start: bracket.start, end: piece.span.end }
       tokens.push(Token { symbol: :brackets(inside), span })
       at += 1
+    } else if scanner.is_full_stop(at) {
+      at += 1
     } else {
       (symbol, size) = scanner.symbol_at(at)
       span = Span { start: piece.span.start, end: all[at + size - 1].span.end }
@@ -57,15 +60,57 @@ fn Scanner.symbol_at(self, at: Size) -> (Symbol, Size) {
   if not @is_free(at, 1) { return (:text, 1) }
   if @pieces[at].key == "," { return (:comma, 1) }
   if @pieces[at].key == ";" { return (:semicolon, 1) }
-  if @is_break(at) {
-    for found in reverse @vocabulary.words.matches(@pieces[at..]) {
-      if @is_free(at, found.size) and @is_break(at + found.size) {
-        return (:word(found.value), found.size)
-      }
-    }
+  for found in reverse @vocabulary.words.matches(@pieces[at..]) {
+    end = @end_of_word(found.value, at, at + found.size) else continue
+    if @is_free(at, end - at) { return (:word(found.value), end - at) }
   }
 
   (:text, 1)
+}
+
+// Returns where a joining word's token ends, or none if the word doesn't count in this place.
+fn Scanner.end_of_word(self, role: Role, start: Size, end: Size) -> Size? {
+  match role {
+    :joins(_) => if @is_break(start) and @is_break(end) { end } else { none }
+    :trails_off(_) => {
+      // An ellipsis may touch its item, but it can't begin partway through a row of dots.
+      can_begin = if @is_dot(start) {
+        start == 0 or not @is_dot(start - 1)
+      } else {
+        @is_break(start)
+      }
+
+      if not can_begin { return none }
+      after = @skip_dots(end)
+      if @is_item_end(after) { after } else { none }
+    }
+  }
+}
+
+fn Scanner.is_dot(self, at: Size) -> Bool { @pieces[at].key is "." | "…" and @is_free(at, 1) }
+
+fn Scanner.skip_dots(self, start: Size) -> Size {
+  var end = start
+  while end < @pieces.size and @is_dot(end) { end += 1 }
+  end
+}
+
+// Whether punctuation, a joining word or the end of the phrase is at this piece.
+fn Scanner.is_item_end(self, at: Size) -> Bool {
+  if at == @pieces.size or @pieces[at].is_punctuation() { return true }
+  @is_break(at)
+    and @vocabulary.words.matches(@pieces[at..])
+      .any(found => @is_break(@skip_dots(at + found.size)))
+}
+
+// Whether this piece is a full stop that ends the phrase, and not the last dot of "U.S.".
+fn Scanner.is_full_stop(self, at: Size) -> Bool {
+  if at != @pieces.size - 1 or @pieces[at].key != "." or not @is_free(at, 1) { return false }
+  not (@pieces is [.., dot, initial, _]
+    and dot.key == "."
+    and dot.span.end == initial.span.start
+    and initial.key.char_count() == 1
+    and initial.key.chars.all(char => unicode.is_letter(char)))
 }
 
 // Whether these pieces are all outside the parts that are never split.

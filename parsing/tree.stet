@@ -20,6 +20,8 @@ pub data Node {
   content: Content,
   // A list in brackets after this node, as in "fruit (apples or pears)".
   details: List<Node> = [],
+  // The "etc." or the like with which this list ends.
+  trails_off: Span? = none,
 }
 
 // A list that names nothing is a group with no members.
@@ -28,6 +30,11 @@ pub fn Node.empty() -> Node {
 }
 
 pub fn Node.is_empty(self) -> Bool { @content is :group(group) and group.members.is_empty() }
+
+// Takes over what an empty node says about the list that it's in.
+internal fn Node.add_notes(edit self, take notes: Node) {
+  @trails_off = @trails_off else notes.trails_off
+}
 
 // Returns the items in the order that they were written, without their grouping. Those in
 // `details` aren't included.
@@ -50,6 +57,7 @@ pub Node is Shown {
     }
 
     if not @details.is_empty() { text.add(" details({listed(@details)})") }
+    if @trails_off is not none { text.add(" etc") }
     text
   }
 }

@@ -5,14 +5,27 @@ import ./pieces
 import ./tree { Kind }
 
 // What a joining word does.
-pub type Role = joins(Kind)
+pub type Role =
+  // "And" and "or".
+  | joins(Kind)
+  // "Etc.", or with a kind, "and so on" and "or similar". These count only where an item could end,
+  // and take the dots after them.
+  | trails_off(Kind?)
 
 // `text` may be several words. Its case and spacing don't matter.
 pub data JoiningWord { text: Text, role: Role }
 
 pub const english_words: List<JoiningWord> = with_role(:joins(:all_of), [
   "and", "&", "and also", "as well as", "along with", "together with",
-]) + with_role(:joins(:one_of), ["or", "or else", "and/or"])
+])
+  + with_role(:joins(:one_of), ["or", "or else", "and/or"])
+  + with_role(:trails_off(none), [
+    "etc", "et cetera", "etcetera", "&c", "et al", "among others", "...", "…",
+  ])
+  + with_role(:trails_off(:all_of), [
+    "and so on", "and so forth", "and the like", "and others", "and more",
+  ])
+  + with_role(:trails_off(:one_of), ["or similar", "or the like", "or others"])
 
 fn with_role(role: Role, texts: [Str]) -> List<JoiningWord> {
   texts.map(text => JoiningWord { text, role })

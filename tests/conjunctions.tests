@@ -19,7 +19,7 @@ test "a span counts bytes, and leaves out the whitespace around an item" {
 }
 
 test "a conjunction has to stand apart" {
-  phrase = each("rock-and-roll", "R&D", "sandy orange", "and's or.")
+  phrase = each("rock-and-roll", "R&D", "sandy orange", "and's or. x")
   expect settled(phrase) == phrase
 }
 

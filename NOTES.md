@@ -4,6 +4,7 @@
 - **Is a list with no joining word all-of or one-of?** `red, green, blue` is marked all-of, with `is_stated` false.
 - **Is `1,2,3` a number?** A comma with a digit on each side never divides, so it stays one item, as `1,000` and `3,5` do.
 - **How much does a comma settle?** `a, b and c, or d` may have three options or two, so both come back as rivals. So do both readings of `eggs and toast, tea or coffee`. A conjunction that isn't in the last segment before `, and`, `, or` or the end stays within its own commas.
+- **How far does an exception run?** To the next semicolon or closing bracket, so `fruit except figs, and nuts` leaves out nuts. The list resumes only after an exception that commas set off (`weekdays, except holidays, and Saturdays`), or at an item with an exception of its own (`fruit except figs, vegetables except leeks`).
 - **Are words shared without a hyphen?** No. Only a dictionary could tell `red and white wine` from `bread and white wine`.
 
 ## Rules that must always hold
@@ -21,4 +22,6 @@
 - A quoted item keeps its quotation marks. The marks are `" "`, `' '`, `“ ”`, `‘ ’`, `„ “`, `« »` and `「 」`. A `"` after a digit opens nothing, and a single mark with no partner is an apostrophe.
 - Brackets that hold no list, or that have more of the item after them, stay in the item's text. A closing bracket that closes nothing is text. `tea (or coffee)` is a choice of two.
 - "Etc." and its like count only where an item could end, so `or similar devices` is an item. A full stop that ends the phrase is dropped, unless it's in a known name or ends initials such as `U.S.`.
+- An exception at the end of a clause belongs to the whole clause, and one that has a clause to itself belongs to the whole list. One in brackets or in the middle belongs to the item before it, and then so does the clause's last. `Except Sundays` alone is an empty group with an exception.
+- "Not", "no", "without", "neither" and "nor" aren't joining words, and stay in the item's text.
 - Empty places between commas are skipped, and a line break is only whitespace.

@@ -18,6 +18,8 @@ pub data Link {
   is_tight: Bool = false,
 }
 
+pub fn Link.is_absent(self) -> Bool { @kind is none and not @has_punctuation }
+
 // The first operand's link is ignored.
 pub data Operand { link: Link, node: Node }
 

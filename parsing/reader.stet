@@ -2,6 +2,7 @@
 
 import ./chain { Link, Operand }
 import ./choices { Choices }
+import ./exceptions
 import ./series
 import ./terms { Term }
 import ./tokens { Token }
@@ -24,13 +25,44 @@ fn read_list(phrase: Str, list: [Term], edit choices: Choices) -> Node {
   join(clauses, edit choices)
 }
 
+// An exception that the list goes on after belongs to the item before it. One at the end belongs to
+// the whole clause, unless earlier items have their own.
 fn read_clause(phrase: Str, clause: [Term], edit choices: Choices) -> Node {
-  var operands = List<Operand>()
-  for term in clause {
-    operands.push(Operand { link: term.link, node: read_term(phrase, term.tokens, edit choices) })
+  var operands = List<Operand>(), pending = List<Node>(), notes = Node.empty()
+  var items_have_own = false, at = 0
+  while at < clause.size {
+    if clause[at].begins_exception {
+      end = exceptions.end_of(clause, at)
+      excepted = clause[at..end].map(term => read_operand(phrase, term, edit choices))
+      pending.push(join(excepted, edit choices))
+      at = end
+      if at < clause.size and clause[at].begins_exception { continue }
+
+      if (at < clause.size or items_have_own) and not operands.is_empty() {
+        operands[operands.size - 1].node.exceptions.append(replace(edit pending, []))
+        items_have_own = true
+      } else {
+        notes.exceptions.append(replace(edit pending, []))
+      }
+    } else {
+      operands.push(read_operand(phrase, clause[at], edit choices))
+      at += 1
+    }
   }
 
-  join(operands, edit choices)
+  var node = join(operands, edit choices)
+  node.add_notes(notes)
+  node
+}
+
+fn read_operand(phrase: Str, term: Term, edit choices: Choices) -> Operand {
+  node = if term.trails_off() {
+    Node { ..Node.empty(), trails_off: term.tokens[0].span }
+  } else {
+    read_term(phrase, term.tokens, edit choices)
+  }
+
+  Operand { link: term.link, node }
 }
 
 // An operand that names nothing, such as "etc.", is a note on the list and not a member of it.
@@ -58,10 +90,6 @@ fn join(take operands: List<Operand>, edit choices: Choices) -> Node {
 // Brackets are looked into if they're the whole term, or if they end it and hold a list. Others are
 // part of the item's text, as in "item(s)" and "juice (apple or pear) in cartons".
 fn read_term(phrase: Str, tokens: [Token], edit choices: Choices) -> Node {
-  if tokens is [only] and only.symbol is :word(:trails_off(_)) {
-    return Node { ..Node.empty(), trails_off: only.span }
-  }
-
   head = tokens[..tokens.size - 1]
   :brackets(inside) = tokens[head.size].symbol else return read_item(phrase, tokens)
   if head.is_empty() { return read_tokens(phrase, inside, edit choices) }

@@ -5,10 +5,17 @@ import ./tokens { Token }
 
 // A term has at least one token, and `link` is what came before it. Semicolons divide a list into
 // clauses.
-pub data Term { link: Link, begins_clause: Bool = false, tokens: [Token] }
+pub data Term {
+  link: Link,
+  begins_clause: Bool = false,
+  begins_exception: Bool = false,
+  tokens: [Token],
+}
+
+pub fn Term.trails_off(self) -> Bool { @tokens is [only] and only.symbol is :word(:trails_off(_)) }
 
 // What the next token begins, as seen from the one before it.
-type Ahead = nothing | item
+type Ahead = nothing | item | note
 
 // Whether the tokens of a pair of brackets hold more than plain text.
 pub fn has_list(tokens: [Token]) -> Bool {
@@ -31,6 +38,7 @@ pub fn split(tokens: [Token], follows_item: Bool) -> List<Term> {
         next.begins_clause = true
       }
       :word(:joins(kind)) => next.link.kind = kind
+      :word(:excepts) => next.begins_exception = true
       :word(:trails_off(kind)) => {
         next.link.kind = kind else next.link.kind
         finish(edit terms, edit next, tokens[at..start])
@@ -50,7 +58,7 @@ fn finish(edit terms: List<Term>, edit next: Term, tokens: [Token]) {
   if tokens.is_empty() { return }
 
   // If nothing comes between two terms, as in "a etc. (b)", they're divided as if by a comma.
-  if next.link.kind is none { next.link.has_punctuation = true }
+  if next.link.is_absent() and not next.begins_exception { next.link.has_punctuation = true }
   terms.push(Term { ..next, tokens })
   next = Term { link: Link {}, tokens: [] }
 }
@@ -64,14 +72,12 @@ fn find_joining(tokens: [Token], follows_item: Bool) -> List<Bool> {
     is_joining[at] = match token.symbol {
       :text | :brackets(_) => false
       :comma | :semicolon | :word(:trails_off(_)) => true
+      :word(:excepts) => ahead == :item
       :word(:joins(_)) => (follows_item or at > first) and ahead != :nothing
     }
 
-    ahead = if is_joining[at] and token.symbol is not :word(:trails_off(_)) {
-      :nothing
-    } else {
-      :item
-    }
+    is_note = token.symbol is :word(:excepts | :trails_off(_))
+    ahead = if not is_joining[at] { :item } else if is_note { :note } else { :nothing }
   }
 
   is_joining

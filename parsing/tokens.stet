@@ -72,6 +72,18 @@ fn Scanner.symbol_at(self, at: Size) -> (Symbol, Size) {
 fn Scanner.end_of_word(self, role: Role, start: Size, end: Size) -> Size? {
   match role {
     :joins(_) => if @is_break(start) and @is_break(end) { end } else { none }
+    :excepts => {
+      has_colon = @pieces.get(end)?.key == ":"
+      if not @is_break(start) {
+        none
+      } else if has_colon {
+        end + 1
+      } else if @is_break(end) {
+        end
+      } else {
+        none
+      }
+    }
     :trails_off(_) => {
       // An ellipsis may touch its item, but it can't begin partway through a row of dots.
       can_begin = if @is_dot(start) {

@@ -20,6 +20,9 @@ pub data Node {
   content: Content,
   // A list in brackets after this node, as in "fruit (apples or pears)".
   details: List<Node> = [],
+  // What's left out, as in "fruit except figs". Each has the kind that it was written with, but all
+  // of its items are left out, even if it says "or".
+  exceptions: List<Node> = [],
   // The "etc." or the like with which this list ends.
   trails_off: Span? = none,
 }
@@ -33,11 +36,12 @@ pub fn Node.is_empty(self) -> Bool { @content is :group(group) and group.members
 
 // Takes over what an empty node says about the list that it's in.
 internal fn Node.add_notes(edit self, take notes: Node) {
+  @exceptions.append(take notes.exceptions)
   @trails_off = @trails_off else notes.trails_off
 }
 
 // Returns the items in the order that they were written, without their grouping. Those in
-// `details` aren't included.
+// `details` and `exceptions` aren't included.
 pub fn Node.items(self) -> List<Item> {
   match @content {
     :item(item) => [item]
@@ -57,6 +61,7 @@ pub Node is Shown {
     }
 
     if not @details.is_empty() { text.add(" details({listed(@details)})") }
+    if not @exceptions.is_empty() { text.add(" except({listed(@exceptions)})") }
     if @trails_off is not none { text.add(" etc") }
     text
   }

@@ -8,6 +8,8 @@ import ./tree { Kind }
 pub type Role =
   // "And" and "or".
   | joins(Kind)
+  // "Except". It takes a colon after it.
+  | excepts
   // "Etc.", or with a kind, "and so on" and "or similar". These count only where an item could end,
   // and take the dots after them.
   | trails_off(Kind?)
@@ -19,6 +21,9 @@ pub const english_words: List<JoiningWord> = with_role(:joins(:all_of), [
   "and", "&", "and also", "as well as", "along with", "together with",
 ])
   + with_role(:joins(:one_of), ["or", "or else", "and/or"])
+  + with_role(:excepts, ["except", "except for", "excepting", "with the exception of", "but not"])
+  + with_role(:excepts, ["excluding", "excl.", "not including", "other than", "apart from"])
+  + with_role(:excepts, ["all but", "anything but", "everything but"])
   + with_role(:trails_off(none), [
     "etc", "et cetera", "etcetera", "&c", "et al", "among others", "...", "…",
   ])

@@ -1,0 +1,28 @@
+// Decides how far an exception such as "except apples and pears" runs.
+
+import ./terms { Term }
+
+// Returns the position just past the exception that begins at `start`. It runs to the end of its
+// clause unless something shows that the list resumes, since leaving out too much does less harm
+// than including what was ruled out.
+pub fn end_of(clause: [Term], start: Size) -> Size {
+  require start < clause.size
+  claim start < result <= clause.size
+
+  rest = clause[start + 1..]
+  inside = rest[..rest.find_where(term => term.begins_exception) else rest.size]
+
+  // Commas set it off, as in "weekdays, except holidays, and Saturdays".
+  if clause[start].link.has_punctuation and inside.find_where(has_comma) is some(at) {
+    if inside[at].link.kind is not none and not inside[at].trails_off() { return start + 1 + at }
+  }
+
+  // A later item has an exception of its own, as in "fruit except figs, vegetables except leeks".
+  if rest.get(inside.size) is some(next) and next.link.is_absent() and not inside.is_empty() {
+    return start + 1 + (inside.find_last_where(has_comma) else inside.size - 1)
+  }
+
+  start + 1 + inside.size
+}
+
+fn has_comma(term: Term) -> Bool { term.link.has_punctuation }

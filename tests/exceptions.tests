@@ -1,0 +1,50 @@
+import ./helpers { nodes, readings, settled }
+
+test "an exception at the end belongs to the whole clause" {
+  word = each(" except", ", except for", " but not", " EXCL.", " other than:", "; excluding")
+  expect settled("fruit and nuts{word} figs, dates or pecans")
+    == "all(fruit | nuts) except(one(figs | dates | pecans))"
+}
+
+test "what's excepted isn't among the items" {
+  expect nodes("fruit except figs, and nuts")[0].items().map(item => item.text) == ["fruit"]
+}
+
+test "a semicolon or a bracket ends an exception" {
+  expect settled("fruit except figs, dates; nuts") == "all(fruit except(all(figs | dates)) | nuts)"
+  expect settled("Mon, Tue (except holidays) or Sat") == "one(Mon | Tue except(holidays) | Sat)"
+  expect settled("fruit (red, green, except limes)")
+    == "fruit details(all(red | green) except(limes))"
+  expect settled("a, b, (except c)") == "all(a | b) except(c)"
+}
+
+test "the list resumes after an exception that commas set off" {
+  expect settled("Sun, weekdays, except holidays and strikes, or Sat")
+    == "one(Sun | weekdays except(all(holidays | strikes)) | Sat)"
+  expect settled("fruit, except figs, dates, and limes")
+    == "fruit except(all(figs | dates | limes))"
+  expect settled("fruit, except figs, and so on") == "fruit except(figs etc)"
+}
+
+test "items can have exceptions of their own" {
+  expect settled("fruit except figs or dates, greens except kale")
+    == "all(fruit except(one(figs | dates)) | greens except(kale))"
+  expect settled("fruit except figs or greens except kale")
+    == "one(fruit except(figs) | greens except(kale))"
+}
+
+test "a list can have several exceptions" {
+  expect settled("a or b except c, d and excluding e") == "one(a | b) except(all(c | d) | e)"
+  expect settled("price excluding tax excluding tips") == "price except(tax | tips)"
+}
+
+test "an exception needs no list before it, but it needs something to except" {
+  expect settled("anything but nuts or dairy") == "all() except(one(nuts | dairy))"
+  expect settled("accept, except") == "all(accept | except)"
+  expect settled("exceptional, except-ish") == "all(exceptional | except-ish)"
+}
+
+test "an exception can have rivals" {
+  expect readings("x except a and b or c")
+    == ["x except(one(all(a | b) | c))", "x except(all(a | one(b | c)))"]
+}

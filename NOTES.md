@@ -24,4 +24,5 @@
 - "Etc." and its like count only where an item could end, so `or similar devices` is an item. A full stop that ends the phrase is dropped, unless it's in a known name or ends initials such as `U.S.`.
 - An exception at the end of a clause belongs to the whole clause, and one that has a clause to itself belongs to the whole list. One in brackets or in the middle belongs to the item before it, and then so does the clause's last. `Except Sundays` alone is an empty group with an exception.
 - "Not", "no", "without", "neither" and "nor" aren't joining words, and stay in the item's text.
+- A hanging hyphen takes everything from the next full item's first hyphen onward, if that's at most one word later than its own. If no ending is found, the item stays as written, with its hyphen. Nothing is shared across a semicolon.
 - Empty places between commas are skipped, and a line break is only whitespace.

@@ -25,8 +25,9 @@ pub type Role = vocabularies.Role
 pub type Vocabulary = vocabularies.Vocabulary
 pub type VocabularyError = vocabularies.VocabularyError
 
-// The table that `Vocabulary.english` uses, to start your own from.
+// The tables that `Vocabulary.english` uses, to start your own from.
 pub const english_words: List<JoiningWord> = vocabularies.english_words
+pub const english_prefixes: List<List<Text>> = vocabularies.english_prefixes
 
 // The most rival readings to return.
 pub type Limit = Int where it >= 1
@@ -39,14 +40,14 @@ pub type Parsed = settled(Node) | ambiguous(Rivals)
 
 // Reads a phrase as a list. Each reading that's returned costs one pass over the phrase.
 pub fn parse(phrase: Str, vocabulary: Vocabulary, limit: Limit) -> Parsed fails ParseError {
-  scanned = tokens.scan(phrase, vocabulary)
+  source = tokens.scan(phrase, vocabulary)
   var choices = Choices.new()
-  first = reader.read_tokens(phrase, scanned, edit choices)
+  first = reader.read_phrase(source, edit choices)
   if not choices.advance() { return :settled(first) }
 
   var rivals = Rivals { readings: [first], has_more: true }
   while rivals.has_more and rivals.readings.size < limit {
-    rivals.readings.push(reader.read_tokens(phrase, scanned, edit choices))
+    rivals.readings.push(reader.read_phrase(source, edit choices))
     rivals.has_more = choices.advance()
   }
 

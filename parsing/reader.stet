@@ -3,38 +3,43 @@
 import ./chain { Link, Operand }
 import ./choices { Choices }
 import ./exceptions
+import ./hyphens
 import ./series
 import ./terms { Term }
-import ./tokens { Token }
+import ./tokens { Source, Token }
 import ./tree { Item, Node, Span }
 
-pub fn read_tokens(phrase: Str, tokens: [Token], edit choices: Choices) -> Node {
-  read_list(phrase, terms.split(tokens, follows_item: false), edit choices)
+pub fn read_phrase(source: Source, edit choices: Choices) -> Node {
+  read_tokens(source, source.tokens, edit choices)
+}
+
+fn read_tokens(source: Source, tokens: [Token], edit choices: Choices) -> Node {
+  read_list(source, terms.split(tokens, follows_item: false), edit choices)
 }
 
 // Each clause is finished before the clauses are joined, so no comma reaches past a semicolon.
-fn read_list(phrase: Str, list: [Term], edit choices: Choices) -> Node {
+fn read_list(source: Source, list: [Term], edit choices: Choices) -> Node {
   var clauses = List<Operand>(), start = 0
   for end in 1..=list.size {
     if end < list.size and not list[end].begins_clause { continue }
-    node = read_clause(phrase, list[start..end], edit choices)
+    node = read_clause(source, list[start..end], edit choices)
     clauses.push(Operand { link: list[start].link, node })
     start = end
   }
 
-  join(clauses, edit choices)
+  gather(clauses).join(edit choices)
 }
 
 // An exception that the list goes on after belongs to the item before it. One at the end belongs to
 // the whole clause, unless earlier items have their own.
-fn read_clause(phrase: Str, clause: [Term], edit choices: Choices) -> Node {
+fn read_clause(source: Source, clause: [Term], edit choices: Choices) -> Node {
   var operands = List<Operand>(), pending = List<Node>(), notes = Node.empty()
   var items_have_own = false, at = 0
   while at < clause.size {
     if clause[at].begins_exception {
       end = exceptions.end_of(clause, at)
-      excepted = clause[at..end].map(term => read_operand(phrase, term, edit choices))
-      pending.push(join(excepted, edit choices))
+      excepted = clause[at..end].map(term => read_operand(source, term, edit choices))
+      pending.push(join_terms(source, excepted, edit choices))
       at = end
       if at < clause.size and clause[at].begins_exception { continue }
 
@@ -45,28 +50,36 @@ fn read_clause(phrase: Str, clause: [Term], edit choices: Choices) -> Node {
         notes.exceptions.append(replace(edit pending, []))
       }
     } else {
-      operands.push(read_operand(phrase, clause[at], edit choices))
+      operands.push(read_operand(source, clause[at], edit choices))
       at += 1
     }
   }
 
-  var node = join(operands, edit choices)
+  var node = join_terms(source, operands, edit choices)
   node.add_notes(notes)
   node
 }
 
-fn read_operand(phrase: Str, term: Term, edit choices: Choices) -> Operand {
+fn read_operand(source: Source, term: Term, edit choices: Choices) -> Operand {
   node = if term.trails_off() {
     Node { ..Node.empty(), trails_off: term.tokens[0].span }
   } else {
-    read_term(phrase, term.tokens, edit choices)
+    read_term(source, term.tokens, edit choices)
   }
 
   Operand { link: term.link, node }
 }
 
+fn join_terms(source: Source, take operands: List<Operand>, edit choices: Choices) -> Node {
+  var list = gather(operands)
+  hyphens.restore(edit list.members, source)
+  list.join(edit choices)
+}
+
 // An operand that names nothing, such as "etc.", is a note on the list and not a member of it.
-fn join(take operands: List<Operand>, edit choices: Choices) -> Node {
+type Gathered { members: List<Operand>, notes: Node }
+
+fn gather(take operands: List<Operand>) -> Gathered {
   var members = List<Operand>(), notes = Node.empty()
   for operand in take operands {
     if not operand.node.is_empty() {
@@ -82,18 +95,22 @@ fn join(take operands: List<Operand>, edit choices: Choices) -> Node {
     notes.add_notes(take operand.node)
   }
 
-  var node = series.group(members, edit choices)
-  node.add_notes(notes)
+  Gathered { members, notes }
+}
+
+fn Gathered.join(take self, edit choices: Choices) -> Node {
+  var node = series.group(take @members, edit choices)
+  node.add_notes(take @notes)
   node
 }
 
 // Brackets are looked into if they're the whole term, or if they end it and hold a list. Others are
 // part of the item's text, as in "item(s)" and "juice (apple or pear) in cartons".
-fn read_term(phrase: Str, tokens: [Token], edit choices: Choices) -> Node {
+fn read_term(source: Source, tokens: [Token], edit choices: Choices) -> Node {
   head = tokens[..tokens.size - 1]
-  :brackets(inside) = tokens[head.size].symbol else return read_item(phrase, tokens)
-  if head.is_empty() { return read_tokens(phrase, inside, edit choices) }
-  if not terms.has_list(inside) { return read_item(phrase, tokens) }
+  :brackets(inside) = tokens[head.size].symbol else return read_item(source, tokens)
+  if head.is_empty() { return read_tokens(source, inside, edit choices) }
+  if not terms.has_list(inside) { return read_item(source, tokens) }
 
   // Only the last brackets are looked into, so that a row of them doesn't deepen the tree.
   text = [Token { symbol: :text, span: span_of(head) }]
@@ -104,19 +121,19 @@ fn read_term(phrase: Str, tokens: [Token], edit choices: Choices) -> Node {
   if edit list.get(0) is some(first) and first.link.kind is not none {
     first.link.has_punctuation = true
     list.insert(0, Term { link: Link {}, tokens: subject })
-    return read_list(phrase, list, edit choices)
+    return read_list(source, list, edit choices)
   }
 
-  var node = read_term(phrase, subject, edit choices)
-  var details = read_list(phrase, list, edit choices)
+  var node = read_term(source, subject, edit choices)
+  var details = read_list(source, list, edit choices)
   if node.is_empty() { swap(edit node, edit details) }
   if details.is_empty() { node.add_notes(details) } else { node.details.push(details) }
   node
 }
 
-fn read_item(phrase: Str, tokens: [Token]) -> Node {
+fn read_item(source: Source, tokens: [Token]) -> Node {
   span = span_of(tokens)
-  Node { content: :item(Item { text: phrase[span.start..span.end], span }) }
+  Node { content: :item(Item { text: source.phrase[span.start..span.end], span }) }
 }
 
 fn span_of(tokens: [Token]) -> Span {

@@ -11,12 +11,20 @@ pub type Symbol = text | comma | semicolon | word(Role) | brackets(List<Token>)
 
 pub data Token { symbol: Symbol, span: Span }
 
+// A phrase that's ready to be read. `is_protected` marks the bytes that are never split.
+pub data Source {
+  phrase: Str,
+  vocabulary: read Vocabulary,
+  is_protected: List<Bool>,
+  tokens: List<Token>,
+}
+
 type Scanner { pieces: [Piece], is_protected: [Bool], vocabulary: read Vocabulary }
 
 type OpenBracket { start: Size, closer: Text, first_token: Size }
 
 // A closing bracket that closes nothing is text, as in "a) red, b) blue".
-pub fn scan(phrase: Str, vocabulary: Vocabulary) -> List<Token> {
+pub fn scan(phrase: Str, vocabulary: Vocabulary) -> Source {
   all = pieces.split(phrase)
   is_protected = protection.find(phrase, all, vocabulary)
   scanner = Scanner { pieces: all, is_protected, vocabulary }
@@ -45,7 +53,7 @@ pub fn scan(phrase: Str, vocabulary: Vocabulary) -> List<Token> {
   }
 
   if open.last() is some(bracket) { fail ParseError.unclosed_bracket(bracket.start) }
-  tokens
+  Source { phrase, vocabulary, is_protected, tokens }
 }
 
 table closer_of(opener: Str) -> Str? {

@@ -5,7 +5,14 @@ pub data Span { start: Size, end: Size }
 
 pub type Kind = all_of | one_of
 
-pub data Item { text: Text, span: Span }
+pub data Item {
+  // The item as it was written, with what it shares put back.
+  text: Text,
+  // Where the item itself was written, such as "pre-" in "pre- and post-sale".
+  span: Span,
+  // The ending or beginning that it takes from another item, such as "-sale".
+  shared: Span? = none,
+}
 
 pub data Group {
   kind: Kind,

@@ -1,5 +1,6 @@
 // The words of a language that a list is built from.
 
+import unicode
 import ./phrase_table { PhraseTable }
 import ./pieces
 import ./tree { Kind }
@@ -32,6 +33,18 @@ pub const english_words: List<JoiningWord> = with_role(:joins(:all_of), [
   ])
   + with_role(:trails_off(:one_of), ["or similar", "or the like", "or others"])
 
+pub const english_prefixes: List<List<Text>> = [
+  ["pre", "peri", "intra", "ante", "mid", "post"],
+  ["inter", "intra", "extra"],
+  ["micro", "meso", "macro", "nano"],
+  ["hyper", "hypo"],
+  ["sub", "super", "supra"],
+  ["over", "under"],
+  ["up", "down"],
+  ["in", "out"],
+  ["on", "off"],
+]
+
 fn with_role(role: Role, texts: [Str]) -> List<JoiningWord> {
   texts.map(text => JoiningWord { text, role })
 }
@@ -49,14 +62,22 @@ pub VocabularyError is Shown {
 }
 
 // Build one, and use it for many phrases.
-pub type Vocabulary { internal words: PhraseTable<Role>, internal names: PhraseTable<Name> }
+pub type Vocabulary {
+  internal words: PhraseTable<Role>,
+  internal names: PhraseTable<Name>,
+  prefixes: List<List<Text>>,
+}
 
 internal data Name {}
 
-// `names` are never split, and are recognized in any case and spacing.
-pub fn Vocabulary.new(words: [JoiningWord], names: [Text] = []) -> Vocabulary
-    fails VocabularyError {
-  var vocabulary = Vocabulary { words: PhraseTable.new(), names: PhraseTable.new() }
+// `names` are never split, and are recognized in any case and spacing. Each list in `prefixes` has
+// prefixes that can take each other's place, which shows where the ending is in "pre- and postwar".
+pub fn Vocabulary.new(
+  words: [JoiningWord],
+  names: [Text] = [],
+  prefixes: [List<Text>] = [],
+) -> Vocabulary fails VocabularyError {
+  var vocabulary = Vocabulary { words: PhraseTable.new(), names: PhraseTable.new(), prefixes }
   for word in words {
     phrase = pieces.split(word.text)
     if phrase.is_empty() { fail :blank_word }
@@ -73,5 +94,27 @@ pub fn Vocabulary.new(words: [JoiningWord], names: [Text] = []) -> Vocabulary
 }
 
 pub fn Vocabulary.english(names: [Text] = []) -> Vocabulary {
-  Vocabulary.new(english_words, names) catch _ { panic("the English table is valid") }
+  Vocabulary.new(english_words, names + english_numbers(), english_prefixes) catch _ {
+    panic("the English table is valid")
+  }
+}
+
+// As known names, these keep "five- or twenty-five-year" from being given the ending "-five-year".
+fn english_numbers() -> List<Text> {
+  tens = ["twenty", "thirty", "forty", "fifty", "sixty", "seventy", "eighty", "ninety"]
+  units = ["one", "two", "three", "four", "five", "six", "seven", "eight", "nine"]
+  tens.flat_map(ten => units.map(unit => "{ten}-{unit}"))
+}
+
+// Returns the size of the longest prefix of `text` that can take the place of `prefix`.
+internal fn Vocabulary.related_prefix_size(self, prefix: Str, text: Str) -> Size? {
+  @prefixes
+    .filter(family => family.any(member => unicode.equals_no_case(member, prefix)))
+    .flat_map(family => family.filter_map(member => prefix_size(text, member)))
+    .max()
+}
+
+fn prefix_size(text: Str, prefix: Str) -> Size? {
+  start = text.first_chars(prefix.char_count())
+  if not start.is_empty() and unicode.equals_no_case(start, prefix) { start.size } else { none }
 }

@@ -1,0 +1,149 @@
+// Restores what items share through a hanging hyphen: the ending in "pre- and post-sale", and the
+// beginning in "state-owned and -run".
+
+import unicode
+import ./chain { Operand }
+import ./pieces
+import ./tokens { Source }
+import ./tree { Item, Kind, Span }
+
+// The item that's written in full is the donor.
+pub fn restore(edit operands: [Operand], source: Source) {
+  var donor = operands.size - 1
+  while donor > 0 {
+    var first = donor
+    while first > 0 and share_ending(edit operands[first - 1], operands[donor], source) {
+      first -= 1
+    }
+
+    tie(edit operands[first..donor + 1])
+    donor = first - 1
+  }
+
+  donor = 0
+  while donor < operands.size {
+    var end = donor + 1
+    while end < operands.size and share_beginning(edit operands[end], operands[donor], source) {
+      end += 1
+    }
+
+    tie(edit operands[donor..end])
+    donor = end
+  }
+}
+
+// Items that share words belong together, whatever commas or other conjunctions are around them.
+fn tie(edit sharers: [Operand]) {
+  [kind] = Kind.all.filter(kind => sharers[1..].any(sharer => sharer.link.kind == kind)) else return
+  for edit sharer in sharers[1..] {
+    sharer.link.kind = kind
+    sharer.link.has_punctuation = false
+    sharer.link.reach = sharer.link.reach else 1
+    sharer.link.is_tight = true
+  }
+}
+
+fn share_ending(edit operand: Operand, donor: Operand, source: Source) -> Bool {
+  :item(item) = edit operand.node.content else return false
+  :item(full) = donor.node.content else return false
+  hyphen = hyphens_in(source, item.span).last() else return false
+  if hyphen.span.end != item.span.end or not is_attached(hyphen.before) { return false }
+
+  stem = source.phrase[item.span.start..hyphen.span.start]
+  start = after_prefix(source, stem, full.span)
+    else ending_hyphen(source, stem, full.span)
+    else return false
+  item.shared = Span { start, end: full.span.end }
+  item.text = stem + source.phrase[start..full.span.end]
+  true
+}
+
+// Finds the ending of a donor with no hyphen, as in "pre- and postwar".
+fn after_prefix(source: Source, stem: Str, donor: Span) -> Size? {
+  (_, last_word) = unicode.split_suffix_where(stem, pieces.is_word_char)
+  text = source.phrase[donor.start..donor.end]
+  size = try source.vocabulary.related_prefix_size(last_word, text)
+  is_followed = pieces.char_at(text, size) is some(next) and unicode.is_letter(next)
+  if is_followed and not source.is_protected[donor.start + size] {
+    donor.start + size
+  } else {
+    none
+  }
+}
+
+// Finds the donor's first hyphen. That may be one word later than the stem's, as in "Chicago- and
+// New York-based". One that's further on, as in "A- or better in first-year courses", is unrelated.
+fn ending_hyphen(source: Source, stem: Str, donor: Span) -> Size? {
+  hyphen = try hyphens_in(source, donor).first_where(Hyphen.is_inner)
+  before = Span { start: donor.start, end: hyphen.span.start }
+  if word_count(source, before) > unicode.words(stem).size + 1 { return none }
+  if source.phrase[before.start..before.end].find_in(opening_brackets) is not none { return none }
+
+  // "65- or 18-25" has ranges.
+  if is_digit(pieces.char_before(stem, stem.size)) and is_digit(hyphen.after) { return none }
+  hyphen.span.start
+}
+
+fn share_beginning(edit operand: Operand, donor: Operand, source: Source) -> Bool {
+  :item(item) = edit operand.node.content else return false
+  :item(full) = donor.node.content else return false
+  own = hyphens_in(source, item.span).first() else return false
+  if own.span.start != item.span.start or item.shared is not none { return false }
+
+  hyphen = hyphens_in(source, full.span).last() else return false
+  is_in_last_word =
+    not source.phrase[hyphen.span.end..full.span.end].chars.any(char => char.is_space())
+  if not hyphen.is_inner() or not is_in_last_word { return false }
+
+  // Before a digit it's a minus sign, except after a donor like the one in "HIV-1 and -2".
+  is_numbered = is_digit(own.after) and is_digit(hyphen.after) and not is_digit(hyphen.before)
+  if not is_numbered and not (own.after is some(next) and unicode.is_letter(next)) { return false }
+
+  item.shared = Span { start: full.span.start, end: hyphen.span.start }
+  item.text = source.phrase[full.span.start..hyphen.span.start] + item.text
+  true
+}
+
+const opening_brackets = ascii_set("([\{")
+
+// A hyphen and its neighbors within the same item.
+type Hyphen { span: Span, before: Char?, after: Char? }
+
+fn Hyphen.is_inner(self) -> Bool { is_attached(@before) and is_attached(@after) }
+
+// This leaves out those in known names and quoted passages.
+fn hyphens_in(source: Source, span: Span) -> List<Hyphen> {
+  text = source.phrase[span.start..span.end]
+  var found = List<Hyphen>()
+  for (start, char) in unicode.char_indices(text) {
+    if not is_hyphen(char) or source.is_protected[span.start + start] { continue }
+    end = start + char.utf8_size()
+    found.push(Hyphen {
+      span: Span { start: span.start + start, end: span.start + end },
+      before: pieces.char_before(text, start),
+      after: pieces.char_at(text, end),
+    })
+  }
+
+  found
+}
+
+// A known name counts as one word.
+fn word_count(source: Source, span: Span) -> Int {
+  var count = 1, is_in_gap = false
+  for (at, char) in unicode.char_indices(source.phrase[span.start..span.end]) {
+    is_gap = char.is_space() and not source.is_protected[span.start + at]
+    if is_gap and not is_in_gap { count += 1 }
+    is_in_gap = is_gap
+  }
+
+  count
+}
+
+fn is_hyphen(char: Char) -> Bool { char is '-' | '\u{2010}' | '\u{2011}' }
+
+fn is_attached(neighbor: Char?) -> Bool {
+  neighbor is some(char) and not char.is_space() and not is_hyphen(char)
+}
+
+fn is_digit(neighbor: Char?) -> Bool { neighbor is some(char) and unicode.is_digit(char) }

@@ -25,4 +25,5 @@
 - An exception at the end of a clause belongs to the whole clause, and one that has a clause to itself belongs to the whole list. One in brackets or in the middle belongs to the item before it, and then so does the clause's last. `Except Sundays` alone is an empty group with an exception.
 - "Not", "no", "without", "neither" and "nor" aren't joining words, and stay in the item's text.
 - A hanging hyphen takes everything from the next full item's first hyphen onward, if that's at most one word later than its own. If no ending is found, the item stays as written, with its hyphen. Nothing is shared across a semicolon.
+- "Either" and "both" count only at the start of an item, and only if their "or" or "and" follows, or a list in brackets. Otherwise they stay in the item's text.
 - Empty places between commas are skipped, and a line break is only whitespace.

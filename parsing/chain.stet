@@ -16,14 +16,20 @@ pub data Link {
   reach: Size? = none,
   // If this is true, a later link can't choose to begin a new group with this link's operand.
   is_tight: Bool = false,
+  // Whether an opening word such as "either" marks where this link's group begins.
+  is_paired: Bool = false,
 }
 
 pub fn Link.is_absent(self) -> Bool { @kind is none and not @has_punctuation }
 
-// The first operand's link is ignored.
-pub data Operand { link: Link, node: Node }
+// An opening word at the start of an operand. `rest` is the offset of what follows it.
+pub data Opener { kind: Kind, rest: Size }
 
-// `leading` has the kinds of the groups that begin with the first operand, outermost first.
+// The first operand's link is ignored.
+pub data Operand { link: Link, node: Node, opener: Opener? = none }
+
+// `leading` has the kinds of the groups that begin with the first operand, outermost first. It
+// stops short of one that has an opening word, since nothing from before that word can join it.
 pub data Chain { node: Node, leading: List<Kind> }
 
 // A finished part of the tree, with the position of its first operand and whether that has a tight
@@ -54,7 +60,10 @@ pub fn group(take operands: List<Operand>, edit choices: Choices) -> Chain {
       }
 
       builder.cut_at(cut)
-      if builder.last.start == 0 { leading.push(kind) }
+      if builder.last.start == 0 {
+        if link.is_paired { leading.clear() } else { leading.push(kind) }
+      }
+
       builder.join(kind, is_stated: link.kind is not none)
     }
 

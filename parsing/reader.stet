@@ -4,6 +4,7 @@ import ./chain { Link, Operand }
 import ./choices { Choices }
 import ./exceptions
 import ./hyphens
+import ./pairs
 import ./series
 import ./terms { Term }
 import ./tokens { Source, Token }
@@ -67,11 +68,12 @@ fn read_operand(source: Source, term: Term, edit choices: Choices) -> Operand {
     read_term(source, term.tokens, edit choices)
   }
 
-  Operand { link: term.link, node }
+  Operand { link: term.link, node, opener: term.opener() }
 }
 
 fn join_terms(source: Source, take operands: List<Operand>, edit choices: Choices) -> Node {
   var list = gather(operands)
+  pairs.settle(edit list.members, source.phrase)
   hyphens.restore(edit list.members, source)
   list.join(edit choices)
 }
@@ -126,6 +128,10 @@ fn read_term(source: Source, tokens: [Token], edit choices: Choices) -> Node {
 
   var node = read_term(source, subject, edit choices)
   var details = read_list(source, list, edit choices)
+  if head is [only] and only.symbol is :word(:opens(_)) and not details.is_empty() {
+    return details
+  }
+
   if node.is_empty() { swap(edit node, edit details) }
   if details.is_empty() { node.add_notes(details) } else { node.details.push(details) }
   node

@@ -1,6 +1,6 @@
 // Cuts a list's tokens into terms, each of which is an item, a pair of brackets or an "etc.".
 
-import ./chain { Link }
+import ./chain { Link, Opener }
 import ./tokens { Token }
 
 // A term has at least one token, and `link` is what came before it. Semicolons divide a list into
@@ -13,6 +13,11 @@ pub data Term {
 }
 
 pub fn Term.trails_off(self) -> Bool { @tokens is [only] and only.symbol is :word(:trails_off(_)) }
+
+pub fn Term.opener(self) -> Opener? {
+  [first, second, ..] = @tokens else return none
+  if first.symbol is :word(:opens(kind)) { Opener { kind, rest: second.span.start } } else { none }
+}
 
 // What the next token begins, as seen from the one before it.
 type Ahead = nothing | item | note
@@ -43,7 +48,7 @@ pub fn split(tokens: [Token], follows_item: Bool) -> List<Term> {
         next.link.kind = kind else next.link.kind
         finish(edit terms, edit next, tokens[at..start])
       }
-      :text | :brackets(_) => panic("text and brackets are always part of a term")
+      :text | :brackets(_) | :word(:opens(_)) => panic("these are always part of a term")
     }
   }
 
@@ -70,7 +75,7 @@ fn find_joining(tokens: [Token], follows_item: Bool) -> List<Bool> {
   var is_joining = List.filled(tokens.size, false), ahead = Ahead.nothing
   for at, token in reverse tokens {
     is_joining[at] = match token.symbol {
-      :text | :brackets(_) => false
+      :text | :brackets(_) | :word(:opens(_)) => false
       :comma | :semicolon | :word(:trails_off(_)) => true
       :word(:excepts) => ahead == :item
       :word(:joins(_)) => (follows_item or at > first) and ahead != :nothing

@@ -79,7 +79,7 @@ fn Scanner.symbol_at(self, at: Size) -> (Symbol, Size) {
 // Returns where a joining word's token ends, or none if the word doesn't count in this place.
 fn Scanner.end_of_word(self, role: Role, start: Size, end: Size) -> Size? {
   match role {
-    :joins(_) => if @is_break(start) and @is_break(end) { end } else { none }
+    :joins(_) | :opens(_) => if @is_break(start) and @is_break(end) { end } else { none }
     :excepts => {
       has_colon = @pieces.get(end)?.key == ":"
       if not @is_break(start) {

@@ -9,6 +9,8 @@ import ./tree { Kind }
 pub type Role =
   // "And" and "or".
   | joins(Kind)
+  // "Both" and "either", which begin a group of this kind.
+  | opens(Kind)
   // "Except". It takes a colon after it.
   | excepts
   // "Etc.", or with a kind, "and so on" and "or similar". These count only where an item could end,
@@ -22,6 +24,8 @@ pub const english_words: List<JoiningWord> = with_role(:joins(:all_of), [
   "and", "&", "and also", "as well as", "along with", "together with",
 ])
   + with_role(:joins(:one_of), ["or", "or else", "and/or"])
+  + with_role(:opens(:all_of), ["both"])
+  + with_role(:opens(:one_of), ["either"])
   + with_role(:excepts, ["except", "except for", "excepting", "with the exception of", "but not"])
   + with_role(:excepts, ["excluding", "excl.", "not including", "other than", "apart from"])
   + with_role(:excepts, ["all but", "anything but", "everything but"])

@@ -1,0 +1,68 @@
+// Pairs "either" with its "or" and "both" with its "and", which settles where their group begins.
+// An opening word with no partner stays in its item, as in "both hands".
+
+import ./chain { Operand }
+import ./tree { Kind }
+
+pub fn settle(edit operands: [Operand], phrase: Str) {
+  // The operands whose opening words are waiting, in order. There's at most one of each kind.
+  var waiting = List<(Kind, Size)>()
+  for at in 1..operands.size {
+    if operands[at - 1].opener is some(opener) {
+      waiting.retain(((kind, _)) => kind != opener.kind)
+      waiting.push((opener.kind, at - 1))
+    }
+
+    position = waiting.find_where(((kind, _)) => kind == operands[at].link.kind) else continue
+    (kind, start) = waiting[position]
+    waiting.truncate(position)
+    if not can_pair(operands[start + 1..at], kind) { continue }
+
+    drop_opener(edit operands[start], phrase)
+
+    // In "either a, or b and c", the comma settles more than the pair would.
+    if start == 0 and operands[at].link.has_punctuation { continue }
+    bind(edit operands[start..at + 1], kind)
+
+    // In "either a or b and either c or d", the second pair ends the first.
+    if start > 0 and operands[start - 1].link.is_paired and operands[start - 1].link.kind == kind {
+      operands[start - 1].link.is_tight = true
+    }
+  }
+}
+
+// "Either" can begin a list with commas, but "both" is for two things only.
+fn can_pair(between: [Operand], kind: Kind) -> Bool {
+  between.all(
+    operand => not operand.link.has_punctuation or (kind == :one_of and operand.link.kind is none)
+  )
+}
+
+fn drop_opener(edit operand: Operand, phrase: Str) {
+  opener = operand.opener else return
+  if edit operand.node.content is :item(item) and item.span.start < opener.rest < item.span.end {
+    item.span.start = opener.rest
+    item.text = phrase[item.span.start..item.span.end]
+  }
+}
+
+// Makes one group of the operands from an opening word's to its partner's. Commas divide that
+// group's members, and any conjunction of the other kind stays within a member.
+fn bind(edit operands: [Operand], kind: Kind) {
+  var member_start = 0
+  for at in 1..operands.size {
+    edit link = operands[at].link
+    is_partner = at == operands.size - 1
+    if not is_partner and not link.has_punctuation {
+      link.reach = 1
+      continue
+    }
+
+    link.kind = kind
+    link.has_punctuation = false
+    link.reach = at - member_start
+    link.is_tight = not is_partner
+    link.is_paired = true
+    member_start = at
+  }
+}

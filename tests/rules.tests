@@ -1,0 +1,209 @@
+// Tries the rules in NOTES.md on phrases that are made of fragments in any order.
+
+import prose_lists { Item, Node, Parsed, Span, Vocabulary }
+import random
+
+// A fragment that `is_item` has to end up whole in exactly one item.
+table Fragment | text: Str             | is_item: Bool {
+  plain        | "red"                 | true
+  accented     | "thé vert"            | true
+  known_name   | "Salt, Oil; and (Co)" | true
+  quoted       | "\"x, y; or z)\""     | true
+  number       | "1,250,000"           | true
+  hanging      | "pre-"                | true
+  donor        | "post-sale"           | true
+  closed_donor | "postwar"             | true
+  leading      | "-run"                | true
+  comma        | ","                   | false
+  semicolon    | ";"                   | false
+  and_word     | "and"                 | false
+  or_word      | "or"                  | false
+  either       | "either"              | false
+  both         | "both"                | false
+  except_word  | "except"              | false
+  etc          | "etc."                | false
+  or_similar   | "or similar"          | false
+  open         | "("                   | false
+  close        | ")"                   | false
+}
+
+fn vocabulary() -> Vocabulary { Vocabulary.english([Fragment.known_name.text]) }
+
+// `whole` has the places of the fragments that are items.
+type Phrase { text: Text = "", whole: List<Span> = [], deepest: Int = 0 }
+
+fn phrase_of(fragments: [Fragment]) -> Phrase {
+  var phrase = Phrase {}, depth = 0
+  for fragment in fragments {
+    start = phrase.text.size
+    if fragment.is_item {
+      phrase.whole.push(Span { start, end: start + fragment.text.size })
+    }
+
+    phrase.text.add("{fragment.text} ")
+    if fragment == :open { depth += 1 }
+    if fragment == :close and depth > 0 { depth -= 1 }
+    phrase.deepest = max(phrase.deepest, depth)
+  }
+
+  phrase.text.add(")".repeat(depth))
+  phrase
+}
+
+fn readings_of(parsed: Parsed) -> List<Node> {
+  match parsed {
+    :settled(node) => [node]
+    :ambiguous(rivals) => rivals.readings
+  }
+}
+
+// Includes the items in details and exceptions, and checks the shape of the tree on the way.
+fn all_items(node: Node) -> List<Item> {
+  own: List<Item> = match node.content {
+    :item(item) => [item]
+    :group(group) => {
+      expect group.members.size != 1 and not group.members.any(member => member.is_empty())
+      group.members.flat_map(all_items)
+    }
+  }
+
+  own + (node.details + node.exceptions).flat_map(all_items)
+}
+
+fn text_from_spans(phrase: Str, item: Item) -> Text {
+  own = phrase[item.span.start..item.span.end]
+  shared = item.shared else return own
+  borrowed = phrase[shared.start..shared.end]
+  if shared.start < item.span.start { borrowed + own } else { own.trim_suffix("-") + borrowed }
+}
+
+fn check_rules(fragments: [Fragment], words: Vocabulary) {
+  phrase = phrase_of(fragments)
+  if phrase.deepest > prose_lists.max_bracket_depth {
+    expect prose_lists.parse(phrase.text, words, limit: 20) fails :too_deep(_)
+    return
+  }
+
+  readings = readings_of(prose_lists.parse(phrase.text, words, limit: 20))
+  items = all_items(readings[0]).sorted_by(item => item.span.start)
+  for at, item in items {
+    expect item.text == text_from_spans(phrase.text, item)
+    expect at == 0 or items[at - 1].span.end <= item.span.start
+  }
+
+  for span in phrase.whole {
+    expect items.any(item => item.span.start <= span.start and span.end <= item.span.end)
+  }
+
+  // Rivals differ, but only in their grouping, and only if conjunctions are mixed.
+  for at, reading in readings {
+    expect not readings[..at].has(reading)
+    expect all_items(reading).sorted_by(item => item.span.start) == items
+    expect reading.items() == readings[0].items()
+  }
+
+  is_mixed = fragments.has(:and_word) and (fragments.has(:or_word) or fragments.has(:or_similar))
+  expect readings.size == 1 or is_mixed
+}
+
+test "any fragments" (fragments: List<Fragment>) { check_rules(fragments, vocabulary()) }
+
+test "every phrase of up to three fragments" {
+  words = vocabulary()
+  for first in Fragment.all {
+    for second in Fragment.all {
+      for third in Fragment.all { check_rules([first, second, third], words) }
+    }
+  }
+}
+
+const item_fragments: List<Fragment> = Fragment.all.filter(fragment => fragment.is_item)
+
+const plain_links: List<List<Fragment>> = [
+  [:comma],
+  [:and_word],
+  [:or_word],
+  [:comma, :and_word],
+  [:comma, :or_word],
+]
+
+// Items with commas and conjunctions between them, which random fragments seldom are.
+fn plain_list(edit rng: random.Rng) -> List<Fragment> {
+  var fragments = List<Fragment>()
+  for at in 0..=rng.below(5) {
+    if at > 0 { fragments.extend(plain_links[rng.below(plain_links.size)]) }
+    if rng.below(4) == 0 {
+      fragments.push(if rng.below(2) == 0 { :either } else { :both })
+    }
+
+    fragments.push(item_fragments[rng.below(item_fragments.size)])
+  }
+
+  fragments
+}
+
+test "lists with a few stray fragments" {
+  set_time_limit(120s)
+  words = vocabulary()
+  var rng = random.new(1)
+  for _ in 0..5000 {
+    var fragments = plain_list(edit rng) + [Fragment.or_word] + plain_list(edit rng)
+    for _ in 0..rng.below(5) {
+      fragments.insert(rng.below(fragments.size + 1), Fragment.all[rng.below(Fragment.all.size)])
+    }
+
+    check_rules(fragments, words)
+  }
+}
+
+fn shown(phrase: Str, words: Vocabulary) -> List<Text> {
+  readings_of(prose_lists.parse(phrase, words, limit: 10_000)).map(node => "{node}")
+}
+
+test "nothing on one side of a semicolon changes how the other side is grouped" {
+  words = vocabulary()
+  var rng = random.new(2)
+  for _ in 0..500 {
+    left = phrase_of(plain_list(edit rng)).text
+    right = phrase_of(plain_list(edit rng)).text
+    rights = shown(right, words)
+    expected = shown(left, words).flat_map(first => rights.map(second => "all({first} | {second})"))
+    expect shown("{left}; {right}", words) == expected
+  }
+}
+
+test "a list that follows except is left out whole" {
+  words = vocabulary()
+  var rng = random.new(3)
+  for _ in 0..500 {
+    excepted = phrase_of(plain_list(edit rng)).text
+    expect shown("a or b except {excepted}", words)
+      == shown(excepted, words).map(list => "one(a | b) except({list})")
+  }
+}
+
+test "any text is read or refused, and spans stay inside it" (text: Text, name: Text) {
+  parsed = prose_lists.parse(text, Vocabulary.english([name]), limit: 3) catch _ { return }
+  for reading in readings_of(parsed) {
+    for item in all_items(reading) {
+      expect text.slice(item.span.start, item.span.end) is not none
+    }
+  }
+}
+
+test "odd characters in any order are read or refused" {
+  characters = "aé1s -\u{2011}.…,;:()[\"'’“”&".char_list()
+  words = Vocabulary.english(["a,", "(s", "-1"])
+  var rng = random.new(4)
+  for _ in 0..20_000 {
+    var text = ""
+    for _ in 0..rng.below(12) { text.push_char(characters[rng.below(characters.size)]) }
+    parsed = prose_lists.parse(text, words, limit: 3) catch _ { continue }
+    spans = all_items(readings_of(parsed)[0]).map(item => item.span)
+    for at, byte in text.bytes {
+      if byte.is_letter() or byte.is_digit() {
+        expect spans.count(span => span.start <= at < span.end) == 1
+      }
+    }
+  }
+}

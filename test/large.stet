@@ -1,0 +1,52 @@
+// Parses phrases of about a megabyte, in the shapes that could take more than linear time or stack.
+
+import prose_lists { Vocabulary }
+
+const repeats = 100_000
+
+// A phrase is `piece` many times over, and then `ending`.
+type Case { piece: Str, ending: Str, item_count: Int }
+
+const cases: [Case] = [
+  Case { piece: "dark red, ", ending: "or blue", item_count: repeats + 1 },
+  Case { piece: "a and b or ", ending: "c", item_count: 2 * repeats + 1 },
+  Case { piece: "a, and b, or ", ending: "c", item_count: 2 * repeats + 1 },
+  Case { piece: "a or b and c; ", ending: "d", item_count: 3 * repeats + 1 },
+  Case { piece: "either a or b and ", ending: "c", item_count: 2 * repeats + 1 },
+  Case { piece: "either a, ", ending: "or b", item_count: repeats + 1 },
+  Case { piece: "pre-, ", ending: "or post-sale", item_count: repeats + 1 },
+  Case { piece: "a except b, ", ending: "c except d", item_count: repeats + 1 },
+  Case { piece: "a (or b) ", ending: "(or c)", item_count: 2 },
+  Case { piece: "Research and ", ending: "Development", item_count: repeats },
+  Case { piece: "'a boys' ", ending: "x", item_count: 1 },
+  Case { piece: ". . . ", ending: "x", item_count: 1 },
+  Case { piece: "etc., ", ending: "x", item_count: 1 },
+]
+
+fn check(label: Str, phrase: Str, item_count: Int) -> Bool {
+  vocabulary = Vocabulary.english(["Research and Development"])
+  started = Clock.monotonic()
+  counts: List<Int> = match prose_lists.parse(phrase, vocabulary, limit: 3) {
+    :settled(node) => [node.items().size]
+    :ambiguous(rivals) => rivals.readings.map(node => node.items().size)
+  }
+
+  Console.print("{label}: {phrase.size} bytes, {counts} items, {Clock.monotonic() - started}")
+  counts.all(count => count == item_count)
+}
+
+fn main() -> u8 {
+  var passed = true
+  for case in cases {
+    phrase = case.piece.repeat(repeats) + case.ending
+    if not check(case.piece, phrase, case.item_count) { passed = false }
+  }
+
+  if not check("nested quotes", "“".repeat(repeats) + "”".repeat(repeats), 1) { passed = false }
+
+  depth = prose_lists.max_bracket_depth
+  nested = "a or (".repeat(depth) + "b, ".repeat(repeats) + ")".repeat(depth)
+  if not check("nested brackets", nested, depth + repeats) { passed = false }
+
+  if passed { 0 } else { 1 }
+}

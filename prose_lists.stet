@@ -18,7 +18,7 @@ pub type Span = tree.Span
 
 pub type ParseError = errors.ParseError
 
-pub const max_bracket_depth = errors.max_bracket_depth
+pub const max_nesting = errors.max_nesting
 
 pub type JoiningWord = vocabularies.JoiningWord
 pub type Role = vocabularies.Role

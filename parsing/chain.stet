@@ -5,6 +5,7 @@
 // grouping comes from exactly one series of such choices, so there are no repeats or dead ends.
 
 import ./choices { Choices }
+import ./errors { ParseError, max_nesting }
 import ./tree { Group, Kind, Node }
 
 // What joins an operand to the one before it.
@@ -65,6 +66,9 @@ pub fn group(take operands: List<Operand>, edit choices: Choices) -> Chain {
       }
 
       builder.join(kind, is_stated: link.kind is not none)
+      if builder.open.size > max_nesting {
+        fail ParseError.too_deep(operand.node.items()[0].span.start)
+      }
     }
 
     builder.last = Member {

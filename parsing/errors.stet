@@ -1,7 +1,8 @@
-// Why a phrase can't be read. Each case holds the offset of an opening mark.
+// Why a phrase can't be read. Each case holds a byte offset in the phrase.
 
-// Brackets are read by recursion, and this keeps a hostile phrase from using up the stack.
-pub const max_bracket_depth = 100
+// How deep brackets can nest, and how deep conjunctions can within one pair of them. Trees are
+// walked by recursion, and this keeps a hostile phrase from using up the stack.
+pub const max_nesting = 100
 
 // Guessing where an unclosed mark ends could split a passage, or merge items that are separate.
 pub type ParseError = unclosed_quote(Size) | unclosed_bracket(Size) | too_deep(Size)
@@ -11,7 +12,7 @@ pub ParseError is Shown {
     match self {
       :unclosed_quote(at) => "the quotation mark at byte {at} is never closed"
       :unclosed_bracket(at) => "the bracket at byte {at} is never closed"
-      :too_deep(at) => "the bracket at byte {at} is nested more than {max_bracket_depth} deep"
+      :too_deep(at) => "the list is nested more than {max_nesting} deep at byte {at}"
     }
   }
 }

@@ -1,7 +1,7 @@
 // Finds the joining words and the punctuation in a phrase. Everything else is text.
 
 import unicode
-import ./errors { ParseError, max_bracket_depth }
+import ./errors { ParseError, max_nesting }
 import ./pieces { Piece }
 import ./protection
 import ./tree { Span }
@@ -33,7 +33,7 @@ pub fn scan(phrase: Str, vocabulary: Vocabulary) -> Source {
     piece = all[at]
     is_free = scanner.is_free(at, 1)
     if is_free and closer_of(piece.key) is some(closer) {
-      if open.size == max_bracket_depth { fail ParseError.too_deep(piece.span.start) }
+      if open.size == max_nesting { fail ParseError.too_deep(piece.span.start) }
       open.push(OpenBracket { start: piece.span.start, closer, first_token: tokens.size })
       at += 1
     } else if is_free and open.last()?.closer == piece.key {

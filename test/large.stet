@@ -44,9 +44,14 @@ fn main() -> u8 {
 
   if not check("nested quotes", "“".repeat(repeats) + "”".repeat(repeats), 1) { passed = false }
 
-  depth = prose_lists.max_bracket_depth
+  depth = prose_lists.max_nesting
   nested = "a or (".repeat(depth) + "b, ".repeat(repeats) + ")".repeat(depth)
   if not check("nested brackets", nested, depth + repeats) { passed = false }
+
+  // Each pair of brackets holds the deepest tree that it can.
+  deepest =
+    ("either a or both b and ".repeat(depth / 2) + "(").repeat(depth) + "c" + ")".repeat(depth)
+  if not check("deepest tree", deepest, depth * depth + 1) { passed = false }
 
   if passed { 0 } else { 1 }
 }

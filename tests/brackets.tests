@@ -43,7 +43,7 @@ test "a bracket that's never closed is refused" {
 }
 
 test "brackets nest up to the limit" {
-  depth = prose_lists.max_bracket_depth
+  depth = prose_lists.max_nesting
   expect settled("a or (".repeat(depth) + "b" + ")".repeat(depth))
     == "one(a | ".repeat(depth) + "b" + ")".repeat(depth)
   expect settled("(".repeat(depth + 1) + ")".repeat(depth + 1)) fails :too_deep(100)

@@ -38,3 +38,9 @@ test "an opening word with no partner is text" {
   expect settled("tea, coffee or both") == "one(tea | coffee | both)"
   expect settled("both (except Sundays)") == "both except(Sundays)"
 }
+
+test "pairs nest up to the same limit as brackets" {
+  nested = "either a or both b and ".repeat(50)
+  expect settled("{nested}c") == "one(a | all(b | ".repeat(50) + "c" + "))".repeat(50)
+  expect settled("{nested}either c or d") fails :too_deep(1162)
+}

@@ -79,7 +79,7 @@ fn text_from_spans(phrase: Str, item: Item) -> Text {
 
 fn check_rules(fragments: [Fragment], words: Vocabulary) {
   phrase = phrase_of(fragments)
-  if phrase.deepest > prose_lists.max_bracket_depth {
+  if phrase.deepest > prose_lists.max_nesting {
     expect prose_lists.parse(phrase.text, words, limit: 20) fails :too_deep(_)
     return
   }

@@ -12,8 +12,9 @@ pub fn end_of(clause: [Term], start: Size) -> Size {
   rest = clause[start + 1..]
   inside = rest[..rest.find_where(term => term.begins_exception) else rest.size]
 
-  // Commas set it off, as in "weekdays, except holidays, and Saturdays".
-  if clause[start].link.has_punctuation and inside.find_where(has_comma) is some(at) {
+  // Commas set it off, as in "weekdays, except holidays, and Saturdays". Punctuation before
+  // a clause's first term is a semicolon, and doesn't count.
+  if start > 0 and has_comma(clause[start]) and inside.find_where(has_comma) is some(at) {
     if inside[at].link.kind is not none and not inside[at].trails_off() { return start + 1 + at }
   }
 

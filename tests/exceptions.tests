@@ -23,6 +23,7 @@ test "the list resumes after an exception that commas set off" {
     == "one(Sun | weekdays except(all(holidays | strikes)) | Sat)"
   expect settled("fruit, except figs, dates, and limes")
     == "fruit except(all(figs | dates | limes))"
+  expect settled("fruit; except figs, and dates") == "fruit except(all(figs | dates))"
   expect settled("fruit, except figs, and so on") == "fruit except(figs etc)"
 }
 

@@ -32,6 +32,10 @@ pub fn find(phrase: Str) -> Quotes {
   quotes
 }
 
+pub fn is_opener(text: Str) -> Bool { styles.any(style => text == "{style.opener}") }
+
+pub fn is_closer(text: Str) -> Bool { styles.any(style => style.closers.contains(text)) }
+
 fn Quotes.add_style(edit self, phrase: Str, style: Style) {
   // `doubtful` is the start of a passage whose closing mark may have been a plural's apostrophe, as
   // in 'the boys' club'. If another closing mark turns up, the passage goes on to that one.

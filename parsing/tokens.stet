@@ -4,6 +4,7 @@ import unicode
 import ./errors { ParseError, max_nesting }
 import ./pieces { Piece }
 import ./protection
+import ./quotes
 import ./tree { Span }
 import ./vocabulary { Role, Vocabulary }
 
@@ -45,6 +46,10 @@ pub fn scan(phrase: Str, vocabulary: Vocabulary) -> Source {
     } else if scanner.is_full_stop(at) {
       at += 1
     } else {
+      if scanner.follows_quoted_comma(at) {
+        tokens.push(Token { symbol: :comma, span: Span { ..piece.span, end: piece.span.start } })
+      }
+
       (symbol, size) = scanner.symbol_at(at)
       span = Span { start: piece.span.start, end: all[at + size - 1].span.end }
       tokens.push(Token { symbol, span })
@@ -131,6 +136,18 @@ fn Scanner.is_full_stop(self, at: Size) -> Bool {
     and dot.span.end == initial.span.start
     and initial.key.char_count() == 1
     and initial.key.chars.all(char => unicode.is_letter(char)))
+}
+
+// Whether a quoted passage begins here, just after one that ends in a comma. American style writes
+// a list that way: "Emma," "Dune," and "Ulysses".
+fn Scanner.follows_quoted_comma(self, at: Size) -> Bool {
+  [.., comma, closer, opener] = @pieces[..at + 1] else return false
+  comma.key == ","
+    and quotes.is_closer(closer.key)
+    and quotes.is_opener(opener.key)
+    and @is_protected[comma.span.start]
+    and @is_protected[opener.span.start]
+    and not @is_protected[closer.span.end]
 }
 
 // Whether these pieces are all outside the parts that are never split.

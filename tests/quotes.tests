@@ -45,3 +45,11 @@ test "a passage that's never closed is refused, unless a name accounts for its m
   expect settled("«a, “b") fails :unclosed_quote(0)
   expect settled(`x"y, "a, b"`, Vocabulary.english([`x"y`])) == `all(x"y | "a, b")`
 }
+
+test "a comma inside a closing mark divides that passage from the next" {
+  expect settled(`"Emma," “Dune,” or "Ulysses"`) == `one("Emma," | “Dune,” | "Ulysses")`
+
+  whole = each(`"Hello," he said`, `"Emma" "Dune"`, `«"a," "b"»`)
+  expect settled(whole) == whole
+  expect settled(`"a," "b"`, Vocabulary.english([`"a," "b"`])) == `"a," "b"`
+}

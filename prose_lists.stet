@@ -40,6 +40,12 @@ pub type Parsed = settled(Node) | ambiguous(Rivals)
 
 // Reads a phrase as a list. Each reading that's returned costs one pass over the phrase.
 pub fn parse(phrase: Str, vocabulary: Vocabulary, limit: Limit) -> Parsed fails ParseError {
+  // There's a real rival, returned or left out, and none is left out while there's room for it.
+  claim if succeeds and result is :ambiguous(rivals) {
+    1 <= rivals.readings.size <= limit
+      and if rivals.has_more { rivals.readings.size == limit } else { rivals.readings.size >= 2 }
+  }
+
   source = tokens.scan(phrase, vocabulary)
   var choices = Choices.new()
   first = reader.read_phrase(source, edit choices)

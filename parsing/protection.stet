@@ -11,22 +11,40 @@ import ./vocabulary { Vocabulary }
 // Says for each byte of the phrase whether it's protected. Parts that overlap are all protected,
 // since choosing between two names would split the other.
 pub fn find(phrase: Str, all: [Piece], vocabulary: Vocabulary) -> List<Bool> {
-  var is_protected = List.filled(phrase.size, false)
-  for at, piece in all {
-    if vocabulary.names.matches(all[at..]).last() is some(name) {
-      cover(edit is_protected, Span {
-        start: piece.span.start,
-        end: all[at + name.size - 1].span.end,
-      })
-    }
-
-    if piece.key == "," and is_between_digits(phrase, piece.span) {
-      cover(edit is_protected, piece.span)
+  claim if succeeds { result.size == phrase.size }
+  claim if succeeds {
+    every piece in all {
+      if is_in_number(phrase, piece) { is_covered(result, piece.span) }
     }
   }
 
+  claim if succeeds {
+    every passage in quotes.find(phrase).passages { is_covered(result, passage) }
+  }
+
+  claim if succeeds {
+    every at in 0..all.size {
+      if name_at(all, at, vocabulary) is some(name) { is_covered(result, name) }
+    }
+  }
+
+  var is_protected = List.filled(phrase.size, false)
+  for at, piece in all {
+    invariant every done in 0..at {
+      if name_at(all, done, vocabulary) is some(name) { is_covered(is_protected, name) }
+    }
+
+    if name_at(all, at, vocabulary) is some(name) { cover(edit is_protected, name) }
+    if is_in_number(phrase, piece) { cover(edit is_protected, piece.span) }
+  }
+
   quoted = quotes.find(phrase)
-  for passage in quoted.passages { cover(edit is_protected, passage) }
+  for index, passage in quoted.passages {
+    invariant every done in quoted.passages[..index] { is_covered(is_protected, done) }
+
+    cover(edit is_protected, passage)
+  }
+
   if quoted.unclosed.filter(at => not is_protected[at]).min() is some(at) {
     fail ParseError.unclosed_quote(at)
   }
@@ -34,13 +52,30 @@ pub fn find(phrase: Str, all: [Piece], vocabulary: Vocabulary) -> List<Bool> {
   is_protected
 }
 
+spec fn is_covered(is_protected: [Bool], span: Span) -> Bool {
+  every at in span.start..span.end { at < is_protected.size and is_protected[at] }
+}
+
 fn cover(edit is_protected: List<Bool>, span: Span) {
+  // It protects exactly this span, and never takes protection away.
+  claim is_protected.size == old is_protected.size
+  claim every at, was_protected in old is_protected {
+    is_protected[at] == (was_protected or span.start <= at < span.end)
+  }
+
   for at in span.start..span.end { is_protected[at] = true }
 }
 
-fn is_between_digits(phrase: Str, span: Span) -> Bool {
-  pieces.char_before(phrase, span.start) is some(before)
+// Returns the longest known name that begins at this piece.
+fn name_at(all: [Piece], at: Size, vocabulary: Vocabulary) -> Span? {
+  name = try vocabulary.names.matches(all[at..]).last()
+  Span { start: all[at].span.start, end: all[at + name.size - 1].span.end }
+}
+
+fn is_in_number(phrase: Str, piece: Piece) -> Bool {
+  piece.key == ","
+    and pieces.char_before(phrase, piece.span.start) is some(before)
     and unicode.is_digit(before)
-    and pieces.char_at(phrase, span.end) is some(after)
+    and pieces.char_at(phrase, piece.span.end) is some(after)
     and unicode.is_digit(after)
 }

@@ -15,13 +15,13 @@ pub fn read_phrase(source: Source, edit choices: Choices) -> Node {
 }
 
 fn read_tokens(source: Source, tokens: [Token], edit choices: Choices) -> Node {
+  // allow(may-not-terminate): each round goes inside a pair of brackets, and the scanner limits
+  // their depth.
   read_list(source, terms.split(tokens, follows_item: false), edit choices)
 }
 
 // Each clause is finished before the clauses are joined, so no comma reaches past a semicolon.
 fn read_list(source: Source, list: [Term], edit choices: Choices) -> Node {
-  // allow(may-not-terminate): each round goes inside a pair of brackets, and the scanner limits
-  // their depth.
   var clauses = List<Operand>(), start = 0
   for end in 1..=list.size {
     if end < list.size and not list[end].begins_clause { continue }

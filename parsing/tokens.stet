@@ -70,6 +70,10 @@ table closer_of(opener: Str) -> Str? {
 
 // Returns the symbol that begins at a piece, and how many pieces it takes.
 fn Scanner.symbol_at(self, at: Size) -> (Symbol, Size) {
+  // Nothing that's protected is taken for a comma, a semicolon or any part of a joining word.
+  claim result.0 is :text
+    or every index in at..at + result.1 { not @is_protected[@pieces[index].span.start] }
+
   if not @is_free(at, 1) { return (:text, 1) }
   if @pieces[at].key == "," { return (:comma, 1) }
   if @pieces[at].key == ";" { return (:semicolon, 1) }

@@ -40,7 +40,7 @@ pub type Parsed = settled(Node) | ambiguous(Rivals)
 
 // Reads a phrase as a list. Each reading that's returned costs one pass over the phrase.
 pub fn parse(phrase: Str, vocabulary: Vocabulary, limit: Limit) -> Parsed fails ParseError {
-  // There's a real rival, returned or left out, and none is left out while there's room for it.
+  // The limit is kept, and `has_more` is only set once it has been reached.
   claim if succeeds and result is :ambiguous(rivals) {
     1 <= rivals.readings.size <= limit
       and if rivals.has_more { rivals.readings.size == limit } else { rivals.readings.size >= 2 }

@@ -20,7 +20,7 @@ pub fn end_of(clause: [Term], start: Size) -> Size {
 
   // A later item has an exception of its own, as in "fruit except figs, vegetables except leeks".
   if rest.get(inside.size) is some(next) and next.link.is_absent() and not inside.is_empty() {
-    return start + 1 + (inside.find_last_where(has_comma) else inside.size - 1)
+    return start + inside.size
   }
 
   start + 1 + inside.size

@@ -34,6 +34,13 @@ test "items can have exceptions of their own" {
     == "one(fruit except(figs) | greens except(kale))"
 }
 
+test "the list resumes at the item that has its own exception, and no sooner" {
+  expect settled("everything except nuts, eggs and dairy other than butter")
+    == "all(everything except(all(nuts | eggs)) | dairy except(butter))"
+  expect settled("fruit except figs, dates or limes or greens except kale")
+    == "one(fruit except(one(figs | dates | limes)) | greens except(kale))"
+}
+
 test "a list can have several exceptions" {
   expect settled("a or b except c, d and excluding e") == "one(a | b) except(all(c | d) | e)"
   expect settled("price excluding tax excluding tips") == "price except(tax | tips)"

@@ -15,3 +15,15 @@ pub fn readings(phrase: Str, vocabulary: Vocabulary = Vocabulary.english()) -> L
 pub fn settled(phrase: Str, vocabulary: Vocabulary = Vocabulary.english()) -> Text {
   readings(phrase, vocabulary).join(" <or> ")
 }
+
+// Returns every list of these choices that has at most `up_to` items, shortest first.
+pub fn sequences<T: Plain>(choices: [T], up_to: Int) -> List<List<T>> {
+  var found: List<List<T>> = [[]]
+  var at = 0
+  while found[at].size < up_to {
+    for choice in choices { found.push(found[at] + [choice]) }
+    at += 1
+  }
+
+  found
+}

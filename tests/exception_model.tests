@@ -1,0 +1,90 @@
+// Rule 6: what's named as an exception is never listed as included. The items here are 0, 1, 2 and
+// so on, and a model says which of them are included.
+
+import prose_lists { Node, Vocabulary }
+import ./helpers { nodes, sequences }
+
+// What comes before an item. `mark` is its punctuation.
+table Gap       | text: Str        | mark: Str | joins: Bool | excepts: Bool {
+  comma         | ","              | ","       | false       | false
+  and_word      | " and"           | ""        | true        | false
+  or_word       | " or"            | ""        | true        | false
+  comma_and     | ", and"          | ","       | true        | false
+  semicolon     | ";"              | ";"       | false       | false
+  except_word   | " except"        | ""        | false       | true
+  comma_except  | ", other than"   | ","       | false       | true
+  and_except    | " and excluding" | ""        | true        | true
+  clause_except | "; but not"      | ";"       | false       | true
+}
+
+fn phrase_of(gaps: [Gap]) -> Text {
+  var phrase = "0"
+  for at, gap in gaps { phrase.add("{gap.text} {at + 1}") }
+  phrase
+}
+
+// Follows "How far does an exception run?" in NOTES.md, from left to right.
+fn model_included(gaps: [Gap]) -> List<Text> {
+  var included: List<Text> = ["0"]
+  var is_excepting = false, is_set_off = false
+  for at, gap in gaps {
+    if gap.mark == ";" or gap.excepts {
+      is_excepting = gap.excepts
+      is_set_off = gap.mark == ","
+    } else if is_excepting {
+      ends_aside = is_set_off and gap == :comma_and
+      has_own = gaps.get(at + 1) == Gap.except_word
+      if ends_aside or has_own { is_excepting = false }
+      if gap.mark == "," { is_set_off = false }
+    }
+
+    if not is_excepting { included.push("{at + 1}") }
+  }
+
+  included
+}
+
+fn included(node: Node) -> List<Text> { node.items().map(item => item.text) }
+
+fn excepted(node: Node) -> List<Text> {
+  inner: List<Text> = if node.content is :group(group) {
+    group.members.flat_map(excepted)
+  } else {
+    []
+  }
+
+  inner + node.exceptions.flat_map(included)
+}
+
+fn check(gaps: [Gap], words: Vocabulary) {
+  expected = model_included(gaps)
+  others = List.filled_by(gaps.size + 1, at => "{at}").filter(item => not expected.has(item))
+  phrase = phrase_of(gaps)
+  for reading in nodes(phrase, words) {
+    expect (phrase, included(reading)) == (phrase, expected)
+    expect (phrase, excepted(reading).sorted()) == (phrase, others.sorted())
+  }
+}
+
+test "every phrase of up to five items includes just what the model does" {
+  set_time_limit(120s)
+  words = Vocabulary.english()
+  for gaps in sequences(Gap.all, up_to: 4) { check(gaps, words) }
+}
+
+type Gaps = List<Gap> where it.size <= 12
+
+test "longer phrases include just what the model does" (gaps: Gaps) {
+  check(gaps, Vocabulary.english())
+}
+
+// This doesn't use the model. Whatever comes before and after it, the middle of "except a, b, c" is
+// left out.
+test "no other exception lets in an item from the middle of one" (before: Gaps, after: Gaps) {
+  middle = each("a, b, c", "a, b and c", "a, b, or c", "a and b or c", "a or b, c")
+  word = each(" except", ", except", "; except")
+  phrase = "{phrase_of(before)}{word} {middle}{phrase_of(after).trim_prefix("0")}"
+  for reading in nodes(phrase) {
+    expect not included(reading).has("a") and not included(reading).has("b")
+  }
+}

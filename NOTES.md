@@ -1,10 +1,11 @@
 # Notes
 
 ## Open questions about the spec
+- **Should an item with its own exception resume the list?** It does, so `everything except nuts, eggs and dairy other than butter` leaves out nuts and eggs but **includes dairy**, which its writer probably meant to rule out. Only the meaning of the words tells it from `fruit except figs, dates and greens except kale`. Never resuming there would be safer for rule 6, and would leave out the greens.
 - **Is a list with no joining word all-of or one-of?** `red, green, blue` is marked all-of, with `is_stated` false.
 - **Is `1,2,3` a number?** A comma with a digit on each side never divides, so it stays one item, as `1,000` and `3,5` do.
 - **How much does a comma settle?** `a, b and c, or d` may have three options or two, so both come back as rivals. So do both readings of `eggs and toast, tea or coffee`. A conjunction that isn't in the last segment before `, and`, `, or` or the end stays within its own commas.
-- **How far does an exception run?** To the next semicolon or closing bracket, so `fruit except figs, and nuts` leaves out nuts. The list resumes only after an exception that commas set off (`weekdays, except holidays, and Saturdays`), or at an item with an exception of its own (`fruit except figs, vegetables except leeks`).
+- **How far does an exception run?** To the next semicolon or closing bracket, so `fruit except figs, and nuts` leaves out nuts. The list resumes only after an exception that commas set off (`weekdays, except holidays, and Saturdays`), or at an item with an exception of its own (`fruit except figs, vegetables except leeks`). It never resumes in a clause that begins with an exception, or at an item that "both", "either" or a hanging hyphen ties to the one before it.
 - **Are words shared without a hyphen?** No. Only a dictionary could tell `red and white wine` from `bread and white wine`.
 
 ## Rules that must always hold

@@ -1,29 +1,44 @@
 // Decides how far an exception such as "except apples and pears" runs.
 
+import ./hyphens
 import ./terms { Term }
 
 // Returns the position just past the exception that begins at `start`. It runs to the end of its
 // clause unless something shows that the list resumes, since leaving out too much does less harm
 // than including what was ruled out.
-pub fn end_of(clause: [Term], start: Size) -> Size {
+pub fn end_of(clause: [Term], start: Size, phrase: Str) -> Size {
   require start < clause.size
   claim start < result <= clause.size
 
   rest = clause[start + 1..]
   inside = rest[..rest.find_where(term => term.begins_exception) else rest.size]
+  end = start + 1 + inside.size
 
-  // Commas set it off, as in "weekdays, except holidays, and Saturdays". Punctuation before
-  // a clause's first term is a semicolon, and doesn't count.
-  if start > 0 and has_comma(clause[start]) and inside.find_where(has_comma) is some(at) {
+  // In "anything but nuts and dairy other than butter", there's no list to resume.
+  if clause[0].begins_exception { return end }
+
+  // Commas set it off, as in "weekdays, except holidays, and Saturdays".
+  if has_comma(clause[start]) and inside.find_where(has_comma) is some(at) {
     if inside[at].link.kind is not none and not inside[at].trails_off() { return start + 1 + at }
   }
 
   // A later item has an exception of its own, as in "fruit except figs, vegetables except leeks".
-  if rest.get(inside.size) is some(next) and next.link.is_absent() and not inside.is_empty() {
-    return start + inside.size
+  if clause.get(end) is some(next) and next.link.is_absent() and not inside.is_empty() {
+    if stands_alone(clause[end - 1], after: clause[start..end - 1], phrase) { return end - 1 }
   }
 
-  start + 1 + inside.size
+  end
 }
 
 fn has_comma(term: Term) -> Bool { term.link.has_punctuation }
+
+// Whether a term is an item that makes sense without those before it. The last ones in "both figs
+// and dates" and "pre- and post-sale" don't.
+fn stands_alone(term: Term, after: [Term], phrase: Str) -> Bool {
+  if term.trails_off() { return false }
+  if hyphens.may_share(after[after.size - 1].text(phrase), term.text(phrase)) { return false }
+
+  kind = term.link.kind else return true
+  unpaired = after[after.find_last_where(earlier => earlier.link.kind == kind) else 0..]
+  not unpaired.any(earlier => earlier.opener()?.kind == kind)
+}

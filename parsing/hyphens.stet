@@ -32,6 +32,12 @@ pub fn restore(edit operands: [Operand], source: Source) {
   }
 }
 
+// Whether a hyphen hangs between the texts of two neighboring items.
+pub fn may_share(before: Str, after: Str) -> Bool {
+  (pieces.char_before(before, before.size) is some(last) and is_hyphen(last))
+    or (pieces.char_at(after, 0) is some(first) and is_hyphen(first))
+}
+
 // Items that share words belong together, whatever commas or other conjunctions are around them.
 fn tie(edit sharers: [Operand]) {
   [kind] = Kind.all.filter(kind => sharers[1..].any(sharer => sharer.link.kind == kind)) else return

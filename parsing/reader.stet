@@ -40,7 +40,7 @@ fn read_clause(source: Source, clause: [Term], edit choices: Choices) -> Node {
   var items_have_own = false, at = 0
   while at < clause.size {
     if clause[at].begins_exception {
-      end = exceptions.end_of(clause, at)
+      end = exceptions.end_of(clause, at, source.phrase)
       excepted = clause[at..end].map(term => read_operand(source, term, edit choices))
       pending.push(join_terms(source, excepted, edit choices))
       at = end

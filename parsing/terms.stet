@@ -12,6 +12,12 @@ pub data Term {
   tokens: [Token],
 }
 
+pub fn Term.text(self, phrase: Str) -> Str {
+  from phrase
+
+  phrase[@tokens[0].span.start..@tokens[@tokens.size - 1].span.end]
+}
+
 pub fn Term.trails_off(self) -> Bool { @tokens is [only] and only.symbol is :word(:trails_off(_)) }
 
 pub fn Term.opener(self) -> Opener? {

@@ -26,12 +26,13 @@ fn phrase_of(gaps: [Gap]) -> Text {
 // Follows "How far does an exception run?" in NOTES.md, from left to right.
 fn model_included(gaps: [Gap]) -> List<Text> {
   var included: List<Text> = ["0"]
-  var is_excepting = false, is_set_off = false
+  var is_excepting = false, is_set_off = false, has_list = true
   for at, gap in gaps {
+    if gap.mark == ";" { has_list = not gap.excepts }
     if gap.mark == ";" or gap.excepts {
       is_excepting = gap.excepts
       is_set_off = gap.mark == ","
-    } else if is_excepting {
+    } else if is_excepting and has_list {
       ends_aside = is_set_off and gap == :comma_and
       has_own = gaps.get(at + 1) == Gap.except_word
       if ends_aside or has_own { is_excepting = false }
@@ -66,10 +67,10 @@ fn check(gaps: [Gap], words: Vocabulary) {
   }
 }
 
-test "every phrase of up to five items includes just what the model does" {
+test "every phrase of up to six items includes just what the model does" {
   set_time_limit(120s)
   words = Vocabulary.english()
-  for gaps in sequences(Gap.all, up_to: 4) { check(gaps, words) }
+  for gaps in sequences(Gap.all, up_to: 5) { check(gaps, words) }
 }
 
 type Gaps = List<Gap> where it.size <= 12

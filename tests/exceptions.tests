@@ -41,6 +41,29 @@ test "the list resumes at the item that has its own exception, and no sooner" {
     == "one(fruit except(one(figs | dates | limes)) | greens except(kale))"
 }
 
+test "a clause that begins with an exception has no list to resume" {
+  expect settled("anything but nuts and dairy other than butter")
+    == "all() except(all(nuts | dairy) | butter)"
+  expect settled("fruit (except figs, dates except medjool)")
+    == "fruit except(all(figs | dates) | medjool)"
+  expect settled("except a, except b, and c") == "all() except(a | all(b | c))"
+}
+
+test "the list doesn't resume in the middle of a pair, or of items that share words" {
+  expect settled("x except both a and b except c") == "x except(all(a | b) | c)"
+  expect settled("x except either a, b or c except d") == "x except(one(a | b | c) | d)"
+  expect settled("x except pre- and post-sale except c")
+    == "x except(all(pre-sale | post-sale) | c)"
+  expect settled("x except state-owned or -run except c")
+    == "x except(one(state-owned | state-run) | c)"
+  expect settled("x except both a and b and y except c")
+    == "all(x except(all(a | b)) | y except(c))"
+}
+
+test "an exception's etc. stays with it" {
+  expect settled("x except a, etc. except b") == "x except(a etc | b)"
+}
+
 test "a list can have several exceptions" {
   expect settled("a or b except c, d and excluding e") == "one(a | b) except(all(c | d) | e)"
   expect settled("price excluding tax excluding tips") == "price except(tax | tips)"

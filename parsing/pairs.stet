@@ -7,6 +7,9 @@ import ./tree { Kind }
 pub fn settle(edit operands: [Operand], phrase: Str) {
   // The operands whose opening words are waiting, in order. There's at most one of each kind.
   var waiting = List<(Kind, Size)>()
+
+  // The kind of the pair that begins at each operand.
+  var begins = List<Kind?>.filled(operands.size, none)
   for at in 1..operands.size {
     if operands[at - 1].opener is some(opener) {
       waiting.retain(((kind, _)) => kind != opener.kind)
@@ -14,19 +17,24 @@ pub fn settle(edit operands: [Operand], phrase: Str) {
     }
 
     position = waiting.find_where(((kind, _)) => kind == operands[at].link.kind) else continue
-    (kind, start) = waiting[position]
-    waiting.truncate(position)
+    (kind, start) = waiting.remove(position)
     if not can_pair(operands[start + 1..at], kind) { continue }
 
+    // Pairs can't overlap, so an opening word inside this one has missed its chance.
+    waiting.truncate(position)
     drop_opener(edit operands[start], phrase)
 
     // In "either a, or b and c", the comma settles more than the pair would.
     if start == 0 and operands[at].link.has_punctuation { continue }
     bind(edit operands[start..at + 1], kind)
+    begins[start] = kind
+  }
 
-    // In "either a or b and either c or d", the second pair ends the first.
-    if start > 0 and operands[start - 1].link.is_paired and operands[start - 1].link.kind == kind {
-      operands[start - 1].link.is_tight = true
+  // In "either a or b and either c or d", the second pair ends the first.
+  for at in 1..operands.size {
+    edit link = operands[at - 1].link
+    if link.is_paired and begins[at] == link.kind and begins[at - 1] is none {
+      link.is_tight = true
     }
   }
 }

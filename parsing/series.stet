@@ -12,9 +12,15 @@ import ./tree { Kind, Node }
 // `kinds` has each kind of conjunction that's inside the segment.
 type Segment { link: Link, grouped: Chain, kinds: List<Kind> }
 
-// What a run's bare commas stand for: a kind of their own, or the kind of the group at this depth
-// in the last segment, which the other segments then join.
-type Commas = own_kind | joining(Size)
+// What a run's bare commas stand for.
+type Commas =
+  // The conjunction next to the run, or all-of if there's none.
+  | own_kind
+  // The same, when the last segment has that conjunction too, as in "a, b or c, or d". The list may
+  // end at either one.
+  | doubled
+  // The conjunction of the group at this depth in the last segment, which the other segments join.
+  | joining(Size)
 
 pub fn group(take operands: List<Operand>, edit choices: Choices) -> Node {
   if operands.is_empty() { return Node.empty() }
@@ -34,10 +40,11 @@ pub fn group(take operands: List<Operand>, edit choices: Choices) -> Node {
     kind = if is_last { conjunctions.last() } else { conjunctions.get(index) }
     var link = Link { kind: run[0].link.kind, reach }
     options = options_for_commas(run, kind)
-    nodes = apply(options[choices.pick(options.size)], run)
+    commas = options[choices.pick(options.size)]
+    nodes = apply(commas, run)
 
     // A bare comma stays in one group with the conjunction that it stands for.
-    reach = if nodes.size > 1 { 1 } else { none }
+    reach = if commas is :own_kind and nodes.size > 1 { 1 } else { none }
     for position, node in take nodes {
       outer.push(Operand { link, node })
       link = Link { kind, reach: if is_last or position > 0 { 1 } else { none }, is_tight: true }
@@ -57,10 +64,12 @@ fn options_for_commas(run: [Segment], kind: Kind?) -> List<Commas> {
   leading = run[run.size - 1].grouped.leading
   var joinings = List<Commas>()
   for depth, inner in leading {
-    if inner != kind and not earlier.has(inner) { joinings.push(:joining(depth)) }
+    if not earlier.has(inner) { joinings.push(:joining(depth)) }
   }
 
-  if kind is not none or joinings.is_empty() { return [Commas.own_kind] + joinings }
+  if joinings.first() != Commas.joining(0) { return [Commas.own_kind] + joinings }
+  if leading[0] == kind { return [Commas.doubled] + joinings[1..] }
+  if kind is not none { return [Commas.own_kind] + joinings }
 
   // "Eggs and toast, tea or coffee" mixes conjunctions, and may be one choice or two courses.
   if earlier.has(:all_of) { joinings.push(:own_kind) }

@@ -38,6 +38,19 @@ test "commas that could stand for either conjunction give rivals" {
   expect readings("a and b, c or d") == ["one(all(a | b) | c | d)", "all(all(a | b) | one(c | d))"]
 }
 
+test "a repeated conjunction leaves the commas undecided, whatever is inside its group" {
+  expect readings("a or b, c and d or e") == [
+    "all(one(a | b) | one(all(c | d) | e))",
+    "one(all(one(a | b) | c | d) | e)",
+    "all(one(a | b) | c | one(d | e))",
+  ]
+}
+
+test "a list can end at a conjunction though the same one follows" {
+  expect readings("a, b and c or d, and e").has("all(one(all(a | b | c) | d) | e)")
+  expect readings("a, and b, c or d, or e").has("one(all(a | one(b | one(c | d))) | e)")
+}
+
 test "conjunctions that all have commas settle nothing" {
   expect readings("a, and b, or c") == ["one(all(a | b) | c)", "all(a | one(b | c))"]
   expect readings("a, b, and c, or d") == ["one(all(a | b | c) | d)", "all(a | b | one(c | d))"]

@@ -39,6 +39,10 @@ test "an opening word with no partner is text" {
   expect settled("both (except Sundays)") == "both except(Sundays)"
 }
 
+test "an opening word with no partner doesn't disturb a later pair" {
+  expect settled("both parents, either a and b or c") == "all(both parents | one(all(a | b) | c))"
+}
+
 test "pairs nest up to the same limit as brackets" {
   nested = "either a or both b and ".repeat(50)
   expect settled("{nested}c") == "one(a | all(b | ".repeat(50) + "c" + "))".repeat(50)

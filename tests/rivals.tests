@@ -1,0 +1,62 @@
+// Rule 4: the rivals are all the groupings that nothing rules out, with none twice.
+
+import prose_lists { Kind, Parsed, Rivals, Vocabulary }
+import ./grouping_model { Gap, Slot, flattened, groupings, phrase_of }
+import ./helpers { nodes, sequences }
+
+fn numbers(count: Int) -> List<Text> { List.filled_by(count, at => "{at}") }
+
+fn check(slots: [Slot], words: Vocabulary) {
+  phrase = phrase_of(slots, numbers(slots.size))
+  readings = nodes(phrase, words)
+  expect (phrase, readings.map(node => flattened(node)).sorted())
+    == (phrase, groupings(slots).sorted())
+
+  // A limit only cuts that list short. It can't make a phrase look settled, or hide that it cut.
+  for limit in Set.of([1, max(readings.size - 1, 1), readings.size]) {
+    expected: Parsed = if readings is [only] {
+      :settled(only)
+    } else {
+      :ambiguous(Rivals { readings: readings[..limit], has_more: limit < readings.size })
+    }
+
+    expect prose_lists.parse(phrase, words, limit) == expected
+  }
+}
+
+const first_slot = Slot { gap: :comma }
+
+test "every list of up to six items has the model's groupings" {
+  set_time_limit(120s)
+  words = Vocabulary.english()
+  for gaps in sequences(Gap.all, up_to: 5) {
+    check([first_slot] + gaps.map(gap => Slot { gap }), words)
+  }
+}
+
+const openers: List<Kind?> = [none, :all_of, :one_of]
+
+test "so does every list of up to five with either and both" {
+  set_time_limit(120s)
+  words = Vocabulary.english()
+  steps = openers.flat_map(opener => Gap.all.map(gap => (opener, gap)))
+  for taken in sequences(steps, up_to: 4) {
+    var slots: List<Slot> = [first_slot]
+    for (opener, gap) in taken {
+      slots[slots.size - 1].opener = opener
+      slots.push(Slot { gap })
+    }
+
+    check(slots, words)
+  }
+}
+
+test "a pair isn't ended by one that's inside its last member" {
+  expect nodes("either 0 or both 1 or either 2 or 3 and 4 or 5 and 6")
+    .map(node => flattened(node))
+    .has("one(0 | all(one(all(one(1 | 2 | 3) | 4) | 5) | 6))")
+}
+
+type Slots = List<Slot> where 1 <= it.size <= 9
+
+test "so do longer lists" (slots: Slots) { check(slots, Vocabulary.english()) }

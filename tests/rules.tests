@@ -1,54 +1,8 @@
 // Tries the rules in NOTES.md on phrases that are made of fragments in any order.
 
-import prose_lists { Item, Node, Parsed, Span, Vocabulary }
+import prose_lists { Item, Node, Parsed, Vocabulary }
 import random
-
-// A fragment that `is_item` has to end up whole in exactly one item.
-table Fragment | text: Str             | is_item: Bool {
-  plain        | "red"                 | true
-  accented     | "thé vert"            | true
-  known_name   | "Salt, Oil; and (Co)" | true
-  quoted       | "\"x, y; or z)\""     | true
-  number       | "1,250,000"           | true
-  hanging      | "pre-"                | true
-  donor        | "post-sale"           | true
-  closed_donor | "postwar"             | true
-  leading      | "-run"                | true
-  comma        | ","                   | false
-  semicolon    | ";"                   | false
-  and_word     | "and"                 | false
-  or_word      | "or"                  | false
-  either       | "either"              | false
-  both         | "both"                | false
-  except_word  | "except"              | false
-  etc          | "etc."                | false
-  or_similar   | "or similar"          | false
-  open         | "("                   | false
-  close        | ")"                   | false
-}
-
-fn vocabulary() -> Vocabulary { Vocabulary.english([Fragment.known_name.text]) }
-
-// `whole` has the places of the fragments that are items.
-type Phrase { text: Text = "", whole: List<Span> = [], deepest: Int = 0 }
-
-fn phrase_of(fragments: [Fragment]) -> Phrase {
-  var phrase = Phrase {}, depth = 0
-  for fragment in fragments {
-    start = phrase.text.size
-    if fragment.is_item {
-      phrase.whole.push(Span { start, end: start + fragment.text.size })
-    }
-
-    phrase.text.add("{fragment.text} ")
-    if fragment == :open { depth += 1 }
-    if fragment == :close and depth > 0 { depth -= 1 }
-    phrase.deepest = max(phrase.deepest, depth)
-  }
-
-  phrase.text.add(")".repeat(depth))
-  phrase
-}
+import ./phrases { Fragment, add_strays, phrase_of, plain_list, vocabulary }
 
 fn readings_of(parsed: Parsed) -> List<Node> {
   match parsed {
@@ -117,41 +71,13 @@ test "every phrase of up to three fragments" {
   }
 }
 
-const item_fragments: List<Fragment> = Fragment.all.filter(fragment => fragment.is_item)
-
-const plain_links: List<List<Fragment>> = [
-  [:comma],
-  [:and_word],
-  [:or_word],
-  [:comma, :and_word],
-  [:comma, :or_word],
-]
-
-// Items with commas and conjunctions between them, which random fragments seldom are.
-fn plain_list(edit rng: random.Rng) -> List<Fragment> {
-  var fragments = List<Fragment>()
-  for at in 0..=rng.below(5) {
-    if at > 0 { fragments.extend(plain_links[rng.below(plain_links.size)]) }
-    if rng.below(4) == 0 {
-      fragments.push(if rng.below(2) == 0 { :either } else { :both })
-    }
-
-    fragments.push(item_fragments[rng.below(item_fragments.size)])
-  }
-
-  fragments
-}
-
 test "lists with a few stray fragments" {
   set_time_limit(120s)
   words = vocabulary()
   var rng = random.new(1)
   for _ in 0..5000 {
     var fragments = plain_list(edit rng) + [Fragment.or_word] + plain_list(edit rng)
-    for _ in 0..rng.below(5) {
-      fragments.insert(rng.below(fragments.size + 1), Fragment.all[rng.below(Fragment.all.size)])
-    }
-
+    add_strays(edit fragments, rng.below(5), edit rng)
     check_rules(fragments, words)
   }
 }

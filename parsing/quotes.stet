@@ -1,19 +1,19 @@
 // Finds quoted passages, and tells their marks from apostrophes and inch marks.
 
+import unicode
 import ./pieces
 import ./tree { Span }
 
 // A style's marks are paired without regard to those of other styles.
-type Style { opener: Char, closers: Str }
+type Style { openers: Str, closers: Str }
 
 const styles: [Style] = [
-  Style { opener: '"', closers: "\"" },
-  Style { opener: '“', closers: "”" },
-  Style { opener: '„', closers: "“”" },
-  Style { opener: '«', closers: "»" },
-  Style { opener: '「', closers: "」" },
-  Style { opener: '\'', closers: "'’" },
-  Style { opener: '‘', closers: "’'" },
+  Style { openers: "\"", closers: "\"" },
+  Style { openers: "“", closers: "”" },
+  Style { openers: "„", closers: "“”" },
+  Style { openers: "«", closers: "»" },
+  Style { openers: "「", closers: "」" },
+  Style { openers: "'‘", closers: "'’" },
 ]
 
 // A passage includes its marks. `unclosed` has the offsets of the opening marks that have no
@@ -26,25 +26,37 @@ type Mark { span: Span, before: Char, char: Char, after: Char }
 pub fn find(phrase: Str) -> Quotes {
   var quotes = Quotes {}
   for style in styles {
-    if phrase.contains("{style.opener}") { quotes.add_style(phrase, style) }
+    if not style.openers.chars.any(opener => phrase.contains("{opener}")) { continue }
+
+    // A straight mark that could do either opens an inner passage, if all of them then get closed.
+    marks = marks_of(phrase, style)
+    var paired = pair(phrase, marks, style, prefers_opening: true)
+    if not paired.unclosed.is_empty() {
+      paired = pair(phrase, marks, style, prefers_opening: false)
+    }
+
+    quotes.passages.append(take paired.passages)
+    if not style.is_single() { quotes.unclosed.append(take paired.unclosed) }
   }
 
   quotes
 }
 
-pub fn is_opener(text: Str) -> Bool { styles.any(style => text == "{style.opener}") }
+pub fn is_opener(text: Str) -> Bool { styles.any(style => style.openers.contains(text)) }
 
 pub fn is_closer(text: Str) -> Bool { styles.any(style => style.closers.contains(text)) }
 
-fn Quotes.add_style(edit self, phrase: Str, style: Style) {
+fn pair(phrase: Str, marks: [Mark], style: Style, prefers_opening: Bool) -> Quotes {
   // `doubtful` is the start of a passage whose closing mark may have been a plural's apostrophe, as
   // in 'the boys' club'. If another closing mark turns up, the passage goes on to that one.
-  var open = List<Size>(), doubtful: Size? = none
-  for mark in marks_of(phrase, style) {
+  var quotes = Quotes {}, open = List<Size>(), doubtful: Size? = none
+  for mark in marks {
     start = open.last() else doubtful
-    if start is some(from) and style.closes(mark) {
+    if start is some(from)
+        and style.closes(mark)
+        and not (prefers_opening and mark.may_open(from)) {
       _ = open.pop()
-      @add_passage(Span { start: from, end: mark.span.end })
+      quotes.add_passage(Span { start: from, end: mark.span.end })
       doubtful = if style.is_single() and mark.before is 's' | 'S' and mark.after.is_space() {
         from
       } else {
@@ -56,7 +68,8 @@ fn Quotes.add_style(edit self, phrase: Str, style: Style) {
     }
   }
 
-  if not style.is_single() { @unclosed.append(open) }
+  quotes.unclosed = open
+  quotes
 }
 
 // This drops the passages that the new one encloses, so that deep nesting takes linear time.
@@ -72,7 +85,7 @@ fn marks_of(phrase: Str, style: Style) -> List<Mark> {
   var marks = List<Mark>(), start = 0
   for char in phrase.chars {
     end = start + char.utf8_size()
-    if char == style.opener or style.is_closer(char) {
+    if style.is_opener(char) or style.is_closer(char) {
       before = pieces.char_before(phrase, start) else ' '
       after = pieces.char_at(phrase, end) else ' '
       marks.push(Mark { span: Span { start, end }, before, char, after })
@@ -84,12 +97,14 @@ fn marks_of(phrase: Str, style: Style) -> List<Mark> {
   marks
 }
 
-fn Style.is_single(self) -> Bool { @opener is '\'' | '‘' }
+fn Style.is_single(self) -> Bool { @is_opener('\'') }
+
+fn Style.is_opener(self, char: Char) -> Bool { @openers.chars.any(opener => opener == char) }
 
 fn Style.is_closer(self, char: Char) -> Bool { @closers.chars.any(closer => closer == char) }
 
 fn Style.opens(self, mark: Mark, rest: Str) -> Bool {
-  if mark.char != @opener { return false }
+  if not @is_opener(mark.char) { return false }
   if not @is_single() {
     return mark.char != '"' or not pieces.is_numeral(mark.before)
   }
@@ -108,6 +123,17 @@ fn Style.closes(self, mark: Mark) -> Bool {
 
   // A straight mark at the start of a word opens a passage inside the one that's open.
   mark.char != '"' or not (mark.before.is_space() and pieces.is_word_char(mark.after))
+}
+
+// Whether this could open a passage inside the one that begins at `outer`, as in "a ("$5, b") c".
+fn Mark.may_open(self, outer: Size) -> Bool {
+  follows_gap = @before.is_space()
+    or @before is '(' | '[' | '{' | ',' | ';'
+    or outer + @before.utf8_size() == @span.start
+  begins_word = pieces.is_word_char(@after)
+    or @after is '#' | '@'
+    or unicode.category(@after) is :currency_symbol | :open_punctuation
+  @char is '"' | '\'' and follows_gap and begins_word
 }
 
 // As in '80s.

@@ -1,4 +1,4 @@
-import prose_lists { Node, Vocabulary }
+import prose_lists { Item, Node, Vocabulary }
 
 pub fn nodes(phrase: Str, vocabulary: Vocabulary = Vocabulary.english()) -> List<Node> {
   match prose_lists.parse(phrase, vocabulary, limit: 1000) {
@@ -14,6 +14,19 @@ pub fn readings(phrase: Str, vocabulary: Vocabulary = Vocabulary.english()) -> L
 // Returns the reading of a phrase that should have only one.
 pub fn settled(phrase: Str, vocabulary: Vocabulary = Vocabulary.english()) -> Text {
   readings(phrase, vocabulary).join(" <or> ")
+}
+
+// Includes the items in details and exceptions, and checks the shape of the tree on the way.
+pub fn all_items(node: Node) -> List<Item> {
+  own: List<Item> = match node.content {
+    :item(item) => [item]
+    :group(group) => {
+      expect group.members.size != 1 and not group.members.any(member => member.is_empty())
+      group.members.flat_map(all_items)
+    }
+  }
+
+  own + (node.details + node.exceptions).flat_map(all_items)
 }
 
 // Returns every list of these choices that has at most `up_to` items, shortest first.

@@ -24,12 +24,21 @@ test "marks inside a passage don't end it" {
     "“a “b, c” d, e”",
     `“12" pipe, red”`,
     `"a « b, c"`,
+    `"a ("b, c") d"`,
+    `"a "$5, c" d"`,
+    `""a, b""`,
+    "‘a 'b, c' d, e’",
     "'Ben's, and Jerry's'",
     "'fish 'n' chips, peas'",
     "'the boys' and girls' club, Leeds'",
   )
 
   expect settled("{passage} or x") == "one({passage} | x)"
+}
+
+test "a mark that could open an inner passage closes the outer one if nothing else does" {
+  expect settled(`"Hello,"he said, x`) == `all("Hello,"he said | x)`
+  expect settled("'a, b,'(1815), x") == "all('a, b,'(1815) | x)"
 }
 
 test "apostrophes and inch marks quote nothing" {

@@ -2,6 +2,7 @@
 
 import prose_lists { Item, Node, Parsed, Vocabulary }
 import random
+import ./helpers { all_items }
 import ./phrases { Fragment, add_strays, phrase_of, plain_list, vocabulary }
 
 fn readings_of(parsed: Parsed) -> List<Node> {
@@ -9,19 +10,6 @@ fn readings_of(parsed: Parsed) -> List<Node> {
     :settled(node) => [node]
     :ambiguous(rivals) => rivals.readings
   }
-}
-
-// Includes the items in details and exceptions, and checks the shape of the tree on the way.
-fn all_items(node: Node) -> List<Item> {
-  own: List<Item> = match node.content {
-    :item(item) => [item]
-    :group(group) => {
-      expect group.members.size != 1 and not group.members.any(member => member.is_empty())
-      group.members.flat_map(all_items)
-    }
-  }
-
-  own + (node.details + node.exceptions).flat_map(all_items)
 }
 
 fn text_from_spans(phrase: Str, item: Item) -> Text {

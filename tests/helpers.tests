@@ -30,7 +30,7 @@ pub fn all_items(node: Node) -> List<Item> {
 }
 
 // Returns every list of these choices that has at most `up_to` items, shortest first.
-pub fn sequences<T: Plain>(choices: [T], up_to: Int) -> List<List<T>> {
+pub fn sequences<T: Owned + Copy>(choices: [T], up_to: Int) -> List<List<T>> {
   var found: List<List<T>> = [[]]
   var at = 0
   while found[at].size < up_to {

@@ -46,6 +46,23 @@ pub fn parse(phrase: Str, vocabulary: Vocabulary, limit: Limit) -> Parsed fails 
       and if rivals.has_more { rivals.readings.size == limit } else { rivals.readings.size >= 2 }
   }
 
+  // No rival is dropped: every reading that's made is returned, and the choices start once and move
+  // on once after each. The caller hears that there are no more just when they have run out.
+  claim if succeeds { readings_in(result).size == readings_made() }
+  claim if succeeds {
+    every at, reading in readings_in(result) { reader.read_phrase.calls[at].result == reading }
+  }
+
+  claim Choices.new.calls.size <= 1
+  claim before reader.read_phrase(_, _) {
+    Choices.advance.calls.size == readings_made() and not has_run_out()
+  }
+
+  claim before Choices.advance(_) { Choices.advance.calls.size + 1 == readings_made() }
+  claim if succeeds {
+    has_run_out() != (result is :ambiguous(rivals) and rivals.has_more)
+  }
+
   source = tokens.scan(phrase, vocabulary)
   var choices = Choices.new()
   first = reader.read_phrase(source, edit choices)
@@ -59,3 +76,14 @@ pub fn parse(phrase: Str, vocabulary: Vocabulary, limit: Limit) -> Parsed fails 
 
   :ambiguous(rivals)
 }
+
+spec fn readings_in(parsed: Parsed) -> [Node] {
+  match parsed {
+    :settled(node) => [node]
+    :ambiguous(rivals) => rivals.readings
+  }
+}
+
+spec fn readings_made() -> Int { reader.read_phrase.calls.size }
+
+spec fn has_run_out() -> Bool { Choices.advance returned false }

@@ -10,6 +10,21 @@ pub fn end_of(clause: [Term], start: Size, phrase: Str) -> Size {
   require start < clause.size
   claim start < result <= clause.size
 
+  // It stops at the next exception. If it stops sooner, there was a list before it, and either
+  // commas set it off or the item at which it stops has an exception of its own.
+  claim every term in clause[start + 1..result] { not term.begins_exception }
+  claim if clause.get(result) is some(resumed) and not resumed.begins_exception {
+    is_set_off = clause[start].link.has_punctuation
+      and resumed.link.has_punctuation
+      and resumed.link.kind is not none
+      and every term in clause[start + 1..result] { not term.link.has_punctuation }
+    has_own = clause.get(result + 1) is some(next)
+      and next.begins_exception
+      and next.link.kind is none
+      and not next.link.has_punctuation
+    not clause[0].begins_exception and (is_set_off or has_own)
+  }
+
   rest = clause[start + 1..]
   inside = rest[..rest.find_where(term => term.begins_exception) else rest.size]
   end = start + 1 + inside.size

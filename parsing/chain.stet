@@ -6,7 +6,7 @@
 
 import ./choices { Choices }
 import ./errors { ParseError, max_nesting }
-import ./tree { Group, Kind, Node }
+import ./tree { Group, Kind, Node, Span, holders }
 
 // What joins an operand to the one before it.
 pub data Link {
@@ -49,8 +49,20 @@ type Builder { open: List<OpenGroup>, last: Member }
 type Cut = last | member(Size, Size)
 
 pub fn group(take operands: List<Operand>, edit choices: Choices) -> Chain {
+  claim if succeeds {
+    every part: Span { holders(result.node, part) == holders_in(old operands, part) }
+  }
+
   var builder = Builder { open: [], last: Member.blank() }, leading = List<Kind>()
   for index, operand in take operands {
+    invariant every part: Span {
+      builder.holders(part) == holders_in((old operands)[..index], part)
+    }
+
+    invariant if index == 0 {
+      every part: Span { holders(builder.last.node, part) == 0 }
+    }
+
     link = operand.link
     if index > 0 {
       kind = link.kind else Kind.all_of
@@ -80,6 +92,18 @@ pub fn group(take operands: List<Operand>, edit choices: Choices) -> Chain {
 
   builder.close_to(0)
   Chain { node: take builder.last.node, leading: leading.reversed() }
+}
+
+pub spec fn holders_in(operands: [Operand], part: Span) -> Int {
+  operands.sum(operand => holders(operand.node, part))
+}
+
+spec fn OpenGroup.holders(self, part: Span) -> Int {
+  @members.sum(member => holders(member.node, part))
+}
+
+spec fn Builder.holders(self, part: Span) -> Int {
+  @open.sum(open => open.holders(part)) + holders(@last.node, part)
 }
 
 fn Member.blank() -> Member { Member { node: Node.empty(), start: 0, is_tied: false } }
@@ -124,6 +148,8 @@ fn Builder.find_cut(self, start: Int) -> Cut {
 
 // Makes everything from the cut onward into `last`.
 fn Builder.cut_at(edit self, cut: Cut) {
+  claim every part: Span { @holders(part) == (old self).holders(part) }
+
   :member(level, position) = cut else return
   @close_to(level + 1)
   if position > 0 {
@@ -138,6 +164,9 @@ fn Builder.cut_at(edit self, cut: Cut) {
 
 // Finishes the innermost groups until `depth` are left open.
 fn Builder.close_to(edit self, depth: Int) {
+  claim every part: Span { @holders(part) == (old self).holders(part) }
+  claim if depth == 0 { @open.is_empty() }
+
   while @open.size > depth and @open.pop() is some(open) {
     (start, is_tied) = (open.members[0].start, open.members[0].is_tied)
     var members = List<Node>()
@@ -150,6 +179,9 @@ fn Builder.close_to(edit self, depth: Int) {
 
 // Moves `last` into a group of this kind, which is the innermost one if that will do.
 fn Builder.join(edit self, kind: Kind, is_stated: Bool) {
+  claim every part: Span { @holders(part) == (old self).holders(part) }
+  claim every part: Span { holders(@last.node, part) == 0 }
+
   if @open.last()?.kind != kind { @open.push(OpenGroup { kind, is_stated }) }
   edit open = @open[@open.size - 1]
 

@@ -5,9 +5,9 @@
 // either the one that follows the run, as in "a, b, or c", or one in its last segment, as in
 // "a, b or c".
 
-import ./chain { Chain, Link, Operand }
+import ./chain { Chain, Link, Operand, holders_in }
 import ./choices { Choices }
-import ./tree { Kind, Node }
+import ./tree { Kind, Node, Span, holders }
 
 // `kinds` has each kind of conjunction that's inside the segment.
 type Segment { link: Link, grouped: Chain, kinds: List<Kind> }
@@ -23,10 +23,20 @@ type Commas =
   | joining(Size)
 
 pub fn group(take operands: List<Operand>, edit choices: Choices) -> Node {
+  claim if succeeds {
+    every part: Span { holders(result, part) == holders_in(old operands, part) }
+  }
+
   if operands.is_empty() { return Node.empty() }
 
   var segments = List<Segment>()
-  for piece in take cut_before(operands, operand => operand.link.has_punctuation) {
+  pieces = cut_before(operands, operand => operand.link.has_punctuation)
+  spec all_pieces = pieces
+  for index, piece in take pieces {
+    invariant every part: Span {
+      holders_in_run(segments, part) == holders_in(all_pieces[..index].flat_map(done => done), part)
+    }
+
     link = piece[0].link
     kinds = Kind.all.filter(kind => piece[1..].any(operand => operand.link.kind == kind))
     segments.push(Segment { link, grouped: chain.group(piece, edit choices), kinds })
@@ -35,7 +45,12 @@ pub fn group(take operands: List<Operand>, edit choices: Choices) -> Node {
   runs = cut_before(segments, segment => segment.link.kind is not none)
   conjunctions = runs[1..].filter_map(run => run[0].link.kind)
   var outer = List<Operand>(), reach: Size? = none
+  spec all_runs = runs
   for index, run in take runs {
+    invariant every part: Span {
+      holders_in(outer, part) == holders_in_run(all_runs[..index].flat_map(done => done), part)
+    }
+
     is_last = index == conjunctions.size
     kind = if is_last { conjunctions.last() } else { conjunctions.get(index) }
     var link = Link { kind: run[0].link.kind, reach }
@@ -45,13 +60,24 @@ pub fn group(take operands: List<Operand>, edit choices: Choices) -> Node {
 
     // A bare comma stays in one group with the conjunction that it stands for.
     reach = if commas is :own_kind and nodes.size > 1 { 1 } else { none }
+    spec earlier = outer
+    spec all_nodes = nodes
     for position, node in take nodes {
+      invariant every part: Span {
+        holders_in(outer, part)
+          == holders_in(earlier, part) + all_nodes[..position].sum(done => holders(done, part))
+      }
+
       outer.push(Operand { link, node })
       link = Link { kind, reach: if is_last or position > 0 { 1 } else { none }, is_tight: true }
     }
   }
 
   chain.group(outer, edit choices).node
+}
+
+spec fn holders_in_run(run: [Segment], part: Span) -> Int {
+  run.sum(segment => holders(segment.grouped.node, part))
 }
 
 // Returns the ways to read a run's commas, likeliest first. `kind` is that of the conjunction after
@@ -78,6 +104,10 @@ fn options_for_commas(run: [Segment], kind: Kind?) -> List<Commas> {
 
 // Returns the members that a run adds to the list.
 fn apply(commas: Commas, take run: List<Segment>) -> List<Node> {
+  claim every part: Span {
+    result.sum(node => holders(node, part)) == holders_in_run(old run, part)
+  }
+
   var nodes = List<Node>()
   for segment in take run { nodes.push(take segment.grouped.node) }
   :joining(depth) = commas else return nodes
@@ -88,6 +118,11 @@ fn apply(commas: Commas, take run: List<Segment>) -> List<Node> {
 }
 
 fn prepend(edit node: Node, depth: Size, take members: List<Node>) {
+  claim every part: Span {
+    holders(node, part)
+      == holders(old node, part) + (old members).sum(member => holders(member, part))
+  }
+
   :group(inner) = edit node.content else panic("a chain's leading groups are nested in each other")
   if depth > 0 { return prepend(edit inner.members[0], depth - 1, members) }
   members.append(replace(edit inner.members, []))
@@ -96,8 +131,12 @@ fn prepend(edit node: Node, depth: Size, take members: List<Node>) {
 
 // Cuts a list into pieces that aren't empty, with a new one at each item that passes the test.
 fn cut_before<T: Owned>(take items: List<T>, begins_piece: fn(T) -> Bool) -> List<List<T>> {
+  claim identical(result.flat_map(piece => piece), old items)
+
   var pieces = List<List<T>>()
-  for item in take items {
+  for at, item in take items {
+    invariant identical(pieces.flat_map(piece => piece), (old items)[..at])
+
     if pieces.is_empty() or begins_piece(item) { pieces.push([]) }
     pieces[pieces.size - 1].push(item)
   }

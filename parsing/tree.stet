@@ -3,6 +3,8 @@
 // A stretch of the phrase in bytes, so that `phrase[span.start..span.end]` is its text.
 pub data Span { start: Size, end: Size }
 
+internal spec fn Span.holds(self, part: Span) -> Bool { @start <= part.start and part.end <= @end }
+
 pub type Kind = all_of | one_of
 
 pub data Item {
@@ -32,6 +34,20 @@ pub data Node {
   exceptions: List<Node> = [],
   // The "etc." or the like with which this list ends.
   trails_off: Span? = none,
+}
+
+// How many items hold all of `part`, counting those in details and exceptions.
+pub spec fn holders(node: Node, part: Span) -> Int {
+  claim result >= 0
+
+  own = match node.content {
+    :item(item) => if item.span.holds(part) { 1 } else { 0 }
+    :group(group) => group.members.sum(member => holders(member, part))
+  }
+
+  own
+    + node.details.sum(detail => holders(detail, part))
+    + node.exceptions.sum(exception => holders(exception, part))
 }
 
 // A list that names nothing is a group with no members.

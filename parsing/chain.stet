@@ -29,6 +29,13 @@ pub data Opener { kind: Kind, rest: Size }
 // The first operand's link is ignored.
 pub data Operand { link: Link, node: Node, opener: Opener? = none }
 
+// Whether an item of this operand holds all of `part`, and still will without its opening word.
+pub spec fn Operand.keeps(self, part: Span) -> Bool {
+  is_after_opener = if @opener is some(opener) { opener.rest <= part.start } else { true }
+  is_excepted = @node.exceptions.sum(exception => holders(exception, part)) > 0
+  holders(@node, part) > 0 and (is_after_opener or is_excepted)
+}
+
 // `leading` has the kinds of the groups that begin with the first operand, outermost first. It
 // stops short of one that has an opening word, since nothing from before that word can join it.
 pub data Chain { node: Node, leading: List<Kind> }

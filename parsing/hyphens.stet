@@ -9,6 +9,12 @@ import ./tree { Item, Kind, Span }
 
 // The item that's written in full is the donor.
 pub fn restore(edit operands: [Operand], source: Source) {
+  claim every part: Span {
+    every at in 0..operands.size {
+      if (old operands)[at].keeps(part) { operands[at].keeps(part) }
+    }
+  }
+
   var donor = operands.size - 1
   while donor > 0 {
     var first = donor
@@ -40,6 +46,12 @@ pub fn may_share(before: Str, after: Str) -> Bool {
 
 // Items that share words belong together, whatever commas or other conjunctions are around them.
 fn tie(edit sharers: [Operand]) {
+  claim every part: Span {
+    every at in 0..sharers.size {
+      if (old sharers)[at].keeps(part) { sharers[at].keeps(part) }
+    }
+  }
+
   [kind] = Kind.all.filter(kind => sharers[1..].any(sharer => sharer.link.kind == kind)) else return
   for edit sharer in sharers[1..] {
     sharer.link.kind = kind
@@ -50,6 +62,10 @@ fn tie(edit sharers: [Operand]) {
 }
 
 fn share_ending(edit operand: Operand, donor: Operand, source: Source) -> Bool {
+  claim every part: Span {
+    if (old operand).keeps(part) { operand.keeps(part) }
+  }
+
   :item(item) = edit operand.node.content else return false
   :item(full) = donor.node.content else return false
   hyphen = hyphens_in(source, item.span).last() else return false
@@ -91,6 +107,10 @@ fn ending_hyphen(source: Source, stem: Str, donor: Span) -> Size? {
 }
 
 fn share_beginning(edit operand: Operand, donor: Operand, source: Source) -> Bool {
+  claim every part: Span {
+    if (old operand).keeps(part) { operand.keeps(part) }
+  }
+
   :item(item) = edit operand.node.content else return false
   :item(full) = donor.node.content else return false
   own = hyphens_in(source, item.span).first() else return false

@@ -2,9 +2,15 @@
 // An opening word with no partner stays in its item, as in "both hands".
 
 import ./chain { Operand }
-import ./tree { Kind }
+import ./tree { Kind, Span }
 
 pub fn settle(edit operands: [Operand], phrase: Str) {
+  claim every part: Span {
+    every at in 0..operands.size {
+      if (old operands)[at].keeps(part) { operands[at].keeps(part) }
+    }
+  }
+
   // The operands whose opening words are waiting, in order. There's at most one of each kind.
   var waiting = List<(Kind, Size)>()
 
@@ -47,6 +53,10 @@ fn can_pair(between: [Operand], kind: Kind) -> Bool {
 }
 
 fn drop_opener(edit operand: Operand, phrase: Str) {
+  claim every part: Span {
+    if (old operand).keeps(part) { operand.keeps(part) }
+  }
+
   opener = operand.opener else return
   if edit operand.node.content is :item(item) and item.span.start < opener.rest < item.span.end {
     item.span.start = opener.rest
@@ -57,6 +67,12 @@ fn drop_opener(edit operand: Operand, phrase: Str) {
 // Makes one group of the operands from an opening word's to its partner's. Commas divide that
 // group's members, and any conjunction of the other kind stays within a member.
 fn bind(edit operands: [Operand], kind: Kind) {
+  claim every part: Span {
+    every at in 0..operands.size {
+      if (old operands)[at].keeps(part) { operands[at].keeps(part) }
+    }
+  }
+
   var member_start = 0
   for at in 1..operands.size {
     edit link = operands[at].link

@@ -6,15 +6,27 @@ import ./exceptions
 import ./hyphens
 import ./pairs
 import ./series
-import ./terms { Term }
-import ./tokens { Source, Token }
-import ./tree { Item, Node, Span }
+import ./terms { Term, any_holds }
+import ./tokens { Source, Token, hold }
+import ./tree { Item, Node, Span, holders }
 
 pub fn read_phrase(source: Source, edit choices: Choices) -> Node {
+  claim if succeeds {
+    every part: Span {
+      if hold(source.tokens, part) { holders(result, part) > 0 }
+    }
+  }
+
   read_tokens(source, source.tokens, edit choices)
 }
 
 fn read_tokens(source: Source, tokens: [Token], edit choices: Choices) -> Node {
+  claim if succeeds {
+    every part: Span {
+      if hold(tokens, part) { holders(result, part) > 0 }
+    }
+  }
+
   // allow(may-not-terminate): each round goes inside a pair of brackets, and the scanner limits
   // their depth.
   read_list(source, terms.split(tokens, follows_item: false), edit choices)
@@ -22,8 +34,19 @@ fn read_tokens(source: Source, tokens: [Token], edit choices: Choices) -> Node {
 
 // Each clause is finished before the clauses are joined, so no comma reaches past a semicolon.
 fn read_list(source: Source, list: [Term], edit choices: Choices) -> Node {
+  claim if succeeds {
+    every part: Span {
+      if any_holds(list, part) { holders(result, part) > 0 }
+    }
+  }
+
   var clauses = List<Operand>(), start = 0
-  for end in 1..=list.size {
+  for end in 1..list.size + 1 {
+    invariant start < end and (end <= list.size or start == list.size)
+    invariant every part: Span {
+      if any_holds(list[..start], part) { any_keeps(clauses, part) }
+    }
+
     if end < list.size and not list[end].begins_clause { continue }
     node = read_clause(source, list[start..end], edit choices)
     clauses.push(Operand { link: list[start].link, node })
@@ -36,12 +59,38 @@ fn read_list(source: Source, list: [Term], edit choices: Choices) -> Node {
 // An exception that the list goes on after belongs to the item before it. One at the end belongs to
 // the whole clause, unless earlier items have their own.
 fn read_clause(source: Source, clause: [Term], edit choices: Choices) -> Node {
+  claim if succeeds {
+    every part: Span {
+      if any_holds(clause, part) { holders(result, part) > 0 }
+    }
+  }
+
   var operands = List<Operand>(), pending = List<Node>(), notes = Node.empty()
   var items_have_own = false, at = 0
   while at < clause.size {
+    invariant notes.is_empty()
+    invariant pending.is_empty() or (at < clause.size and clause[at].begins_exception)
+    invariant every part: Span {
+      if any_holds(clause[..at], part) {
+        any_keeps(operands, part)
+          or holders(notes, part) > 0
+          or pending.sum(node => holders(node, part)) > 0
+      }
+    }
+
     if clause[at].begins_exception {
       end = exceptions.end_of(clause, at, source.phrase)
       excepted = clause[at..end].map(term => read_operand(source, term, edit choices))
+      prove every part: Span {
+        if any_holds(clause[at..end], part) { any_keeps(excepted, part) }
+      }
+
+      prove every part: Span {
+        if any_holds(clause[..end], part) {
+          any_holds(clause[..at], part) or any_holds(clause[at..end], part)
+        }
+      }
+
       pending.push(join_terms(source, excepted, edit choices))
       at = end
       if at < clause.size and clause[at].begins_exception { continue }
@@ -64,6 +113,12 @@ fn read_clause(source: Source, clause: [Term], edit choices: Choices) -> Node {
 }
 
 fn read_operand(source: Source, term: Term, edit choices: Choices) -> Operand {
+  claim if succeeds {
+    every part: Span {
+      if hold(term.tokens, part) { result.keeps(part) }
+    }
+  }
+
   node = if term.trails_off() {
     Node { ..Node.empty(), trails_off: term.tokens[0].span }
   } else {
@@ -74,6 +129,12 @@ fn read_operand(source: Source, term: Term, edit choices: Choices) -> Operand {
 }
 
 fn join_terms(source: Source, take operands: List<Operand>, edit choices: Choices) -> Node {
+  claim if succeeds {
+    every part: Span {
+      if any_keeps(old operands, part) { holders(result, part) > 0 }
+    }
+  }
+
   var list = gather(operands)
   pairs.settle(edit list.members, source.phrase)
   hyphens.restore(edit list.members, source)
@@ -82,10 +143,30 @@ fn join_terms(source: Source, take operands: List<Operand>, edit choices: Choice
 
 // An operand that names nothing, such as "etc.", is a note on the list and not a member of it.
 type Gathered { members: List<Operand>, notes: Node }
+  claim @notes.is_empty()
+
+spec fn Gathered.keeps(self, part: Span) -> Bool {
+  any_keeps(@members, part) or holders(@notes, part) > 0
+}
+
+spec fn any_keeps(operands: [Operand], part: Span) -> Bool {
+  any operand in operands { operand.keeps(part) }
+}
 
 fn gather(take operands: List<Operand>) -> Gathered {
+  claim every part: Span {
+    if any_keeps(old operands, part) { result.keeps(part) }
+  }
+
   var members = List<Operand>(), notes = Node.empty()
-  for operand in take operands {
+  for at, operand in take operands {
+    invariant notes.is_empty()
+    invariant every part: Span {
+      if any_keeps((old operands)[..at], part) {
+        any_keeps(members, part) or holders(notes, part) > 0
+      }
+    }
+
     if not operand.node.is_empty() {
       members.push(operand)
       continue
@@ -103,6 +184,12 @@ fn gather(take operands: List<Operand>) -> Gathered {
 }
 
 fn Gathered.join(take self, edit choices: Choices) -> Node {
+  claim if succeeds {
+    every part: Span {
+      if (old self).keeps(part) { holders(result, part) > 0 }
+    }
+  }
+
   var node = series.group(take @members, edit choices)
   node.add_notes(take @notes)
   node
@@ -111,6 +198,12 @@ fn Gathered.join(take self, edit choices: Choices) -> Node {
 // Brackets are looked into if they're the whole term, or if they end it and hold a list. Others are
 // part of the item's text, as in "item(s)" and "juice (apple or pear) in cartons".
 fn read_term(source: Source, tokens: [Token], edit choices: Choices) -> Node {
+  claim if succeeds {
+    every part: Span {
+      if hold(tokens, part) { holders(result, part) > 0 }
+    }
+  }
+
   head = tokens[..tokens.size - 1]
   :brackets(inside) = tokens[head.size].symbol else return read_item(source, tokens)
   if head.is_empty() { return read_tokens(source, inside, edit choices) }
@@ -140,6 +233,10 @@ fn read_term(source: Source, tokens: [Token], edit choices: Choices) -> Node {
 }
 
 fn read_item(source: Source, tokens: [Token]) -> Node {
+  claim every part: Span {
+    if hold(tokens, part) { holders(result, part) > 0 }
+  }
+
   span = span_of(tokens)
   Node { content: :item(Item { text: source.phrase[span.start..span.end], span }) }
 }

@@ -1,7 +1,8 @@
 // Cuts a list's tokens into terms, each of which is an item, a pair of brackets or an "etc.".
 
 import ./chain { Link, Opener }
-import ./tokens { Token }
+import ./tokens { Token, hold }
+import ./tree { Span }
 
 // A term has at least one token, and `link` is what came before it. Semicolons divide a list into
 // clauses.
@@ -25,6 +26,10 @@ pub fn Term.opener(self) -> Opener? {
   if first.symbol is :word(:opens(kind)) { Opener { kind, rest: second.span.start } } else { none }
 }
 
+pub spec fn any_holds(terms: [Term], part: Span) -> Bool {
+  any term in terms { hold(term.tokens, part) }
+}
+
 // What the next token begins, as seen from the one before it.
 type Ahead = nothing | item | note
 
@@ -36,9 +41,18 @@ pub fn has_list(tokens: [Token]) -> Bool {
 
 // `follows_item` says that the list may begin with a conjunction, as it does in "tea (or coffee)".
 pub fn split(tokens: [Token], follows_item: Bool) -> List<Term> {
+  claim every part: Span {
+    if hold(tokens, part) { any_holds(result, part) }
+  }
+
   is_joining = find_joining(tokens, follows_item)
   var terms = List<Term>(), next = Term { link: Link {}, tokens: [] }, start = 0
   for at, token in tokens {
+    invariant start <= at
+    invariant every part: Span {
+      if hold(tokens, part) { any_holds(terms, part) or hold(tokens[start..], part) }
+    }
+
     if not is_joining[at] { continue }
     finish(edit terms, edit next, tokens[start..at])
     start = at + 1
@@ -65,6 +79,9 @@ pub fn split(tokens: [Token], follows_item: Bool) -> List<Term> {
 // Gives the next term its tokens, if there are any, and starts another.
 fn finish(edit terms: List<Term>, edit next: Term, tokens: [Token]) {
   from tokens
+  claim every part: Span {
+    if hold(tokens, part) or any_holds(old terms, part) { any_holds(terms, part) }
+  }
 
   if tokens.is_empty() { return }
 
@@ -77,6 +94,11 @@ fn finish(edit terms: List<Term>, edit next: Term, tokens: [Token]) {
 // Says which tokens come between terms. A joining word with nothing to join is part of a term, so
 // that Oregon isn't lost from "WA and OR".
 fn find_joining(tokens: [Token], follows_item: Bool) -> List<Bool> {
+  claim result.size == tokens.size
+  claim every at, token in tokens {
+    if token.symbol is :text | :brackets(_) { not result[at] }
+  }
+
   first = tokens.find_where(token => token.symbol is not :comma | :semicolon) else tokens.size
   var is_joining = List.filled(tokens.size, false), ahead = Ahead.nothing
   for at, token in reverse tokens {

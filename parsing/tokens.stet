@@ -12,6 +12,28 @@ pub type Symbol = text | comma | semicolon | word(Role) | brackets(List<Token>)
 
 pub data Token { symbol: Symbol, span: Span }
 
+// Whether `part` is within one token of text, which may be inside brackets.
+pub spec fn hold(tokens: [Token], part: Span) -> Bool {
+  are_in_order(tokens) and any token in tokens { token.holds(part) }
+}
+
+pub spec fn Token.holds(self, part: Span) -> Bool {
+  @span.holds(part) and match @symbol {
+    :text => true
+    :brackets(inside) => hold(inside, part)
+    :comma | :semicolon | :word(_) => false
+  }
+}
+
+pub spec fn are_in_order(tokens: [Token]) -> Bool {
+  every first in 0..tokens.size {
+    every later in first..tokens.size {
+      tokens[first].span.start <= tokens[later].span.start
+        and tokens[first].span.end <= tokens[later].span.end
+    }
+  }
+}
+
 // A phrase that's ready to be read. `is_protected` marks the bytes that are never split.
 pub data Source {
   phrase: Str,

@@ -59,6 +59,13 @@ pub fn Node.is_empty(self) -> Bool { @content is :group(group) and group.members
 
 // Takes over what an empty node says about the list that it's in.
 internal fn Node.add_notes(edit self, take notes: Node) {
+  claim every part: Span {
+    if (old notes).is_empty() {
+      holders(self, part) == holders(old self, part) + holders(old notes, part)
+    }
+  }
+
+  @details.append(take notes.details)
   @exceptions.append(take notes.exceptions)
   @trails_off = @trails_off else notes.trails_off
 }

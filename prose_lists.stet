@@ -4,6 +4,8 @@ pub module
 
 import ./parsing/choices { Choices }
 import ./parsing/errors
+import ./parsing/pieces
+import ./parsing/protection
 import ./parsing/reader
 import ./parsing/tokens
 import ./parsing/tree
@@ -40,6 +42,15 @@ pub type Parsed = settled(Node) | ambiguous(Rivals)
 
 // Reads a phrase as a list. Each reading that's returned costs one pass over the phrase.
 pub fn parse(phrase: Str, vocabulary: Vocabulary, limit: Limit) -> Parsed fails ParseError {
+  // Each known name, quoted passage and comma within a number is whole in an item of every reading.
+  claim if succeeds {
+    every part: Span {
+      if protection.is_found(phrase, pieces.split(phrase), vocabulary, part) {
+        every reading in readings_in(result) { tree.holders(reading, part) > 0 }
+      }
+    }
+  }
+
   // The limit is kept, and `has_more` is only set once it has been reached.
   claim if succeeds and result is :ambiguous(rivals) {
     1 <= rivals.readings.size <= limit

@@ -27,6 +27,8 @@ pub fn PhraseTable.put(edit self, phrase: [Piece], value: Value) -> Value? {
 
 // Returns the phrases that `text` begins with, shortest first.
 pub fn PhraseTable.matches(self, text: [Piece]) -> List<Match<Value>> {
+  claim every found in result { 1 <= found.size <= text.size }
+
   var found = List<Match<Value>>(), at = 0
   for index, piece in text {
     at = @branches[at].next.get(piece.key) else break

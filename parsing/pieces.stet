@@ -7,10 +7,33 @@ import ./tree { Span }
 // have the same key if they differ only in case or in how they were typed.
 pub data Piece { span: Span, key: Text }
 
+pub spec fn are_in_order(all: [Piece]) -> Bool {
+  every at, piece in all {
+    piece.span.start < piece.span.end
+      and every later in at + 1..all.size { piece.span.end <= all[later].span.start }
+  }
+}
+
+// Whether `part` begins where a piece begins, and ends where one ends.
+pub spec fn is_aligned(all: [Piece], part: Span) -> Bool {
+  (any piece in all { piece.span.start == part.start })
+    and any piece in all { piece.span.end == part.end }
+}
+
 pub fn split(text: Str) -> List<Piece> {
-  var spans = List<Span>(), is_in_word = false
-  for (start, char) in unicode.char_indices(text) {
-    end = start + char.utf8_size()
+  claim are_in_order(result)
+
+  var spans = List<Span>(), is_in_word = false, rest = text
+  while not rest.is_empty() {
+    invariant rest.size <= text.size
+    invariant every at, span in spans {
+      span.start < span.end <= text.size - rest.size
+        and every later in at + 1..spans.size { span.end <= spans[later].start }
+    }
+
+    start = text.size - rest.size
+    char = rest.next_char() else break
+    end = text.size - rest.size
     if is_in_word and is_word_char(char) {
       spans[spans.size - 1].end = end
     } else if not char.is_space() {

@@ -19,12 +19,20 @@ pub fn find(phrase: Str, all: [Piece], vocabulary: Vocabulary) -> List<Bool> {
   }
 
   claim if succeeds {
-    every passage in quotes.find(phrase).passages { is_covered(result, passage) }
+    every passage in quotes.find(phrase, all).passages { is_covered(result, passage) }
   }
 
   claim if succeeds {
     every at in 0..all.size {
       if name_at(all, at, vocabulary) is some(name) { is_covered(result, name) }
+    }
+  }
+
+  claim if succeeds {
+    every part: Span {
+      if is_found(phrase, all, vocabulary, part) {
+        is_covered(result, part) and pieces.is_aligned(all, part)
+      }
     }
   }
 
@@ -38,7 +46,7 @@ pub fn find(phrase: Str, all: [Piece], vocabulary: Vocabulary) -> List<Bool> {
     if is_in_number(phrase, piece) { cover(edit is_protected, piece.span) }
   }
 
-  quoted = quotes.find(phrase)
+  quoted = quotes.find(phrase, all)
   for index, passage in quoted.passages {
     invariant every done in quoted.passages[..index] { is_covered(is_protected, done) }
 
@@ -52,7 +60,15 @@ pub fn find(phrase: Str, all: [Piece], vocabulary: Vocabulary) -> List<Bool> {
   is_protected
 }
 
-spec fn is_covered(is_protected: [Bool], span: Span) -> Bool {
+// Whether `part` is a known name, a quoted passage or a comma within a number.
+pub spec fn is_found(phrase: Str, all: [Piece], vocabulary: Vocabulary, part: Span) -> Bool {
+  is_name = any at in 0..all.size { name_at(all, at, vocabulary) == part }
+  is_passage = quotes.find(phrase, all).passages.has(part)
+  is_comma = any piece in all { piece.span == part and is_in_number(phrase, piece) }
+  part.start < part.end and (is_name or is_passage or is_comma)
+}
+
+pub spec fn is_covered(is_protected: [Bool], span: Span) -> Bool {
   every at in span.start..span.end { at < is_protected.size and is_protected[at] }
 }
 

@@ -1,7 +1,7 @@
 // Finds quoted passages, and tells their marks from apostrophes and inch marks.
 
 import unicode
-import ./pieces
+import ./pieces { Piece }
 import ./tree { Span }
 
 // A style's marks are paired without regard to those of other styles.
@@ -23,13 +23,15 @@ pub data Quotes { passages: List<Span> = [], unclosed: List<Size> = [] }
 // A quotation mark and its neighbors. Beyond either end of the phrase, the neighbor is a space.
 type Mark { span: Span, before: Char, char: Char, after: Char }
 
-pub fn find(phrase: Str) -> Quotes {
+pub fn find(phrase: Str, all: [Piece]) -> Quotes {
+  claim every passage in result.passages { pieces.is_aligned(all, passage) }
+
   var quotes = Quotes {}
   for style in styles {
     if not style.openers.chars.any(opener => phrase.contains("{opener}")) { continue }
 
     // A straight mark that could do either opens an inner passage, if all of them then get closed.
-    marks = marks_of(phrase, style)
+    marks = marks_of(phrase, all, style)
     var paired = pair(phrase, marks, style, prefers_opening: true)
     if not paired.unclosed.is_empty() {
       paired = pair(phrase, marks, style, prefers_opening: false)
@@ -47,10 +49,16 @@ pub fn is_opener(text: Str) -> Bool { styles.any(style => style.openers.contains
 pub fn is_closer(text: Str) -> Bool { styles.any(style => style.closers.contains(text)) }
 
 fn pair(phrase: Str, marks: [Mark], style: Style, prefers_opening: Bool) -> Quotes {
+  claim every passage in result.passages { is_marked(marks, passage) }
+
   // `doubtful` is the start of a passage whose closing mark may have been a plural's apostrophe, as
   // in 'the boys' club'. If another closing mark turns up, the passage goes on to that one.
   var quotes = Quotes {}, open = List<Size>(), doubtful: Size? = none
   for mark in marks {
+    invariant every passage in quotes.passages { is_marked(marks, passage) }
+    invariant every at in open { begins_mark(marks, at) }
+    invariant if doubtful is some(at) { begins_mark(marks, at) }
+
     start = open.last() else doubtful
     if start is some(from)
         and style.closes(mark)
@@ -72,8 +80,18 @@ fn pair(phrase: Str, marks: [Mark], style: Style, prefers_opening: Bool) -> Quot
   quotes
 }
 
+spec fn begins_mark(marks: [Mark], at: Int) -> Bool {
+  any mark in marks { mark.span.start == at }
+}
+
+spec fn is_marked(marks: [Mark], passage: Span) -> Bool {
+  begins_mark(marks, passage.start) and any mark in marks { mark.span.end == passage.end }
+}
+
 // This drops the passages that the new one encloses, so that deep nesting takes linear time.
 fn Quotes.add_passage(edit self, span: Span) {
+  claim every passage in @passages { passage == span or (old @passages).has(passage) }
+
   while @passages.last() is some(inner) and span.start <= inner.start and inner.end <= span.end {
     _ = @passages.pop()
   }
@@ -81,17 +99,19 @@ fn Quotes.add_passage(edit self, span: Span) {
   @passages.push(span)
 }
 
-fn marks_of(phrase: Str, style: Style) -> List<Mark> {
-  var marks = List<Mark>(), start = 0
-  for char in phrase.chars {
-    end = start + char.utf8_size()
-    if style.is_opener(char) or style.is_closer(char) {
-      before = pieces.char_before(phrase, start) else ' '
-      after = pieces.char_at(phrase, end) else ' '
-      marks.push(Mark { span: Span { start, end }, before, char, after })
-    }
+fn marks_of(phrase: Str, all: [Piece], style: Style) -> List<Mark> {
+  claim every mark in result {
+    any piece in all { piece.span == mark.span }
+  }
 
-    start = end
+  var marks = List<Mark>()
+  for piece in all {
+    char = pieces.char_at(phrase, piece.span.start) else panic("a piece isn't empty")
+    if style.is_opener(char) or style.is_closer(char) {
+      before = pieces.char_before(phrase, piece.span.start) else ' '
+      after = pieces.char_at(phrase, piece.span.end) else ' '
+      marks.push(Mark { span: piece.span, before, char, after })
+    }
   }
 
   marks

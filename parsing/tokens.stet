@@ -3,7 +3,7 @@
 import unicode
 import ./errors { ParseError, max_nesting }
 import ./pieces { Piece }
-import ./protection
+import ./protection { is_covered }
 import ./quotes
 import ./tree { Span }
 import ./vocabulary { Role, Vocabulary }
@@ -34,6 +34,10 @@ pub spec fn are_in_order(tokens: [Token]) -> Bool {
   }
 }
 
+spec fn stretch(all: [Piece], first: Int, last: Int) -> Span {
+  Span { start: all[first].span.start, end: all[last].span.end }
+}
+
 // A phrase that's ready to be read. `is_protected` marks the bytes that are never split.
 pub data Source {
   phrase: Str,
@@ -48,11 +52,56 @@ type OpenBracket { start: Size, closer: Text, first_token: Size }
 
 // A closing bracket that closes nothing is text, as in "a) red, b) blue".
 pub fn scan(phrase: Str, vocabulary: Vocabulary) -> Source {
+  claim if succeeds {
+    every part: Span {
+      if protection.is_found(phrase, pieces.split(phrase), vocabulary, part) {
+        hold(result.tokens, part)
+      }
+    }
+  }
+
   all = pieces.split(phrase)
   is_protected = protection.find(phrase, all, vocabulary)
   scanner = Scanner { pieces: all, is_protected, vocabulary }
   var tokens = List<Token>(), open = List<OpenBracket>(), at = 0
   while at < all.size {
+    invariant at <= all.size
+    invariant are_in_order(tokens)
+    invariant every token in tokens {
+      every later in at..all.size {
+        token.span.start <= all[later].span.start and token.span.end <= all[later].span.start
+      }
+    }
+
+    invariant every bracket in open {
+      bracket.first_token <= tokens.size
+        and every later in at..all.size { bracket.start <= all[later].span.start }
+    }
+
+    invariant every bracket in open {
+      every index, token in tokens {
+        if index < bracket.first_token {
+          token.span.start <= bracket.start
+        } else {
+          bracket.start <= token.span.start
+        }
+      }
+    }
+
+    invariant every depth, outer in open {
+      every inner in depth..open.size {
+        outer.first_token <= open[inner].first_token and outer.start <= open[inner].start
+      }
+    }
+
+    invariant every first in 0..at {
+      every last in first..all.size {
+        if is_covered(is_protected, stretch(all, first, last)) {
+          any token in tokens { token.holds(stretch(all, first, last)) }
+        }
+      }
+    }
+
     piece = all[at]
     is_free = scanner.is_free(at, 1)
     if is_free and closer_of(piece.key) is some(closer) {
@@ -80,6 +129,12 @@ pub fn scan(phrase: Str, vocabulary: Vocabulary) -> Source {
   }
 
   if open.last() is some(bracket) { fail ParseError.unclosed_bracket(bracket.start) }
+  prove every part: Span {
+    if part.start < part.end and pieces.is_aligned(all, part) and is_covered(is_protected, part) {
+      hold(tokens, part)
+    }
+  }
+
   Source { phrase, vocabulary, is_protected, tokens }
 }
 
@@ -96,7 +151,19 @@ fn Scanner.symbol_at(self, at: Size) -> (Symbol, Size) {
   claim result.0 is :text
     or every index in at..at + result.1 { not @is_protected[@pieces[index].span.start] }
 
-  if not @is_free(at, 1) { return (:text, 1) }
+  // A token of text takes in the whole of any protected stretch that begins within it.
+  claim result.1 >= 1
+  claim if pieces.are_in_order(@pieces) {
+    every first in at..at + result.1 {
+      every last in first..@pieces.size {
+        if is_covered(@is_protected, stretch(@pieces, first, last)) {
+          result.0 is :text and last < at + result.1
+        }
+      }
+    }
+  }
+
+  if not @is_free(at, 1) { return (:text, @protected_size(at)) }
   if @pieces[at].key == "," { return (:comma, 1) }
   if @pieces[at].key == ";" { return (:semicolon, 1) }
   for found in reverse @vocabulary.words.matches(@pieces[at..]) {
@@ -105,6 +172,18 @@ fn Scanner.symbol_at(self, at: Size) -> (Symbol, Size) {
   }
 
   (:text, 1)
+}
+
+// Returns how many pieces there are in the unbroken stretch of protected text that begins here.
+fn Scanner.protected_size(self, at: Size) -> Size {
+  var end = at + 1
+  while @pieces.get(end) is some(next)
+      and @is_protected[next.span.start - 1]
+      and @is_protected[next.span.start] {
+    end += 1
+  }
+
+  end - at
 }
 
 // Returns where a joining word's token ends, or none if the word doesn't count in this place.

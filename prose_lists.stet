@@ -46,8 +46,14 @@ pub fn parse(phrase: Str, vocabulary: Vocabulary, limit: Limit) -> Parsed fails 
   claim if succeeds {
     every part: Span {
       if protection.is_found(phrase, pieces.split(phrase), vocabulary, part) {
-        every reading in readings_in(result) { tree.holders(reading, part) > 0 }
+        is_whole(result, part)
       }
+    }
+  }
+
+  claim if succeeds {
+    every part: Span {
+      if protection.is_between_digits(phrase, part) { is_whole(result, part) }
     }
   }
 
@@ -93,6 +99,10 @@ spec fn readings_in(parsed: Parsed) -> [Node] {
     :settled(node) => [node]
     :ambiguous(rivals) => rivals.readings
   }
+}
+
+spec fn is_whole(parsed: Parsed, part: Span) -> Bool {
+  every reading in readings_in(parsed) { tree.holders(reading, part) > 0 }
 }
 
 spec fn readings_made() -> Int { reader.read_phrase.calls.size }

@@ -23,6 +23,15 @@ pub spec fn is_aligned(all: [Piece], part: Span) -> Bool {
 pub fn split(text: Str) -> List<Piece> {
   claim are_in_order(result)
 
+  // Each comma is a piece of its own.
+  claim every at in 0..text.size {
+    if text[at] == ',' {
+      any piece in result {
+        piece.span.start == at and piece.span.end == at + 1 and piece.key == ","
+      }
+    }
+  }
+
   var spans = List<Span>(), is_in_word = false, rest = text
   while not rest.is_empty() {
     invariant rest.size <= text.size
@@ -30,6 +39,15 @@ pub fn split(text: Str) -> List<Piece> {
       span.start < span.end <= text.size - rest.size
         and every later in at + 1..spans.size { span.end <= spans[later].start }
     }
+
+    invariant rest.bytes == text.bytes[text.size - rest.size..]
+    invariant every at in 0..text.size - rest.size {
+      if text[at] == ',' {
+        any span in spans { span.start == at and span.end == at + 1 }
+      }
+    }
+
+    invariant if is_in_word { spans.last() is some(last) and text[last.start] != ',' }
 
     start = text.size - rest.size
     char = rest.next_char() else break

@@ -68,6 +68,15 @@ pub spec fn is_found(phrase: Str, all: [Piece], vocabulary: Vocabulary, part: Sp
   part.start < part.end and (is_name or is_passage or is_comma)
 }
 
+// Whether `part` is a comma with one of 0 to 9 on each side. This goes by the bytes alone.
+pub spec fn is_between_digits(phrase: Str, part: Span) -> Bool {
+  0 < part.start < phrase.size - 1
+    and part.end == part.start + 1
+    and phrase[part.start] == ','
+    and phrase[part.start - 1] is '0'..='9'
+    and phrase[part.end] is '0'..='9'
+}
+
 pub spec fn is_covered(is_protected: [Bool], span: Span) -> Bool {
   every at in span.start..span.end { at < is_protected.size and is_protected[at] }
 }
@@ -89,6 +98,8 @@ fn name_at(all: [Piece], at: Size, vocabulary: Vocabulary) -> Span? {
 }
 
 fn is_in_number(phrase: Str, piece: Piece) -> Bool {
+  claim if piece.key == "," and is_between_digits(phrase, piece.span) { result }
+
   piece.key == ","
     and pieces.char_before(phrase, piece.span.start) is some(before)
     and unicode.is_digit(before)

@@ -20,6 +20,11 @@ pub spec fn is_aligned(all: [Piece], part: Span) -> Bool {
     and any piece in all { piece.span.end == part.end }
 }
 
+// Whether `text` begins with the pieces of `phrase`, whatever their case and spacing.
+pub spec fn begins_with(text: [Piece], phrase: [Piece]) -> Bool {
+  phrase.size <= text.size and every at, piece in phrase { text[at].key == piece.key }
+}
+
 pub fn split(text: Str) -> List<Piece> {
   claim are_in_order(result)
 

@@ -28,7 +28,7 @@ pub fn find(phrase: Str, all: [Piece], vocabulary: Vocabulary) -> List<Bool> {
     }
   }
 
-  claim if succeeds {
+  claim if succeeds and pieces.are_in_order(all) {
     every part: Span {
       if is_found(phrase, all, vocabulary, part) {
         is_covered(result, part) and pieces.is_aligned(all, part)
@@ -62,7 +62,14 @@ pub fn find(phrase: Str, all: [Piece], vocabulary: Vocabulary) -> List<Bool> {
 
 // Whether `part` is a known name, a quoted passage or a comma within a number.
 pub spec fn is_found(phrase: Str, all: [Piece], vocabulary: Vocabulary, part: Span) -> Bool {
-  is_name = any at in 0..all.size { name_at(all, at, vocabulary) == part }
+  is_name = any first in 0..all.size {
+    any last in first..all.size {
+      vocabulary.names.has(all[first..], last + 1 - first)
+        and part.start == all[first].span.start
+        and part.end == all[last].span.end
+    }
+  }
+
   is_passage = quotes.find(phrase, all).passages.has(part)
   is_comma = any piece in all { piece.span == part and is_in_number(phrase, piece) }
   part.start < part.end and (is_name or is_passage or is_comma)
@@ -93,6 +100,14 @@ fn cover(edit is_protected: List<Bool>, span: Span) {
 
 // Returns the longest known name that begins at this piece.
 fn name_at(all: [Piece], at: Size, vocabulary: Vocabulary) -> Span? {
+  claim if pieces.are_in_order(all) {
+    every last in at..all.size {
+      if vocabulary.names.has(all[at..], last + 1 - at) {
+        result is some(name) and name.start == all[at].span.start and all[last].span.end <= name.end
+      }
+    }
+  }
+
   name = try vocabulary.names.matches(all[at..]).last()
   Span { start: all[at].span.start, end: all[at + name.size - 1].span.end }
 }

@@ -2,7 +2,7 @@
 
 import unicode
 import ./phrase_table { PhraseTable }
-import ./pieces
+import ./pieces { Piece }
 import ./tree { Kind }
 
 // What a joining word does.
@@ -74,6 +74,13 @@ pub type Vocabulary {
 
 internal data Name {}
 
+// Whether these are the pieces of a known name.
+internal spec fn Vocabulary.knows(self, name: [Piece]) -> Bool {
+  every text: [Piece] {
+    if pieces.begins_with(text, name) { @names.has(text, name.size) }
+  }
+}
+
 // `names` are never split, and are recognized in any case and spacing. Each list in `prefixes` has
 // prefixes that can take each other's place, which shows where the ending is in "pre- and postwar".
 pub fn Vocabulary.new(
@@ -81,6 +88,10 @@ pub fn Vocabulary.new(
   names: [Text] = [],
   prefixes: [List<Text>] = [],
 ) -> Vocabulary fails VocabularyError {
+  claim if succeeds {
+    every name in names { result.knows(pieces.split(name)) }
+  }
+
   var vocabulary = Vocabulary { words: PhraseTable.new(), names: PhraseTable.new(), prefixes }
   for word in words {
     phrase = pieces.split(word.text)
@@ -93,11 +104,18 @@ pub fn Vocabulary.new(
     }
   }
 
-  for name in names { _ = vocabulary.names.put(pieces.split(name), Name {}) }
+  for at, name in names {
+    invariant every done in names[..at] { vocabulary.knows(pieces.split(done)) }
+
+    _ = vocabulary.names.put(pieces.split(name), Name {})
+  }
+
   vocabulary
 }
 
 pub fn Vocabulary.english(names: [Text] = []) -> Vocabulary {
+  claim every name in names { result.knows(pieces.split(name)) }
+
   Vocabulary.new(english_words, names + english_numbers(), english_prefixes) catch _ {
     panic("the English table is valid")
   }

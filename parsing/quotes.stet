@@ -34,6 +34,8 @@ pub fn find(phrase: Str, all: [Piece]) -> Quotes {
     marks = marks_of(phrase, all, style)
     var paired = pair(phrase, marks, style, prefers_opening: true)
     if not paired.unclosed.is_empty() {
+      // An unclosed single mark may be an apostrophe, so what was paired may still be right.
+      if style.is_single() { quotes.passages.extend(paired.passages) }
       paired = pair(phrase, marks, style, prefers_opening: false)
     }
 

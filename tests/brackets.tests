@@ -16,6 +16,10 @@ test "a list in brackets after an item gives its details" {
   expect settled("a (b (c, d))") == "a details(b details(all(c | d)))"
 }
 
+test "details with no item before them are the list, and keep what was said before them" {
+  expect settled("(except a) (b, c)") == "all(b | c) except(a)"
+}
+
 test "brackets that begin with a conjunction continue the list" {
   expect settled("tea (or coffee) and cake") == "all(one(tea | coffee) | cake)"
   expect settled("green tea (or milk and honey)") == "one(green tea | all(milk | honey))"

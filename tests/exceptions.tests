@@ -75,6 +75,11 @@ test "an exception needs no list before it, but it needs something to except" {
   expect settled("exceptional, except-ish") == "all(exceptional | except-ish)"
 }
 
+test "except has to stand apart, and have its item right after it" {
+  expect settled("no-except x, y") == "all(no-except x | y)"
+  expect settled("accept, except, expect") == "all(accept | except | expect)"
+}
+
 test "an exception can have rivals" {
   expect readings("x except a and b or c")
     == ["x except(one(all(a | b) | c))", "x except(all(a | one(b | c)))"]

@@ -34,6 +34,10 @@ test "a hyphen at the start takes the previous item's beginning" {
   expect settled("HIV-1 and -2") == "all(HIV-1 | HIV-2)"
 }
 
+test "an item borrows from one other at most, so its spans account for its text" {
+  expect settled("a-x, -b- or c-y") == "one(a-x | -b-y | c-y)"
+}
+
 test "a hyphen with nothing to share stays as it was" {
   expect settled("A+, A- or B") == "one(A+ | A- | B)"
   expect settled("A- or better in first-year courses") == "one(A- | better in first-year courses)"

@@ -9,6 +9,7 @@ test "a quoted passage is never split" {
     "“a, b”",
     "‘a, b’",
     "„a, b“",
+    "„a, b”",
     "« a, b »",
     "「a, b」",
   )
@@ -27,6 +28,9 @@ test "marks inside a passage don't end it" {
     `"a ("b, c") d"`,
     `"a "$5, c" d"`,
     `""a, b""`,
+    `"a ["#1, c"] d"`,
+    `"a;"@b, c" d"`,
+    "'THE BOYS' CLUB, LEEDS'",
     "‘a 'b, c' d, e’",
     "'Ben's, and Jerry's'",
     "'fish 'n' chips, peas'",
@@ -41,10 +45,15 @@ test "a mark that could open an inner passage closes the outer one if nothing el
   expect settled("'a, b,'(1815), x") == "all('a, b,'(1815) | x)"
 }
 
+test "an apostrophe that opens a word doesn't split a later passage" {
+  expect settled("'tis ('$5, c'), x") == "all('tis ('$5, c') | x)"
+}
+
 test "apostrophes and inch marks quote nothing" {
   expect settled("men's, women’s and kids' shoes") == "all(men's | women’s | kids' shoes)"
   expect settled("'80s, '90s and kids' music") == "all('80s | '90s | kids' music)"
   expect settled("'Emma', kids' books") == "all('Emma' | kids' books)"
+  expect settled("the U.S.'s, kids' maps") == "all(the U.S.'s | kids' maps)"
   expect settled("'cats' and 'dogs'") == "all('cats' | 'dogs')"
   expect settled(`12" pipe, 6½" nail or 5'10" pole`) == `one(12" pipe | 6½" nail | 5'10" pole)`
 }

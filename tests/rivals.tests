@@ -57,6 +57,19 @@ test "a pair isn't ended by one that's inside its last member" {
     .has("one(0 | all(one(all(one(1 | 2 | 3) | 4) | 5) | 6))")
 }
 
+// The model knows nothing of hyphens, so this can't tell that a rival is missing.
+test "with hanging hyphens, no two rivals mean the same" {
+  set_time_limit(120s)
+  words = Vocabulary.english()
+  items: List<Text> = ["a", "either pre-", "pre-", "both post-x", "post-x", "-run"]
+  steps =
+    items.flat_map(item => Gap.all.map(gap => phrase_of([first_slot, Slot { gap }], [item, ""])))
+  for taken in sequences(steps, up_to: 3) {
+    readings = nodes(taken.join("") + "post-x", words).map(node => flattened(node))
+    expect Set.of(readings).size == readings.size
+  }
+}
+
 type Slots = List<Slot> where 1 <= it.size <= 9
 
 test "so do longer lists" (slots: Slots) { check(slots, Vocabulary.english()) }

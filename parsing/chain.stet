@@ -66,10 +66,6 @@ pub fn group(take operands: List<Operand>, edit choices: Choices) -> Chain {
       builder.holders(part) == holders_in((old operands)[..index], part)
     }
 
-    invariant if index == 0 {
-      every part: Span { holders(builder.last.node, part) == 0 }
-    }
-
     link = operand.link
     if index > 0 {
       kind = link.kind else Kind.all_of

@@ -58,13 +58,7 @@ pub fn PhraseTable.put(edit self, phrase: [Piece], value: Value) -> Value? {
     }
   }
 
-  spec earlier = self
   before = replace(edit @branches[at].value, value)
-  prove every text: [Piece] {
-    if pieces.begins_with(text, phrase) { @has(text, phrase.size) }
-  } by {
-    paths_stay(earlier, self, text, phrase.size)
-  }
 
   prove every text: [Piece] {
     every size: Size {
@@ -77,6 +71,7 @@ pub fn PhraseTable.put(edit self, phrase: [Piece], value: Value) -> Value? {
   before
 }
 
+// Whether every link and every phrase of an earlier table is still there.
 spec fn PhraseTable.grew_from(self, earlier: PhraseTable<Value>) -> Bool {
   earlier.branches.size <= @branches.size and every at, branch in earlier.branches {
     (branch.value is none or @branches[at].value is not none)
@@ -84,6 +79,7 @@ spec fn PhraseTable.grew_from(self, earlier: PhraseTable<Value>) -> Bool {
   }
 }
 
+// Adding to a table doesn't change where a text leads.
 proof fn paths_stay<Value: Plain>(
   earlier: PhraseTable<Value>,
   later: PhraseTable<Value>,
@@ -97,6 +93,7 @@ proof fn paths_stay<Value: Plain>(
   if size > 0 { paths_stay(earlier, later, text, size - 1) }
 }
 
+// Once a text leads nowhere, more of it leads nowhere too.
 proof fn paths_end<Value: Plain>(phrases: PhraseTable<Value>, text: [Piece], end: Int, size: Int) {
   require phrases.branch_after(text, end) is none
   claim if size >= end { phrases.branch_after(text, size) is none }

@@ -53,6 +53,13 @@ pub fn find(phrase: Str, all: [Piece], vocabulary: Vocabulary) -> List<Bool> {
     cover(edit is_protected, passage)
   }
 
+  // A shorter name is covered by the longest one that begins at the same piece.
+  prove every part: Span {
+    if pieces.are_in_order(all) and is_name(all, vocabulary, part) {
+      is_covered(is_protected, part)
+    }
+  }
+
   if quoted.unclosed.filter(at => not is_protected[at]).min() is some(at) {
     fail ParseError.unclosed_quote(at)
   }
@@ -62,17 +69,19 @@ pub fn find(phrase: Str, all: [Piece], vocabulary: Vocabulary) -> List<Bool> {
 
 // Whether `part` is a known name, a quoted passage or a comma within a number.
 pub spec fn is_found(phrase: Str, all: [Piece], vocabulary: Vocabulary, part: Span) -> Bool {
-  is_name = any first in 0..all.size {
+  is_passage = quotes.find(phrase, all).passages.has(part)
+  is_comma = any piece in all { piece.span == part and is_in_number(phrase, piece) }
+  part.start < part.end and (is_name(all, vocabulary, part) or is_passage or is_comma)
+}
+
+spec fn is_name(all: [Piece], vocabulary: Vocabulary, part: Span) -> Bool {
+  any first in 0..all.size {
     any last in first..all.size {
       vocabulary.names.has(all[first..], last + 1 - first)
         and part.start == all[first].span.start
         and part.end == all[last].span.end
     }
   }
-
-  is_passage = quotes.find(phrase, all).passages.has(part)
-  is_comma = any piece in all { piece.span == part and is_in_number(phrase, piece) }
-  part.start < part.end and (is_name or is_passage or is_comma)
 }
 
 // Whether `part` is a comma with one of 0 to 9 on each side. This goes by the bytes alone.

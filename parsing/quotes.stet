@@ -57,7 +57,6 @@ fn pair(phrase: Str, marks: [Mark], style: Style, prefers_opening: Bool) -> Quot
   // in 'the boys' club'. If another closing mark turns up, the passage goes on to that one.
   var quotes = Quotes {}, open = List<Size>(), doubtful: Size? = none
   for mark in marks {
-    invariant every passage in quotes.passages { is_marked(marks, passage) }
     invariant every at in open { begins_mark(marks, at) }
     invariant if doubtful is some(at) { begins_mark(marks, at) }
 

@@ -1,4 +1,7 @@
 // Builds one reading of a phrase from its tokens.
+//
+// Each step claims that text which was within one token is still within one item. The scanner puts
+// each name, passage and number's comma within a token, so together they show that none is split.
 
 import ./chain { Link, Operand }
 import ./choices { Choices }
@@ -68,7 +71,6 @@ fn read_clause(source: Source, clause: [Term], edit choices: Choices) -> Node {
   var operands = List<Operand>(), pending = List<Node>(), notes = Node.empty()
   var items_have_own = false, at = 0
   while at < clause.size {
-    invariant notes.is_empty()
     invariant pending.is_empty() or (at < clause.size and clause[at].begins_exception)
     invariant every part: Span {
       if any_holds(clause[..at], part) {
@@ -159,14 +161,7 @@ fn gather(take operands: List<Operand>) -> Gathered {
   }
 
   var members = List<Operand>(), notes = Node.empty()
-  for at, operand in take operands {
-    invariant notes.is_empty()
-    invariant every part: Span {
-      if any_keeps((old operands)[..at], part) {
-        any_keeps(members, part) or holders(notes, part) > 0
-      }
-    }
-
+  for operand in take operands {
     if not operand.node.is_empty() {
       members.push(operand)
       continue

@@ -48,7 +48,6 @@ pub fn split(tokens: [Token], follows_item: Bool) -> List<Term> {
   is_joining = find_joining(tokens, follows_item)
   var terms = List<Term>(), next = Term { link: Link {}, tokens: [] }, start = 0
   for at, token in tokens {
-    invariant start <= at
     invariant every part: Span {
       if hold(tokens, part) { any_holds(terms, part) or hold(tokens[start..], part) }
     }

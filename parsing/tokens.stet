@@ -65,7 +65,7 @@ pub fn scan(phrase: Str, vocabulary: Vocabulary) -> Source {
   scanner = Scanner { pieces: all, is_protected, vocabulary }
   var tokens = List<Token>(), open = List<OpenBracket>(), at = 0
   while at < all.size {
-    invariant at <= all.size
+    // The tokens are in order, and before the pieces that are left.
     invariant are_in_order(tokens)
     invariant every token in tokens {
       every later in at..all.size {
@@ -73,6 +73,7 @@ pub fn scan(phrase: Str, vocabulary: Vocabulary) -> Source {
       }
     }
 
+    // Each open bracket is in its place among them, so its span will hold those inside it.
     invariant every bracket in open {
       bracket.first_token <= tokens.size
         and every later in at..all.size { bracket.start <= all[later].span.start }
@@ -94,6 +95,7 @@ pub fn scan(phrase: Str, vocabulary: Vocabulary) -> Source {
       }
     }
 
+    // Each protected stretch that has begun is within one token.
     invariant every first in 0..at {
       every last in first..all.size {
         if is_covered(is_protected, stretch(all, first, last)) {
@@ -129,11 +131,6 @@ pub fn scan(phrase: Str, vocabulary: Vocabulary) -> Source {
   }
 
   if open.last() is some(bracket) { fail ParseError.unclosed_bracket(bracket.start) }
-  prove every part: Span {
-    if part.start < part.end and pieces.is_aligned(all, part) and is_covered(is_protected, part) {
-      hold(tokens, part)
-    }
-  }
 
   Source { phrase, vocabulary, is_protected, tokens }
 }

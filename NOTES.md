@@ -17,14 +17,14 @@
 6. What I named as an exception is never listed as included.
 
 ## Other rules
-- A joining word has to stand apart, so `R&D` and `rock-and-roll` are single items. One with nothing to join is text, as `OR` is in `WA, OR, and CA`.
+- A joining word has to stand apart, so `R&D` and `rock-and-roll` are single items. One with nothing to join is text, as `OR` is in `WA, OR, and CA`. So is an "except" with a comma right after it, and what follows is then included.
 - In `tea or coffee, milk or sugar`, the last conjunction repeats an earlier one, so it doesn't decide what the commas mean.
 - Known names that overlap are all kept whole, so they end up in one item. A name matches only whole words.
-- A quoted item keeps its quotation marks. The marks are `" "`, `' '`, `“ ”`, `‘ ’`, `„ “`, `« »` and `「 」`. A `"` after a digit opens nothing, and a single mark is an apostrophe if it has no partner, doesn't touch its passage, or begins a decade such as `'80s`. Passages can hold others, but `„ “` and `“ ”` inside each other are refused as unclosed. `"Emma," "Dune"` is two items, and the first keeps its comma.
+- A quoted item keeps its quotation marks. The marks are `" "`, `' '`, `“ ”`, `‘ ’`, `„ “`, `« »` and `「 」`. A `"` after a digit opens nothing, and a single mark is an apostrophe if it has no partner, doesn't touch its passage, or begins a decade such as `'80s`. Passages can hold others: a straight mark at the start of a word opens one if every mark then gets closed. But `„ “` and `“ ”` inside each other are refused as unclosed. `"Emma," "Dune"` is two items, and the first keeps its comma.
 - Brackets that hold no list, or that have more of the item after them, stay in the item's text. A closing bracket that closes nothing is text. `tea (or coffee)` is a choice of two.
 - "Etc." and its like count only where an item could end, so `or similar devices` is an item. A full stop that ends the phrase is dropped, unless it's in a known name or ends initials such as `U.S.`.
 - An exception at the end of a clause belongs to the whole clause, and one that has a clause to itself belongs to the whole list. One in brackets or in the middle belongs to the item before it, and then so does the clause's last. `Except Sundays` alone is an empty group with an exception.
 - "Not", "no", "without", "neither" and "nor" aren't joining words, and stay in the item's text.
 - A hanging hyphen takes everything from the next full item's first hyphen onward, if that's at most one word later than its own. If no ending is found, the item stays as written, with its hyphen. Nothing is shared across a semicolon.
-- "Either" and "both" count only at the start of an item, and only if their "or" or "and" follows, or a list in brackets. Otherwise they stay in the item's text.
+- "Either" and "both" count only at the start of an item, and only if their "or" or "and" follows, or a list in brackets. Otherwise they stay in the item's text. A pair can't cross a semicolon or another pair, "both" can't pass a comma before the one at its "and", and of two opening words on one item only the first counts. In `either a or b and either c or d`, the second pair ends the first.
 - Empty places between commas are skipped, and a line break is only whitespace.

@@ -63,13 +63,26 @@ french = Vocabulary.new([
 Joining words and names match in any case. List a set phrase such as "or more" among the names to keep it whole. `Vocabulary.new` also takes `prefixes`, such as `english_prefixes`, which find the ending in `pre- and postwar`. NOTES.md has the finer rules.
 
 ## What's proved, and what's tested
-These are proved:
-- An ambiguous result has at least one reading, and no more than your limit. If it says that there are more, it has exactly your limit, and otherwise it has at least two.
-- Every known name, quoted passage and comma between digits that was found is marked as protected, and the step that recognizes commas, semicolons and joining words takes nothing protected for one. Finding them is only tested, and so is the way that brackets, hyphens and the later steps leave them whole.
+The numbers are those of the rules in NOTES.md.
 
-Everything else is only tested:
-- The groupings of up to seven items joined by "and" and "or" are compared with a plain model.
-- Generated phrases check that no item is lost, split or made up, that rivals differ and only in their grouping, that no grouping crosses a semicolon, and that what follows "except" is left out.
-- test/large.stet parses phrases of a megabyte or so, each in under a second. Every rival costs one more pass and one more tree.
+These are proved, for every phrase that `parse` accepts:
+
+| Rule | What's proved | Where the proof stops |
+|-|-|-|
+| 1 | Wherever the words of a name that you gave appear, one item's span holds them all, in every reading. | Which spellings count as the same word is only tested. |
+| 1 | The same goes for every quoted passage that's found. | Finding passages is only tested, and so is that a hanging hyphen borrows no part of a name or a passage. |
+| 2 | Every comma between two of the digits 0 to 9 is inside an item, in every reading. | Finding the digits of other scripts is only tested. |
+| 4 | An ambiguous result has at least one reading, and no more than your limit. If it says that there are more, it has exactly your limit, and otherwise it has at least two. | |
+| 4 | The parser goes through the choices that it meets in order, and returns a reading for each combination. A result is settled, or says that there are no more, only when they have run out. | That those choices give every grouping, and none twice, is only tested. |
+| 5 | The step that arranges items into groups neither loses one nor repeats one. | It's only tested that every word reaches that step once, and that an item's text is what its spans point to. |
+| 6 | An exception ends before its clause does only at another exception, at a comma and conjunction after one that commas set off, or at an item that has its own. | Keeping those items out of `items()` is only tested. |
+
+No proof says that a phrase is accepted, or that it's divided where it should be. Those are tested, along with all of rule 3:
+- **Rules 1 and 2.** Passages in every style of mark, names made of joining words and punctuation, and numbers in several scripts are each put in 20 surroundings. Passages are also put inside each other, and side by side.
+- **Rule 3.** Up to seven clauses with `;`, `; and` and `; or` are compared with a model. Generated clauses, with exceptions and stray words, have to be read just as they are alone.
+- **Rule 4.** A model makes every tree and keeps those that the rules allow. It's compared with every list of up to six items with commas and conjunctions, of up to five with "either" and "both" as well, and with generated ones of up to nine. A list in brackets has to be read just as it is alone. The model has no hanging hyphens or "etc.", so only examples would show a missing rival there.
+- **Rule 5.** Generated phrases check that no item is lost or made up, and that rivals differ only in their grouping.
+- **Rule 6.** A model says which items are included, for every phrase of up to six items with nine kinds of link and exception between them, and for generated ones of up to 13.
+- **Size.** test/large.stet parses phrases of a megabyte or two, and prints their times, which are about a second at most. Every rival costs one more pass and one more tree.
 
 Indexes and sums that aren't proved are checked at run time.

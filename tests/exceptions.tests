@@ -60,6 +60,12 @@ test "the list doesn't resume in the middle of a pair, or of items that share wo
     == "all(x except(all(a | b)) | y except(c))"
 }
 
+test "nor does it at a comma inside one" {
+  expect settled("fruit, except either figs, or dates") == "fruit except(one(figs | dates))"
+  expect settled("support, except pre-, and post-sale")
+    == "support except(all(pre-sale | post-sale))"
+}
+
 test "an exception's etc. stays with it" {
   expect settled("x except a, etc. except b") == "x except(a etc | b)"
 }

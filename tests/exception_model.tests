@@ -89,3 +89,38 @@ test "no other exception lets in an item from the middle of one" (before: Gaps, 
     expect not included(reading).has("a") and not included(reading).has("b")
   }
 }
+
+// Returns the ways to write two items, a and b, that a pair or a hanging hyphen ties together.
+fn tied_items() -> List<Text> {
+  var found = List<Text>()
+  for comma in ["", ","] {
+    found.push("either a{comma} or b")
+    found.push("either a, c{comma} or b")
+    found.push("both a{comma} and b")
+  }
+
+  for link in [",", " and", " or", ", and", ", or"] {
+    found.push("a-{link} b-x")
+    found.push("a-x{link} -b")
+  }
+
+  found
+}
+
+fn includes(node: Node, word: Str) -> Bool {
+  included(node).any(text => text.replace("-", " ").words().has(word))
+}
+
+// Nor does this, since the model has no pairs or hyphens.
+test "items that are tied together are both included, or both left out" {
+  words = Vocabulary.english()
+  endings = sequences(Gap.all, up_to: 1).map(gaps => copy phrase_of(gaps).trim_prefix("0"))
+  for before in sequences(Gap.all, up_to: 2)[1..] {
+    start = phrase_of(before).trim_suffix("{before.size}")
+    for phrase in tied_items().flat_map(tied => endings.map(ending => start + tied + ending)) {
+      for reading in nodes(phrase, words) {
+        expect (phrase, includes(reading, "a")) == (phrase, includes(reading, "b"))
+      }
+    }
+  }
+}

@@ -34,7 +34,11 @@ pub fn end_of(clause: [Term], start: Size, phrase: Str) -> Size {
 
   // Commas set it off, as in "weekdays, except holidays, and Saturdays".
   if has_comma(clause[start]) and inside.find_where(has_comma) is some(at) {
-    if inside[at].link.kind is not none and not inside[at].trails_off() { return start + 1 + at }
+    next = start + 1 + at
+    has_conjunction = clause[next].link.kind is not none
+    if has_conjunction and stands_alone(clause[next], after: clause[start..next], phrase) {
+      return next
+    }
   }
 
   // A later item has an exception of its own, as in "fruit except figs, vegetables except leeks".

@@ -86,6 +86,13 @@ test "except has to stand apart, and have its item right after it" {
   expect settled("accept, except, expect") == "all(accept | except | expect)"
 }
 
+test "a comma or a dash next to except doesn't hide it" {
+  expect settled("daily except, of course, Sundays and holidays")
+    == "daily except(all(of course | Sundays | holidays))"
+  expect settled("everything—except nuts, eggs") == "everything— except(all(nuts | eggs))"
+  expect settled("everything except—nuts, eggs") == "everything except(all(nuts | eggs))"
+}
+
 test "an exception can have rivals" {
   expect readings("x except a and b or c")
     == ["x except(one(all(a | b) | c))", "x except(all(a | one(b | c)))"]

@@ -124,3 +124,23 @@ test "items that are tied together are both included, or both left out" {
     }
   }
 }
+
+test "whatever sets an except apart, nothing in the list after it is included" {
+  words = Vocabulary.english()
+  marks_before: List<Text> = [" ", ",", ", ", "; ", "—", "–", "--", ":", ".", "…", " *", ` "y"`]
+  marks_after: List<Text> = [" ", ":", ": ", ",", ", ", ":, ", ", say, ", "—", "–", "--", `"y" `]
+  for word in prose_lists.english_words.filter(word => word.role == :excepts) {
+    // The dot of an abbreviation is enough.
+    for after in marks_after + if word.text.ends_with(".") { [""] } else { [] } {
+      for before in marks_before {
+        phrase = "x{before}{word.text}{after}a, b, and c"
+        listed = nodes(phrase, words).flat_map(included)
+        expect (phrase, listed.map(item => item.starts_with("x"))) == (phrase, [true])
+      }
+    }
+  }
+}
+
+test "a comma after except doesn't set the exception off" {
+  expect included(nodes("x except, a, and b")[0]) == ["x"]
+}

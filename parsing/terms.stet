@@ -31,7 +31,7 @@ pub spec fn any_holds(terms: [Term], part: Span) -> Bool {
 }
 
 // What the next token begins, as seen from the one before it.
-type Ahead = nothing | item | note
+type Ahead = nothing | item | item_after_comma | note
 
 // Whether the tokens of a pair of brackets hold more than plain text.
 pub fn has_list(tokens: [Token]) -> Bool {
@@ -56,7 +56,8 @@ pub fn split(tokens: [Token], follows_item: Bool) -> List<Term> {
     finish(edit terms, edit next, tokens[start..at])
     start = at + 1
     match token.symbol {
-      :comma => next.link.has_punctuation = true
+      // One just after "except" begins an aside, and doesn't set the exception off.
+      :comma => if not next.begins_exception { next.link.has_punctuation = true }
       :semicolon => {
         next.link.has_punctuation = true
         next.begins_clause = true
@@ -104,12 +105,16 @@ fn find_joining(tokens: [Token], follows_item: Bool) -> List<Bool> {
     is_joining[at] = match token.symbol {
       :text | :brackets(_) | :word(:opens(_)) => false
       :comma | :semicolon | :word(:trails_off(_)) => true
-      :word(:excepts) => ahead == :item
-      :word(:joins(_)) => (follows_item or at > first) and ahead != :nothing
+      :word(:excepts) => ahead is :item | :item_after_comma
+      :word(:joins(_)) => (follows_item or at > first) and ahead is :item | :note
     }
 
-    is_note = token.symbol is :word(:excepts | :trails_off(_))
-    ahead = if not is_joining[at] { :item } else if is_note { :note } else { :nothing }
+    ahead = match token.symbol {
+      _ if not is_joining[at] => :item
+      :comma if ahead is :item | :item_after_comma => :item_after_comma
+      :word(:excepts | :trails_off(_)) => :note
+      else => :nothing
+    }
   }
 
   is_joining

@@ -187,18 +187,7 @@ fn Scanner.protected_size(self, at: Size) -> Size {
 fn Scanner.end_of_word(self, role: Role, start: Size, end: Size) -> Size? {
   match role {
     :joins(_) | :opens(_) => if @is_break(start) and @is_break(end) { end } else { none }
-    :excepts => {
-      has_colon = @pieces.get(end)?.key == ":"
-      if not @is_break(start) {
-        none
-      } else if has_colon {
-        end + 1
-      } else if @is_break(end) {
-        end
-      } else {
-        none
-      }
-    }
+    :excepts => if @can_begin_except(start) { @end_of_except(end) } else { none }
     :trails_off(_) => {
       // An ellipsis may touch its item, but it can't begin partway through a row of dots.
       can_begin = if @is_dot(start) {
@@ -212,6 +201,29 @@ fn Scanner.end_of_word(self, role: Role, start: Size, end: Size) -> Size? {
       if @is_item_end(after) { after } else { none }
     }
   }
+}
+
+// To miss an "except" is to include what was ruled out, so it needs less of a gap than other words.
+fn Scanner.can_begin_except(self, start: Size) -> Bool {
+  @is_break(start)
+    or @pieces[start - 1].key is "—" | "–" | ":" | "." | "…" | "*"
+    or @is_double_hyphen(start - 2)
+    or not @is_free(start - 1, 1)
+}
+
+fn Scanner.end_of_except(self, end: Size) -> Size? {
+  next = @pieces.get(end) else return end
+  if next.key == ":" { return end + 1 }
+  if @is_break(end) { return end }
+  if next.key is "—" | "–" { return end + 1 }
+  if @is_double_hyphen(end) { return end + 2 }
+
+  // A word can only touch one that ends in a dot or the like, as in "excl.VAT".
+  if next.key.chars.all(pieces.is_word_char) or not @is_free(end, 1) { end } else { none }
+}
+
+fn Scanner.is_double_hyphen(self, at: Int) -> Bool {
+  @pieces.get(at)?.key == "-" and @pieces.get(at + 1)?.key == "-"
 }
 
 fn Scanner.is_dot(self, at: Size) -> Bool { @pieces[at].key is "." | "…" and @is_free(at, 1) }

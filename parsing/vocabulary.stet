@@ -11,7 +11,7 @@ pub type Role =
   | joins(Kind)
   // "Both" and "either", which begin a group of this kind.
   | opens(Kind)
-  // "Except". It takes a colon after it.
+  // "Except". It takes a colon after it, or a dash that touches it.
   | excepts
   // "Etc.", or with a kind, "and so on" and "or similar". These count only where an item could end,
   // and take the dots after them.

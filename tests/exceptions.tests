@@ -81,9 +81,10 @@ test "an exception needs no list before it, but it needs something to except" {
   expect settled("exceptional, except-ish") == "all(exceptional | except-ish)"
 }
 
-test "except has to stand apart, and have its item right after it" {
+test "except has to stand apart, and have no conjunction between it and its item" {
   expect settled("no-except x, y") == "all(no-except x | y)"
-  expect settled("accept, except, expect") == "all(accept | except | expect)"
+  expect settled("accept, except, or expect") == "one(accept | except | expect)"
+  expect settled("accept, except, expect") == "accept except(expect)"
 }
 
 test "a comma or a dash next to except doesn't hide it" {
@@ -91,6 +92,11 @@ test "a comma or a dash next to except doesn't hide it" {
     == "daily except(all(of course | Sundays | holidays))"
   expect settled("everything—except nuts, eggs") == "everything— except(all(nuts | eggs))"
   expect settled("everything except—nuts, eggs") == "everything except(all(nuts | eggs))"
+}
+
+test "a dash that doesn't touch except is part of the item" {
+  item = each("–5", "--verbose")
+  expect settled("any except {item}") == "any except({item})"
 }
 
 test "an exception can have rivals" {

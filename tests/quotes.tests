@@ -40,6 +40,11 @@ test "marks inside a passage don't end it" {
   expect settled("{passage} or x") == "one({passage} | x)"
 }
 
+test "the apostrophe of a shortened word doesn't end a passage" {
+  passage = each("‘Rock ’n’ Roll, Live’", "'Singin' and Dancin' Tonight'")
+  expect settled("{passage} or x") == "one({passage} | x)"
+}
+
 test "a mark that could open an inner passage closes the outer one if nothing else does" {
   expect settled(`"Hello,"he said, x`) == `all("Hello,"he said | x)`
   expect settled("'a, b,'(1815), x") == "all('a, b,'(1815) | x)"

@@ -93,6 +93,20 @@ test "so does one that holds another" {
   }
 }
 
+// A passage that ends like a plural or a measure can't be told from a shorter one with an
+// apostrophe after it, so these end in other ways.
+test "so does one with words that end in apostrophes" {
+  words = Vocabulary.english()
+  shortened: List<Text> = ["boys'", "singin'", "N'", "’n’", "'n'", "o'", "ol'", "po’", "6'", "b"]
+  for inside in sequences(shortened, up_to: 2) {
+    for ending in ["c", "c!", "c,"] {
+      for passage in quoted("a {inside.join(" ")} b, {ending}") {
+        expect splits(passage, words) == []
+      }
+    }
+  }
+}
+
 test "so do two in a row" {
   words = Vocabulary.english()
   gaps = [(",", ""), (" or ", ""), (" x,", ""), (" or (", ")"), (" ", ""), ("/", ""), ("", "")]

@@ -21,7 +21,8 @@ const styles: [Style] = [
 pub data Quotes { passages: List<Span> = [], unclosed: List<Size> = [] }
 
 // A quotation mark and its neighbors. Beyond either end of the phrase, the neighbor is a space.
-type Mark { span: Span, before: Char, char: Char, after: Char }
+// `word` is the key of the piece before it.
+type Mark { span: Span, word: Str, before: Char, char: Char, after: Char }
 
 pub fn find(phrase: Str, all: [Piece]) -> Quotes {
   claim every passage in result.passages { pieces.is_aligned(all, passage) }
@@ -53,24 +54,21 @@ pub fn is_closer(text: Str) -> Bool { styles.any(style => style.closers.contains
 fn pair(phrase: Str, marks: [Mark], style: Style, prefers_opening: Bool) -> Quotes {
   claim every passage in result.passages { is_marked(marks, passage) }
 
-  // `doubtful` is the start of a passage whose closing mark may have been a plural's apostrophe, as
-  // in 'the boys' club'. If another closing mark turns up, the passage goes on to that one.
-  var quotes = Quotes {}, open = List<Size>(), doubtful: Size? = none
+  // `doubtful` is the start of a passage whose closing mark may have been an apostrophe, as in
+  // 'the boys' club'. The passage goes on to any later mark that's no more likely to be one.
+  var quotes = Quotes {}, open = List<Size>(), doubtful: Size? = none, doubt = 0
   for mark in marks {
     invariant every at in open { begins_mark(marks, at) }
     invariant if doubtful is some(at) { begins_mark(marks, at) }
 
-    start = open.last() else doubtful
+    start = open.last() else if mark.apostrophe_rank() <= doubt { doubtful } else { none }
     if start is some(from)
         and style.closes(mark)
         and not (prefers_opening and mark.may_open(from)) {
       _ = open.pop()
       quotes.add_passage(Span { start: from, end: mark.span.end })
-      doubtful = if style.is_single() and mark.before is 's' | 'S' and mark.after.is_space() {
-        from
-      } else {
-        none
-      }
+      doubtful = if style.is_single() and mark.after.is_space() { from } else { none }
+      doubt = mark.apostrophe_rank()
     } else if style.opens(mark, rest: phrase[mark.span.end..]) {
       open.push(mark.span.start)
       doubtful = none
@@ -106,16 +104,28 @@ fn marks_of(phrase: Str, all: [Piece], style: Style) -> List<Mark> {
   }
 
   var marks = List<Mark>()
-  for piece in all {
+  for at, piece in all {
     char = pieces.char_at(phrase, piece.span.start) else panic("a piece isn't empty")
     if style.is_opener(char) or style.is_closer(char) {
+      if style.is_single() and (is_short_and(all, at) or is_short_and(all, at - 2)) { continue }
+      word = if at > 0 { all[at - 1].key[..] } else { "" }
       before = pieces.char_before(phrase, piece.span.start) else ' '
       after = pieces.char_at(phrase, piece.span.end) else ' '
-      marks.push(Mark { span: piece.span, before, char, after })
+      marks.push(Mark { span: piece.span, word, before, char, after })
     }
   }
 
   marks
+}
+
+// Whether the 'n' of "rock 'n' roll" begins at this piece. Its marks are apostrophes.
+fn is_short_and(all: [Piece], at: Int) -> Bool {
+  at >= 0
+    and all[at..] is [first, n, last, ..]
+    and first.key is "'" | "‘"
+    and n.key == "n"
+    and last.key == "'"
+    and last.span.start - first.span.end == 1
 }
 
 fn Style.is_single(self) -> Bool { @is_opener('\'') }
@@ -155,6 +165,13 @@ fn Mark.may_open(self, outer: Size) -> Bool {
     or @after is '#' | '@'
     or unicode.category(@after) is :currency_symbol | :open_punctuation
   @char is '"' | '\'' and follows_gap and begins_word
+}
+
+// Ranks how likely a closing mark is to be an apostrophe instead, as in kids', Guns N' Roses,
+// singin' and 6'.
+fn Mark.apostrophe_rank(self) -> Int {
+  if @word.ends_with("s") or @word == "n" { return 2 }
+  if @word.ends_with("in") or pieces.is_numeral(@before) { 1 } else { 0 }
 }
 
 // As in '80s.

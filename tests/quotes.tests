@@ -58,6 +58,12 @@ test "apostrophes and inch marks quote nothing" {
   expect settled("men's, women’s and kids' shoes") == "all(men's | women’s | kids' shoes)"
   expect settled("'80s, '90s and kids' music") == "all('80s | '90s | kids' music)"
   expect settled("'Emma', kids' books") == "all('Emma' | kids' books)"
+  expect settled("'Emma' DVD, kids' books") == "all('Emma' DVD | kids' books)"
+  expect settled("'Apollo 13' DVD, kids' books") == "all('Apollo 13' DVD | kids' books)"
+  expect settled("'Thriller' or Guns N' Roses") == "one('Thriller' | Guns N' Roses)"
+  expect settled("'Emma' DVD, rockin' chair, 6' pole")
+    == "all('Emma' DVD | rockin' chair | 6' pole)"
+  expect settled("rock 'n' roll, kids' music") == "all(rock 'n' roll | kids' music)"
   expect settled("the U.S.'s, kids' maps") == "all(the U.S.'s | kids' maps)"
   expect settled("'cats' and 'dogs'") == "all('cats' | 'dogs')"
   expect settled(`12" pipe, 6½" nail or 5'10" pole`) == `one(12" pipe | 6½" nail | 5'10" pole)`

@@ -1,5 +1,5 @@
 import prose_lists { Span, Vocabulary }
-import ./helpers { nodes, settled }
+import ./helpers { nodes, readings, settled }
 
 test "a list that trails off has a note, and no extra item" {
   ending =
@@ -17,6 +17,17 @@ test "an ending's conjunction says what the commas mean" {
   expect settled("red, green, blue or similar") == "one(red | green | blue) etc"
   expect settled("red; blue; or the like") == "one(red | blue) etc"
   expect settled("red and blue or similar") == "all(red | blue) etc"
+}
+
+test "an ending in the middle of a list says nothing about the commas after it" {
+  expect settled("GPS, Focus or similar, insurance") == "all(GPS | Focus | insurance) etc"
+  expect readings("GPS, Focus or similar, and insurance")
+    == ["all(GPS | Focus | insurance) etc", "all(one(GPS | Focus) | insurance) etc"]
+}
+
+test "an ending's conjunction is a rival to one before it" {
+  expect readings("pie, fish and chips or similar")
+    == ["all(pie | fish | chips) etc", "one(pie | all(fish | chips)) etc"]
 }
 
 test "the note is on the list that trails off" {

@@ -1,6 +1,6 @@
 // Rule 4: the rivals are all the groupings that nothing rules out, with none twice.
 
-import prose_lists { Kind, Parsed, Rivals, Vocabulary }
+import prose_lists { Group, Kind, Node, Parsed, Rivals, Vocabulary }
 import ./grouping_model { Gap, Slot, flattened, groupings, phrase_of }
 import ./helpers { nodes, sequences }
 
@@ -55,6 +55,41 @@ test "a pair isn't ended by one that's inside its last member" {
   expect nodes("either 0 or both 1 or either 2 or 3 and 4 or 5 and 6")
     .map(node => flattened(node))
     .has("one(0 | all(one(all(one(1 | 2 | 3) | 4) | 5) | 6))")
+}
+
+// Returns a reading without its notes, and without the item "X".
+fn erased(node: Node) -> Node? {
+  :group(group) = node.content else {
+    return if "{node}" == "X" { none } else { Node { content: node.content } }
+  }
+
+  members = group.members.filter_map(erased)
+  if members.size <= 1 { return members.first() }
+  Node { content: :group(Group { ..group, members }) }
+}
+
+fn bare_readings(phrase: Str, words: Vocabulary) -> List<Text> {
+  nodes(phrase, words).filter_map(erased).map(node => flattened(node)).sorted()
+}
+
+// The lists with "or X" are among those that are compared with the model.
+test "before a comma or at the end, or similar groups a list as one more item would" {
+  set_time_limit(120s)
+  words = Vocabulary.english()
+  (ending, item) = each((" or similar", " or X"), (" and so on", " and X"))
+  for gaps in sequences(Gap.all, up_to: 4) {
+    slots = [first_slot] + gaps.map(gap => Slot { gap })
+    for at in 0..slots.size {
+      if slots.get(at + 1) is some(next) and not next.gap.has_comma { continue }
+      var trailing = numbers(slots.size), plain = numbers(slots.size)
+      trailing[at].add(ending)
+      plain[at].add(item)
+      var expected = bare_readings(phrase_of(slots, plain), words)
+      expected.dedup()
+      phrase = phrase_of(slots, trailing)
+      expect "{phrase}: {bare_readings(phrase, words)}" == "{phrase}: {expected}"
+    }
+  }
 }
 
 // The model knows nothing of hyphens, so this can't tell that a rival is missing.

@@ -26,8 +26,8 @@ pub fn Link.is_absent(self) -> Bool { @kind is none and not @has_punctuation }
 // An opening word at the start of an operand. `rest` is the offset of what follows it.
 pub data Opener { kind: Kind, rest: Size }
 
-// The first operand's link is ignored.
-pub data Operand { link: Link, node: Node, opener: Opener? = none }
+// The first operand's link is ignored. `ending` is the kind of an "or similar" that follows it.
+pub data Operand { link: Link, node: Node, opener: Opener? = none, ending: Kind? = none }
 
 // Whether an item of this operand holds all of `part`, and still will without its opening word.
 pub spec fn Operand.keeps(self, part: Span) -> Bool {

@@ -22,13 +22,16 @@ pub fn settle(edit operands: [Operand], phrase: Str) {
       waiting.push((opener.kind, at - 1))
     }
 
-    position = waiting.find_where(((kind, _)) => kind == operands[at].link.kind) else continue
+    // In "either a, b or similar", the partner is in the ending.
+    partner = operands[at].link.kind else operands[at].ending
+    position = waiting.find_where(((kind, _)) => kind == partner) else continue
     (kind, start) = waiting.remove(position)
     if not can_pair(operands[start + 1..at], kind) { continue }
 
     // Pairs can't overlap, so an opening word inside this one has missed its chance.
     waiting.truncate(position)
     drop_opener(edit operands[start], phrase)
+    operands[at].link.kind = kind
 
     // In "either a, or b and c", the comma settles more than the pair would.
     if start == 0 and operands[at].link.has_punctuation { continue }

@@ -167,9 +167,13 @@ fn gather(take operands: List<Operand>) -> Gathered {
       continue
     }
 
-    // In "red, blue or similar", the conjunction still says what the comma means.
-    if edit members.get(members.size - 1) is some(last) and last.link.kind is none {
-      last.link.kind = operand.link.kind
+    // Its conjunction may still say what the commas mean. In "red, blue, or similar", it does.
+    if edit members.get(members.size - 1) is some(last) {
+      if operand.link.has_punctuation and last.link.kind is none {
+        last.link.kind = operand.link.kind
+      } else {
+        last.ending = last.ending else operand.link.kind
+      }
     }
 
     notes.add_notes(take operand.node)

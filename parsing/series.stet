@@ -7,10 +7,11 @@
 
 import ./chain { Chain, Link, Operand, holders_in }
 import ./choices { Choices }
-import ./tree { Kind, Node, Span, holders }
+import ./tree { Group, Kind, Node, Span, holders }
 
-// `kinds` has each kind of conjunction that's inside the segment.
-type Segment { link: Link, grouped: Chain, kinds: List<Kind> }
+// `kinds` has each kind of conjunction that's inside the segment, and `size` counts its operands.
+// `ending` is the kind of an "or similar" at its end, which is in `kinds` too.
+type Segment { link: Link, grouped: Chain, kinds: List<Kind>, size: Size, ending: Kind? }
 
 // What a run's bare commas stand for.
 type Commas =
@@ -21,6 +22,8 @@ type Commas =
   | doubled
   // The conjunction of the group at this depth in the last segment, which the other segments join.
   | joining(Size)
+  // The conjunction of the last segment's ending, as in "a, b or similar".
+  | ending(Kind)
 
 pub fn group(take operands: List<Operand>, edit choices: Choices) -> Node {
   claim if succeeds {
@@ -37,9 +40,11 @@ pub fn group(take operands: List<Operand>, edit choices: Choices) -> Node {
       holders_in_run(segments, part) == holders_in(all_pieces[..index].flat_map(done => done), part)
     }
 
-    link = piece[0].link
-    kinds = Kind.all.filter(kind => piece[1..].any(operand => operand.link.kind == kind))
-    segments.push(Segment { link, grouped: chain.group(piece, edit choices), kinds })
+    (link, size, ending) = (piece[0].link, piece.size, piece[piece.size - 1].ending)
+    kinds = Kind.all.filter(
+      kind => ending == kind or piece[1..].any(operand => operand.link.kind == kind)
+    )
+    segments.push(Segment { link, grouped: chain.group(piece, edit choices), kinds, size, ending })
   }
 
   runs = cut_before(segments, segment => segment.link.kind is not none)
@@ -87,7 +92,30 @@ fn options_for_commas(run: [Segment], kind: Kind?) -> List<Commas> {
 
   // In "tea or coffee, milk or sugar", the second "or" is like the first, and ends no list.
   earlier = run[..run.size - 1].flat_map(segment => segment.kinds)
-  leading = run[run.size - 1].grouped.leading
+  last = run[run.size - 1]
+  options = options_without_ending(last.grouped.leading, earlier, kind)
+  ending = last.ending else return options
+
+  // An ending adds nothing to a conjunction of its own kind that's outermost in its segment.
+  is_alone = last.size == 1
+  is_repeat = not is_alone and last.grouped.node.content is :group(top) and top.kind == ending
+  if is_repeat or earlier.has(ending) { return options }
+
+  // Where the commas could already stand for this kind, the ending mustn't add the same reading.
+  if ending == (kind else Kind.all_of) {
+    stated: Commas = if kind is none { :ending(ending) } else { :doubled }
+    return [stated] + options.filter(option => option != :own_kind)
+  }
+
+  if is_alone and kind is none {
+    return [Commas.ending(ending)] + if earlier.has(:all_of) { options } else { [] }
+  }
+
+  options + [Commas.ending(ending)]
+}
+
+// `earlier` has the kinds that are inside the run's other segments.
+fn options_without_ending(leading: [Kind], earlier: [Kind], kind: Kind?) -> List<Commas> {
   var joinings = List<Commas>()
   for depth, inner in leading {
     if not earlier.has(inner) { joinings.push(:joining(depth)) }
@@ -110,6 +138,10 @@ fn apply(commas: Commas, take run: List<Segment>) -> List<Node> {
 
   var nodes = List<Node>()
   for segment in take run { nodes.push(take segment.grouped.node) }
+  if commas is :ending(kind) {
+    return [Node { content: :group(Group { kind, members: nodes, is_stated: true }) }]
+  }
+
   :joining(depth) = commas else return nodes
 
   var last = nodes.remove(nodes.size - 1)

@@ -16,6 +16,7 @@ test "the note says where the ending is" {
 test "an ending's conjunction says what the commas mean" {
   expect settled("red, green, blue or similar") == "one(red | green | blue) etc"
   expect settled("red; blue; or the like") == "one(red | blue) etc"
+  expect settled("either red, blue or similar") == "one(red | blue) etc"
   expect settled("red and blue or similar") == "all(red | blue) etc"
 }
 

@@ -99,6 +99,10 @@ test "a dash that doesn't touch except is part of the item" {
   expect settled("any except {item}") == "any except({item})"
 }
 
+test "after a conjunction, anything but is an item with an exception" {
+  expect settled("vegan or anything but pork") == "one(vegan | anything) except(pork)"
+}
+
 test "an exception can have rivals" {
   expect readings("x except a and b or c")
     == ["x except(one(all(a | b) | c))", "x except(all(a | one(b | c)))"]

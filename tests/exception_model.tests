@@ -2,7 +2,7 @@
 // so on, and a model says which of them are included.
 
 import prose_lists { Node, Vocabulary }
-import ./helpers { nodes, sequences }
+import ./helpers { nodes, readings, sequences }
 
 // What comes before an item. `mark` is its punctuation.
 table Gap       | text: Str        | mark: Str | joins: Bool | excepts: Bool {
@@ -143,4 +143,16 @@ test "whatever sets an except apart, nothing in the list after it is included" {
 
 test "a comma after except doesn't set the exception off" {
   expect included(nodes("x except, a, and b")[0]) == ["x"]
+}
+
+test "after a conjunction, anything but reads just as anything except does" {
+  words = Vocabulary.english()
+  subject = each("all", "anything", "Everything")
+  link = each(" or", " and", ", or", "; and")
+  for before in sequences(Gap.all, up_to: 2) {
+    for after in sequences(Gap.all, up_to: 1) {
+      (start, rest) = ("{phrase_of(before)}{link} {subject}", phrase_of(after))
+      expect readings("{start} but {rest}", words) == readings("{start} except {rest}", words)
+    }
+  }
 }

@@ -27,6 +27,7 @@
 - "Etc." and its like count only where an item could end, so `or similar devices` is an item. A full stop that ends the phrase is dropped, unless it's in a known name or ends initials such as `U.S.`.
 - "Or similar" and "and so on" group the commas before them as a conjunction and one more item would, so `GPS, Focus or similar, insurance` is all-of. With a comma before it, such an ending settles the bare commas that lead up to it. With a conjunction right after it, it says nothing about them.
 - An exception at the end of a clause belongs to the whole clause, and one that has a clause to itself belongs to the whole list. One in brackets or in the middle belongs to the item before it, and then so does the clause's last. `Except Sundays` alone is an empty group with an exception.
+- "Anything but", "everything but" and "all but" mean "except", so `nuts, all but cashews` has one item. After a conjunction their first word is an item too, as in `vegan or anything but pork`.
 - "Not", "no", "without", "neither" and "nor" aren't joining words, and stay in the item's text.
 - A hanging hyphen takes everything from the next full item's first hyphen onward, if that's at most one word later than its own. If no ending is found, the item stays as written, with its hyphen. Nothing is shared across a semicolon.
 - "Either" and "both" count only at the start of an item, and only if their "or" or "and" follows, or a list in brackets. Otherwise they stay in the item's text. A pair can't cross a semicolon or another pair, "both" can't pass a comma before the one at its "and", and of two opening words on one item only the first counts. In `either a or b and either c or d`, the second pair ends the first.

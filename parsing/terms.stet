@@ -63,7 +63,7 @@ pub fn split(tokens: [Token], follows_item: Bool) -> List<Term> {
         next.begins_clause = true
       }
       :word(:joins(kind)) => next.link.kind = kind
-      :word(:excepts) => next.begins_exception = true
+      :word(:excepts | :excepts_from_all) => next.begins_exception = true
       :word(:trails_off(kind)) => {
         next.link.kind = kind else next.link.kind
         finish(edit terms, edit next, tokens[at..start])
@@ -105,14 +105,14 @@ fn find_joining(tokens: [Token], follows_item: Bool) -> List<Bool> {
     is_joining[at] = match token.symbol {
       :text | :brackets(_) | :word(:opens(_)) => false
       :comma | :semicolon | :word(:trails_off(_)) => true
-      :word(:excepts) => ahead is :item | :item_after_comma
+      :word(:excepts | :excepts_from_all) => ahead is :item | :item_after_comma
       :word(:joins(_)) => (follows_item or at > first) and ahead is :item | :note
     }
 
     ahead = match token.symbol {
       _ if not is_joining[at] => :item
       :comma if ahead is :item | :item_after_comma => :item_after_comma
-      :word(:excepts | :trails_off(_)) => :note
+      :word(:excepts | :excepts_from_all | :trails_off(_)) => :note
       else => :nothing
     }
   }

@@ -124,7 +124,15 @@ pub fn scan(phrase: Str, vocabulary: Vocabulary) -> Source {
       }
 
       (symbol, size) = scanner.symbol_at(at)
-      span = Span { start: piece.span.start, end: all[at + size - 1].span.end }
+      var span = Span { start: piece.span.start, end: all[at + size - 1].span.end }
+
+      // In "red or anything but blue", the second option is "anything".
+      follows_conjunction = tokens.last()?.symbol is some(:word(:joins(_)))
+      if symbol is :word(:excepts_from_all) and follows_conjunction and size > 1 {
+        tokens.push(Token { symbol: :text, span: piece.span })
+        span.start = all[at + 1].span.start
+      }
+
       tokens.push(Token { symbol, span })
       at += size
     }
@@ -187,7 +195,11 @@ fn Scanner.protected_size(self, at: Size) -> Size {
 fn Scanner.end_of_word(self, role: Role, start: Size, end: Size) -> Size? {
   match role {
     :joins(_) | :opens(_) => if @is_break(start) and @is_break(end) { end } else { none }
-    :excepts => if @can_begin_except(start) { @end_of_except(end) } else { none }
+    :excepts | :excepts_from_all => if @can_begin_except(start) {
+      @end_of_except(end)
+    } else {
+      none
+    }
     :trails_off(_) => {
       // An ellipsis may touch its item, but it can't begin partway through a row of dots.
       can_begin = if @is_dot(start) {

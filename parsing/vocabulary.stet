@@ -13,6 +13,8 @@ pub type Role =
   | opens(Kind)
   // "Except". It takes a colon after it, or a dash that touches it.
   | excepts
+  // "Anything but". This is an "except", but after a conjunction its first word is an item too.
+  | excepts_from_all
   // "Etc.", or with a kind, "and so on" and "or similar". These count only where an item could end,
   // and take the dots after them.
   | trails_off(Kind?)
@@ -28,7 +30,7 @@ pub const english_words: List<JoiningWord> = with_role(:joins(:all_of), [
   + with_role(:opens(:one_of), ["either"])
   + with_role(:excepts, ["except", "except for", "excepting", "with the exception of", "but not"])
   + with_role(:excepts, ["excluding", "excl.", "not including", "other than", "apart from"])
-  + with_role(:excepts, ["all but", "anything but", "everything but"])
+  + with_role(:excepts_from_all, ["all but", "anything but", "everything but"])
   + with_role(:trails_off(none), [
     "etc", "et cetera", "etcetera", "&c", "et al", "among others", "...", "…",
   ])

@@ -129,7 +129,7 @@ test "whatever sets an except apart, nothing in the list after it is included" {
   words = Vocabulary.english()
   marks_before: List<Text> = [" ", ",", ", ", "; ", "—", "–", "--", ":", ".", "…", " *", ` "y"`]
   marks_after: List<Text> = [" ", ":", ": ", ",", ", ", ":, ", ", say, ", "—", "–", "--", `"y" `]
-  for word in prose_lists.english_words.filter(word => word.role == :excepts) {
+  for word in prose_lists.english_words.filter(word => word.role is :excepts | :excepts_from_all) {
     // The dot of an abbreviation is enough.
     for after in marks_after + if word.text.ends_with(".") { [""] } else { [] } {
       for before in marks_before {

@@ -30,6 +30,11 @@ test "a conjunction with nothing to join is text" {
   expect settled("or blue") == "or blue"
 }
 
+test "so is one that follows another, and comes before a note" {
+  expect settled("WA and OR except Portland") == "all(WA | OR) except(Portland)"
+  expect settled("WA or OR etc.") == "one(WA | OR) etc"
+}
+
 test "the table decides which words join" {
   french = Vocabulary.new([
     JoiningWord { text: "et", role: :joins(:all_of) },

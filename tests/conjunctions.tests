@@ -35,6 +35,13 @@ test "so is one that follows another, and comes before a note" {
   expect settled("WA or OR etc.") == "one(WA | OR) etc"
 }
 
+test "between a conjunction and anything that can follow an item, OR reads as CA does" {
+  link = each(" and", " or", ", and", ", or", "; and")
+  rest = each("", ".", ", x", "; x", " and x", ", or x", " etc.", " and so on", "...", " except x")
+  expect readings("WA{link} OR{rest}")
+    == readings("WA{link} CA{rest}").map(reading => reading.replace("CA", "OR"))
+}
+
 test "the table decides which words join" {
   french = Vocabulary.new([
     JoiningWord { text: "et", role: :joins(:all_of) },

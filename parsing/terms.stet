@@ -106,7 +106,11 @@ fn find_joining(tokens: [Token], follows_item: Bool) -> List<Bool> {
       :text | :brackets(_) | :word(:opens(_)) => false
       :comma | :semicolon | :word(:trails_off(_)) => true
       :word(:excepts | :excepts_from_all) => ahead is :item | :item_after_comma
-      :word(:joins(_)) => (follows_item or at > first) and ahead is :item | :note
+      :word(:joins(_)) => {
+        // In "WA and OR etc.", the first conjunction needs the second as its item.
+        is_needed = at > first + 1 and tokens[at - 1].symbol is :word(:joins(_))
+        (follows_item or at > first) and (ahead == :item or (ahead == :note and not is_needed))
+      }
     }
 
     ahead = match token.symbol {

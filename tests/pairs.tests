@@ -9,6 +9,10 @@ test "an opening word is no part of its item" {
   expect settled("both (red and blue)") == "all(red | blue)"
 }
 
+test "either says what the commas in its brackets mean" {
+  expect settled("either (tea, coffee)") == "one(tea | coffee)"
+}
+
 test "a pair settles where its group begins" {
   expect settled("tea and either milk or lemon") == "all(tea | one(milk | lemon))"
   expect settled("either fish and chips or pie") == "one(all(fish | chips) | pie)"

@@ -13,6 +13,18 @@ test "either says what the commas in its brackets mean" {
   expect settled("either (tea, coffee)") == "one(tea | coffee)"
 }
 
+test "an opening word before brackets does what its conjunction inside them would" {
+  (opener, conjunction) = each(("either", "or"), ("both", "and"))
+  (start, mark, end) = each(("a", ",", "b"), ("a; b", ";", "c"), ("a and b", ",", "c, etc."))
+  (before, after) = each(("", ""), ("x, ", ", y"), ("x except ", ""), ("x and ", "; or y"))
+  expect readings("{before}{opener} ({start}{mark} {end}){after}")
+    == readings("{before}({start}{mark} {conjunction} {end}){after}")
+}
+
+test "brackets that are the first half of a pair keep their own kind" {
+  expect settled("either (ham, eggs) or toast") == "one(all(ham | eggs) | toast)"
+}
+
 test "a pair settles where its group begins" {
   expect settled("tea and either milk or lemon") == "all(tea | one(milk | lemon))"
   expect settled("either fish and chips or pie") == "one(all(fish | chips) | pie)"

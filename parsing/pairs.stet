@@ -46,6 +46,25 @@ pub fn settle(edit operands: [Operand], phrase: Str) {
       link.is_tight = true
     }
   }
+
+  for at in 0..operands.size { state_kind(edit operands[at]) }
+}
+
+// With no partner, the opening word in "either (tea, coffee)" says what the commas mean.
+fn state_kind(edit operand: Operand) {
+  claim every part: Span {
+    if (old operand).keeps(part) { operand.keeps(part) }
+  }
+
+  opener = operand.opener else return
+  :group(group) = edit operand.node.content else return
+
+  // "Either (a and b, c or d)" already has a reading in which the commas stand for "or".
+  is_rival = group.members.last()?.content is some(:group(last)) and last.kind == opener.kind
+  if not group.is_stated and not is_rival {
+    group.kind = opener.kind
+    group.is_stated = true
+  }
 }
 
 // "Either" can begin a list with commas, but "both" is for two things only.
@@ -60,7 +79,7 @@ fn drop_opener(edit operand: Operand, phrase: Str) {
     if (old operand).keeps(part) { operand.keeps(part) }
   }
 
-  opener = operand.opener else return
+  opener = operand.opener.take() else return
   if edit operand.node.content is :item(item) and item.span.start < opener.rest < item.span.end {
     item.span.start = opener.rest
     item.text = phrase[item.span.start..item.span.end]

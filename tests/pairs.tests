@@ -11,6 +11,7 @@ test "an opening word is no part of its item" {
 
 test "either says what the commas in its brackets mean" {
   expect settled("either (tea, coffee)") == "one(tea | coffee)"
+  expect readings("either (a and b, c or d)") == readings("a and b, c or d")
 }
 
 test "an opening word before brackets does what its conjunction inside them would" {

@@ -29,6 +29,11 @@ test "a table of prefixes finds the ending of a word with no hyphen" {
   expect settled("Unter- & Übergewicht", german) == "all(Untergewicht | Übergewicht)"
 }
 
+test "an ending doesn't begin inside the word that it replaces" {
+  expect settled("in- and inter-state") == "all(in-state | inter-state)"
+  expect settled("in- or out-of-network") == "one(in-network | out-of-network)"
+}
+
 test "a hyphen at the start takes the previous item's beginning" {
   expect settled("state-owned, -run or -funded") == "one(state-owned | state-run | state-funded)"
   expect settled("HIV-1 and -2") == "all(HIV-1 | HIV-2)"

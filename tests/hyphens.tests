@@ -34,6 +34,15 @@ test "an ending doesn't begin inside the word that it replaces" {
   expect settled("in- or out-of-network") == "one(in-network | out-of-network)"
 }
 
+test "no prefix turns into a copy of the item that it borrows from" {
+  words = Vocabulary.english()
+  rest = each("ter", "ter-state", "mium-priced goods")
+  for prefix in prose_lists.english_prefixes.flat_map(family => family) {
+    items = nodes("{prefix}- or {prefix}{rest}", words)[0].items()
+    expect items[0].text != items[1].text
+  }
+}
+
 test "a hyphen at the start takes the previous item's beginning" {
   expect settled("state-owned, -run or -funded") == "one(state-owned | state-run | state-funded)"
   expect settled("HIV-1 and -2") == "all(HIV-1 | HIV-2)"

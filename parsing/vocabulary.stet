@@ -118,23 +118,26 @@ pub fn Vocabulary.new(
 pub fn Vocabulary.english(names: [Text] = []) -> Vocabulary {
   claim every name in names { result.knows(pieces.split(name)) }
 
-  Vocabulary.new(english_words, names + english_numbers(), english_prefixes) catch _ {
+  Vocabulary.new(english_words, names + english_compounds(), english_prefixes) catch _ {
     panic("the English table is valid")
   }
 }
 
-// As known names, these keep "five- or twenty-five-year" from being given the ending "-five-year".
-fn english_numbers() -> List<Text> {
+// As known names, these keep "five- or twenty-five-year" from being given the ending "-five-year",
+// and "in- or out-of-state" from being given "-of-state".
+fn english_compounds() -> List<Text> {
   tens = ["twenty", "thirty", "forty", "fifty", "sixty", "seventy", "eighty", "ninety"]
   units = ["one", "two", "three", "four", "five", "six", "seven", "eight", "nine"]
-  tens.flat_map(ten => units.map(unit => "{ten}-{unit}"))
+  tens.flat_map(ten => units.map(unit => "{ten}-{unit}")) + ["out-of"]
 }
 
-// Returns the size of the longest prefix of `text` that can take the place of `prefix`.
+// Returns the size of the longest prefix of `text` that can take the place of `prefix`. It has to
+// be another one, or "in- and inter-state" would name the same thing twice.
 internal fn Vocabulary.related_prefix_size(self, prefix: Str, text: Str) -> Size? {
   @prefixes
     .filter(family => family.any(member => unicode.equals_no_case(member, prefix)))
-    .flat_map(family => family.filter_map(member => prefix_size(text, member)))
+    .flat_map(family => family.filter(member => not unicode.equals_no_case(member, prefix)))
+    .filter_map(member => prefix_size(text, member))
     .max()
 }
 

@@ -48,6 +48,11 @@ test "an ending counts only where an item could end" {
     == "all(Bed | Bath and More)"
 }
 
+test "an ending counts at the end of an exclamation or a question" {
+  expect settled("shoes, bags and more!") == "all(shoes | bags) etc"
+  expect settled("red, blue, etc.?") == "all(red | blue) etc"
+}
+
 test "a full stop at the end is no part of the last item" {
   expect settled("red or (blue and green).") == "one(red | all(blue | green))"
   expect settled("2.5 or 3.5.") == "one(2.5 | 3.5)"

@@ -53,6 +53,15 @@ test "an ending counts at the end of an exclamation or a question" {
   expect settled("red, blue, etc.?") == "all(red | blue) etc"
 }
 
+test "every ending counts, however its sentence ends" {
+  words = Vocabulary.english()
+  (mark, rest) = (each(".", "...", "!", "?", ".?", "!!!", "?!", " !"), each("", "; c", ", or c"))
+  for word in prose_lists.english_words.filter(word => word.role is :trails_off(_)) {
+    expect readings("a, b {word.text}{mark}{rest}", words)
+      == readings("a, b {word.text}{rest}", words)
+  }
+}
+
 test "a full stop at the end is no part of the last item" {
   expect settled("red or (blue and green).") == "one(red | all(blue | green))"
   expect settled("2.5 or 3.5.") == "one(2.5 | 3.5)"

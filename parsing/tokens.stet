@@ -209,7 +209,7 @@ fn Scanner.end_of_word(self, role: Role, start: Size, end: Size) -> Size? {
       }
 
       if not can_begin { return none }
-      after = @skip_dots(end)
+      after = @skip_stops(end)
       if @is_item_end(after) { after } else { none }
     }
   }
@@ -240,9 +240,12 @@ fn Scanner.is_double_hyphen(self, at: Int) -> Bool {
 
 fn Scanner.is_dot(self, at: Size) -> Bool { @pieces[at].key is "." | "…" and @is_free(at, 1) }
 
-fn Scanner.skip_dots(self, start: Size) -> Size {
+// Skips any dots, and then any "!" and "?". It doesn't go on to more dots, since each ellipsis in a
+// row of "…!" would then skip all the others.
+fn Scanner.skip_stops(self, start: Size) -> Size {
   var end = start
   while end < @pieces.size and @is_dot(end) { end += 1 }
+  while end < @pieces.size and @pieces[end].key is "!" | "?" and @is_free(end, 1) { end += 1 }
   end
 }
 
@@ -251,7 +254,7 @@ fn Scanner.is_item_end(self, at: Size) -> Bool {
   if at == @pieces.size or @pieces[at].is_punctuation() { return true }
   @is_break(at)
     and @vocabulary.words.matches(@pieces[at..])
-      .any(found => @is_break(@skip_dots(at + found.size)))
+      .any(found => @is_break(@skip_stops(at + found.size)))
 }
 
 // Whether this piece is a full stop that ends the phrase, and not the last dot of "U.S.".

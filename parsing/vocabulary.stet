@@ -16,7 +16,7 @@ pub type Role =
   // "Anything but". This is an "except", but after a conjunction its first word is an item too.
   | excepts_from_all
   // "Etc.", or with a kind, "and so on" and "or similar". These count only where an item could end,
-  // and take the dots after them.
+  // and take any dots, "!" and "?" after them.
   | trails_off(Kind?)
 
 // `text` may be several words. Its case and spacing don't matter.

@@ -22,6 +22,7 @@ const cases: [Case] = [
   Case { piece: "Research and ", ending: "Development", item_count: repeats },
   Case { piece: "'a boys' ", ending: "x", item_count: 1 },
   Case { piece: ". . . ", ending: "x", item_count: 1 },
+  Case { piece: "…!", ending: "x", item_count: 1 },
   Case { piece: "etc., ", ending: "x", item_count: 1 },
 ]
 

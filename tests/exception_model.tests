@@ -101,6 +101,7 @@ fn tied_items() -> List<Text> {
 
   for link in [",", " and", " or", ", and", ", or"] {
     found.push("a-{link} b-x")
+    found.push("a- (c, d){link} b-x")
     found.push("a-x{link} -b")
   }
 

@@ -13,10 +13,12 @@ pub data Term {
   tokens: [Token],
 }
 
+// Returns the term's text, without any brackets that follow its item.
 pub fn Term.text(self, phrase: Str) -> Str {
   from phrase
 
-  phrase[@tokens[0].span.start..@tokens[@tokens.size - 1].span.end]
+  last = @tokens.find_last_where(token => token.symbol is not :brackets(_)) else @tokens.size - 1
+  phrase[@tokens[0].span.start..@tokens[last].span.end]
 }
 
 pub fn Term.trails_off(self) -> Bool { @tokens is [only] and only.symbol is :word(:trails_off(_)) }

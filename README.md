@@ -35,7 +35,7 @@ fn main() {
 
 demo/main.stet walks the whole tree. Build it with `stet build demo/main.stet -o tmp/demo`, and try `tmp/demo "S, M or L (except petite)"`.
 
-`parse` returns `:ambiguous` when "and" and "or" are mixed and nothing settles their grouping. The usual reading comes first, and `has_more` says whether the limit left any out. It fails if a bracket or a quotation is never closed, or if the list nests more than 100 deep.
+`parse` returns `:ambiguous` when "and" and "or" are mixed and nothing settles their grouping. The usual reading comes first, and `has_more` says whether the limit left any out. It fails if a bracket or a quotation is never closed, or if the list nests more than 100 deep. Limit the length of a phrase that comes from a stranger: each item gets its own copy of a shared ending, so a hostile 10 KB can make 6 MB of text, and 100 KB can make 625 MB.
 
 A reading is a `Node`:
 
@@ -75,14 +75,14 @@ These are proved, for every phrase that `parse` accepts:
 | 4 | An ambiguous result has at least one reading, and no more than your limit. If it says that there are more, it has exactly your limit, and otherwise it has at least two. | |
 | 4 | The parser goes through the choices that it meets in order, and returns a reading for each combination. A result is settled, or says that there are no more, only when they have run out. | That those choices give every grouping, and none twice, is only tested. |
 | 5 | The step that arranges items into groups neither loses one nor repeats one. | It's only tested that every word reaches that step once, and that an item's text is what its spans point to. |
-| 6 | An exception ends before its clause does only at another exception, at a comma and conjunction after one that commas set off, or at an item that has its own. | Keeping those items out of `items()` is only tested. |
+| 6 | An exception ends before its clause does only at another exception, at a comma and conjunction after one that commas set off, or at an item that has its own. | Finding each "except" is only tested. So is that an exception doesn't end inside a pair, and that its items stay out of `items()`. |
 
 No proof says that a phrase is accepted, or that it's divided where it should be. Those are tested, along with all of rule 3:
-- **Rules 1 and 2.** Passages in every style of mark, names made of joining words and punctuation, and numbers in several scripts are each put in 20 surroundings. Passages are also put inside each other, and side by side.
+- **Rules 1 and 2.** Passages in every style of mark, names made of joining words and punctuation, and numbers in several scripts are each put in 20 surroundings. Passages are also put inside each other and side by side, and given words that end in apostrophes.
 - **Rule 3.** Up to seven clauses with `;`, `; and` and `; or` are compared with a model. Generated clauses, with exceptions and stray words, have to be read just as they are alone.
-- **Rule 4.** A model makes every tree and keeps those that the rules allow. It's compared with every list of up to six items with commas and conjunctions, of up to five with "either" and "both" as well, and with generated ones of up to nine. A list in brackets has to be read just as it is alone. The model has no hanging hyphens or "etc.", so only examples would show a missing rival there.
+- **Rule 4.** A model makes every tree and keeps those that the rules allow. It's compared with every list of up to six items with commas and conjunctions, of up to five with "either" and "both" as well, and with generated ones of up to nine. A list in brackets has to be read just as it is alone. An "or similar" before a comma or at the end has to group a list as one more item would. Only examples would show a missing rival with other endings, or with hanging hyphens.
 - **Rule 5.** Generated phrases check that no item is lost or made up, and that rivals differ only in their grouping.
-- **Rule 6.** A model says which items are included, for every phrase of up to six items with nine kinds of link and exception between them, and for generated ones of up to 13.
+- **Rule 6.** A model says which items are included, for every phrase of up to six items with nine kinds of link and exception between them, and for generated ones of up to 13. Every word for "except" is tried with punctuation around it, and items that a pair or a hyphen ties have to be included or left out together.
 - **Size.** test/large.stet parses phrases of a megabyte or two, and prints their times, which are about a second at most. Every rival costs one more pass and one more tree.
 
 Indexes and sums that aren't proved are checked at run time.

@@ -11,7 +11,11 @@ test "an opening word is no part of its item" {
 
 test "either says what the commas in its brackets mean" {
   expect settled("either (tea, coffee)") == "one(tea | coffee)"
-  expect readings("either (a and b, c or d)") == readings("a and b, c or d")
+}
+
+test "but not if its or is inside them, which would repeat a rival" {
+  list = each("a and b, c or d", "a and b, c or similar")
+  expect readings("either ({list})") == readings(list)
 }
 
 test "an opening word before brackets does what its conjunction inside them would" {

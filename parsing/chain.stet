@@ -23,8 +23,9 @@ pub data Link {
 
 pub fn Link.is_absent(self) -> Bool { @kind is none and not @has_punctuation }
 
-// An opening word at the start of an operand. `rest` is the offset of what follows it.
-pub data Opener { kind: Kind, rest: Size }
+// An opening word at the start of an operand. `rest` is the offset of what follows it, and
+// `has_inner_partner` says that this is a pair of brackets that holds its "or" or "and".
+pub data Opener { kind: Kind, rest: Size, has_inner_partner: Bool }
 
 // The first operand's link is ignored. `ending` is the kind of an "or similar" that follows it.
 pub data Operand { link: Link, node: Node, opener: Opener? = none, ending: Kind? = none }

@@ -58,10 +58,7 @@ fn state_kind(edit operand: Operand) {
 
   opener = operand.opener else return
   :group(group) = edit operand.node.content else return
-
-  // "Either (a and b, c or d)" already has a reading in which the commas stand for "or".
-  is_rival = group.members.last()?.content is some(:group(last)) and last.kind == opener.kind
-  if not group.is_stated and not is_rival {
+  if not group.is_stated and not opener.has_inner_partner {
     group.kind = opener.kind
     group.is_stated = true
   }

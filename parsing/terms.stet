@@ -2,7 +2,7 @@
 
 import ./chain { Link, Opener }
 import ./tokens { Token, hold }
-import ./tree { Span }
+import ./tree { Kind, Span }
 
 // A term has at least one token, and `link` is what came before it. Semicolons divide a list into
 // clauses.
@@ -25,7 +25,18 @@ pub fn Term.trails_off(self) -> Bool { @tokens is [only] and only.symbol is :wor
 
 pub fn Term.opener(self) -> Opener? {
   [first, second, ..] = @tokens else return none
-  if first.symbol is :word(:opens(kind)) { Opener { kind, rest: second.span.start } } else { none }
+  :word(:opens(kind)) = first.symbol else return none
+  has_inner_partner =
+    second.symbol is :brackets(inside) and inside.any(token => conjunction_of(token) == kind)
+  Opener { kind, rest: second.span.start, has_inner_partner }
+}
+
+fn conjunction_of(token: Token) -> Kind? {
+  match token.symbol {
+    :word(:joins(kind)) => kind
+    :word(:trails_off(kind)) => kind
+    else => none
+  }
 }
 
 pub spec fn any_holds(terms: [Term], part: Span) -> Bool {

@@ -18,6 +18,43 @@ test "a semicolon or a bracket ends an exception" {
   expect settled("a, b, (except c)") == "all(a | b) except(c)"
 }
 
+test "after a colon, or first in its brackets, an exception runs past semicolons" {
+  cities = "all cities except(all(all(Paris | France) | all(Rome | Italy)))"
+  expect settled("all cities except: Paris, France; Rome, Italy") == cities
+  expect settled("all cities (except Paris, France; Rome, Italy)") == cities
+  expect settled("fruit (except apples; pears; or figs); nuts")
+    == "all(fruit except(one(apples | pears | figs)) | nuts)"
+  expect settled("fruit except: figs; greens") == "fruit except(all(figs | greens))"
+  expect settled("food (fruit except: figs; dates); tea")
+    == "all(food details(fruit except(all(figs | dates))) | tea)"
+}
+
+test "with neither a colon nor its own brackets, it doesn't" {
+  expect settled("all cities except Paris, France; Rome, Italy")
+    == "all(all cities except(all(Paris | France)) | all(Rome | Italy))"
+  expect settled("food (fruit except figs; nuts)") == "food details(all(fruit except(figs) | nuts))"
+  expect settled("except figs; nuts") == "nuts except(figs)"
+}
+
+test "the list never resumes in an exception that runs to the end" {
+  expect settled("weekdays, except: holidays, and Saturdays")
+    == "weekdays except(all(holidays | Saturdays))"
+  expect settled("fruit except: figs, greens except kale")
+    == "fruit except(all(figs | greens) | kale)"
+}
+
+test "an exception inside that one ends at a semicolon, unless it has a colon too" {
+  expect settled("x except: a; b except c; or d") == "x except(one(a | b | d) | c)"
+  expect settled("x except: a; b except: c; or d") == "x except(all(a | b) | one(c | d))"
+}
+
+test "an exception that runs to the end counts whatever comes before its first item" {
+  expect settled("states except: OR (Portland), WA") == "states except(all(OR (Portland) | WA))"
+  expect settled("x except: ; a") == "x except(a)"
+  expect settled("x (except ..., a)") == "x except(a etc)"
+  expect settled("accept, except:") == "all(accept | except:)"
+}
+
 test "the list resumes after an exception that commas set off" {
   expect settled("Sun, weekdays, except holidays and strikes, or Sat")
     == "one(Sun | weekdays except(all(holidays | strikes)) | Sat)"

@@ -15,6 +15,7 @@ table Gap       | text: Str        | mark: Str | joins: Bool | excepts: Bool {
   comma_except  | ", other than"   | ","       | false       | true
   and_except    | " and excluding" | ""        | true        | true
   clause_except | "; but not"      | ";"       | false       | true
+  colon_except  | " except:"       | ""        | false       | true
 }
 
 fn phrase_of(gaps: [Gap]) -> Text {
@@ -28,13 +29,14 @@ fn model_included(gaps: [Gap]) -> List<Text> {
   var included: List<Text> = ["0"]
   var is_excepting = false, is_set_off = false, has_list = true
   for at, gap in gaps {
+    if gap == :colon_except { break }
     if gap.mark == ";" { has_list = not gap.excepts }
     if gap.mark == ";" or gap.excepts {
       is_excepting = gap.excepts
       is_set_off = gap.mark == ","
     } else if is_excepting and has_list {
       ends_aside = is_set_off and gap == :comma_and
-      has_own = gaps.get(at + 1) == Gap.except_word
+      has_own = gaps.get(at + 1) is some(:except_word | :colon_except)
       if ends_aside or has_own { is_excepting = false }
       if gap.mark == "," { is_set_off = false }
     }

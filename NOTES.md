@@ -2,7 +2,6 @@
 
 ## Open questions about the spec
 - **Should an item with its own exception resume the list?** It does, so `everything except nuts, eggs and dairy other than butter` leaves out nuts and eggs but **includes dairy**, which its writer probably meant to rule out. Only the meaning of the words tells it from `fruit except figs, dates and greens except kale`. Never resuming there would be safer for rule 6, and would leave out the greens.
-- **Should an exception with a colon run past a semicolon?** It doesn't, so `all cities except: Paris, France; Rome, Italy` **includes Rome**. Running on would be safer for rule 6, and would leave out the greens from `fruit except: figs; greens`.
 - **Should there be a limit on shared text?** There's none, and each item has its own copy of the ending that it shares. So a hostile phrase of 100 KB, with many hanging hyphens and one long ending, makes 625 MB of text in each reading, and ten times the size makes a hundred times that. A limit would be a new option and a new error.
 - **Should a doubtful ending be restored?** It is, and without a dictionary some come out wrong: `mid- and premium-priced` gives "midmium-priced", `mid- and end-of-year` gives "mid-of-year", and `A-, non-binary` gives "A-binary". `Item.shared` shows that a text was restored. Yet nothing is restored in `full- but not part-time`, since that would also spoil `B- except part-time students`.
 - **Is `OR` after a comma a state or a conjunction?** It's a conjunction if anything follows that it could join, so Oregon is lost from `WA, OR etc.`, `WA, OR except Portland` and `WA, OR (Portland, Salem)`. Going by its capitals would spoil `tea, OR coffee`. A conjunction with a comma after it is text, so `tea or, failing that, coffee` has the item "tea or".
@@ -10,7 +9,7 @@
 - **Is a list with no joining word all-of or one-of?** `red, green, blue` is marked all-of, with `is_stated` false.
 - **Is `1,2,3` a number?** A comma with a digit on each side never divides, so it stays one item, as `1,000` and `3,5` do.
 - **How much does a comma settle?** `a, b and c, or d` may have three options or two, so both come back as rivals. So do both readings of `eggs and toast, tea or coffee`. A conjunction that isn't in the last segment before `, and`, `, or` or the end stays within its own commas.
-- **How far does an exception run?** To the next semicolon or closing bracket, so `fruit except figs, and nuts` leaves out nuts. The list resumes only after an exception that commas set off (`weekdays, except holidays, and Saturdays`), or at an item with an exception of its own (`fruit except figs, vegetables except leeks`). It never resumes in a clause that begins with an exception, or at an item that "both", "either" or a hanging hyphen ties to the one before it.
+- **How far does an exception run?** With no colon or brackets of its own, to the next semicolon or closing bracket, so `fruit except figs, and nuts` leaves out nuts. The list resumes only after an exception that commas set off (`weekdays, except holidays, and Saturdays`), or at an item with an exception of its own (`fruit except figs, vegetables except leeks`). It never resumes in a clause that begins with an exception, or at an item that "both", "either" or a hanging hyphen ties to the one before it.
 - **Are words shared without a hyphen?** No. Only a dictionary could tell `red and white wine` from `bread and white wine`.
 
 ## Rules that must always hold
@@ -19,11 +18,12 @@
 3. A semicolon always divides more strongly than a comma.
 4. If nothing settles how "and" and "or" group, I'm told so, and get the rival groupings: none twice, no more than my limit, and word of any that were left out.
 5. Nothing that I wrote is lost or made up. Every word is in one item or is a joining word, and an item's text is what its spans point to.
-6. What I named as an exception is never listed as included.
+6. What I named as an exception is never listed as included. That goes for everything that I list after "except:", or inside "(except ...)".
 
 ## Other rules
 - A joining word has to stand apart, so `R&D` and `rock-and-roll` are single items. One with nothing to join is text, as `OR` is in `WA, OR, and CA`.
 - An "except" counts even if it touches a dash, a colon or a quoted passage, comes right after a dot or a `*`, or has a comma after it, as in `daily except, of course, Sundays`. So `accept, except, expect` leaves out "expect". With a conjunction next, as in `including, excluding, or exempt`, it's text.
+- An exception that has a colon right after its joining word, or that comes first in its brackets, runs to the closing bracket or the end of the phrase. It's grouped as a list of its own, and the list outside never resumes in it. It counts if any item at all comes later, so `(excluding or including VAT)` is an exception. An exception inside it comes back beside it, and ends at a semicolon unless it has a colon too, so `x except: a; b except c; d` is `x except(all(a | b | d) | c)`.
 - In `tea or coffee, milk or sugar`, the last conjunction repeats an earlier one, so it doesn't decide what the commas mean.
 - Known names that overlap are all kept whole, so they end up in one item. A name matches only whole words.
 - A quoted item keeps its quotation marks. The marks are `" "`, `' '`, `“ ”`, `‘ ’`, `„ “`, `« »` and `「 」`. A `"` after a digit opens nothing, and a single mark is an apostrophe if it has no partner, doesn't touch its passage, or begins a decade such as `'80s`. Passages can hold others: a straight mark at the start of a word opens one if every mark then gets closed. But `„ “` and `“ ”` inside each other are refused as unclosed. `"Emma," "Dune"` is two items, and the first keeps its comma.

@@ -1,7 +1,8 @@
 // Decides how far an exception such as "except apples and pears" runs.
 
 import ./hyphens
-import ./terms { Term }
+import ./terms { Term, any_holds }
+import ./tree { Span }
 
 // Returns the position just past the exception that begins at `start`. It runs to the end of its
 // clause unless something shows that the list resumes, since leaving out too much does less harm
@@ -10,27 +11,35 @@ pub fn end_of(clause: [Term], start: Size, phrase: Str) -> Size {
   require start < clause.size
   claim start < result <= clause.size
 
-  // It stops at the next exception. If it stops sooner, there was a list before it, and either
-  // commas set it off or the item at which it stops has an exception of its own.
-  claim every term in clause[start + 1..result] { not term.begins_exception }
-  claim if clause.get(result) is some(resumed) and not resumed.begins_exception {
+  // One that runs to the end does, and any other stops at the next exception. If it stops sooner,
+  // there was a list before it, and either commas set it off or the item at which it stops has an
+  // exception of its own.
+  claim if clause[start].excepts_rest() {
+    result == clause.size
+  } else {
+    every term in clause[start + 1..result] { not term.begins_exception() }
+  }
+
+  claim if clause.get(result) is some(resumed) and not resumed.begins_exception() {
     is_set_off = clause[start].link.has_punctuation
       and resumed.link.has_punctuation
       and resumed.link.kind is not none
       and every term in clause[start + 1..result] { not term.link.has_punctuation }
     has_own = clause.get(result + 1) is some(next)
-      and next.begins_exception
+      and next.begins_exception()
       and next.link.kind is none
       and not next.link.has_punctuation
-    not clause[0].begins_exception and (is_set_off or has_own)
+    not clause[0].begins_exception() and (is_set_off or has_own)
   }
 
+  if clause[start].excepts_rest() { return clause.size }
+
   rest = clause[start + 1..]
-  inside = rest[..rest.find_where(term => term.begins_exception) else rest.size]
+  inside = rest[..rest.find_where(term => term.begins_exception()) else rest.size]
   end = start + 1 + inside.size
 
   // In "anything but nuts and dairy other than butter", there's no list to resume.
-  if clause[0].begins_exception { return end }
+  if clause[0].begins_exception() { return end }
 
   // Commas set it off, as in "weekdays, except holidays, and Saturdays".
   if has_comma(clause[start]) and inside.find_where(has_comma) is some(at) {
@@ -47,6 +56,31 @@ pub fn end_of(clause: [Term], start: Size, phrase: Str) -> Size {
   }
 
   end
+}
+
+// Sorts the terms of an exception that runs to the end into lists: its own, and then one for each
+// exception inside it. After a semicolon, the last one that runs to the end goes on.
+pub fn divide(excepted: [Term]) -> List<List<Term>> {
+  claim every part: Span {
+    if any_holds(excepted, part) {
+      any list in result { any_holds(list, part) }
+    }
+  }
+
+  var lists: List<List<Term>> = [[]], outer = 0, current = 0
+  for at, term in excepted {
+    if at > 0 and term.begins_exception() {
+      current = lists.size
+      lists.push([])
+      if term.excepts_rest() { outer = current }
+    } else if term.begins_clause {
+      current = outer
+    }
+
+    lists[current].push(Term { ..term, exception: none })
+  }
+
+  lists
 }
 
 fn has_comma(term: Term) -> Bool { term.link.has_punctuation }

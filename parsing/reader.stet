@@ -36,6 +36,7 @@ fn read_tokens(source: Source, tokens: [Token], edit choices: Choices) -> Node {
 }
 
 // Each clause is finished before the clauses are joined, so no comma reaches past a semicolon.
+// The semicolons in an exception that runs to the end are that exception's own.
 fn read_list(source: Source, list: [Term], edit choices: Choices) -> Node {
   claim if succeeds {
     every part: Span {
@@ -43,6 +44,7 @@ fn read_list(source: Source, list: [Term], edit choices: Choices) -> Node {
     }
   }
 
+  last_start = list.find_where(Term.excepts_rest) else list.size
   var clauses = List<Operand>(), start = 0
   for end in 1..list.size + 1 {
     invariant start < end and (end <= list.size or start == list.size)
@@ -50,7 +52,7 @@ fn read_list(source: Source, list: [Term], edit choices: Choices) -> Node {
       if any_holds(list[..start], part) { any_keeps(clauses, part) }
     }
 
-    if end < list.size and not list[end].begins_clause { continue }
+    if end < list.size and (end > last_start or not list[end].begins_clause) { continue }
     node = read_clause(source, list[start..end], edit choices)
     clauses.push(Operand { link: list[start].link, node })
     start = end
@@ -71,7 +73,7 @@ fn read_clause(source: Source, clause: [Term], edit choices: Choices) -> Node {
   var operands = List<Operand>(), pending = List<Node>(), notes = Node.empty()
   var items_have_own = false, at = 0
   while at < clause.size {
-    invariant pending.is_empty() or (at < clause.size and clause[at].begins_exception)
+    invariant pending.is_empty() or (at < clause.size and clause[at].begins_exception())
     invariant every part: Span {
       if any_holds(clause[..at], part) {
         any_keeps(operands, part)
@@ -80,22 +82,17 @@ fn read_clause(source: Source, clause: [Term], edit choices: Choices) -> Node {
       }
     }
 
-    if clause[at].begins_exception {
+    if clause[at].begins_exception() {
       end = exceptions.end_of(clause, at, source.phrase)
-      excepted = clause[at..end].map(term => read_operand(source, term, edit choices))
-      prove every part: Span {
-        if any_holds(clause[at..end], part) { any_keeps(excepted, part) }
-      }
-
       prove every part: Span {
         if any_holds(clause[..end], part) {
           any_holds(clause[..at], part) or any_holds(clause[at..end], part)
         }
       }
 
-      pending.push(join_terms(source, excepted, edit choices))
+      pending.append(read_exception(source, clause[at..end], edit choices))
       at = end
-      if at < clause.size and clause[at].begins_exception { continue }
+      if at < clause.size and clause[at].begins_exception() { continue }
 
       if (at < clause.size or items_have_own) and not operands.is_empty() {
         operands[operands.size - 1].node.exceptions.append(replace(edit pending, []))
@@ -112,6 +109,22 @@ fn read_clause(source: Source, clause: [Term], edit choices: Choices) -> Node {
   var node = join_terms(source, operands, edit choices)
   node.add_notes(notes)
   node
+}
+
+// Any exceptions inside this one come back beside it, so that none of them lets an item back in.
+fn read_exception(source: Source, excepted: [Term], edit choices: Choices) -> List<Node> {
+  claim if succeeds {
+    every part: Span {
+      if any_holds(excepted, part) { result.sum(node => holders(node, part)) > 0 }
+    }
+  }
+
+  if excepted[0].excepts_rest() {
+    return exceptions.divide(excepted).map(list => read_list(source, list, edit choices))
+  }
+
+  operands = excepted.map(term => read_operand(source, term, edit choices))
+  [join_terms(source, operands, edit choices)]
 }
 
 fn read_operand(source: Source, term: Term, edit choices: Choices) -> Operand {

@@ -1,17 +1,22 @@
 // Cuts a list's tokens into terms, each of which is an item, a pair of brackets or an "etc.".
 
 import ./chain { Link, Opener }
-import ./tokens { Token, hold }
+import ./tokens { Exception, Token, hold }
 import ./tree { Kind, Span }
 
 // A term has at least one token, and `link` is what came before it. Semicolons divide a list into
-// clauses.
+// clauses. `exception` is the one that this term is the first of.
 pub data Term {
   link: Link,
   begins_clause: Bool = false,
-  begins_exception: Bool = false,
+  exception: Exception? = none,
   tokens: [Token],
 }
+
+pub fn Term.begins_exception(self) -> Bool { @exception is not none }
+
+// Whether the rest of the list, from this term on, is left out.
+pub fn Term.excepts_rest(self) -> Bool { @exception?.runs_to_end == true }
 
 // Returns the term's text, without any brackets that follow its item.
 pub fn Term.text(self, phrase: Str) -> Str {
@@ -70,13 +75,13 @@ pub fn split(tokens: [Token], follows_item: Bool) -> List<Term> {
     start = at + 1
     match token.symbol {
       // One just after "except" begins an aside, and doesn't set the exception off.
-      :comma => if not next.begins_exception { next.link.has_punctuation = true }
-      :semicolon => {
+      :comma => if not next.begins_exception() { next.link.has_punctuation = true }
+      :semicolon => if not next.begins_exception() {
         next.link.has_punctuation = true
         next.begins_clause = true
       }
       :word(:joins(kind)) => next.link.kind = kind
-      :word(:excepts | :excepts_from_all) => next.begins_exception = true
+      :word(:excepts | :excepts_from_all) => next.exception = next.exception else token.exception
       :word(:trails_off(kind)) => {
         next.link.kind = kind else next.link.kind
         finish(edit terms, edit next, tokens[at..start])
@@ -99,7 +104,7 @@ fn finish(edit terms: List<Term>, edit next: Term, tokens: [Token]) {
   if tokens.is_empty() { return }
 
   // If nothing comes between two terms, as in "a etc. (b)", they're divided as if by a comma.
-  if next.link.is_absent() and not next.begins_exception { next.link.has_punctuation = true }
+  if next.link.is_absent() and not next.begins_exception() { next.link.has_punctuation = true }
   terms.push(Term { ..next, tokens })
   next = Term { link: Link {}, tokens: [] }
 }
@@ -112,20 +117,25 @@ fn find_joining(tokens: [Token], follows_item: Bool) -> List<Bool> {
     if token.symbol is :text | :brackets(_) { not result[at] }
   }
 
-  first = tokens.find_where(token => token.symbol is not :comma | :semicolon) else tokens.size
-  var is_joining = List.filled(tokens.size, false), ahead = Ahead.nothing
+  var is_joining = List.filled(tokens.size, false), ahead = Ahead.nothing, has_later_item = false
   for at, token in reverse tokens {
     is_joining[at] = match token.symbol {
       :text | :brackets(_) | :word(:opens(_)) => false
       :comma | :semicolon | :word(:trails_off(_)) => true
-      :word(:excepts | :excepts_from_all) => ahead is :item | :item_after_comma
+      :word(:excepts | :excepts_from_all) => {
+        ahead is :item | :item_after_comma or (token.excepts_rest() and has_later_item)
+      }
       :word(:joins(_)) => {
         // In "WA and OR etc.", the first conjunction needs the second as its item.
-        is_needed = at > first + 1 and tokens[at - 1].symbol is :word(:joins(_))
-        (follows_item or at > first) and (ahead == :item or (ahead == :note and not is_needed))
+        is_needed = at > 0
+          and tokens[at - 1].symbol is :word(:joins(_))
+          and not begins_list(tokens, at - 1, follows_item: false)
+        not begins_list(tokens, at, follows_item)
+          and (ahead == :item or (ahead == :note and not is_needed))
       }
     }
 
+    if not is_joining[at] { has_later_item = true }
     ahead = match token.symbol {
       _ if not is_joining[at] => :item
       :comma if ahead is :item | :item_after_comma => :item_after_comma
@@ -135,4 +145,11 @@ fn find_joining(tokens: [Token], follows_item: Bool) -> List<Bool> {
   }
 
   is_joining
+}
+
+// Whether a token has nothing before it in its list. An exception that runs to the end is a list of
+// its own.
+fn begins_list(tokens: [Token], at: Size, follows_item: Bool) -> Bool {
+  before = tokens[..at].last_where(token => not token.is_divider()) else return not follows_item
+  before.excepts_rest()
 }

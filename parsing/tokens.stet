@@ -10,7 +10,15 @@ import ./vocabulary { Role, Vocabulary }
 
 pub type Symbol = text | comma | semicolon | word(Role) | brackets(List<Token>)
 
-pub data Token { symbol: Symbol, span: Span }
+// What a word for "except" begins. With a colon, or first in its brackets, an exception runs to the
+// closing bracket or the end of the phrase.
+pub data Exception { runs_to_end: Bool }
+
+pub data Token { symbol: Symbol, span: Span, exception: Exception? = none }
+
+pub fn Token.is_divider(self) -> Bool { @symbol is :comma | :semicolon }
+
+pub fn Token.excepts_rest(self) -> Bool { @exception?.runs_to_end == true }
 
 // Whether `part` is within one token of text, which may be inside brackets.
 pub spec fn hold(tokens: [Token], part: Span) -> Bool {
@@ -133,7 +141,15 @@ pub fn scan(phrase: Str, vocabulary: Vocabulary) -> Source {
         span.start = all[at + 1].span.start
       }
 
-      tokens.push(Token { symbol, span })
+      exception: Exception? = if symbol is :word(:excepts | :excepts_from_all) {
+        is_first = open.last() is some(bracket)
+          and tokens[bracket.first_token..].last_where(token => not token.is_divider()) is none
+        Exception { runs_to_end: is_first or all[at + size - 1].key == ":" }
+      } else {
+        none
+      }
+
+      tokens.push(Token { symbol, span, exception })
       at += size
     }
   }

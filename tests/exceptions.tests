@@ -72,10 +72,27 @@ test "items can have exceptions of their own" {
 }
 
 test "the list resumes at the item that has its own exception, and no sooner" {
-  expect settled("everything except nuts, eggs and dairy other than butter")
+  expect settled("everything except nuts, eggs and dairy except butter")
     == "all(everything except(all(nuts | eggs)) | dairy except(butter))"
   expect settled("fruit except figs, dates or limes or greens except kale")
     == "one(fruit except(one(figs | dates | limes)) | greens except(kale))"
+}
+
+test "it resumes there only if both exceptions have the same joining word" {
+  expect settled("everything except nuts, eggs and dairy other than butter")
+    == "everything except(all(nuts | eggs | dairy) | butter)"
+  expect settled("fruit except figs, greens EXCEPT kale")
+    == "all(fruit except(figs) | greens except(kale))"
+  expect settled("fruit other than figs, greens Other  Than: kale")
+    == "all(fruit except(figs) | greens except(kale))"
+  expect settled("vegan or anything but pork, fish or everything but cod")
+    == "one(vegan | anything) except(one(pork | fish | everything) | cod)"
+}
+
+test "nor does a third exception resume it by matching just one of the others" {
+  word = each("except", "other than")
+  expect settled("everything except nuts, dairy other than butter, eggs {word} quail")
+    == "everything except(all(nuts | dairy) | all(butter | eggs) | quail)"
 }
 
 test "a clause that begins with an exception has no list to resume" {

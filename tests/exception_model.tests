@@ -4,18 +4,19 @@
 import prose_lists { Node, Vocabulary }
 import ./helpers { nodes, readings, sequences }
 
-// What comes before an item. `mark` is its punctuation.
-table Gap       | text: Str        | mark: Str | joins: Bool | excepts: Bool {
-  comma         | ","              | ","       | false       | false
-  and_word      | " and"           | ""        | true        | false
-  or_word       | " or"            | ""        | true        | false
-  comma_and     | ", and"          | ","       | true        | false
-  semicolon     | ";"              | ";"       | false       | false
-  except_word   | " except"        | ""        | false       | true
-  comma_except  | ", other than"   | ","       | false       | true
-  and_except    | " and excluding" | ""        | true        | true
-  clause_except | "; but not"      | ";"       | false       | true
-  colon_except  | " except:"       | ""        | false       | true
+// What comes before an item. `mark` is its punctuation, and `word` is its word for "except".
+table Gap       | text: Str        | mark: Str | joins: Bool | word: Str {
+  comma         | ","              | ","       | false       | ""
+  and_word      | " and"           | ""        | true        | ""
+  or_word       | " or"            | ""        | true        | ""
+  comma_and     | ", and"          | ","       | true        | ""
+  semicolon     | ";"              | ";"       | false       | ""
+  except_word   | " except"        | ""        | false       | "except"
+  other_word    | " Other Than"    | ""        | false       | "other than"
+  comma_except  | ", other than"   | ","       | false       | "other than"
+  and_except    | " and excluding" | ""        | true        | "excluding"
+  clause_except | "; but not"      | ";"       | false       | "but not"
+  colon_except  | " except:"       | ""        | false       | "except"
 }
 
 fn phrase_of(gaps: [Gap]) -> Text {
@@ -24,24 +25,32 @@ fn phrase_of(gaps: [Gap]) -> Text {
   phrase
 }
 
-// Follows "How far does an exception run?" in NOTES.md, from left to right.
+// Follows the rules in NOTES.md for how far an exception runs, from left to right.
 fn model_included(gaps: [Gap]) -> List<Text> {
   var included: List<Text> = ["0"]
-  var is_excepting = false, is_set_off = false, has_list = true
+
+  // The words of the exceptions since the last item that was included.
+  var words = List<Str>(), is_set_off = false, has_list = true
   for at, gap in gaps {
     if gap == :colon_except { break }
-    if gap.mark == ";" { has_list = not gap.excepts }
-    if gap.mark == ";" or gap.excepts {
-      is_excepting = gap.excepts
+    if gap.mark == ";" {
+      has_list = gap.word == ""
+      words.clear()
+    }
+
+    if gap.word != "" {
+      words.push(gap.word)
       is_set_off = gap.mark == ","
-    } else if is_excepting and has_list {
+    } else if has_list {
       ends_aside = is_set_off and gap == :comma_and
-      has_own = gaps.get(at + 1) is some(:except_word | :colon_except)
-      if ends_aside or has_own { is_excepting = false }
+      has_own = gaps.get(at + 1) is some(next)
+        and next is :except_word | :other_word | :colon_except
+        and words.all(word => word == next.word)
+      if ends_aside or has_own { words.clear() }
       if gap.mark == "," { is_set_off = false }
     }
 
-    if not is_excepting { included.push("{at + 1}") }
+    if words.is_empty() { included.push("{at + 1}") }
   }
 
   included
@@ -89,6 +98,23 @@ test "no other exception lets in an item from the middle of one" (before: Gaps, 
   phrase = "{phrase_of(before)}{word} {middle}{phrase_of(after).trim_prefix("0")}"
   for reading in nodes(phrase) {
     expect not included(reading).has("a") and not included(reading).has("b")
+  }
+}
+
+test "of any two words for except, only the same one lets an item back in" {
+  words = Vocabulary.english()
+  excepts = prose_lists.english_words.filter(word => word.role is :excepts | :excepts_from_all)
+  link = each(",", " and", " or", ", and", ", or")
+  for first in excepts {
+    for second in excepts {
+      for written in [second.text, second.text.upper_ascii(), "{second.text}:"] {
+        phrase = "x {first.text} a, b{link} c {written} d"
+        expected: List<Text> = if first == second { ["x", "c"] } else { ["x"] }
+        for reading in nodes(phrase, words) {
+          expect (phrase, included(reading)) == (phrase, expected)
+        }
+      }
+    }
   }
 }
 

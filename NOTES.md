@@ -1,7 +1,6 @@
 # Notes
 
 ## Open questions about the spec
-- **Should an item with its own exception resume the list?** It does, so `everything except nuts, eggs and dairy other than butter` leaves out nuts and eggs but **includes dairy**, which its writer probably meant to rule out. Only the meaning of the words tells it from `fruit except figs, dates and greens except kale`. Never resuming there would be safer for rule 6, and would leave out the greens.
 - **Should there be a limit on shared text?** There's none, and each item has its own copy of the ending that it shares. So a hostile phrase of 100 KB, with many hanging hyphens and one long ending, makes 625 MB of text in each reading, and ten times the size makes a hundred times that. A limit would be a new option and a new error.
 - **Should a doubtful ending be restored?** It is, and without a dictionary some come out wrong: `mid- and premium-priced` gives "midmium-priced", `mid- and end-of-year` gives "mid-of-year", and `A-, non-binary` gives "A-binary". `Item.shared` shows that a text was restored. Yet nothing is restored in `full- but not part-time`, since that would also spoil `B- except part-time students`.
 - **Is `OR` after a comma a state or a conjunction?** It's a conjunction if anything follows that it could join, so Oregon is lost from `WA, OR etc.`, `WA, OR except Portland` and `WA, OR (Portland, Salem)`. Going by its capitals would spoil `tea, OR coffee`. A conjunction with a comma after it is text, so `tea or, failing that, coffee` has the item "tea or".
@@ -9,7 +8,7 @@
 - **Is a list with no joining word all-of or one-of?** `red, green, blue` is marked all-of, with `is_stated` false.
 - **Is `1,2,3` a number?** A comma with a digit on each side never divides, so it stays one item, as `1,000` and `3,5` do.
 - **How much does a comma settle?** `a, b and c, or d` may have three options or two, so both come back as rivals. So do both readings of `eggs and toast, tea or coffee`. A conjunction that isn't in the last segment before `, and`, `, or` or the end stays within its own commas.
-- **How far does an exception run?** With no colon or brackets of its own, to the next semicolon or closing bracket, so `fruit except figs, and nuts` leaves out nuts. The list resumes only after an exception that commas set off (`weekdays, except holidays, and Saturdays`), or at an item with an exception of its own (`fruit except figs, vegetables except leeks`). It never resumes in a clause that begins with an exception, or at an item that "both", "either" or a hanging hyphen ties to the one before it.
+- **How far does an exception run?** With no colon or brackets of its own, to the next semicolon or closing bracket, so `fruit except figs, and nuts` leaves out nuts. The list resumes only after an exception that commas set off (`weekdays, except holidays, and Saturdays`), or at an item with an exception of its own (`fruit except figs, vegetables except leeks`). That takes the same joining word, in any capitals, in every exception since the list's last item. It never resumes in a clause that begins with an exception, or at an item that "both", "either" or a hanging hyphen ties to the one before it.
 - **Are words shared without a hyphen?** No. Only a dictionary could tell `red and white wine` from `bread and white wine`.
 
 ## Rules that must always hold

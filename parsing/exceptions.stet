@@ -6,14 +6,15 @@ import ./tree { Span }
 
 // Returns the position just past the exception that begins at `start`. It runs to the end of its
 // clause unless something shows that the list resumes, since leaving out too much does less harm
-// than including what was ruled out.
-pub fn end_of(clause: [Term], start: Size, phrase: Str) -> Size {
+// than including what was ruled out. `are_alike` says that any other exceptions since the list's
+// last item have the same joining word as this one.
+pub fn end_of(clause: [Term], start: Size, are_alike: Bool, phrase: Str) -> Size {
   require start < clause.size
   claim start < result <= clause.size
 
   // One that runs to the end does, and any other stops at the next exception. If it stops sooner,
   // there was a list before it, and either commas set it off or the item at which it stops has an
-  // exception of its own.
+  // exception of its own, with the same joining word.
   claim if clause[start].excepts_rest() {
     result == clause.size
   } else {
@@ -29,6 +30,8 @@ pub fn end_of(clause: [Term], start: Size, phrase: Str) -> Size {
       and next.begins_exception()
       and next.link.kind is none
       and not next.link.has_punctuation
+      and next.exception?.word == clause[start].exception?.word
+      and are_alike
     not clause[0].begins_exception() and (is_set_off or has_own)
   }
 
@@ -51,7 +54,9 @@ pub fn end_of(clause: [Term], start: Size, phrase: Str) -> Size {
   }
 
   // A later item has an exception of its own, as in "fruit except figs, vegetables except leeks".
+  // Another word, as in "except nuts, dairy other than butter", makes an exception to this one.
   if clause.get(end) is some(next) and next.link.is_absent() and not inside.is_empty() {
+    if not (are_alike and have_same_word(clause[start], next)) { return end }
     if stands_alone(clause[end - 1], after: clause[start..end - 1], phrase) { return end - 1 }
   }
 
@@ -81,6 +86,10 @@ pub fn divide(excepted: [Term]) -> List<List<Term>> {
   }
 
   lists
+}
+
+pub fn have_same_word(first: Term, second: Term) -> Bool {
+  first.exception?.word == second.exception?.word
 }
 
 fn has_comma(term: Term) -> Bool { term.link.has_punctuation }

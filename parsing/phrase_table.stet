@@ -6,8 +6,8 @@ type Branch<Value: Plain> { next: Map<Text, Size>, value: Value? }
 
 pub type PhraseTable<Value: Plain> { branches: List<Branch<Value>> }
 
-// A phrase that was found, and how many pieces it has.
-pub data Match<Value: Plain> { value: Value, size: Size }
+// A phrase that was found, and how many pieces it has. No other phrase in its table has this `id`.
+pub data Match<Value: Plain> { value: Value, size: Size, id: Size }
 
 // Whether the first `size` pieces of `text` are one of the phrases.
 pub spec fn PhraseTable.has(self, text: [Piece], size: Int) -> Bool {
@@ -123,7 +123,7 @@ pub fn PhraseTable.matches(self, text: [Piece]) -> List<Match<Value>> {
       break
     }
 
-    if @branches[at].value is some(value) { found.push(Match { value, size: index + 1 }) }
+    if @branches[at].value is some(value) { found.push(Match { value, size: index + 1, id: at }) }
   }
 
   found

@@ -72,6 +72,9 @@ fn read_clause(source: Source, clause: [Term], edit choices: Choices) -> Node {
 
   var operands = List<Operand>(), pending = List<Node>(), notes = Node.empty()
   var items_have_own = false, at = 0
+
+  // Where the pending exceptions begin, and whether they all have the same joining word.
+  var first = 0, are_alike = true
   while at < clause.size {
     invariant pending.is_empty() or (at < clause.size and clause[at].begins_exception())
     invariant every part: Span {
@@ -83,7 +86,10 @@ fn read_clause(source: Source, clause: [Term], edit choices: Choices) -> Node {
     }
 
     if clause[at].begins_exception() {
-      end = exceptions.end_of(clause, at, source.phrase)
+      if pending.is_empty() { first = at }
+      are_alike =
+        first == at or (are_alike and exceptions.have_same_word(clause[first], clause[at]))
+      end = exceptions.end_of(clause, at, are_alike, source.phrase)
       prove every part: Span {
         if any_holds(clause[..end], part) {
           any_holds(clause[..at], part) or any_holds(clause[at..end], part)

@@ -10,9 +10,13 @@ import ./vocabulary { Role, Vocabulary }
 
 pub type Symbol = text | comma | semicolon | word(Role) | brackets(List<Token>)
 
-// What a word for "except" begins. With a colon, or first in its brackets, an exception runs to the
-// closing bracket or the end of the phrase.
-pub data Exception { runs_to_end: Bool }
+// What a word for "except" begins.
+pub data Exception {
+  // Which joining word it is, however that was typed.
+  word: Size,
+  // With a colon, or first in its brackets, it runs to the closing bracket or the phrase's end.
+  runs_to_end: Bool,
+}
 
 pub data Token { symbol: Symbol, span: Span, exception: Exception? = none }
 
@@ -144,7 +148,7 @@ pub fn scan(phrase: Str, vocabulary: Vocabulary) -> Source {
       exception: Exception? = if symbol is :word(:excepts | :excepts_from_all) {
         is_first = open.last() is some(bracket)
           and tokens[bracket.first_token..].last_where(token => not token.is_divider()) is none
-        Exception { runs_to_end: is_first or all[at + size - 1].key == ":" }
+        scanner.exception_of(all[at..at + size], is_first)
       } else {
         none
       }
@@ -193,6 +197,12 @@ fn Scanner.symbol_at(self, at: Size) -> (Symbol, Size) {
   }
 
   (:text, 1)
+}
+
+// `token` has the pieces of a word for "except", and of any colon or dash that it took.
+fn Scanner.exception_of(self, token: [Piece], is_first_in_brackets: Bool) -> Exception {
+  word = @vocabulary.words.matches(token).last() else panic("the token begins with a joining word")
+  Exception { word: word.id, runs_to_end: is_first_in_brackets or token.last()?.key == ":" }
 }
 
 // Returns how many pieces there are in the unbroken stretch of protected text that begins here.

@@ -181,7 +181,10 @@ test "after a conjunction, anything but reads just as anything except does" {
   for before in sequences(Gap.all, up_to: 2) {
     for after in sequences(Gap.all, up_to: 1) {
       (start, rest) = ("{phrase_of(before)}{link} {subject}", phrase_of(after))
-      expect readings("{start} but {rest}", words) == readings("{start} except {rest}", words)
+
+      // They're different joining words, so each phrase keeps to one of them.
+      with_but = "{start} but {rest}".replace(" except", " {subject} but")
+      expect readings(with_but, words) == readings("{start} except {rest}", words)
     }
   }
 }

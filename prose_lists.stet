@@ -57,6 +57,11 @@ pub fn parse(phrase: Str, vocabulary: Vocabulary, limit: Limit) -> Parsed fails 
     }
   }
 
+  // No reading borrows more than 100 times the size of the phrase.
+  claim if succeeds {
+    every reading in readings_in(result) { tree.borrowed(reading) <= 100 * phrase.size }
+  }
+
   // The limit is kept, and `has_more` is only set once it has been reached.
   claim if succeeds and result is :ambiguous(rivals) {
     1 <= rivals.readings.size <= limit

@@ -50,6 +50,20 @@ pub spec fn holders(node: Node, part: Span) -> Int {
     + node.exceptions.sum(exception => holders(exception, part))
 }
 
+// How many bytes the items take from others, counting those in details and exceptions.
+pub spec fn borrowed(node: Node) -> Int {
+  claim result >= 0
+
+  own = match node.content {
+    :item(item) => if item.shared is some(shared) { max(shared.end - shared.start, 0) } else { 0 }
+    :group(group) => group.members.sum(member => borrowed(member))
+  }
+
+  own
+    + node.details.sum(detail => borrowed(detail))
+    + node.exceptions.sum(exception => borrowed(exception))
+}
+
 // A list that names nothing is a group with no members.
 pub fn Node.empty() -> Node {
   Node { content: :group(Group { kind: :all_of, members: [], is_stated: false }) }

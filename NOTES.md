@@ -1,7 +1,6 @@
 # Notes
 
 ## Open questions about the spec
-- **Should there be a limit on shared text?** There's none, and each item has its own copy of the ending that it shares. So a hostile phrase of 100 KB, with many hanging hyphens and one long ending, makes 625 MB of text in each reading, and ten times the size makes a hundred times that. A limit would be a new option and a new error.
 - **Should a doubtful ending be restored?** It is, and without a dictionary some come out wrong: `mid- and premium-priced` gives "midmium-priced", `mid- and end-of-year` gives "mid-of-year", and `A-, non-binary` gives "A-binary". `Item.shared` shows that a text was restored. Yet nothing is restored in `full- but not part-time`, since that would also spoil `B- except part-time students`.
 - **Is `OR` after a comma a state or a conjunction?** It's a conjunction if anything follows that it could join, so Oregon is lost from `WA, OR etc.`, `WA, OR except Portland` and `WA, OR (Portland, Salem)`. Going by its capitals would spoil `tea, OR coffee`. A conjunction with a comma after it is text, so `tea or, failing that, coffee` has the item "tea or".
 - **Which marks quote, and which are apostrophes?** Marks that aren't listed below, such as `‹ ›`, `『 』` and `” ”`, protect nothing. `'Singin' the Blues, Greatest Hits'` is split, since its last mark looks like a plural's, and `'Friends' DVDs, kids' books` is one item. Keeping more passages whole would merge more items.
@@ -18,6 +17,7 @@
 4. If nothing settles how "and" and "or" group, I'm told so, and get the rival groupings: none twice, no more than my limit, and word of any that were left out.
 5. Nothing that I wrote is lost or made up. Every word is in one item or is a joining word, and an item's text is what its spans point to.
 6. What I named as an exception is never listed as included. That goes for everything that I list after "except:", or inside "(except ...)".
+7. The text that a reading's items borrow is never more than 100 times the size of my phrase.
 
 ## Other rules
 - A joining word has to stand apart, so `R&D` and `rock-and-roll` are single items. One with nothing to join is text, as `OR` is in `WA, OR, and CA`.

@@ -35,7 +35,7 @@ fn main() {
 
 demo/main.stet walks the whole tree. Build it with `stet build demo/main.stet -o tmp/demo`, and try `tmp/demo "S, M or L (except petite)"`.
 
-`parse` returns `:ambiguous` when "and" and "or" are mixed and nothing settles their grouping. The usual reading comes first, and `has_more` says whether the limit left any out. It fails if a bracket or a quotation is never closed, or if the list nests more than 100 deep. Limit the length of a phrase that comes from a stranger: each item gets its own copy of a shared ending, so a hostile 10 KB can make 6 MB of text, and 100 KB can make 625 MB.
+`parse` returns `:ambiguous` when "and" and "or" are mixed and nothing settles their grouping. The usual reading comes first, and `has_more` says whether the limit left any out. It fails if a bracket or a quotation is never closed, or if the list nests more than 100 deep. It also fails, with `too_much_shared`, if the endings and beginnings that a reading's items borrow through hyphens would add up to more than 100 times the phrase's bytes.
 
 A reading is a `Node`:
 

@@ -7,7 +7,8 @@ import ./pieces
 import ./tokens { Source }
 import ./tree { Item, Kind, Span }
 
-// The item that's written in full is the donor.
+// The item that's written in full is the donor. This sets each sharer's `shared`, and leaves its
+// text until the whole reading has been measured.
 pub fn restore(edit operands: [Operand], source: Source) {
   claim every part: Span {
     every at in 0..operands.size {
@@ -76,7 +77,6 @@ fn share_ending(edit operand: Operand, donor: Operand, source: Source) -> Bool {
     else ending_hyphen(source, stem, full.span)
     else return false
   item.shared = Span { start, end: full.span.end }
-  item.text = stem + source.phrase[start..full.span.end]
   true
 }
 
@@ -126,7 +126,6 @@ fn share_beginning(edit operand: Operand, donor: Operand, source: Source) -> Boo
   if not is_numbered and not (own.after is some(next) and unicode.is_letter(next)) { return false }
 
   item.shared = Span { start: full.span.start, end: hyphen.span.start }
-  item.text = source.phrase[full.span.start..hyphen.span.start] + item.text
   true
 }
 

@@ -3,6 +3,7 @@
 // Each step claims that text which was within one token is still within one item. The scanner puts
 // each name, passage and number's comma within a token, so together they show that none is split.
 
+import ./borrowing
 import ./chain { Link, Operand }
 import ./choices { Choices }
 import ./exceptions
@@ -20,7 +21,11 @@ pub fn read_phrase(source: Source, edit choices: Choices) -> Node {
     }
   }
 
-  read_tokens(source, source.tokens, edit choices)
+  claim if succeeds { tree.borrowed(result) <= 100 * source.phrase.size }
+
+  var reading = read_tokens(source, source.tokens, edit choices)
+  borrowing.write_out(edit reading, source.phrase)
+  reading
 }
 
 fn read_tokens(source: Source, tokens: [Token], edit choices: Choices) -> Node {

@@ -10,7 +10,7 @@ test "a phrase can borrow up to 100 times its size" {
 }
 
 test "one that would borrow more is refused" {
-  expect (nodes(with_long_ending(101)).size catch _ { 0 }) == 0
+  expect nodes(with_long_ending(101)) fails :too_much_shared(400)
 }
 
 const places: List<(Text, Text)> = [
@@ -52,5 +52,5 @@ test "the limit is on the bytes of all the endings and beginnings in a reading" 
     expect added == borrowed
   }
 
-  expect (nodes(phrase + " ".repeat(least - 1 - phrase.size)).size catch _ { 0 }) == 0
+  expect nodes(phrase + " ".repeat(least - 1 - phrase.size)) fails :too_much_shared(_)
 }

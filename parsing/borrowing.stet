@@ -1,0 +1,54 @@
+// Copies shared endings and beginnings into the items that borrow them, if they aren't too much.
+
+import ./errors { ParseError, max_borrowing }
+import ./tree { Item, Node, Span, borrowed, holders }
+
+// Everything is counted first, so a phrase that's refused makes none of this text.
+pub fn write_out(edit reading: Node, phrase: Str) {
+  claim fails == (borrowed(old reading) > 100 * phrase.size)
+  claim borrowed(reading) == borrowed(old reading)
+  claim every part: Span { holders(reading, part) == holders(old reading, part) }
+
+  limit = max_borrowing * phrase.size
+  var allowance: Size = limit
+  charge(reading, edit allowance)
+  if allowance < limit { fill(edit reading, phrase) }
+}
+
+fn charge(node: Node, edit allowance: Size) {
+  claim fails == (borrowed(node) > old allowance)
+  claim if succeeds { allowance == old allowance - borrowed(node) }
+
+  match node.content {
+    :item(item) => if item.shared is some(shared) {
+      size = shared.end - shared.start
+      if size > allowance { fail ParseError.too_much_shared(item.span.start) }
+      allowance -= size
+    }
+    :group(group) => for member in group.members { charge(member, edit allowance) }
+  }
+
+  for detail in node.details { charge(detail, edit allowance) }
+  for exception in node.exceptions { charge(exception, edit allowance) }
+}
+
+fn fill(edit node: Node, phrase: Str) {
+  claim borrowed(node) == borrowed(old node)
+  claim every part: Span { holders(node, part) == holders(old node, part) }
+
+  match edit node.content {
+    :item(item) => if item.shared is some(shared) { item.text = whole_text(item, shared, phrase) }
+    :group(group) => for edit member in group.members { fill(edit member, phrase) }
+  }
+
+  for edit detail in node.details { fill(edit detail, phrase) }
+  for edit exception in node.exceptions { fill(edit exception, phrase) }
+}
+
+// An ending takes the place of the item's hanging hyphen.
+fn whole_text(item: Item, shared: Span, phrase: Str) -> Text {
+  var own = phrase[item.span.start..item.span.end]
+  if shared.start < item.span.start { return phrase[shared.start..shared.end] + own }
+  _ = own.next_back()
+  own + phrase[shared.start..shared.end]
+}

@@ -39,6 +39,17 @@ fn check(label: Str, phrase: Str, item_count: Int) -> Bool {
   counts.all(count => count == item_count)
 }
 
+// Many items borrow from one long one. With no `item_count`, the phrase has to be refused.
+fn check_sharing(label: Str, phrase: Str, item_count: Int?) -> Bool {
+  started = Clock.monotonic()
+  is_right = check(label, phrase, item_count else 0) catch :too_much_shared(_) {
+    Console.print("{label}: {phrase.size} bytes, refused, {Clock.monotonic() - started}")
+    item_count is none
+  }
+
+  is_right and Clock.monotonic() - started < 1s
+}
+
 fn main() -> u8 {
   var passed = true
   for case in cases {
@@ -56,6 +67,9 @@ fn main() -> u8 {
   deepest =
     ("either a or both b and ".repeat(depth / 2) + "(").repeat(depth) + "c" + ")".repeat(depth)
   if not check("deepest tree", deepest, depth * depth + 1) { passed = false }
+
+  (hanging, long) = ("a-, ".repeat(12_500), "x".repeat(50_000))
+  if not check_sharing("long ending", "{hanging}b-{long}", none) { passed = false }
 
   if passed { 0 } else { 1 }
 }

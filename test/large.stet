@@ -68,8 +68,22 @@ fn main() -> u8 {
     ("either a or both b and ".repeat(depth / 2) + "(").repeat(depth) + "c" + ")".repeat(depth)
   if not check("deepest tree", deepest, depth * depth + 1) { passed = false }
 
-  (hanging, long) = ("a-, ".repeat(12_500), "x".repeat(50_000))
-  if not check_sharing("long ending", "{hanging}b-{long}", none) { passed = false }
+  // The long part of the donor is lent in some of these, and in the others it's only looked at.
+  sharers = 12_500
+  (hanging, prefixes, leading) =
+    ("a-, ".repeat(sharers), "pre-, ".repeat(sharers), ", -c".repeat(sharers))
+  (long, hyphens) = ("x".repeat(50_000), "-".repeat(50_000))
+  sharing: List<(Text, Text, Int?)> = [
+    ("long ending", "{hanging}b-{long}", none),
+    ("long ending after a prefix", "{prefixes}post{long}", none),
+    ("long beginning", "{long}-b{leading}", none),
+    ("long word before an ending", "{hanging}{long}-b", sharers + 1),
+    ("hyphens before an ending", "{hanging}b{hyphens}b-b", sharers + 1),
+    ("long word after a beginning", "b-{long}{leading}", sharers + 1),
+  ]
+  for (label, phrase, item_count) in sharing {
+    if not check_sharing(label, phrase, item_count) { passed = false }
+  }
 
   if passed { 0 } else { 1 }
 }

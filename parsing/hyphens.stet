@@ -19,8 +19,8 @@ pub fn restore(edit operands: [Operand], source: Source) {
   var donor = operands.size - 1
   while donor > 0 {
     var first = donor
-    while first > 0 and share_ending(edit operands[first - 1], operands[donor], source) {
-      first -= 1
+    if ending_of(operands[donor], source) is some(ending) {
+      while first > 0 and share_ending(edit operands[first - 1], ending, source) { first -= 1 }
     }
 
     tie(edit operands[first..donor + 1])
@@ -30,8 +30,10 @@ pub fn restore(edit operands: [Operand], source: Source) {
   donor = 0
   while donor < operands.size {
     var end = donor + 1
-    while end < operands.size and share_beginning(edit operands[end], operands[donor], source) {
-      end += 1
+    if beginning_of(operands[donor], source) is some(beginning) {
+      while end < operands.size and share_beginning(edit operands[end], beginning, source) {
+        end += 1
+      }
     }
 
     tie(edit operands[donor..end])
@@ -62,21 +64,44 @@ fn tie(edit sharers: [Operand]) {
   }
 }
 
-fn share_ending(edit operand: Operand, donor: Operand, source: Source) -> Bool {
+// What a donor has to offer. That's found once, since thousands of items may borrow from a long
+// one. `hyphen` is its first, and `words_before` counts the words up to that.
+type Ending { donor: Span, hyphen: Hyphen? = none, words_before: Int = 0 }
+
+// `span` is all of the donor that comes before its last hyphen.
+type Beginning { span: Span, hyphen: Hyphen }
+
+fn ending_of(donor: Operand, source: Source) -> Ending? {
+  :item(full) = donor.node.content else return none
+  plain = Ending { donor: full.span }
+  hyphen = hyphens_in(source, full.span).first_where(Hyphen.is_inner) else return plain
+  before = Span { start: full.span.start, end: hyphen.span.start }
+  if source.phrase[before.start..before.end].find_in(opening_brackets) is not none { return plain }
+  Ending { ..plain, hyphen, words_before: word_count(source, before) }
+}
+
+fn beginning_of(donor: Operand, source: Source) -> Beginning? {
+  :item(full) = donor.node.content else return none
+  hyphen = try hyphens_in(source, full.span).last()
+  is_in_last_word =
+    not source.phrase[hyphen.span.end..full.span.end].chars.any(char => char.is_space())
+  if not hyphen.is_inner() or not is_in_last_word { return none }
+  Beginning { span: Span { start: full.span.start, end: hyphen.span.start }, hyphen }
+}
+
+fn share_ending(edit operand: Operand, ending: Ending, source: Source) -> Bool {
   claim every part: Span {
     if (old operand).keeps(part) { operand.keeps(part) }
   }
 
   :item(item) = edit operand.node.content else return false
-  :item(full) = donor.node.content else return false
   hyphen = hyphens_in(source, item.span).last() else return false
   if hyphen.span.end != item.span.end or not is_attached(hyphen.before) { return false }
 
   stem = source.phrase[item.span.start..hyphen.span.start]
-  start = after_prefix(source, stem, full.span)
-    else ending_hyphen(source, stem, full.span)
-    else return false
-  item.shared = Span { start, end: full.span.end }
+  start =
+    after_prefix(source, stem, ending.donor) else ending_hyphen(stem, ending) else return false
+  item.shared = Span { start, end: ending.donor.end }
   true
 }
 
@@ -93,39 +118,32 @@ fn after_prefix(source: Source, stem: Str, donor: Span) -> Size? {
   }
 }
 
-// Finds the donor's first hyphen. That may be one word later than the stem's, as in "Chicago- and
-// New York-based". One that's further on, as in "A- or better in first-year courses", is unrelated.
-fn ending_hyphen(source: Source, stem: Str, donor: Span) -> Size? {
-  hyphen = try hyphens_in(source, donor).first_where(Hyphen.is_inner)
-  before = Span { start: donor.start, end: hyphen.span.start }
-  if word_count(source, before) > unicode.words(stem).size + 1 { return none }
-  if source.phrase[before.start..before.end].find_in(opening_brackets) is not none { return none }
+// The donor's first hyphen may be one word later than the stem's, as in "Chicago- and New
+// York-based". One that's further on, as in "A- or better in first-year courses", is unrelated.
+fn ending_hyphen(stem: Str, ending: Ending) -> Size? {
+  hyphen = try ending.hyphen
+  if ending.words_before > unicode.words(stem).size + 1 { return none }
 
   // "65- or 18-25" has ranges.
   if is_digit(pieces.char_before(stem, stem.size)) and is_digit(hyphen.after) { return none }
   hyphen.span.start
 }
 
-fn share_beginning(edit operand: Operand, donor: Operand, source: Source) -> Bool {
+fn share_beginning(edit operand: Operand, beginning: Beginning, source: Source) -> Bool {
   claim every part: Span {
     if (old operand).keeps(part) { operand.keeps(part) }
   }
 
   :item(item) = edit operand.node.content else return false
-  :item(full) = donor.node.content else return false
   own = hyphens_in(source, item.span).first() else return false
   if own.span.start != item.span.start or item.shared is not none { return false }
 
-  hyphen = hyphens_in(source, full.span).last() else return false
-  is_in_last_word =
-    not source.phrase[hyphen.span.end..full.span.end].chars.any(char => char.is_space())
-  if not hyphen.is_inner() or not is_in_last_word { return false }
-
   // Before a digit it's a minus sign, except after a donor like the one in "HIV-1 and -2".
+  hyphen = beginning.hyphen
   is_numbered = is_digit(own.after) and is_digit(hyphen.after) and not is_digit(hyphen.before)
   if not is_numbered and not (own.after is some(next) and unicode.is_letter(next)) { return false }
 
-  item.shared = Span { start: full.span.start, end: hyphen.span.start }
+  item.shared = beginning.span
   true
 }
 

@@ -2,7 +2,7 @@
 
 ## Open questions about the spec
 - **Should a doubtful ending be restored?** It is, and without a dictionary some come out wrong: `mid- and premium-priced` gives "midmium-priced", `mid- and end-of-year` gives "mid-of-year", and `A-, non-binary` gives "A-binary". `Item.shared` shows that a text was restored. Yet nothing is restored in `full- but not part-time`, since that would also spoil `B- except part-time students`.
-- **Is `OR` after a comma a state or a conjunction?** It's a conjunction if anything follows that it could join, so Oregon is lost from `WA, OR etc.`, `WA, OR except Portland` and `WA, OR (Portland, Salem)`. Going by its capitals would spoil `tea, OR coffee`. A conjunction with a comma after it is text, so `tea or, failing that, coffee` has the item "tea or".
+- **Is `OR` after a comma a state or a conjunction?** It's a conjunction if anything follows that it could join, so Oregon is lost from `WA, OR etc.`, `WA, OR except Portland` and `WA, OR (Portland, Salem)`. Going by its capitals would spoil `tea, OR coffee`.
 - **Which marks quote, and which are apostrophes?** Marks that aren't listed below, such as `‹ ›`, `『 』` and `” ”`, protect nothing. `'Singin' the Blues, Greatest Hits'` is split, since its last mark looks like a plural's, and `'Friends' DVDs, kids' books` is one item. Keeping more passages whole would merge more items.
 - **Is a list with no joining word all-of or one-of?** `red, green, blue` is marked all-of, with `is_stated` false.
 - **Is `1,2,3` a number?** A comma with a digit on each side never divides, so it stays one item, as `1,000` and `3,5` do.
@@ -23,6 +23,7 @@
 - A joining word has to stand apart, so `R&D` and `rock-and-roll` are single items. One with nothing to join is text, as `OR` is in `WA, OR, and CA`.
 - An "except" counts even if it touches a dash, a colon or a quoted passage, comes right after a dot or a `*`, or has a comma after it, as in `daily except, of course, Sundays`. So `accept, except, expect` leaves out "expect". With a conjunction next, as in `including, excluding, or exempt`, it's text.
 - An exception that has a colon right after its joining word, or that comes first in its brackets, runs to the closing bracket or the end of the phrase. It's grouped as a list of its own, and the list outside never resumes in it. It counts if any item at all comes later, so `(excluding or including VAT)` is an exception. An exception inside it comes back beside it, and ends at a semicolon unless it has a colon too, so `x except: a; b except c; d` is `x except(all(a | b | d) | c)`.
+- A conjunction with a comma after it is text, unless it isn't in capitals, comes right after an item, and is followed by an aside, as in `tea or, failing that, coffee` and `tea (or, failing that, coffee)`. An aside is words between two commas, with an item after it, and with no semicolon or joining word among them, not even "either" or one in brackets. It stays at the start of that item's text, and its commas settle no grouping.
 - In `tea or coffee, milk or sugar`, the last conjunction repeats an earlier one, so it doesn't decide what the commas mean.
 - Known names that overlap are all kept whole, so they end up in one item. A name matches only whole words.
 - A quoted item keeps its quotation marks. The marks are `" "`, `' '`, `“ ”`, `‘ ’`, `„ “`, `« »` and `「 」`. A `"` after a digit opens nothing, and a single mark is an apostrophe if it has no partner, doesn't touch its passage, or begins a decade such as `'80s`. Passages can hold others: a straight mark at the start of a word opens one if every mark then gets closed. But `„ “` and `“ ”` inside each other are refused as unclosed. `"Emma," "Dune"` is two items, and the first keeps its comma.

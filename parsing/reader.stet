@@ -37,7 +37,7 @@ fn read_tokens(source: Source, tokens: [Token], edit choices: Choices) -> Node {
 
   // allow(may-not-terminate): each round goes inside a pair of brackets, and the scanner limits
   // their depth.
-  read_list(source, terms.split(tokens, follows_item: false), edit choices)
+  read_list(source, terms.split(tokens, source.phrase, follows_item: false), edit choices)
 }
 
 // Each clause is finished before the clauses are joined, so no comma reaches past a semicolon.
@@ -230,12 +230,12 @@ fn read_term(source: Source, tokens: [Token], edit choices: Choices) -> Node {
   head = tokens[..tokens.size - 1]
   :brackets(inside) = tokens[head.size].symbol else return read_item(source, tokens)
   if head.is_empty() { return read_tokens(source, inside, edit choices) }
-  if not terms.has_list(inside) { return read_item(source, tokens) }
+  if not terms.has_list(inside, source.phrase) { return read_item(source, tokens) }
 
   // Only the last brackets are looked into, so that a row of them doesn't deepen the tree.
   text = [Token { symbol: :text, span: span_of(head) }]
   subject = if head.size == 1 { head } else { text[..] }
-  var list = terms.split(inside, follows_item: true)
+  var list = terms.split(inside, source.phrase, follows_item: true)
 
   // "Tea (or coffee)" is read as "(tea, or coffee)".
   if edit list.get(0) is some(first) and first.link.kind is not none {

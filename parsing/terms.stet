@@ -1,5 +1,6 @@
 // Cuts a list's tokens into terms, each of which is an item, a pair of brackets or an "etc.".
 
+import unicode
 import ./chain { Link, Opener }
 import ./tokens { Exception, Token, hold }
 import ./tree { Kind, Span }
@@ -52,18 +53,18 @@ pub spec fn any_holds(terms: [Term], part: Span) -> Bool {
 type Ahead = nothing | item | item_after_comma | note
 
 // Whether the tokens of a pair of brackets hold more than plain text.
-pub fn has_list(tokens: [Token]) -> Bool {
-  find_joining(tokens, follows_item: true).has(true)
-    or tokens.any(token => token.symbol is :brackets(inside) and has_list(inside))
+pub fn has_list(tokens: [Token], phrase: Str) -> Bool {
+  find_joining(tokens, phrase, follows_item: true).has(true)
+    or tokens.any(token => token.symbol is :brackets(inside) and has_list(inside, phrase))
 }
 
 // `follows_item` says that the list may begin with a conjunction, as it does in "tea (or coffee)".
-pub fn split(tokens: [Token], follows_item: Bool) -> List<Term> {
+pub fn split(tokens: [Token], phrase: Str, follows_item: Bool) -> List<Term> {
   claim every part: Span {
     if hold(tokens, part) { any_holds(result, part) }
   }
 
-  is_joining = find_joining(tokens, follows_item)
+  is_joining = find_joining(tokens, phrase, follows_item)
   var terms = List<Term>(), next = Term { link: Link {}, tokens: [] }, start = 0
   for at, token in tokens {
     invariant every part: Span {
@@ -74,8 +75,10 @@ pub fn split(tokens: [Token], follows_item: Bool) -> List<Term> {
     finish(edit terms, edit next, tokens[start..at])
     start = at + 1
     match token.symbol {
-      // One just after "except" begins an aside, and doesn't set the exception off.
-      :comma => if not next.begins_exception() { next.link.has_punctuation = true }
+      // One just after "except" or a conjunction begins an aside, and sets nothing else off.
+      :comma => if not next.begins_exception() and next.link.kind is none {
+        next.link.has_punctuation = true
+      }
       :semicolon => if not next.begins_exception() {
         next.link.has_punctuation = true
         next.begins_clause = true
@@ -111,7 +114,7 @@ fn finish(edit terms: List<Term>, edit next: Term, tokens: [Token]) {
 
 // Says which tokens come between terms. A joining word with nothing to join is part of a term, so
 // that Oregon isn't lost from "WA and OR".
-fn find_joining(tokens: [Token], follows_item: Bool) -> List<Bool> {
+fn find_joining(tokens: [Token], phrase: Str, follows_item: Bool) -> List<Bool> {
   claim result.size == tokens.size
   claim every at, token in tokens {
     if token.symbol is :text | :brackets(_) { not result[at] }
@@ -124,6 +127,10 @@ fn find_joining(tokens: [Token], follows_item: Bool) -> List<Bool> {
       :comma | :semicolon | :word(:trails_off(_)) => true
       :word(:excepts | :excepts_from_all) => {
         ahead is :item | :item_after_comma or (token.excepts_rest() and has_later_item)
+      }
+      :word(:joins(_)) if ahead == :item_after_comma => {
+        can_precede_aside(tokens, at, phrase, follows_item)
+          and keep_aside(tokens, at + 1, phrase, edit is_joining)
       }
       :word(:joins(_)) => {
         // In "WA and OR etc.", the first conjunction needs the second as its item.
@@ -152,4 +159,51 @@ fn find_joining(tokens: [Token], follows_item: Bool) -> List<Bool> {
 fn begins_list(tokens: [Token], at: Size, follows_item: Bool) -> Bool {
   before = tokens[..at].last_where(token => not token.is_divider()) else return not follows_item
   before.excepts_rest()
+}
+
+// If the comma at `start` begins an aside, as in "tea or, failing that, coffee", this makes the
+// aside part of the item after it, and returns true.
+fn keep_aside(tokens: [Token], start: Size, phrase: Str, edit is_joining: [Bool]) -> Bool {
+  words = tokens[start + 1..]
+  size = words.find_where(token => token.symbol is :comma or not is_plain(token)) else return false
+  end = start + 1 + size
+  if size == 0 or tokens[end].symbol is not :comma or is_joining.get(end + 1) != false {
+    return false
+  }
+
+  // A list in brackets has no text for the aside to be part of.
+  is_alone = is_joining.get(end + 2) != false
+  if is_alone and tokens[end + 1].symbol is :brackets(inside) and has_list(inside, phrase) {
+    return false
+  }
+
+  is_joining[end] = false
+  true
+}
+
+// Whether a token has no joining word or semicolon in it.
+fn is_plain(token: Token) -> Bool {
+  match token.symbol {
+    :text | :comma => true
+    :brackets(inside) => inside.all(is_plain)
+    :semicolon | :word(_) => false
+  }
+}
+
+// Whether a conjunction comes right after an item, and isn't in capitals. One that is may be an
+// item itself, as it is in "Portland OR, Seattle WA, Boise ID".
+fn can_precede_aside(tokens: [Token], at: Size, phrase: Str, follows_item: Bool) -> Bool {
+  if is_in_capitals(tokens[at], phrase) { return false }
+  before = tokens.get(at - 1) else return follows_item
+  match before.symbol {
+    :text | :brackets(_) | :word(:opens(_)) => true
+    :word(:joins(_)) => is_in_capitals(before, phrase)
+    else => false
+  }
+}
+
+fn is_in_capitals(token: Token, phrase: Str) -> Bool {
+  text = phrase[token.span.start..token.span.end]
+  text.chars.any(char => unicode.is_upper(char))
+    and not text.chars.any(char => unicode.is_lower(char))
 }

@@ -18,6 +18,7 @@ const cases: [Case] = [
   Case { piece: "a except b, ", ending: "c except d", item_count: repeats + 1 },
   Case { piece: "a except both b and ", ending: "c except d", item_count: 1 },
   Case { piece: "a except: b; ", ending: "c", item_count: 1 },
+  Case { piece: "a or, say, ", ending: "b", item_count: repeats + 1 },
   Case { piece: "'a ('$b, c'), ", ending: "d", item_count: repeats + 1 },
   Case { piece: "a (or b) ", ending: "(or c)", item_count: 2 },
   Case { piece: "Research and ", ending: "Development", item_count: repeats },

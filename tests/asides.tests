@@ -9,6 +9,7 @@ test "a conjunction joins across an aside, which stays with the item after it" {
   expect settled(passport) == "one(passport | if you have none, a birth certificate)"
   expect settled("tea or, failing that, coffee") == "one(tea | failing that, coffee)"
   expect settled("tea (or, failing that, coffee)") == "one(tea | failing that, coffee)"
+  expect settled("tea or, say, (hot or iced) coffee") == "one(tea | say, (hot or iced) coffee)"
   expect settled("WA, OR or, failing that, CA") == "one(WA | OR | failing that, CA)"
 }
 
@@ -37,6 +38,8 @@ test "an aside needs two commas, no joining word or semicolon, and an item after
     "b, and c",
     "b, etc.",
     "b, except c",
+    "b, (c and d)",
+    "b, (except c)",
   )
   expect nodes("a or, {rest}")[0].items()[0].text == "a or"
 }

@@ -19,6 +19,11 @@ test "a quoted passage is never split" {
   expect settled("{passage},{passage}") == "all({passage} | {passage})"
 }
 
+test "single angle marks and white corner brackets quote too" {
+  expect settled("‹a, b› or 『c; d』") == "one(‹a, b› | 『c; d』)"
+  expect settled("Home › Shoes, Bags") == "all(Home › Shoes | Bags)"
+}
+
 test "marks inside a passage don't end it" {
   passage = each(
     `"a "b, c" d, e"`,

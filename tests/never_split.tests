@@ -64,6 +64,8 @@ const marks: List<(Text, Text)> = [
   ("„", "“"),
   ("«", "»"),
   ("「", "」"),
+  ("‹", "›"),
+  ("『", "』"),
 ]
 
 const passages: List<Text> = [

@@ -1,5 +1,5 @@
 import prose_lists { Vocabulary }
-import ./helpers { settled }
+import ./helpers { sequences, settled }
 
 test "a quoted passage is never split" {
   passage = each(
@@ -86,4 +86,19 @@ test "a comma inside a closing mark divides that passage from the next" {
   whole = each(`"Hello," he said`, `"Emma" "Dune"`, `«"a," "b"»`)
   expect settled(whole) == whole
   expect settled(`"a," "b"`, Vocabulary.english([`"a," "b"`])) == `"a," "b"`
+}
+
+fn outcome(phrase: Str, words: Vocabulary) -> Text {
+  settled(phrase, words) catch :unclosed_quote(_) { "unclosed" }
+}
+
+test "marks that have an opening and a closing form all act alike, paired or not" {
+  words = Vocabulary.english()
+  (open, close) = each(("「", "」"), ("‹", "›"), ("『", "』"))
+  parts: List<Text> = ["«", "»", "a", ",", " except "]
+  for written in sequences(parts, up_to: 5) {
+    phrase = written.join("")
+    expect outcome(phrase.replace("«", open).replace("»", close), words)
+      == outcome(phrase, words).replace("«", open).replace("»", close)
+  }
 }

@@ -3,7 +3,7 @@
 ## Open questions about the spec
 - **Should a doubtful ending be restored?** It is, and without a dictionary some come out wrong: `mid- and premium-priced` gives "midmium-priced", `mid- and end-of-year` gives "mid-of-year", and `A-, non-binary` gives "A-binary". `Item.shared` shows that a text was restored. Yet nothing is restored in `full- but not part-time`, since that would also spoil `B- except part-time students`.
 - **Is `OR` after a comma a state or a conjunction?** It's a conjunction if anything follows that it could join, so Oregon is lost from `WA, OR etc.`, `WA, OR except Portland` and `WA, OR (Portland, Salem)`. Going by its capitals would spoil `tea, OR coffee`.
-- **Which marks quote, and which are apostrophes?** Marks that aren't listed below, such as `‹ ›`, `『 』` and `” ”`, protect nothing. `'Singin' the Blues, Greatest Hits'` is split, since its last mark looks like a plural's, and `'Friends' DVDs, kids' books` is one item. Keeping more passages whole would merge more items.
+- **Which marks quote, and which are apostrophes?** Marks that aren't listed below, such as `” ”`, protect nothing. `'Singin' the Blues, Greatest Hits'` is split, since its last mark looks like a plural's, and `'Friends' DVDs, kids' books` is one item. Keeping more passages whole would merge more items.
 - **Is a list with no joining word all-of or one-of?** `red, green, blue` is marked all-of, with `is_stated` false.
 - **Is `1,2,3` a number?** A comma with a digit on each side never divides, so it stays one item, as `1,000` and `3,5` do.
 - **How much does a comma settle?** `a, b and c, or d` may have three options or two, so both come back as rivals. So do both readings of `eggs and toast, tea or coffee`. A conjunction that isn't in the last segment before `, and`, `, or` or the end stays within its own commas.
@@ -26,7 +26,7 @@
 - A conjunction with a comma after it is text, unless it isn't in capitals, comes right after an item, and is followed by an aside, as in `tea or, failing that, coffee` and `tea (or, failing that, coffee)`. An aside is words between two commas, with an item after it, and with no semicolon or joining word among them, not even "either" or one in brackets. It stays at the start of that item's text, and its commas settle no grouping.
 - In `tea or coffee, milk or sugar`, the last conjunction repeats an earlier one, so it doesn't decide what the commas mean.
 - Known names that overlap are all kept whole, so they end up in one item. A name matches only whole words.
-- A quoted item keeps its quotation marks. The marks are `" "`, `' '`, `“ ”`, `‘ ’`, `„ “`, `« »` and `「 」`. A `"` after a digit opens nothing, and a single mark is an apostrophe if it has no partner, doesn't touch its passage, or begins a decade such as `'80s`. Passages can hold others: a straight mark at the start of a word opens one if every mark then gets closed. But `„ “` and `“ ”` inside each other are refused as unclosed. `"Emma," "Dune"` is two items, and the first keeps its comma.
+- A quoted item keeps its quotation marks. The marks are `" "`, `' '`, `“ ”`, `‘ ’`, `„ “`, `« »`, `‹ ›`, `「 」` and `『 』`. A `"` after a digit opens nothing, and a single mark is an apostrophe if it has no partner, doesn't touch its passage, or begins a decade such as `'80s`. Passages can hold others: a straight mark at the start of a word opens one if every mark then gets closed. But `„ “` and `“ ”` inside each other are refused as unclosed. `"Emma," "Dune"` is two items, and the first keeps its comma.
 - A single mark with a space after it may be an apostrophe, so its passage goes on to a later closing mark that's no more likely to be one. A mark after "s" or a lone "n" is likeliest, and then one after "in" or a digit. So `'Singin' in the Dark, Live'` is one item, and `'Emma' DVD, kids' books` is two. The marks of `'n'` quote nothing.
 - Brackets that hold no list, or that have more of the item after them, stay in the item's text. A closing bracket that closes nothing is text. `tea (or coffee)` is a choice of two.
 - "Etc." and its like count only where an item could end, so `or similar devices` is an item. They take any dots, `!` and `?` after them. A full stop that ends the phrase is dropped, unless it's in a known name or ends initials such as `U.S.`.

@@ -12,7 +12,9 @@ const styles: [Style] = [
   Style { openers: "“", closers: "”" },
   Style { openers: "„", closers: "“”" },
   Style { openers: "«", closers: "»" },
+  Style { openers: "‹", closers: "›" },
   Style { openers: "「", closers: "」" },
+  Style { openers: "『", closers: "』" },
   Style { openers: "'‘", closers: "'’" },
 ]
 

@@ -48,17 +48,33 @@ fn shown(kind: Kind, members: [Text], within: Kind?) -> Text {
   if within == kind { inside } else if kind == :all_of { "all({inside})" } else { "one({inside})" }
 }
 
-pub fn groupings(slots: [Slot]) -> List<Text> {
+// `rows` has the stretches of items that share words.
+pub fn groupings(slots: [Slot], rows: [Stretch] = []) -> List<Text> {
   var gaps = slots.map(slot => slot.gap)
   pairs = find_pairs(slots, edit gaps)
-  trees(gaps, 0, slots.size - 1, within: none)
-    .filter(tree => pairs.all(pair => tree.keeps_pair(pair, pairs, slots)))
+  ties = find_ties(rows, edit gaps)
+  var allowed = trees(gaps, 0, slots.size - 1, within: none)
+    .filter(tree => pairs.all(pair => tree.keeps_pair(pair, pairs, ties, slots)))
     .filter(tree => runs_in(gaps).all(run => tree.keeps_run(run, gaps, pairs)))
-    .map(tree => tree.text)
+
+  // No group ends or begins between two sharers, unless a pair makes it, as in "a- or both b-x and
+  // c".
+  for tie in ties {
+    for at in tie.first..tie.last {
+      prefer(edit allowed, tree => not tree.groups.any(group => group.items.last == at))
+      prefer(edit allowed, tree => not tree.groups.any(group => group.items.first == at + 1))
+    }
+  }
+
+  allowed.map(tree => tree.text)
+}
+
+fn prefer(edit allowed: List<Tree>, is_better: fn(Tree) -> Bool) {
+  if allowed.any(is_better) { allowed.retain(is_better) }
 }
 
 // The items from `first` to `last`, which both count.
-type Stretch { first: Int, last: Int }
+pub data Stretch { first: Int, last: Int }
 
 fn Stretch.holds(self, other: Stretch) -> Bool { @first <= other.first and other.last <= @last }
 
@@ -137,7 +153,7 @@ fn find_pairs(slots: [Slot], edit gaps: List<Gap>) -> List<Stretch> {
   pairs.filter(pair => not gaps[pair.last].has_comma)
 }
 
-fn Tree.keeps_pair(self, pair: Stretch, pairs: [Stretch], slots: [Slot]) -> Bool {
+fn Tree.keeps_pair(self, pair: Stretch, pairs: [Stretch], ties: [Stretch], slots: [Slot]) -> Bool {
   group = @group_at(pair.last)
   if not group.items.holds(pair) { return false }
   if pair.first > 0 and not @group_at(pair.first).items.holds(pair) { return false }
@@ -145,11 +161,29 @@ fn Tree.keeps_pair(self, pair: Stretch, pairs: [Stretch], slots: [Slot]) -> Bool
     if group.kind == :one_of and slots[at].gap == :comma and @group_at(at) != group { return false }
   }
 
-  // In "either a or b and either c or d", the second pair ends the first.
+  // In "either a or b and either c or d", the second pair ends the first, unless b and c share
+  // words.
   next = pair.last + 1
   not pairs.any(other => other.first == next and slots[next].opener == group.kind)
     or pairs.any(other => other.first == pair.last)
+    or ties.any(tie => tie.first < next <= tie.last)
     or @group_at(next).items.holds(pair)
+}
+
+// Returns the rows that have just one kind of conjunction. Their commas say nothing about the rest
+// of the list, so in `gaps` they become that conjunction.
+fn find_ties(rows: [Stretch], edit gaps: List<Gap>) -> List<Stretch> {
+  var ties = List<Stretch>()
+  for row in rows {
+    kinds = Set.of(gaps[row.first + 1..row.last + 1].filter_map(gap => gap.kind))
+    if kinds.size != 1 { continue }
+    ties.push(row)
+    for edit gap in gaps[row.first + 1..row.last + 1] {
+      gap = if kinds.has(:all_of) { :and_word } else { :or_word }
+    }
+  }
+
+  ties
 }
 
 // Commas cut a phrase into segments. A run is the segments between one ", and" or ", or" and the

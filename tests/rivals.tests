@@ -92,7 +92,7 @@ test "before a comma or at the end, or similar groups a list as one more item wo
   }
 }
 
-// The model knows nothing of hyphens, so this can't tell that a rival is missing.
+// This doesn't use the model, which sharing_rivals.tests does.
 test "with hanging hyphens, no two rivals mean the same" {
   set_time_limit(120s)
   words = Vocabulary.english()

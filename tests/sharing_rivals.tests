@@ -15,6 +15,15 @@ test "no rival parts items that share a beginning" {
   expect settled("state-owned and -run or private") == "one(all(state-owned | state-run) | private)"
 }
 
+test "a donor's ending and its beginning are shared by one row of items" {
+  expect readings("pre- and post-sale or -lease") == [
+    "one(all(pre-sale | post-sale) | post-lease)",
+    "all(pre-sale | one(post-sale | post-lease))",
+  ]
+  expect settled("pre- and post-sale, or -lease") == "one(all(pre-sale | post-sale) | post-lease)"
+  expect settled("pre- or post-sale, -lease") == "one(pre-sale | post-sale | post-lease)"
+}
+
 // What an item shares with the one before it.
 type Share = nothing | ending | beginning
 

@@ -66,35 +66,41 @@ fn numbered(take node: Node) -> Node {
 
 const first_slot = Slot { gap: :comma }
 
+type Step { opener: Kind?, gap: Gap, share: Share }
+
+// Each step's opening word goes on the item before its gap.
+fn check_lists(openers: [Kind?], up_to: Int) {
+  words = Vocabulary.english()
+  steps = openers.flat_map(opener => Gap.all.flat_map(gap => Share.all.map(share => Step {
+    opener,
+    gap,
+    share,
+  })))
+
+  for taken in sequences(steps, up_to: up_to - 1) {
+    var slots = [first_slot] + taken.map(step => Slot { gap: step.gap }), can_write = true
+    for at, step in taken {
+      slots[at].opener = step.opener
+
+      // An item that takes a beginning starts with its hyphen, and takes no ending.
+      if taken.get(at - 1)?.share == Share.beginning
+          and (step.opener is not none or step.share == :ending) {
+        can_write = false
+      }
+    }
+
+    if can_write {
+      check(slots, [Share.nothing] + taken.map(step => step.share), words)
+    }
+  }
+}
+
 test "every list of up to five items that share words has the model's groupings" {
   set_time_limit(120s)
-  words = Vocabulary.english()
-  way = each(Share.ending, Share.beginning)
-  steps = Gap.all.flat_map(gap => [(gap, Share.nothing), (gap, way)])
-  for taken in sequences(steps, up_to: 4) {
-    slots = [first_slot] + taken.map(((gap, _)) => Slot { gap })
-    check(slots, [Share.nothing] + taken.map(((_, share)) => share), words)
-  }
+  check_lists([none], up_to: 5)
 }
 
 test "so does every list of up to four with either and both" {
   set_time_limit(120s)
-  words = Vocabulary.english()
-  way = each(Share.ending, Share.beginning)
-  openers: List<Kind?> = [none, :all_of, :one_of]
-  steps = openers.flat_map(opener => Gap.all.flat_map(gap => [
-    (opener, gap, Share.nothing),
-    (opener, gap, way),
-  ]))
-  for taken in sequences(steps, up_to: 3) {
-    var slots: List<Slot> = [first_slot], shares: List<Share> = [:nothing]
-    for (opener, gap, share) in taken {
-      // An item that takes a beginning has to start with its hyphen.
-      if shares.last() != Share.beginning { slots[slots.size - 1].opener = opener }
-      slots.push(Slot { gap })
-      shares.push(share)
-    }
-
-    check(slots, shares, words)
-  }
+  check_lists([none, :all_of, :one_of], up_to: 4)
 }

@@ -23,12 +23,14 @@ pub fn restore(edit operands: [Operand], source: Source) {
       while first > 0 and share_ending(edit operands[first - 1], ending, source) { first -= 1 }
     }
 
-    tie(edit operands[first..donor + 1])
     donor = first - 1
   }
 
+  // A row is the items that took a donor's ending, the donor, and those that take its beginning.
+  var row_start = 0
   donor = 0
   while donor < operands.size {
+    while operands[donor].node.content is :item(item) and item.shared is not none { donor += 1 }
     var end = donor + 1
     if beginning_of(operands[donor], source) is some(beginning) {
       while end < operands.size and share_beginning(edit operands[end], beginning, source) {
@@ -36,7 +38,8 @@ pub fn restore(edit operands: [Operand], source: Source) {
       }
     }
 
-    tie(edit operands[donor..end])
+    tie(edit operands[row_start..end])
+    row_start = end
     donor = end
   }
 }

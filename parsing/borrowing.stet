@@ -21,21 +21,35 @@ fn charge(node: Node, edit allowance: Size) {
 
   match node.content {
     :item(item) => if item.shared is some(shared) {
-      size = shared.end - shared.start
+      size: Size = shared.end - shared.start
       if size > allowance { fail ParseError.too_much_shared(item.span.start) }
       allowance -= size
     }
-    :group(group) => for member in group.members { charge(member, edit allowance) }
+    :group(group) => charge_all(group.members, edit allowance)
   }
 
-  for detail in node.details { charge(detail, edit allowance) }
-  for exception in node.exceptions { charge(exception, edit allowance) }
+  charge_all(node.details, edit allowance)
+  charge_all(node.exceptions, edit allowance)
+}
+
+fn charge_all(nodes: [Node], edit allowance: Size) {
+  claim fails == (nodes.sum(node => borrowed(node)) > old allowance)
+  claim if succeeds {
+    allowance == old allowance - nodes.sum(node => borrowed(node))
+  }
+
+  for at, node in nodes {
+    invariant allowance == old allowance - nodes[..at].sum(done => borrowed(done))
+
+    charge(node, edit allowance)
+  }
 }
 
 fn fill(edit node: Node, phrase: Str) {
   claim borrowed(node) == borrowed(old node)
   claim every part: Span { holders(node, part) == holders(old node, part) }
 
+  // allow(may-not-terminate): it walks a finished tree, whose depth the reader limits.
   match edit node.content {
     :item(item) => if item.shared is some(shared) { item.text = whole_text(item, shared, phrase) }
     :group(group) => for edit member in group.members { fill(edit member, phrase) }

@@ -131,10 +131,22 @@ fn read_exception(source: Source, excepted: [Term], edit choices: Choices) -> Li
   }
 
   if excepted[0].excepts_rest() {
-    return exceptions.divide(excepted).map(list => read_list(source, list, edit choices))
+    lists = exceptions.divide(excepted)
+    nodes = lists.map(list => read_list(source, list, edit choices))
+    prove every part: Span {
+      every at, list in lists {
+        if any_holds(list, part) { holders(nodes[at], part) > 0 }
+      }
+    }
+
+    return nodes
   }
 
   operands = excepted.map(term => read_operand(source, term, edit choices))
+  prove every part: Span {
+    if any_holds(excepted, part) { any_keeps(operands, part) }
+  }
+
   [join_terms(source, operands, edit choices)]
 }
 

@@ -64,10 +64,11 @@ fn main() -> u8 {
   nested = "a or (".repeat(depth) + "b, ".repeat(repeats) + ")".repeat(depth)
   if not check("nested brackets", nested, depth + repeats) { passed = false }
 
-  // Each pair of brackets holds the deepest tree that it can.
-  deepest =
-    ("either a or both b and ".repeat(depth / 2) + "(").repeat(depth) + "c" + ")".repeat(depth)
-  if not check("deepest tree", deepest, depth * depth + 1) { passed = false }
+  // Each pair of brackets holds the deepest tree that it can, and the innermost shares an ending.
+  deepest = ("either a or both b and ".repeat(depth / 2) + "(").repeat(depth)
+    + "c-, d-e"
+    + ")".repeat(depth)
+  if not check("deepest tree", deepest, depth * depth + 2) { passed = false }
 
   // The long part of the donor is lent in some of these, and in the others it's only looked at.
   sharers = 12_500

@@ -11,6 +11,8 @@ Splits a list that's written as a phrase, such as a form answer or a catalog fie
 | `$1,000 or "War and Peace"` | `one($1,000 \| "War and Peace")` |
 | `fruit (figs, dates, etc.)` | `fruit details(all(figs \| dates) etc)` |
 | `weekdays, except holidays, or Sundays` | `one(weekdays except(holidays) \| Sundays)` |
+| `fruit except: figs; dates` | `fruit except(all(figs \| dates))` |
+| `tea or, failing that, coffee` | `one(tea \| failing that, coffee)` |
 | `soup and bread or salad` | Two rivals: `one(all(soup \| bread) \| salad)` and `all(soup \| one(bread \| salad))` |
 
 ## Using it
@@ -62,6 +64,30 @@ french = Vocabulary.new([
 
 Joining words and names match in any case. List a set phrase such as "or more" among the names to keep it whole. `Vocabulary.new` also takes `prefixes`, such as `english_prefixes`, which find the ending in `pre- and postwar`. NOTES.md has the finer rules.
 
+## Limits
+Without a dictionary, some phrases are left to a guess. An exception is safest after "except:" or inside "(except ...)", where it runs to the end of the phrase or the closing bracket.
+
+| Limit | Phrase | What goes wrong | Write instead |
+|-|-|-|-|
+| Any other exception ends at a semicolon. | `cities except Paris; Rome` | Rome is included. So it is if words come before the colon, as in "except these:". | `cities except: Paris; Rome` |
+| One with a colon never ends early. | `fruit except: figs; greens` | Greens are left out. | `fruit (except figs); greens` |
+| The same word for "except" twice resumes the list. | `everything except nuts, dairy except butter` | Dairy is included. | `everything except: nuts, dairy except butter` |
+| Two different words don't. | `fruit except figs, greens other than kale` | Greens are left out. | `fruit except figs; greens other than kale` |
+| An exception to an exception is left out too. | `everything except: dairy other than butter` | Butter is left out. | `butter; everything except: dairy` |
+| "Except" has to stand apart, and its brackets have to end their item. | `juice (except apple) in cartons` | It's all one item, with no exception. | `juice in cartons (except apple)` |
+| What could be an aside is one. | `Portland or, Seattle wa, Boise id` | It's a choice of two. | `Portland OR, Seattle WA, Boise ID` |
+| No aside holds a joining word, or follows a conjunction that's in capitals or has punctuation before it. | `tea or, if hot and fresh, coffee` | It's all-of, with the item "tea or". | `tea or (if hot and fresh) coffee` |
+| Some endings are restored wrongly. | `mid- and premium-priced` | It gives "midmium-priced". Likewise, `mid- and end-of-year` gives "mid-of-year". | `mid-priced and premium-priced` |
+| A hyphen that's part of a name looks like a hanging one. | `A-, non-binary` | It gives "A-binary". | `A-; non-binary` |
+| No ending is restored across an "except", or past an aside of several words. | `full- but not part-time` | It gives "full-". | `full-time but not part-time` |
+| None is restored without a hyphen. | `red and white wine` | It gives "red". | `red wine and white wine` |
+| `OR` after a comma is a conjunction if it can be. | `WA, OR etc.` | Oregon is lost, as it is before "except" or brackets. | `WA, OR, etc.` or `WA, "OR" etc.` |
+| An apostrophe can look like a closing mark. | `'Singin' the Blues, Greatest Hits'` | The title is split. | `"Singin' the Blues, Greatest Hits"` |
+| A closing mark can look like an apostrophe. | `'Friends' DVDs, kids' books` | It's all one item. | `"Friends" DVDs, kids' books` |
+| Only the marks in NOTES.md protect a passage. | `”a, b”` or `《a, b》` | The passage is split. Reversed marks, as in `»a, b«`, are refused as unclosed. | `“a, b”` |
+
+`Item.shared` shows that a text was restored, and a known name is never split, whatever marks it has.
+
 ## What's proved, and what's tested
 The numbers are those of the rules in NOTES.md.
 
@@ -75,14 +101,16 @@ These are proved, for every phrase that `parse` accepts:
 | 4 | An ambiguous result has at least one reading, and no more than your limit. If it says that there are more, it has exactly your limit, and otherwise it has at least two. | |
 | 4 | The parser goes through the choices that it meets in order, and returns a reading for each combination. A result is settled, or says that there are no more, only when they have run out. | That those choices give every grouping, and none twice, is only tested. |
 | 5 | The step that arranges items into groups neither loses one nor repeats one. | It's only tested that every word reaches that step once, and that an item's text is what its spans point to. |
-| 6 | An exception ends before its clause does only at another exception, at a comma and conjunction after one that commas set off, or at an item that has its own. | Finding each "except" is only tested. So is that an exception doesn't end inside a pair, and that its items stay out of `items()`. |
+| 6 | An exception with a colon, or first in its brackets, takes the whole rest of its clause. Any other ends before its clause does only at another exception, at a comma and conjunction after one that commas set off, or at an item that has its own with the same joining word. | Finding each "except", its colon and which word it is are only tested. So is that such a clause reaches past semicolons, that an exception doesn't end inside a pair, and that its items stay out of `items()`. |
+| 7 | In every reading, the `shared` spans of all the items, with those in details and exceptions, add up to at most 100 times the phrase's bytes. The step that measures a reading refuses it only if they add up to more. | That an item's text borrows just its `shared` span is only tested. |
 
 No proof says that a phrase is accepted, or that it's divided where it should be. Those are tested, along with all of rule 3:
 - **Rules 1 and 2.** Passages in every style of mark, names made of joining words and punctuation, and numbers in several scripts are each put in 20 surroundings. Passages are also put inside each other and side by side, and given words that end in apostrophes.
 - **Rule 3.** Up to seven clauses with `;`, `; and` and `; or` are compared with a model. Generated clauses, with exceptions and stray words, have to be read just as they are alone.
-- **Rule 4.** A model makes every tree and keeps those that the rules allow. It's compared with every list of up to six items with commas and conjunctions, of up to five with "either" and "both" as well, and with generated ones of up to nine. A list in brackets has to be read just as it is alone. An "or similar" before a comma or at the end has to group a list as one more item would. Only examples would show a missing rival with other endings, or with hanging hyphens.
+- **Rule 4.** A model makes every tree and keeps those that the rules allow. It's compared with every list of up to six items with commas and conjunctions, of up to five with "either" and "both" as well, and with generated ones of up to nine. A list in brackets has to be read just as it is alone. An "or similar" before a comma or at the end has to group a list as one more item would. Only examples would show a missing rival with other endings. The model is also compared with every list of up to five items that share endings, beginnings or both, and of up to four with "either" and "both". An aside has to leave a list's groupings as they are.
 - **Rule 5.** Generated phrases check that no item is lost or made up, and that rivals differ only in their grouping.
-- **Rule 6.** A model says which items are included, for every phrase of up to six items with nine kinds of link and exception between them, and for generated ones of up to 13. Every word for "except" is tried with punctuation around it, and items that a pair or a hyphen ties have to be included or left out together.
-- **Size.** test/large.stet parses phrases of a megabyte or two, and prints their times, which are about a second at most. Every rival costs one more pass and one more tree.
+- **Rule 6.** A model says which items are included, for every phrase of up to six items with eleven kinds of link and exception between them, and for generated ones of up to 13. Every word for "except" is tried with punctuation around it, and items that a pair or a hyphen ties have to be included or left out together. Every pair of such words is tried too. Generated lists after "except:" and inside "(except ...)" have to be left out whole, and those with no exception of their own have to be grouped as they are alone.
+- **Rule 7.** Generated phrases with many long endings and beginnings are tried on both sides of the limit.
+- **Size.** test/large.stet parses phrases of a megabyte or two, and prints their times, which are about a second at most. Phrases in which 12,500 items borrow from one long item have to be read or refused within a second. Every rival costs one more pass and one more tree, with its own copy of the shared text.
 
 Indexes and sums that aren't proved are checked at run time.

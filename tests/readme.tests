@@ -10,8 +10,51 @@ test "the table of phrases" {
   expect settled("fruit (figs, dates, etc.)") == "fruit details(all(figs | dates) etc)"
   expect settled("weekdays, except holidays, or Sundays")
     == "one(weekdays except(holidays) | Sundays)"
+  expect settled("fruit except: figs; dates") == "fruit except(all(figs | dates))"
+  expect settled("tea or, failing that, coffee") == "one(tea | failing that, coffee)"
   expect readings("soup and bread or salad")
     == ["one(all(soup | bread) | salad)", "all(soup | one(bread | salad))"]
+}
+
+test "the table of limits" {
+  expect settled("cities except Paris; Rome") == "all(cities except(Paris) | Rome)"
+  expect settled("cities except these: Paris; Rome") == "all(cities except(these: Paris) | Rome)"
+  expect settled("cities except: Paris; Rome") == "cities except(all(Paris | Rome))"
+  expect settled("fruit except: figs; greens") == "fruit except(all(figs | greens))"
+  expect settled("fruit (except figs); greens") == "all(fruit except(figs) | greens)"
+  expect settled("everything except nuts, dairy except butter")
+    == "all(everything except(nuts) | dairy except(butter))"
+  expect settled("everything except: nuts, dairy except butter")
+    == "everything except(all(nuts | dairy) | butter)"
+  expect settled("fruit except figs, greens other than kale")
+    == "fruit except(all(figs | greens) | kale)"
+  expect settled("fruit except figs; greens other than kale")
+    == "all(fruit except(figs) | greens except(kale))"
+  expect settled("everything except: dairy other than butter")
+    == "everything except(dairy | butter)"
+  expect settled("butter; everything except: dairy") == "all(butter | everything except(dairy))"
+  expect settled("juice (except apple) in cartons") == "juice (except apple) in cartons"
+  expect settled("juice in cartons (except apple)") == "juice in cartons except(apple)"
+  expect settled("Portland or, Seattle wa, Boise id") == "one(Portland | Seattle wa, Boise id)"
+  expect settled("tea or, if hot and fresh, coffee") == "all(tea or | all(if hot | fresh) | coffee)"
+  expect settled("tea or (if hot and fresh) coffee") == "one(tea | (if hot and fresh) coffee)"
+  expect settled("mid- and premium-priced") == "all(midmium-priced | premium-priced)"
+  expect settled("mid- and end-of-year") == "all(mid-of-year | end-of-year)"
+  expect settled("A-, non-binary") == "all(A-binary | non-binary)"
+  expect settled("A-; non-binary") == "all(A- | non-binary)"
+  expect settled("full- but not part-time") == "full- except(part-time)"
+  expect settled("pre- or, failing that, post-sale") == "one(pre- | failing that, post-sale)"
+  expect settled("red and white wine") == "all(red | white wine)"
+  expect settled("WA, OR etc.") == "WA etc"
+  expect settled("WA, OR, etc.") == "all(WA | OR) etc"
+  expect settled(`WA, "OR" etc.`) == `all(WA | "OR") etc`
+  expect settled("'Singin' the Blues, Greatest Hits'") == "all('Singin' the Blues | Greatest Hits')"
+  expect settled(`"Singin' the Blues, Greatest Hits"`) == `"Singin' the Blues, Greatest Hits"`
+  expect settled("'Friends' DVDs, kids' books") == "'Friends' DVDs, kids' books"
+  expect settled(`"Friends" DVDs, kids' books`) == `all("Friends" DVDs | kids' books)`
+  expect settled("”a, b”") == "all(”a | b”)"
+  expect settled("《a, b》") == "all(《a | b》)"
+  expect settled("»a, b«") fails :unclosed_quote(_)
 }
 
 test "a table for another language" {

@@ -32,6 +32,6 @@
 - "Anything but", "everything but" and "all but" mean "except", so `nuts, all but cashews` has one item. After a conjunction their first word is an item too, as in `vegan or anything but pork`.
 - "Not", "no", "without", "neither" and "nor" aren't joining words, and stay in the item's text.
 - A hanging hyphen takes everything from the next full item's first hyphen onward, if that's at most one word later than its own. The hyphens of "out-of" and of numbers such as "twenty-five" don't count. But if that item begins with another prefix of the same family and a letter, the ending starts there, as in `in- or outdoor-friendly`. If no ending is found, the item stays as written, with its hyphen. A doubtful ending is restored all the same. Nothing is shared without a hyphen, or across a semicolon or an "except".
-- The items that share a donor's ending or its beginning stay together with it in one group, whose commas stand for their conjunction. If they have both "and" and "or" between them, or neither, they're grouped as any other items are. A pair that takes in only some of them can part them, as in `pre- or both post-sale and parts`.
+- Items that share a full item's ending or its beginning stay together with it in one group, whose commas stand for their conjunction. If they have both "and" and "or" between them, or neither, they're grouped as any other items are. A pair that takes in only some of them can part them, as in `pre- or both post-sale and parts`.
 - "Either" and "both" count only at the start of an item, and only if their "or" or "and" follows, or a list in brackets, so `either (tea, coffee)` is one-of. Otherwise they stay in the item's text. A pair can't cross a semicolon or another pair, "both" can't pass a comma before the one at its "and", and of two opening words on one item only the first counts. In `either a or b and either c or d`, the second pair ends the first, unless b and c share words.
 - Empty places between commas are skipped, and a line break is only whitespace.

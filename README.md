@@ -76,7 +76,7 @@ Without a dictionary, some phrases are left to a guess. An exception is safest a
 | An exception to an exception is left out too. | `everything except: dairy other than butter` | Butter is left out. | `butter; everything except: dairy` |
 | "Except" has to stand apart, and its brackets have to end their item. | `juice (except apple) in cartons` | It's all one item, with no exception. | `juice in cartons (except apple)` |
 | What could be an aside is one. | `Portland or, Seattle wa, Boise id` | It's a choice of two. | `Portland OR, Seattle WA, Boise ID` |
-| No aside holds a joining word, or follows a conjunction that's in capitals or has punctuation before it. | `tea or, if hot and fresh, coffee` | It's all-of, with the item "tea or". | `tea or (if hot and fresh) coffee` |
+| No aside holds a joining word, or follows a conjunction that's in capitals or comes after a comma or a semicolon. | `tea or, if hot and fresh, coffee` | It's all-of, with the item "tea or". | `tea or (if hot and fresh) coffee` |
 | Some endings are restored wrongly. | `mid- and premium-priced` | It gives "midmium-priced". Likewise, `mid- and end-of-year` gives "mid-of-year". | `mid-priced and premium-priced` |
 | A hyphen that's part of a name looks like a hanging one. | `A-, non-binary` | It gives "A-binary". | `A-; non-binary` |
 | No ending is restored across an "except", or past an aside of several words. | `full- but not part-time` | It gives "full-". | `full-time but not part-time` |

@@ -1,8 +1,8 @@
 # Notes
 
 ## Open questions about the spec
-- **With three exceptions in a row, which need the same joining word?** All of them, so `everything except nuts, dairy other than butter, eggs other than quail` leaves out eggs. Comparing just the last two would include them. The price is that `fruit except figs and excluding dates, greens excluding kale` leaves out greens.
-- **Should sharers with both "and" and "or" stay together?** They needn't, so one rival of `fees and short- and medium- or long-term` groups fees with just the first two. Keeping them together would drop that rival.
+- **Should a negation pass a semicolon to cover what a later "without:" may reach?** It does, in one more rival. In `no nuts, tea without: milk; sugar`, "without:" is text if "no" reaches the tea, and otherwise it reaches the sugar. Stopping at the semicolon in the first rival would include sugar, against rule 8.
+- **Which wins in `fruit but not only apples`, "but not" or "not only"?** "But not" does, as before, because of rules 6 and 9. The price is that it leaves out "only apples".
 
 ## Rules that must always hold
 1. A known name or a quoted passage is never split.
@@ -12,6 +12,8 @@
 5. Nothing that I wrote is lost or made up. Every word is in one item or is a joining word, and an item's text is what its spans point to.
 6. What I named as an exception is never listed as included. That goes for everything that I list after "except:", or inside "(except ...)".
 7. The text that a reading's items borrow is never more than 100 times the size of my phrase.
+8. An item that my negation may reach is never listed as included in a settled answer or in the first rival. One that it must reach is never included in any reading.
+9. A phrase with no negating word is read just as it is with a table that has none.
 
 ## Other rules
 - A joining word has to stand apart, so `R&D` and `rock-and-roll` are single items. One with nothing to join is text, as `OR` is in `WA, OR, and CA`. After a comma, `OR` is a conjunction if anything follows that it could join, whatever its capitals.
@@ -19,7 +21,7 @@
 - A conjunction that isn't in the last segment before `, and`, `, or` or the end stays within its own commas. `a, b and c, or d` may have three options or two, so both come back as rivals. So do both readings of `eggs and toast, tea or coffee`.
 - An "except" counts even if it touches a dash, a colon or a quoted passage, comes right after a dot or a `*`, or has a comma after it, as in `daily except, of course, Sundays`. So `accept, except, expect` leaves out "expect". With a conjunction next, as in `including, excluding, or exempt`, it's text.
 - An exception that has a colon right after its joining word, or that comes first in its brackets, runs to the closing bracket or the end of the phrase. It's grouped as a list of its own, and the list outside never resumes in it. It counts if any item at all comes later, so `(excluding or including VAT)` is an exception. An exception inside it comes back beside it, and ends at a semicolon unless it has a colon too, so `x except: a; b except c; d` is `x except(all(a | b | d) | c)`.
-- Any other exception runs to the next semicolon or closing bracket, so `fruit except figs, and nuts` leaves out nuts. The list resumes only after an exception that commas set off (`weekdays, except holidays, and Saturdays`), or at an item with an exception of its own (`fruit except figs, vegetables except leeks`). That takes the same joining word, in any capitals, in every exception since the list's last item, and "except for" isn't the same as "except". It never resumes in a clause that begins with an exception, or at an item that "both", "either" or a hanging hyphen ties to the one before it.
+- Any other exception runs to the next semicolon or closing bracket, so `fruit except figs, and nuts` leaves out nuts. The list resumes only after an exception that commas set off (`weekdays, except holidays, and Saturdays`), or at an item with an exception of its own (`fruit except figs, vegetables except leeks`). That takes the same joining word, in any capitals, in every exception since the list's last item, and "except for" isn't the same as "except". So `everything except nuts, dairy other than butter, eggs other than quail` leaves out eggs. It never resumes in a clause that begins with an exception, or at an item that "both", "either" or a hanging hyphen ties to the one before it.
 - A conjunction with a comma after it is text, unless it isn't in capitals, comes right after an item, and is followed by an aside, as in `tea or, failing that, coffee` and `tea (or, failing that, coffee)`. An aside is words between two commas, with an item after it (not a list in brackets), and with no semicolon or joining word among them, not even "either" or one in brackets. It stays at the start of that item's text, and its commas settle no grouping.
 - In `tea or coffee, milk or sugar`, the last conjunction repeats an earlier one, so it doesn't decide what the commas mean.
 - Known names that overlap are all kept whole, so they end up in one item. A name matches only whole words.
@@ -30,8 +32,21 @@
 - "Or similar" and "and so on" group the commas before them as a conjunction and one more item would, so `GPS, Focus or similar, insurance` is all-of. With a comma before it, such an ending settles the bare commas that lead up to it. With a conjunction right after it, it says nothing about them.
 - An exception at the end of a clause belongs to the whole clause, and one that has a clause to itself belongs to the whole list. One in brackets or in the middle belongs to the item before it, and then so does the clause's last. `Except Sundays` alone is an empty group with an exception.
 - "Anything but", "everything but" and "all but" mean "except", so `nuts, all but cashews` has one item. After a conjunction their first word is an item too, as in `vegan or anything but pork`.
-- "Not", "no", "without", "neither" and "nor" aren't joining words, and stay in the item's text.
 - A hanging hyphen takes everything from the next full item's first hyphen onward, if that's at most one word later than its own. The hyphens of "out-of" and of numbers such as "twenty-five" don't count. But if that item begins with another prefix of the same family and a letter, the ending starts there, as in `in- or outdoor-friendly`. If no ending is found, the item stays as written, with its hyphen. A doubtful ending is restored all the same. Nothing is shared without a hyphen, or across a semicolon or an "except".
-- Items that share a full item's ending or its beginning stay together with it in one group, whose commas stand for their conjunction. If they have both "and" and "or" between them, or neither, they're grouped as any other items are. A pair that takes in only some of them can part them, as in `pre- or both post-sale and parts`.
+- Items that share a full item's ending or its beginning stay together with it in one group, whose commas stand for their conjunction. If they have both "and" and "or" between them, or neither, they're grouped as any other items are, so one rival of `fees and short- and medium- or long-term` groups fees with just the first two. A pair that takes in only some of them can part them, as in `pre- or both post-sale and parts`.
 - "Either" and "both" count only at the start of an item, and only if their "or" or "and" follows, or a list in brackets, so `either (tea, coffee)` is one-of. Otherwise they stay in the item's text. A pair can't cross a semicolon or another pair, "both" can't pass a comma before the one at its "and", and of two opening words on one item only the first counts. In `either a or b and either c or d`, the second pair ends the first, unless b and c share words.
 - Empty places between commas are skipped, and a line break is only whitespace.
+
+### Negations
+- "No", "not", "never" and "neither" negate at the start of an item, and the none-of group stands in the list as one item would. "Without", "with no", "but no", "but never" and "free from" do that too, and after an item's words they make the group a detail of that item.
+- A negating word has to stand apart, with an item next. Otherwise it's text, as it is inside an exception, a none-of group or an aside. Brackets are an item unless they name nothing or begin with a conjunction, so `no (or maybe)` is a choice. "But not" and "not including" are exceptions.
+- An item starts after an "either" or "both" whose conjunction comes later in the clause. It also starts after an aside, which then holds the group as its detail.
+- "Nor" joins items within a negation, and is text elsewhere. The item after it is always in the group, even if it has a negating word. With a comma after it, it takes in the next two, so `neither tea nor, of course, coffee` has three members.
+- "No more than", "no less than", "no later than", "no preference", "not only", "not sure", "not applicable" and "with or without" are text, even where they overlap "with no" or "but no", as in `tea with no more than two sugars`.
+- With a colon right after its word, a negation runs to the closing bracket, the end of the phrase or an exception.
+- Any other reaches at most to a semicolon, a closing bracket, an exception, or the next item that begins with a negation, even in brackets. One that follows an item's words also stops at the next item that has any negation, as `fries (no salt)` does.
+- Nor does it pass the last conjunction that an earlier "either" or "both", still waiting for one, could take. Commas inside the group don't hinder that pair. A conjunction that a later "either" or "both" takes isn't one that it could, and "or similar" is one only if there's no other.
+- Without a colon it may end sooner, at a comma or an "and", but never before its last "nor", inside a pair that begins within it, or between items that share words. One that begins an item never ends before its last "or" or "or similar". Each end is a rival, the longest first, and what follows it is the list's own. No rival negates an item that the first one doesn't.
+- A none-of group is flat, even with one member, and even over brackets. Its items keep their spans, details and shared words, but nothing is shared across a negating word.
+- An "etc." or an exception right after the group's last item belongs to the group. One in that item's own brackets stays with the item, and an exception with a clause to itself still belongs to the whole list.
+- A reading rules out every item in a none-of group or an exception, with their details, in written order. An exception to something negated is neither included nor ruled out, but one that's written before the negation isn't an exception to it, so `anything but pork; no nuts` rules out both.

@@ -20,6 +20,7 @@ fn print_node(node: Node, indent: Str) {
       )
       for member in group.members { print_node(member, "{indent}  ") }
     }
+    :none_of(members) => print_section("none of:", members, indent)
   }
 
   print_section("in detail:", node.details, "{indent}  ")

@@ -26,6 +26,7 @@ fn charge(node: Node, edit allowance: Size) {
       allowance -= size
     }
     :group(group) => charge_all(group.members, edit allowance)
+    :none_of(members) => charge_all(members, edit allowance)
   }
 
   charge_all(node.details, edit allowance)
@@ -53,6 +54,7 @@ fn fill(edit node: Node, phrase: Str) {
   match edit node.content {
     :item(item) => if item.shared is some(shared) { item.text = whole_text(item, shared, phrase) }
     :group(group) => for edit member in group.members { fill(edit member, phrase) }
+    :none_of(members) => for edit member in members { fill(edit member, phrase) }
   }
 
   for edit detail in node.details { fill(edit detail, phrase) }

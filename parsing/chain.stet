@@ -82,9 +82,7 @@ pub fn group(take operands: List<Operand>, edit choices: Choices) -> Chain {
       }
 
       builder.join(kind, is_stated: link.kind is not none)
-      if builder.open.size > max_nesting {
-        fail ParseError.too_deep(operand.node.items()[0].span.start)
-      }
+      if builder.open.size > max_nesting { fail ParseError.too_deep(operand.node.start()) }
     }
 
     builder.last = Member {

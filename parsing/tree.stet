@@ -23,7 +23,8 @@ pub data Group {
   is_stated: Bool,
 }
 
-pub type Content = item(Item) | group(Group)
+// A none-of group is flat: it has at least one member, and each is an item.
+pub type Content = item(Item) | group(Group) | none_of(List<Node>)
 
 pub data Node {
   content: Content,
@@ -43,6 +44,7 @@ pub spec fn holders(node: Node, part: Span) -> Int {
   own = match node.content {
     :item(item) => if item.span.holds(part) { 1 } else { 0 }
     :group(group) => group.members.sum(member => holders(member, part))
+    :none_of(members) => members.sum(member => holders(member, part))
   }
 
   own
@@ -57,6 +59,7 @@ pub spec fn borrowed(node: Node) -> Int {
   own = match node.content {
     :item(item) => if item.shared is some(shared) { max(shared.end - shared.start, 0) } else { 0 }
     :group(group) => group.members.sum(member => borrowed(member))
+    :none_of(members) => members.sum(member => borrowed(member))
   }
 
   own
@@ -85,12 +88,54 @@ internal fn Node.add_notes(edit self, take notes: Node) {
 }
 
 // Returns the items in the order that they were written, without their grouping. Those in
-// `details` and `exceptions` aren't included.
+// `details`, `exceptions` and none-of groups aren't included.
 pub fn Node.items(self) -> List<Item> {
   match @content {
     :item(item) => [item]
     :group(group) => group.members.flat_map(member => member.items())
+    :none_of(_) => []
   }
+}
+
+// Returns every item in a none-of group or an exception, at any depth, in the order that they were
+// written. An exception to something negated, like the butter of "no dairy except butter", isn't
+// ruled out.
+pub fn Node.ruled_out(self) -> List<Item> {
+  var found = List<Item>()
+  add_ruled_out(edit found, self, :wanted)
+  found.sort_by_int(item => item.span.start)
+  found
+}
+
+// What the nodes around a node say about it.
+type Standing = wanted | excepted | negated
+
+fn add_ruled_out(edit found: List<Item>, node: Node, around: Standing) {
+  standing: Standing = if node.content is :none_of(_) { :negated } else { around }
+  match node.content {
+    :item(item) => if standing != :wanted { found.push(item) }
+    :group(group) => for member in group.members { add_ruled_out(edit found, member, standing) }
+    :none_of(members) => for member in members { add_ruled_out(edit found, member, standing) }
+  }
+
+  for detail in node.details { add_ruled_out(edit found, detail, standing) }
+  if around == :negated { return }
+  for exception in node.exceptions {
+    // In "anything but pork; no nuts", the group is the whole list, and so it has that exception.
+    is_to_negated = standing == :negated and exception.start() > node.start()
+    if not is_to_negated { add_ruled_out(edit found, exception, :excepted) }
+  }
+}
+
+// Returns the offset of a node's first item, wanted or not. One with no items goes by its notes.
+internal fn Node.start(self) -> Size {
+  first = match @content {
+    :item(item) => return item.span.start
+    :group(group) => group.members.first() else @exceptions.first()
+    :none_of(members) => members.first()
+  }
+
+  if first is some(node) { node.start() } else { @trails_off?.start else 0 }
 }
 
 // A node prints as `one(red | all(black | white))`. That's for people, and can't be read back.
@@ -102,6 +147,7 @@ pub Node is Shown {
         :all_of => "all({listed(group.members)})"
         :one_of => "one({listed(group.members)})"
       }
+      :none_of(members) => "none({listed(members)})"
     }
 
     if not @details.is_empty() { text.add(" details({listed(@details)})") }

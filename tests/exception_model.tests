@@ -2,7 +2,7 @@
 // so on, and a model says which of them are included.
 
 import prose_lists { Node, Vocabulary }
-import ./helpers { nodes, readings, sequences }
+import ./helpers { nodes, readings, sequences, texts }
 
 // What comes before an item. `mark` is its punctuation, and `word` is its word for "except".
 table Gap       | text: Str        | mark: Str | joins: Bool | word: Str {
@@ -75,6 +75,7 @@ fn check(gaps: [Gap], words: Vocabulary) {
   for reading in nodes(phrase, words) {
     expect (phrase, included(reading)) == (phrase, expected)
     expect (phrase, excepted(reading).sorted()) == (phrase, others.sorted())
+    expect (phrase, texts(reading.ruled_out())) == (phrase, others)
   }
 }
 

@@ -16,6 +16,8 @@ pub fn settled(phrase: Str, vocabulary: Vocabulary = Vocabulary.english()) -> Te
   readings(phrase, vocabulary).join(" <or> ")
 }
 
+pub fn texts(items: [Item]) -> List<Text> { items.map(item => item.text) }
+
 // Includes the items in details and exceptions, and checks the shape of the tree on the way.
 pub fn all_items(node: Node) -> List<Item> {
   own: List<Item> = match node.content {
@@ -23,6 +25,10 @@ pub fn all_items(node: Node) -> List<Item> {
     :group(group) => {
       expect group.members.size != 1 and not group.members.any(member => member.is_empty())
       group.members.flat_map(all_items)
+    }
+    :none_of(members) => {
+      expect not members.is_empty() and members.all(member => member.content is :item(_))
+      members.flat_map(all_items)
     }
   }
 

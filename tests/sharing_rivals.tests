@@ -59,6 +59,7 @@ fn numbered(take node: Node) -> Node {
       item.text = copy from_last.trim_suffix("-x")
     }
     :group(group) => group.members = group.members.map(member => numbered(member))
+    :none_of(_) => panic("these lists have no negation")
   }
 
   node

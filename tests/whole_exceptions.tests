@@ -11,6 +11,7 @@ fn not_excepted(node: Node) -> List<Item> {
   own: List<Item> = match node.content {
     :item(item) => [item]
     :group(group) => group.members.flat_map(not_excepted)
+    :none_of(members) => members.flat_map(not_excepted)
   }
 
   own + node.details.flat_map(not_excepted)

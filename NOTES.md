@@ -48,5 +48,5 @@
 - Nor does it pass the last conjunction that an earlier "either" or "both", still waiting for one, could take. Commas inside the group don't hinder that pair. A conjunction that a later "either" or "both" takes isn't one that it could, and "or similar" is one only if there's no other.
 - Without a colon it may end sooner, at a comma or an "and", but never before its last "nor", inside a pair that begins within it, or between items that share words. One that begins an item never ends before its last "or" or "or similar". Each end is a rival, the longest first, and what follows it is the list's own. No rival negates an item that the first one doesn't.
 - A none-of group is flat, even with one member, and even over brackets. Its items keep their spans, details and shared words, but nothing is shared across a negating word.
-- An "etc." or an exception right after the group's last item belongs to the group. One in that item's own brackets stays with the item, and an exception with a clause to itself still belongs to the whole list.
+- An "etc." or an exception right after the group's last item belongs to the group, even in brackets. An exception in an earlier item's brackets stays with that item and doesn't end the negation, and one with a clause to itself still belongs to the whole list.
 - A reading rules out every item in a none-of group or an exception, with their details, in written order. An exception to something negated is neither included nor ruled out, but one that's written before the negation isn't an exception to it, so `anything but pork; no nuts` rules out both.

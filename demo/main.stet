@@ -6,6 +6,7 @@ const samples: List<Text> = [
   "Sales, Research and Development, or pre- and post-sale support",
   "fruit (figs, dates, etc.); weekdays except holidays",
   "soup and bread or salad",
+  "vegetarian, no nuts or dairy",
 ]
 
 fn print_node(node: Node, indent: Str) {

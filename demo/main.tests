@@ -16,3 +16,17 @@ test "a phrase is printed as an outline" {
     "          (and it goes on)",
   ]
 }
+
+test "a none-of group is shown" {
+  var stdout = FakeStdout.new()
+  with Console = edit stdout { print_phrase("tea, no nuts or dairy", Vocabulary.english()) }
+
+  expect stdout.out.utf8_lossy().lines() == [
+    "tea, no nuts or dairy",
+    "  all of:",
+    "    tea  [0..3]",
+    "    none of:",
+    "      nuts  [8..12]",
+    "      dairy  [16..21]",
+  ]
+}

@@ -63,6 +63,37 @@ pub fn end_of(clause: [Term], start: Size, are_alike: Bool, phrase: Str) -> Size
   end
 }
 
+// Says which of a list's terms are in an exception.
+pub fn find_excepted(list: [Term], phrase: Str) -> List<Bool> {
+  last_start = list.find_where(Term.excepts_rest) else list.size
+  var is_excepted = List.filled(list.size, true), start = 0
+  for end in 1..list.size + 1 {
+    if end < list.size and (end > last_start or not list[end].begins_clause) { continue }
+    clause = list[start..end]
+    var at = 0
+    while at < clause.size {
+      at = skip(clause, at, phrase)
+      if at < clause.size { is_excepted[start + at] = false }
+      at += 1
+    }
+
+    start = end
+  }
+
+  is_excepted
+}
+
+// Returns the position just past any exceptions that follow each other from `start`.
+fn skip(clause: [Term], start: Size, phrase: Str) -> Size {
+  var at = start, are_alike = true
+  while at < clause.size and clause[at].begins_exception() {
+    are_alike = are_alike and have_same_word(clause[start], clause[at])
+    at = end_of(clause, at, are_alike, phrase)
+  }
+
+  at
+}
+
 // Sorts the terms of an exception that runs to the end into lists: its own, and then one for each
 // exception inside it. After a semicolon, the last one that runs to the end goes on.
 pub fn divide(excepted: [Term]) -> List<List<Term>> {

@@ -9,10 +9,15 @@ import ./choices { Choices }
 import ./exceptions
 import ./hyphens
 import ./pairs
+import ./reach
 import ./series
-import ./terms { Term, any_holds }
+import ./terms { Negation, Term, any_holds }
 import ./tokens { Source, Token, hold }
-import ./tree { Item, Node, Span, holders }
+import ./tree { Group, Item, Node, Span, holders }
+
+// What a list is inside. Negating words count only where its items are wanted. The members of a
+// none-of group have no grouping, but those of their details do.
+type Scope = wanted | excepted | negated | negated_detail
 
 pub fn read_phrase(source: Source, edit choices: Choices) -> Node {
   claim if succeeds {
@@ -23,12 +28,12 @@ pub fn read_phrase(source: Source, edit choices: Choices) -> Node {
 
   claim if succeeds { tree.borrowed(result) <= 100 * source.phrase.size }
 
-  var reading = read_tokens(source, source.tokens, edit choices)
+  var reading = read_tokens(source, source.tokens, :wanted, edit choices)
   borrowing.write_out(edit reading, source.phrase)
   reading
 }
 
-fn read_tokens(source: Source, tokens: [Token], edit choices: Choices) -> Node {
+fn read_tokens(source: Source, tokens: [Token], scope: Scope, edit choices: Choices) -> Node {
   claim if succeeds {
     every part: Span {
       if hold(tokens, part) { holders(result, part) > 0 }
@@ -37,12 +42,23 @@ fn read_tokens(source: Source, tokens: [Token], edit choices: Choices) -> Node {
 
   // allow(may-not-terminate): each round goes inside a pair of brackets, and the scanner limits
   // their depth.
-  read_list(source, terms.split(tokens, source.phrase, follows_item: false), edit choices)
+  read_terms(source, terms.split(tokens, source.phrase, follows_item: false), scope, edit choices)
+}
+
+fn read_terms(source: Source, take list: List<Term>, scope: Scope, edit choices: Choices) -> Node {
+  claim if succeeds {
+    every part: Span {
+      if any_holds(old list, part) { holders(result, part) > 0 }
+    }
+  }
+
+  if scope == :wanted { reach.mark(edit list, source.phrase) }
+  read_list(source, list, scope, edit choices)
 }
 
 // Each clause is finished before the clauses are joined, so no comma reaches past a semicolon.
 // The semicolons in an exception that runs to the end are that exception's own.
-fn read_list(source: Source, list: [Term], edit choices: Choices) -> Node {
+fn read_list(source: Source, list: [Term], scope: Scope, edit choices: Choices) -> Node {
   claim if succeeds {
     every part: Span {
       if any_holds(list, part) { holders(result, part) > 0 }
@@ -58,17 +74,17 @@ fn read_list(source: Source, list: [Term], edit choices: Choices) -> Node {
     }
 
     if end < list.size and (end > last_start or not list[end].begins_clause) { continue }
-    node = read_clause(source, list[start..end], edit choices)
+    node = read_clause(source, list[start..end], scope, edit choices)
     clauses.push(Operand { link: list[start].link, node })
     start = end
   }
 
-  gather(clauses).join(edit choices)
+  gather(clauses).join(scope, edit choices)
 }
 
 // An exception that the list goes on after belongs to the item before it. One at the end belongs to
 // the whole clause, unless earlier items have their own.
-fn read_clause(source: Source, clause: [Term], edit choices: Choices) -> Node {
+fn read_clause(source: Source, clause: [Term], scope: Scope, edit choices: Choices) -> Node {
   claim if succeeds {
     every part: Span {
       if any_holds(clause, part) { holders(result, part) > 0 }
@@ -111,13 +127,16 @@ fn read_clause(source: Source, clause: [Term], edit choices: Choices) -> Node {
       } else {
         notes.exceptions.append(replace(edit pending, []))
       }
+    } else if clause[at].negation is some(negation) {
+      operands.push(read_negation(source, clause[at..at + negation.size], negation, edit choices))
+      at += negation.size
     } else {
-      operands.push(read_operand(source, clause[at], edit choices))
+      operands.push(read_operand(source, clause[at], scope, edit choices))
       at += 1
     }
   }
 
-  var node = join_terms(source, operands, edit choices)
+  var node = join_terms(source, operands, scope, edit choices)
   node.add_notes(notes)
   node
 }
@@ -132,7 +151,7 @@ fn read_exception(source: Source, excepted: [Term], edit choices: Choices) -> Li
 
   if excepted[0].excepts_rest() {
     lists = exceptions.divide(excepted)
-    nodes = lists.map(list => read_list(source, list, edit choices))
+    nodes = lists.map(list => read_list(source, list, :excepted, edit choices))
     prove every part: Span {
       every at, list in lists {
         if any_holds(list, part) { holders(nodes[at], part) > 0 }
@@ -142,15 +161,34 @@ fn read_exception(source: Source, excepted: [Term], edit choices: Choices) -> Li
     return nodes
   }
 
-  operands = excepted.map(term => read_operand(source, term, edit choices))
+  operands = excepted.map(term => read_operand(source, term, :excepted, edit choices))
   prove every part: Span {
     if any_holds(excepted, part) { any_keeps(operands, part) }
   }
 
-  [join_terms(source, operands, edit choices)]
+  [join_terms(source, operands, :excepted, edit choices)]
 }
 
-fn read_operand(source: Source, term: Term, edit choices: Choices) -> Operand {
+// `reached` begins with the term that has the negating word.
+fn read_negation(
+  source: Source,
+  reached: [Term],
+  negation: Negation,
+  edit choices: Choices,
+) -> Operand {
+  claim if succeeds {
+    every part: Span {
+      if any_holds(reached, part) { result.keeps(part) }
+    }
+  }
+
+  first = reached[0]
+  var list = copy reached
+  list[0] = Term { link: Link {}, tokens: first.tokens[negation.word + 1..] }
+  Operand { link: first.link, node: read_terms(source, list, :negated, edit choices).negated() }
+}
+
+fn read_operand(source: Source, term: Term, scope: Scope, edit choices: Choices) -> Operand {
   claim if succeeds {
     every part: Span {
       if hold(term.tokens, part) { result.keeps(part) }
@@ -160,13 +198,18 @@ fn read_operand(source: Source, term: Term, edit choices: Choices) -> Operand {
   node = if term.trails_off() {
     Node { ..Node.empty(), trails_off: term.tokens[0].span }
   } else {
-    read_term(source, term.tokens, edit choices)
+    read_term(source, term.tokens, scope, edit choices)
   }
 
   Operand { link: term.link, node, opener: term.opener() }
 }
 
-fn join_terms(source: Source, take operands: List<Operand>, edit choices: Choices) -> Node {
+fn join_terms(
+  source: Source,
+  take operands: List<Operand>,
+  scope: Scope,
+  edit choices: Choices,
+) -> Node {
   claim if succeeds {
     every part: Span {
       if any_keeps(old operands, part) { holders(result, part) > 0 }
@@ -176,7 +219,7 @@ fn join_terms(source: Source, take operands: List<Operand>, edit choices: Choice
   var list = gather(operands)
   pairs.settle(edit list.members, source.phrase)
   hyphens.restore(edit list.members, source)
-  list.join(edit choices)
+  list.join(scope, edit choices)
 }
 
 // An operand that names nothing, such as "etc.", is a note on the list and not a member of it.
@@ -218,21 +261,29 @@ fn gather(take operands: List<Operand>) -> Gathered {
   Gathered { members, notes }
 }
 
-fn Gathered.join(take self, edit choices: Choices) -> Node {
+fn Gathered.join(take self, scope: Scope, edit choices: Choices) -> Node {
   claim if succeeds {
     every part: Span {
       if (old self).keeps(part) { holders(result, part) > 0 }
     }
   }
 
-  var node = series.group(take @members, edit choices)
+  // A none-of group is flat, so rival groupings of its members would all come out the same.
+  var node = if scope == :negated and @members.size > 1 {
+    var members = List<Node>()
+    for operand in take @members { members.push(take operand.node) }
+    Node { content: :group(Group { kind: :all_of, members, is_stated: false }) }
+  } else {
+    series.group(take @members, edit choices)
+  }
+
   node.add_notes(take @notes)
   node
 }
 
 // Brackets are looked into if they're the whole term, or if they end it and hold a list. Others are
 // part of the item's text, as in "item(s)" and "juice (apple or pear) in cartons".
-fn read_term(source: Source, tokens: [Token], edit choices: Choices) -> Node {
+fn read_term(source: Source, tokens: [Token], scope: Scope, edit choices: Choices) -> Node {
   claim if succeeds {
     every part: Span {
       if hold(tokens, part) { holders(result, part) > 0 }
@@ -241,7 +292,7 @@ fn read_term(source: Source, tokens: [Token], edit choices: Choices) -> Node {
 
   head = tokens[..tokens.size - 1]
   :brackets(inside) = tokens[head.size].symbol else return read_item(source, tokens)
-  if head.is_empty() { return read_tokens(source, inside, edit choices) }
+  if head.is_empty() { return read_tokens(source, inside, scope, edit choices) }
   if not terms.has_list(inside, source.phrase) { return read_item(source, tokens) }
 
   // Only the last brackets are looked into, so that a row of them doesn't deepen the tree.
@@ -253,14 +304,15 @@ fn read_term(source: Source, tokens: [Token], edit choices: Choices) -> Node {
   if edit list.get(0) is some(first) and first.link.kind is not none {
     first.link.has_punctuation = true
     list.insert(0, Term { link: Link {}, tokens: subject })
-    return read_list(source, list, edit choices)
+    return read_terms(source, list, scope, edit choices)
   }
 
-  var node = read_term(source, subject, edit choices)
-  var details = read_list(source, list, edit choices)
-  if head is [only] and only.symbol is :word(:opens(_)) and not details.is_empty() {
-    return details
-  }
+  var node = read_term(source, subject, scope, edit choices)
+  is_opener = head is [only] and only.symbol is :word(:opens(_))
+  are_details = not is_opener and not node.is_empty()
+  inner: Scope = if scope == :negated and are_details { :negated_detail } else { scope }
+  var details = read_terms(source, list, inner, edit choices)
+  if is_opener and not details.is_empty() { return details }
 
   if node.is_empty() { swap(edit node, edit details) }
   if details.is_empty() { node.add_notes(details) } else { node.details.push(details) }

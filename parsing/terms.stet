@@ -5,12 +5,17 @@ import ./chain { Link, Opener }
 import ./tokens { Exception, Token, hold }
 import ./tree { Kind, Span }
 
+// `word` is the position of the negating word in its term, and `size` counts the terms that it
+// reaches, starting with that one.
+pub data Negation { word: Size, size: Size }
+
 // A term has at least one token, and `link` is what came before it. Semicolons divide a list into
-// clauses. `exception` is the one that this term is the first of.
+// clauses. `exception` and `negation` are the ones that this term is the first of.
 pub data Term {
   link: Link,
   begins_clause: Bool = false,
   exception: Exception? = none,
+  negation: Negation? = none,
   tokens: [Token],
 }
 
@@ -89,7 +94,7 @@ pub fn split(tokens: [Token], phrase: Str, follows_item: Bool) -> List<Term> {
         next.link.kind = kind else next.link.kind
         finish(edit terms, edit next, tokens[at..start])
       }
-      :text | :brackets(_) | :word(:opens(_)) => panic("these are always part of a term")
+      :text | :brackets(_) | :word(_) => panic("these are always part of a term")
     }
   }
 
@@ -123,7 +128,7 @@ fn find_joining(tokens: [Token], phrase: Str, follows_item: Bool) -> List<Bool> 
   var is_joining = List.filled(tokens.size, false), ahead = Ahead.nothing, has_later_item = false
   for at, token in reverse tokens {
     is_joining[at] = match token.symbol {
-      :text | :brackets(_) | :word(:opens(_)) => false
+      :text | :brackets(_) | :word(:opens(_) | :negates | :set_phrase) => false
       :comma | :semicolon | :word(:trails_off(_)) => true
       :word(:excepts | :excepts_from_all) => {
         ahead is :item | :item_after_comma or (token.excepts_rest() and has_later_item)
@@ -186,7 +191,8 @@ fn is_plain(token: Token) -> Bool {
   match token.symbol {
     :text | :comma => true
     :brackets(inside) => inside.all(is_plain)
-    :semicolon | :word(_) => false
+    :word(role) => role.is_for_negation()
+    :semicolon => false
   }
 }
 
@@ -198,6 +204,7 @@ fn can_precede_aside(tokens: [Token], at: Size, phrase: Str, follows_item: Bool)
   match before.symbol {
     :text | :brackets(_) | :word(:opens(_)) => true
     :word(:joins(_)) => is_in_capitals(before, phrase)
+    :word(role) => role.is_for_negation()
     else => false
   }
 }

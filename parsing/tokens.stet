@@ -193,7 +193,8 @@ fn Scanner.symbol_at(self, at: Size) -> (Symbol, Size) {
   if @pieces[at].key == ";" { return (:semicolon, 1) }
   for found in reverse @vocabulary.words.matches(@pieces[at..]) {
     end = @end_of_word(found.value, at, at + found.size) else continue
-    if @is_free(at, end - at) { return (:word(found.value), end - at) }
+    if not @is_free(at, end - at) { continue }
+    return (if found.value is :set_phrase { :text } else { :word(found.value) }, end - at)
   }
 
   (:text, 1)
@@ -220,7 +221,10 @@ fn Scanner.protected_size(self, at: Size) -> Size {
 // Returns where a joining word's token ends, or none if the word doesn't count in this place.
 fn Scanner.end_of_word(self, role: Role, start: Size, end: Size) -> Size? {
   match role {
-    :joins(_) | :opens(_) => if @is_break(start) and @is_break(end) { end } else { none }
+    :joins(_) | :opens(_) | :negates => {
+      if @is_break(start) and @is_break(end) { end } else { none }
+    }
+    :set_phrase => end
     :excepts | :excepts_from_all => if @can_begin_except(start) {
       @end_of_except(end)
     } else {
@@ -275,12 +279,13 @@ fn Scanner.skip_stops(self, start: Size) -> Size {
   end
 }
 
-// Whether punctuation, a joining word or the end of the phrase is at this piece.
+// Whether punctuation, a joining word or the end of the phrase is at this piece. A word such as
+// "no" doesn't count, since it may turn out to be text.
 fn Scanner.is_item_end(self, at: Size) -> Bool {
   if at == @pieces.size or @pieces[at].is_punctuation() { return true }
   @is_break(at)
     and @vocabulary.words.matches(@pieces[at..])
-      .any(found => @is_break(@skip_stops(at + found.size)))
+      .any(found => not found.value.is_for_negation() and @is_break(@skip_stops(at + found.size)))
 }
 
 // Whether this piece is a full stop that ends the phrase, and not the last dot of "U.S.".

@@ -87,6 +87,27 @@ internal fn Node.add_notes(edit self, take notes: Node) {
   @trails_off = @trails_off else notes.trails_off
 }
 
+// Makes a none-of group of a list's items. It takes the notes of the groups that they were in, and
+// any "etc." or exception after the last one.
+internal fn Node.negated(take self) -> Node {
+  claim every part: Span { holders(result, part) == holders(old self, part) }
+
+  var members = List<Node>(), notes = Node.empty()
+  flatten(self, edit members, edit notes)
+  edit last = members.get(members.size - 1) else panic("a negating word has an item next")
+  notes.exceptions = replace(edit last.exceptions, []) + notes.exceptions
+  notes.trails_off = last.trails_off.take() else notes.trails_off
+  var group = Node { content: :none_of(members) }
+  group.add_notes(notes)
+  group
+}
+
+fn flatten(take node: Node, edit items: List<Node>, edit notes: Node) {
+  :group(group) = edit node.content else return items.push(node)
+  for member in replace(edit group.members, []) { flatten(member, edit items, edit notes) }
+  notes.add_notes(node)
+}
+
 // Returns the items in the order that they were written, without their grouping. Those in
 // `details`, `exceptions` and none-of groups aren't included.
 pub fn Node.items(self) -> List<Item> {

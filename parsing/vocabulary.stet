@@ -18,6 +18,10 @@ pub type Role =
   // "Etc.", or with a kind, "and so on" and "or similar". These count only where an item could end,
   // and take any dots, "!" and "?" after them.
   | trails_off(Kind?)
+  // "No", which negates at the start of an item.
+  | negates
+  // "No more than", which is text in spite of the joining words in it.
+  | set_phrase
 
 // `text` may be several words. Its case and spacing don't matter.
 pub data JoiningWord { text: Text, role: Role }
@@ -38,6 +42,14 @@ pub const english_words: List<JoiningWord> = with_role(:joins(:all_of), [
     "and so on", "and so forth", "and the like", "and others", "and more",
   ])
   + with_role(:trails_off(:one_of), ["or similar", "or the like", "or others"])
+  + with_role(:negates, ["no", "not", "never", "neither"])
+  + with_role(:set_phrase, [
+    "no more than", "no less than", "no later than", "no preference", "not only", "not sure",
+    "not applicable", "with or without",
+  ])
+
+// Whether a word with this role is text everywhere but in a negation.
+internal fn Role.is_for_negation(self) -> Bool { self is :negates | :set_phrase }
 
 pub const english_prefixes: List<List<Text>> = [
   ["pre", "peri", "intra", "ante", "mid", "post"],

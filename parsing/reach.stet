@@ -1,0 +1,39 @@
+// Decides how far a negation such as "no nuts, dairy or eggs" reaches.
+
+import ./exceptions
+import ./negations { Word }
+import ./terms { Negation, Term }
+
+// Sets `negation` on each term at which a none-of group begins.
+pub fn mark(edit list: [Term], phrase: Str) {
+  if not list.any(term => term.tokens.any(negations.is_negating)) { return }
+
+  is_excepted = exceptions.find_excepted(list, phrase)
+  words = negations.find_words(list, is_excepted, phrase)
+  for at, negation in (Survey { list, is_excepted, words }).walk() { list[at].negation = negation }
+}
+
+// What's known about each term of a list, however far its negations reach.
+type Survey { list: [Term], is_excepted: [Bool], words: [Word?] }
+
+// Returns the negation that begins at each term.
+fn Survey.walk(self) -> List<Negation?> {
+  var found = List<Negation?>.filled(@list.size, none), end = 0
+  for at in 0..@list.size {
+    if at < end { continue }
+    word = @words[at] else continue
+    end = @stop(at)
+    found[at] = Negation { word: word.at, size: end - at }
+  }
+
+  found
+}
+
+// Returns the position of the first term that the negation at `start` can't reach.
+fn Survey.stop(self, start: Size) -> Size {
+  var end = start + 1
+  while end < @list.size and not @is_excepted[end] and not @stops_before(end) { end += 1 }
+  end
+}
+
+fn Survey.stops_before(self, at: Size) -> Bool { @list[at].begins_clause or @words[at] is not none }

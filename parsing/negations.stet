@@ -4,8 +4,9 @@ import ./exceptions
 import ./terms { Term }
 import ./tokens { Token }
 
-// A word that negates, unless an earlier negation reaches its term. `at` is its place in the term.
-pub data Word { at: Size }
+// A word that negates, unless an earlier negation reaches its term. `at` and `subject` are as in a
+// Negation. One after an aside begins its item, though it has the aside as its subject.
+pub data Word { at: Size, subject: Size, begins_item: Bool }
 
 // Returns each term's word. One in an exception has none.
 pub fn find_words(list: [Term], is_excepted: [Bool], phrase: Str) -> List<Word?> {
@@ -13,11 +14,59 @@ pub fn find_words(list: [Term], is_excepted: [Bool], phrase: Str) -> List<Word?>
 }
 
 fn word_in(term: Term, phrase: Str) -> Word? {
-  counts = term.tokens[0].symbol is :word(:negates) and is_item(term.tokens[1..], phrase)
-  if counts { Word { at: 0 } } else { none }
+  // The only commas in a term are those that end an aside.
+  aside = term.tokens.find_last_where(Token.is_divider)
+  start = if aside is some(comma) { comma + 1 } else { 0 }
+  for at in start..term.tokens.size {
+    token = term.tokens[at]
+    begins_item = at == start
+    can_negate = if begins_item {
+      is_negating(token)
+    } else {
+      token.symbol is :word(:negates_after_item)
+    }
+
+    if can_negate and is_item(term.tokens[at + 1..], phrase) {
+      return Word { at, subject: if begins_item { aside else 0 } else { at }, begins_item }
+    }
+  }
+
+  none
 }
 
-pub fn is_negating(token: Token) -> Bool { token.symbol is :word(:negates) }
+pub fn is_negating(token: Token) -> Bool { token.symbol is :word(:negates | :negates_after_item) }
+
+// Whether the tokens of a pair of brackets hold a negation.
+pub fn is_within(tokens: [Token], phrase: Str, follows_item: Bool) -> Bool {
+  list = terms.split(tokens, phrase, follows_item)
+  is_excepted = exceptions.find_excepted(list, phrase)
+  for at, word in find_words(list, is_excepted, phrase) {
+    if word is not none or (not is_excepted[at] and is_in_brackets(list[at].tokens, phrase)) {
+      return true
+    }
+  }
+
+  false
+}
+
+// Whether there's a negation in any of a term's brackets that the reader looks into.
+pub fn is_in_brackets(tokens: [Token], phrase: Str) -> Bool {
+  :brackets(last) = tokens[tokens.size - 1].symbol else return false
+  is_within(last, phrase, follows_item: tokens.size > 1)
+    or (tokens is [_, _] and terms.has_list(last, phrase) and is_in_brackets(tokens[..1], phrase))
+}
+
+// Whether a term is a list in brackets that begins with a negation, as "(no eggs)" is.
+pub fn begins_brackets(tokens: [Token], phrase: Str) -> Bool {
+  [only] = tokens else return false
+  :brackets(inside) = only.symbol else return false
+  list = terms.split(inside, phrase, follows_item: false)
+  first = list.first() else return false
+  word = find_words(list, exceptions.find_excepted(list, phrase), phrase)[0]
+    else return not first.begins_exception() and begins_brackets(first.tokens, phrase)
+
+  word.begins_item
+}
 
 // Whether what follows a negating word is an item. It isn't in "no (or maybe)".
 fn is_item(rest: [Token], phrase: Str) -> Bool {

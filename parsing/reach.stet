@@ -10,11 +10,13 @@ pub fn mark(edit list: [Term], phrase: Str) {
 
   is_excepted = exceptions.find_excepted(list, phrase)
   words = negations.find_words(list, is_excepted, phrase)
-  for at, negation in (Survey { list, is_excepted, words }).walk() { list[at].negation = negation }
+  for at, negation in (Survey { list, is_excepted, words, phrase }).walk() {
+    list[at].negation = negation
+  }
 }
 
 // What's known about each term of a list, however far its negations reach.
-type Survey { list: [Term], is_excepted: [Bool], words: [Word?] }
+type Survey { list: [Term], is_excepted: [Bool], words: [Word?], phrase: Str }
 
 // Returns the negation that begins at each term.
 fn Survey.walk(self) -> List<Negation?> {
@@ -22,18 +24,26 @@ fn Survey.walk(self) -> List<Negation?> {
   for at in 0..@list.size {
     if at < end { continue }
     word = @words[at] else continue
-    end = @stop(at)
-    found[at] = Negation { word: word.at, size: end - at }
+    end = @stop(at, word)
+    found[at] = Negation { word: word.at, subject: word.subject, size: end - at }
   }
 
   found
 }
 
 // Returns the position of the first term that the negation at `start` can't reach.
-fn Survey.stop(self, start: Size) -> Size {
+fn Survey.stop(self, start: Size, word: Word) -> Size {
   var end = start + 1
-  while end < @list.size and not @is_excepted[end] and not @stops_before(end) { end += 1 }
+  while end < @list.size and not @is_excepted[end] and not @stops_before(end, word) { end += 1 }
   end
 }
 
-fn Survey.stops_before(self, at: Size) -> Bool { @list[at].begins_clause or @words[at] is not none }
+fn Survey.stops_before(self, at: Size, word: Word) -> Bool {
+  term = @list[at]
+  term.begins_clause
+    or if word.begins_item {
+      @words[at]?.begins_item == true or negations.begins_brackets(term.tokens, @phrase)
+    } else {
+      @words[at] is not none or negations.is_in_brackets(term.tokens, @phrase)
+    }
+}

@@ -8,6 +8,7 @@ import ./chain { Link, Operand }
 import ./choices { Choices }
 import ./exceptions
 import ./hyphens
+import ./negations
 import ./pairs
 import ./reach
 import ./series
@@ -185,7 +186,15 @@ fn read_negation(
   first = reached[0]
   var list = copy reached
   list[0] = Term { link: Link {}, tokens: first.tokens[negation.word + 1..] }
-  Operand { link: first.link, node: read_terms(source, list, :negated, edit choices).negated() }
+  subject = first.tokens[..negation.subject]
+  var node = if subject.is_empty() {
+    Node.empty()
+  } else {
+    read_term(source, subject, :wanted, edit choices)
+  }
+
+  add_details(edit node, read_terms(source, list, :negated, edit choices).negated())
+  Operand { link: first.link, node, opener: first.opener() }
 }
 
 fn read_operand(source: Source, term: Term, scope: Scope, edit choices: Choices) -> Operand {
@@ -281,8 +290,9 @@ fn Gathered.join(take self, scope: Scope, edit choices: Choices) -> Node {
   node
 }
 
-// Brackets are looked into if they're the whole term, or if they end it and hold a list. Others are
-// part of the item's text, as in "item(s)" and "juice (apple or pear) in cartons".
+// Brackets are looked into if they're the whole term, or if they end it and hold a list or a
+// negation. Others are part of the item's text, as in "item(s)" and "juice (apple or pear) in
+// cartons".
 fn read_term(source: Source, tokens: [Token], scope: Scope, edit choices: Choices) -> Node {
   claim if succeeds {
     every part: Span {
@@ -293,7 +303,9 @@ fn read_term(source: Source, tokens: [Token], scope: Scope, edit choices: Choice
   head = tokens[..tokens.size - 1]
   :brackets(inside) = tokens[head.size].symbol else return read_item(source, tokens)
   if head.is_empty() { return read_tokens(source, inside, scope, edit choices) }
-  if not terms.has_list(inside, source.phrase) { return read_item(source, tokens) }
+  has_list = terms.has_list(inside, source.phrase)
+    or (scope == :wanted and negations.is_within(inside, source.phrase, follows_item: true))
+  if not has_list { return read_item(source, tokens) }
 
   // Only the last brackets are looked into, so that a row of them doesn't deepen the tree.
   text = [Token { symbol: :text, span: span_of(head) }]
@@ -311,12 +323,17 @@ fn read_term(source: Source, tokens: [Token], scope: Scope, edit choices: Choice
   is_opener = head is [only] and only.symbol is :word(:opens(_))
   are_details = not is_opener and not node.is_empty()
   inner: Scope = if scope == :negated and are_details { :negated_detail } else { scope }
-  var details = read_terms(source, list, inner, edit choices)
+  details = read_terms(source, list, inner, edit choices)
   if is_opener and not details.is_empty() { return details }
 
+  add_details(edit node, details)
+  node
+}
+
+// Details with no item before them take its place.
+fn add_details(edit node: Node, take details: Node) {
   if node.is_empty() { swap(edit node, edit details) }
   if details.is_empty() { node.add_notes(details) } else { node.details.push(details) }
-  node
 }
 
 fn read_item(source: Source, tokens: [Token]) -> Node {

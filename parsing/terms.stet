@@ -5,9 +5,14 @@ import ./chain { Link, Opener }
 import ./tokens { Exception, Token, hold }
 import ./tree { Kind, Span }
 
-// `word` is the position of the negating word in its term, and `size` counts the terms that it
-// reaches, starting with that one.
-pub data Negation { word: Size, size: Size }
+pub data Negation {
+  // The position of the negating word in its term.
+  word: Size,
+  // How many tokens before it make up the item that the group is a detail of, if there's one.
+  subject: Size,
+  // How many terms it reaches, starting with its own.
+  size: Size,
+}
 
 // A term has at least one token, and `link` is what came before it. Semicolons divide a list into
 // clauses. `exception` and `negation` are the ones that this term is the first of.
@@ -128,7 +133,8 @@ fn find_joining(tokens: [Token], phrase: Str, follows_item: Bool) -> List<Bool> 
   var is_joining = List.filled(tokens.size, false), ahead = Ahead.nothing, has_later_item = false
   for at, token in reverse tokens {
     is_joining[at] = match token.symbol {
-      :text | :brackets(_) | :word(:opens(_) | :negates | :set_phrase) => false
+      :text | :brackets(_) | :word(:opens(_) | :negates | :negates_after_item | :set_phrase) =>
+        false
       :comma | :semicolon | :word(:trails_off(_)) => true
       :word(:excepts | :excepts_from_all) => {
         ahead is :item | :item_after_comma or (token.excepts_rest() and has_later_item)

@@ -221,9 +221,8 @@ fn Scanner.protected_size(self, at: Size) -> Size {
 // Returns where a joining word's token ends, or none if the word doesn't count in this place.
 fn Scanner.end_of_word(self, role: Role, start: Size, end: Size) -> Size? {
   match role {
-    :joins(_) | :opens(_) | :negates => {
-      if @is_break(start) and @is_break(end) { end } else { none }
-    }
+    :joins(_) | :opens(_) => if @is_break(start) and @is_break(end) { end } else { none }
+    :negates | :negates_after_item => @end_of_negating(start, end)
     :set_phrase => end
     :excepts | :excepts_from_all => if @can_begin_except(start) {
       @end_of_except(end)
@@ -243,6 +242,16 @@ fn Scanner.end_of_word(self, role: Role, start: Size, end: Size) -> Size? {
       if @is_item_end(after) { after } else { none }
     }
   }
+}
+
+fn Scanner.end_of_negating(self, start: Size, end: Size) -> Size? {
+  // The "no" of "with no more than" belongs to a set phrase.
+  for at in start..end {
+    found = @vocabulary.words.matches(@pieces[at..]).last() else continue
+    if found.value is :set_phrase and at + found.size > end { return none }
+  }
+
+  if @is_break(start) and @is_break(end) { end } else { none }
 }
 
 // To miss an "except" is to include what was ruled out, so it needs less of a gap than other words.

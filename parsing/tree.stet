@@ -74,6 +74,12 @@ pub fn Node.empty() -> Node {
 
 pub fn Node.is_empty(self) -> Bool { @content is :group(group) and group.members.is_empty() }
 
+internal fn Node.has_negation(self) -> Bool {
+  @content is :none_of(_)
+    or (@content is :group(group) and group.members.any(Node.has_negation))
+    or @details.any(Node.has_negation)
+}
+
 // Takes over what an empty node says about the list that it's in.
 internal fn Node.add_notes(edit self, take notes: Node) {
   claim every part: Span {

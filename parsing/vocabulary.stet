@@ -20,6 +20,8 @@ pub type Role =
   | trails_off(Kind?)
   // "No", which negates at the start of an item.
   | negates
+  // "Without", which does that too, and also negates after an item's words.
+  | negates_after_item
   // "No more than", which is text in spite of the joining words in it.
   | set_phrase
 
@@ -43,13 +45,16 @@ pub const english_words: List<JoiningWord> = with_role(:joins(:all_of), [
   ])
   + with_role(:trails_off(:one_of), ["or similar", "or the like", "or others"])
   + with_role(:negates, ["no", "not", "never", "neither"])
+  + with_role(:negates_after_item, ["without", "with no", "but no", "but never", "free from"])
   + with_role(:set_phrase, [
     "no more than", "no less than", "no later than", "no preference", "not only", "not sure",
     "not applicable", "with or without",
   ])
 
 // Whether a word with this role is text everywhere but in a negation.
-internal fn Role.is_for_negation(self) -> Bool { self is :negates | :set_phrase }
+internal fn Role.is_for_negation(self) -> Bool {
+  self is :negates | :negates_after_item | :set_phrase
+}
 
 pub const english_prefixes: List<List<Text>> = [
   ["pre", "peri", "intra", "ante", "mid", "post"],

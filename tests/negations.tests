@@ -8,7 +8,7 @@ fn lists(phrase: Str) -> (List<Text>, List<Text>) {
 }
 
 test "a word at the start of an item begins a none-of group" {
-  word = each("no", "Not", "NEVER", "neither")
+  word = each("no", "Not", "NEVER", "neither", "without", "with no", "but no", "Free  From")
   expect settled("{word} nuts, dairy or eggs") == "none(nuts | dairy | eggs)"
   expect lists("{word} nuts, dairy or eggs") == ([], ["nuts", "dairy", "eggs"])
 }
@@ -89,4 +89,66 @@ test "a negating word in a quoted passage or a known name is text" {
 test "a list that nests too deeply at a none-of group is refused" {
   nested = "either a or both b and ".repeat(50)
   expect settled("{nested}either c or no d") fails :too_deep(1165)
+}
+
+test "after an item's words, without makes the group a detail" {
+  word = each("without", "with no", "but no", "but never", "free from")
+  phrase = "burger {word} onions, fries {word} salt"
+  expect settled(phrase) == "all(burger details(none(onions)) | fries details(none(salt)))"
+  expect lists(phrase) == (["burger", "fries"], ["onions", "salt"])
+}
+
+test "the item keeps any details that it has" {
+  expect settled("fruit (figs, dates) without seeds")
+    == "fruit details(all(figs | dates) | none(seeds))"
+  expect settled("(tea or coffee) without sugar") == "one(tea | coffee) details(none(sugar))"
+}
+
+test "a negation in brackets is a detail too" {
+  expect settled("burger (no onions), fries") == "all(burger details(none(onions)) | fries)"
+  expect settled("burger (bun without seeds)") == "burger details(bun details(none(seeds)))"
+  expect settled("tea (or no drink)") == "one(tea | none(drink))"
+  item = each("burger (no)", "burger (not sure)", "burger (no onions) to go", "a (b (no c) d)")
+  expect settled(item) == item
+}
+
+test "a negation after an item's words ends at the next item that has any" {
+  expect settled("burger without onions, fries (no salt)")
+    == "all(burger details(none(onions)) | fries details(none(salt)))"
+  expect settled("burger without onions or no burger")
+    == "one(burger details(none(onions)) | none(burger))"
+}
+
+test "one that begins an item only ends at another that does" {
+  expect settled("no dogs or cats without collars") == "none(dogs | cats without collars)"
+  expect settled("no dogs or cats (no collars)") == "none(dogs | cats (no collars))"
+  expect settled("no dogs or (no cats)") == "one(none(dogs) | none(cats))"
+}
+
+test "without is text where no would be" {
+  expect settled("anything except bread without seeds") == "anything except(bread without seeds)"
+  expect settled("x except burger (no onions)") == "x except(burger (no onions))"
+  expect settled("with milk or without") == "one(with milk | without)"
+  expect settled("gluten-free from Italy") == "gluten-free from Italy"
+  expect settled("tea with no more than two sugars") == "tea with no more than two sugars"
+  expect settled("Doctors Without Borders or Oxfam", Vocabulary.english([
+    "Doctors Without Borders",
+  ])) == "one(Doctors Without Borders | Oxfam)"
+}
+
+test "nothing is shared across a negating word" {
+  expect settled("pre- and no post-sale") == "all(pre- | none(post-sale))"
+  expect settled("state-owned but no -run") == "state-owned details(none(-run))"
+  expect settled("pre- and post-sale without calls")
+    == "all(pre-sale | post-sale details(none(calls)))"
+  expect settled("pre- (no calls) and post-sale") == "all(pre- details(none(calls)) | post-sale)"
+  expect settled("state-owned without debt, -run without debt")
+    == "all(state-owned details(none(debt)) | -run details(none(debt)))"
+  expect settled("a-x, -y (no z), -w") == "all(a-x | a-y details(none(z)) | -w)"
+}
+
+test "a negating word is text in an aside, and begins the item after one" {
+  expect settled("tea or, without fail, coffee") == "one(tea | without fail, coffee)"
+  expect settled("vegan or, failing that, no nuts or dairy")
+    == "one(vegan | failing that details(none(nuts | dairy)))"
 }

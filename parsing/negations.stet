@@ -6,7 +6,7 @@ import ./tokens { Token }
 
 // A word that negates, unless an earlier negation reaches its term. `at` and `subject` are as in a
 // Negation. One after an aside begins its item, though it has the aside as its subject.
-pub data Word { at: Size, subject: Size, begins_item: Bool }
+pub data Word { at: Size, subject: Size, begins_item: Bool, has_colon: Bool }
 
 // Returns each term's word. One in an exception has none.
 pub fn find_words(list: [Term], is_excepted: [Bool], phrase: Str) -> List<Word?> {
@@ -27,7 +27,8 @@ fn word_in(term: Term, phrase: Str) -> Word? {
     }
 
     if can_negate and is_item(term.tokens[at + 1..], phrase) {
-      return Word { at, subject: if begins_item { aside else 0 } else { at }, begins_item }
+      subject = if begins_item { aside else 0 } else { at }
+      return Word { at, subject, begins_item, has_colon: token.has_colon }
     }
   }
 

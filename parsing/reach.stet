@@ -39,6 +39,7 @@ fn Survey.stop(self, start: Size, word: Word) -> Size {
 }
 
 fn Survey.stops_before(self, at: Size, word: Word) -> Bool {
+  if word.has_colon { return false }
   term = @list[at]
   term.begins_clause
     or if word.begins_item {

@@ -58,7 +58,7 @@ fn read_terms(source: Source, take list: List<Term>, scope: Scope, edit choices:
 }
 
 // Each clause is finished before the clauses are joined, so no comma reaches past a semicolon.
-// The semicolons in an exception that runs to the end are that exception's own.
+// The semicolons in a negation, or in an exception that runs to the end, are its own.
 fn read_list(source: Source, list: [Term], scope: Scope, edit choices: Choices) -> Node {
   claim if succeeds {
     every part: Span {
@@ -67,13 +67,15 @@ fn read_list(source: Source, list: [Term], scope: Scope, edit choices: Choices) 
   }
 
   last_start = list.find_where(Term.excepts_rest) else list.size
-  var clauses = List<Operand>(), start = 0
+  var clauses = List<Operand>(), start = 0, negated_to = 0
   for end in 1..list.size + 1 {
     invariant start < end and (end <= list.size or start == list.size)
     invariant every part: Span {
       if any_holds(list[..start], part) { any_keeps(clauses, part) }
     }
 
+    if list[end - 1].negation is some(negation) { negated_to = end - 1 + negation.size }
+    if end < negated_to { continue }
     if end < list.size and (end > last_start or not list[end].begins_clause) { continue }
     node = read_clause(source, list[start..end], scope, edit choices)
     clauses.push(Operand { link: list[start].link, node })
@@ -84,7 +86,8 @@ fn read_list(source: Source, list: [Term], scope: Scope, edit choices: Choices) 
 }
 
 // An exception that the list goes on after belongs to the item before it. One at the end belongs to
-// the whole clause, unless earlier items have their own.
+// the whole clause, unless earlier items have their own. One right after a none-of group is its
+// own.
 fn read_clause(source: Source, clause: [Term], scope: Scope, edit choices: Choices) -> Node {
   claim if succeeds {
     every part: Span {
@@ -93,7 +96,7 @@ fn read_clause(source: Source, clause: [Term], scope: Scope, edit choices: Choic
   }
 
   var operands = List<Operand>(), pending = List<Node>(), notes = Node.empty()
-  var items_have_own = false, at = 0
+  var items_have_own = false, follows_negation = false, at = 0
 
   // Where the pending exceptions begin, and whether they all have the same joining word.
   var first = 0, are_alike = true
@@ -122,7 +125,10 @@ fn read_clause(source: Source, clause: [Term], scope: Scope, edit choices: Choic
       at = end
       if at < clause.size and clause[at].begins_exception() { continue }
 
-      if (at < clause.size or items_have_own) and not operands.is_empty() {
+      if follows_negation {
+        except_negated(edit operands[operands.size - 1].node, replace(edit pending, []))
+        items_have_own = true
+      } else if (at < clause.size or items_have_own) and not operands.is_empty() {
         operands[operands.size - 1].node.exceptions.append(replace(edit pending, []))
         items_have_own = true
       } else {
@@ -130,9 +136,11 @@ fn read_clause(source: Source, clause: [Term], scope: Scope, edit choices: Choic
       }
     } else if clause[at].negation is some(negation) {
       operands.push(read_negation(source, clause[at..at + negation.size], negation, edit choices))
+      follows_negation = true
       at += negation.size
     } else {
       operands.push(read_operand(source, clause[at], scope, edit choices))
+      follows_negation = false
       at += 1
     }
   }
@@ -140,6 +148,16 @@ fn read_clause(source: Source, clause: [Term], scope: Scope, edit choices: Choic
   var node = join_terms(source, operands, scope, edit choices)
   node.add_notes(notes)
   node
+}
+
+// Gives exceptions to the none-of group that a node ends with, which is a detail or the node
+// itself.
+fn except_negated(edit node: Node, take excepted: List<Node>) {
+  if edit node.details.get(node.details.size - 1) is some(last) and last.content is :none_of(_) {
+    last.exceptions.append(excepted)
+  } else {
+    node.exceptions.append(excepted)
+  }
 }
 
 // Any exceptions inside this one come back beside it, so that none of them lets an item back in.

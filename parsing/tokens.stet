@@ -18,7 +18,8 @@ pub data Exception {
   runs_to_end: Bool,
 }
 
-pub data Token { symbol: Symbol, span: Span, exception: Exception? = none }
+// A word for "except" or "no" takes in a colon after it, and then `has_colon` is true.
+pub data Token { symbol: Symbol, span: Span, exception: Exception? = none, has_colon: Bool = false }
 
 pub fn Token.is_divider(self) -> Bool { @symbol is :comma | :semicolon }
 
@@ -153,7 +154,8 @@ pub fn scan(phrase: Str, vocabulary: Vocabulary) -> Source {
         none
       }
 
-      tokens.push(Token { symbol, span, exception })
+      has_colon = symbol is :word(_) and all[at + size - 1].key == ":"
+      tokens.push(Token { symbol, span, exception, has_colon })
       at += size
     }
   }
@@ -251,7 +253,9 @@ fn Scanner.end_of_negating(self, start: Size, end: Size) -> Size? {
     if found.value is :set_phrase and at + found.size > end { return none }
   }
 
-  if @is_break(start) and @is_break(end) { end } else { none }
+  if not @is_break(start) { return none }
+  if @pieces.get(end)?.key == ":" and @is_free(end, 1) { return end + 1 }
+  if @is_break(end) { end } else { none }
 }
 
 // To miss an "except" is to include what was ruled out, so it needs less of a gap than other words.

@@ -18,7 +18,7 @@ pub type Role =
   // "Etc.", or with a kind, "and so on" and "or similar". These count only where an item could end,
   // and take any dots, "!" and "?" after them.
   | trails_off(Kind?)
-  // "No", which negates at the start of an item.
+  // "No", which negates at the start of an item. It takes a colon after it.
   | negates
   // "Without", which does that too, and also negates after an item's words.
   | negates_after_item

@@ -152,3 +152,37 @@ test "a negating word is text in an aside, and begins the item after one" {
   expect settled("vegan or, failing that, no nuts or dairy")
     == "one(vegan | failing that details(none(nuts | dairy)))"
 }
+
+test "an exception right after the group is its own, and is in neither list" {
+  phrase = "vegetarian, no dairy{each(" except", ", except", " except:")} butter"
+  expect settled(phrase) == "all(vegetarian | none(dairy) except(butter))"
+  expect lists(phrase) == (["vegetarian"], ["dairy"])
+  expect settled("no dairy (except butter)") == "none(dairy) except(butter)"
+  expect settled("cake without dairy except butter") == "cake details(none(dairy) except(butter))"
+  expect lists("cake without dairy except butter") == (["cake"], ["dairy"])
+  expect lists("no dairy (except butter) or eggs") == ([], ["dairy", "eggs"])
+}
+
+test "the list resumes after it as it does after any other" {
+  expect settled("no dairy, except butter, or tea") == "one(none(dairy) except(butter) | tea)"
+  expect settled("no nuts except pecans, fruit except figs")
+    == "all(none(nuts) except(pecans) | fruit except(figs))"
+  expect settled("fruit except figs, no nuts except pecans")
+    == "all(fruit except(figs) | none(nuts) except(pecans))"
+}
+
+test "an exception to something else is still ruled out" {
+  expect lists("anything but pork; no nuts") == ([], ["pork", "nuts"])
+  expect lists("cake (no nuts) except cupcakes") == (["cake"], ["nuts", "cupcakes"])
+  expect lists("fruit; no nuts; except figs") == (["fruit"], ["nuts", "figs"])
+}
+
+test "with a colon, a negation runs to the end, its closing bracket or an exception" {
+  expect settled("free from: gluten, dairy; nuts") == "none(gluten | dairy | nuts)"
+  expect settled("x; y, never : a; no b") == "all(x | all(y | none(a | no b)))"
+  expect settled("cake without:a; b") == "cake details(none(a | b))"
+  expect settled("cake (no: a; b); tea") == "all(cake details(none(a | b)) | tea)"
+  expect settled("no: a; b except c; d") == "all(none(a | b) except(c) | d)"
+  expect settled("no: pre-; post-sale") == "none(pre- | post-sale)"
+  expect settled("yes, no:") == "all(yes | no:)"
+}

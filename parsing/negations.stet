@@ -1,8 +1,10 @@
-// Finds the negating words that count. The others are text.
+// Finds the negating words that count, and each "nor" that joins. The others are text.
 
+import ./chain { Link }
 import ./exceptions
-import ./terms { Term }
-import ./tokens { Token }
+import ./terms { Term, any_holds }
+import ./tokens { Token, hold }
+import ./tree { Span }
 
 // A word that negates, unless an earlier negation reaches its term. `at` and `subject` are as in a
 // Negation. One after an aside begins its item, though it has the aside as its subject.
@@ -14,9 +16,7 @@ pub fn find_words(list: [Term], is_excepted: [Bool], phrase: Str) -> List<Word?>
 }
 
 fn word_in(term: Term, phrase: Str) -> Word? {
-  // The only commas in a term are those that end an aside.
-  aside = term.tokens.find_last_where(Token.is_divider)
-  start = if aside is some(comma) { comma + 1 } else { 0 }
+  start = term.aside_size()
   for at in start..term.tokens.size {
     token = term.tokens[at]
     begins_item = at == start
@@ -27,7 +27,7 @@ fn word_in(term: Term, phrase: Str) -> Word? {
     }
 
     if can_negate and is_item(term.tokens[at + 1..], phrase) {
-      subject = if begins_item { aside else 0 } else { at }
+      subject = if begins_item and at > 0 { at - 1 } else { at }
       return Word { at, subject, begins_item, has_colon: token.has_colon }
     }
   }
@@ -69,12 +69,13 @@ pub fn begins_brackets(tokens: [Token], phrase: Str) -> Bool {
   word.begins_item
 }
 
-// Whether what follows a negating word is an item. It isn't in "no (or maybe)".
+// Whether what follows a negating word is an item. It isn't in "no (or maybe)" or "no nor yes".
 fn is_item(rest: [Token], phrase: Str) -> Bool {
-  continues_list = rest is [only]
-    and only.symbol is :brackets(inside)
+  first = rest.first() else return false
+  continues_list = rest.size == 1
+    and first.symbol is :brackets(inside)
     and terms.split(inside, phrase, follows_item: true).first()?.link.kind is not none
-  not rest.is_empty() and not continues_list and not is_blank(rest, phrase)
+  not is_nor(first) and not continues_list and not is_blank(rest, phrase)
 }
 
 // Whether a term's tokens name nothing, as "etc.", "()" and "(except figs)" don't.
@@ -96,4 +97,49 @@ fn is_blank_list(list: [Term], phrase: Str) -> Bool {
   }
 
   true
+}
+
+pub fn is_nor(token: Token) -> Bool { token.symbol is :word(:joins_negated) }
+
+// Cuts the terms of a negated list at each "nor" that has an item on both sides. `follows_item`
+// says that the list may begin with one, as it does in "no nuts (nor seeds)".
+pub fn split_at_nor(take list: List<Term>, phrase: Str, follows_item: Bool) -> List<Term> {
+  claim every part: Span {
+    if any_holds(old list, part) { any_holds(result, part) }
+  }
+
+  if not list.any(term => term.tokens.any(is_nor)) { return list }
+
+  var cut = List<Term>()
+  for index, is_excepted in exceptions.find_excepted(list, phrase) {
+    term = list[index]
+    var next = copy term, start = 0
+    for at in term.aside_size()..term.tokens.size {
+      has_item = at > start or (at == 0 and (index > 0 or follows_item))
+      if is_excepted or not has_item or not is_joining_nor(list[index..], at, phrase) { continue }
+      if at > start {
+        cut.push(Term { ..next, tokens: term.tokens[start..at] })
+        next = Term { link: Link {}, tokens: [] }
+      }
+
+      next.link.kind = :one_of
+      start = at + 1
+    }
+
+    if start < term.tokens.size { cut.push(Term { ..next, tokens: term.tokens[start..] }) }
+  }
+
+  cut
+}
+
+// Whether a token of the first term is a "nor" with an item next, or with a comma and then an item.
+pub fn is_joining_nor(list: [Term], at: Size, phrase: Str) -> Bool {
+  tokens = list[0].tokens
+  if not is_nor(tokens[at]) { return false }
+  if at + 1 < tokens.size { return not is_blank(tokens[at + 1..], phrase) }
+  list.get(1) is some(next)
+    and next.link.kind is none
+    and not next.begins_clause
+    and not next.begins_exception()
+    and not is_blank(next.tokens, phrase)
 }

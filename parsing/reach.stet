@@ -41,10 +41,14 @@ fn Survey.stop(self, start: Size, word: Word) -> Size {
 fn Survey.stops_before(self, at: Size, word: Word) -> Bool {
   if word.has_colon { return false }
   term = @list[at]
-  term.begins_clause
-    or if word.begins_item {
-      @words[at]?.begins_item == true or negations.begins_brackets(term.tokens, @phrase)
-    } else {
-      @words[at] is not none or negations.is_in_brackets(term.tokens, @phrase)
-    }
+  if term.begins_clause { return true }
+
+  // The item after a "nor" is in the group, whatever words it has.
+  before_word = term.tokens[term.aside_size()..@words[at]?.at else term.tokens.size]
+  if before_word.any(negations.is_nor) { return false }
+  if word.begins_item {
+    @words[at]?.begins_item == true or negations.begins_brackets(term.tokens, @phrase)
+  } else {
+    @words[at] is not none or negations.is_in_brackets(term.tokens, @phrase)
+  }
 }

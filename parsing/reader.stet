@@ -43,7 +43,28 @@ fn read_tokens(source: Source, tokens: [Token], scope: Scope, edit choices: Choi
 
   // allow(may-not-terminate): each round goes inside a pair of brackets, and the scanner limits
   // their depth.
-  read_terms(source, terms.split(tokens, source.phrase, follows_item: false), scope, edit choices)
+  read_terms(source, split(source, tokens, scope, follows_item: false), scope, edit choices)
+}
+
+fn split(source: Source, tokens: [Token], scope: Scope, follows_item: Bool) -> List<Term> {
+  from source, tokens
+  claim every part: Span {
+    if hold(tokens, part) { any_holds(result, part) }
+  }
+
+  list = terms.split(tokens, source.phrase, follows_item)
+  if scope is :wanted | :excepted { return list }
+  negations.split_at_nor(list, source.phrase, follows_item)
+}
+
+// Whether the tokens in an item's brackets hold more than plain text.
+fn has_list(source: Source, tokens: [Token], scope: Scope) -> Bool {
+  terms.has_list(tokens, source.phrase) or match scope {
+    :wanted => negations.is_within(tokens, source.phrase, follows_item: true)
+    :excepted => false
+    :negated | :negated_detail =>
+      tokens.find_where(negations.is_nor) is some(at) and at + 1 < tokens.size
+  }
 }
 
 fn read_terms(source: Source, take list: List<Term>, scope: Scope, edit choices: Choices) -> Node {
@@ -211,7 +232,8 @@ fn read_negation(
     read_term(source, subject, :wanted, edit choices)
   }
 
-  add_details(edit node, read_terms(source, list, :negated, edit choices).negated())
+  members = negations.split_at_nor(list, source.phrase, follows_item: false)
+  add_details(edit node, read_list(source, members, :negated, edit choices).negated())
   Operand { link: first.link, node, opener: first.opener() }
 }
 
@@ -321,14 +343,12 @@ fn read_term(source: Source, tokens: [Token], scope: Scope, edit choices: Choice
   head = tokens[..tokens.size - 1]
   :brackets(inside) = tokens[head.size].symbol else return read_item(source, tokens)
   if head.is_empty() { return read_tokens(source, inside, scope, edit choices) }
-  has_list = terms.has_list(inside, source.phrase)
-    or (scope == :wanted and negations.is_within(inside, source.phrase, follows_item: true))
-  if not has_list { return read_item(source, tokens) }
+  if not has_list(source, inside, scope) { return read_item(source, tokens) }
 
   // Only the last brackets are looked into, so that a row of them doesn't deepen the tree.
   text = [Token { symbol: :text, span: span_of(head) }]
   subject = if head.size == 1 { head } else { text[..] }
-  var list = terms.split(inside, source.phrase, follows_item: true)
+  var list = split(source, inside, scope, follows_item: true)
 
   // "Tea (or coffee)" is read as "(tea, or coffee)".
   if edit list.get(0) is some(first) and first.link.kind is not none {

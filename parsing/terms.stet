@@ -37,6 +37,11 @@ pub fn Term.text(self, phrase: Str) -> Str {
   phrase[@tokens[0].span.start..@tokens[last].span.end]
 }
 
+// Returns how many tokens an aside takes at the start of the term. It has the only commas.
+pub fn Term.aside_size(self) -> Size {
+  if @tokens.find_last_where(Token.is_divider) is some(comma) { comma + 1 } else { 0 }
+}
+
 pub fn Term.trails_off(self) -> Bool { @tokens is [only] and only.symbol is :word(:trails_off(_)) }
 
 pub fn Term.opener(self) -> Opener? {
@@ -133,8 +138,8 @@ fn find_joining(tokens: [Token], phrase: Str, follows_item: Bool) -> List<Bool> 
   var is_joining = List.filled(tokens.size, false), ahead = Ahead.nothing, has_later_item = false
   for at, token in reverse tokens {
     is_joining[at] = match token.symbol {
-      :text | :brackets(_) | :word(:opens(_) | :negates | :negates_after_item | :set_phrase) =>
-        false
+      :text | :brackets(_) | :word(:opens(_)) => false
+      :word(:negates | :negates_after_item | :joins_negated | :set_phrase) => false
       :comma | :semicolon | :word(:trails_off(_)) => true
       :word(:excepts | :excepts_from_all) => {
         ahead is :item | :item_after_comma or (token.excepts_rest() and has_later_item)

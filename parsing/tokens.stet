@@ -223,7 +223,9 @@ fn Scanner.protected_size(self, at: Size) -> Size {
 // Returns where a joining word's token ends, or none if the word doesn't count in this place.
 fn Scanner.end_of_word(self, role: Role, start: Size, end: Size) -> Size? {
   match role {
-    :joins(_) | :opens(_) => if @is_break(start) and @is_break(end) { end } else { none }
+    :joins(_) | :opens(_) | :joins_negated => {
+      if @is_break(start) and @is_break(end) { end } else { none }
+    }
     :negates | :negates_after_item => @end_of_negating(start, end)
     :set_phrase => end
     :excepts | :excepts_from_all => if @can_begin_except(start) {

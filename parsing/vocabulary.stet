@@ -22,6 +22,8 @@ pub type Role =
   | negates
   // "Without", which does that too, and also negates after an item's words.
   | negates_after_item
+  // "Nor", which joins items within a negation.
+  | joins_negated
   // "No more than", which is text in spite of the joining words in it.
   | set_phrase
 
@@ -46,6 +48,7 @@ pub const english_words: List<JoiningWord> = with_role(:joins(:all_of), [
   + with_role(:trails_off(:one_of), ["or similar", "or the like", "or others"])
   + with_role(:negates, ["no", "not", "never", "neither"])
   + with_role(:negates_after_item, ["without", "with no", "but no", "but never", "free from"])
+  + with_role(:joins_negated, ["nor"])
   + with_role(:set_phrase, [
     "no more than", "no less than", "no later than", "no preference", "not only", "not sure",
     "not applicable", "with or without",
@@ -53,7 +56,7 @@ pub const english_words: List<JoiningWord> = with_role(:joins(:all_of), [
 
 // Whether a word with this role is text everywhere but in a negation.
 internal fn Role.is_for_negation(self) -> Bool {
-  self is :negates | :negates_after_item | :set_phrase
+  self is :negates | :negates_after_item | :joins_negated | :set_phrase
 }
 
 pub const english_prefixes: List<List<Text>> = [

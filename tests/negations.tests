@@ -186,3 +186,25 @@ test "with a colon, a negation runs to the end, its closing bracket or an except
   expect settled("no: pre-; post-sale") == "none(pre- | post-sale)"
   expect settled("yes, no:") == "all(yes | no:)"
 }
+
+test "nor joins items within a negation" {
+  phrase = "neither nuts, dairy{each(" nor", ", nor", " NOR")} eggs"
+  expect settled(phrase) == "none(nuts | dairy | eggs)"
+  expect lists(phrase) == ([], ["nuts", "dairy", "eggs"])
+  expect settled("neither pre- nor post-sale") == "none(pre-sale | post-sale)"
+  expect settled("neither yes, no nor maybe") == "none(yes | no | maybe)"
+  expect settled("neither tea nor, of course, coffee") == "none(tea | of course | coffee)"
+  expect settled(each("no (a nor b)", "no a (nor b)", "no: a; nor b")) == "none(a | b)"
+  expect settled("no fruit (figs nor dates)") == "none(fruit details(one(figs | dates)))"
+  expect settled("tea without milk nor coffee without sugar")
+    == "tea details(none(milk | coffee without sugar))"
+}
+
+test "it's text elsewhere" {
+  expect settled("NAND, NOR or a nor b") == "one(NAND | NOR | a nor b)"
+  expect settled("no a; b nor c") == "all(none(a) | b nor c)"
+  expect settled("no a except b nor c") == "none(a) except(b nor c)"
+  expect settled("no a (except b nor c)") == "none(a) except(b nor c)"
+  expect settled("no NAND or NOR") == "none(NAND | NOR)"
+  expect settled("no () nor ()") == "none(() nor ())"
+}

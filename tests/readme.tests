@@ -57,20 +57,33 @@ test "the table of limits" {
   expect settled("»a, b«") fails :unclosed_quote(_)
 }
 
-test "a table for another language" {
-  french = Vocabulary.new(
-    [
-      JoiningWord { text: "et", role: :joins(:all_of) },
-      JoiningWord { text: "ou", role: :joins(:one_of) },
-      JoiningWord { text: "soit", role: :opens(:one_of) },
-      JoiningWord { text: "sauf", role: :excepts },
-      JoiningWord { text: "etc", role: :trails_off(none) },
-    ],
-    names: ["Trinité et Tobago"],
-  )
+const french_words: List<JoiningWord> = [
+  JoiningWord { text: "et", role: :joins(:all_of) },
+  JoiningWord { text: "ou", role: :joins(:one_of) },
+  JoiningWord { text: "soit", role: :opens(:one_of) },
+  JoiningWord { text: "sauf", role: :excepts },
+  JoiningWord { text: "etc", role: :trails_off(none) },
+]
 
+test "a table for another language" {
+  french = Vocabulary.new(french_words, names: ["Trinité et Tobago"])
   expect settled("soit Cuba ou Trinité et Tobago, etc., sauf les îles", french)
     == "one(Cuba | Trinité et Tobago) except(les îles) etc"
+}
+
+test "a table negates only if it has the words" {
+  expect settled("café sans lait ni sucre", Vocabulary.new(french_words))
+    == "café sans lait ni sucre"
+
+  french = Vocabulary.new(
+    french_words + [
+      JoiningWord { text: "pas de", role: :negates },
+      JoiningWord { text: "sans", role: :negates_after_item },
+      JoiningWord { text: "ni", role: :joins_negated },
+    ]
+  )
+  expect settled("café sans lait ni sucre", french) == "café details(none(lait | sucre))"
+  expect settled("thé, pas de lait ni sucre", french) == "all(thé | none(lait | sucre))"
 }
 
 test "a set phrase among the names stays whole" {

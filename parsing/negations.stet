@@ -101,6 +101,14 @@ fn is_blank_list(list: [Term], phrase: Str) -> Bool {
 
 pub fn is_nor(token: Token) -> Bool { token.symbol is :word(:joins_negated) }
 
+// Returns the members of the negation that reaches these terms. `word` is its word's position in
+// the first.
+pub fn members(reached: [Term], word: Size, phrase: Str) -> List<Term> {
+  var list = copy reached
+  list[0] = Term { link: Link {}, tokens: reached[0].tokens[word + 1..] }
+  split_at_nor(list, phrase, follows_item: false)
+}
+
 // Cuts the terms of a negated list at each "nor" that has an item on both sides. `follows_item`
 // says that the list may begin with one, as it does in "no nuts (nor seeds)".
 pub fn split_at_nor(take list: List<Term>, phrase: Str, follows_item: Bool) -> List<Term> {
@@ -110,10 +118,11 @@ pub fn split_at_nor(take list: List<Term>, phrase: Str, follows_item: Bool) -> L
 
   if not list.any(term => term.tokens.any(is_nor)) { return list }
 
-  var cut = List<Term>()
+  // A "nor" with a comma after it leads to an aside, and then an item.
+  var cut = List<Term>(), nor_reach = 0
   for index, is_excepted in exceptions.find_excepted(list, phrase) {
     term = list[index]
-    var next = copy term, start = 0
+    var next = Term { ..term, is_after_nor: index < nor_reach }, start = 0
     for at in term.aside_size()..term.tokens.size {
       has_item = at > start or (at == 0 and (index > 0 or follows_item))
       if is_excepted or not has_item or not is_joining_nor(list[index..], at, phrase) { continue }
@@ -123,7 +132,9 @@ pub fn split_at_nor(take list: List<Term>, phrase: Str, follows_item: Bool) -> L
       }
 
       next.link.kind = :one_of
+      next.is_after_nor = true
       start = at + 1
+      if start == term.tokens.size { nor_reach = index + 3 }
     }
 
     if start < term.tokens.size { cut.push(Term { ..next, tokens: term.tokens[start..] }) }
@@ -133,7 +144,7 @@ pub fn split_at_nor(take list: List<Term>, phrase: Str, follows_item: Bool) -> L
 }
 
 // Whether a token of the first term is a "nor" with an item next, or with a comma and then an item.
-pub fn is_joining_nor(list: [Term], at: Size, phrase: Str) -> Bool {
+fn is_joining_nor(list: [Term], at: Size, phrase: Str) -> Bool {
   tokens = list[0].tokens
   if not is_nor(tokens[at]) { return false }
   if at + 1 < tokens.size { return not is_blank(tokens[at + 1..], phrase) }

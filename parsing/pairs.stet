@@ -4,7 +4,8 @@
 import ./chain { Operand }
 import ./tree { Kind, Span }
 
-pub fn settle(edit operands: [Operand], phrase: Str) {
+// Returns the positions of each pair's opening word and its partner.
+pub fn settle(edit operands: [Operand], phrase: Str) -> List<(Size, Size)> {
   claim every part: Span {
     every at in 0..operands.size {
       if (old operands)[at].keeps(part) { operands[at].keeps(part) }
@@ -12,7 +13,7 @@ pub fn settle(edit operands: [Operand], phrase: Str) {
   }
 
   // The operands whose opening words are waiting, in order. There's at most one of each kind.
-  var waiting = List<(Kind, Size)>()
+  var waiting = List<(Kind, Size)>(), found = List<(Size, Size)>()
 
   // The kind of the pair that begins at each operand.
   var begins = List<Kind?>.filled(operands.size, none)
@@ -32,6 +33,7 @@ pub fn settle(edit operands: [Operand], phrase: Str) {
     waiting.truncate(position)
     drop_opener(edit operands[start], phrase)
     operands[at].link.kind = kind
+    found.push((start, at))
 
     // In "either a, or b and c", the comma settles more than the pair would.
     if start == 0 and operands[at].link.has_punctuation { continue }
@@ -48,6 +50,7 @@ pub fn settle(edit operands: [Operand], phrase: Str) {
   }
 
   for at in 0..operands.size { state_kind(edit operands[at]) }
+  found
 }
 
 // With no partner, the opening word in "either (tea, coffee)" says what the commas mean.

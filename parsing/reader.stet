@@ -74,7 +74,7 @@ fn read_terms(source: Source, take list: List<Term>, scope: Scope, edit choices:
     }
   }
 
-  if scope == :wanted { reach.mark(edit list, source.phrase) }
+  if scope == :wanted { reach.mark(edit list, source, edit choices) }
   read_list(source, list, scope, edit choices)
 }
 
@@ -223,8 +223,6 @@ fn read_negation(
   }
 
   first = reached[0]
-  var list = copy reached
-  list[0] = Term { link: Link {}, tokens: first.tokens[negation.word + 1..] }
   subject = first.tokens[..negation.subject]
   var node = if subject.is_empty() {
     Node.empty()
@@ -232,7 +230,7 @@ fn read_negation(
     read_term(source, subject, :wanted, edit choices)
   }
 
-  members = negations.split_at_nor(list, source.phrase, follows_item: false)
+  members = negations.members(reached, negation.word, source.phrase)
   add_details(edit node, read_list(source, members, :negated, edit choices).negated())
   Operand { link: first.link, node, opener: first.opener() }
 }
@@ -266,7 +264,7 @@ fn join_terms(
   }
 
   var list = gather(operands)
-  pairs.settle(edit list.members, source.phrase)
+  _ = pairs.settle(edit list.members, source.phrase)
   hyphens.restore(edit list.members, source)
   list.join(scope, edit choices)
 }

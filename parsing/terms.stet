@@ -21,6 +21,7 @@ pub data Term {
   begins_clause: Bool = false,
   exception: Exception? = none,
   negation: Negation? = none,
+  is_after_nor: Bool = false,
   tokens: [Token],
 }
 

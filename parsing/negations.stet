@@ -4,7 +4,7 @@ import ./chain { Link }
 import ./exceptions
 import ./terms { Term, any_holds }
 import ./tokens { Token, hold }
-import ./tree { Span }
+import ./tree { Kind, Span }
 
 // A word that negates, unless an earlier negation reaches its term. `at` and `subject` are as in a
 // Negation. One after an aside begins its item, though it has the aside as its subject.
@@ -12,11 +12,24 @@ pub data Word { at: Size, subject: Size, begins_item: Bool, has_colon: Bool }
 
 // Returns each term's word. One in an exception has none.
 pub fn find_words(list: [Term], is_excepted: [Bool], phrase: Str) -> List<Word?> {
-  List.filled_by(list.size, at => if is_excepted[at] { none } else { word_in(list[at], phrase) })
+  var words = List<Word?>.filled(list.size, none), later_kinds = List<Kind>()
+  for at, term in reverse list {
+    if not is_excepted[at] {
+      has_pair = term.opener() is some(opener) and later_kinds.has(opener.kind)
+      words[at] = word_in(term, has_pair, phrase)
+      if term.link.kind is some(kind) { later_kinds.push_unique(kind) }
+    }
+
+    if term.begins_clause { later_kinds.clear() }
+  }
+
+  words
 }
 
-fn word_in(term: Term, phrase: Str) -> Word? {
-  start = term.aside_size()
+// The item starts after any aside, or after an opening word that has a conjunction to pair with.
+fn word_in(term: Term, has_pair: Bool, phrase: Str) -> Word? {
+  aside_size = term.aside_size()
+  start = if has_pair and aside_size == 0 { 1 } else { aside_size }
   for at in start..term.tokens.size {
     token = term.tokens[at]
     begins_item = at == start
@@ -27,7 +40,7 @@ fn word_in(term: Term, phrase: Str) -> Word? {
     }
 
     if can_negate and is_item(term.tokens[at + 1..], phrase) {
-      subject = if begins_item and at > 0 { at - 1 } else { at }
+      subject = if not begins_item { at } else if aside_size > 0 { at - 1 } else { 0 }
       return Word { at, subject, begins_item, has_colon: token.has_colon }
     }
   }

@@ -1,7 +1,7 @@
 // Pairs "either" with its "or" and "both" with its "and", which settles where their group begins.
 // An opening word with no partner stays in its item, as in "both hands".
 
-import ./chain { Operand }
+import ./chain { Link, Opener, Operand }
 import ./tree { Kind, Span }
 
 // Returns the positions of each pair's opening word and its partner.
@@ -27,7 +27,7 @@ pub fn settle(edit operands: [Operand], phrase: Str) -> List<(Size, Size)> {
     partner = operands[at].link.kind else operands[at].ending
     position = waiting.find_where(((kind, _)) => kind == partner) else continue
     (kind, start) = waiting.remove(position)
-    if not can_pair(operands[start + 1..at], kind) { continue }
+    if not operands[start + 1..at].all(between => can_pass(between.link, kind)) { continue }
 
     // Pairs can't overlap, so an opening word inside this one has missed its chance.
     waiting.truncate(position)
@@ -68,10 +68,8 @@ fn state_kind(edit operand: Operand) {
 }
 
 // "Either" can begin a list with commas, but "both" is for two things only.
-fn can_pair(between: [Operand], kind: Kind) -> Bool {
-  between.all(
-    operand => not operand.link.has_punctuation or (kind == :one_of and operand.link.kind is none)
-  )
+pub fn can_pass(link: Link, kind: Kind) -> Bool {
+  not link.has_punctuation or (kind == :one_of and link.kind is none)
 }
 
 fn drop_opener(edit operand: Operand, phrase: Str) {
@@ -111,4 +109,26 @@ fn bind(edit operands: [Operand], kind: Kind) {
     link.is_paired = true
     member_start = at
   }
+}
+
+// The opening words that are still waiting, outermost first. This follows a clause from its start,
+// for a negation that has to know what `settle` will find before the operands are made.
+pub data Waiting { kinds: List<Kind> = [] }
+
+pub fn Waiting.open(edit self, opener: Opener?) {
+  kind = opener?.kind else return
+  @kinds.retain(other => other != kind)
+  @kinds.push(kind)
+}
+
+// Goes past a link, and returns whether that completes a pair.
+pub fn Waiting.pass(edit self, link: Link) -> Bool {
+  if @kinds.find_where(kind => kind == link.kind) is some(position) {
+    @kinds.truncate(position)
+    return true
+  }
+
+  // The commas of an "either" that's inside a "both" are its own.
+  while @kinds.last() is some(kind) and not can_pass(link, kind) { _ = @kinds.pop() }
+  false
 }

@@ -5,10 +5,10 @@ import ./choices { Choices }
 import ./exceptions
 import ./hyphens
 import ./negations { Word }
-import ./pairs
+import ./pairs { Waiting }
 import ./terms { Negation, Term }
 import ./tokens { Source }
-import ./tree { Item, Node, Span }
+import ./tree { Item, Kind, Node, Span }
 
 // Sets `negation` on each term at which a none-of group begins. One that has several ends is a
 // choice, and the first reading takes the longest.
@@ -17,20 +17,46 @@ pub fn mark(edit list: [Term], source: Source, edit choices: Choices) {
 
   is_excepted = exceptions.find_excepted(list, source.phrase)
   words = negations.find_words(list, is_excepted, source.phrase)
-  survey = Survey { list, is_excepted, words, source }
-  for at, negation in survey.walk(count => choices.pick(count)) { list[at].negation = negation }
+  var survey = Survey { list, is_excepted, words, source }
+  var limits = List<Size>.filled(list.size, list.size)
+  if list.any(term => term.opener() is not none) {
+    survey.has_partner = Kind.all.map(kind => survey.find_partners(kind))
+
+    // An early end can use up an "either", and so free a later negation. That one still mustn't
+    // reach an item that the first reading includes.
+    for start, longest in survey.walk(limits, _ => 0) {
+      end = start + (longest?.size else 0)
+      for at in start..end { limits[at] = end }
+    }
+  }
+
+  for at, negation in survey.walk(limits, count => choices.pick(count)) {
+    list[at].negation = negation
+  }
 }
 
-// What's known about each term of a list, however far its negations reach.
-type Survey { list: [Term], is_excepted: [Bool], words: [Word?], source: read Source }
+// What's known about each term of a list, however far its negations reach. `has_partner` has the
+// result of `find_partners` for each kind, if the list has any opening words.
+type Survey {
+  list: [Term],
+  is_excepted: [Bool],
+  words: [Word?],
+  source: read Source,
+  has_partner: List<List<Bool>> = [],
+}
 
-// Returns the negation that begins at each term.
-fn Survey.walk(self, pick: fn(Size) -> Size) -> List<Negation?> {
-  var found = List<Negation?>.filled(@list.size, none), end = 0
-  for at in 0..@list.size {
-    if at < end { continue }
+// Returns the negation that begins at each term. None of them ends past its term's limit.
+fn Survey.walk(self, limits: [Size], pick: fn(Size) -> Size) -> List<Negation?> {
+  var found = List<Negation?>.filled(@list.size, none), waiting = Waiting {}, end = 0
+  for at, term in @list {
+    if at < end or @is_excepted[at] { continue }
+    if term.begins_clause { waiting.kinds.clear() }
+    _ = waiting.pass(term.link)
+    waiting.open(term.opener())
+
     word = @words[at] else continue
-    ends = @ends(at, word, @stop(at, word))
+    var ends = @ends(at, word, min(@farthest(at, word, waiting), limits[at]))
+    ends.retain(other => other <= limits[at])
     end = ends[pick(ends.size)]
     found[at] = Negation { word: word.at, subject: word.subject, size: end - at }
   }
@@ -38,7 +64,69 @@ fn Survey.walk(self, pick: fn(Size) -> Size) -> List<Negation?> {
   found
 }
 
-// Returns the position of the first term that the negation at `start` can't reach.
+// Returns the negation's stop, or else the last conjunction that a waiting word could take.
+fn Survey.farthest(self, start: Size, word: Word, waiting: Waiting) -> Size {
+  stop = @stop(start, word)
+  if word.has_colon { return stop }
+
+  var end = stop
+  for kind in waiting.kinds {
+    partners = @partners(kind, start, word, end)
+    has_later = end == stop and partners.can_go_on and @has_partner[Int(kind)][stop]
+    if not has_later { end = partners.last else partners.ending else end }
+  }
+
+  end
+}
+
+// What an earlier opening word could take among a negation's terms: the last conjunction of its
+// kind, or an ending such as "or similar". It can't go on if a later one is left waiting.
+type Partners { last: Size? = none, ending: Size? = none, can_go_on: Bool = true }
+
+fn Survey.partners(self, kind: Kind, start: Size, word: Word, end: Size) -> Partners {
+  var found = Partners {}, inner = Waiting {}
+  inner.open(Term { ..@list[start], tokens: @list[start].tokens[word.at + 1..] }.opener())
+  for at in start + 1..end {
+    term = @list[at]
+    if not inner.pass(term.link) and term.link.kind == kind {
+      if term.trails_off() { found.ending = at } else { found.last = at }
+    }
+
+    if @words[at] is not none and @is_held_by_nor(at) { found = Partners {} }
+    inner.open(term.opener())
+  }
+
+  Partners { ..found, can_go_on: not inner.kinds.has(kind) }
+}
+
+// Says for each term, and for the list's end, whether an opening word that's still waiting there
+// could take a conjunction, either that term's or a later one.
+fn Survey.find_partners(self, kind: Kind) -> List<Bool> {
+  var found = List.filled(@list.size + 1, false)
+  for at, term in reverse @list {
+    found[at] = if term.begins_clause {
+      false
+    } else if @is_excepted[at] or term.trails_off() {
+      found[at + 1]
+    } else if term.link.kind == kind {
+      true
+    } else if not pairs.can_pass(term.link, kind) or term.opener()?.kind == kind {
+      false
+    } else if @words[at] is some(word) and word.has_colon {
+      false
+    } else if @words[at] is some(word) and not @is_held_by_nor(at) {
+      stop = @stop(at, word)
+      partners = @partners(kind, at, word, stop)
+      partners.last is not none or (partners.can_go_on and found[stop])
+    } else {
+      found[at + 1]
+    }
+  }
+
+  found
+}
+
+// Returns the position of the first term that the negation at `start` can't reach, pairs aside.
 fn Survey.stop(self, start: Size, word: Word) -> Size {
   var end = start + 1
   while end < @list.size and not @is_excepted[end] and not @stops_before(end, word) { end += 1 }
@@ -49,15 +137,18 @@ fn Survey.stops_before(self, at: Size, word: Word) -> Bool {
   if word.has_colon { return false }
   term = @list[at]
   if term.begins_clause { return true }
-
-  // The item after a "nor" is in the group, whatever words it has.
-  before_word = term.tokens[term.aside_size()..@words[at]?.at else term.tokens.size]
-  if before_word.any(negations.is_nor) { return false }
+  if @is_held_by_nor(at) { return false }
   if word.begins_item {
     @words[at]?.begins_item == true or negations.begins_brackets(term.tokens, @source.phrase)
   } else {
     @words[at] is not none or negations.is_in_brackets(term.tokens, @source.phrase)
   }
+}
+
+// The item after a "nor" is in the group, whatever words it has.
+fn Survey.is_held_by_nor(self, at: Size) -> Bool {
+  term = @list[at]
+  term.tokens[term.aside_size()..@words[at]?.at else term.tokens.size].any(negations.is_nor)
 }
 
 // Returns the positions at which the negation at `start` may end, longest first.

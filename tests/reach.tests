@@ -70,3 +70,50 @@ test "the first rival covers whatever a later colon may reach" {
     "all(none(nuts) | tea details(none(milk | sugar)))",
   ]
 }
+
+test "a negation leaves a waiting either or both its last conjunction" {
+  expect settled("either tea without milk or coffee") == "one(tea details(none(milk)) | coffee)"
+  expect settled("either tea without milk or sugar or coffee")
+    == "one(tea details(none(milk | sugar)) | coffee)"
+  expect settled("both tea without milk and coffee") == "all(tea details(none(milk)) | coffee)"
+  expect readings("either tea without milk, juice or coffee") == [
+    "one(tea details(none(milk | juice)) | coffee)",
+    "one(tea details(none(milk)) | juice | coffee)",
+  ]
+  expect settled("either a, b without c or similar") == "one(a | b details(none(c))) etc"
+}
+
+test "an item starts after an opening word, if that has a partner" {
+  expect settled("either no nuts or no eggs") == "one(none(nuts) | none(eggs))"
+  expect settled("either without milk or with lemon") == "one(none(milk) | with lemon)"
+  expect settled("either no nuts") == "either no nuts"
+  expect settled("tea, coffee, both without sugar")
+    == "all(tea | coffee | both details(none(sugar)))"
+}
+
+test "an opening word that's no longer waiting stops nothing" {
+  expect settled("either a or b without c or d") == "one(a | b details(none(c | d)))"
+  expect settled("either a; b without c or d") == "all(either a | b details(none(c | d)))"
+  expect readings("both a, b without c and d")[0] == "all(both a | b details(none(c | d)))"
+}
+
+test "the last conjunction may be past the negation's reach" {
+  expect settled("either a without b or c, or no d") == "one(a details(none(b | c)) | none(d))"
+  expect settled("either a without b or c, except x, or d")
+    == "one(a details(none(b | c) except(x)) | d)"
+}
+
+test "but it isn't one that the opening word couldn't take" {
+  expect settled("either a without b or c except x or y")
+    == "one(a details(none(b)) | c) except(one(x | y))"
+  expect settled("either a without b or either c or d") == "one(a details(none(b)) | c | d)"
+  expect settled("either a without either b or c or d") == "one(a details(none(b | c)) | d)"
+  expect settled("both a without b and c, no d and e")
+    .starts_with("all(all(a details(none(b)) | c) | none(d | e))")
+}
+
+test "no rival negates an item that the first one includes" {
+  for reading in nodes("either a without b, c or d, e without f or g") {
+    expect reading.items().last()?.text == "g"
+  }
+}

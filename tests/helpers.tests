@@ -16,6 +16,14 @@ pub fn settled(phrase: Str, vocabulary: Vocabulary = Vocabulary.english()) -> Te
   readings(phrase, vocabulary).join(" <or> ")
 }
 
+// The English table as it would be with no words for negations.
+pub fn without_negations(names: [Text] = []) -> Vocabulary {
+  words = prose_lists.english_words.filter(
+    word => word.role is not :negates | :negates_after_item | :joins_negated | :set_phrase
+  )
+  Vocabulary.new(words, names, prose_lists.english_prefixes)
+}
+
 pub fn texts(items: [Item]) -> List<Text> { items.map(item => item.text) }
 
 // Includes the items in details and exceptions, and checks the shape of the tree on the way.

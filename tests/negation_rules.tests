@@ -1,0 +1,158 @@
+// Rules 8 and 9, and the older rules where they meet negations. These need no model.
+
+import prose_lists { Item, Node, Rivals, Vocabulary }
+import random
+import ./helpers { all_items, sequences, without_negations }
+import ./phrases { Fragment, phrase_of, vocabulary }
+
+const negating: List<Text> = ["no", "without", "with no", "nor", "free from:", "not sure"]
+
+const items: List<Text> =
+  Fragment.all.filter(fragment => fragment.is_item).map(fragment => fragment.text)
+
+const links: List<Text> = [",", ",", "and", "or", "or", ", and", ", or", ", nor", ";", "except"]
+
+const any_words: List<Text> = Fragment.all.map(fragment => fragment.text) + negating
+
+fn draw(edit rng: random.Rng, choices: [Text]) -> Text { choices[rng.below(choices.size)] }
+
+// Returns a list with many negations, pairs and brackets, and a few stray words.
+fn draw_phrase(edit rng: random.Rng) -> Text {
+  var words = List<Text>()
+  for at in 0..=rng.below(6) {
+    if at > 0 { words.push(draw(edit rng, links)) }
+    if rng.below(4) == 0 { words.push(draw(edit rng, ["either", "both", "("])) }
+    if rng.below(4) == 0 { words.push(draw(edit rng, items)) }
+    if rng.below(2) == 0 { words.push(draw(edit rng, negating)) }
+    words.push(draw(edit rng, items))
+  }
+
+  for _ in 0..rng.below(4) {
+    words.insert(rng.below(words.size + 1), draw(edit rng, any_words))
+  }
+
+  closed(words)
+}
+
+// Leaves out any bracket that closes nothing, and closes the others.
+fn closed(words: [Text]) -> Text {
+  var phrase = "", depth = 0
+  for word in words {
+    if word == ")" and depth == 0 { continue }
+    if word == "(" { depth += 1 }
+    if word == ")" { depth -= 1 }
+    phrase.add("{word} ")
+  }
+
+  phrase + ")".repeat(depth)
+}
+
+fn rivals(phrase: Str, words: Vocabulary) -> List<Node> {
+  match prose_lists.parse(phrase, words, limit: 50) {
+    :settled(node) => [node]
+    :ambiguous(rivals) => rivals.readings
+  }
+}
+
+// The items that are in no none-of group or exception, counting those in details.
+fn wanted(node: Node) -> List<Item> {
+  match node.content {
+    :item(item) => [item] + node.details.flat_map(wanted)
+    :group(group) => (group.members + node.details).flat_map(wanted)
+    :none_of(_) => []
+  }
+}
+
+fn negated(node: Node) -> List<Item> {
+  own: List<Item> = match node.content {
+    :item(_) => []
+    :group(group) => group.members.flat_map(negated)
+    :none_of(members) => members.flat_map(all_items)
+  }
+
+  own + (node.details + node.exceptions).flat_map(negated)
+}
+
+fn overlap(first: Item, second: Item) -> Bool {
+  first.span.start < second.span.end and second.span.start < first.span.end
+}
+
+fn check(phrase: Str, words: Vocabulary, plain: Vocabulary) {
+  readings = rivals(phrase, words)
+  included = wanted(readings[0])
+  for at, reading in readings {
+    // Rule 8, as far as the rivals show what a negation may reach.
+    for item in negated(reading) {
+      expect (phrase, included.filter(other => overlap(item, other))) == (phrase, [])
+      expect (phrase, reading.items().has(item)) == (phrase, false)
+    }
+
+    // Rule 4.
+    expect (phrase, readings[..at].has(reading)) == (phrase, false)
+
+    // Rules 1, 2 and 5.
+    found = all_items(reading).map(item => copy phrase[item.span.start..item.span.end])
+    for text in items {
+      expect (phrase, found.sum(own => own.count(text))) == (phrase, phrase.count(text))
+    }
+
+    ruled_out = reading.ruled_out()
+    expect ruled_out.map(item => item.span.start).is_sorted()
+    expect not wanted(reading).any(item => ruled_out.has(item))
+  }
+
+  // Rule 9, which goes for negating words that are all text too.
+  if negated(readings[0]).is_empty() {
+    expect (phrase, readings) == (phrase, rivals(phrase, plain))
+  }
+}
+
+fn plain_vocabulary() -> Vocabulary { without_negations([Fragment.known_name.text]) }
+
+test "lists with negations keep the rules" (seed: u64) {
+  (words, plain) = (vocabulary(), plain_vocabulary())
+  var rng = random.new(seed)
+  for _ in 0..50 { check(draw_phrase(edit rng), words, plain) }
+}
+
+test "so does every phrase of up to five words and marks" {
+  set_time_limit(120s)
+  (words, plain) = (vocabulary(), plain_vocabulary())
+  few: List<Text> = ["red", "no", "without", "nor", ",", "or", "either", "except", "etc.", "(", ")"]
+  first = each(few)
+  for rest in sequences(few, up_to: 4) { check(closed([first] + rest), words, plain) }
+}
+
+// What a negation must reach is A and B.
+const must_reach: List<Text> = [
+  "no A, x or B",
+  "neither A, x nor B",
+  "x without A or B",
+  "x without A, y nor B",
+  "x (no A or B)",
+  "x without both A and B",
+  "no A- and B-x",
+  "either x without A or B or y",
+  "free from: A; x, no y and B",
+]
+
+test "whatever surrounds a negation, no reading includes what it must reach" (seed: u64) {
+  words = vocabulary()
+  var rng = random.new(seed)
+  for negation in must_reach {
+    phrase = "{draw_phrase(edit rng)} x; {negation}, x; {draw_phrase(edit rng)}"
+    for reading in rivals(phrase, words) {
+      included = wanted(reading).filter(item => item.text.has('A') or item.text.has('B'))
+      expect (phrase, included) == (phrase, [])
+    }
+  }
+}
+
+test "everything after except: reads as it does with no negating words" (seed: u64) {
+  (words, plain) = (vocabulary(), plain_vocabulary())
+  var rng = random.new(seed)
+  for _ in 0..10 {
+    phrase = "x except: {draw_phrase(edit rng)}"
+    expect (phrase, rivals(phrase, words)) == (phrase, rivals(phrase, plain))
+  }
+}

@@ -40,6 +40,36 @@ fn check(label: Str, phrase: Str, item_count: Int) -> Bool {
   counts.all(count => count == item_count)
 }
 
+// A phrase is `start`, then `piece` many times over, and then "z". Its first reading rules out
+// `ruled_out` items.
+type NegatedCase { start: Str = "", piece: Str, ruled_out: Int }
+
+const negated_cases: [NegatedCase] = [
+  NegatedCase { start: "no ", piece: "a, ", ruled_out: repeats + 1 },
+  NegatedCase { start: "no ", piece: "a nor ", ruled_out: repeats + 1 },
+  NegatedCase { start: "no ", piece: "a without: b, ", ruled_out: repeats + 1 },
+  NegatedCase { start: "either x, ", piece: "no a, ", ruled_out: repeats + 1 },
+  NegatedCase { piece: "no: a; ", ruled_out: repeats + 1 },
+  NegatedCase { piece: "no a except b, ", ruled_out: repeats },
+  NegatedCase { piece: "a (no b), ", ruled_out: repeats },
+  NegatedCase { piece: "a without b, ", ruled_out: repeats + 1 },
+  NegatedCase { piece: "either a, b without c or d, ", ruled_out: repeats },
+  NegatedCase { piece: "both a nor b without c and d, ", ruled_out: 3 * repeats },
+]
+
+fn check_negated(case: NegatedCase) -> Bool {
+  phrase = case.start + case.piece.repeat(repeats) + "z"
+  started = Clock.monotonic()
+  count = match prose_lists.parse(phrase, Vocabulary.english(), limit: 3) {
+    :settled(node) => node.ruled_out().size
+    :ambiguous(rivals) => rivals.readings[0].ruled_out().size
+  }
+
+  time = Clock.monotonic() - started
+  Console.print("{case.start}{case.piece}: {phrase.size} bytes, {count} ruled out, {time}")
+  count == case.ruled_out
+}
+
 // Many items borrow from one long one. With no `item_count`, the phrase has to be refused.
 fn check_sharing(label: Str, phrase: Str, item_count: Int?) -> Bool {
   started = Clock.monotonic()
@@ -56,6 +86,10 @@ fn main() -> u8 {
   for case in cases {
     phrase = case.piece.repeat(repeats) + case.ending
     if not check(case.piece, phrase, case.item_count) { passed = false }
+  }
+
+  for case in negated_cases {
+    if not check_negated(case) { passed = false }
   }
 
   if not check("nested quotes", "“".repeat(repeats) + "”".repeat(repeats), 1) { passed = false }

@@ -33,8 +33,8 @@ pub data Operand { link: Link, node: Node, opener: Opener? = none, ending: Kind?
 // Whether an item of this operand holds all of `part`, and still will without its opening word.
 pub spec fn Operand.keeps(self, part: Span) -> Bool {
   is_after_opener = if @opener is some(opener) { opener.rest <= part.start } else { true }
-  is_excepted = @node.exceptions.sum(exception => holders(exception, part)) > 0
-  holders(@node, part) > 0 and (is_after_opener or is_excepted)
+  is_elsewhere = @node.content is :none_of(_) or @node.held_by_notes(part) > 0
+  holders(@node, part) > 0 and (is_after_opener or is_elsewhere)
 }
 
 // `leading` has the kinds of the groups that begin with the first operand, outermost first. It

@@ -55,6 +55,7 @@ pub fn is_within(tokens: [Token], phrase: Str, follows_item: Bool) -> Bool {
   list = terms.split(tokens, phrase, follows_item)
   is_excepted = exceptions.find_excepted(list, phrase)
   for at, word in find_words(list, is_excepted, phrase) {
+    // allow(may-not-terminate): each round goes inside brackets, which the scanner limits.
     if word is not none or (not is_excepted[at] and is_in_brackets(list[at].tokens, phrase)) {
       return true
     }
@@ -76,6 +77,8 @@ pub fn begins_brackets(tokens: [Token], phrase: Str) -> Bool {
   :brackets(inside) = only.symbol else return false
   list = terms.split(inside, phrase, follows_item: false)
   first = list.first() else return false
+
+  // allow(may-not-terminate): each round goes inside brackets, which the scanner limits.
   word = find_words(list, exceptions.find_excepted(list, phrase), phrase)[0]
     else return not first.begins_exception() and begins_brackets(first.tokens, phrase)
 
@@ -96,6 +99,7 @@ pub fn is_blank(tokens: [Token], phrase: Str) -> Bool {
   [first, ..] = tokens else return true
   :brackets(inside) = first.symbol else return first.symbol is :word(:trails_off(_))
   if tokens is [_, last] and last.symbol is :brackets(details) {
+    // allow(may-not-terminate): each round goes inside brackets, which the scanner limits.
     return terms.has_list(details, phrase)
       and is_blank(tokens[..1], phrase)
       and is_blank_list(terms.split(details, phrase, follows_item: true), phrase)
@@ -117,6 +121,12 @@ pub fn is_nor(token: Token) -> Bool { token.symbol is :word(:joins_negated) }
 // Returns the members of the negation that reaches these terms. `word` is its word's position in
 // the first.
 pub fn members(reached: [Term], word: Size, phrase: Str) -> List<Term> {
+  claim every part: Span {
+    if any_holds(reached[1..], part) or hold(reached[0].tokens[word + 1..], part) {
+      any_holds(result, part)
+    }
+  }
+
   var list = copy reached
   list[0] = Term { link: Link {}, tokens: reached[0].tokens[word + 1..] }
   split_at_nor(list, phrase, follows_item: false)
@@ -133,12 +143,28 @@ pub fn split_at_nor(take list: List<Term>, phrase: Str, follows_item: Bool) -> L
 
   // A "nor" with a comma after it leads to an aside, and then an item.
   var cut = List<Term>(), nor_reach = 0
-  for index, is_excepted in exceptions.find_excepted(list, phrase) {
-    term = list[index]
+  is_excepted = exceptions.find_excepted(list, phrase)
+  for index, term in list {
+    invariant every part: Span {
+      if any_holds(list[..index], part) { any_holds(cut, part) }
+    }
+
     var next = Term { ..term, is_after_nor: index < nor_reach }, start = 0
     for at in term.aside_size()..term.tokens.size {
+      invariant start <= at
+      invariant every part: Span {
+        if any_holds(list[..index], part) { any_holds(cut, part) }
+      }
+
+      invariant every part: Span {
+        if hold(term.tokens, part) { any_holds(cut, part) or hold(term.tokens[start..], part) }
+      }
+
       has_item = at > start or (at == 0 and (index > 0 or follows_item))
-      if is_excepted or not has_item or not is_joining_nor(list[index..], at, phrase) { continue }
+      if is_excepted[index] or not has_item or not is_joining_nor(list[index..], at, phrase) {
+        continue
+      }
+
       if at > start {
         cut.push(Term { ..next, tokens: term.tokens[start..at] })
         next = Term { link: Link {}, tokens: [] }

@@ -13,6 +13,9 @@ import ./tree { Item, Kind, Node, Span }
 // Sets `negation` on each term at which a none-of group begins. One that has several ends is a
 // choice, and the first reading takes the longest.
 pub fn mark(edit list: [Term], source: Source, edit choices: Choices) {
+  claim list.size == (old list).size
+  claim every at, term in old list { identical(list[at].tokens, term.tokens) }
+
   if not list.any(term => term.tokens.any(negations.is_negating)) { return }
 
   is_excepted = exceptions.find_excepted(list, source.phrase)
@@ -128,6 +131,17 @@ fn Survey.find_partners(self, kind: Kind) -> List<Bool> {
 
 // Returns the position of the first term that the negation at `start` can't reach, pairs aside.
 fn Survey.stop(self, start: Size, word: Word) -> Size {
+  require start < @list.size
+  claim start < result <= @list.size
+
+  // It never enters an exception. With a colon nothing else stops it, and any other stays in its
+  // clause.
+  claim every at in start + 1..result {
+    not @is_excepted[at] and (word.has_colon or not @list[at].begins_clause)
+  }
+
+  claim if word.has_colon { result == @list.size or @is_excepted[result] }
+
   var end = start + 1
   while end < @list.size and not @is_excepted[end] and not @stops_before(end, word) { end += 1 }
   end
@@ -174,6 +188,19 @@ fn Survey.ends(self, start: Size, word: Word, stop: Size) -> List<Size> {
 
 // Returns how many members each early end leaves to the list outside, fewest first.
 fn early_ends(members: [Term], begins_item: Bool, source: Source) -> List<Size> {
+  // An end is at a comma or an "and". It leaves no "nor" outside, nor an "or" if the negation
+  // begins its item.
+  claim every count in result {
+    0 < count < members.size
+      and (members[members.size - count].link.has_punctuation
+        or members[members.size - count].link.kind == :all_of)
+      and every at in members.size - count..members.size {
+        not members[at].is_after_nor and not (begins_item and members[at].link.kind == :one_of)
+      }
+  }
+
+  claim every at in 1..result.size { result[at - 1] < result[at] }
+
   can_begin = find_untied(members, source)
   var found = List<Size>()
   for at in reverse 1..members.size {

@@ -96,8 +96,8 @@ fn read_list(source: Source, list: [Term], scope: Scope, edit choices: Choices) 
     }
 
     if list[end - 1].negation is some(negation) { negated_to = end - 1 + negation.size }
-    if end < negated_to { continue }
-    if end < list.size and (end > last_start or not list[end].begins_clause) { continue }
+    is_inside = end < negated_to or end > last_start
+    if end < list.size and (is_inside or not list[end].begins_clause) { continue }
     node = read_clause(source, list[start..end], scope, edit choices)
     clauses.push(Operand { link: list[start].link, node })
     start = end
@@ -156,6 +156,7 @@ fn read_clause(source: Source, clause: [Term], scope: Scope, edit choices: Choic
         notes.exceptions.append(replace(edit pending, []))
       }
     } else if clause[at].negation is some(negation) {
+      // allow(slow-guard): it looks at one or two tokens.
       operands.push(read_negation(source, clause[at..at + negation.size], negation, edit choices))
       follows_negation = true
       at += negation.size
@@ -174,6 +175,14 @@ fn read_clause(source: Source, clause: [Term], scope: Scope, edit choices: Choic
 // Gives exceptions to the none-of group that a node ends with, which is a detail or the node
 // itself.
 fn except_negated(edit node: Node, take excepted: List<Node>) {
+  claim every part: Span {
+    added = (old excepted).sum(exception => holders(exception, part))
+    holders(node, part) == holders(old node, part) + added
+      and node.held_by_notes(part) == (old node).held_by_notes(part) + added
+  }
+
+  claim node.content == old node.content
+
   if edit node.details.get(node.details.size - 1) is some(last) and last.content is :none_of(_) {
     last.exceptions.append(excepted)
   } else {
@@ -216,6 +225,12 @@ fn read_negation(
   negation: Negation,
   edit choices: Choices,
 ) -> Operand {
+  // Only the negating word is dropped, with any opening word or aside's comma before it.
+  require negation.subject <= negation.word < reached[0].tokens.size
+  require every at in negation.subject..=negation.word {
+    reached[0].tokens[at].symbol is :word(_) | :comma
+  }
+
   claim if succeeds {
     every part: Span {
       if any_holds(reached, part) { result.keeps(part) }
@@ -368,6 +383,10 @@ fn read_term(source: Source, tokens: [Token], scope: Scope, edit choices: Choice
 
 // Details with no item before them take its place.
 fn add_details(edit node: Node, take details: Node) {
+  claim every part: Span {
+    holders(node, part) == holders(old node, part) + holders(old details, part)
+  }
+
   if node.is_empty() { swap(edit node, edit details) }
   if details.is_empty() { node.add_notes(details) } else { node.details.push(details) }
 }

@@ -52,6 +52,12 @@ pub spec fn holders(node: Node, part: Span) -> Int {
     + node.exceptions.sum(exception => holders(exception, part))
 }
 
+// How many of those are in the node's own details and exceptions.
+internal spec fn Node.held_by_notes(self, part: Span) -> Int {
+  @details.sum(detail => holders(detail, part))
+    + @exceptions.sum(exception => holders(exception, part))
+}
+
 // How many bytes the items take from others, counting those in details and exceptions.
 pub spec fn borrowed(node: Node) -> Int {
   claim result >= 0
@@ -96,6 +102,7 @@ internal fn Node.add_notes(edit self, take notes: Node) {
 // Makes a none-of group of a list's items. It takes the notes of the groups that they were in, and
 // any "etc." or exception after the last one.
 internal fn Node.negated(take self) -> Node {
+  claim result.content is :none_of(_)
   claim every part: Span { holders(result, part) == holders(old self, part) }
 
   var members = List<Node>(), notes = Node.empty()
@@ -109,9 +116,31 @@ internal fn Node.negated(take self) -> Node {
 }
 
 fn flatten(take node: Node, edit items: List<Node>, edit notes: Node) {
+  proved require notes.is_empty()
+  claim notes.is_empty()
+  claim every part: Span {
+    held_by(items, notes, part) == held_by(old items, old notes, part) + holders(old node, part)
+  }
+
   :group(group) = edit node.content else return items.push(node)
-  for member in replace(edit group.members, []) { flatten(member, edit items, edit notes) }
+  members = replace(edit group.members, [])
+  spec all = members
+  for at, member in take members {
+    invariant notes.is_empty()
+    invariant every part: Span {
+      held_by(items, notes, part)
+        == held_by(old items, old notes, part) + all[..at].sum(done => holders(done, part))
+    }
+
+    // allow(may-not-terminate): it walks a finished tree, whose depth the reader limits.
+    flatten(member, edit items, edit notes)
+  }
+
   notes.add_notes(node)
+}
+
+spec fn held_by(items: [Node], notes: Node, part: Span) -> Int {
+  items.sum(item => holders(item, part)) + holders(notes, part)
 }
 
 // Returns the items in the order that they were written, without their grouping. Those in

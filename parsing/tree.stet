@@ -100,14 +100,14 @@ internal fn Node.add_notes(edit self, take notes: Node) {
 }
 
 // Makes a none-of group of a list's items. It takes the notes of the groups that they were in, and
-// any "etc." or exception after the last one.
+// any "etc." or exception after the last one. A list with no items stays empty.
 internal fn Node.negated(take self) -> Node {
-  claim result.content is :none_of(_)
+  claim result.content is :none_of(_) or result.is_empty()
   claim every part: Span { holders(result, part) == holders(old self, part) }
 
   var members = List<Node>(), notes = Node.empty()
   flatten(self, edit members, edit notes)
-  edit last = members.get(members.size - 1) else panic("a negating word has an item next")
+  edit last = members.get(members.size - 1) else return notes
   notes.exceptions = replace(edit last.exceptions, []) + notes.exceptions
   notes.trails_off = last.trails_off.take() else notes.trails_off
   var group = Node { content: :none_of(members) }

@@ -208,3 +208,9 @@ test "it's text elsewhere" {
   expect settled("no NAND or NOR") == "none(NAND | NOR)"
   expect settled("no () nor ()") == "none(() nor ())"
 }
+
+// Cutting at "nor" ties the last item to the exception before it, so that none is left to negate.
+test "brackets that turn out to name nothing make no group" {
+  expect settled("no (() except a, pre- nor post-sale except b)")
+    == "all() except(one(a | pre-sale | post-sale) | b)"
+}

@@ -1,6 +1,6 @@
 # prose_lists
 
-Splits a list that's written as a phrase, such as a form answer or a catalog field, into items in nested all-of and one-of groups.
+Splits a list that's written as a phrase, such as a form answer or a catalog field, into items in nested all-of, one-of and none-of groups.
 
 | Phrase | Reading |
 |-|-|
@@ -13,6 +13,9 @@ Splits a list that's written as a phrase, such as a form answer or a catalog fie
 | `weekdays, except holidays, or Sundays` | `one(weekdays except(holidays) \| Sundays)` |
 | `fruit except: figs; dates` | `fruit except(all(figs \| dates))` |
 | `tea or, failing that, coffee` | `one(tea \| failing that, coffee)` |
+| `vegetarian, no nuts or dairy` | `all(vegetarian \| none(nuts \| dairy))` |
+| `burger without onions; fries` | `all(burger details(none(onions)) \| fries)` |
+| `no onions, extra cheese` | Two rivals: `none(onions \| extra cheese)` and `all(none(onions) \| extra cheese)` |
 | `soup and bread or salad` | Two rivals: `one(all(soup \| bread) \| salad)` and `all(soup \| one(bread \| salad))` |
 
 ## Using it
@@ -37,18 +40,18 @@ fn main() {
 
 demo/main.stet walks the whole tree. Build it with `stet build demo/main.stet -o tmp/demo`, and try `tmp/demo "S, M or L (except petite)"`.
 
-`parse` returns `:ambiguous` when "and" and "or" are mixed and nothing settles their grouping. The usual reading comes first, and `has_more` says whether the limit left any out. It fails if a bracket or a quotation is never closed, or if the list nests more than 100 deep. It also fails, with `too_much_shared`, if the endings and beginnings that a reading's items borrow through hyphens would add up to more than 100 times the phrase's bytes.
+`parse` returns `:ambiguous` when "and" and "or" are mixed and nothing settles their grouping, or when a negation could end in several places. The usual reading comes first, with the longest reach for each negation, and `has_more` says whether the limit left any out. It fails if a bracket or a quotation is never closed, or if the list nests more than 100 deep. It also fails, with `too_much_shared`, if the endings and beginnings that a reading's items borrow through hyphens would add up to more than 100 times the phrase's bytes.
 
 A reading is a `Node`:
 
 | Field | What it holds |
 |-|-|
-| `content` | `:item(item)` or `:group(group)`. A blank phrase is a group with no members. |
-| `details` | A list in brackets after this node. |
+| `content` | `:item(item)`, `:group(group)` or `:none_of(members)`, whose members are all items. A blank phrase is a group with no members. |
+| `details` | A list in brackets after this node, or what it's "without". |
 | `exceptions` | What's left out of this node. |
 | `trails_off` | The span of the "etc." that ends this list, if there is one. |
 
-A `Group` has a `kind` (`:all_of` or `:one_of`) and `members`. "And/or" counts as one-of. With only punctuation to go by, the kind is all-of and `is_stated` is false. An `Item` has its `text`, its `span` in bytes, and the span of any words that it `shared` through a hyphen. `items()` lists a node's items without their grouping, details or exceptions.
+A `Group` has a `kind` (`:all_of` or `:one_of`) and `members`. "And/or" counts as one-of. With only punctuation to go by, the kind is all-of and `is_stated` is false. An `Item` has its `text`, its `span` in bytes, and the span of any words that it `shared` through a hyphen. `items()` lists the items that a node includes, without their grouping, details or exceptions, or any that are negated. `ruled_out()` lists every item in a none-of group or an exception, at any depth, in written order. An exception to something negated, like the butter of `no dairy except butter`, is in neither list.
 
 For other joining words, make your own table, or add to `english_words`:
 
@@ -62,10 +65,19 @@ french = Vocabulary.new([
 ], names: ["Trinité et Tobago"])
 ```
 
+That table negates nothing. These roles add negations, so that with "sans" as `:negates_after_item` and "ni" as `:joins_negated`, `café sans lait ni sucre` is `café details(none(lait | sucre))`.
+
+| Role | English words | What they do |
+|-|-|-|
+| `:negates` | no, not, never, neither | Negate at the start of an item. |
+| `:negates_after_item` | without, with no, but no, but never, free from | Do that too, and also negate after an item's words. |
+| `:joins_negated` | nor | Joins items within a negation. |
+| `:set_phrase` | no more than, no less than, no later than, no preference, not only, not sure, not applicable, with or without | Stay whole, as text. |
+
 Joining words and names match in any case. List a set phrase such as "or more" among the names to keep it whole. `Vocabulary.new` also takes `prefixes`, such as `english_prefixes`, which find the ending in `pre- and postwar`. NOTES.md has the finer rules.
 
 ## Limits
-Without a dictionary, some phrases are left to a guess. An exception is safest after "except:" or inside "(except ...)", where it runs to the end of the phrase or the closing bracket.
+Without a dictionary, some phrases are left to a guess. An exception is safest after "except:" or inside "(except ...)", where it runs to the end of the phrase or the closing bracket. A negation is safest in brackets or a clause of its own, with "or" between its items.
 
 | Limit | Phrase | What goes wrong | Write instead |
 |-|-|-|-|
@@ -75,6 +87,16 @@ Without a dictionary, some phrases are left to a guess. An exception is safest a
 | Two different words don't. | `fruit except figs, greens other than kale` | Greens are left out. | `fruit except figs; greens other than kale` |
 | An exception to an exception is left out too. | `everything except: dairy other than butter` | Butter is left out. | `butter; everything except: dairy` |
 | "Except" has to stand apart, and its brackets have to end their item. | `juice (except apple) in cartons` | It's all one item, with no exception. | `juice in cartons (except apple)` |
+| A negation doesn't end at an "or". | `coffee without sugar or tea` | Tea is ruled out. | `coffee (without sugar) or tea` |
+| "No" only negates at the start of an item. | `burger no onions` | It's one item, and nothing is ruled out. So is `allergies: no nuts`. | `burger, no onions` or `burger (no onions)` |
+| A comma or an "and" may end a negation or not. | `no onions, extra cheese` | There are rivals, and the first rules out the cheese. | `no onions; extra cheese` |
+| One with no colon ends at a semicolon. | `no nuts; dairy` | Dairy is included. | `no nuts or dairy` or `free from: nuts; dairy` |
+| A negating word is text in an exception or a none-of group. | `no dairy except butter, no nuts` | Nuts aren't ruled out, since "no nuts" is part of the exception. | `no dairy except butter; no nuts` |
+| An exception after a list that's all one negation is an exception to it. | `no nuts; anything but pork` | Pork is in neither list. | `no nuts; no pork` |
+| A negation's brackets have to end their item. | `juice (no pulp) in cartons` | It's all one item, and nothing is ruled out. | `juice in cartons (no pulp)` |
+| "Without" belongs to just the words before it. | `tea, coffee, etc. without sugar` | It's a detail of an item "etc.". | `(tea, coffee, etc.) without sugar` |
+| "But" alone ends nothing. | `not red but blue` | "Red but blue" is ruled out. | `blue, not red` |
+| Only the listed set phrases are text. | `No 5, No Doubt` | Both are negations. | `No. 5, "No Doubt"`, or a known name |
 | What could be an aside is one. | `Portland or, Seattle wa, Boise id` | It's a choice of two. | `Portland OR, Seattle WA, Boise ID` |
 | No aside holds a joining word, or follows a conjunction that's in capitals or comes after a comma or a semicolon. | `tea or, if hot and fresh, coffee` | It's all-of, with the item "tea or". | `tea or (if hot and fresh) coffee` |
 | Some endings are restored wrongly. | `mid- and premium-priced` | It gives "midmium-priced". Likewise, `mid- and end-of-year` gives "mid-of-year". | `mid-priced and premium-priced` |
@@ -103,14 +125,16 @@ These are proved, for every phrase that `parse` accepts:
 | 5 | The step that arranges items into groups neither loses one nor repeats one. | It's only tested that every word reaches that step once, and that an item's text is what its spans point to. |
 | 6 | An exception with a colon, or first in its brackets, takes the whole rest of its clause. Any other ends before its clause does only at another exception, at a comma and conjunction after one that commas set off, or at an item that has its own with the same joining word. | Finding each "except", its colon and which word it is are only tested. So is that such a clause reaches past semicolons, that an exception doesn't end inside a pair, and that its items stay out of `items()`. |
 | 7 | In every reading, the `shared` spans of all the items, with those in details and exceptions, add up to at most 100 times the phrase's bytes. The step that measures a reading refuses it only if they add up to more. | That an item's text borrows just its `shared` span is only tested. |
+| 8 | The step that finds how far a negation can go never enters an exception, and passes a semicolon only after a colon, when nothing but an exception stops it. The step that finds earlier ends offers them longest first, and only at a comma or an "and" that's past the last "nor", and for a negation that begins its item, past the last "or". | Rule 8 itself is only tested. So are finding each negating word and "nor", the other things that stop a negation or tie its items, that no end is missed, and what `items()` and `ruled_out()` list. |
 
-No proof says that a phrase is accepted, or that it's divided where it should be. Those are tested, along with all of rule 3:
+No proof says that a phrase is accepted, or that it's divided where it should be. Those are tested, along with all of rules 3 and 9:
 - **Rules 1 and 2.** Passages in every style of mark, names made of joining words and punctuation, and numbers in several scripts are each put in 20 surroundings. Passages are also put inside each other and side by side, and given words that end in apostrophes.
 - **Rule 3.** Up to seven clauses with `;`, `; and` and `; or` are compared with a model. Generated clauses, with exceptions and stray words, have to be read just as they are alone.
 - **Rule 4.** A model makes every tree and keeps those that the rules allow. It's compared with every list of up to six items with commas and conjunctions, of up to five with "either" and "both" as well, and with generated ones of up to nine. A list in brackets has to be read just as it is alone. An "or similar" before a comma or at the end has to group a list as one more item would. Only examples would show a missing rival with other endings. The model is also compared with every list of up to five items that share endings, beginnings or both, and of up to four with "either" and "both". An aside has to leave a list's groupings as they are.
 - **Rule 5.** Generated phrases check that no item is lost or made up, and that rivals differ only in their grouping.
 - **Rule 6.** A model says which items are included, for every phrase of up to six items with eleven kinds of link and exception between them, and for generated ones of up to 13. Every word for "except" is tried with punctuation around it, and items that a pair or a hyphen ties have to be included or left out together. Every pair of such words is tried too. Generated lists after "except:" and inside "(except ...)" have to be left out whole, and those with no exception of their own have to be grouped as they are alone.
 - **Rule 7.** Generated phrases with many long endings and beginnings are tried on both sides of the limit.
-- **Size.** test/large.stet parses phrases of a megabyte or two, and prints their times, which are about a second at most. Phrases in which 12,500 items borrow from one long item have to be read or refused within a second. Every rival costs one more pass and one more tree, with its own copy of the shared text.
+- **Rules 8 and 9.** A model gives the rivals, in order, for every phrase of up to four items with seven kinds of link and four of negation, of up to five after "either", and for generated ones of up to seven. Generated phrases with pairs, brackets, hyphens and stray words check that no rival negates what the first includes, that no item is lost and that no rival comes twice. Those in which nothing negates have to be read as they are with a table that has no negating words. Nine negations are put among such phrases, and what they must reach is never included.
+- **Size.** test/large.stet parses phrases of up to three megabytes, and prints their times, which are about a second at most. Phrases in which 12,500 items borrow from one long item have to be read or refused within a second. Every rival costs one more pass and one more tree, with its own copy of the shared text.
 
 Indexes and sums that aren't proved are checked at run time.

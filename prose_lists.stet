@@ -34,8 +34,8 @@ pub const english_prefixes: List<List<Text>> = vocabularies.english_prefixes
 // The most rival readings to return.
 pub type Limit = Int where it >= 1
 
-// The first reading is the usual one, in which "and" binds more tightly than "or". `has_more` says
-// that the limit left some out.
+// The first reading is the usual one, in which "and" binds more tightly than "or", and each
+// negation reaches as far as it can. `has_more` says that the limit left some out.
 pub data Rivals { readings: List<Node>, has_more: Bool }
 
 pub type Parsed = settled(Node) | ambiguous(Rivals)

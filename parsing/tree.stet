@@ -28,7 +28,8 @@ pub type Content = item(Item) | group(Group) | none_of(List<Node>)
 
 pub data Node {
   content: Content,
-  // A list in brackets after this node, as in "fruit (apples or pears)".
+  // A list in brackets after this node, as in "fruit (apples or pears)", or the none-of group of
+  // "tea without milk".
   details: List<Node> = [],
   // What's left out, as in "fruit except figs". Each has the kind that it was written with, but all
   // of its items are left out, even if it says "or".

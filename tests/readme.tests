@@ -12,6 +12,10 @@ test "the table of phrases" {
     == "one(weekdays except(holidays) | Sundays)"
   expect settled("fruit except: figs; dates") == "fruit except(all(figs | dates))"
   expect settled("tea or, failing that, coffee") == "one(tea | failing that, coffee)"
+  expect settled("vegetarian, no nuts or dairy") == "all(vegetarian | none(nuts | dairy))"
+  expect settled("burger without onions; fries") == "all(burger details(none(onions)) | fries)"
+  expect readings("no onions, extra cheese")
+    == ["none(onions | extra cheese)", "all(none(onions) | extra cheese)"]
   expect readings("soup and bread or salad")
     == ["one(all(soup | bread) | salad)", "all(soup | one(bread | salad))"]
 }
@@ -55,6 +59,33 @@ test "the table of limits" {
   expect settled("”a, b”") == "all(”a | b”)"
   expect settled("《a, b》") == "all(《a | b》)"
   expect settled("»a, b«") fails :unclosed_quote(_)
+}
+
+test "the limits of negations" {
+  expect settled("coffee without sugar or tea") == "coffee details(none(sugar | tea))"
+  expect settled("coffee (without sugar) or tea") == "one(coffee details(none(sugar)) | tea)"
+  expect settled("burger no onions") == "burger no onions"
+  expect settled("allergies: no nuts") == "allergies: no nuts"
+  expect settled("burger, no onions") == "all(burger | none(onions))"
+  expect settled("burger (no onions)") == "burger details(none(onions))"
+  expect settled("no onions; extra cheese") == "all(none(onions) | extra cheese)"
+  expect settled("no nuts; dairy") == "all(none(nuts) | dairy)"
+  expect settled(each("no nuts or dairy", "free from: nuts; dairy")) == "none(nuts | dairy)"
+  expect settled("no dairy except butter, no nuts") == "none(dairy) except(all(butter | no nuts))"
+  expect settled("no dairy except butter; no nuts")
+    == "all(none(dairy) except(butter) | none(nuts))"
+  expect settled("no nuts; anything but pork") == "none(nuts) except(pork)"
+  expect settled("no nuts; no pork") == "all(none(nuts) | none(pork))"
+  expect settled("juice (no pulp) in cartons") == "juice (no pulp) in cartons"
+  expect settled("juice in cartons (no pulp)") == "juice in cartons details(none(pulp))"
+  expect settled("tea, coffee, etc. without sugar")
+    == "all(tea | coffee | etc. details(none(sugar)))"
+  expect settled("(tea, coffee, etc.) without sugar")
+    == "all(tea | coffee) details(none(sugar)) etc"
+  expect settled("not red but blue") == "none(red but blue)"
+  expect settled("blue, not red") == "all(blue | none(red))"
+  expect settled("No 5, No Doubt") == "all(none(5) | none(Doubt))"
+  expect settled(`No. 5, "No Doubt"`) == `all(No. 5 | "No Doubt")`
 }
 
 const french_words: List<JoiningWord> = [

@@ -145,10 +145,6 @@ pub fn split_at_nor(take list: List<Term>, phrase: Str, follows_item: Bool) -> L
   var cut = List<Term>(), nor_reach = 0
   is_excepted = exceptions.find_excepted(list, phrase)
   for index, term in list {
-    invariant every part: Span {
-      if any_holds(list[..index], part) { any_holds(cut, part) }
-    }
-
     var next = Term { ..term, is_after_nor: index < nor_reach }, start = 0
     for at in term.aside_size()..term.tokens.size {
       invariant start <= at

@@ -127,7 +127,6 @@ fn flatten(take node: Node, edit items: List<Node>, edit notes: Node) {
   members = replace(edit group.members, [])
   spec all = members
   for at, member in take members {
-    invariant notes.is_empty()
     invariant every part: Span {
       held_by(items, notes, part)
         == held_by(old items, old notes, part) + all[..at].sum(done => holders(done, part))

@@ -32,8 +32,19 @@ data Model { slots: List<Slot>, has_either: Bool, may_reach: List<Bool> }
 // The slots that one negation covers.
 data Cover { start: Int, end: Int }
 
+fn Slot.ends_exception(self) -> Bool {
+  @gap == :semicolon or (@gap is :comma | :and_word and @form is :no | :no_colon)
+}
+
 fn Model.is_excepted(self, at: Int) -> Bool {
-  @slots[1..at + 1].last_where(slot => slot.gap is :except_word | :semicolon)?.gap == :except_word
+  last = @slots[1..at + 1].last_where(slot => slot.gap == :except_word or slot.ends_exception())
+  last?.gap == :except_word
+}
+
+fn Model.skip_excepted(self, start: Int) -> Int {
+  var end = start
+  while end < @slots.size and @is_excepted(end) { end += 1 }
+  end
 }
 
 fn Model.negates(self, at: Int) -> Bool {
@@ -99,26 +110,40 @@ fn Model.text(self, start: Int, end: Int) -> Text {
     .join("")
 }
 
-fn Model.readings(self, covers: [Cover], plain: Vocabulary) -> List<Text> {
-  var outer = "", groups = List<List<Text>>(), at = 0
-  for cover in covers {
-    outer.add("{@text(at, cover.start)}{@gap_text(cover.start)}<{groups.size}>")
-    var members: List<Text> = ["{cover.start}"]
-    for member in cover.start + 1..cover.end {
-      members.push("{@slots[member].form.before}{member}")
-    }
-
-    // An exception that's next is the group's own.
-    at = cover.end
-    while at < @slots.size and @is_excepted(at) { at += 1 }
-    group = readings("G{@text(cover.end, at)}", plain)
-      .map(reading => reading.replace("G", "none({members.join(" | ")})"))
-    groups.push(
-      if @slots[cover.start].form.follows { group.map(text => "x details({text})") } else { group }
-    )
+// Returns the readings of a none-of group. An exception that's next is its own.
+fn Model.group(self, cover: Cover, plain: Vocabulary) -> List<Text> {
+  var members: List<Text> = ["{cover.start}"]
+  for member in cover.start + 1..cover.end {
+    members.push("{@slots[member].form.before}{member}")
   }
 
-  var found = readings(outer + @text(at, @slots.size), plain)
+  group = readings("G{@text(cover.end, @skip_excepted(cover.end))}", plain)
+    .map(reading => reading.replace("G", "none({members.join(" | ")})"))
+  if @slots[cover.start].form.follows { group.map(text => "x details({text})") } else { group }
+}
+
+fn Model.readings(self, covers: [Cover], plain: Vocabulary) -> List<Text> {
+  var outer = "", groups = List<List<Text>>(), at = 0, items_have_own = false
+  while at < @slots.size {
+    if @slots[at].gap == :semicolon { items_have_own = false }
+    if covers.first_where(other => other.start == at) is some(cover) {
+      outer.add("{@gap_text(at)}<{groups.size}>")
+      groups.push(@group(cover, plain))
+      at = @skip_excepted(cover.end)
+      if at > cover.end { items_have_own = true }
+    } else if @is_excepted(at) {
+      // Brackets give an exception to the item before it.
+      end = @skip_excepted(at)
+      if @slots.get(end) is some(next) and next.gap != :semicolon { items_have_own = true }
+      outer.add(if items_have_own { " ({@text(at, end)})" } else { @text(at, end) })
+      at = end
+    } else {
+      outer.add(@text(at, at + 1))
+      at += 1
+    }
+  }
+
+  var found = readings(outer, plain)
   for index, group in groups {
     found = found.flat_map(text => group.map(reading => text.replace("<{index}>", reading)))
   }
@@ -144,10 +169,12 @@ fn check(slots: [Slot], has_either: Bool, words: Vocabulary, plain: Vocabulary) 
   expect (phrase, found) == (phrase, [])
 }
 
-// The model of exceptions says where a list resumes after one, so these have only one to a clause.
+// The model of exceptions says where else a list resumes, so in these each exception ends before
+// the next begins.
 fn has_single_exceptions(slots: [Slot]) -> Bool {
-  marks = slots[1..].map(slot => slot.gap).filter(gap => gap is :except_word | :semicolon)
-  marks.split_where(mark => mark == :semicolon).all(clause => clause.size <= 1)
+  slots[1..]
+    .split_where(Slot.ends_exception)
+    .all(stretch => stretch.count(slot => slot.gap == :except_word) <= 1)
 }
 
 fn slots_with(gaps: [Gap]) -> List<Slot> {

@@ -2,7 +2,7 @@
 
 import prose_lists { Item, Node, Rivals, Vocabulary }
 import random
-import ./helpers { all_items, sequences, without_negations }
+import ./helpers { all_items, sequences, texts, without_negations }
 import ./phrases { Fragment, phrase_of, vocabulary }
 
 const negating: List<Text> = ["no", "without", "with no", "nor", "free from:", "not sure"]
@@ -144,6 +144,68 @@ test "whatever surrounds a negation, no reading includes what it must reach" (se
     for reading in rivals(phrase, words) {
       included = wanted(reading).filter(item => item.text.has('A') or item.text.has('B'))
       expect (phrase, included) == (phrase, [])
+    }
+  }
+}
+
+// Returns what may follow a word for "except", with any other exceptions inside it. Each of its
+// items has an E.
+fn draw_excepted(edit rng: random.Rng) -> Text {
+  forms: List<Text> = [
+    "E",
+    "E-",
+    "E without E",
+    "E (E, no E)",
+    "both E and no E",
+    "either E, no E or E",
+  ]
+  var text = draw(edit rng, forms + ["no E"])
+  for _ in 0..rng.below(4) {
+    text.add(draw(edit rng, [", ", " and ", " or ", " or no ", ", or no ", " other than no "]))
+    text.add(draw(edit rng, forms[..4]))
+  }
+
+  text
+}
+
+// Each of these begins with a negation, which must reach A and B.
+const resuming: List<Text> = [
+  "no A, x or B",
+  "neither A, x nor B",
+  "without both A and B",
+  "not A- and B-x",
+  "(no A or B)",
+  "either no A or no B",
+  "free from: A; x, no y and B",
+  "no A except y, no B",
+]
+
+// What comes before the exception, and whether that makes it an exception to something negated.
+const subjects: List<(Text, Bool)> = [
+  ("x", false),
+  ("", false),
+  ("no x", true),
+  ("x without y", true),
+]
+
+test "whatever an exception holds, it and a negation after it are both kept" (seed: u64) {
+  words = vocabulary()
+  var rng = random.new(seed)
+  for negation in resuming {
+    (subject, is_negated) = subjects[rng.below(subjects.size)]
+    link = draw(edit rng, [",", " and", ", and"])
+    clause = "{subject} except {draw_excepted(edit rng)}{link} {negation}"
+    middle = if rng.below(2) == 0 { "{clause}, x" } else { "x (x; {clause})" }
+
+    // The first exception stops any "free from:" that was drawn.
+    phrase = "{draw_phrase(edit rng)} x except x; {middle}; {draw_phrase(edit rng)}"
+    for reading in rivals(phrase, words) {
+      expect (phrase, wanted(reading).filter(item => item.text.has('E'))) == (phrase, [])
+
+      ruled_out = texts(reading.ruled_out())
+      expect (phrase, ruled_out.count(text => text.get(0) is some('A' | 'B'))) == (phrase, 2)
+      expect (phrase, ruled_out.sum(text => text.count("E")))
+        == (phrase, if is_negated { 0 } else { phrase.count("E") })
     }
   }
 }

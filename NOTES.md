@@ -15,6 +15,7 @@
 7. The text that a reading's items borrow is never more than 100 times the size of my phrase.
 8. An item that my negation may reach is never listed as included in a settled answer or in the first rival. One that it must reach is never included in any reading.
 9. A phrase with no negating word is read just as it is with a table that has none.
+10. Where a negation ends an exception, no reading includes the exception's items, and every reading rules out what the negation must reach.
 
 ## Other rules
 - A joining word has to stand apart, so `R&D` and `rock-and-roll` are single items. One with nothing to join is text, as `OR` is in `WA, OR, and CA`. After a comma, `OR` is a conjunction if anything follows that it could join, whatever its capitals.
@@ -22,7 +23,7 @@
 - A conjunction that isn't in the last segment before `, and`, `, or` or the end stays within its own commas. `a, b and c, or d` may have three options or two, so both come back as rivals. So do both readings of `eggs and toast, tea or coffee`.
 - An "except" counts even if it touches a dash, a colon or a quoted passage, comes right after a dot or a `*`, or has a comma after it, as in `daily except, of course, Sundays`. So `accept, except, expect` leaves out "expect". With a conjunction next, as in `including, excluding, or exempt`, it's text.
 - An exception that has a colon right after its joining word, or that comes first in its brackets, runs to the closing bracket or the end of the phrase. It's grouped as a list of its own, and the list outside never resumes in it. It counts if any item at all comes later, so `(excluding or including VAT)` is an exception. An exception inside it comes back beside it, and ends at a semicolon unless it has a colon too, so `x except: a; b except c; d` is `x except(all(a | b | d) | c)`.
-- Any other exception runs to the next semicolon or closing bracket, so `fruit except figs, and nuts` leaves out nuts. The list resumes only after an exception that commas set off (`weekdays, except holidays, and Saturdays`), or at an item with an exception of its own (`fruit except figs, vegetables except leeks`). That takes the same joining word, in any capitals, in every exception since the list's last item, and "except for" isn't the same as "except". So `everything except nuts, dairy other than butter, eggs other than quail` leaves out eggs. It never resumes in a clause that begins with an exception, or at an item that "both", "either" or a hanging hyphen ties to the one before it.
+- Any other exception runs to the next semicolon or closing bracket, so `fruit except figs, and nuts` leaves out nuts. Apart from at a negation (see below), the list resumes only after an exception that commas set off (`weekdays, except holidays, and Saturdays`), or at an item with an exception of its own (`fruit except figs, vegetables except leeks`). That takes the same joining word, in any capitals, in every exception since the list's last item, and "except for" isn't the same as "except". So `everything except nuts, dairy other than butter, eggs other than quail` leaves out eggs. Neither of those applies before the list has had an item in that clause, or at an item that "both", "either" or a hanging hyphen ties to the one before it.
 - A conjunction with a comma after it is text, unless it isn't in capitals, comes right after an item, and is followed by an aside, as in `tea or, failing that, coffee` and `tea (or, failing that, coffee)`. An aside is words between two commas, with an item after it (not a list in brackets), and with no semicolon or joining word among them, not even "either" or one in brackets. A negating word or a "nor" there is text. It stays at the start of that item's text, and its commas settle no grouping.
 - In `tea or coffee, milk or sugar`, the last conjunction repeats an earlier one, so it doesn't decide what the commas mean.
 - Known names that overlap are all kept whole, so they end up in one item. A name matches only whole words.
@@ -40,7 +41,9 @@
 
 ### Negations
 - "No", "not", "never" and "neither" negate at the start of an item, and the none-of group stands in the list as one item would. "Without", "with no", "but no", "but never" and "free from" do that too, and after an item's words they make the group a detail of that item.
-- A negating word has to stand apart, with an item next. Otherwise it's text, as it is inside an exception, a none-of group or an aside. Brackets are an item unless they name nothing or begin with a conjunction, so `no (or maybe)` is a choice. "But not" and "not including" are exceptions.
+- A negating word has to stand apart, with an item next. Otherwise it's text, as it is inside a none-of group, an aside, or an exception that it doesn't end. Brackets are an item unless they name nothing or begin with a conjunction, so `no (or maybe)` is a choice. "But not" and "not including" are exceptions.
+- An exception ends, along with any inside it, at a later item that begins with a negation, if a comma or an "and" comes just before that item, and no "or". The list resumes there, even in a clause that begins with the exception, which then belongs to that clause. The negation may be in brackets, or after an aside, an "either" or a "both", as in `anything except pork, either no nuts or no eggs`.
+- No negation ends an exception inside a pair that begins within it, after "except:" or inside "(except ...)". Nor does one end an exception that's in the brackets of an excepted or negated item.
 - An item starts after an "either" or "both" whose conjunction comes later in the clause. It also starts after an aside, which then holds the group as its detail.
 - "Nor" joins items within a negation, and is text elsewhere. The item after it is always in the group, even if it has a negating word. With a comma after it, it takes in the next two, so `neither tea nor, of course, coffee` has three members.
 - "No more than", "no less than", "no later than", "no preference", "not only", "not sure", "not applicable" and "with or without" are text, even where they overlap "with no" or "but no", as in `tea with no more than two sugars`.

@@ -91,7 +91,8 @@ Without a dictionary, some phrases are left to a guess. An exception is safest a
 | "No" only negates at the start of an item. | `burger no onions` | It's one item, and nothing is ruled out. So is `allergies: no nuts`. | `burger, no onions` or `burger (no onions)` |
 | A comma or an "and" may end a negation or not. | `no onions, extra cheese` | There are rivals, and the first rules out the cheese. | `no onions; extra cheese` |
 | One with no colon ends at a semicolon. | `no nuts; dairy` | Dairy is included. | `no nuts or dairy` or `free from: nuts; dairy` |
-| A negating word is text in an exception or a none-of group. | `no dairy except butter, no nuts` | Nuts aren't ruled out, since "no nuts" is part of the exception. | `no dairy except butter; no nuts` |
+| A negation after a comma or an "and" ends an exception. | `any status except widowed, never married` | "Married" is ruled out, and "never married" isn't. | `any status except: widowed, never married` |
+| Any other negating word is text in an exception, as it is in a none-of group. | `no dairy except: butter, no nuts` | Nuts aren't ruled out, since "no nuts" is part of the exception. Nor are they in `no dairy except butter but no nuts`. | `no dairy except butter, no nuts` |
 | An exception after a list that's all one negation is an exception to it. | `no nuts; anything but pork` | Pork is in neither list. | `no nuts; no pork` |
 | A negation's brackets have to end their item. | `juice (no pulp) in cartons` | It's all one item, and nothing is ruled out. | `juice in cartons (no pulp)` |
 | "Without" belongs to just the words before it. | `tea, coffee, etc. without sugar` | It's a detail of an item "etc.". | `(tea, coffee, etc.) without sugar` |

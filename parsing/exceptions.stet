@@ -6,19 +6,28 @@ import ./tree { Span }
 
 // Returns the position just past the exception that begins at `start`. It runs to the end of its
 // clause unless something shows that the list resumes, since leaving out too much does less harm
-// than including what was ruled out. `are_alike` says that any other exceptions since the list's
-// last item have the same joining word as this one.
-pub fn end_of(clause: [Term], start: Size, are_alike: Bool, phrase: Str) -> Size {
+// than including what was ruled out. `follows_item` says that the list has an item earlier in the
+// clause, and `are_alike` that any other exceptions since the last one have the same joining word
+// as this one.
+pub fn end_of(
+  clause: [Term],
+  start: Size,
+  follows_item: Bool,
+  are_alike: Bool,
+  phrase: Str,
+) -> Size {
   require start < clause.size
   claim start < result <= clause.size
 
-  // One that runs to the end does, and any other stops at the next exception. If it stops sooner,
-  // there was a list before it, and either commas set it off or the item at which it stops has an
-  // exception of its own, with the same joining word.
+  // One that runs to the end does, and any other stops at the next exception, or at a negation that
+  // ends it. If it stops sooner, there was a list before it, and either commas set it off or the
+  // item at which it stops has an exception of its own, with the same joining word.
   claim if clause[start].excepts_rest() {
     result == clause.size
   } else {
-    every term in clause[start + 1..result] { not term.begins_exception() }
+    every term in clause[start + 1..result] {
+      not term.begins_exception() and not term.ends_exception
+    }
   }
 
   claim if clause.get(result) is some(resumed) and not resumed.begins_exception() {
@@ -32,17 +41,18 @@ pub fn end_of(clause: [Term], start: Size, are_alike: Bool, phrase: Str) -> Size
       and not next.link.has_punctuation
       and next.exception?.word == clause[start].exception?.word
       and are_alike
-    not clause[0].begins_exception() and (is_set_off or has_own)
+    resumed.ends_exception or (follows_item and (is_set_off or has_own))
   }
 
   if clause[start].excepts_rest() { return clause.size }
 
   rest = clause[start + 1..]
-  inside = rest[..rest.find_where(term => term.begins_exception()) else rest.size]
+  inside =
+    rest[..rest.find_where(term => term.begins_exception() or term.ends_exception) else rest.size]
   end = start + 1 + inside.size
 
   // In "anything but nuts and dairy other than butter", there's no list to resume.
-  if clause[0].begins_exception() { return end }
+  if not follows_item { return end }
 
   // Commas set it off, as in "weekdays, except holidays, and Saturdays".
   if has_comma(clause[start]) and inside.find_where(has_comma) is some(at) {
@@ -88,7 +98,7 @@ fn skip(clause: [Term], start: Size, phrase: Str) -> Size {
   var at = start, are_alike = true
   while at < clause.size and clause[at].begins_exception() {
     are_alike = are_alike and have_same_word(clause[start], clause[at])
-    at = end_of(clause, at, are_alike, phrase)
+    at = end_of(clause, at, follows_item: start > 0, are_alike, phrase)
   }
 
   at

@@ -2,6 +2,7 @@
 
 import ./chain { Link }
 import ./exceptions
+import ./reach
 import ./terms { Term, any_holds }
 import ./tokens { Token, hold }
 import ./tree { Kind, Span }
@@ -9,6 +10,41 @@ import ./tree { Kind, Span }
 // A word that negates, unless an earlier negation reaches its term. `at` and `subject` are as in a
 // Negation. One after an aside begins its item, though it has the aside as its subject.
 pub data Word { at: Size, subject: Size, begins_item: Bool, has_colon: Bool }
+
+// Cuts a list in which negating words count into terms, and sets their `ends_exception`.
+pub fn split(tokens: [Token], phrase: Str, follows_item: Bool) -> List<Term> {
+  from tokens, phrase
+  claim every part: Span {
+    if hold(tokens, part) { any_holds(result, part) }
+  }
+
+  var list = terms.split(tokens, phrase, follows_item), end = list.size
+  for start in reverse 0..list.size {
+    if list[start].begins_exception() and find_resuming(list[start..end], phrase) is some(at) {
+      list[start + at].ends_exception = true
+    }
+
+    if list[start].begins_exception() or list[start].begins_clause { end = start }
+  }
+
+  list
+}
+
+// Finds the first of an exception's later items that begins with a negation, has a comma or an
+// "and" before it but no "or", and isn't inside a pair.
+fn find_resuming(excepted: [Term], phrase: Str) -> Size? {
+  if excepted.size == 1 { return none }
+
+  var candidates = List<Size>()
+  for at, word in find_words(excepted, List.filled(excepted.size, false), phrase) {
+    term = excepted[at]
+    if at > 0 and term.link.kind != :one_of and begins(term, word, phrase) { candidates.push(at) }
+  }
+
+  if candidates.is_empty() { return none }
+  is_unpaired = reach.find_unpaired(excepted, phrase)
+  candidates.first_where(at => is_unpaired[at])
+}
 
 // Returns each term's word. One in an exception has none.
 pub fn find_words(list: [Term], is_excepted: [Bool], phrase: Str) -> List<Word?> {
@@ -52,7 +88,7 @@ pub fn is_negating(token: Token) -> Bool { token.symbol is :word(:negates | :neg
 
 // Whether the tokens of a pair of brackets hold a negation.
 pub fn is_within(tokens: [Token], phrase: Str, follows_item: Bool) -> Bool {
-  list = terms.split(tokens, phrase, follows_item)
+  list = split(tokens, phrase, follows_item)
   is_excepted = exceptions.find_excepted(list, phrase)
   for at, word in find_words(list, is_excepted, phrase) {
     // allow(may-not-terminate): each round goes inside brackets, which the scanner limits.
@@ -71,18 +107,17 @@ pub fn is_in_brackets(tokens: [Token], phrase: Str) -> Bool {
     or (tokens is [_, _] and terms.has_list(last, phrase) and is_in_brackets(tokens[..1], phrase))
 }
 
-// Whether a term is a list in brackets that begins with a negation, as "(no eggs)" is.
-pub fn begins_brackets(tokens: [Token], phrase: Str) -> Bool {
-  [only] = tokens else return false
+// Whether a term with this word begins with a negation, even in brackets, as "(no eggs)" does.
+pub fn begins(term: Term, word: Word?, phrase: Str) -> Bool {
+  if word is some(own) { return own.begins_item }
+  [only] = term.tokens else return false
   :brackets(inside) = only.symbol else return false
-  list = terms.split(inside, phrase, follows_item: false)
-  first = list.first() else return false
 
   // allow(may-not-terminate): each round goes inside brackets, which the scanner limits.
-  word = find_words(list, exceptions.find_excepted(list, phrase), phrase)[0]
-    else return not first.begins_exception() and begins_brackets(first.tokens, phrase)
-
-  word.begins_item
+  list = split(inside, phrase, follows_item: false)
+  first = list.first() else return false
+  not first.begins_exception()
+    and begins(first, find_words(list, exceptions.find_excepted(list, phrase), phrase)[0], phrase)
 }
 
 // Whether what follows a negating word is an item. It isn't in "no (or maybe)" or "no nor yes".

@@ -52,8 +52,9 @@ type Survey {
 fn Survey.walk(self, limits: [Size], pick: fn(Size) -> Size) -> List<Negation?> {
   var found = List<Negation?>.filled(@list.size, none), waiting = Waiting {}, end = 0
   for at, term in @list {
-    if at < end or @is_excepted[at] { continue }
+    if at < end { continue }
     if term.begins_clause { waiting.kinds.clear() }
+    if @is_excepted[at] { continue }
     _ = waiting.pass(term.link)
     waiting.open(term.opener())
 
@@ -153,7 +154,7 @@ fn Survey.stops_before(self, at: Size, word: Word) -> Bool {
   if term.begins_clause { return true }
   if @is_held_by_nor(at) { return false }
   if word.begins_item {
-    @words[at]?.begins_item == true or negations.begins_brackets(term.tokens, @source.phrase)
+    negations.begins(term, @words[at], @source.phrase)
   } else {
     @words[at] is not none or negations.is_in_brackets(term.tokens, @source.phrase)
   }
@@ -224,30 +225,45 @@ fn has_nor(term: Term) -> Bool {
 
 // Says which members name an item that neither a pair nor a hyphen ties to the one before it.
 fn find_untied(members: [Term], source: Source) -> List<Bool> {
+  var items = sketch_items(members, source.phrase)
+  hyphens.restore(edit items.operands, source)
+  for index, operand in items.operands {
+    if operand.node.content is :item(item) and item.shared is some(shared) {
+      tied = if shared.start < item.span.start { index } else { index + 1 }
+      items.is_untied[items.positions[tied]] = false
+    }
+  }
+
+  take items.is_untied
+}
+
+// Says which terms name an item that no pair ties to the one before it.
+pub fn find_unpaired(list: [Term], phrase: Str) -> List<Bool> {
+  sketch_items(list, phrase).is_untied
+}
+
+// The items that some terms name, with their pairs settled. `positions` has each operand's term,
+// and `is_untied` has an answer for each term.
+type Items { operands: List<Operand>, positions: List<Size>, is_untied: List<Bool> }
+
+fn sketch_items(list: [Term], phrase: Str) -> Items {
   var operands = List<Operand>(), positions = List<Size>()
-  for at, term in members {
-    if not negations.is_blank(term.tokens, source.phrase) {
-      operands.push(sketch(term, source.phrase))
+  for at, term in list {
+    if not negations.is_blank(term.tokens, phrase) {
+      operands.push(sketch(term, phrase))
       positions.push(at)
     } else if edit operands.get(operands.size - 1) is some(last) {
       last.ending = last.ending else term.link.kind
     }
   }
 
-  var is_untied = List.filled(members.size, false)
+  var is_untied = List.filled(list.size, false)
   for at in positions { is_untied[at] = true }
-  for (opener, partner) in pairs.settle(edit operands, source.phrase) {
+  for (opener, partner) in pairs.settle(edit operands, phrase) {
     for at in positions[opener + 1..partner + 1] { is_untied[at] = false }
   }
 
-  hyphens.restore(edit operands, source)
-  for index, operand in operands {
-    if operand.node.content is :item(item) and item.shared is some(shared) {
-      is_untied[positions[if shared.start < item.span.start { index } else { index + 1 }]] = false
-    }
-  }
-
-  is_untied
+  Items { operands, positions, is_untied }
 }
 
 // Returns as much of a term as pairs and hyphens look at, which leaves out its details.

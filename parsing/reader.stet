@@ -52,8 +52,9 @@ fn split(source: Source, tokens: [Token], scope: Scope, follows_item: Bool) -> L
     if hold(tokens, part) { any_holds(result, part) }
   }
 
+  if scope == :wanted { return negations.split(tokens, source.phrase, follows_item) }
   list = terms.split(tokens, source.phrase, follows_item)
-  if scope is :wanted | :excepted { return list }
+  if scope == :excepted { return list }
   negations.split_at_nor(list, source.phrase, follows_item)
 }
 
@@ -135,7 +136,7 @@ fn read_clause(source: Source, clause: [Term], scope: Scope, edit choices: Choic
       if pending.is_empty() { first = at }
       are_alike =
         first == at or (are_alike and exceptions.have_same_word(clause[first], clause[at]))
-      end = exceptions.end_of(clause, at, are_alike, source.phrase)
+      end = exceptions.end_of(clause, at, follows_item: first > 0, are_alike, source.phrase)
       prove every part: Span {
         if any_holds(clause[..end], part) {
           any_holds(clause[..at], part) or any_holds(clause[at..end], part)

@@ -22,6 +22,8 @@ pub data Term {
   exception: Exception? = none,
   negation: Negation? = none,
   is_after_nor: Bool = false,
+  // Whether it begins with a negation at which the list resumes, if an exception gets this far.
+  ends_exception: Bool = false,
   tokens: [Token],
 }
 

@@ -113,9 +113,7 @@ fn Model.text(self, start: Int, end: Int) -> Text {
 // Returns the readings of a none-of group. An exception that's next is its own.
 fn Model.group(self, cover: Cover, plain: Vocabulary) -> List<Text> {
   var members: List<Text> = ["{cover.start}"]
-  for member in cover.start + 1..cover.end {
-    members.push("{@slots[member].form.before}{member}")
-  }
+  for member in cover.start + 1..cover.end { members.push("{@slots[member].form.before}{member}") }
 
   group = readings("G{@text(cover.end, @skip_excepted(cover.end))}", plain)
     .map(reading => reading.replace("G", "none({members.join(" | ")})"))
@@ -172,8 +170,7 @@ fn check(slots: [Slot], has_either: Bool, words: Vocabulary, plain: Vocabulary) 
 // The model of exceptions says where else a list resumes, so in these each exception ends before
 // the next begins.
 fn has_single_exceptions(slots: [Slot]) -> Bool {
-  slots[1..]
-    .split_where(Slot.ends_exception)
+  slots[1..].split_where(Slot.ends_exception)
     .all(stretch => stretch.count(slot => slot.gap == :except_word) <= 1)
 }
 

@@ -61,7 +61,7 @@ test "a negating word has to begin its item, stand apart and have an item next" 
 }
 
 test "it's text in an exception or a none-of group" {
-  expect settled("x except a, no b") == "x except(all(a | no b))"
+  expect settled("x except a, or no b") == "x except(one(a | no b))"
   expect settled("x except: a; no b") == "x except(all(a | no b))"
   expect settled("x except (no a)") == "x except(no a)"
   expect settled("no x (no a, b)") == "none(x details(all(no a | b)))"

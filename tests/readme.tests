@@ -71,9 +71,14 @@ test "the limits of negations" {
   expect settled("no onions; extra cheese") == "all(none(onions) | extra cheese)"
   expect settled("no nuts; dairy") == "all(none(nuts) | dairy)"
   expect settled(each("no nuts or dairy", "free from: nuts; dairy")) == "none(nuts | dairy)"
-  expect settled("no dairy except butter, no nuts") == "none(dairy) except(all(butter | no nuts))"
-  expect settled("no dairy except butter; no nuts")
+  expect settled("no dairy except: butter, no nuts") == "none(dairy) except(all(butter | no nuts))"
+  expect settled("no dairy except butter but no nuts") == "none(dairy) except(butter but no nuts)"
+  expect settled("no dairy except butter{each(",", ";")} no nuts")
     == "all(none(dairy) except(butter) | none(nuts))"
+  expect settled("any status except widowed, never married")
+    == "all(any status except(widowed) | none(married))"
+  expect settled("any status except: widowed, never married")
+    == "any status except(all(widowed | never married))"
   expect settled("no nuts; anything but pork") == "none(nuts) except(pork)"
   expect settled("no nuts; no pork") == "all(none(nuts) | none(pork))"
   expect settled("juice (no pulp) in cartons") == "juice (no pulp) in cartons"

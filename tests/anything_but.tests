@@ -1,0 +1,41 @@
+// Exceptions that never belong to a none-of group, as in "no nuts, anything but pork".
+
+import ./helpers { nodes, settled, texts }
+
+// Returns what the first reading includes, and what it rules out.
+fn lists(phrase: Str) -> (List<Text>, List<Text>) {
+  reading = nodes(phrase)[0]
+  (texts(reading.items()), texts(reading.ruled_out()))
+}
+
+test "anything but goes where it would after an ordinary item" {
+  phrase = "vegetarian, no nuts, {each("anything", "Everything", "all")} but pork"
+  expect settled(phrase) == "all(vegetarian | none(nuts)) except(pork)"
+  expect lists(phrase) == (["vegetarian"], ["nuts", "pork"])
+  expect settled("burger without onions, anything but pork")
+    == "burger details(none(onions)) except(pork)"
+}
+
+test "if that's the group itself, it goes on an all-of group that isn't stated" {
+  mark = each(",", ";")
+  (after, before) = ("no nuts{mark} anything but pork", "anything but pork{mark} no nuts")
+  expect lists(after) == ([], ["nuts", "pork"])
+  expect lists(before) == ([], ["pork", "nuts"])
+  for phrase in [after, before] {
+    expect settled(phrase) == "all(none(nuts)) except(pork)"
+    expect nodes(phrase)[0].content is :group(group) and not group.is_stated
+  }
+}
+
+test "the group keeps an exception of its own" {
+  phrase = "no dairy except butter, anything but pork"
+  expect settled(phrase) == "all(none(dairy) except(butter)) except(pork)"
+  expect lists(phrase) == ([], ["dairy", "pork"])
+}
+
+test "other exceptions to something negated are still in neither list" {
+  expect settled("no dairy; except butter") == "none(dairy) except(butter)"
+  expect lists("no dairy; except butter") == ([], ["dairy"])
+  expect settled("no nuts (all but cashews)") == "none(nuts) except(cashews)"
+  expect lists("no nuts (all but cashews)") == ([], ["nuts"])
+}

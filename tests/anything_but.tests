@@ -1,6 +1,7 @@
 // Exceptions that never belong to a none-of group, as in "no nuts, anything but pork".
 
-import ./helpers { nodes, settled, texts }
+import prose_lists { Vocabulary }
+import ./helpers { nodes, readings, sequences, settled, texts }
 
 // Returns what the first reading includes, and what it rules out.
 fn lists(phrase: Str) -> (List<Text>, List<Text>) {
@@ -38,4 +39,35 @@ test "other exceptions to something negated are still in neither list" {
   expect lists("no dairy; except butter") == ([], ["dairy"])
   expect settled("no nuts (all but cashews)") == "none(nuts) except(cashews)"
   expect lists("no nuts (all but cashews)") == ([], ["nuts"])
+}
+
+// Each way to write a negation, with how it's read and how it's read when it has such an exception.
+const negations: List<(Text, Text, Text)> = [
+  ("no a or b", "none(a | b)", "all(none(a | b))"),
+  ("(no a)", "none(a)", "all(none(a))"),
+  ("no a (except b)", "none(a) except(b)", "all(none(a) except(b))"),
+  ("no a other than b", "none(a) except(b)", "all(none(a) except(b))"),
+  ("c without a", "c details(none(a))", "c details(none(a))"),
+]
+
+const starts: List<Text> = [
+  "", "x, ", "x or ", "x; ", "x and y or ", "x, except y, and ", "except y; ", "(except y), ",
+]
+
+const excepting: List<Text> = [", anything but p", "; all but q", ", everything but: r"]
+
+test "the list is read just as it is with an ordinary item, G, in the negation's place" {
+  words = Vocabulary.english()
+  (negation, alone, with_exception) = each(negations)
+  for rest in sequences(excepting + [" excluding s", ", and t", "; u"], up_to: 2) {
+    for start in starts {
+      for end in excepting.map(first => first + rest.join("")) {
+        expected = readings("{start}G{end}", words).map(
+          reading => reading.replace("G except", "{with_exception} except").replace("G", alone)
+        )
+        phrase = start + negation + end
+        expect (phrase, readings(phrase, words)) == (phrase, expected)
+      }
+    }
+  }
 }

@@ -31,7 +31,13 @@ pub fn all_items(node: Node) -> List<Item> {
   own: List<Item> = match node.content {
     :item(item) => [item]
     :group(group) => {
-      expect group.members.size != 1 and not group.members.any(member => member.is_empty())
+      // A group of one only holds the exceptions that a none-of group can't.
+      if group.members is [only] {
+        expect only.content is :none_of(_) and not node.exceptions.is_empty()
+        expect group.kind == :all_of and not group.is_stated
+      }
+
+      expect not group.members.any(member => member.is_empty())
       group.members.flat_map(all_items)
     }
     :none_of(members) => {

@@ -210,6 +210,55 @@ test "whatever an exception holds, it and a negation after it are both kept" (se
   }
 }
 
+// What comes before a drawn list that ends with "anything but", and what comes after it.
+const surroundings: List<(Text, Text)> = [
+  ("", ""),
+  ("no x, ", ""),
+  ("x (x; ", ") or x"),
+  ("no x; (etc.; ", ")"),
+  ("no x except: ", ""),
+  ("no x except y (y; ", ")"),
+  ("(no x) without y except (y; ", ")"),
+]
+
+// Whether an item with a P is in an exception of a none-of group.
+fn allows_p(node: Node) -> Bool {
+  is_own = node.content is :none_of(_)
+    and node.exceptions.flat_map(all_items).any(item => item.text.has('P'))
+  is_own
+    or (node.content is :group(group) and group.members.any(allows_p))
+    or node.details.any(allows_p)
+}
+
+fn check_p_is_ruled_out(phrase: Str, words: Vocabulary) {
+  for reading in rivals(phrase, words) {
+    count = reading.ruled_out().sum(item => item.text.count("P"))
+    expect (phrase, count, allows_p(reading)) == (phrase, phrase.count("P"), false)
+  }
+}
+
+test "whatever comes before anything but, what it excepts is ruled out" (seed: u64) {
+  words = vocabulary()
+  var rng = random.new(seed)
+  for (start, end) in surroundings {
+    word = draw(edit rng, [", anything but", "; everything but", ", all but:"])
+    excepted = draw(edit rng, ["P", "P, P or P", "P (P, P)", "P other than P", "(P, all but P)"])
+    rest = draw(edit rng, ["", ", no x", " and no x except y", "; {draw_phrase(edit rng)}"])
+    for before in [draw_phrase(edit rng), "no x", "(no x)", "no x except y", "x without y"] {
+      check_p_is_ruled_out("{start}{before}{word} {excepted}{rest}{end}", words)
+    }
+  }
+}
+
+test "so is any exception that comes before a negation" (seed: u64) {
+  words = vocabulary()
+  var rng = random.new(seed)
+  before: List<Text> = ["except P;", "except P,", "(except P),", "(except P) without y,"]
+  for start in before {
+    check_p_is_ruled_out("{start} no x {draw_phrase(edit rng)}", words)
+  }
+}
+
 test "everything after except: reads as it does with no negating words" (seed: u64) {
   (words, plain) = (vocabulary(), plain_vocabulary())
   var rng = random.new(seed)

@@ -1,9 +1,8 @@
 # Notes
 
 ## Open questions about the spec
-- **Should a negation pass a semicolon to cover what a later "without:" may reach?** It does, in one more rival. In `no nuts, tea without: milk; sugar`, "without:" is text if "no" reaches the tea, and otherwise it reaches the sugar. Stopping at the semicolon in the first rival would include sugar, against rule 8.
-- **Which wins in `fruit but not only apples`, "but not" or "not only"?** "But not" does, as before, because of rules 6 and 9. The price is that it leaves out "only apples".
-- **Is the pork of `no nuts; anything but pork` ruled out?** It's in neither list. An exception with a clause to itself belongs to the whole list, which here is the none-of group, as in `no dairy; except butter`. If the list has any other member, as in `no nuts; no dairy; except butter`, the exception is ruled out.
+- **Where does the tuna of `no meat except (fish, anything but tuna)` belong?** It's moved out, to give `all(none(meat) except(fish)) except(tuna)`. After an ordinary item it would stay on the fish, but there it would be in neither list, against rule 11.
+- **Does a negation end an exception at the edge of a pair?** It does: only a pair that begins within the exception, before that item, stops it. So `both tea except green and no milk` rules out milk, and `anything except pork, either no nuts or no eggs` rules out nuts and eggs.
 
 ## Rules that must always hold
 1. A known name or a quoted passage is never split.
@@ -16,6 +15,7 @@
 8. An item that my negation may reach is never listed as included in a settled answer or in the first rival. One that it must reach is never included in any reading.
 9. A phrase with no negating word is read just as it is with a table that has none.
 10. Where a negation ends an exception, no reading includes the exception's items, and every reading rules out what the negation must reach.
+11. Outside a negated item's brackets, what I except with "anything but" after a comma or a semicolon is ruled out, whatever negation comes before it.
 
 ## Other rules
 - A joining word has to stand apart, so `R&D` and `rock-and-roll` are single items. One with nothing to join is text, as `OR` is in `WA, OR, and CA`. After a comma, `OR` is a conjunction if anything follows that it could join, whatever its capitals.
@@ -41,7 +41,7 @@
 
 ### Negations
 - "No", "not", "never" and "neither" negate at the start of an item, and the none-of group stands in the list as one item would. "Without", "with no", "but no", "but never" and "free from" do that too, and after an item's words they make the group a detail of that item.
-- A negating word has to stand apart, with an item next. Otherwise it's text, as it is inside a none-of group, an aside, or an exception that it doesn't end. Brackets are an item unless they name nothing or begin with a conjunction, so `no (or maybe)` is a choice. "But not" and "not including" are exceptions.
+- A negating word has to stand apart, with an item next. Otherwise it's text, as it is inside a none-of group, an aside, or an exception that it doesn't end. Brackets are an item unless they name nothing or begin with a conjunction, so `no (or maybe)` is a choice. "But not" and "not including" are exceptions, even in `fruit but not only apples`, which leaves out "only apples".
 - An exception ends, along with any inside it, at a later item that begins with a negation, if a comma or an "and" comes just before that item, and no "or". The list resumes there, even in a clause that begins with the exception, which then belongs to that clause. The negation may be in brackets, or after an aside, an "either" or a "both", as in `anything except pork, either no nuts or no eggs`.
 - No negation ends an exception inside a pair that begins within it, after "except:" or inside "(except ...)". Nor does one end an exception that's in the brackets of an excepted or negated item.
 - An item starts after an "either" or "both" whose conjunction comes later in the clause. It also starts after an aside, which then holds the group as its detail.
@@ -50,7 +50,8 @@
 - With a colon right after its word, a negation runs to the closing bracket, the end of the phrase or an exception.
 - Any other reaches at most to a semicolon, a closing bracket, an exception, or the next item that begins with a negation, even in brackets. One that follows an item's words also stops at the next item that has any negation, as `fries (no salt)` does.
 - Nor does it pass the last conjunction that an earlier "either" or "both", still waiting for one, could take. Commas inside the group don't hinder that pair. A conjunction that a later "either" or "both" takes isn't one that it could, and "or similar" is one only if there's no other.
-- Without a colon it may end sooner, at a comma or an "and", but never before its last "nor", inside a pair that begins within it, or between items that share words. One that begins an item never ends before its last "or" or "or similar". Each end is a rival, the longest first, and what follows it is the list's own. No rival negates an item that the first one doesn't.
+- Without a colon it may end sooner, at a comma or an "and", but never before its last "nor", inside a pair that begins within it, or between items that share words. One that begins an item never ends before its last "or" or "or similar". Each end is a rival, the longest first, and what follows it is the list's own. No rival negates an item that the first one doesn't, so `no nuts, tea without: milk; sugar` has an extra first rival that passes the semicolon.
 - A none-of group is flat, even with one member, and even over brackets. Its items keep their spans, details and shared words, but nothing is shared across a negating word.
-- An "etc." or an exception right after the group's last item belongs to the group, even in brackets. An exception in an earlier item's brackets stays with that item and doesn't end the negation, and one with a clause to itself still belongs to the whole list.
-- A reading rules out every item in a none-of group or an exception, with their details, in written order. An exception to something negated is neither included nor ruled out, but one that's written before the negation isn't an exception to it, so `anything but pork; no nuts` rules out both.
+- An "etc." or an exception right after the group's last item belongs to the group, even in brackets, apart from the exceptions in the next rule. An exception in an earlier item's brackets stays with that item and doesn't end the negation, and one with a clause to itself still belongs to the whole list.
+- An exception with "anything but", "everything but" or "all but" right after a comma or a semicolon never belongs to a none-of group, unless it's in a negated item's brackets. Nor does any exception inside that one, or one that's written before the group's first item. It belongs where it would if the group were an ordinary item. If that's the group itself, or somewhere in an exception to it, it goes on an all-of group that isn't stated and has the none-of group as its only member. The group keeps its other exceptions, so `no nuts, anything but pork; except pecans` is `all(none(nuts) except(pecans)) except(pork)`.
+- A reading rules out every item in a none-of group or an exception, with their details, in written order. An exception to something negated is neither included nor ruled out.

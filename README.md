@@ -15,6 +15,8 @@ Splits a list that's written as a phrase, such as a form answer or a catalog fie
 | `tea or, failing that, coffee` | `one(tea \| failing that, coffee)` |
 | `vegetarian, no nuts or dairy` | `all(vegetarian \| none(nuts \| dairy))` |
 | `burger without onions; fries` | `all(burger details(none(onions)) \| fries)` |
+| `no pets except guide dogs, no smoking` | `all(none(pets) except(guide dogs) \| none(smoking))` |
+| `no nuts, anything but pork` | `all(none(nuts)) except(pork)` |
 | `no onions, extra cheese` | Two rivals: `none(onions \| extra cheese)` and `all(none(onions) \| extra cheese)` |
 | `soup and bread or salad` | Two rivals: `one(all(soup \| bread) \| salad)` and `all(soup \| one(bread \| salad))` |
 
@@ -51,7 +53,7 @@ A reading is a `Node`:
 | `exceptions` | What's left out of this node. |
 | `trails_off` | The span of the "etc." that ends this list, if there is one. |
 
-A `Group` has a `kind` (`:all_of` or `:one_of`) and `members`. "And/or" counts as one-of. With only punctuation to go by, the kind is all-of and `is_stated` is false. An `Item` has its `text`, its `span` in bytes, and the span of any words that it `shared` through a hyphen. `items()` lists the items that a node includes, without their grouping, details or exceptions, or any that are negated. `ruled_out()` lists every item in a none-of group or an exception, at any depth, in written order. An exception to something negated, like the butter of `no dairy except butter`, is in neither list.
+A `Group` has a `kind` (`:all_of` or `:one_of`) and `members`. "And/or" counts as one-of. With only punctuation to go by, the kind is all-of and `is_stated` is false. Such a group can have a none-of group as its only member, to hold an exception that isn't to the negation, like the pork of `no nuts, anything but pork`. An `Item` has its `text`, its `span` in bytes, and the span of any words that it `shared` through a hyphen. `items()` lists the items that a node includes, without their grouping, details or exceptions, or any that are negated. `ruled_out()` lists every item in a none-of group or an exception, at any depth, in written order. An exception to something negated, like the butter of `no dairy except butter`, is in neither list.
 
 For other joining words, make your own table, or add to `english_words`:
 
@@ -93,7 +95,7 @@ Without a dictionary, some phrases are left to a guess. An exception is safest a
 | One with no colon ends at a semicolon. | `no nuts; dairy` | Dairy is included. | `no nuts or dairy` or `free from: nuts; dairy` |
 | A negation after a comma or an "and" ends an exception. | `any status except widowed, never married` | "Married" is ruled out, and "never married" isn't. | `any status except: widowed, never married` |
 | Any other negating word is text in an exception, as it is in a none-of group. | `no dairy except: butter, no nuts` | Nuts aren't ruled out, since "no nuts" is part of the exception. Nor are they in `no dairy except butter but no nuts`. | `no dairy except butter, no nuts` |
-| An exception after a list that's all one negation is an exception to it. | `no nuts; anything but pork` | Pork is in neither list. | `no nuts; no pork` |
+| An exception after a negation is an exception to it, unless it has "anything but" or the like right after a comma or a semicolon. | `no nuts; except pork` | Pork is in neither list. So it is in `no nuts (anything but pork)`, and in the first rival of `no nuts and anything but pork`. | `no nuts; anything but pork` |
 | A negation's brackets have to end their item. | `juice (no pulp) in cartons` | It's all one item, and nothing is ruled out. | `juice in cartons (no pulp)` |
 | "Without" belongs to just the words before it. | `tea, coffee, etc. without sugar` | It's a detail of an item "etc.". | `(tea, coffee, etc.) without sugar` |
 | "But" alone ends nothing. | `not red but blue` | "Red but blue" is ruled out. | `blue, not red` |

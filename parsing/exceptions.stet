@@ -105,7 +105,8 @@ fn skip(clause: [Term], start: Size, phrase: Str) -> Size {
 }
 
 // Sorts the terms of an exception that runs to the end into lists: its own, and then one for each
-// exception inside it. After a semicolon, the last one that runs to the end goes on.
+// exception inside it. After a semicolon, the last one that runs to the end goes on. A list that's
+// inside one that stands apart does too, and its first term says so.
 pub fn divide(excepted: [Term]) -> List<List<Term>> {
   claim every part: Span {
     if any_holds(excepted, part) {
@@ -115,15 +116,15 @@ pub fn divide(excepted: [Term]) -> List<List<Term>> {
 
   var lists: List<List<Term>> = [[]], outer = 0, current = 0
   for at, term in excepted {
+    if term.begins_clause { current = outer }
+    stands_apart = term.stands_apart or lists[current].first()?.stands_apart == true
     if at > 0 and term.begins_exception() {
       current = lists.size
       lists.push([])
       if term.excepts_rest() { outer = current }
-    } else if term.begins_clause {
-      current = outer
     }
 
-    lists[current].push(Term { ..term, exception: none })
+    lists[current].push(Term { ..term, exception: none, stands_apart })
   }
 
   lists

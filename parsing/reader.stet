@@ -3,6 +3,7 @@
 // Each step claims that text which was within one token is still within one item. The scanner puts
 // each name, passage and number's comma within a token, so together they show that none is split.
 
+import ./apart
 import ./borrowing
 import ./chain { Link, Operand }
 import ./choices { Choices }
@@ -30,6 +31,7 @@ pub fn read_phrase(source: Source, edit choices: Choices) -> Node {
   claim if succeeds { tree.borrowed(result) <= 100 * source.phrase.size }
 
   var reading = read_tokens(source, source.tokens, :wanted, edit choices)
+  apart.settle(edit reading)
   borrowing.write_out(edit reading, source.phrase)
   reading
 }
@@ -109,7 +111,7 @@ fn read_list(source: Source, list: [Term], scope: Scope, edit choices: Choices) 
 
 // An exception that the list goes on after belongs to the item before it. One at the end belongs to
 // the whole clause, unless earlier items have their own. One right after a none-of group is its
-// own.
+// own, unless it stands apart.
 fn read_clause(source: Source, clause: [Term], scope: Scope, edit choices: Choices) -> Node {
   claim if succeeds {
     every part: Span {
@@ -120,8 +122,9 @@ fn read_clause(source: Source, clause: [Term], scope: Scope, edit choices: Choic
   var operands = List<Operand>(), pending = List<Node>(), notes = Node.empty()
   var items_have_own = false, follows_negation = false, at = 0
 
-  // Where the pending exceptions begin, and whether they all have the same joining word.
-  var first = 0, are_alike = true
+  // Where the pending exceptions begin, whether they all have the same joining word, and whether
+  // one stands apart, in which case those after it are inside it.
+  var first = 0, are_alike = true, stands_apart = false
   while at < clause.size {
     invariant pending.is_empty() or (at < clause.size and clause[at].begins_exception())
     invariant every part: Span {
@@ -136,6 +139,7 @@ fn read_clause(source: Source, clause: [Term], scope: Scope, edit choices: Choic
       if pending.is_empty() { first = at }
       are_alike =
         first == at or (are_alike and exceptions.have_same_word(clause[first], clause[at]))
+      stands_apart = clause[at].stands_apart or (first != at and stands_apart)
       end = exceptions.end_of(clause, at, follows_item: first > 0, are_alike, source.phrase)
       prove every part: Span {
         if any_holds(clause[..end], part) {
@@ -143,14 +147,15 @@ fn read_clause(source: Source, clause: [Term], scope: Scope, edit choices: Choic
         }
       }
 
-      pending.append(read_exception(source, clause[at..end], edit choices))
+      pending.append(read_exception(source, clause[at..end], stands_apart, edit choices))
       at = end
       if at < clause.size and clause[at].begins_exception() { continue }
 
       if follows_negation {
-        except_negated(edit operands[operands.size - 1].node, replace(edit pending, []))
-        items_have_own = true
-      } else if (at < clause.size or items_have_own) and not operands.is_empty() {
+        except_negated(edit operands[operands.size - 1].node, apart.take_unmarked(edit pending))
+      }
+
+      if (at < clause.size or items_have_own) and not operands.is_empty() {
         operands[operands.size - 1].node.exceptions.append(replace(edit pending, []))
         items_have_own = true
       } else {
@@ -192,7 +197,12 @@ fn except_negated(edit node: Node, take excepted: List<Node>) {
 }
 
 // Any exceptions inside this one come back beside it, so that none of them lets an item back in.
-fn read_exception(source: Source, excepted: [Term], edit choices: Choices) -> List<Node> {
+fn read_exception(
+  source: Source,
+  excepted: [Term],
+  stands_apart: Bool,
+  edit choices: Choices,
+) -> List<Node> {
   claim if succeeds {
     every part: Span {
       if any_holds(excepted, part) { result.sum(node => holders(node, part)) > 0 }
@@ -201,7 +211,11 @@ fn read_exception(source: Source, excepted: [Term], edit choices: Choices) -> Li
 
   if excepted[0].excepts_rest() {
     lists = exceptions.divide(excepted)
-    nodes = lists.map(list => read_list(source, list, :excepted, edit choices))
+    nodes = lists.map(list => {
+      node = read_list(source, list, :excepted, edit choices)
+      if stands_apart or list[0].stands_apart { apart.marked(node) } else { node }
+    })
+
     prove every part: Span {
       every at, list in lists {
         if any_holds(list, part) { holders(nodes[at], part) > 0 }
@@ -216,7 +230,8 @@ fn read_exception(source: Source, excepted: [Term], edit choices: Choices) -> Li
     if any_holds(excepted, part) { any_keeps(operands, part) }
   }
 
-  [join_terms(source, operands, :excepted, edit choices)]
+  node = join_terms(source, operands, :excepted, edit choices)
+  [if stands_apart { apart.marked(node) } else { node }]
 }
 
 // `reached` begins with the term that has the negating word.
@@ -246,8 +261,11 @@ fn read_negation(
     read_term(source, subject, :wanted, edit choices)
   }
 
+  // Any exception here is in a negated item's brackets, where none stands apart.
   members = negations.members(reached, negation.word, source.phrase)
-  add_details(edit node, read_list(source, members, :negated, edit choices).negated())
+  var list = read_list(source, members, :negated, edit choices)
+  apart.unmark(edit list)
+  add_details(edit node, list.negated())
   Operand { link: first.link, node, opener: first.opener() }
 }
 
@@ -375,9 +393,10 @@ fn read_term(source: Source, tokens: [Token], scope: Scope, edit choices: Choice
   is_opener = head is [only] and only.symbol is :word(:opens(_))
   are_details = not is_opener and not node.is_empty()
   inner: Scope = if scope == :negated and are_details { :negated_detail } else { scope }
-  details = read_terms(source, list, inner, edit choices)
+  var details = read_terms(source, list, inner, edit choices)
   if is_opener and not details.is_empty() { return details }
 
+  if node.content is :none_of(_) { apart.unmark(edit details) }
   add_details(edit node, details)
   node
 }

@@ -22,6 +22,8 @@ pub data Term {
   exception: Exception? = none,
   negation: Negation? = none,
   is_after_nor: Bool = false,
+  // Whether its exception has "anything but" right after a comma or a semicolon.
+  stands_apart: Bool = false,
   // Whether it begins with a negation at which the list resumes, if an exception gets this far.
   ends_exception: Bool = false,
   tokens: [Token],
@@ -102,7 +104,11 @@ pub fn split(tokens: [Token], phrase: Str, follows_item: Bool) -> List<Term> {
         next.begins_clause = true
       }
       :word(:joins(kind)) => next.link.kind = kind
-      :word(:excepts | :excepts_from_all) => next.exception = next.exception else token.exception
+      :word(:excepts) => next.exception = next.exception else token.exception
+      :word(:excepts_from_all) => {
+        next.exception = next.exception else token.exception
+        if at > 0 and tokens[at - 1].is_divider() { next.stands_apart = true }
+      }
       :word(:trails_off(kind)) => {
         next.link.kind = kind else next.link.kind
         finish(edit terms, edit next, tokens[at..start])

@@ -16,6 +16,8 @@ pub data Item {
   shared: Span? = none,
 }
 
+// A group has just one member only if that's a none-of group, and the exceptions aren't to it, as
+// in "no nuts, anything but pork".
 pub data Group {
   kind: Kind,
   members: List<Node>,
@@ -175,12 +177,8 @@ fn add_ruled_out(edit found: List<Item>, node: Node, around: Standing) {
   }
 
   for detail in node.details { add_ruled_out(edit found, detail, standing) }
-  if around == :negated { return }
-  for exception in node.exceptions {
-    // In "anything but pork; no nuts", the group is the whole list, and so it has that exception.
-    is_to_negated = standing == :negated and exception.start() > node.start()
-    if not is_to_negated { add_ruled_out(edit found, exception, :excepted) }
-  }
+  if standing == :negated { return }
+  for exception in node.exceptions { add_ruled_out(edit found, exception, :excepted) }
 }
 
 // Returns the offset of a node's first item, wanted or not. One with no items goes by its notes.

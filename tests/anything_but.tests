@@ -41,6 +41,50 @@ test "other exceptions to something negated are still in neither list" {
   expect lists("no nuts (all but cashews)") == ([], ["nuts"])
 }
 
+test "so is anything but, unless it's right after a comma or a semicolon" {
+  expect settled(each("no a anything but b", "no a, (anything but b)")) == "none(a) except(b)"
+  expect settled("no a or anything but b") == "none(a | anything) except(b)"
+}
+
+test "whatever is in a negated item's brackets stays there" {
+  expect settled("no (a, anything but b)") == "none(a) except(b)"
+  expect settled("no a (except b, anything but c)") == "none(a) except(b | c)"
+  expect settled("no a (b, anything but c)") == "none(a details(b except(c)))"
+  expect settled("(no a) (b, anything but c)") == "none(a) details(b except(c))"
+}
+
+test "the group's own exceptions are still its own after one that isn't" {
+  start = each("no a, anything but b", "no a; all but b", "except b; no a", "(no a, all but b)")
+  expect settled("{start}; except c") == "all(none(a) except(c)) except(b)"
+}
+
+test "an exception inside anything but goes with it" {
+  expect settled("no a, anything but b except c") == "all(none(a)) except(b | c)"
+  expect settled("no a except: b, anything but c except d; e except f")
+    == "all(none(a) except(all(b | e) | f)) except(c | d)"
+}
+
+test "one in the brackets of an exception to the group is moved out" {
+  expect settled("no meat except (fish, anything but tuna)")
+    == "all(none(meat) except(fish)) except(tuna)"
+}
+
+test "one that the list goes on after belongs to the item before it" {
+  expect settled("no a, anything but b, no c") == "all(all(none(a)) except(b) | none(c))"
+  expect settled("x without a, anything but b, no c")
+    == "all(x details(none(a)) except(b) | none(c))"
+}
+
+test "it's ruled out in every rival" {
+  expect readings("no a, b, anything but c")
+    == ["all(none(a | b)) except(c)", "all(none(a) | b) except(c)"]
+}
+
+test "the group keeps its etc., and an exception that names nothing" {
+  expect settled("no a, etc., anything but b") == "all(none(a) etc) except(b)"
+  expect settled("no a except ()") == "none(a) except(all())"
+}
+
 // Each way to write a negation, with how it's read and how it's read when it has such an exception.
 const negations: List<(Text, Text, Text)> = [
   ("no a or b", "none(a | b)", "all(none(a | b))"),

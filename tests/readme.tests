@@ -14,6 +14,9 @@ test "the table of phrases" {
   expect settled("tea or, failing that, coffee") == "one(tea | failing that, coffee)"
   expect settled("vegetarian, no nuts or dairy") == "all(vegetarian | none(nuts | dairy))"
   expect settled("burger without onions; fries") == "all(burger details(none(onions)) | fries)"
+  expect settled("no pets except guide dogs, no smoking")
+    == "all(none(pets) except(guide dogs) | none(smoking))"
+  expect settled("no nuts, anything but pork") == "all(none(nuts)) except(pork)"
   expect readings("no onions, extra cheese")
     == ["none(onions | extra cheese)", "all(none(onions) | extra cheese)"]
   expect readings("soup and bread or salad")
@@ -79,8 +82,10 @@ test "the limits of negations" {
     == "all(any status except(widowed) | none(married))"
   expect settled("any status except: widowed, never married")
     == "any status except(all(widowed | never married))"
-  expect settled("no nuts; anything but pork") == "none(nuts) except(pork)"
-  expect settled("no nuts; no pork") == "all(none(nuts) | none(pork))"
+  expect settled(each("no nuts; except pork", "no nuts (anything but pork)"))
+    == "none(nuts) except(pork)"
+  expect readings("no nuts and anything but pork")[0] == "none(nuts | anything) except(pork)"
+  expect settled("no nuts; anything but pork") == "all(none(nuts)) except(pork)"
   expect settled("juice (no pulp) in cartons") == "juice (no pulp) in cartons"
   expect settled("juice in cartons (no pulp)") == "juice in cartons details(none(pulp))"
   expect settled("tea, coffee, etc. without sugar")

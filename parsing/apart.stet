@@ -1,0 +1,99 @@
+// Keeps the pork of "no nuts, anything but pork" apart from the none-of group, where it would be
+// the one thing that's allowed.
+//
+// Which node such an exception belongs to isn't known until the whole phrase has been read. So the
+// reader marks it, by making it the only member of a group, and `settle` then removes every mark.
+
+import ./tree { Group, Node, Span, holders }
+
+pub fn marked(take exception: Node) -> Node {
+  claim every part: Span { holders(result, part) == holders(old exception, part) }
+
+  group_of_one(exception)
+}
+
+// Returns the exceptions that aren't marked, and leaves the others.
+pub fn take_unmarked(edit exceptions: List<Node>) -> List<Node> {
+  claim every part: Span {
+    held_by(result, part) + held_by(exceptions, part) == held_by(old exceptions, part)
+  }
+
+  var unmarked = List<Node>()
+  for exception in replace(edit exceptions, []) {
+    if is_marked(exception) { exceptions.push(exception) } else { unmarked.push(exception) }
+  }
+
+  unmarked
+}
+
+// Removes the marks in a node, and leaves each exception where it is.
+pub fn unmark(edit node: Node) {
+  claim every part: Span { holders(node, part) == holders(old node, part) }
+
+  if edit node.content is :group(group) and group.members.size == 1 {
+    node = group.members.remove(0)
+  }
+
+  if edit node.content is :group(group) {
+    for edit member in group.members { unmark(edit member) }
+  }
+
+  for edit detail in node.details { unmark(edit detail) }
+  for edit exception in node.exceptions { unmark(edit exception) }
+}
+
+// Moves the exceptions that a none-of group can't have to an all-of group around it.
+pub fn settle(edit node: Node) {
+  claim every part: Span { holders(node, part) == holders(old node, part) }
+
+  if node.content is :none_of(_) {
+    var lifted = List<Node>()
+    lift(edit node, group_start: node.start(), edit lifted)
+    if lifted.is_empty() { return }
+    node = group_of_one(replace(edit node, Node.empty()))
+    node.exceptions = lifted
+    return
+  }
+
+  if edit node.content is :group(group) {
+    for edit member in group.members { settle(edit member) }
+  }
+
+  for edit detail in node.details { settle(edit detail) }
+  for edit exception in node.exceptions { unmark(edit exception) }
+}
+
+// Takes out the exceptions that are marked or come before the group. It looks inside the others,
+// for the tuna of "no meat except (fish, anything but tuna)".
+fn lift(edit node: Node, group_start: Size, edit lifted: List<Node>) {
+  claim every part: Span {
+    holders(node, part) + held_by(lifted, part)
+      == holders(old node, part) + held_by(old lifted, part)
+  }
+
+  if edit node.content is :group(group) {
+    for edit member in group.members { lift(edit member, group_start, edit lifted) }
+  }
+
+  for edit detail in node.details { lift(edit detail, group_start, edit lifted) }
+  for written in replace(edit node.exceptions, []) {
+    var exception = written
+
+    // Only an exception that names nothing starts at 0.
+    if is_marked(exception) or 0 < exception.start() < group_start {
+      unmark(edit exception)
+      lifted.push(exception)
+    } else {
+      lift(edit exception, group_start, edit lifted)
+      node.exceptions.push(exception)
+    }
+  }
+}
+
+fn is_marked(node: Node) -> Bool { node.content is :group(group) and group.members.size == 1 }
+
+fn group_of_one(take member: Node) -> Node {
+  Node { content: :group(Group { kind: :all_of, members: [member], is_stated: false }) }
+}
+
+spec fn held_by(nodes: [Node], part: Span) -> Int { nodes.sum(node => holders(node, part)) }

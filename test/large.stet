@@ -51,6 +51,10 @@ const negated_cases: [NegatedCase] = [
   NegatedCase { start: "either x, ", piece: "no a, ", ruled_out: repeats + 1 },
   NegatedCase { piece: "no: a; ", ruled_out: repeats + 1 },
   NegatedCase { piece: "no a except b, ", ruled_out: repeats },
+  NegatedCase { piece: "a except b, no c, ", ruled_out: 2 * repeats + 1 },
+  NegatedCase { start: "x except ", piece: "both a and no b, ", ruled_out: 2 * repeats + 1 },
+  NegatedCase { piece: "no a, anything but b, ", ruled_out: 2 * repeats + 1 },
+  NegatedCase { start: "no x except: y", piece: "; anything but a, ", ruled_out: repeats + 2 },
   NegatedCase { piece: "a (no b), ", ruled_out: repeats },
   NegatedCase { piece: "a without b, ", ruled_out: repeats + 1 },
   NegatedCase { piece: "either a, b without c or d, ", ruled_out: repeats },
@@ -97,6 +101,9 @@ fn main() -> u8 {
   depth = prose_lists.max_nesting
   nested = "a or (".repeat(depth) + "b, ".repeat(repeats) + ")".repeat(depth)
   if not check("nested brackets", nested, depth + repeats) { passed = false }
+
+  resuming = "a except b, (no c; ".repeat(depth) + "d, ".repeat(repeats) + ")".repeat(depth)
+  if not check("nested exceptions", resuming, depth + repeats) { passed = false }
 
   // Each pair of brackets holds the deepest tree that it can, and the innermost shares an ending.
   deepest = ("either a or both b and ".repeat(depth / 2) + "(").repeat(depth)

@@ -18,22 +18,16 @@ pub fn take_unmarked(edit exceptions: List<Node>) -> List<Node> {
     held_by(result, part) + held_by(exceptions, part) == held_by(old exceptions, part)
   }
 
-  var unmarked = List<Node>()
-  for exception in replace(edit exceptions, []) {
-    if is_marked(exception) { exceptions.push(exception) } else { unmarked.push(exception) }
-  }
-
-  unmarked
+  take_where(edit exceptions, exception => not is_marked(exception))
 }
 
 // Removes the marks in a node, and leaves each exception where it is.
 pub fn unmark(edit node: Node) {
   claim every part: Span { holders(node, part) == holders(old node, part) }
 
-  if edit node.content is :group(group) and group.members.size == 1 {
-    node = group.members.remove(0)
-  }
+  if is_marked(node) and edit node.content is :group(group) { node = group.members.remove(0) }
 
+  // allow(may-not-terminate): it walks a finished tree, whose depth the reader limits.
   if edit node.content is :group(group) {
     for edit member in group.members { unmark(edit member) }
   }
@@ -50,11 +44,13 @@ pub fn settle(edit node: Node) {
     var lifted = List<Node>()
     lift(edit node, group_start: node.start(), edit lifted)
     if lifted.is_empty() { return }
+    for edit exception in lifted { unmark(edit exception) }
     node = group_of_one(replace(edit node, Node.empty()))
     node.exceptions = lifted
     return
   }
 
+  // allow(may-not-terminate): it walks a finished tree, whose depth the reader limits.
   if edit node.content is :group(group) {
     for edit member in group.members { settle(edit member) }
   }
@@ -71,26 +67,43 @@ fn lift(edit node: Node, group_start: Size, edit lifted: List<Node>) {
       == holders(old node, part) + held_by(old lifted, part)
   }
 
-  if edit node.content is :group(group) {
-    for edit member in group.members { lift(edit member, group_start, edit lifted) }
-  }
+  // allow(may-not-terminate): it walks a finished tree, whose depth the reader limits.
+  if edit node.content is :group(group) { lift_all(edit group.members, group_start, edit lifted) }
+  lift_all(edit node.details, group_start, edit lifted)
 
-  for edit detail in node.details { lift(edit detail, group_start, edit lifted) }
-  for written in replace(edit node.exceptions, []) {
-    var exception = written
-
-    // Only an exception that names nothing starts at 0.
-    if is_marked(exception) or 0 < exception.start() < group_start {
-      unmark(edit exception)
-      lifted.push(exception)
-    } else {
-      lift(edit exception, group_start, edit lifted)
-      node.exceptions.push(exception)
-    }
-  }
+  // Only an exception that names nothing starts at 0.
+  found =
+    take_where(edit node.exceptions, other => is_marked(other) or 0 < other.start() < group_start)
+  lift_all(edit node.exceptions, group_start, edit lifted)
+  lifted.append(found)
 }
 
-fn is_marked(node: Node) -> Bool { node.content is :group(group) and group.members.size == 1 }
+fn lift_all(edit nodes: [Node], group_start: Size, edit lifted: List<Node>) {
+  claim every part: Span {
+    held_by(nodes, part) + held_by(lifted, part)
+      == held_by(old nodes, part) + held_by(old lifted, part)
+  }
+
+  for edit node in nodes { lift(edit node, group_start, edit lifted) }
+}
+
+fn take_where(edit nodes: List<Node>, is_taken: pure fn(Node) -> Bool) -> List<Node> {
+  claim every part: Span {
+    held_by(result, part) + held_by(nodes, part) == held_by(old nodes, part)
+  }
+
+  var taken = List<Node>()
+  for node in replace(edit nodes, []) {
+    if is_taken(node) { taken.push(node) } else { nodes.push(node) }
+  }
+
+  taken
+}
+
+fn is_marked(node: Node) -> Bool {
+  has_notes = not node.details.is_empty() or not node.exceptions.is_empty()
+  node.content is :group(group) and group.members.size == 1 and not has_notes
+}
 
 fn group_of_one(take member: Node) -> Node {
   Node { content: :group(Group { kind: :all_of, members: [member], is_stated: false }) }

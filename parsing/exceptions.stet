@@ -65,7 +65,10 @@ pub fn end_of(
 
   // A later item has an exception of its own, as in "fruit except figs, vegetables except leeks".
   // Another word, as in "except nuts, dairy other than butter", makes an exception to this one.
-  if clause.get(end) is some(next) and next.link.is_absent() and not inside.is_empty() {
+  if clause.get(end) is some(next)
+      and next.begins_exception()
+      and next.link.is_absent()
+      and not inside.is_empty() {
     if not (are_alike and have_same_word(clause[start], next)) { return end }
     if stands_alone(clause[end - 1], after: clause[start..end - 1], phrase) { return end - 1 }
   }

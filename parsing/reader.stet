@@ -151,16 +151,14 @@ fn read_clause(source: Source, clause: [Term], scope: Scope, edit choices: Choic
       at = end
       if at < clause.size and clause[at].begins_exception() { continue }
 
-      if follows_negation {
-        except_negated(edit operands[operands.size - 1].node, apart.take_unmarked(edit pending))
+      if operands.is_empty() {
+        notes.exceptions.append(replace(edit pending, []))
+        continue
       }
 
-      if (at < clause.size or items_have_own) and not operands.is_empty() {
-        operands[operands.size - 1].node.exceptions.append(replace(edit pending, []))
-        items_have_own = true
-      } else {
-        notes.exceptions.append(replace(edit pending, []))
-      }
+      if at < clause.size { items_have_own = true }
+      edit last = operands[operands.size - 1]
+      place(replace(edit pending, []), edit last, edit notes, follows_negation, items_have_own)
     } else if clause[at].negation is some(negation) {
       // allow(slow-guard): it looks at one or two tokens.
       operands.push(read_negation(source, clause[at..at + negation.size], negation, edit choices))
@@ -176,6 +174,34 @@ fn read_clause(source: Source, clause: [Term], scope: Scope, edit choices: Choic
   var node = join_terms(source, operands, scope, edit choices)
   node.add_notes(notes)
   node
+}
+
+// Gives the exceptions after an operand to its none-of group, or else to it or its clause's notes.
+fn place(
+  take excepted: List<Node>,
+  edit last: Operand,
+  edit notes: Node,
+  is_negation: Bool,
+  items_have_own: Bool,
+) {
+  claim every part: Span {
+    is_held = (old excepted).sum(exception => holders(exception, part)) > 0
+    if is_held or (old last).keeps(part) or holders(old notes, part) > 0 {
+      last.keeps(part) or holders(notes, part) > 0
+    }
+  }
+
+  claim notes.content == old notes.content
+
+  if is_negation {
+    except_negated(edit last.node, apart.take_unmarked(edit excepted))
+  }
+
+  if items_have_own {
+    last.node.exceptions.append(excepted)
+  } else {
+    notes.exceptions.append(excepted)
+  }
 }
 
 // Gives exceptions to the none-of group that a node ends with, which is a detail or the node

@@ -23,7 +23,7 @@
 - A conjunction that isn't in the last segment before `, and`, `, or` or the end stays within its own commas. `a, b and c, or d` may have three options or two, so both come back as rivals. So do both readings of `eggs and toast, tea or coffee`.
 - An "except" counts even if it touches a dash, a colon or a quoted passage, comes right after a dot or a `*`, or has a comma after it, as in `daily except, of course, Sundays`. So `accept, except, expect` leaves out "expect". With a conjunction next, as in `including, excluding, or exempt`, it's text.
 - An exception that has a colon right after its joining word, or that comes first in its brackets, runs to the closing bracket or the end of the phrase. It's grouped as a list of its own, and the list outside never resumes in it. It counts if any item at all comes later, so `(excluding or including VAT)` is an exception. An exception inside it comes back beside it, and ends at a semicolon unless it has a colon too, so `x except: a; b except c; d` is `x except(all(a | b | d) | c)`.
-- Any other exception runs to the next semicolon or closing bracket, so `fruit except figs, and nuts` leaves out nuts. Apart from at a negation (see below), the list resumes only after an exception that commas set off (`weekdays, except holidays, and Saturdays`), or at an item with an exception of its own (`fruit except figs, vegetables except leeks`). That takes the same joining word, in any capitals, in every exception since the list's last item, and "except for" isn't the same as "except". So `everything except nuts, dairy other than butter, eggs other than quail` leaves out eggs. Neither of those applies before the list has had an item in that clause, or at an item that "both", "either" or a hanging hyphen ties to the one before it.
+- Any other exception runs to the next semicolon or closing bracket, so `fruit except figs, and nuts` leaves out nuts. Unless a negation ends it (see below), the list resumes only after an exception that commas set off (`weekdays, except holidays, and Saturdays`), or at an item with an exception of its own (`fruit except figs, vegetables except leeks`). That takes the same joining word, in any capitals, in every exception since the list's last item, and "except for" isn't the same as "except". So `everything except nuts, dairy other than butter, eggs other than quail` leaves out eggs. Neither of those applies before the list has had an item in that clause, or at an item that "both", "either" or a hanging hyphen ties to the one before it.
 - A conjunction with a comma after it is text, unless it isn't in capitals, comes right after an item, and is followed by an aside, as in `tea or, failing that, coffee` and `tea (or, failing that, coffee)`. An aside is words between two commas, with an item after it (not a list in brackets), and with no semicolon or joining word among them, not even "either" or one in brackets. A negating word or a "nor" there is text. It stays at the start of that item's text, and its commas settle no grouping.
 - In `tea or coffee, milk or sugar`, the last conjunction repeats an earlier one, so it doesn't decide what the commas mean.
 - Known names that overlap are all kept whole, so they end up in one item. A name matches only whole words.
@@ -52,6 +52,6 @@
 - Nor does it pass the last conjunction that an earlier "either" or "both", still waiting for one, could take. Commas inside the group don't hinder that pair. A conjunction that a later "either" or "both" takes isn't one that it could, and "or similar" is one only if there's no other.
 - Without a colon it may end sooner, at a comma or an "and", but never before its last "nor", inside a pair that begins within it, or between items that share words. One that begins an item never ends before its last "or" or "or similar". Each end is a rival, the longest first, and what follows it is the list's own. No rival negates an item that the first one doesn't, so `no nuts, tea without: milk; sugar` has an extra first rival that passes the semicolon.
 - A none-of group is flat, even with one member, and even over brackets. Its items keep their spans, details and shared words, but nothing is shared across a negating word.
-- An "etc." or an exception right after the group's last item belongs to the group, even in brackets, apart from the exceptions in the next rule. An exception in an earlier item's brackets stays with that item and doesn't end the negation, and one with a clause to itself still belongs to the whole list.
+- An "etc." or an exception right after the group's last item belongs to the group, even in brackets, unless the next rule says otherwise. An exception in an earlier item's brackets stays with that item and doesn't end the negation, and one with a clause to itself still belongs to the whole list.
 - An exception with "anything but", "everything but" or "all but" right after a comma or a semicolon never belongs to a none-of group, unless it's in a negated item's brackets. Nor does any exception inside that one, or one that's written before the group's first item. It belongs where it would if the group were an ordinary item. If that's the group itself, or somewhere in an exception to it, it goes on an all-of group that isn't stated and has the none-of group as its only member. The group keeps its other exceptions, so `no nuts, anything but pork; except pecans` is `all(none(nuts) except(pecans)) except(pork)`.
 - A reading rules out every item in a none-of group or an exception, with their details, in written order. An exception to something negated is neither included nor ruled out.

@@ -126,11 +126,11 @@ These are proved, for every phrase that `parse` accepts:
 | 4 | An ambiguous result has at least one reading, and no more than your limit. If it says that there are more, it has exactly your limit, and otherwise it has at least two. | |
 | 4 | The parser goes through the choices that it meets in order, and returns a reading for each combination. A result is settled, or says that there are no more, only when they have run out. | That those choices give every grouping, and none twice, is only tested. |
 | 5 | The step that arranges items into groups neither loses one nor repeats one. | It's only tested that every word reaches that step once, and that an item's text is what its spans point to. |
-| 6 | An exception with a colon, or first in its brackets, takes the whole rest of its clause. Any other ends before its clause does only at another exception, at a comma and conjunction after one that commas set off, or at an item that has its own with the same joining word. | Finding each "except", its colon and which word it is are only tested. So is that such a clause reaches past semicolons, that an exception doesn't end inside a pair, and that its items stay out of `items()`. |
+| 6 | An exception with a colon, or first in its brackets, takes the whole rest of its clause. Any other ends before its clause does only at another exception, at a negation that was found to end it, at a comma and conjunction after one that commas set off, or at an item that has its own with the same joining word. It never passes such a negation. | Finding each "except", its colon, which word it is and which negations end it are only tested. So is that such a clause reaches past semicolons, that an exception doesn't end inside a pair, and that its items stay out of `items()`. |
 | 7 | In every reading, the `shared` spans of all the items, with those in details and exceptions, add up to at most 100 times the phrase's bytes. The step that measures a reading refuses it only if they add up to more. | That an item's text borrows just its `shared` span is only tested. |
 | 8 | The step that finds how far a negation can go never enters an exception, and passes a semicolon only after a colon, when nothing but an exception stops it. The step that finds earlier ends offers them longest first, and only at a comma or an "and" that's past the last "nor", and for a negation that begins its item, past the last "or". | Rule 8 itself is only tested. So are finding each negating word and "nor", the other things that stop a negation or tie its items, that no end is missed, and what `items()` and `ruled_out()` list. |
 
-No proof says that a phrase is accepted, or that it's divided where it should be. Those are tested, along with all of rules 3 and 9:
+No proof says that a phrase is accepted, or that it's divided where it should be. Those are tested, along with all of rules 3, 9, 10 and 11:
 - **Rules 1 and 2.** Passages in every style of mark, names made of joining words and punctuation, and numbers in several scripts are each put in 20 surroundings. Passages are also put inside each other and side by side, and given words that end in apostrophes.
 - **Rule 3.** Up to seven clauses with `;`, `; and` and `; or` are compared with a model. Generated clauses, with exceptions and stray words, have to be read just as they are alone.
 - **Rule 4.** A model makes every tree and keeps those that the rules allow. It's compared with every list of up to six items with commas and conjunctions, of up to five with "either" and "both" as well, and with generated ones of up to nine. A list in brackets has to be read just as it is alone. An "or similar" before a comma or at the end has to group a list as one more item would. Only examples would show a missing rival with other endings. The model is also compared with every list of up to five items that share endings, beginnings or both, and of up to four with "either" and "both". An aside has to leave a list's groupings as they are.
@@ -138,6 +138,8 @@ No proof says that a phrase is accepted, or that it's divided where it should be
 - **Rule 6.** A model says which items are included, for every phrase of up to six items with eleven kinds of link and exception between them, and for generated ones of up to 13. Every word for "except" is tried with punctuation around it, and items that a pair or a hyphen ties have to be included or left out together. Every pair of such words is tried too. Generated lists after "except:" and inside "(except ...)" have to be left out whole, and those with no exception of their own have to be grouped as they are alone.
 - **Rule 7.** Generated phrases with many long endings and beginnings are tried on both sides of the limit.
 - **Rules 8 and 9.** A model gives the rivals, in order, for every phrase of up to four items with seven kinds of link and four of negation, of up to five after "either", and for generated ones of up to seven. Generated phrases with pairs, brackets, hyphens and stray words check that no rival negates what the first includes, that no item is lost and that no rival comes twice. Those in which nothing negates have to be read as they are with a table that has no negating words. Nine negations are put among such phrases, and what they must reach is never included.
+- **Rule 10.** That model also ends exceptions at negations. Eight negations are put after generated exceptions, with pairs, brackets and other exceptions in them. No reading may include the exception's items, and each has to rule out what the negation must reach.
+- **Rule 11.** "Anything but" is put after generated phrases in seven surroundings, and other exceptions are put before negations. What they except has to be ruled out in every reading, and on no none-of group. Lists with five kinds of negation have to be read as they are with an ordinary item in its place.
 - **Size.** test/large.stet parses phrases of up to three megabytes, and prints their times, which are about a second at most. Phrases in which 12,500 items borrow from one long item have to be read or refused within a second. Every rival costs one more pass and one more tree, with its own copy of the shared text.
 
 Indexes and sums that aren't proved are checked at run time.

@@ -141,11 +141,6 @@ fn read_clause(source: Source, clause: [Term], scope: Scope, edit choices: Choic
         first == at or (are_alike and exceptions.have_same_word(clause[first], clause[at]))
       stands_apart = clause[at].stands_apart or (first != at and stands_apart)
       end = exceptions.end_of(clause, at, follows_item: first > 0, are_alike, source.phrase)
-      prove every part: Span {
-        if any_holds(clause[..end], part) {
-          any_holds(clause[..at], part) or any_holds(clause[at..end], part)
-        }
-      }
 
       pending.append(read_exception(source, clause[at..end], stands_apart, edit choices))
       at = end

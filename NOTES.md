@@ -1,8 +1,8 @@
 # Notes
 
 ## Open questions about the spec
-- **Where does the tuna of `no meat except (fish, anything but tuna)` belong?** It's moved out, to give `all(none(meat) except(fish)) except(tuna)`. After an ordinary item it would stay on the fish, but there it would be in neither list, against rule 11.
-- **Does a negation end an exception at the edge of a pair?** It does: only a pair that begins within the exception, before that item, stops it. So `both tea except green and no milk` rules out milk, and `anything except pork, either no nuts or no eggs` rules out nuts and eggs.
+- **Does an "except" or a "without" that ends its line take all the lines after it?** It does, as if it had a colon, so `anything except\nnuts\ndairy` leaves out both. With a semicolon for each line break, both would be included, against rule 6. It could take just the next line instead.
+- **Should `tea or\ncoffee` be a choice?** It's read as `tea or; coffee` is, which gives `all(tea or | coffee)`. A conjunction that ends a line joins the next one only in an exception or a negation, where rules 6 and 8 need it to.
 
 ## Rules that must always hold
 1. A known name or a quoted passage is never split.
@@ -16,6 +16,8 @@
 9. A phrase with no negating word is read just as it is with a table that has none.
 10. Where a negation ends an exception, no reading includes the exception's items, and every reading rules out what the negation must reach.
 11. Outside a negated item's brackets, what I except with "anything but" after a comma or a semicolon is ruled out, whatever negation comes before it.
+12. Plain items written one to a line give the same reading with bullets as without, whichever kind of line break I use.
+13. A phrase with no line break and no bullet is read just as it was before lines were divided.
 
 ## Other rules
 - A joining word has to stand apart, so `R&D` and `rock-and-roll` are single items. One with nothing to join is text, as `OR` is in `WA, OR, and CA`. After a comma, `OR` is a conjunction if anything follows that it could join, whatever its capitals.
@@ -30,20 +32,29 @@
 - A quoted item keeps its quotation marks. The marks are `" "`, `' '`, `“ ”`, `‘ ’`, `„ “`, `« »`, `‹ ›`, `「 」` and `『 』`, and no others protect anything. A `"` after a digit opens nothing, and a single mark is an apostrophe if it has no partner, doesn't touch its passage, or begins a decade such as `'80s`. Passages can hold others: a straight mark at the start of a word opens one if every mark then gets closed. But `„ “` and `“ ”` inside each other are refused as unclosed. `"Emma," "Dune"` is two items, and the first keeps its comma.
 - A single mark with a space after it may be an apostrophe, so its passage goes on to a later closing mark that's no more likely to be one. A mark after "s" or a lone "n" is likeliest, and then one after "in" or a digit. So `'Singin' in the Dark, Live'` is one item, and `'Emma' DVD, kids' books` is two. The marks of `'n'` quote nothing.
 - Brackets that hold no list, or that have more of the item after them, stay in the item's text. A closing bracket that closes nothing is text. `tea (or coffee)` is a choice of two.
-- "Etc." and its like count only where an item could end, so `or similar devices` is an item, and so is the "etc." of `tea, etc. without sugar`. They take any dots, `!` and `?` after them. A full stop that ends the phrase is dropped, unless it's in a known name or ends initials such as `U.S.`.
+- "Etc." and its like count only where an item could end, so `or similar devices` is an item, and so is the "etc." of `tea, etc. without sugar`. They take any dots, `!` and `?` after them. A full stop that ends the phrase or a line is dropped, unless it's in a known name or ends initials such as `U.S.`.
 - "Or similar" and "and so on" group the commas before them as a conjunction and one more item would, so `GPS, Focus or similar, insurance` is all-of. With a comma before it, such an ending settles the bare commas that lead up to it. With a conjunction right after it, it says nothing about them.
 - An exception at the end of a clause belongs to the whole clause, and one that has a clause to itself belongs to the whole list. One in brackets or in the middle belongs to the item before it, and then so does the clause's last. `Except Sundays` alone is an empty group with an exception.
 - "Anything but", "everything but" and "all but" mean "except", so `nuts, all but cashews` has one item. After a conjunction their first word is an item too, as in `vegan or anything but pork`.
 - A hanging hyphen takes everything from the next full item's first hyphen onward, if that's at most one word later than its own. The hyphens of "out-of" and of numbers such as "twenty-five" don't count. But if that item begins with another prefix of the same family and a letter, the ending starts there, as in `in- or outdoor-friendly`. If no ending is found, the item stays as written, with its hyphen. A doubtful ending is restored all the same. Nothing is shared without a hyphen, or across a semicolon or an "except".
 - Items that share a full item's ending or its beginning stay together with it in one group, whose commas stand for their conjunction. If they have both "and" and "or" between them, or neither, they're grouped as any other items are, so one rival of `fees and short- and medium- or long-term` groups fees with just the first two. A pair that takes in only some of them can part them, as in `pre- or both post-sale and parts`.
 - "Either" and "both" count only at the start of an item, and only if their "or" or "and" follows, or a list in brackets, so `either (tea, coffee)` is one-of. Otherwise they stay in the item's text. A pair can't cross a semicolon or another pair, "both" can't pass a comma before the one at its "and", and of two opening words on one item only the first counts. In `either a or b and either c or d`, the second pair ends the first, unless b and c share words.
-- Empty places between commas are skipped, and a line break is only whitespace.
+- Empty places between commas are skipped.
+
+### Lines
+Here `\n` is a line break, which is a line feed, a carriage return, or the two together.
+- A line break divides as a semicolon does, in brackets too, and what these notes say of semicolons goes for it. No joining word or set phrase runs across one. Blank lines are skipped, and indentation means nothing.
+- A bullet is a `-`, `*` or `•` that comes first on its line, even the first line, and has a space or a tab after it. It isn't part of its item, though spans count its bytes.
+- Rule 1 comes first, even before rule 12. A known name or a quoted passage keeps its line breaks, and any bullets and full stops in it. So with the name "New York", `New\nYork` is one item. "Twenty-five" and "out-of" aren't known names unless I give them, so `- twenty\n- five` is two.
+- Rules 6 and 8 come first too. A word for "except", or one like "without", that ends its line counts as having a colon if the next line begins with an item. So does an "except" with just a comma after it. "No", "not", "never" and "neither" need a real colon, so `no:\nnuts` is a negation, and `yes\nno\nmaybe` is three items.
+- An exception or a negation also goes on to the next line's item if its own line ends in a conjunction, as in `no nuts or\ndairy`. A negation goes on at a "nor" on either side of the break.
+- Where a line goes on in either way, the break is only whitespace. If the word turns out to be text, as "without" is in a none-of group, its item has the break in it, and any bullet. So does an item with the break in brackets that stay in its text.
 
 ### Negations
 - "No", "not", "never" and "neither" negate at the start of an item, and the none-of group stands in the list as one item would. "Without", "with no", "but no", "but never" and "free from" do that too, and after an item's words they make the group a detail of that item.
 - A negating word has to stand apart, with an item next. Otherwise it's text, as it is inside a none-of group, an aside, or an exception that it doesn't end. Brackets are an item unless they name nothing or begin with a conjunction, so `no (or maybe)` is a choice. "But not" and "not including" are exceptions, even in `fruit but not only apples`, which leaves out "only apples".
 - An exception ends, along with any inside it, at a later item that begins with a negation, if a comma or an "and" comes just before that item, and no "or". The list resumes there, even in a clause that begins with the exception, which then belongs to that clause. The negation may be in brackets, or after an aside, an "either" or a "both", as in `anything except pork, either no nuts or no eggs`.
-- No negation ends an exception inside a pair that begins within it, after "except:" or inside "(except ...)". Nor does one end an exception that's in the brackets of an excepted or negated item.
+- No negation ends an exception inside a pair that begins within it, before that item, so one does in `both tea except green and no milk`. None does after "except:" or inside "(except ...)". Nor does one end an exception that's in the brackets of an excepted or negated item.
 - An item starts after an "either" or "both" whose conjunction comes later in the clause. It also starts after an aside, which then holds the group as its detail.
 - "Nor" joins items within a negation, and is text elsewhere. The item after it is always in the group, even if it has a negating word. With a comma after it, it takes in the next two, so `neither tea nor, of course, coffee` has three members.
 - "No more than", "no less than", "no later than", "no preference", "not only", "not sure", "not applicable" and "with or without" are text, even where they overlap "with no" or "but no", as in `tea with no more than two sugars`.
@@ -53,5 +64,5 @@
 - Without a colon it may end sooner, at a comma or an "and", but never before its last "nor", inside a pair that begins within it, or between items that share words. One that begins an item never ends before its last "or" or "or similar". Each end is a rival, the longest first, and what follows it is the list's own. No rival negates an item that the first one doesn't, so `no nuts, tea without: milk; sugar` has an extra first rival that passes the semicolon.
 - A none-of group is flat, even with one member, and even over brackets. Its items keep their spans, details and shared words, but nothing is shared across a negating word.
 - An "etc." or an exception right after the group's last item belongs to the group, even in brackets, unless the next rule says otherwise. An exception in an earlier item's brackets stays with that item and doesn't end the negation, and one with a clause to itself still belongs to the whole list.
-- An exception with "anything but", "everything but" or "all but" right after a comma or a semicolon never belongs to a none-of group, unless it's in a negated item's brackets. Nor does any exception inside that one, or one that's written before the group's first item. It belongs where it would if the group were an ordinary item. If that's the group itself, or somewhere in an exception to it, it goes on an all-of group that isn't stated and has the none-of group as its only member. The group keeps its other exceptions, so `no nuts, anything but pork; except pecans` is `all(none(nuts) except(pecans)) except(pork)`.
+- An exception with "anything but", "everything but" or "all but" right after a comma or a semicolon never belongs to a none-of group, unless it's in a negated item's brackets. Nor does any exception inside that one, or one that's written before the group's first item. It belongs where it would if the group were an ordinary item. If that's the group itself, or somewhere in an exception to it, it goes on an all-of group that isn't stated and has the none-of group as its only member. The group keeps its other exceptions, so `no nuts, anything but pork; except pecans` is `all(none(nuts) except(pecans)) except(pork)`, and `no meat except (fish, anything but tuna)` is `all(none(meat) except(fish)) except(tuna)`.
 - A reading rules out every item in a none-of group or an exception, with their details, in written order. An exception to something negated is neither included nor ruled out.

@@ -7,6 +7,9 @@ import ./tree { Span }
 // have the same key if they differ only in case or in how they were typed.
 pub data Piece { span: Span, key: Text }
 
+// The key of a piece that `lines.mark` adds.
+pub const line_break = "\n"
+
 pub spec fn are_in_order(all: [Piece]) -> Bool {
   every at, piece in all {
     piece.span.start < piece.span.end
@@ -98,7 +101,9 @@ pub fn is_numeral(char: Char) -> Bool {
   unicode.category(char) is :decimal_number | :letter_number | :other_number
 }
 
-pub fn Piece.is_punctuation(self) -> Bool { @key is "," | ";" | "(" | ")" | "[" | "]" | "\{" | "}" }
+pub fn Piece.is_punctuation(self) -> Bool {
+  @key is "," | ";" | "(" | ")" | "[" | "]" | "\{" | "}" or @key == line_break
+}
 
 fn keys(text: Str) -> List<Text> { split(text).map(piece => piece.key) }
 

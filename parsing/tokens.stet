@@ -2,7 +2,8 @@
 
 import unicode
 import ./errors { ParseError, max_nesting }
-import ./pieces { Piece }
+import ./lines
+import ./pieces { Piece, line_break }
 import ./protection { is_covered }
 import ./quotes
 import ./tree { Span }
@@ -73,8 +74,9 @@ pub fn scan(phrase: Str, vocabulary: Vocabulary) -> Source {
     }
   }
 
-  all = pieces.split(phrase)
-  is_protected = protection.find(phrase, all, vocabulary)
+  written = pieces.split(phrase)
+  is_protected = protection.find(phrase, written, vocabulary)
+  all = lines.mark(written, phrase, is_protected)
   scanner = Scanner { pieces: all, is_protected, vocabulary }
   var tokens = List<Token>(), open = List<OpenBracket>(), at = 0
   while at < all.size {
@@ -192,7 +194,7 @@ fn Scanner.symbol_at(self, at: Size) -> (Symbol, Size) {
 
   if not @is_free(at, 1) { return (:text, @protected_size(at)) }
   if @pieces[at].key == "," { return (:comma, 1) }
-  if @pieces[at].key == ";" { return (:semicolon, 1) }
+  if @pieces[at].key == ";" or @pieces[at].key == line_break { return (:semicolon, 1) }
   for found in reverse @vocabulary.words.matches(@pieces[at..]) {
     end = @end_of_word(found.value, at, at + found.size) else continue
     if not @is_free(at, end - at) { continue }
@@ -303,10 +305,11 @@ fn Scanner.is_item_end(self, at: Size) -> Bool {
       .any(found => not found.value.is_for_negation() and @is_break(@skip_stops(at + found.size)))
 }
 
-// Whether this piece is a full stop that ends the phrase, and not the last dot of "U.S.".
+// Whether this piece is a full stop that ends a line, and not the last dot of "U.S.".
 fn Scanner.is_full_stop(self, at: Size) -> Bool {
-  if at != @pieces.size - 1 or @pieces[at].key != "." or not @is_free(at, 1) { return false }
-  not (@pieces is [.., dot, initial, _]
+  if @pieces[at].key != "." or not @is_free(at, 1) { return false }
+  if @pieces.get(at + 1) is some(next) and next.key != line_break { return false }
+  not (@pieces[..at + 1] is [.., dot, initial, _]
     and dot.key == "."
     and dot.span.end == initial.span.start
     and initial.key.char_count() == 1

@@ -3,6 +3,7 @@
 
 import unicode
 import ./errors { ParseError }
+import ./lines
 import ./pieces { Piece }
 import ./quotes
 import ./tree { Span }
@@ -43,6 +44,7 @@ pub fn find(phrase: Str, all: [Piece], vocabulary: Vocabulary) -> List<Bool> {
     }
 
     if name_at(all, at, vocabulary) is some(name) { cover(edit is_protected, name) }
+    if compound_at(phrase, all, at, vocabulary) is some(span) { cover(edit is_protected, span) }
     if is_in_number(phrase, piece) { cover(edit is_protected, piece.span) }
   }
 
@@ -119,6 +121,13 @@ fn name_at(all: [Piece], at: Size, vocabulary: Vocabulary) -> Span? {
 
   name = try vocabulary.names.matches(all[at..]).last()
   Span { start: all[at].span.start, end: all[at + name.size - 1].span.end }
+}
+
+// One that crosses lines doesn't count, since its hyphen may be a bullet.
+fn compound_at(phrase: Str, all: [Piece], at: Size, vocabulary: Vocabulary) -> Span? {
+  compound = try vocabulary.compounds.matches(all[at..]).last()
+  span = Span { start: all[at].span.start, end: all[at + compound.size - 1].span.end }
+  if lines.find_break(phrase, span) is none { span } else { none }
 }
 
 fn is_in_number(phrase: Str, piece: Piece) -> Bool {

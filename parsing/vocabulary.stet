@@ -91,6 +91,8 @@ pub VocabularyError is Shown {
 pub type Vocabulary {
   internal words: PhraseTable<Role>,
   internal names: PhraseTable<Name>,
+  // These are protected as names are, but only within a line.
+  internal compounds: PhraseTable<Name>,
   prefixes: List<List<Text>>,
 }
 
@@ -114,7 +116,13 @@ pub fn Vocabulary.new(
     every name in names { result.knows(pieces.split(name)) }
   }
 
-  var vocabulary = Vocabulary { words: PhraseTable.new(), names: PhraseTable.new(), prefixes }
+  var vocabulary = Vocabulary {
+    words: PhraseTable.new(),
+    names: PhraseTable.new(),
+    compounds: PhraseTable.new(),
+    prefixes,
+  }
+
   for word in words {
     phrase = pieces.split(word.text)
     if phrase.is_empty() { fail :blank_word }
@@ -138,13 +146,19 @@ pub fn Vocabulary.new(
 pub fn Vocabulary.english(names: [Text] = []) -> Vocabulary {
   claim every name in names { result.knows(pieces.split(name)) }
 
-  Vocabulary.new(english_words, names + english_compounds(), english_prefixes) catch _ {
+  var vocabulary = Vocabulary.new(english_words, names, english_prefixes) catch _ {
     panic("the English table is valid")
   }
+
+  for compound in english_compounds() {
+    _ = vocabulary.compounds.put(pieces.split(compound), Name {})
+  }
+
+  vocabulary
 }
 
-// As known names, these keep "five- or twenty-five-year" from being given the ending "-five-year",
-// and "in- or out-of-state" from being given "-of-state".
+// These keep "five- or twenty-five-year" from being given the ending "-five-year", and "in- or
+// out-of-state" from being given "-of-state".
 fn english_compounds() -> List<Text> {
   tens = ["twenty", "thirty", "forty", "fifty", "sixty", "seventy", "eighty", "ninety"]
   units = ["one", "two", "three", "four", "five", "six", "seven", "eight", "nine"]

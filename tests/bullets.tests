@@ -43,3 +43,10 @@ test "a known name or a quoted passage keeps what looks like a bullet" {
   expect settled("* NSYNC\n* Blur", Vocabulary.english(["*NSYNC"])) == "all(* NSYNC | Blur)"
   expect settled("- Coca\n- Cola", Vocabulary.english(["Coca-Cola"])) == "Coca\n- Cola"
 }
+
+test "a bullet isn't taken for the hyphen of a compound" {
+  expect settled("- twenty\n- five") == "all(twenty | five)"
+  expect settled("- sold out\n- of course") == "all(sold out | of course)"
+  expect settled("- five- or twenty-five-year\n- in- or out-of-state")
+    == "all(one(five-year | twenty-five-year) | one(in-state | out-of-state))"
+}

@@ -7,6 +7,7 @@ import ./pieces { Piece, line_break }
 import ./protection { is_covered }
 import ./quotes
 import ./tree { Span }
+import ./unfinished
 import ./vocabulary { Role, Vocabulary }
 
 pub type Symbol = text | comma | semicolon | word(Role) | brackets(List<Token>)
@@ -19,8 +20,15 @@ pub data Exception {
   runs_to_end: Bool,
 }
 
-// A word for "except" or "no" takes in a colon after it, and then `has_colon` is true.
-pub data Token { symbol: Symbol, span: Span, exception: Exception? = none, has_colon: Bool = false }
+// A word for "except" or "no" takes in a colon after it, and then `has_colon` is true. A line
+// break is a semicolon.
+pub data Token {
+  symbol: Symbol,
+  span: Span,
+  exception: Exception? = none,
+  has_colon: Bool = false,
+  is_line_break: Bool = false,
+}
 
 pub fn Token.is_divider(self) -> Bool { @symbol is :comma | :semicolon }
 
@@ -127,7 +135,7 @@ pub fn scan(phrase: Str, vocabulary: Vocabulary) -> Source {
       at += 1
     } else if is_free and open.last()?.closer == piece.key {
       bracket = open.remove(open.size - 1)
-      inside = tokens.split_off(bracket.first_token)
+      inside = unfinished.join_lines(tokens.split_off(bracket.first_token))
       span = Span { start: bracket.start, end: piece.span.end }
       tokens.push(Token { symbol: :brackets(inside), span })
       at += 1
@@ -157,14 +165,21 @@ pub fn scan(phrase: Str, vocabulary: Vocabulary) -> Source {
       }
 
       has_colon = symbol is :word(_) and all[at + size - 1].key == ":"
-      tokens.push(Token { symbol, span, exception, has_colon })
+      tokens.push(Token {
+        symbol,
+        span,
+        exception,
+        has_colon,
+        is_line_break: piece.key == line_break,
+      })
+
       at += size
     }
   }
 
   if open.last() is some(bracket) { fail ParseError.unclosed_bracket(bracket.start) }
 
-  Source { phrase, vocabulary, is_protected, tokens }
+  Source { phrase, vocabulary, is_protected, tokens: unfinished.join_lines(tokens) }
 }
 
 table closer_of(opener: Str) -> Str? {

@@ -1,0 +1,63 @@
+// Lets an exception or a negation go on past the end of an unfinished line. If that line break
+// divided, the nuts of "anything except\nnuts" would be included.
+
+import ./negations
+import ./tokens { Token }
+
+// Removes the line break after each such line. It doesn't look inside brackets.
+pub fn join_lines(take tokens: List<Token>) -> List<Token> {
+  if not tokens.any(token => token.is_line_break) { return tokens }
+
+  // `word` is the position in `kept` of this clause's last word that excepts or negates.
+  var kept = List<Token>(), word: Size? = none
+  for token in take tokens {
+    if kept.last()?.is_line_break == true {
+      if token.is_line_break { continue }
+      if word is some(at) and goes_on(kept[at..kept.size - 1], token) {
+        _ = kept.pop()
+        if is_heading(kept[at..]) { add_colon(edit kept[at]) }
+      }
+    }
+
+    if kept.last()?.symbol is some(:semicolon) { word = none }
+    if rules_out(token, after: kept) { word = kept.size }
+    kept.push(token)
+  }
+
+  kept
+}
+
+// The "no" of "order no: 5" doesn't, since it isn't at the start of an item.
+fn rules_out(token: Token, after: [Token]) -> Bool {
+  match token.symbol {
+    :word(:excepts | :excepts_from_all | :negates_after_item) => true
+    :word(:negates) => after.last()?.symbol is not some(:text | :brackets(_))
+    else => false
+  }
+}
+
+// `line` is the rest of a line from its word, and `next` is the first token of the next one.
+fn goes_on(line: [Token], next: Token) -> Bool {
+  last = line[line.size - 1]
+  is_negation = negations.is_negating(line[0])
+  if negations.is_nor(next) { return is_negation and line.size > 1 }
+
+  is_unfinished =
+    is_heading(line) or last.symbol is :word(:joins(_)) or (is_negation and negations.is_nor(last))
+  is_item = next.symbol is :text | :brackets(_) | :word(:opens(_)) or negations.is_negating(next)
+  is_unfinished and is_item
+}
+
+// Whether a word has all of its items on later lines. A "no" with no colon is an answer in itself.
+fn is_heading(line: [Token]) -> Bool {
+  match line {
+    [word] => word.has_colon or word.symbol is not :word(:negates)
+    [word, last] => word.exception is not none and last.symbol is :comma
+    else => false
+  }
+}
+
+fn add_colon(edit word: Token) {
+  word.has_colon = true
+  if edit word.exception is some(exception) { exception.runs_to_end = true }
+}

@@ -26,7 +26,13 @@ const cases: [Case] = [
   Case { piece: ". . . ", ending: "x", item_count: 1 },
   Case { piece: "…!", ending: "x", item_count: 1 },
   Case { piece: "etc., ", ending: "x", item_count: 1 },
+  Case { piece: "• dark red.\r\n", ending: "or blue", item_count: repeats + 1 },
+  Case { piece: "- twenty\n- five\n", ending: "x", item_count: 2 * repeats + 1 },
+  Case { piece: "a (b\nc)\n", ending: "x", item_count: repeats + 1 },
+  Case { piece: "- .\n\n", ending: "x", item_count: 1 },
 ]
+
+fn one_line(label: Str) -> Text { label.replace("\n", `\n`).replace("\r", `\r`) }
 
 fn check(label: Str, phrase: Str, item_count: Int) -> Bool {
   vocabulary = Vocabulary.english(["Research and Development"])
@@ -36,7 +42,9 @@ fn check(label: Str, phrase: Str, item_count: Int) -> Bool {
     :ambiguous(rivals) => rivals.readings.map(node => node.items().size)
   }
 
-  Console.print("{label}: {phrase.size} bytes, {counts} items, {Clock.monotonic() - started}")
+  Console.print(
+    "{one_line(label)}: {phrase.size} bytes, {counts} items, {Clock.monotonic() - started}"
+  )
   counts.all(count => count == item_count)
 }
 
@@ -59,6 +67,10 @@ const negated_cases: [NegatedCase] = [
   NegatedCase { piece: "a without b, ", ruled_out: repeats + 1 },
   NegatedCase { piece: "either a, b without c or d, ", ruled_out: repeats },
   NegatedCase { piece: "both a nor b without c and d, ", ruled_out: 3 * repeats },
+  NegatedCase { piece: "- no a\n", ruled_out: repeats },
+  NegatedCase { start: "x except\n", piece: "- a\n", ruled_out: repeats + 1 },
+  NegatedCase { start: "without\n", piece: "- a\n", ruled_out: repeats + 1 },
+  NegatedCase { start: "no ", piece: "a or\n", ruled_out: repeats + 1 },
 ]
 
 fn check_negated(case: NegatedCase) -> Bool {
@@ -70,7 +82,9 @@ fn check_negated(case: NegatedCase) -> Bool {
   }
 
   time = Clock.monotonic() - started
-  Console.print("{case.start}{case.piece}: {phrase.size} bytes, {count} ruled out, {time}")
+  Console.print(
+    "{one_line(case.start + case.piece)}: {phrase.size} bytes, {count} ruled out, {time}"
+  )
   count == case.ruled_out
 }
 

@@ -21,14 +21,16 @@ pub data Exception {
 }
 
 // A word for "except" or "no" takes in a colon after it, and then `has_colon` is true. A line
-// break is a semicolon.
+// break is a semicolon with `ends_line`.
 pub data Token {
   symbol: Symbol,
   span: Span,
   exception: Exception? = none,
   has_colon: Bool = false,
-  is_line_break: Bool = false,
+  ends_line: Bool = false,
 }
+
+pub fn Token.is_line_break(self) -> Bool { @symbol is :semicolon and @ends_line }
 
 pub fn Token.is_divider(self) -> Bool { @symbol is :comma | :semicolon }
 
@@ -165,13 +167,7 @@ pub fn scan(phrase: Str, vocabulary: Vocabulary) -> Source {
       }
 
       has_colon = symbol is :word(_) and all[at + size - 1].key == ":"
-      tokens.push(Token {
-        symbol,
-        span,
-        exception,
-        has_colon,
-        is_line_break: piece.key == line_break,
-      })
+      tokens.push(Token { symbol, span, exception, has_colon, ends_line: piece.key == line_break })
 
       at += size
     }

@@ -2,17 +2,36 @@
 // divided, the nuts of "anything except\nnuts" would be included.
 
 import ./negations
-import ./tokens { Token }
+import ./tokens { Token, are_in_order, hold }
+import ./tree { Span }
 
 // Removes the line break after each such line. It doesn't look inside brackets.
 pub fn join_lines(take tokens: List<Token>) -> List<Token> {
-  if not tokens.any(token => token.is_line_break) { return tokens }
+  claim every part: Span {
+    if hold(old tokens, part) { hold(result, part) }
+  }
+
+  if not tokens.any(Token.is_line_break) { return tokens }
 
   // `word` is the position in `kept` of this clause's last word that excepts or negates.
   var kept = List<Token>(), word: Size? = none
-  for token in take tokens {
-    if kept.last()?.is_line_break == true {
-      if token.is_line_break { continue }
+  for index, token in take tokens {
+    invariant if are_in_order(old tokens) {
+      are_in_order(kept) and every done in kept {
+        every later in (old tokens)[index..] {
+          done.span.start <= later.span.start and done.span.end <= later.span.end
+        }
+      }
+    }
+
+    invariant every part: Span {
+      if (any done in (old tokens)[..index] { done.holds(part) }) {
+        any done in kept { done.holds(part) }
+      }
+    }
+
+    if kept.last() is some(last) and last.is_line_break() {
+      if token.is_line_break() { continue }
       if word is some(at) and goes_on(kept[at..kept.size - 1], token) {
         _ = kept.pop()
         if is_heading(kept[at..]) { add_colon(edit kept[at]) }

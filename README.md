@@ -17,8 +17,12 @@ Splits a list that's written as a phrase, such as a form answer or a catalog fie
 | `burger without onions; fries` | `all(burger details(none(onions)) \| fries)` |
 | `no pets except guide dogs, no smoking` | `all(none(pets) except(guide dogs) \| none(smoking))` |
 | `no nuts, anything but pork` | `all(none(nuts)) except(pork)` |
+| `- vegetarian\n- no nuts` | `all(vegetarian \| none(nuts))` |
+| `anything except\nnuts\ndairy` | `anything except(all(nuts \| dairy))` |
 | `no onions, extra cheese` | Two rivals: `none(onions \| extra cheese)` and `all(none(onions) \| extra cheese)` |
 | `soup and bread or salad` | Two rivals: `one(all(soup \| bread) \| salad)` and `all(soup \| one(bread \| salad))` |
+
+Here `\n` is a line break: a line feed, a carriage return, or both. It divides as a semicolon does, except in a known name or a quoted passage, or where it leaves an exception or a negation unfinished. Blank lines, indentation, a full stop that ends a line, and a bullet (`-`, `*` or `•`, with a space or a tab after it) that begins one are dropped. Spans count the bytes of the phrase as you passed it.
 
 ## Using it
 Add this folder to your project with `stet add DIR text/prose_lists`.
@@ -83,6 +87,12 @@ Without a dictionary, some phrases are left to a guess. An exception is safest a
 
 | Limit | Phrase | What goes wrong | Write instead |
 |-|-|-|-|
+| An item can't go on to a second line. | `dark\nblue` | It's two items. | `dark blue` |
+| Numbering stays in its item's text. | `1. apples\n2. no pears` | The items are "1. apples" and "2. no pears", so nothing is ruled out. | `- apples\n- no pears` |
+| A conjunction that ends a line is text, unless that line has an exception or a negation. | `tea or\ncoffee` | It's all-of, with the item "tea or". | `tea\nor coffee` |
+| A line break ends an exception or a negation wherever a semicolon would, unless its line ends at the word itself, a conjunction or a "nor". | `fruit except these:\nfigs` | Figs are included. So they are in `no nuts,\nfigs` and `no nuts\nor figs`. | `fruit except:\nfigs` |
+| "No" alone on a line is an item. | `no\nnuts` | Nuts are included. | `no:\nnuts` |
+| A known name matches across lines. | `New\nYork`, with that name | It's one item. | `New;\nYork` |
 | Any other exception ends at a semicolon. | `cities except Paris; Rome` | Rome is included. So it is if words come before the colon, as in "except these:". | `cities except: Paris; Rome` |
 | One with a colon never ends early. | `fruit except: figs; greens` | Greens are left out. | `fruit (except figs); greens` |
 | The same word for "except" twice resumes the list. | `everything except nuts, dairy except butter` | Dairy is included. | `everything except: nuts, dairy except butter` |
@@ -108,7 +118,7 @@ Without a dictionary, some phrases are left to a guess. An exception is safest a
 | None is restored without a hyphen. | `red and white wine` | It gives "red". | `red wine and white wine` |
 | `OR` after a comma is a conjunction if it can be. | `WA, OR etc.` | Oregon is lost, as it is before "except" or brackets. | `WA, OR, etc.` or `WA, "OR" etc.` |
 | An apostrophe can look like a closing mark. | `'Singin' the Blues, Greatest Hits'` | The title is split. | `"Singin' the Blues, Greatest Hits"` |
-| A closing mark can look like an apostrophe. | `'Friends' DVDs, kids' books` | It's all one item. | `"Friends" DVDs, kids' books` |
+| A closing mark can look like an apostrophe. | `'Friends' DVDs, kids' books` | It's all one item. So is `'Friends'\nkids' books`. | `"Friends" DVDs, kids' books` |
 | Only the marks in NOTES.md protect a passage. | `”a, b”` or `《a, b》` | The passage is split. Reversed marks, as in `»a, b«`, are refused as unclosed. | `“a, b”` |
 
 `Item.shared` shows that a text was restored, and a known name is never split, whatever marks it has.
@@ -129,6 +139,7 @@ These are proved, for every phrase that `parse` accepts:
 | 6 | An exception with a colon, or first in its brackets, takes the whole rest of its clause. Any other ends before its clause does only at another exception, at a negation that was found to end it, at a comma and conjunction after one that commas set off, or at an item that has its own with the same joining word. It never passes such a negation. | Finding each "except", its colon, which word it is and which negations end it are only tested. So is that such a clause reaches past semicolons, that an exception doesn't end inside a pair, and that its items stay out of `items()`. |
 | 7 | In every reading, the `shared` spans of all the items, with those in details and exceptions, add up to at most 100 times the phrase's bytes. The step that measures a reading refuses it only if they add up to more. | That an item's text borrows just its `shared` span is only tested. |
 | 8 | The step that finds how far a negation can go never enters an exception, and passes a semicolon only after a colon, when nothing but an exception stops it. The step that finds earlier ends offers them longest first, and only at a comma or an "and" that's past the last "nor", and for a negation that begins its item, past the last "or". | Rule 8 itself is only tested. So are finding each negating word and "nor", the other things that stop a negation or tie its items, that no end is missed, and what `items()` and `ruled_out()` list. |
+| 12, 13 | The step that marks lines drops nothing but bullets, and marks a line break only at a line feed or a carriage return. | The rules themselves are only tested. So is that it misses no bullet or line break, and so are full stops and unfinished lines. |
 
 No proof says that a phrase is accepted, or that it's divided where it should be. Those are tested, along with all of rules 3, 9, 10 and 11:
 - **Rules 1 and 2.** Passages in every style of mark, names made of joining words and punctuation, and numbers in several scripts are each put in 20 surroundings. Passages are also put inside each other and side by side, and given words that end in apostrophes.
@@ -140,6 +151,8 @@ No proof says that a phrase is accepted, or that it's divided where it should be
 - **Rules 8 and 9.** A model gives the rivals, in order, for every phrase of up to four items with seven kinds of link and four of negation, of up to five after "either", and for generated ones of up to seven. Generated phrases with pairs, brackets, hyphens and stray words check that no rival negates what the first includes, that no item is lost and that no rival comes twice. Those in which nothing negates have to be read as they are with a table that has no negating words. Nine negations are put among such phrases, and what they must reach is never included.
 - **Rule 10.** That model also ends exceptions at negations. Eight negations are put after generated exceptions, with pairs, brackets and other exceptions in them. No reading may include the exception's items, and each has to rule out what the negation must reach.
 - **Rule 11.** "Anything but" is put after generated phrases in seven surroundings, and other exceptions are put before negations. What they except has to be ruled out in every reading, and on no none-of group. Lists with five kinds of negation have to be read as they are with an ordinary item in its place.
+- **Rule 12, and lines.** Every list of two or three out of 20 plain items is written with and without bullets, with mixed line breaks, and has to give just those items and their spans. Generated lines have to be read as they are with semicolons between them. What an unfinished line rules out is never included, after any such line.
+- **Rule 13.** The tests of the other rules use phrases with no bullets, and nearly all on one line.
 - **Size.** test/large.stet parses phrases of up to three megabytes, and prints their times, which are about a second at most. Phrases in which 12,500 items borrow from one long item have to be read or refused within a second. Every rival costs one more pass and one more tree, with its own copy of the shared text.
 
 Indexes and sums that aren't proved are checked at run time.

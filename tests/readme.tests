@@ -17,6 +17,8 @@ test "the table of phrases" {
   expect settled("no pets except guide dogs, no smoking")
     == "all(none(pets) except(guide dogs) | none(smoking))"
   expect settled("no nuts, anything but pork") == "all(none(nuts)) except(pork)"
+  expect settled("- vegetarian\n- no nuts") == "all(vegetarian | none(nuts))"
+  expect settled("anything except\nnuts\ndairy") == "anything except(all(nuts | dairy))"
   expect readings("no onions, extra cheese")
     == ["none(onions | extra cheese)", "all(none(onions) | extra cheese)"]
   expect readings("soup and bread or salad")
@@ -58,10 +60,27 @@ test "the table of limits" {
   expect settled("'Singin' the Blues, Greatest Hits'") == "all('Singin' the Blues | Greatest Hits')"
   expect settled(`"Singin' the Blues, Greatest Hits"`) == `"Singin' the Blues, Greatest Hits"`
   expect settled("'Friends' DVDs, kids' books") == "'Friends' DVDs, kids' books"
+  expect settled("'Friends'\nkids' books") == "'Friends'\nkids' books"
   expect settled(`"Friends" DVDs, kids' books`) == `all("Friends" DVDs | kids' books)`
   expect settled("”a, b”") == "all(”a | b”)"
   expect settled("《a, b》") == "all(《a | b》)"
   expect settled("»a, b«") fails :unclosed_quote(_)
+}
+
+test "the limits of lines" {
+  expect settled("dark\nblue") == "all(dark | blue)"
+  expect settled("1. apples\n2. no pears") == "all(1. apples | 2. no pears)"
+  expect settled("- apples\n- no pears") == "all(apples | none(pears))"
+  expect settled("tea or\ncoffee") == "all(tea or | coffee)"
+  expect settled("tea\nor coffee") == "one(tea | coffee)"
+  expect settled("fruit except these:\nfigs") == "all(fruit except(these:) | figs)"
+  expect settled("no nuts,\nfigs") == "all(none(nuts) | figs)"
+  expect settled("no nuts\nor figs") == "one(none(nuts) | figs)"
+  expect settled("fruit except:\nfigs") == "fruit except(figs)"
+  expect settled("no\nnuts") == "all(no | nuts)"
+  expect settled("no:\nnuts") == "none(nuts)"
+  expect settled("New\nYork", Vocabulary.english(["New York"])) == "New\nYork"
+  expect settled("New;\nYork", Vocabulary.english(["New York"])) == "all(New | York)"
 }
 
 test "the limits of negations" {

@@ -126,22 +126,29 @@ Without a dictionary, some phrases are left to a guess. An exception is safest a
 ## What's proved, and what's tested
 The numbers are those of the rules in NOTES.md.
 
-These are proved, for every phrase that `parse` accepts:
+These are proved of the answer, for every phrase that `parse` accepts:
 
-| Rule | What's proved | Where the proof stops |
+| Rule | What's proved | What's only tested |
 |-|-|-|
-| 1 | Wherever the words of a name that you gave appear, one item's span holds them all, in every reading. | Which spellings count as the same word is only tested. |
-| 1 | The same goes for every quoted passage that's found. | Finding passages is only tested, and so is that a hanging hyphen borrows no part of a name or a passage. |
-| 2 | Every comma between two of the digits 0 to 9 is inside an item, in every reading. | Finding the digits of other scripts is only tested. |
-| 4 | An ambiguous result has at least one reading, and no more than your limit. If it says that there are more, it has exactly your limit, and otherwise it has at least two. | |
-| 4 | The parser goes through the choices that it meets in order, and returns a reading for each combination. A result is settled, or says that there are no more, only when they have run out. | That those choices give every grouping, and none twice, is only tested. |
-| 5 | The step that arranges items into groups neither loses one nor repeats one. | It's only tested that every word reaches that step once, and that an item's text is what its spans point to. |
-| 6 | An exception with a colon, or first in its brackets, takes the whole rest of its clause. Any other ends before its clause does only at another exception, at a negation that was found to end it, at a comma and conjunction after one that commas set off, or at an item that has its own with the same joining word. It never passes such a negation. | Finding each "except", its colon, which word it is and which negations end it are only tested. So is that such a clause reaches past semicolons, that an exception doesn't end inside a pair, and that its items stay out of `items()`. |
-| 7 | In every reading, the `shared` spans of all the items, with those in details and exceptions, add up to at most 100 times the phrase's bytes. The step that measures a reading refuses it only if they add up to more. | That an item's text borrows just its `shared` span is only tested. |
-| 8 | The step that finds how far a negation can go never enters an exception, and passes a semicolon only after a colon, when nothing but an exception stops it. The step that finds earlier ends offers them longest first, and only at a comma or an "and" that's past the last "nor", and for a negation that begins its item, past the last "or". | Rule 8 itself is only tested. So are finding each negating word and "nor", the other things that stop a negation or tie its items, that no end is missed, and what `items()` and `ruled_out()` list. |
-| 12, 13 | The step that marks lines drops nothing but bullets, and marks a line break only at a line feed or a carriage return. | The rules themselves are only tested. So is that it misses no bullet or line break, and so are full stops and unfinished lines. |
+| 1 | A name that you gave is never split: in every reading, one item's span holds all of it. | Finding where words begin and end, and which spellings count as the same. A name with a bullet between its words isn't found. |
+| 1 | Nor is a quoted passage, once it has been found. | Finding passages, and that a hanging hyphen borrows no part of a name or a passage. |
+| 2 | A comma between two of the digits 0 to 9 is inside an item, in every reading. | Finding the digits of other scripts. |
+| 4 | An ambiguous result has no more readings than your limit. If it says that there are more, it has exactly your limit, and otherwise it has at least two. | |
+| 4 | Each reading that the parser finds is returned, unless you're told that there are more. | That it finds every grouping, and none twice. So it isn't proved that a settled phrase has only one. |
+| 7 | In every reading, the `shared` spans of all the items, even those in details and exceptions, add up to at most 100 times the phrase's bytes. | That an item's text borrows just its `shared` span. |
 
-No proof says that a phrase is accepted, or that it's divided where it should be. Those are tested, along with all of rules 3, 9, 10 and 11:
+The other proofs each cover one step of the parser. What that step is given, and what's done with its answer, are only tested. **So it isn't proved that what you except or negate stays out of `items()`, or is in `ruled_out()`.**
+
+| Rule | The step | What's proved of it | What's only tested |
+|-|-|-|-|
+| 5 | Grouping items | No item is lost or repeated. | That every word is in one item or is a joining word, and that an item's text is what its spans point to. |
+| 6 | Ending an exception | One with a colon, or first in its brackets, takes the rest of its clause. Any other stops at the next exception, at a negation that ends it, or at its clause's end. It stops sooner only if commas set it off, or at an item that has its own exception with the same word. | Finding each "except", its colon and the negations that end it. That one with a colon, or first in its brackets, goes past semicolons, and that none ends inside a pair such as "both ... and". |
+| 7 | Measuring what's shared | A reading is refused only if it's over the limit. | |
+| 8 | Finding how far a negation can go | It never enters an exception. With a colon, nothing else stops it. Without one, it stays in its clause. | Finding each negating word, and that one with no colon goes far enough. |
+| 8 | Offering earlier ends as rivals | They come longest first, and only at a comma or an "and". Each is past the last "nor", and past the last "or" if the negation begins its item. | Finding each "nor", that no end is missed, and that none parts a pair or items that share words. |
+| 12, 13 | Marking lines | Only bullets are dropped, and a line break is marked only at a line feed or a carriage return. | That no bullet or line break is missed, and what happens to full stops and unfinished lines. |
+
+No proof says that a phrase is accepted, or that it's divided where it should be. Nor does any cover rules 3, 9, 10 and 11. These are the tests, and REVIEWS.md has the bugs that they're known to miss:
 - **Rules 1 and 2.** Passages in every style of mark, names made of joining words and punctuation, and numbers in several scripts are each put in 20 surroundings. Passages are also put inside each other and side by side, and given words that end in apostrophes.
 - **Rule 3.** Up to seven clauses with `;`, `; and` and `; or` are compared with a model. Generated clauses, with exceptions and stray words, have to be read just as they are alone.
 - **Rule 4.** A model makes every tree and keeps those that the rules allow. It's compared with every list of up to six items with commas and conjunctions, of up to five with "either" and "both" as well, and with generated ones of up to nine. A list in brackets has to be read just as it is alone. An "or similar" before a comma or at the end has to group a list as one more item would. Only examples would show a missing rival with other endings. The model is also compared with every list of up to five items that share endings, beginnings or both, and of up to four with "either" and "both". An aside has to leave a list's groupings as they are.

@@ -132,7 +132,7 @@ fn Survey.find_partners(self, kind: Kind) -> List<Bool> {
 
 // Returns the position of the first term that the negation at `start` can't reach, pairs aside.
 fn Survey.stop(self, start: Size, word: Word) -> Size {
-  require start < @list.size
+  require start < @list.size == @is_excepted.size
   claim start < result <= @list.size
 
   // It never enters an exception. With a colon nothing else stops it, and any other stays in its
@@ -142,6 +142,13 @@ fn Survey.stop(self, start: Size, word: Word) -> Size {
   }
 
   claim if word.has_colon { result == @list.size or @is_excepted[result] }
+
+  // Whatever it leaves after a colon is in an exception, until a negation ends one.
+  claim if word.has_colon {
+    every at in result..@list.size {
+      @is_excepted[at] or any resumed in result..=at { @list[resumed].ends_exception }
+    }
+  }
 
   var end = start + 1
   while end < @list.size and not @is_excepted[end] and not @stops_before(end, word) { end += 1 }

@@ -3,6 +3,7 @@
 ## Open questions about the spec
 - **Does an "except" or a "without" that ends its line take all the lines after it?** It does, as if it had a colon, so `anything except\nnuts\ndairy` leaves out both. With a semicolon for each line break, both would be included, against rule 6. It could take just the next line instead.
 - **Should `tea or\ncoffee` be a choice?** It's read as `tea or; coffee` is, which gives `all(tea or | coffee)`. A conjunction that ends a line joins the next one only in an exception or a negation, where rules 6 and 8 need it to.
+- **Should a "no" after a semicolon or a line break end a "free from:" list that has had an exception?** It doesn't, since the semicolon has already ended the exception. So `free from: dairy except butter; no nuts` rules out an item "no nuts", as `free from: dairy; no nuts` does. Ending the list there would rule out "nuts", but include the items after them.
 
 ## Rules that must always hold
 1. A known name or a quoted passage is never split.
@@ -17,7 +18,8 @@
 10. Where a negation ends an exception, no reading includes the exception's items, and every reading rules out what the negation must reach.
 11. Outside a negated item's brackets, what I except with "anything but" after a comma or a semicolon is ruled out, whatever negation comes before it.
 12. Plain items written one to a line give the same reading with bullets as without, whichever kind of line break I use.
-13. A phrase with no line break and no bullet is read just as it was before lines were divided.
+13. A phrase with no line break and no bullet is read just as it was before lines were divided, unless it has an exception in a negation with a colon.
+14. Unless another negation follows, an exception in a "free from:" list never makes a later item included.
 
 ## Other rules
 - A joining word has to stand apart, so `R&D` and `rock-and-roll` are single items. One with nothing to join is text, as `OR` is in `WA, OR, and CA`. After a comma, `OR` is a conjunction if anything follows that it could join, whatever its capitals.
@@ -58,11 +60,11 @@ Here `\n` is a line break, which is a line feed, a carriage return, or the two t
 - An item starts after an "either" or "both" whose conjunction comes later in the clause. It also starts after an aside, which then holds the group as its detail.
 - "Nor" joins items within a negation, and is text elsewhere. The item after it is always in the group, even if it has a negating word. With a comma after it, it takes in the next two, so `neither tea nor, of course, coffee` has three members.
 - "No more than", "no less than", "no later than", "no preference", "not only", "not sure", "not applicable" and "with or without" are text, even where they overlap "with no" or "but no", as in `tea with no more than two sugars`.
-- With a colon right after its word, a negation runs to the closing bracket, the end of the phrase or an exception.
+- With a colon right after its word, a negation runs to the closing bracket or the end of the phrase. It goes on when an exception in it ends, unless another negation ends that exception. The exception then stays with the item before it, even if it has a clause to itself. One that rule 11 covers goes to the item that the group is a detail of, or else to an all-of group around it.
 - Any other reaches at most to a semicolon, a closing bracket, an exception, or the next item that begins with a negation, even in brackets. One that follows an item's words also stops at the next item that has any negation, as `fries (no salt)` does.
 - Nor does it pass the last conjunction that an earlier "either" or "both", still waiting for one, could take. Commas inside the group don't hinder that pair. A conjunction that a later "either" or "both" takes isn't one that it could, and "or similar" is one only if there's no other.
 - Without a colon it may end sooner, at a comma or an "and", but never before its last "nor", inside a pair that begins within it, or between items that share words. One that begins an item never ends before its last "or" or "or similar". Each end is a rival, the longest first, and what follows it is the list's own. No rival negates an item that the first one doesn't, so `no nuts, tea without: milk; sugar` has an extra first rival that passes the semicolon.
 - A none-of group is flat, even with one member, and even over brackets. Its items keep their spans, details and shared words, but nothing is shared across a negating word.
-- An "etc." or an exception right after the group's last item belongs to the group, even in brackets, unless the next rule says otherwise. An exception in an earlier item's brackets stays with that item and doesn't end the negation, and one with a clause to itself still belongs to the whole list.
+- An "etc." or an exception right after the group's last item belongs to the group, even in brackets, unless the next rule says otherwise. An exception in an earlier item's brackets stays with that item and doesn't end the negation, and one with a clause to itself after the group still belongs to the whole list.
 - An exception with "anything but", "everything but" or "all but" right after a comma or a semicolon never belongs to a none-of group, unless it's in a negated item's brackets. Nor does any exception inside that one, or one that's written before the group's first item. It belongs where it would if the group were an ordinary item. If that's the group itself, or somewhere in an exception to it, it goes on an all-of group that isn't stated and has the none-of group as its only member. The group keeps its other exceptions, so `no nuts, anything but pork; except pecans` is `all(none(nuts) except(pecans)) except(pork)`, and `no meat except (fish, anything but tuna)` is `all(none(meat) except(fish)) except(tuna)`.
 - A reading rules out every item in a none-of group or an exception, with their details, in written order. An exception to something negated is neither included nor ruled out.

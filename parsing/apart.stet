@@ -61,7 +61,7 @@ pub fn settle(edit node: Node) {
 
 // Takes out the exceptions that are marked or come before the group. It looks inside the others,
 // for the tuna of "no meat except (fish, anything but tuna)".
-fn lift(edit node: Node, group_start: Size, edit lifted: List<Node>) {
+pub fn lift(edit node: Node, group_start: Size, edit lifted: List<Node>) {
   claim every part: Span {
     holders(node, part) + held_by(lifted, part)
       == holders(old node, part) + held_by(old lifted, part)

@@ -35,6 +35,9 @@ pub fn mark(edit list: [Term], source: Source, edit choices: Choices) {
 
   for at, negation in survey.walk(limits, count => choices.pick(count)) {
     list[at].negation = negation
+
+    // A group's terms are read by themselves, so they have to show where its exceptions end.
+    if at > 0 and is_excepted[at - 1] and not is_excepted[at] { list[at].ends_exception = true }
   }
 }
 
@@ -135,10 +138,18 @@ fn Survey.stop(self, start: Size, word: Word) -> Size {
   require start < @list.size == @is_excepted.size
   claim start < result <= @list.size
 
-  // It never enters an exception. With a colon nothing else stops it, and any other stays in its
-  // clause.
+  // With no colon, it stays in its clause and never enters an exception. With one, it passes only
+  // the exceptions that no negation ends, and its last term isn't in one.
   claim every at in start + 1..result {
-    not @is_excepted[at] and (word.has_colon or not @list[at].begins_clause)
+    if word.has_colon {
+      if @is_excepted[at] {
+        at + 1 < result
+      } else {
+        not (@is_excepted[at - 1] and @list[at].ends_exception)
+      }
+    } else {
+      not @is_excepted[at] and not @list[at].begins_clause
+    }
   }
 
   claim if word.has_colon { result == @list.size or @is_excepted[result] }
@@ -151,14 +162,19 @@ fn Survey.stop(self, start: Size, word: Word) -> Size {
   }
 
   var end = start + 1
-  while end < @list.size and not @is_excepted[end] and not @stops_before(end, word) { end += 1 }
+  for at in start + 1..@list.size {
+    if word.has_colon and @is_excepted[at] { continue }
+    if @stops_before(at, word) { break }
+    end = at + 1
+  }
+
   end
 }
 
 fn Survey.stops_before(self, at: Size, word: Word) -> Bool {
-  if word.has_colon { return false }
   term = @list[at]
-  if term.begins_clause { return true }
+  if word.has_colon { return @is_excepted[at - 1] and term.ends_exception }
+  if term.begins_clause or @is_excepted[at] { return true }
   if @is_held_by_nor(at) { return false }
   if word.begins_item {
     negations.begins(term, @words[at], @source.phrase)

@@ -282,11 +282,13 @@ fn read_negation(
     read_term(source, subject, :wanted, edit choices)
   }
 
-  // Any exception here is in a negated item's brackets, where none stands apart.
   members = negations.members(reached, negation.word, source.phrase)
-  var list = read_list(source, members, :negated, edit choices)
-  apart.unmark(edit list)
-  add_details(edit node, list.negated())
+  var list = read_list(source, members, :negated, edit choices), lifted = List<Node>()
+  apart.lift(edit list, group_start: 0, edit lifted)
+  var group = list.negated()
+  if reached[1..].any(Term.begins_exception) { group.return_exceptions() }
+  add_details(edit node, group)
+  node.exceptions.append(lifted)
   Operand { link: first.link, node, opener: first.opener() }
 }
 
@@ -297,12 +299,14 @@ fn read_operand(source: Source, term: Term, scope: Scope, edit choices: Choices)
     }
   }
 
-  node = if term.trails_off() {
+  var node = if term.trails_off() {
     Node { ..Node.empty(), trails_off: term.tokens[0].span }
   } else {
     read_term(source, term.tokens, scope, edit choices)
   }
 
+  // No exception stands apart in a negated item's brackets.
+  if scope == :negated { apart.unmark(edit node) }
   Operand { link: term.link, node, opener: term.opener() }
 }
 

@@ -24,7 +24,8 @@ pub data Term {
   is_after_nor: Bool = false,
   // Whether its exception has "anything but" right after a comma or a semicolon.
   stands_apart: Bool = false,
-  // Whether it begins with a negation at which the list resumes, if an exception gets this far.
+  // Whether the list resumes here, if an exception gets this far. Until `reach.mark` has run,
+  // that's only said of a term that begins with a negation.
   ends_exception: Bool = false,
   tokens: [Token],
 }

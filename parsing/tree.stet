@@ -118,6 +118,22 @@ internal fn Node.negated(take self) -> Node {
   group
 }
 
+// Gives each exception that was written between a none-of group's items to the item before it.
+internal fn Node.return_exceptions(edit self) {
+  claim @content is :none_of(_) or @content == old @content
+  claim every part: Span { holders(self, part) == holders(old self, part) }
+
+  :none_of(members) = edit @content else return
+  for exception in replace(edit @exceptions, []) {
+    count = members.partition_point(member => member.start() < exception.start())
+    if 0 < count < members.size {
+      members[count - 1].exceptions.push(exception)
+    } else {
+      @exceptions.push(exception)
+    }
+  }
+}
+
 fn flatten(take node: Node, edit items: List<Node>, edit notes: Node) {
   proved require notes.is_empty()
   claim notes.is_empty()

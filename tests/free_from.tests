@@ -27,6 +27,29 @@ test "another negation that ends the exception ends the group too" {
     == "all(none(dairy) except(butter) | none(nuts))"
 }
 
+test "a negation after a semicolon doesn't, so it's text, as anywhere else in the group" {
+  expect settled("free from: a except b; no c; d") == "none(a except(b) | no c | d)"
+}
+
+test "the exception stays with the item before it, wherever in its clause that is" {
+  expect settled(
+    each("no: a, b except c; d", "no: a, b; except c; d", "no: (a, b), except c, or d")
+  ) == "none(a | b except(c) | d)"
+  expect settled("x without: a except b other than c; d") == "x details(none(a except(b | c) | d))"
+}
+
+test "anything but is ruled out all the same" {
+  expect settled("free from: nuts{each(",", ";")} anything but pork; eggs")
+    == "all(none(nuts | eggs)) except(pork)"
+  expect settled("x without: a, anything but b; c") == "x details(none(a | c)) except(b)"
+  expect settled("no: a (b, anything but c) except d; e")
+    == "none(a details(b except(c)) except(d) | e)"
+}
+
+test "an exception with a colon still takes the rest" {
+  expect settled("free from: a except: b; c") == "none(a) except(all(b | c))"
+}
+
 // Each A is an item of the list, each E is an exception to one, and each P comes under rule 11.
 const entries: List<Text> = [
   "A",

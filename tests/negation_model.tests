@@ -47,6 +47,9 @@ fn Model.skip_excepted(self, start: Int) -> Int {
   end
 }
 
+// Whether the exception at this slot ends before the phrase does, and not at a negation.
+fn Model.goes_on(self, at: Int) -> Bool { @slots.get(@skip_excepted(at))?.gap == :semicolon }
+
 fn Model.negates(self, at: Int) -> Bool {
   slot = @slots[at]
   is_at_start = at == 0 or slot.gap != :nor_word
@@ -61,7 +64,10 @@ fn Model.farthest(self, start: Int, is_waiting: Bool) -> Int {
   form = @slots[start].form
   for at in start + 1..@slots.size {
     slot = @slots[at]
-    if slot.gap == :except_word or not @may_reach[at] { return at }
+    if not @may_reach[at] or (slot.gap == :except_word and not (form.has_colon and @goes_on(at))) {
+      return at
+    }
+
     if form.has_colon { continue }
     is_next = @negates(at) and slot.gap != :nor_word and (form.follows or not slot.form.follows)
     if slot.gap == :semicolon or is_next or (is_waiting and at == @last_or()) { return at }
@@ -110,13 +116,29 @@ fn Model.text(self, start: Int, end: Int) -> Text {
     .join("")
 }
 
-// Returns the readings of a none-of group. An exception that's next is its own.
-fn Model.group(self, cover: Cover, plain: Vocabulary) -> List<Text> {
-  var members: List<Text> = ["{cover.start}"]
-  for member in cover.start + 1..cover.end { members.push("{@slots[member].form.before}{member}") }
+// Returns the readings of `subject` with any exception that begins at `start`.
+fn Model.with_exception(self, subject: Str, start: Int, plain: Vocabulary) -> List<Text> {
+  end = @skip_excepted(start)
+  if end == start { return [subject] }
+  readings("G{@text(start, end)}", plain).map(reading => reading.replace("G", subject))
+}
 
-  group = readings("G{@text(cover.end, @skip_excepted(cover.end))}", plain)
-    .map(reading => reading.replace("G", "none({members.join(" | ")})"))
+// Returns the readings of a none-of group. An exception that's next is its own, and one inside it
+// stays with the item before.
+fn Model.group(self, cover: Cover, plain: Vocabulary) -> List<Text> {
+  var lists: List<Text> = ["{cover.start}"]
+  for at in cover.start + 1..cover.end {
+    if @is_excepted(at) { continue }
+    if @is_excepted(at - 1) {
+      start =
+        @slots[..at].find_last_where(slot => slot.gap == :except_word) else panic("it has one")
+      lists = lists.flat_map(list => @with_exception(list, start, plain))
+    }
+
+    lists = lists.map(list => "{list} | {@slots[at].form.before}{at}")
+  }
+
+  group = lists.flat_map(list => @with_exception("none({list})", cover.end, plain))
   if @slots[cover.start].form.follows { group.map(text => "x details({text})") } else { group }
 }
 

@@ -197,8 +197,8 @@ test "whatever an exception holds, it and a negation after it are both kept" (se
     clause = "{subject} except {draw_excepted(edit rng)}{link} {negation}"
     middle = if rng.below(2) == 0 { "{clause}, x" } else { "x (x; {clause})" }
 
-    // The first exception stops any "free from:" that was drawn.
-    phrase = "{draw_phrase(edit rng)} x except x; {middle}; {draw_phrase(edit rng)}"
+    // The first exception and the negation that ends it stop any "free from:" that was drawn.
+    phrase = "{draw_phrase(edit rng)} x except x, no x; {middle}; {draw_phrase(edit rng)}"
     for reading in rivals(phrase, words) {
       expect (phrase, wanted(reading).filter(item => item.text.has('E'))) == (phrase, [])
 

@@ -177,12 +177,12 @@ test "an exception to something else is still ruled out" {
   expect lists("fruit; no nuts; except figs") == (["fruit"], ["nuts", "figs"])
 }
 
-test "with a colon, a negation runs to the end, its closing bracket or an exception" {
+test "with a colon, a negation runs to the end or its closing bracket" {
   expect settled("free from: gluten, dairy; nuts") == "none(gluten | dairy | nuts)"
   expect settled("x; y, never : a; no b") == "all(x | all(y | none(a | no b)))"
   expect settled("cake without:a; b") == "cake details(none(a | b))"
   expect settled("cake (no: a; b); tea") == "all(cake details(none(a | b)) | tea)"
-  expect settled("no: a; b except c; d") == "all(none(a | b) except(c) | d)"
+  expect settled("no: a; b except c; d") == "none(a | b except(c) | d)"
   expect settled("no: pre-; post-sale") == "none(pre- | post-sale)"
   expect settled("yes, no:") == "all(yes | no:)"
 }

@@ -102,3 +102,16 @@ test "marks that have an opening and a closing form all act alike, paired or not
       == outcome(phrase, words).replace("«", open).replace("»", close)
   }
 }
+
+test "a word that begins with an apostrophe doesn't undo the passage around it" {
+  title = each("'Rock and Roll 'til Dawn'", "'Ready, Aim, Get 'Em'", "‘Rock and Roll ‘til Dawn’")
+  expect settled(title) == title
+  expect settled("'Help', 'Live, Summer of '69'") == "all('Help' | 'Live, Summer of '69')"
+}
+
+test "apostrophes in two known names make no quotation" {
+  words = Vocabulary.english(["'N Sync", "Guns N' Roses"])
+  expect settled("'N Sync, Queen, Guns N' Roses", words) == "all('N Sync | Queen | Guns N' Roses)"
+  expect settled("anything by 'N Sync except Guns N' Roses", words)
+    == "anything by 'N Sync except(Guns N' Roses)"
+}

@@ -109,6 +109,18 @@ test "so does one with words that end in apostrophes" {
   }
 }
 
+test "so does one with words that begin with apostrophes" {
+  words = Vocabulary.english()
+  shortened: List<Text> = ["'til", "'Em,", "‘cause", "’em", "'69", "'80s", "'n'", "b,", "and"]
+  for inside in sequences(shortened, up_to: 2) {
+    for ending in ["c", "'Em", "'69"] {
+      for passage in quoted("a, {inside.join(" ")} {ending}") {
+        expect splits(passage, words) == []
+      }
+    }
+  }
+}
+
 test "so do two in a row" {
   words = Vocabulary.english()
   gaps = [(",", ""), (" or ", ""), (" x,", ""), (" or (", ")"), (" ", ""), ("/", ""), ("", "")]

@@ -115,3 +115,23 @@ test "apostrophes in two known names make no quotation" {
   expect settled("anything by 'N Sync except Guns N' Roses", words)
     == "anything by 'N Sync except(Guns N' Roses)"
 }
+
+const bands: List<Text> = ["'N Sync", "Guns N' Roses", "'Til Tuesday", "Dunkin'", "The Kids' Band"]
+
+const titles: List<Text> = [
+  "'Emma'",
+  "'a, b' DVD",
+  "'a, 'til b'",
+  "'a, Get 'Em'",
+  "'Live, 'N Sync'",
+  "'Guns N' Roses, Live'",
+]
+
+test "a list of such names and titles has just those items" {
+  words = Vocabulary.english(bands)
+  gap = each(", ", " and ", "\n- ")
+  for items in sequences(bands + titles + ["Queen"], up_to: 3) {
+    if items.size < 2 { continue }
+    expect settled(items.join(gap), words) == "all({items.join(" | ")})"
+  }
+}

@@ -18,7 +18,7 @@
 10. Where a negation ends an exception, no reading includes the exception's items, and every reading rules out what the negation must reach.
 11. Outside a negated item's brackets, what I except with "anything but" after a comma or a semicolon is ruled out, whatever negation comes before it.
 12. Plain items written one to a line give the same reading with bullets as without, whichever kind of line break I use.
-13. A phrase with no line break and no bullet is read just as it was before lines were divided, unless it has an exception in a negation with a colon.
+13. A phrase with no line break and no bullet is read just as it was before lines were divided, unless it has an exception in a negation with a colon, or an apostrophe that begins a word or is in a known name.
 14. Unless another negation follows, an exception in a "free from:" list never makes a later item included.
 
 ## Other rules
@@ -32,6 +32,8 @@
 - In `tea or coffee, milk or sugar`, the last conjunction repeats an earlier one, so it doesn't decide what the commas mean.
 - Known names that overlap are all kept whole, so they end up in one item. A name matches only whole words.
 - A quoted item keeps its quotation marks. The marks are `" "`, `' '`, `“ ”`, `‘ ’`, `„ “`, `« »`, `‹ ›`, `「 」` and `『 』`, and no others protect anything. A `"` after a digit opens nothing, and a single mark is an apostrophe if it has no partner, doesn't touch its passage, or begins a decade such as `'80s`. Passages can hold others: a straight mark at the start of a word opens one if every mark then gets closed. But `„ “` and `“ ”` inside each other are refused as unclosed. `"Emma," "Dune"` is two items, and the first keeps its comma.
+- A single opening mark that's left with no partner runs to the end of the next passage that begins with a letter or a digit, whose own mark is taken for an apostrophe. So `'Ready, Aim, Get 'Em'` is one item, and so is `'tis the season, 'Emma'`.
+- Single marks in known names are left out of that pairing. One of them makes a passage only with the nearest mark, if that's in no name, as in `'N Sync, Live'`.
 - A single mark with a space or a line break after it may be an apostrophe, so its passage goes on to a later closing mark that's no more likely to be one. A mark after "s" or a lone "n" is likeliest, and then one after "in" or a digit. So `'Singin' in the Dark, Live'` is one item, and `'Emma' DVD, kids' books` is two. The marks of `'n'` quote nothing.
 - Brackets that hold no list, or that have more of the item after them, stay in the item's text. A closing bracket that closes nothing is text. `tea (or coffee)` is a choice of two.
 - "Etc." and its like count only where an item could end, so `or similar devices` is an item, and so is the "etc." of `tea, etc. without sugar`. They take any dots, `!` and `?` after them. A full stop that ends the phrase or a line is dropped, unless it's in a known name or ends initials such as `U.S.`.

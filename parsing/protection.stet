@@ -20,7 +20,7 @@ pub fn find(phrase: Str, all: [Piece], vocabulary: Vocabulary) -> List<Bool> {
   }
 
   claim if succeeds {
-    every passage in quotes.find(phrase, all).passages { is_covered(result, passage) }
+    every passage in passages(phrase, all, vocabulary) { is_covered(result, passage) }
   }
 
   claim if succeeds {
@@ -37,18 +37,13 @@ pub fn find(phrase: Str, all: [Piece], vocabulary: Vocabulary) -> List<Bool> {
     }
   }
 
-  var is_protected = List.filled(phrase.size, false)
+  var is_protected = find_names(phrase, all, vocabulary)
+  quoted = quotes.find(phrase, all, is_protected)
   for at, piece in all {
-    invariant every done in 0..at {
-      if name_at(all, done, vocabulary) is some(name) { is_covered(is_protected, name) }
-    }
-
-    if name_at(all, at, vocabulary) is some(name) { cover(edit is_protected, name) }
     if compound_at(phrase, all, at, vocabulary) is some(span) { cover(edit is_protected, span) }
     if is_in_number(phrase, piece) { cover(edit is_protected, piece.span) }
   }
 
-  quoted = quotes.find(phrase, all)
   for index, passage in quoted.passages {
     invariant every done in quoted.passages[..index] { is_covered(is_protected, done) }
 
@@ -69,9 +64,32 @@ pub fn find(phrase: Str, all: [Piece], vocabulary: Vocabulary) -> List<Bool> {
   is_protected
 }
 
+// Says for each byte of the phrase whether it's in a known name.
+fn find_names(phrase: Str, all: [Piece], vocabulary: Vocabulary) -> List<Bool> {
+  claim result.size == phrase.size
+  claim every at in 0..all.size {
+    if name_at(all, at, vocabulary) is some(name) { is_covered(result, name) }
+  }
+
+  var is_named = List.filled(phrase.size, false)
+  for at in 0..all.size {
+    invariant every done in 0..at {
+      if name_at(all, done, vocabulary) is some(name) { is_covered(is_named, name) }
+    }
+
+    if name_at(all, at, vocabulary) is some(name) { cover(edit is_named, name) }
+  }
+
+  is_named
+}
+
+spec fn passages(phrase: Str, all: [Piece], vocabulary: Vocabulary) -> List<Span> {
+  quotes.find(phrase, all, find_names(phrase, all, vocabulary)).passages
+}
+
 // Whether `part` is a known name, a quoted passage or a comma within a number.
 pub spec fn is_found(phrase: Str, all: [Piece], vocabulary: Vocabulary, part: Span) -> Bool {
-  is_passage = quotes.find(phrase, all).passages.has(part)
+  is_passage = passages(phrase, all, vocabulary).has(part)
   is_comma = any piece in all { piece.span == part and is_in_number(phrase, piece) }
   part.start < part.end and (is_name(all, vocabulary, part) or is_passage or is_comma)
 }

@@ -26,15 +26,21 @@ pub data Quotes { passages: List<Span> = [], unclosed: List<Size> = [] }
 // `word` is the key of the piece before it.
 type Mark { span: Span, word: Str, before: Char, char: Char, after: Char }
 
-pub fn find(phrase: Str, all: [Piece]) -> Quotes {
+// `is_named` says for each byte whether it's in a known name.
+pub fn find(phrase: Str, all: [Piece], is_named: [Bool]) -> Quotes {
   claim every passage in result.passages { pieces.is_aligned(all, passage) }
 
   var quotes = Quotes {}
   for style in styles {
     if not style.openers.chars.any(opener => phrase.contains("{opener}")) { continue }
 
+    var marks = marks_of(phrase, all, style)
+    if style.is_single() {
+      quotes.passages.append(sharing_a_mark(phrase, marks, style, is_named))
+      marks.retain(mark => not is_named[mark.span.start])
+    }
+
     // A straight mark that could do either opens an inner passage, if all of them then get closed.
-    marks = marks_of(phrase, all, style)
     var paired = pair(phrase, marks, style, prefers_opening: true)
     if not paired.unclosed.is_empty() {
       // An unclosed single mark may be an apostrophe, so what was paired may still be right.
@@ -42,8 +48,13 @@ pub fn find(phrase: Str, all: [Piece]) -> Quotes {
       paired = pair(phrase, marks, style, prefers_opening: false)
     }
 
+    if style.is_single() {
+      quotes.passages.append(around_apostrophes(phrase, paired))
+    } else {
+      quotes.unclosed.extend(paired.unclosed)
+    }
+
     quotes.passages.append(take paired.passages)
-    if not style.is_single() { quotes.unclosed.append(take paired.unclosed) }
   }
 
   quotes
@@ -79,6 +90,49 @@ fn pair(phrase: Str, marks: [Mark], style: Style, prefers_opening: Bool) -> Quot
 
   quotes.unclosed = open
   quotes
+}
+
+// A single mark that's left open takes the closing mark of the next one that begins a word, which
+// was an apostrophe after all, as in 'Rock and Roll 'til Dawn'.
+fn around_apostrophes(phrase: Str, paired: Quotes) -> List<Span> {
+  claim every span in result {
+    paired.unclosed.has(span.start) and any inner in paired.passages { inner.end == span.end }
+  }
+
+  var found = List<Span>(), next = 0
+  for inner in paired.passages {
+    start = paired.unclosed.get(next) else break
+    begins_word =
+      phrase[inner.start..inner.end].chars.get(1) is some(char) and pieces.is_word_char(char)
+    if start > inner.start or not begins_word { continue }
+    found.push(Span { start, end: inner.end })
+    next = paired.unclosed.partition_point(at => at < inner.start)
+  }
+
+  found
+}
+
+// The apostrophe of a known name can still stand for one of a passage's marks, as in 'N Sync,
+// Live'. The other is the nearest one, and isn't in a name.
+fn sharing_a_mark(phrase: Str, marks: [Mark], style: Style, is_named: [Bool]) -> List<Span> {
+  claim every passage in result { is_marked(marks, passage) }
+
+  var found = List<Span>(), opener: Size? = none
+  for mark in marks {
+    invariant if opener is some(at) { begins_mark(marks, at) }
+
+    if opener is some(start) and style.closes(mark) {
+      if is_named[start] != is_named[mark.span.start] {
+        found.push(Span { start, end: mark.span.end })
+      }
+
+      opener = none
+    } else if style.opens(mark, rest: phrase[mark.span.end..]) {
+      opener = mark.span.start
+    }
+  }
+
+  found
 }
 
 spec fn begins_mark(marks: [Mark], at: Int) -> Bool {

@@ -116,6 +116,16 @@ test "apostrophes in two known names make no quotation" {
     == "anything by 'N Sync except(Guns N' Roses)"
 }
 
+test "one of them can still be a passage's own mark" {
+  title = each("'N Sync, Live'", "'N Sync's Best, Live'", "'Salt, Dunkin'")
+  expect settled(title, Vocabulary.english(["'N Sync", "Dunkin'"])) == title
+}
+
+test "where marks could pair either way, the earliest that's open takes the closing mark" {
+  expect settled("'tis, 'twas, 'Emma', 'Dune'") == "all('tis, 'twas, 'Emma' | 'Dune')"
+  expect settled("'Emma', 'tis, 'twas") == "all('Emma' | 'tis | 'twas)"
+}
+
 const bands: List<Text> = ["'N Sync", "Guns N' Roses", "'Til Tuesday", "Dunkin'", "The Kids' Band"]
 
 const titles: List<Text> = [

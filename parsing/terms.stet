@@ -230,7 +230,21 @@ fn can_precede_aside(tokens: [Token], at: Size, phrase: Str, follows_item: Bool)
   }
 }
 
-fn is_in_capitals(token: Token, phrase: Str) -> Bool {
+// Whether what comes before a conjunction that's beside a line break can be an item. A word that
+// needs one next can't, and "no" needs one only if the conjunction is in capitals.
+pub fn has_item_before(tokens: [Token], at: Size, phrase: Str) -> Bool {
+  last = tokens[..at].find_last_where(token => not token.is_line_break()) else return true
+  may_be_item = is_in_capitals(tokens[at], phrase)
+  match tokens[last].symbol {
+    :word(:excepts | :excepts_from_all | :negates_after_item) => false
+    :word(:negates | :joins_negated) => not may_be_item and not tokens[last].has_colon
+    :word(:joins(_)) => not may_be_item and is_in_capitals(tokens[last], phrase)
+    :comma => tokens.get(last - 1)?.exception is none or (not may_be_item and last == at - 1)
+    else => true
+  }
+}
+
+pub fn is_in_capitals(token: Token, phrase: Str) -> Bool {
   text = phrase[token.span.start..token.span.end]
   text.chars.any(char => unicode.is_upper(char))
     and not text.chars.any(char => unicode.is_lower(char))

@@ -137,7 +137,7 @@ pub fn scan(phrase: Str, vocabulary: Vocabulary) -> Source {
       at += 1
     } else if is_free and open.last()?.closer == piece.key {
       bracket = open.remove(open.size - 1)
-      inside = unfinished.join_lines(tokens.split_off(bracket.first_token))
+      inside = unfinished.join_lines(tokens.split_off(bracket.first_token), phrase)
       span = Span { start: bracket.start, end: piece.span.end }
       tokens.push(Token { symbol: :brackets(inside), span })
       at += 1
@@ -175,7 +175,7 @@ pub fn scan(phrase: Str, vocabulary: Vocabulary) -> Source {
 
   if open.last() is some(bracket) { fail ParseError.unclosed_bracket(bracket.start) }
 
-  Source { phrase, vocabulary, is_protected, tokens: unfinished.join_lines(tokens) }
+  Source { phrase, vocabulary, is_protected, tokens: unfinished.join_lines(tokens, phrase) }
 }
 
 table closer_of(opener: Str) -> Str? {

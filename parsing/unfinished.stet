@@ -2,16 +2,46 @@
 // divided, the nuts of "anything except\nnuts" would be included.
 
 import ./negations
+import ./terms
 import ./tokens { Token, are_in_order, hold }
 import ./tree { Span }
 
 // Removes the line break after each such line. It doesn't look inside brackets.
-pub fn join_lines(take tokens: List<Token>) -> List<Token> {
+pub fn join_lines(take tokens: List<Token>, phrase: Str) -> List<Token> {
   claim every part: Span {
     if hold(old tokens, part) { hold(result, part) }
   }
 
   if not tokens.any(Token.is_line_break) { return tokens }
+
+  for at in 0..tokens.size {
+    if tokens[at].symbol is :word(:joins(_)) and joins_nothing(tokens, at, phrase) {
+      tokens[at].symbol = :text
+    }
+  }
+
+  join_unfinished(tokens)
+}
+
+// Whether a conjunction beside a line break is an item, as Oregon is in "not:\nOR\nWA". It has to
+// be made text, or it would join the items on each side once the break had gone.
+fn joins_nothing(tokens: [Token], at: Size, phrase: Str) -> Bool {
+  begins_line = at > 0 and tokens[at - 1].is_line_break()
+  ends_line = at + 1 < tokens.size and tokens[at + 1].is_line_break()
+  is_in_capitals = terms.is_in_capitals(tokens[at], phrase)
+  if not begins_line and not (ends_line and is_in_capitals) { return false }
+  if terms.has_item_before(tokens, at, phrase) {
+    return begins_line and ends_line and is_in_capitals
+  }
+
+  follows_colon = tokens[..at].last_where(token => not token.is_line_break())?.has_colon == true
+  (is_in_capitals and follows_colon) or not (tokens.get(at + 1) is some(next) and begins_item(next))
+}
+
+fn join_unfinished(take tokens: List<Token>) -> List<Token> {
+  claim every part: Span {
+    if hold(old tokens, part) { hold(result, part) }
+  }
 
   // `word` is the position in `kept` of this clause's last word that excepts or negates.
   var kept = List<Token>(), word: Size? = none
@@ -63,8 +93,11 @@ fn goes_on(line: [Token], next: Token) -> Bool {
 
   is_unfinished =
     is_heading(line) or last.symbol is :word(:joins(_)) or (is_negation and negations.is_nor(last))
-  is_item = next.symbol is :text | :brackets(_) | :word(:opens(_)) or negations.is_negating(next)
-  is_unfinished and is_item
+  is_unfinished and begins_item(next)
+}
+
+fn begins_item(token: Token) -> Bool {
+  token.symbol is :text | :brackets(_) | :word(:opens(_)) or negations.is_negating(token)
 }
 
 // Whether a word has all of its items on later lines. A "no" with no colon is an answer in itself.

@@ -14,6 +14,17 @@ test "it can be the last item of an exception or a negation" {
     == "all(any state except(all(WA | OR)) | Canada)"
 }
 
+test "a colon leaves it nothing to join, and nor does a comma after except" {
+  expect settled("not:\nOR (Oregon)\nWA") == "none(OR (Oregon) | WA)"
+  expect settled("any state except,\nOR, WA") == "any state except(all(OR | WA))"
+  expect settled("any state except, OR\nCanada") == "all(any state except(OR) | Canada)"
+}
+
+test "under a word that ends its line, it needn't be in capitals" {
+  expect settled("not:\nor\nwa") == "none(or | wa)"
+  expect settled("any state except\nor, wa") == "any state except(all(or | wa))"
+}
+
 test "elsewhere it's read as before" {
   expect settled("Portland, OR\nSeattle, WA") == "all(all(Portland | OR) | all(Seattle | WA))"
   expect settled("WA\nOR\nCA") == "all(WA | OR | CA)"

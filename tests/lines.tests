@@ -58,3 +58,11 @@ test "a known name or a quoted passage keeps its line breaks" {
     == "all(Sales | Research and\r\nDevelopment | Sales)"
   expect settled("\"Stop.\nGo.\"\n'Dune'") == "all(\"Stop.\nGo.\" | 'Dune')"
 }
+
+test "a conjunction that ends a line, or has one to itself, joins the next" {
+  expect settled("- a passport, or\n- a driving licence") == "one(a passport | a driving licence)"
+  expect settled(each("tea or\ncoffee", "tea\nor\ncoffee")) == "one(tea | coffee)"
+  expect settled("- red;\n- green; or\n- blue.") == "one(red | green | blue)"
+  expect settled("- soup and bread, or\n- salad") == "one(all(soup | bread) | salad)"
+  expect settled("burger (no onions) and\nfries") == "all(burger details(none(onions)) | fries)"
+}

@@ -73,6 +73,33 @@ test "finished lines are read as they are with semicolons between them" {
   }
 }
 
+// Each of these begins and ends with an item.
+const whole_lines: List<Text> = [
+  "a", "a, b", "a and b", "a or b", "a, OR", "either a", "(a; b)", "a (no b)", "a (except b)",
+  "pre-", "a, NOR",
+]
+
+const conjunctions: List<Text> = [" or", " and", ", or", "; and", " &", " And/or", ", as well as"]
+
+test "a conjunction between items is read the same wherever the break beside it is" {
+  set_time_limit(120s)
+  words = vocabulary()
+  var rng = random.new(5)
+  for _ in 0..3000 {
+    var phrase = pick(whole_lines, edit rng)
+    var expected = copy phrase
+    for _ in 0..=rng.below(3) {
+      (link, line) = (pick(conjunctions, edit rng), pick(whole_lines, edit rng))
+      (mark, word) = (link[..link.bytes.find_or_end(' ')], link.trim_chars(ascii_set(",; ")))
+      gap = pick(breaks, edit rng) + pick(bullets + [""], edit rng)
+      phrase.add("{mark}{pick([" ", gap], edit rng)}{word}{gap}{line}")
+      expected.add("{mark}\n{word} {line}")
+    }
+
+    expect (phrase, shown(phrase, words)) == (phrase, shown(expected, words))
+  }
+}
+
 const ruling_words: List<Text> = [
   "except", "except:", "but not", "anything but", "without", "free from:", "no:", "but never",
   "except x and", "other than x or", "no x or", "neither x nor", "without x, or",

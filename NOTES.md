@@ -1,8 +1,6 @@
 # Notes
 
 ## Open questions about the spec
-- **Does an "except" or a "without" that ends its line take all the lines after it?** It does, as if it had a colon, so `anything except\nnuts\ndairy` leaves out both. With a semicolon for each line break, both would be included, against rule 6. It could take just the next line instead.
-- **Should `tea or\ncoffee` be a choice?** It's read as `tea or; coffee` is, which gives `all(tea or | coffee)`. A conjunction that ends a line joins the next one only in an exception or a negation, where rules 6 and 8 need it to.
 - **Should a "no" after a semicolon or a line break end a "free from:" list that has had an exception?** It doesn't, since the semicolon has already ended the exception. So `free from: dairy except butter; no nuts` rules out an item "no nuts", as `free from: dairy; no nuts` does. Ending the list there would rule out "nuts", but include the items after them.
 
 ## Rules that must always hold
@@ -51,6 +49,7 @@ Here `\n` is a line break, which is a line feed, a carriage return, or the two t
 - A bullet is a `-`, `*` or `•` that comes first on its line, even the first line, and has a space or a tab after it. It isn't part of its item, though spans count its bytes.
 - Rule 1 comes first, even before rule 12. A known name or a quoted passage keeps its line breaks, and any bullets and full stops in it. So with the name "New York", `New\nYork` is one item. "Twenty-five" and "out-of" aren't known names unless I give them, so `- twenty\n- five` is two.
 - Rules 6 and 8 come first too. A word for "except", or one like "without", that ends its line counts as having a colon if the next line begins with an item. So does an "except" with just a comma after it. "No", "not", "never" and "neither" need a real colon, so `no:\nnuts` is a negation, and `yes\nno\nmaybe` is three items.
+- A conjunction that ends a line, or has a line to itself, is read as if it began the next line, if it stands between items and isn't in capitals.
 - An exception or a negation also goes on to the next line's item if its own line ends in a conjunction, as in `no nuts or\ndairy`. A negation goes on at a "nor" on either side of the break.
 - A conjunction beside a line break is an item if it has nothing to join, as when it's right after a word for "except" or "without", a negating word's colon or another conjunction. So is one in capitals that ends a line after "no" or "nor", or that's alone on its line. With an item after it on its own line, as in `including\nexcluding\nor exempt`, it joins, unless it's in capitals and follows such a colon.
 - Where a line goes on in either way, the break is only whitespace. If the word turns out to be text, as "without" is in a none-of group, its item has the break in it, and any bullet. So does an item with the break in brackets that stay in its text.

@@ -71,7 +71,7 @@ pub spec fn any_holds(terms: [Term], part: Span) -> Bool {
 }
 
 // What the next token begins, as seen from the one before it.
-type Ahead = nothing | item | item_after_comma | note
+type Ahead = nothing | item | item_after_comma | item_on_next_line | note
 
 // Whether the tokens of a pair of brackets hold more than plain text.
 pub fn has_list(tokens: [Token], phrase: Str) -> Bool {
@@ -158,6 +158,9 @@ fn find_joining(tokens: [Token], phrase: Str, follows_item: Bool) -> List<Bool> 
         can_precede_aside(tokens, at, phrase, follows_item)
           and keep_aside(tokens, at + 1, phrase, edit is_joining)
       }
+      :word(:joins(_)) if ahead == :item_on_next_line => {
+        not begins_list(tokens, at, follows_item) and can_join_next_line(tokens, at, phrase)
+      }
       :word(:joins(_)) => {
         // In "WA and OR etc.", the first conjunction needs the second as its item.
         is_needed = at > 0
@@ -172,6 +175,7 @@ fn find_joining(tokens: [Token], phrase: Str, follows_item: Bool) -> List<Bool> 
     ahead = match token.symbol {
       _ if not is_joining[at] => :item
       :comma if ahead is :item | :item_after_comma => :item_after_comma
+      :semicolon if token.ends_line and ahead == :item => :item_on_next_line
       :word(:excepts | :excepts_from_all | :trails_off(_)) => :note
       else => :nothing
     }
@@ -228,6 +232,18 @@ fn can_precede_aside(tokens: [Token], at: Size, phrase: Str, follows_item: Bool)
     :word(role) => role.is_for_negation()
     else => false
   }
+}
+
+// Whether the last of these tokens is a conjunction, or a line break that one reaches across.
+pub fn end_in_conjunction(tokens: [Token], phrase: Str) -> Bool {
+  at = tokens.find_last_where(token => not token.is_line_break()) else return false
+  tokens[at].symbol is :word(:joins(_))
+    and (at == tokens.size - 1 or (at > 0 and can_join_next_line(tokens, at, phrase)))
+}
+
+// One in capitals may be an item, as it is in "Portland, OR\nSeattle, WA".
+fn can_join_next_line(tokens: [Token], at: Size, phrase: Str) -> Bool {
+  not is_in_capitals(tokens[at], phrase) and has_item_before(tokens, at, phrase)
 }
 
 // Whether what comes before a conjunction that's beside a line break can be an item. A word that

@@ -6,6 +6,7 @@ import ./lines
 import ./pieces { Piece, line_break }
 import ./protection { is_covered }
 import ./quotes
+import ./terms { end_in_conjunction }
 import ./tree { Span }
 import ./unfinished
 import ./vocabulary { Role, Vocabulary }
@@ -152,8 +153,7 @@ pub fn scan(phrase: Str, vocabulary: Vocabulary) -> Source {
       var span = Span { start: piece.span.start, end: all[at + size - 1].span.end }
 
       // In "red or anything but blue", the second option is "anything".
-      follows_conjunction = tokens.last()?.symbol is some(:word(:joins(_)))
-      if symbol is :word(:excepts_from_all) and follows_conjunction and size > 1 {
+      if symbol is :word(:excepts_from_all) and size > 1 and end_in_conjunction(tokens, phrase) {
         tokens.push(Token { symbol: :text, span: piece.span })
         span.start = all[at + 1].span.start
       }

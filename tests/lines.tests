@@ -66,3 +66,14 @@ test "a conjunction that ends a line, or has one to itself, joins the next" {
   expect settled("- soup and bread, or\n- salad") == "one(all(soup | bread) | salad)"
   expect settled("burger (no onions) and\nfries") == "all(burger details(none(onions)) | fries)"
 }
+
+test "it's text if it doesn't stand between items" {
+  phrase = each("or\ntea", "tea or\netc.", "tea or\nexcept green", "a and or\nb", "a or\n, b")
+  expect readings(phrase) == readings(phrase.replace("\n", "; "))
+}
+
+test "an item before it or after it may be a conjunction in capitals" {
+  expect settled("Portland, OR or\nSeattle, WA") == "one(all(Portland | OR) | all(Seattle | WA))"
+  expect settled("WA or\nOR{each("", "\n")}") == "one(WA | OR)"
+  expect settled("WA or\nOR except Portland") == "one(WA | OR except(Portland))"
+}

@@ -71,8 +71,8 @@ test "the limits of lines" {
   expect settled("dark\nblue") == "all(dark | blue)"
   expect settled("1. apples\n2. no pears") == "all(1. apples | 2. no pears)"
   expect settled("- apples\n- no pears") == "all(apples | none(pears))"
-  expect settled("tea or\ncoffee") == "all(tea or | coffee)"
-  expect settled("tea\nor coffee") == "one(tea | coffee)"
+  expect settled("tea OR\ncoffee") == "all(tea OR | coffee)"
+  expect settled("tea or\ncoffee") == "one(tea | coffee)"
   expect settled("fruit except these:\nfigs") == "all(fruit except(these:) | figs)"
   expect settled("no nuts,\nfigs") == "all(none(nuts) | figs)"
   expect settled("no nuts\nor figs") == "one(none(nuts) | figs)"

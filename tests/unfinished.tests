@@ -55,21 +55,27 @@ test "any other line ends as it would at a semicolon" {
     "yes\nno\nmaybe",
     "always\nnever\nnot\nneither\nboth",
     "order no:\n5",
-    "tea or\ncoffee",
-    "no nuts\ntea or\ncoffee",
-    "no nuts; tea or\ncoffee",
-    "pie (no nuts) or\ntea",
+    "tea OR\ncoffee",
+    "no nuts\ntea OR\ncoffee",
+    "no nuts; tea OR\ncoffee",
+    "pie (no nuts) OR\ntea",
     "no\nnor x",
     "a except b\nnor c",
     "a except b nor\nc",
     "including\nexcluding\nor exempt",
     "with\nwithout\netc.",
-    "no nuts or\nanything but pork",
+    "no nuts OR\nanything but pork",
     "no nuts,\ndairy",
     "without,\nwith",
     "a (b except\n), c",
   )
   expect readings(phrase) == readings(phrase.replace("\n", "; "))
+}
+
+test "a conjunction that no exception or negation holds is read as if it began the next line" {
+  line = each("tea", "no nuts\ntea", "no nuts; tea", "pie (no nuts)")
+  next = each("coffee", "anything but pork")
+  expect readings("{line} or\n{next}") == readings("{line}; or {next}")
 }
 
 test "a word that turns out to be text still lets nothing in" {

@@ -26,6 +26,15 @@ pub fn without_negations(names: [Text] = []) -> Vocabulary {
 
 pub fn texts(items: [Item]) -> List<Text> { items.map(item => item.text) }
 
+// The items that are in no none-of group or exception, counting those in details.
+pub fn wanted(node: Node) -> List<Item> {
+  match node.content {
+    :item(item) => [item] + node.details.flat_map(wanted)
+    :group(group) => (group.members + node.details).flat_map(wanted)
+    :none_of(_) => []
+  }
+}
+
 // Includes the items in details and exceptions, and checks the shape of the tree on the way.
 pub fn all_items(node: Node) -> List<Item> {
   own: List<Item> = match node.content {

@@ -2,7 +2,7 @@
 
 import prose_lists { Item, Node, Rivals, Vocabulary }
 import random
-import ./helpers { all_items, sequences, texts, without_negations }
+import ./helpers { all_items, sequences, texts, wanted, without_negations }
 import ./phrases { Fragment, phrase_of, vocabulary }
 
 const negating: List<Text> = ["no", "without", "with no", "nor", "free from:", "not sure"]
@@ -51,15 +51,6 @@ fn rivals(phrase: Str, words: Vocabulary) -> List<Node> {
   match prose_lists.parse(phrase, words, limit: 50) {
     :settled(node) => [node]
     :ambiguous(rivals) => rivals.readings
-  }
-}
-
-// The items that are in no none-of group or exception, counting those in details.
-fn wanted(node: Node) -> List<Item> {
-  match node.content {
-    :item(item) => [item] + node.details.flat_map(wanted)
-    :group(group) => (group.members + node.details).flat_map(wanted)
-    :none_of(_) => []
   }
 }
 

@@ -1,6 +1,8 @@
 // An exception or a negation whose line is broken after a comma or beside a conjunction.
 
-import ./helpers { readings, settled }
+import prose_lists { Vocabulary }
+import random
+import ./helpers { nodes, readings, settled, wanted }
 
 test "it goes on after a comma, and before a conjunction and its item" {
   expect settled(each("no nuts,\ndairy,\nor eggs", "- no nuts,\n- dairy,\n- or eggs"))
@@ -20,4 +22,41 @@ test "it still ends at any other break, and at the next negation" {
   expect settled("no onions\nextra cheese") == "all(none(onions) | extra cheese)"
   expect settled("- no nuts,\n- no dairy") == "all(none(nuts) | none(dairy))"
   expect settled("fruit except figs\nbread") == "all(fruit except(figs) | bread)"
+}
+
+fn pick(choices: [Text], edit rng: random.Rng) -> Text { choices[rng.below(choices.size)] }
+
+// Each # becomes an item of its own, and each _ is a space at which the line may be broken.
+const entries: List<Text> = [
+  "#", "#", "#", "#", "no #", "no: #", "# without #", "# except #", "except #", "except,_#",
+  "anything but #", "either #", "either no #", "both #", "# (no #)", "# (except #,_#)", "(no #)",
+  "(#,_no #_or_#)", "# nor #", "#_or similar", "# etc.", "\"#,\"_\"#\"", "no",
+]
+
+const links: List<Text> = [
+  ",_", ",_", "_or_", "_and_", ",_or_", ",_and_", "_&_", "; ", ";_or_", "_or,_say,_", ",_nor ",
+]
+
+// Returns the numbers of the items that are in these texts.
+fn numbers(items: [prose_lists.Item]) -> List<Int> {
+  items.flat_map(item => item.text.split('<').filter_map(part => part.cut('>').0.to_int()))
+}
+
+test "nothing that one line rules out is included once it's broken in those places" {
+  set_time_limit(120s)
+  words = Vocabulary.english()
+  var rng = random.new(1)
+  for _ in 0..10_000 {
+    var form = pick(entries, edit rng), line = "", broken = ""
+    for _ in 0..=rng.below(4) { form.add(pick(links, edit rng) + pick(entries, edit rng)) }
+    for at, byte in form.bytes {
+      part = if byte == '#' { "<{at}>" } else if byte == '_' { " " } else { "{Char(byte)}" }
+      line.add(part)
+      broken.add(if byte == '_' { pick([" ", " ", "\n", "\r\n- "], edit rng) } else { part })
+    }
+
+    ruled_out = numbers(nodes(line, words)[0].ruled_out())
+    included = numbers(wanted(nodes(broken, words)[0]))
+    expect (broken, included.filter(number => ruled_out.has(number))) == (broken, [])
+  }
 }

@@ -18,6 +18,7 @@
 12. Plain items written one to a line give the same reading with bullets as without, whichever kind of line break I use.
 13. A phrase with no line break and no bullet is read just as it was before lines were divided, unless it has an exception in a negation with a colon, or an apostrophe that begins a word or is in a known name.
 14. Unless another negation follows, an exception in a "free from:" list never makes a later item included.
+15. What an exception or a negation rules out on one line is never included just because I broke that line after a comma or beside a lower-case conjunction.
 
 ## Other rules
 - A joining word has to stand apart, so `R&D` and `rock-and-roll` are single items. One with nothing to join is text, as `OR` is in `WA, OR, and CA`. After a comma, `OR` is a conjunction if anything follows that it could join, whatever its capitals.
@@ -50,9 +51,10 @@ Here `\n` is a line break, which is a line feed, a carriage return, or the two t
 - Rule 1 comes first, even before rule 12. A known name or a quoted passage keeps its line breaks, and any bullets and full stops in it. So with the name "New York", `New\nYork` is one item. "Twenty-five" and "out-of" aren't known names unless I give them, so `- twenty\n- five` is two.
 - Rules 6 and 8 come first too. A word for "except", or one like "without", that ends its line counts as having a colon if the next line begins with an item. So does an "except" with just a comma after it. "No", "not", "never" and "neither" need a real colon, so `no:\nnuts` is a negation, and `yes\nno\nmaybe` is three items.
 - A conjunction that ends a line, or has a line to itself, is read as if it began the next line, if it stands between items and isn't in capitals.
-- An exception or a negation also goes on to the next line's item if its own line ends in a conjunction, as in `no nuts or\ndairy`. A negation goes on at a "nor" on either side of the break.
-- A conjunction beside a line break is an item if it has nothing to join, as when it's right after a word for "except" or "without", a negating word's colon or another conjunction. So is one in capitals that ends a line after "no" or "nor", or that's alone on its line. With an item after it on its own line, as in `including\nexcluding\nor exempt`, it joins, unless it's in capitals and follows such a colon.
-- Where a line goes on in either way, the break is only whitespace. If the word turns out to be text, as "without" is in a none-of group, its item has the break in it, and any bullet. So does an item with the break in brackets that stay in its text.
+- An exception or a negation doesn't end at a line break that follows a comma, even one inside a closing mark, or that's beside a conjunction with an item next. "Or similar" counts as both. A negation also goes on at a "nor" on either side of the break. Once the list has resumed, such a break divides as usual, and so it does in the later clauses of an exception that runs to the end.
+- If dividing at the other such breaks would undo an exception or a negation, as in `burger (no onions) or,\nfailing that, fries`, none of them in that list divides it.
+- A conjunction beside a line break is an item if it has nothing to join, as when it's right after a word for "except" or "without", a negating word's colon or another conjunction. But one in lower case that ends a line still carries on any exception or negation that reaches it. One in capitals is also an item if it ends a line after "no" or "nor", or is alone on its line. With an item after it on its own line, as in `including\nexcluding\nor exempt`, it joins, unless it's in capitals and follows such a colon.
+- Where a line goes on in any of these ways, the break is only whitespace. If the word turns out to be text, as "without" is in a none-of group, its item has the break in it, and any bullet. So does an item with the break in its aside, or in brackets that stay in its text.
 
 ### Negations
 - "No", "not", "never" and "neither" negate at the start of an item, and the none-of group stands in the list as one item would. "Without", "with no", "but no", "but never" and "free from" do that too, and after an item's words they make the group a detail of that item.

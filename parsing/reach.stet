@@ -1,7 +1,6 @@
 // Decides how far a negation such as "no nuts, dairy or eggs" reaches.
 
 import ./chain { Operand }
-import ./choices { Choices }
 import ./exceptions
 import ./hyphens
 import ./negations { Word }
@@ -11,8 +10,8 @@ import ./tokens { Source }
 import ./tree { Item, Kind, Node, Span }
 
 // Sets `negation` on each term at which a none-of group begins. One that has several ends is a
-// choice, and the first reading takes the longest.
-pub fn mark(edit list: [Term], source: Source, edit choices: Choices) {
+// choice, and `pick` is given their count. They come longest first.
+pub fn mark(edit list: [Term], source: Source, pick: fn(Size) -> Size) {
   claim list.size == (old list).size
   claim every at, term in old list { identical(list[at].tokens, term.tokens) }
 
@@ -33,7 +32,7 @@ pub fn mark(edit list: [Term], source: Source, edit choices: Choices) {
     }
   }
 
-  for at, negation in survey.walk(limits, count => choices.pick(count)) {
+  for at, negation in survey.walk(limits, pick) {
     list[at].negation = negation
 
     // A group's terms are read by themselves, so they have to show where its exceptions end.

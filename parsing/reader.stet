@@ -77,7 +77,7 @@ fn read_terms(source: Source, take list: List<Term>, scope: Scope, edit choices:
     }
   }
 
-  if scope == :wanted { reach.mark(edit list, source, edit choices) }
+  if scope == :wanted { reach.mark(edit list, source, count => choices.pick(count)) }
   read_list(source, list, scope, edit choices)
 }
 

@@ -87,6 +87,7 @@ pub fn scan(phrase: Str, vocabulary: Vocabulary) -> Source {
 
   written = pieces.split(phrase)
   is_protected = protection.find(phrase, written, vocabulary)
+  source = Source { phrase, vocabulary, is_protected, tokens: [] }
   all = lines.mark(written, phrase, is_protected)
   scanner = Scanner { pieces: all, is_protected, vocabulary }
   var tokens = List<Token>(), open = List<OpenBracket>(), at = 0
@@ -138,11 +139,12 @@ pub fn scan(phrase: Str, vocabulary: Vocabulary) -> Source {
       at += 1
     } else if is_free and open.last()?.closer == piece.key {
       bracket = open.remove(open.size - 1)
-      inside = unfinished.join_lines(tokens.split_off(bracket.first_token), phrase)
+      inside =
+        unfinished.join_lines(tokens.split_off(bracket.first_token), source, follows_item: true)
       span = Span { start: bracket.start, end: piece.span.end }
       tokens.push(Token { symbol: :brackets(inside), span })
       at += 1
-    } else if scanner.is_full_stop(at) {
+    } else if scanner.is_full_stop(at) or scanner.repeats_break(at) {
       at += 1
     } else {
       if scanner.follows_quoted_comma(at) {
@@ -175,7 +177,7 @@ pub fn scan(phrase: Str, vocabulary: Vocabulary) -> Source {
 
   if open.last() is some(bracket) { fail ParseError.unclosed_bracket(bracket.start) }
 
-  Source { phrase, vocabulary, is_protected, tokens: unfinished.join_lines(tokens, phrase) }
+  Source { ..source, tokens: unfinished.join_lines(tokens, source, follows_item: false) }
 }
 
 table closer_of(opener: Str) -> Str? {
@@ -327,10 +329,20 @@ fn Scanner.is_full_stop(self, at: Size) -> Bool {
     and initial.key.chars.all(char => unicode.is_letter(char)))
 }
 
-// Whether a quoted passage begins here, just after one that ends in a comma. American style writes
-// a list that way: "Emma," "Dune," and "Ulysses".
+// Whether this piece is the line break after a line with just a full stop.
+fn Scanner.repeats_break(self, at: Size) -> Bool {
+  at >= 2
+    and @pieces[at].key == line_break
+    and @pieces[at - 2].key == line_break
+    and @is_full_stop(at - 1)
+    and @is_free(at, 1)
+}
+
+// Whether a quoted passage begins here or after this line break, just after one that ends in a
+// comma. American style writes a list that way: "Emma," "Dune," and "Ulysses".
 fn Scanner.follows_quoted_comma(self, at: Size) -> Bool {
-  [.., comma, closer, opener] = @pieces[..at + 1] else return false
+  [.., comma, closer, next] = @pieces[..at + 1] else return false
+  opener = @pieces.get(if next.key == line_break { at + 1 } else { at }) else return false
   comma.key == ","
     and quotes.is_closer(closer.key)
     and quotes.is_opener(opener.key)

@@ -3,11 +3,13 @@
 
 import ./negations
 import ./terms
-import ./tokens { Token, are_in_order, hold }
+import ./tokens { Source, Token, are_in_order, hold }
 import ./tree { Span }
+import ./wrapped
 
-// Removes the line break after each such line. It doesn't look inside brackets.
-pub fn join_lines(take tokens: List<Token>, phrase: Str) -> List<Token> {
+// Removes the line break after each such line. It doesn't look inside brackets. `follows_item` says
+// that the list may begin with a conjunction.
+pub fn join_lines(take tokens: List<Token>, source: Source, follows_item: Bool) -> List<Token> {
   claim every part: Span {
     if hold(old tokens, part) { hold(result, part) }
   }
@@ -15,12 +17,14 @@ pub fn join_lines(take tokens: List<Token>, phrase: Str) -> List<Token> {
   if not tokens.any(Token.is_line_break) { return tokens }
 
   for at in 0..tokens.size {
-    if tokens[at].symbol is :word(:joins(_)) and joins_nothing(tokens, at, phrase) {
+    if tokens[at].symbol is :word(:joins(_)) and joins_nothing(tokens, at, source.phrase) {
       tokens[at].symbol = :text
     }
   }
 
-  join_unfinished(tokens)
+  if not wrapped.may_rule_out(tokens) { return tokens }
+  is_space = wrapped.find_spaces(tokens, source, follows_item)
+  join(tokens, is_space, source.phrase)
 }
 
 // Whether a conjunction beside a line break is an item, as Oregon is in "not:\nOR\nWA". It has to
@@ -34,11 +38,14 @@ fn joins_nothing(tokens: [Token], at: Size, phrase: Str) -> Bool {
     return begins_line and ends_line and is_in_capitals
   }
 
-  follows_colon = tokens[..at].last_where(token => not token.is_line_break())?.has_colon == true
-  (is_in_capitals and follows_colon) or not (tokens.get(at + 1) is some(next) and begins_item(next))
+  before = tokens[if begins_line { at - 2 } else { at - 1 }]
+  has_item_after = tokens.get(at + 1) is some(next) and begins_item(next)
+  if is_in_capitals { return before.has_colon or not has_item_after }
+  before.symbol is not :word(:joins(_)) and not has_item_after
 }
 
-fn join_unfinished(take tokens: List<Token>) -> List<Token> {
+// Removes the breaks that are spaces, and those after lines that plainly go on.
+pub fn join(take tokens: List<Token>, is_space: [Bool], phrase: Str) -> List<Token> {
   claim every part: Span {
     if hold(old tokens, part) { hold(result, part) }
   }
@@ -60,9 +67,9 @@ fn join_unfinished(take tokens: List<Token>) -> List<Token> {
       }
     }
 
+    if token.is_line_break() and is_space[index] { continue }
     if kept.last() is some(last) and last.is_line_break() {
-      if token.is_line_break() { continue }
-      if word is some(at) and goes_on(kept[at..kept.size - 1], token) {
+      if word is some(at) and goes_on(kept[at..kept.size - 1], token, phrase) {
         _ = kept.pop()
         if is_heading(kept[at..]) { add_colon(edit kept[at]) }
       }
@@ -86,17 +93,18 @@ fn rules_out(token: Token, after: [Token]) -> Bool {
 }
 
 // `line` is the rest of a line from its word, and `next` is the first token of the next one.
-fn goes_on(line: [Token], next: Token) -> Bool {
+fn goes_on(line: [Token], next: Token, phrase: Str) -> Bool {
   last = line[line.size - 1]
   is_negation = negations.is_negating(line[0])
   if negations.is_nor(next) { return is_negation and line.size > 1 }
 
-  is_unfinished =
-    is_heading(line) or last.symbol is :word(:joins(_)) or (is_negation and negations.is_nor(last))
+  is_unfinished = is_heading(line)
+    or (last.symbol is :word(:joins(_)) and terms.is_in_capitals(last, phrase))
+    or (is_negation and negations.is_nor(last))
   is_unfinished and begins_item(next)
 }
 
-fn begins_item(token: Token) -> Bool {
+pub fn begins_item(token: Token) -> Bool {
   token.symbol is :text | :brackets(_) | :word(:opens(_)) or negations.is_negating(token)
 }
 

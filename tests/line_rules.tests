@@ -56,6 +56,12 @@ fn shown(phrase: Str, words: Vocabulary) -> List<Text> {
   }
 }
 
+// An exception or a negation goes on to a line that begins with a conjunction.
+fn may_go_on(line: Str, next: Str) -> Bool {
+  (next.starts_with("and ") or next.starts_with("or "))
+    and ["no ", "without", "anything but", "except"].any(word => line.contains(word))
+}
+
 test "finished lines are read as they are with semicolons between them" {
   set_time_limit(120s)
   words = vocabulary()
@@ -63,9 +69,16 @@ test "finished lines are read as they are with semicolons between them" {
   for _ in 0..1500 {
     lines = List.filled_by(2 + rng.below(3), _ => finished_line(edit rng))
     var phrase = ""
-    for line in lines {
+    for at, line in lines {
       if rng.below(2) == 0 { phrase.add(pick(bullets, edit rng)) }
-      stop = if line.ends_with("red") and rng.below(2) == 0 { "." } else { "" }
+      stop = if lines.get(at + 1) is some(next) and may_go_on(line, next) {
+        ";"
+      } else if line.ends_with("red") and rng.below(2) == 0 {
+        "."
+      } else {
+        ""
+      }
+
       phrase.add(line + stop + pick(breaks, edit rng))
     }
 

@@ -74,8 +74,6 @@ test "the limits of lines" {
   expect settled("tea OR\ncoffee") == "all(tea OR | coffee)"
   expect settled("tea or\ncoffee") == "one(tea | coffee)"
   expect settled("fruit except these:\nfigs") == "all(fruit except(these:) | figs)"
-  expect settled("no nuts,\nfigs") == "all(none(nuts) | figs)"
-  expect settled("no nuts\nor figs") == "one(none(nuts) | figs)"
   expect settled("fruit except:\nfigs") == "fruit except(figs)"
   expect settled("no\nnuts") == "all(no | nuts)"
   expect settled("no:\nnuts") == "none(nuts)"

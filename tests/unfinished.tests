@@ -65,7 +65,6 @@ test "any other line ends as it would at a semicolon" {
     "including\nexcluding\nor exempt",
     "with\nwithout\netc.",
     "no nuts OR\nanything but pork",
-    "no nuts,\ndairy",
     "without,\nwith",
     "a (b except\n), c",
   )

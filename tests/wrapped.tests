@@ -24,6 +24,40 @@ test "it still ends at any other break, and at the next negation" {
   expect settled("fruit except figs\nbread") == "all(fruit except(figs) | bread)"
 }
 
+test "it's read just as it is with a space there" {
+  start = each("no a", "x, never a", "x without a", "x except a", "x except: a")
+  gap = each("\n", " \r\n- ")
+  seconds: List<Text> = [
+    ",_b", "_or b", " and_b", ",_or_b", "_OR b", "_or similar", ",_etc.", ",_no b",
+  ]
+  for link in seconds {
+    for rest in ["", "_or c", ",_c", " except d,_e"] {
+      form = start + link + rest
+      expect (form, readings(form.replace("_", gap))) == (form, readings(form.replace("_", " ")))
+    }
+  }
+}
+
+test "a break after the list has resumed, or after a word that's text, still divides it" {
+  line = each("x, except a, and b", "yes, no", "x without a, y (no b)", "x, y (no a)", "no a; b, c")
+  next = each(",\nd, e", "\nor d")
+  expect readings(line + next) == readings(line + next.replace("\n", ";"))
+}
+
+test "the later clauses after except: are grouped as before" {
+  expect settled("x except:\n- a\n- b\n- or c") == "x except(one(a | b | c))"
+}
+
+test "no break parts a pair or an aside that a negation needs" {
+  expect settled("either no a, (no b),\nor c") == "one(none(a) | none(b) | c)"
+  expect settled("burger (no onions) or,\nfailing that, fries")
+    == "one(burger details(none(onions)) | failing that, fries)"
+}
+
+test "a comma inside a closing mark counts as ending its line" {
+  expect settled("books except \"Emma,\"\n\"Dune\"") == `books except(all("Emma," | "Dune"))`
+}
+
 fn pick(choices: [Text], edit rng: random.Rng) -> Text { choices[rng.below(choices.size)] }
 
 // Each # becomes an item of its own, and each _ is a space at which the line may be broken.

@@ -50,6 +50,7 @@ Here `\n` is a line break, which is a line feed, a carriage return, or the two t
 - A bullet is a `-`, `*` or `•` that comes first on its line, even the first line, and has a space or a tab after it. It isn't part of its item, though spans count its bytes.
 - Rule 1 comes first, even before rule 12. A known name or a quoted passage keeps its line breaks, and any bullets and full stops in it. So with the name "New York", `New\nYork` is one item. "Twenty-five" and "out-of" aren't known names unless I give them, so `- twenty\n- five` is two.
 - Rules 6 and 8 come first too. A word for "except", or one like "without", that ends its line counts as having a colon if the next line begins with an item. So does an "except" with just a comma after it. "No", "not", "never" and "neither" need a real colon, so `no:\nnuts` is a negation, and `yes\nno\nmaybe` is three items.
+- An exception or a negation that can reach a colon at the end of a line runs on as if the colon came right after its word, so such a negation has no shorter rivals. The words before the colon stay an item in it. But the colon of `no nuts, tea without:\nmilk` is left to "without", which negates in one of the rivals.
 - A conjunction that ends a line, or has a line to itself, is read as if it began the next line, if it stands between items and isn't in capitals.
 - An exception or a negation doesn't end at a line break that follows a comma, even one inside a closing mark, or that's beside a conjunction with an item next. "Or similar" counts as both. A negation also goes on at a "nor" on either side of the break. Once the list has resumed, such a break divides as usual, and so it does in the later clauses of an exception that runs to the end.
 - If dividing at the other such breaks would undo an exception or a negation, as in `burger (no onions) or,\nfailing that, fries`, none of them in that list divides it.

@@ -64,7 +64,8 @@ fn Survey.walk(self, limits: [Size], pick: fn(Size) -> Size) -> List<Negation?> 
     var ends = @ends(at, word, min(@farthest(at, word, waiting), limits[at]))
     ends.retain(other => other <= limits[at])
     end = ends[pick(ends.size)]
-    found[at] = Negation { word: word.at, subject: word.subject, size: end - at }
+    least_size = ends[ends.size - 1] - at
+    found[at] = Negation { word: word.at, subject: word.subject, size: end - at, least_size }
   }
 
   found

@@ -10,8 +10,9 @@ pub data Negation {
   word: Size,
   // How many tokens before it make up the item that the group is a detail of, if there's one.
   subject: Size,
-  // How many terms it reaches, starting with its own.
+  // How many terms it reaches, starting with its own, and how many its shortest rival does.
   size: Size,
+  least_size: Size,
 }
 
 // A term has at least one token, and `link` is what came before it. Semicolons divide a list into

@@ -23,6 +23,7 @@ pub fn join_lines(take tokens: List<Token>, source: Source, follows_item: Bool) 
   }
 
   if not wrapped.may_rule_out(tokens) { return tokens }
+  for at in wrapped.find_running_on(tokens, source, follows_item) { add_colon(edit tokens[at]) }
   is_space = wrapped.find_spaces(tokens, source, follows_item)
   join(tokens, is_space, source.phrase)
 }

@@ -1,6 +1,7 @@
-// Finds the line breaks that only wrap an exception or a negation, as in "no nuts,\ndairy".
+// Finds the exceptions and negations that get as far as a comma, a conjunction or a colon at a line
+// break, as in "no nuts,\ndairy".
 //
-// Whether one gets as far as a break depends on how the whole list is read. So the list is first
+// Whether one does depends on how the whole list is read. So the list is first
 // cut into terms as if every break that could be a space were one.
 
 import ./exceptions
@@ -10,10 +11,17 @@ import ./terms { Term }
 import ./tokens { Source, Token }
 import ./unfinished
 
-// What a list's exceptions and longest negations reach. `owner` is the term that begins the one
-// that this term is in. The later clauses of an exception that runs to the end have none, since no
-// break could end it there.
-type Place { term: Term, is_excepted: Bool, owner: Size? }
+// What a list's exceptions and longest negations reach.
+type Place {
+  term: Term,
+  is_excepted: Bool,
+  // An offset after which the next word for "except" or "no" is the one that reaches this term. The
+  // later clauses of an exception that runs to the end have none, since no break could end it
+  // there.
+  owner: Size?,
+  // Whether it's in a negation that a rival ends before it.
+  is_doubtful: Bool,
+}
 
 // Says which tokens are line breaks that are read as spaces.
 pub fn find_spaces(tokens: [Token], source: Source, follows_item: Bool) -> List<Bool> {
@@ -30,6 +38,42 @@ pub fn find_spaces(tokens: [Token], source: Source, follows_item: Bool) -> List<
   divided = unfinished.join(tokens, is_space, source.phrase)
   kept = Set.of(find_ruled_out(survey(divided, source, follows_item)))
   if find_ruled_out(places).all(offset => kept.has(offset)) { is_space } else { possible }
+}
+
+// Returns the positions of the words that reach a colon at the end of a line, as "except" does in
+// "anything except these:\nnuts".
+pub fn find_running_on(tokens: [Token], source: Source, follows_item: Bool) -> List<Size> {
+  first = tokens.find_where(is_ruling_word) else return []
+  var colons = List<Size>()
+  for at in first + 1..tokens.size {
+    if is_last_colon(tokens, at, source.phrase) { colons.push(at) }
+  }
+
+  if colons.is_empty() { return [] }
+
+  possible = List.filled_by(tokens.size, at => can_be_space(tokens, at, source.phrase))
+  joined = unfinished.join(tokens, possible, source.phrase)
+  places = survey(joined, source, follows_item)
+  var owners = colons.filter_map(at => {
+    place = try place_before(places, tokens[at].span.end)
+
+    // In "no nuts, tea without:\nmilk", the colon is the second word's in one of the rivals.
+    is_own = place.is_doubtful and tokens[at].symbol is :word(:negates_after_item)
+    if is_own { none } else { place.owner }
+  })
+
+  owners.dedup()
+  owners.map(offset => {
+    start = tokens.partition_point(token => token.span.start < offset)
+    start + (tokens[start..].find_where(is_ruling_word) else panic("a word begins each one"))
+  })
+}
+
+// Whether a token ends its line with a colon, other than that of "except:".
+fn is_last_colon(tokens: [Token], at: Size, phrase: Str) -> Bool {
+  token = tokens[at]
+  has_colon = token.has_colon or phrase[token.span.start..token.span.end] == ":"
+  has_colon and token.exception is none and tokens.get(at + 1)?.is_line_break() == true
 }
 
 // Whether a token is a line break after a comma, or beside a conjunction that may join across it.
@@ -59,18 +103,19 @@ fn is_reached(line: [Token], places: [Place]) -> Bool {
 fn survey(tokens: [Token], source: Source, follows_item: Bool) -> List<Place> {
   var list = negations.split(tokens, source.phrase, follows_item)
   reach.mark(edit list, source, _ => 0)
-  var places = List<Place>(), exception: Size? = none, negated = 0, negated_to = 0
+  var places = List<Place>(), exception: Size? = none, negated = 0, longest = 0, shortest = 0
   for at, is_excepted in exceptions.find_excepted(list, source.phrase) {
     term = list[at]
     if term.begins_clause { exception = none }
-    if term.begins_exception() { exception = at }
+    if term.begins_exception() { exception = list.get(at - 1)?.tokens.last()?.span.end else 0 }
     if term.negation is some(negation) {
-      negated = at
-      negated_to = at + negation.size
+      negated = term.tokens[negation.word].span.start
+      longest = at + negation.size
+      shortest = at + negation.least_size
     }
 
-    owner = if is_excepted { exception } else if at < negated_to { negated } else { none }
-    places.push(Place { term, is_excepted, owner })
+    owner = if is_excepted { exception } else if at < longest { negated } else { none }
+    places.push(Place { term, is_excepted, owner, is_doubtful: not is_excepted and at >= shortest })
   }
 
   places
@@ -105,6 +150,10 @@ pub fn may_rule_out(tokens: [Token]) -> Bool {
   // allow(may-not-terminate): each round goes inside brackets, which the scanner limits.
   tokens.any(token => match token.symbol {
     :brackets(inside) => may_rule_out(inside)
-    else => token.exception is not none or negations.is_negating(token)
+    else => is_ruling_word(token)
   })
+}
+
+fn is_ruling_word(token: Token) -> Bool {
+  token.exception is not none or negations.is_negating(token)
 }

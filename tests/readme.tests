@@ -73,7 +73,7 @@ test "the limits of lines" {
   expect settled("- apples\n- no pears") == "all(apples | none(pears))"
   expect settled("tea OR\ncoffee") == "all(tea OR | coffee)"
   expect settled("tea or\ncoffee") == "one(tea | coffee)"
-  expect settled("fruit except these:\nfigs") == "all(fruit except(these:) | figs)"
+  expect settled("fruit except these:\nfigs") == "fruit except(all(these: | figs))"
   expect settled("fruit except:\nfigs") == "fruit except(figs)"
   expect settled("no\nnuts") == "all(no | nuts)"
   expect settled("no:\nnuts") == "none(nuts)"

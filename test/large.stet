@@ -30,6 +30,10 @@ const cases: [Case] = [
   Case { piece: "- twenty\n- five\n", ending: "x", item_count: 2 * repeats + 1 },
   Case { piece: "a (b\nc)\n", ending: "x", item_count: repeats + 1 },
   Case { piece: "- .\n\n", ending: "x", item_count: 1 },
+  Case { piece: "- a, or\n", ending: "x", item_count: repeats + 1 },
+  Case { piece: "OR\n", ending: "x", item_count: repeats + 1 },
+  Case { piece: "'a, 'til b', ", ending: "x", item_count: repeats + 1 },
+  Case { piece: "'a, ", ending: "b'", item_count: 1 },
 ]
 
 fn one_line(label: Str) -> Text { label.replace("\n", `\n`).replace("\r", `\r`) }
@@ -71,6 +75,12 @@ const negated_cases: [NegatedCase] = [
   NegatedCase { start: "x except\n", piece: "- a\n", ruled_out: repeats + 1 },
   NegatedCase { start: "without\n", piece: "- a\n", ruled_out: repeats + 1 },
   NegatedCase { start: "no ", piece: "a or\n", ruled_out: repeats + 1 },
+  NegatedCase { start: "no ", piece: "a,\n- ", ruled_out: repeats + 1 },
+  NegatedCase { start: "x except ", piece: "a:\nor ", ruled_out: repeats + 1 },
+  NegatedCase { piece: "a,\nno b,\nc\n", ruled_out: 2 * repeats },
+  NegatedCase { piece: "a (no b) or,\nsay, ", ruled_out: repeats },
+  NegatedCase { start: "free from these:\n", piece: "- a except b\n", ruled_out: repeats + 2 },
+  NegatedCase { start: "no: ", piece: "a, all but b; ", ruled_out: 2 * repeats + 1 },
 ]
 
 fn check_negated(case: NegatedCase) -> Bool {
@@ -118,6 +128,9 @@ fn main() -> u8 {
 
   resuming = "a except b, (no c; ".repeat(depth) + "d, ".repeat(repeats) + ")".repeat(depth)
   if not check("nested exceptions", resuming, depth + repeats) { passed = false }
+
+  wrapped = "a,\nb except c,\n(no d\n".repeat(depth) + "e,\n".repeat(repeats) + ")".repeat(depth)
+  if not check("nested lines", wrapped, 2 * depth + repeats) { passed = false }
 
   // Each pair of brackets holds the deepest tree that it can, and the innermost shares an ending.
   deepest = ("either a or both b and ".repeat(depth / 2) + "(").repeat(depth)

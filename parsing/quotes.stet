@@ -32,6 +32,8 @@ pub fn find(phrase: Str, all: [Piece], is_named: [Bool]) -> Quotes {
 
   var quotes = Quotes {}
   for style in styles {
+    invariant every passage in quotes.passages { pieces.is_aligned(all, passage) }
+
     if not style.openers.chars.any(opener => phrase.contains("{opener}")) { continue }
 
     var marks = marks_of(phrase, all, style)
@@ -66,6 +68,7 @@ pub fn is_closer(text: Str) -> Bool { styles.any(style => style.closers.contains
 
 fn pair(phrase: Str, marks: [Mark], style: Style, prefers_opening: Bool) -> Quotes {
   claim every passage in result.passages { is_marked(marks, passage) }
+  claim every at in result.unclosed { begins_mark(marks, at) }
 
   // `doubtful` is the start of a passage whose closing mark may have been an apostrophe, as in
   // 'the boys' club'. The passage goes on to any later mark that's no more likely to be one.

@@ -135,7 +135,7 @@ fn Survey.find_partners(self, kind: Kind) -> List<Bool> {
 
 // Returns the position of the first term that the negation at `start` can't reach, pairs aside.
 fn Survey.stop(self, start: Size, word: Word) -> Size {
-  require start < @list.size == @is_excepted.size
+  require start < @list.size == @is_excepted.size and not @is_excepted[start]
   claim start < result <= @list.size
 
   // With no colon, it stays in its clause and never enters an exception. With one, it passes only

@@ -120,19 +120,40 @@ internal fn Node.negated(take self) -> Node {
 
 // Gives each exception that was written between a none-of group's items to the item before it.
 internal fn Node.return_exceptions(edit self) {
-  claim @content is :none_of(_) or @content == old @content
+  claim if old @content is :none_of(_) { @content is :none_of(_) } else { self == old self }
   claim every part: Span { holders(self, part) == holders(old self, part) }
 
   :none_of(members) = edit @content else return
-  for exception in replace(edit @exceptions, []) {
-    count = members.partition_point(member => member.start() < exception.start())
-    if 0 < count < members.size {
-      members[count - 1].exceptions.push(exception)
+  @exceptions = share_out(replace(edit @exceptions, []), edit members)
+}
+
+// Returns the exceptions that don't come between two of the items.
+fn share_out(take exceptions: List<Node>, edit items: List<Node>) -> List<Node> {
+  claim every part: Span {
+    held_by_all(items, part) + held_by_all(result, part)
+      == held_by_all(old items, part) + held_by_all(old exceptions, part)
+  }
+
+  var left = List<Node>()
+  for at, exception in take exceptions {
+    invariant every part: Span {
+      held_by_all(items, part) + held_by_all(left, part)
+        == held_by_all(old items, part) + held_by_all((old exceptions)[..at], part)
+    }
+
+    start = exception.start()
+    count = items.partition_point(item => item.start() < start)
+    if 0 < count < items.size {
+      items[count - 1].exceptions.push(exception)
     } else {
-      @exceptions.push(exception)
+      left.push(exception)
     }
   }
+
+  left
 }
+
+spec fn held_by_all(nodes: [Node], part: Span) -> Int { nodes.sum(node => holders(node, part)) }
 
 fn flatten(take node: Node, edit items: List<Node>, edit notes: Node) {
   proved require notes.is_empty()

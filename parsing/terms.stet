@@ -235,11 +235,15 @@ fn can_precede_aside(tokens: [Token], at: Size, phrase: Str, follows_item: Bool)
   }
 }
 
-// Whether the last of these tokens is a conjunction, or a line break that one reaches across.
-pub fn end_in_conjunction(tokens: [Token], phrase: Str) -> Bool {
-  at = tokens.find_last_where(token => not token.is_line_break()) else return false
-  tokens[at].symbol is :word(:joins(_))
-    and (at == tokens.size - 1 or (at > 0 and can_join_next_line(tokens, at, phrase)))
+// Whether the last of these tokens is a conjunction, or a line break that one reaches across. It
+// doesn't reach into the brackets whose tokens begin at `start`.
+pub fn end_in_conjunction(tokens: [Token], start: Size, phrase: Str) -> Bool {
+  if tokens.last()?.symbol is some(:word(:joins(_))) { return true }
+  [_, .., word, last] = tokens else return false
+  word.symbol is :word(:joins(_))
+    and last.is_line_break()
+    and start <= tokens.size - 2
+    and can_join_next_line(tokens, tokens.size - 2, phrase)
 }
 
 // One in capitals may be an item, as it is in "Portland, OR\nSeattle, WA".

@@ -155,7 +155,9 @@ pub fn scan(phrase: Str, vocabulary: Vocabulary) -> Source {
       var span = Span { start: piece.span.start, end: all[at + size - 1].span.end }
 
       // In "red or anything but blue", the second option is "anything".
-      if symbol is :word(:excepts_from_all) and size > 1 and end_in_conjunction(tokens, phrase) {
+      if symbol is :word(:excepts_from_all)
+          and size > 1
+          and end_in_conjunction(tokens, start: open.last()?.first_token else 0, phrase) {
         tokens.push(Token { symbol: :text, span: piece.span })
         span.start = all[at + 1].span.start
       }

@@ -1,8 +1,8 @@
 // Finds the exceptions and negations that get as far as a comma, a conjunction or a colon at a line
 // break, as in "no nuts,\ndairy".
 //
-// Whether one does depends on how the whole list is read. So the list is first
-// cut into terms as if every break that could be a space were one.
+// Whether one does depends on how the whole list is read. So the list is first cut into terms as if
+// every break that could be a space were one.
 
 import ./exceptions
 import ./negations

@@ -77,3 +77,9 @@ test "an item before it or after it may be a conjunction in capitals" {
   expect settled("WA or\nOR{each("", "\n")}") == "one(WA | OR)"
   expect settled("WA or\nOR except Portland") == "one(WA | OR except(Portland))"
 }
+
+test "anything but still runs to the end of brackets that a conjunction and a break come before" {
+  phrase = each("vegan or\n(anything but pork; beef)", "vegan or (\nanything but pork\nbeef)")
+  expect settled(phrase) == "vegan except(all(pork | beef))"
+  expect settled("vegan (or\nanything but pork)") == "one(vegan | anything except(pork))"
+}

@@ -54,7 +54,7 @@ Here `\n` is a line break, which is a line feed, a carriage return, or the two t
 - A conjunction that ends a line, or has a line to itself, is read as if it began the next line, if it stands between items and isn't in capitals.
 - An exception or a negation doesn't end at a line break that follows a comma, even one inside a closing mark, or that's beside a conjunction with an item next. "Or similar" counts as both. A negation also goes on at a "nor" on either side of the break. Once the list has resumed, such a break divides as usual, and so it does in the later clauses of an exception that runs to the end.
 - If dividing at the other such breaks would undo an exception or a negation, as in `burger (no onions) or,\nfailing that, fries`, none of them in that list divides it.
-- A conjunction beside a line break is an item if it has nothing to join, as when it's right after a word for "except" or "without", a negating word's colon or another conjunction. But one in lower case that ends a line still carries on any exception or negation that reaches it. One in capitals is also an item if it ends a line after "no" or "nor", or is alone on its line. With an item after it on its own line, as in `including\nexcluding\nor exempt`, it joins, unless it's in capitals and follows such a colon.
+- A conjunction beside a line break is an item if it has nothing to join, as when it's right after a word for "except" or "without", a negating word's colon or another conjunction. But one in lower case still carries on an earlier exception or negation that reaches it. One in capitals is also an item if it ends a line after "no" or "nor", or is alone on its line. With an item after it on its own line, as in `including\nexcluding\nor exempt`, it joins, unless it's in capitals and follows such a colon.
 - Where a line goes on in any of these ways, the break is only whitespace. If the word turns out to be text, as "without" is in a none-of group, its item has the break in it, and any bullet. So does an item with the break in its aside, or in brackets that stay in its text.
 
 ### Negations

@@ -16,9 +16,16 @@ pub fn join_lines(take tokens: List<Token>, source: Source, follows_item: Bool) 
 
   if not tokens.any(Token.is_line_break) { return tokens }
 
+  // How many words for "except" or "no" there have been since the last break that surely divides.
+  var words = 0
   for at in 0..tokens.size {
-    if tokens[at].symbol is :word(:joins(_)) and joins_nothing(tokens, at, source.phrase) {
+    if tokens[at].symbol is :word(:joins(_)) and joins_nothing(tokens, at, words, source.phrase) {
       tokens[at].symbol = :text
+    }
+
+    if wrapped.is_ruling_word(tokens[at]) { words += 1 }
+    if tokens[at].symbol is :semicolon and not wrapped.can_be_space(tokens, at, source.phrase) {
+      words = 0
     }
   }
 
@@ -30,7 +37,7 @@ pub fn join_lines(take tokens: List<Token>, source: Source, follows_item: Bool) 
 
 // Whether a conjunction beside a line break is an item, as Oregon is in "not:\nOR\nWA". It has to
 // be made text, or it would join the items on each side once the break had gone.
-fn joins_nothing(tokens: [Token], at: Size, phrase: Str) -> Bool {
+fn joins_nothing(tokens: [Token], at: Size, earlier_words: Int, phrase: Str) -> Bool {
   begins_line = at > 0 and tokens[at - 1].is_line_break()
   ends_line = at + 1 < tokens.size and tokens[at + 1].is_line_break()
   is_in_capitals = terms.is_in_capitals(tokens[at], phrase)
@@ -42,7 +49,10 @@ fn joins_nothing(tokens: [Token], at: Size, phrase: Str) -> Bool {
   before = tokens[if begins_line { at - 2 } else { at - 1 }]
   has_item_after = tokens.get(at + 1) is some(next) and begins_item(next)
   if is_in_capitals { return before.has_colon or not has_item_after }
-  before.symbol is not :word(:joins(_)) and not has_item_after
+
+  // One in lower case may have to carry on an earlier word's list, as in "except tea
+  // without\nor\nx".
+  earlier_words == 1 and before.symbol is not :word(:joins(_)) and not has_item_after
 }
 
 // Removes the breaks that are spaces, and those after lines that plainly go on.

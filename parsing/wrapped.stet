@@ -77,7 +77,7 @@ fn is_last_colon(tokens: [Token], at: Size, phrase: Str) -> Bool {
 }
 
 // Whether a token is a line break after a comma, or beside a conjunction that may join across it.
-fn can_be_space(tokens: [Token], at: Size, phrase: Str) -> Bool {
+pub fn can_be_space(tokens: [Token], at: Size, phrase: Str) -> Bool {
   if at == 0 or not tokens[at].is_line_break() { return false }
   before = tokens[at - 1]
   if before.symbol is :comma { return true }
@@ -154,6 +154,6 @@ pub fn may_rule_out(tokens: [Token]) -> Bool {
   })
 }
 
-fn is_ruling_word(token: Token) -> Bool {
+pub fn is_ruling_word(token: Token) -> Bool {
   token.exception is not none or negations.is_negating(token)
 }

@@ -54,6 +54,13 @@ test "no break parts a pair or an aside that a negation needs" {
     == "one(burger details(none(onions)) | failing that, fries)"
 }
 
+test "a conjunction on a line of its own carries it on past a word that's text" {
+  expect settled("except tea or coffee without\nor\nmilk")
+    == "all() except(one(tea | coffee without | milk))"
+  expect settled("no nuts\nany state except\nor\nwa")
+    == "all(none(nuts) | any state except(all(or | wa)))"
+}
+
 test "a comma inside a closing mark counts as ending its line" {
   expect settled("books except \"Emma,\"\n\"Dune\"") == `books except(all("Emma," | "Dune"))`
 }
@@ -64,7 +71,7 @@ fn pick(choices: [Text], edit rng: random.Rng) -> Text { choices[rng.below(choic
 const entries: List<Text> = [
   "#", "#", "#", "#", "no #", "no: #", "# without #", "# except #", "except #", "except,_#",
   "anything but #", "either #", "either no #", "both #", "# (no #)", "# (except #,_#)", "(no #)",
-  "(#,_no #_or_#)", "# nor #", "#_or similar", "# etc.", "\"#,\"_\"#\"", "no",
+  "(#,_no #_or_#)", "# nor #", "#_or similar", "# etc.", "\"#,\"_\"#\"", "no", "without",
 ]
 
 const links: List<Text> = [

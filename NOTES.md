@@ -2,6 +2,8 @@
 
 ## Open questions about the spec
 - **Should a "no" after a semicolon or a line break end a "free from:" list that has had an exception?** It doesn't, since the semicolon has already ended the exception. So `free from: dairy except butter; no nuts` rules out an item "no nuts", as `free from: dairy; no nuts` does. Ending the list there would rule out "nuts", but include the items after them.
+- **Should a comma at the end of a line carry on an exception in a "free from:" list?** It does, as it carries on any other. So the eggs of `free from:\n- dairy except butter,\n- eggs` are excepted with the butter. They aren't included, but they aren't in `ruled_out()` either.
+- **Should rule 15 hold even where joining words run together?** It can fail there, since a line break may change which of them is an item. `either no a, and\nOR or, say, anything but b` has an item "either no a", and on one line it rules out a.
 
 ## Rules that must always hold
 1. A known name or a quoted passage is never split.

@@ -19,10 +19,13 @@ Splits a list that's written as a phrase, such as a form answer or a catalog fie
 | `no nuts, anything but pork` | `all(none(nuts)) except(pork)` |
 | `- vegetarian\n- no nuts` | `all(vegetarian \| none(nuts))` |
 | `anything except\nnuts\ndairy` | `anything except(all(nuts \| dairy))` |
+| `no nuts,\ndairy,\nor eggs` | `none(nuts \| dairy \| eggs)` |
+| `- a passport, or\n- a licence` | `one(a passport \| a licence)` |
+| `free from: dairy except butter; eggs` | `none(dairy except(butter) \| eggs)` |
 | `no onions, extra cheese` | Two rivals: `none(onions \| extra cheese)` and `all(none(onions) \| extra cheese)` |
 | `soup and bread or salad` | Two rivals: `one(all(soup \| bread) \| salad)` and `all(soup \| one(bread \| salad))` |
 
-Here `\n` is a line break: a line feed, a carriage return, or both. It divides as a semicolon does, except in a known name or a quoted passage, or where it leaves an exception or a negation unfinished. Blank lines, indentation, a full stop that ends a line, and a bullet (`-`, `*` or `•`, with a space or a tab after it) that begins one are dropped. Spans count the bytes of the phrase as you passed it.
+Here `\n` is a line break: a line feed, a carriage return, or both. It divides as a semicolon does, except in a known name or a quoted passage, or where it leaves an exception or a negation unfinished, as it does after a comma or a colon, or beside a conjunction. A conjunction that ends a line joins the next, unless it's in capitals. Blank lines, indentation, a full stop that ends a line, and a bullet (`-`, `*` or `•`, with a space or a tab after it) that begins one are dropped. Spans count the bytes of the phrase as you passed it.
 
 ## Using it
 Add this folder to your project with `stet add DIR text/prose_lists`.
@@ -89,11 +92,17 @@ Without a dictionary, some phrases are left to a guess. An exception is safest a
 |-|-|-|-|
 | An item can't go on to a second line. | `dark\nblue` | It's two items. | `dark blue` |
 | Numbering stays in its item's text. | `1. apples\n2. no pears` | The items are "1. apples" and "2. no pears", so nothing is ruled out. | `- apples\n- no pears` |
-| A conjunction that ends a line is text, unless that line has an exception or a negation. | `tea or\ncoffee` | It's all-of, with the item "tea or". | `tea\nor coffee` |
-| A line break ends an exception or a negation wherever a semicolon would, unless its line ends at the word itself, a conjunction or a "nor". | `fruit except these:\nfigs` | Figs are included. So they are in `no nuts,\nfigs` and `no nuts\nor figs`. | `fruit except:\nfigs` |
+| A conjunction in capitals that ends a line is text, unless that line has an exception or a negation. | `tea OR\ncoffee` | It's all-of, with the item "tea OR". One that's alone on its line is always an item. | `tea or\ncoffee` |
+| If it does have one, `OR` joins the next line if it can. | `no WA, OR\nCA` | Oregon is lost, and CA is ruled out. | `no WA and OR\nCA` |
+| A conjunction at a break joins whole lines, unless an exception or a negation goes on there. | `red, green or\nblue` | It's a choice of red and green, or else blue. Nor does a pair or a hanging hyphen reach across. | `red, green or blue` |
+| A line break ends an exception or a negation wherever a semicolon would, unless it's after the word itself, a comma or a colon, or beside a conjunction or a "nor". | `fruit except these\nfigs` | Figs are included. So they are in `fruit except -\nfigs` and `no nuts\ndates\nor figs`. | `fruit except:\nfigs` |
+| An "except" or a "without" that ends its line takes every later line. | `- burger without\n  onions\n- fries` | Fries are ruled out. | `- burger without onions\n- fries` |
+| So does any exception or negation that can reach a colon at the end of a line. | `no onions, toppings:\nham` | Ham is ruled out, and so is an item "toppings:". | `no onions\ntoppings:\nham` |
+| An exception goes on after a comma or before a conjunction, even in a "free from:" list. | `free from:\n- dairy except butter,\n- eggs` | Eggs are excepted with the butter, so they're in neither list. | `free from:\n- dairy except butter\n- eggs` |
+| A conjunction that's alone under a word such as "without" is an item. | `milk or without\nor\nsugar` | "Or" and sugar are ruled out. | `milk or without\nor sugar` |
 | "No" alone on a line is an item. | `no\nnuts` | Nuts are included. | `no:\nnuts` |
 | A known name matches across lines. | `New\nYork`, with that name | It's one item. | `New;\nYork` |
-| Any other exception ends at a semicolon. | `cities except Paris; Rome` | Rome is included. So it is if words come before the colon, as in "except these:". | `cities except: Paris; Rome` |
+| Any other exception ends at a semicolon. | `cities except Paris; Rome` | Rome is included. So it is if words come before a colon that doesn't end its line, as in "except these: Paris". | `cities except: Paris; Rome` |
 | One with a colon never ends early. | `fruit except: figs; greens` | Greens are left out. | `fruit (except figs); greens` |
 | The same word for "except" twice resumes the list. | `everything except nuts, dairy except butter` | Dairy is included. | `everything except: nuts, dairy except butter` |
 | Two different words don't. | `fruit except figs, greens other than kale` | Greens are left out. | `fruit except figs; greens other than kale` |
@@ -104,7 +113,7 @@ Without a dictionary, some phrases are left to a guess. An exception is safest a
 | A comma or an "and" may end a negation or not. | `no onions, extra cheese` | There are rivals, and the first rules out the cheese. | `no onions; extra cheese` |
 | One with no colon ends at a semicolon. | `no nuts; dairy` | Dairy is included. | `no nuts or dairy` or `free from: nuts; dairy` |
 | A negation after a comma or an "and" ends an exception. | `any status except widowed, never married` | "Married" is ruled out, and "never married" isn't. | `any status except: widowed, never married` |
-| Any other negating word is text in an exception, as it is in a none-of group. | `no dairy except: butter, no nuts` | Nuts aren't ruled out, since "no nuts" is part of the exception. Nor are they in `no dairy except butter but no nuts`. | `no dairy except butter, no nuts` |
+| Any other negating word is text in an exception, as it is in a none-of group. | `no dairy except: butter, no nuts` | Nuts aren't ruled out, since "no nuts" is part of the exception. Nor are they in `no dairy except butter but no nuts`. In `free from: dairy except butter; no nuts`, what's ruled out is "no nuts". | `no dairy except butter, no nuts` |
 | An exception after a negation is an exception to it, unless it has "anything but" or the like right after a comma or a semicolon. | `no nuts; except pork` | Pork is in neither list. So it is in `no nuts (anything but pork)`, and in the first rival of `no nuts and anything but pork`. | `no nuts; anything but pork` |
 | A negation's brackets have to end their item. | `juice (no pulp) in cartons` | It's all one item, and nothing is ruled out. | `juice in cartons (no pulp)` |
 | "Without" belongs to just the words before it. | `tea, coffee, etc. without sugar` | It's a detail of an item "etc.". | `(tea, coffee, etc.) without sugar` |
@@ -119,6 +128,8 @@ Without a dictionary, some phrases are left to a guess. An exception is safest a
 | `OR` after a comma is a conjunction if it can be. | `WA, OR etc.` | Oregon is lost, as it is before "except" or brackets. | `WA, OR, etc.` or `WA, "OR" etc.` |
 | An apostrophe can look like a closing mark. | `'Singin' the Blues, Greatest Hits'` | The title is split. | `"Singin' the Blues, Greatest Hits"` |
 | A closing mark can look like an apostrophe. | `'Friends' DVDs, kids' books` | It's all one item. So is `'Friends'\nkids' books`. | `"Friends" DVDs, kids' books` |
+| A word that begins with an apostrophe can look like an opening mark. | `'til dawn, 'Emma'` | It's all one item, even across lines. | `'til dawn, "Emma"`, or a known name |
+| An apostrophe can pair with such a word, even if one of the two is in a known name. | `'Rock 'til Dawn', kids' books` | It's all one item. So is `'N Sync, kids' books`, with the name "'N Sync". | "'til" as a known name, or both of "'N Sync" and "kids'" |
 | Only the marks in NOTES.md protect a passage. | `”a, b”` or `《a, b》` | The passage is split. Reversed marks, as in `»a, b«`, are refused as unclosed. | `“a, b”` |
 
 `Item.shared` shows that a text was restored, and a known name is never split, whatever marks it has.
@@ -144,12 +155,12 @@ The other proofs each cover one step of the parser. What that step is given, and
 | 5 | Grouping items | No item is lost or repeated. | That every word is in one item or is a joining word, and that an item's text is what its spans point to. |
 | 6 | Ending an exception | One with a colon, or first in its brackets, takes the rest of its clause. Any other stops at the next exception, at a negation that ends it, or at its clause's end. It stops sooner only if commas set it off, or at an item that has its own exception with the same word. | Finding each "except", its colon and the negations that end it. That one with a colon, or first in its brackets, goes past semicolons, and that none ends inside a pair such as "both ... and". |
 | 7 | Measuring what's shared | A reading is refused only if it's over the limit. | |
-| 8 | Finding how far a negation can go | It never enters an exception. With a colon, nothing else stops it. Without one, it stays in its clause. | Finding each negating word, and that one with no colon goes far enough. |
+| 8, 14 | Finding how far a negation can go | With a colon, it takes every later item that isn't in an exception, until a negation ends one. Without a colon, it stays in its clause and never enters an exception. | Finding each negating word, which items are in exceptions and which negations end them. That one with no colon goes far enough, and which item an exception stays with. |
 | 8 | Offering earlier ends as rivals | They come longest first, and only at a comma or an "and". Each is past the last "nor", and past the last "or" if the negation begins its item. | Finding each "nor", that no end is missed, and that none parts a pair or items that share words. |
 | 12, 13 | Marking lines | Only bullets are dropped, and a line break is marked only at a line feed or a carriage return. | That no bullet or line break is missed, and what happens to full stops and unfinished lines. |
 
-No proof says that a phrase is accepted, or that it's divided where it should be. Nor does any cover rules 3, 9, 10 and 11. These are the tests, and REVIEWS.md has the bugs that they're known to miss:
-- **Rules 1 and 2.** Passages in every style of mark, names made of joining words and punctuation, and numbers in several scripts are each put in 20 surroundings. Passages are also put inside each other and side by side, and given words that end in apostrophes.
+No proof says that a phrase is accepted, or that it's divided where it should be. Nor does any cover rules 3, 9, 10, 11 and 15. These are the tests, and REVIEWS.md has the bugs that they're known to miss:
+- **Rules 1 and 2.** Passages in every style of mark, names made of joining words and punctuation, and numbers in several scripts are each put in 20 surroundings. Passages are also put inside each other and side by side, and given words that begin or end in apostrophes. Every list of up to three such titles and known names has to give just those items.
 - **Rule 3.** Up to seven clauses with `;`, `; and` and `; or` are compared with a model. Generated clauses, with exceptions and stray words, have to be read just as they are alone.
 - **Rule 4.** A model makes every tree and keeps those that the rules allow. It's compared with every list of up to six items with commas and conjunctions, of up to five with "either" and "both" as well, and with generated ones of up to nine. A list in brackets has to be read just as it is alone. An "or similar" before a comma or at the end has to group a list as one more item would. Only examples would show a missing rival with other endings. The model is also compared with every list of up to five items that share endings, beginnings or both, and of up to four with "either" and "both". An aside has to leave a list's groupings as they are.
 - **Rule 5.** Generated phrases check that no item is lost or made up, and that rivals differ only in their grouping.
@@ -158,8 +169,10 @@ No proof says that a phrase is accepted, or that it's divided where it should be
 - **Rules 8 and 9.** A model gives the rivals, in order, for every phrase of up to four items with seven kinds of link and four of negation, of up to five after "either", and for generated ones of up to seven. Generated phrases with pairs, brackets, hyphens and stray words check that no rival negates what the first includes, that no item is lost and that no rival comes twice. Those in which nothing negates have to be read as they are with a table that has no negating words. Nine negations are put among such phrases, and what they must reach is never included.
 - **Rule 10.** That model also ends exceptions at negations. Eight negations are put after generated exceptions, with pairs, brackets and other exceptions in them. No reading may include the exception's items, and each has to rule out what the negation must reach.
 - **Rule 11.** "Anything but" is put after generated phrases in seven surroundings, and other exceptions are put before negations. What they except has to be ruled out in every reading, and on no none-of group. Lists with five kinds of negation have to be read as they are with an ordinary item in its place.
-- **Rule 12, and lines.** Every list of two or three out of 20 plain items is written with and without bullets, with mixed line breaks, and has to give just those items and their spans. Generated lines have to be read as they are with semicolons between them. What an unfinished line rules out is never included, after any such line.
+- **Rule 12, and lines.** Every list of two or three out of 20 plain items is written with and without bullets, with mixed line breaks, and has to give just those items and their spans. Generated finished lines have to be read as they are with semicolons between them, and a conjunction the same on either side of a break. What an unfinished line rules out is never included, after any such line. A colon that ends a line has to act as one right after the word, and an `OR` with nothing to join as any other item.
 - **Rule 13.** The tests of the other rules use phrases with no bullets, and nearly all on one line.
-- **Size.** test/large.stet parses phrases of up to three megabytes, and prints their times, which are about a second at most. Phrases in which 12,500 items borrow from one long item have to be read or refused within a second. Every rival costs one more pass and one more tree, with its own copy of the shared text.
+- **Rule 14.** Every "free from:" list of up to three entries with eleven kinds of exception has to rule out just its own items, and what rule 11 adds.
+- **Rule 15.** Generated phrases with exceptions, negations, pairs, asides and brackets are broken after commas and beside conjunctions. The first reading may include nothing that the whole line's rules out. That can still happen where joining words run together, and NOTES.md has an example.
+- **Size.** test/large.stet parses phrases of up to three megabytes, and prints their times, which are about two seconds at most. Wrapped lines in brackets that nest 100 deep take several. Phrases in which 12,500 items borrow from one long item have to be read or refused within a second. Every rival costs one more pass and one more tree, with its own copy of the shared text.
 
 Indexes and sums that aren't proved are checked at run time.

@@ -1,5 +1,7 @@
 # Reviews
 
+Some of what's below has been fixed since. Of the first review, that's all three bugs, and the rows on `free from:` with an exception, `except the following:`, lines that end in commas and `tea\nor\ncoffee`. Of the second, it's bugs 1 and 2, apart from `1.'Salt, Pepper'`.
+
 ## 2027-01-09, at 77f8619
 Readings are written as in README.md, with the English table and a limit of 4. `\n` is a line feed.
 

@@ -19,6 +19,9 @@ test "the table of phrases" {
   expect settled("no nuts, anything but pork") == "all(none(nuts)) except(pork)"
   expect settled("- vegetarian\n- no nuts") == "all(vegetarian | none(nuts))"
   expect settled("anything except\nnuts\ndairy") == "anything except(all(nuts | dairy))"
+  expect settled("no nuts,\ndairy,\nor eggs") == "none(nuts | dairy | eggs)"
+  expect settled("- a passport, or\n- a licence") == "one(a passport | a licence)"
+  expect settled("free from: dairy except butter; eggs") == "none(dairy except(butter) | eggs)"
   expect readings("no onions, extra cheese")
     == ["none(onions | extra cheese)", "all(none(onions) | extra cheese)"]
   expect readings("soup and bread or salad")
@@ -62,6 +65,15 @@ test "the table of limits" {
   expect settled("'Friends' DVDs, kids' books") == "'Friends' DVDs, kids' books"
   expect settled("'Friends'\nkids' books") == "'Friends'\nkids' books"
   expect settled(`"Friends" DVDs, kids' books`) == `all("Friends" DVDs | kids' books)`
+  whole = each("'til dawn, 'Emma'", "'til dawn\n'Emma'", "'Rock 'til Dawn', kids' books")
+  expect settled(whole) == whole
+  expect settled(`'til dawn, "Emma"`) == `all('til dawn | "Emma")`
+  expect settled("'til dawn, 'Emma'", Vocabulary.english(["'til"])) == "all('til dawn | 'Emma')"
+  expect settled("'N Sync, kids' books", Vocabulary.english(["'N Sync"])) == "'N Sync, kids' books"
+  expect settled("'Rock 'til Dawn', kids' books", Vocabulary.english(["'til"]))
+    == "all('Rock 'til Dawn' | kids' books)"
+  expect settled("'N Sync, kids' books", Vocabulary.english(["'N Sync", "kids'"]))
+    == "all('N Sync | kids' books)"
   expect settled("”a, b”") == "all(”a | b”)"
   expect settled("《a, b》") == "all(《a | b》)"
   expect settled("»a, b«") fails :unclosed_quote(_)
@@ -74,6 +86,23 @@ test "the limits of lines" {
   expect settled("tea OR\ncoffee") == "all(tea OR | coffee)"
   expect settled("tea or\ncoffee") == "one(tea | coffee)"
   expect settled("fruit except these:\nfigs") == "fruit except(all(these: | figs))"
+  expect settled("no WA, OR\nCA") == "none(WA | CA)"
+  expect readings("no WA and OR\nCA")[0] == "all(none(WA | OR) | CA)"
+  expect settled("red, green or\nblue") == "one(all(red | green) | blue)"
+  expect settled("either tea or\ncoffee") == "one(either tea | coffee)"
+  expect settled("pre- and\npost-sale") == "all(pre- | post-sale)"
+  expect settled("fruit except these\nfigs") == "all(fruit except(these) | figs)"
+  expect settled("fruit except -\nfigs") == "all(fruit except(-) | figs)"
+  expect settled("no nuts\ndates\nor figs") == "one(none(nuts) | dates | figs)"
+  expect settled("- burger without\n  onions\n- fries") == "burger details(none(onions | fries))"
+  expect settled("- burger without onions\n- fries") == "all(burger details(none(onions)) | fries)"
+  expect settled("no onions, toppings:\nham") == "none(onions | toppings: | ham)"
+  expect settled("no onions\ntoppings:\nham") == "all(none(onions) | toppings: | ham)"
+  expect settled("free from:\n- dairy except butter,\n- eggs")
+    == "none(dairy) except(all(butter | eggs))"
+  expect settled("free from:\n- dairy except butter\n- eggs") == "none(dairy except(butter) | eggs)"
+  expect settled("milk or without\nor\nsugar") == "one(milk | none(or | sugar))"
+  expect settled("milk or without\nor sugar") == "one(one(milk | without) | sugar)"
   expect settled("fruit except:\nfigs") == "fruit except(figs)"
   expect settled("no\nnuts") == "all(no | nuts)"
   expect settled("no:\nnuts") == "none(nuts)"

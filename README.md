@@ -173,6 +173,6 @@ No proof says that a phrase is accepted, or that it's divided where it should be
 - **Rule 13.** The tests of the other rules use phrases with no bullets, and nearly all on one line.
 - **Rule 14.** Every "free from:" list of up to three entries with eleven kinds of exception has to rule out just its own items, and what rule 11 adds.
 - **Rule 15.** Generated phrases with exceptions, negations, pairs, asides and brackets are broken after commas and beside conjunctions. The first reading may include nothing that the whole line's rules out. That can still happen where joining words run together, and NOTES.md has an example.
-- **Size.** test/large.stet parses phrases of up to three megabytes, and prints their times, which are about two seconds at most. Wrapped lines in brackets that nest 100 deep take several. Phrases in which 12,500 items borrow from one long item have to be read or refused within a second. Every rival costs one more pass and one more tree, with its own copy of the shared text.
+- **Size.** test/large.stet parses phrases of up to three megabytes, and prints their times, which are about two seconds at most. Wrapped lines cost more in deep brackets: 100,000 of them, 100 deep, took eight seconds. Phrases in which 12,500 items borrow from one long item have to be read or refused within a second. Every rival costs one more pass and one more tree, with its own copy of the shared text.
 
 Indexes and sums that aren't proved are checked at run time.

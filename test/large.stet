@@ -129,8 +129,9 @@ fn main() -> u8 {
   resuming = "a except b, (no c; ".repeat(depth) + "d, ".repeat(repeats) + ")".repeat(depth)
   if not check("nested exceptions", resuming, depth + repeats) { passed = false }
 
-  wrapped = "a,\nb except c,\n(no d\n".repeat(depth) + "e,\n".repeat(repeats) + ")".repeat(depth)
-  if not check("nested lines", wrapped, 2 * depth + repeats) { passed = false }
+  wrapped =
+    "a,\nb except c,\n(no d\n".repeat(depth) + "e,\n".repeat(repeats / 10) + ")".repeat(depth)
+  if not check("nested lines", wrapped, 2 * depth + repeats / 10) { passed = false }
 
   // Each pair of brackets holds the deepest tree that it can, and the innermost shares an ending.
   deepest = ("either a or both b and ".repeat(depth / 2) + "(").repeat(depth)

@@ -1,26 +1,19 @@
 # Notes
 
-## Open questions about the spec
-- **Should a "no" after a semicolon or a line break end a "free from:" list that has had an exception?** It doesn't, since the semicolon has already ended the exception. So `free from: dairy except butter; no nuts` rules out an item "no nuts", as `free from: dairy; no nuts` does. Ending the list there would rule out "nuts", but include the items after them.
-- **Should a comma at the end of a line carry on an exception in a "free from:" list?** It does, as it carries on any other. So the eggs of `free from:\n- dairy except butter,\n- eggs` are excepted with the butter. They aren't included, but they aren't in `ruled_out()` either.
-- **Should rule 15 hold even where joining words run together?** It can fail there, since a line break may change which of them is an item. `either no a, and\nOR or, say, anything but b` has an item "either no a", and on one line it rules out a.
-
 ## Rules that must always hold
 1. A known name or a quoted passage is never split.
 2. A comma within a number divides nothing.
 3. A semicolon always divides more strongly than a comma.
 4. If nothing settles how "and" and "or" group, or where a negation ends, I'm told so, and get the rival groupings: none twice, no more than my limit, and word of any that were left out. When items share words, no rival is lost or made up.
 5. Nothing that I wrote is lost or made up. Every word is in one item or is a joining word, and an item's text is what its spans point to.
-6. What I named as an exception is never listed as included. That goes for everything that I list after "except:", or inside "(except ...)".
+6. What I forbid is never listed as included. No reading includes an item of my exception, such as anything that I list after "except:" or inside "(except ...)", or an item that my negation must reach. No settled answer or first rival includes one that it may reach. Nothing beside them undoes that:
+   - Where a negation ends an exception, both count, and every reading rules out what the negation must reach.
+   - Whatever negation comes first, what I except with "anything but" after a comma or a semicolon is ruled out, unless it's in a negated item's brackets.
+   - An exception in a "free from:" list lets in no later item, unless another negation follows.
+   - Breaking a line after a comma or beside a lower-case conjunction lets in nothing that the whole line rules out, unless joining words run together.
 7. The text that a reading's items borrow is never more than 100 times the size of my phrase.
-8. An item that my negation may reach is never listed as included in a settled answer or in the first rival. One that it must reach is never included in any reading.
-9. A phrase with no negating word is read just as it is with a table that has none.
-10. Where a negation ends an exception, no reading includes the exception's items, and every reading rules out what the negation must reach.
-11. Outside a negated item's brackets, what I except with "anything but" after a comma or a semicolon is ruled out, whatever negation comes before it.
-12. Plain items written one to a line give the same reading with bullets as without, whichever kind of line break I use.
-13. A phrase with no line break and no bullet is read just as it was before lines were divided, unless it has an exception in a negation with a colon, or an apostrophe that begins a word or is in a known name.
-14. Unless another negation follows, an exception in a "free from:" list never makes a later item included.
-15. What an exception or a negation rules out on one line is never included just because I broke that line after a comma or beside a lower-case conjunction.
+8. A phrase with no negating word is read just as it is with a table that has none.
+9. Plain items written one to a line give the same reading with bullets as without, whichever kind of line break I use.
 
 ## Other rules
 - A joining word has to stand apart, so `R&D` and `rock-and-roll` are single items. One with nothing to join is text, as `OR` is in `WA, OR, and CA`. After a comma, `OR` is a conjunction if anything follows that it could join, whatever its capitals.
@@ -50,8 +43,8 @@
 Here `\n` is a line break, which is a line feed, a carriage return, or the two together.
 - A line break divides as a semicolon does, in brackets too, and what these notes say of semicolons goes for it. No joining word or set phrase runs across one. Blank lines are skipped, and indentation means nothing.
 - A bullet is a `-`, `*` or `•` that comes first on its line, even the first line, and has a space or a tab after it. It isn't part of its item, though spans count its bytes.
-- Rule 1 comes first, even before rule 12. A known name or a quoted passage keeps its line breaks, and any bullets and full stops in it. So with the name "New York", `New\nYork` is one item. "Twenty-five" and "out-of" aren't known names unless I give them, so `- twenty\n- five` is two.
-- Rules 6 and 8 come first too. A word for "except", or one like "without", that ends its line counts as having a colon if the next line begins with an item. So does an "except" with just a comma after it. "No", "not", "never" and "neither" need a real colon, so `no:\nnuts` is a negation, and `yes\nno\nmaybe` is three items.
+- Rule 1 comes first, even before rule 9. A known name or a quoted passage keeps its line breaks, and any bullets and full stops in it. So with the name "New York", `New\nYork` is one item. "Twenty-five" and "out-of" aren't known names unless I give them, so `- twenty\n- five` is two.
+- Rule 6 comes first too. A word for "except", or one like "without", that ends its line counts as having a colon if the next line begins with an item. So does an "except" with just a comma after it. "No", "not", "never" and "neither" need a real colon, so `no:\nnuts` is a negation, and `yes\nno\nmaybe` is three items.
 - An exception or a negation that can reach a colon at the end of a line runs on as if the colon came right after its word, so such a negation has no shorter rivals. The words before the colon stay an item in it. But the colon of `no nuts, tea without:\nmilk` is left to "without", which negates in one of the rivals.
 - A conjunction that ends a line, or has a line to itself, is read as if it began the next line, if it stands between items and isn't in capitals.
 - An exception or a negation doesn't end at a line break that follows a comma, even one inside a closing mark, or that's beside a conjunction with an item next. "Or similar" counts as both. A negation also goes on at a "nor" on either side of the break. Once the list has resumed, such a break divides as usual, and so it does in the later clauses of an exception that runs to the end.
@@ -67,7 +60,7 @@ Here `\n` is a line break, which is a line feed, a carriage return, or the two t
 - An item starts after an "either" or "both" whose conjunction comes later in the clause. It also starts after an aside, which then holds the group as its detail.
 - "Nor" joins items within a negation, and is text elsewhere. The item after it is always in the group, even if it has a negating word. With a comma after it, it takes in the next two, so `neither tea nor, of course, coffee` has three members.
 - "No more than", "no less than", "no later than", "no preference", "not only", "not sure", "not applicable" and "with or without" are text, even where they overlap "with no" or "but no", as in `tea with no more than two sugars`.
-- With a colon right after its word, a negation runs to the closing bracket or the end of the phrase. It goes on when an exception in it ends, unless another negation ends that exception. The exception then stays with the item before it, even if it has a clause to itself. One that rule 11 covers goes to the item that the group is a detail of, or else to an all-of group around it.
+- With a colon right after its word, a negation runs to the closing bracket or the end of the phrase. It goes on when an exception in it ends, unless another negation ends that exception. The exception then stays with the item before it, even if it has a clause to itself. One with "anything but" that is kept from the group, as below, goes to the item that the group is a detail of, or else to an all-of group around it.
 - Any other reaches at most to a semicolon, a closing bracket, an exception, or the next item that begins with a negation, even in brackets. One that follows an item's words also stops at the next item that has any negation, as `fries (no salt)` does.
 - Nor does it pass the last conjunction that an earlier "either" or "both", still waiting for one, could take. Commas inside the group don't hinder that pair. A conjunction that a later "either" or "both" takes isn't one that it could, and "or similar" is one only if there's no other.
 - Without a colon it may end sooner, at a comma or an "and", but never before its last "nor", inside a pair that begins within it, or between items that share words. One that begins an item never ends before its last "or" or "or similar". Each end is a rival, the longest first, and what follows it is the list's own. No rival negates an item that the first one doesn't, so `no nuts, tea without: milk; sugar` has an extra first rival that passes the semicolon.

@@ -96,6 +96,7 @@ Without a dictionary, some phrases are left to a guess. An exception is safest a
 | If it does have one, `OR` joins the next line if it can. | `no WA, OR\nCA` | Oregon is lost, and CA is ruled out. | `no WA and OR\nCA` |
 | A conjunction at a break joins whole lines, unless an exception or a negation goes on there. | `red, green or\nblue` | It's a choice of red and green, or else blue. Nor does a pair or a hanging hyphen reach across. | `red, green or blue` |
 | A line break ends an exception or a negation wherever a semicolon would, unless it's after the word itself, a comma or a colon, or beside a conjunction or a "nor". | `fruit except these\nfigs` | Figs are included. So they are in `fruit except -\nfigs` and `no nuts\ndates\nor figs`. | `fruit except:\nfigs` |
+| Where joining words run together, a line break can change which of them is an item. | `either no a, and\nOR or, say, anything but b` | An item "either no a" is included, though on one line a is ruled out. | `no a\nanything but b` |
 | An "except" or a "without" that ends its line takes every later line. | `- burger without\n  onions\n- fries` | Fries are ruled out. | `- burger without onions\n- fries` |
 | So does any exception or negation that can reach a colon at the end of a line. | `no onions, toppings:\nham` | Ham is ruled out, and so is an item "toppings:". | `no onions\ntoppings:\nham` |
 | An exception goes on after a comma or before a conjunction, even in a "free from:" list. | `free from:\n- dairy except butter,\n- eggs` | Eggs are excepted with the butter, so they're in neither list. | `free from:\n- dairy except butter\n- eggs` |
@@ -155,24 +156,23 @@ The other proofs each cover one step of the parser. What that step is given, and
 | 5 | Grouping items | No item is lost or repeated. | That every word is in one item or is a joining word, and that an item's text is what its spans point to. |
 | 6 | Ending an exception | One with a colon, or first in its brackets, takes the rest of its clause. Any other stops at the next exception, at a negation that ends it, or at its clause's end. It stops sooner only if commas set it off, or at an item that has its own exception with the same word. | Finding each "except", its colon and the negations that end it. That one with a colon, or first in its brackets, goes past semicolons, and that none ends inside a pair such as "both ... and". |
 | 7 | Measuring what's shared | A reading is refused only if it's over the limit. | |
-| 8, 14 | Finding how far a negation can go | With a colon, it takes every later item that isn't in an exception, until a negation ends one. Without a colon, it stays in its clause and never enters an exception. | Finding each negating word, which items are in exceptions and which negations end them. That one with no colon goes far enough, and which item an exception stays with. |
-| 8 | Offering earlier ends as rivals | They come longest first, and only at a comma or an "and". Each is past the last "nor", and past the last "or" if the negation begins its item. | Finding each "nor", that no end is missed, and that none parts a pair or items that share words. |
-| 12, 13 | Marking lines | Only bullets are dropped, and a line break is marked only at a line feed or a carriage return. | That no bullet or line break is missed, and what happens to full stops and unfinished lines. |
+| 6 | Finding how far a negation can go | With a colon, it takes every later item that isn't in an exception, until a negation ends one. Without a colon, it stays in its clause and never enters an exception. | Finding each negating word, which items are in exceptions and which negations end them. That one with no colon goes far enough, and which item an exception stays with. |
+| 4, 6 | Offering earlier ends as rivals | They come longest first, and only at a comma or an "and". Each is past the last "nor", and past the last "or" if the negation begins its item. | Finding each "nor", that no end is missed, and that none parts a pair or items that share words. |
+| 9 | Marking lines | Only bullets are dropped, and a line break is marked only at a line feed or a carriage return. | That no bullet or line break is missed, and what happens to full stops and unfinished lines. |
 
-No proof says that a phrase is accepted, or that it's divided where it should be. Nor does any cover rules 3, 9, 10, 11 and 15. These are the tests, and REVIEWS.md has the bugs that they're known to miss:
+No proof says that a phrase is accepted, or that it's divided where it should be. Nor does any cover rules 3 and 8, or what rule 6 says of negations that end exceptions, "anything but" and broken lines. These are the tests, and REVIEWS.md has the bugs that they're known to miss:
 - **Rules 1 and 2.** Passages in every style of mark, names made of joining words and punctuation, and numbers in several scripts are each put in 20 surroundings. Passages are also put inside each other and side by side, and given words that begin or end in apostrophes. Every list of up to three such titles and known names has to give just those items.
 - **Rule 3.** Up to seven clauses with `;`, `; and` and `; or` are compared with a model. Generated clauses, with exceptions and stray words, have to be read just as they are alone.
 - **Rule 4.** A model makes every tree and keeps those that the rules allow. It's compared with every list of up to six items with commas and conjunctions, of up to five with "either" and "both" as well, and with generated ones of up to nine. A list in brackets has to be read just as it is alone. An "or similar" before a comma or at the end has to group a list as one more item would. Only examples would show a missing rival with other endings. The model is also compared with every list of up to five items that share endings, beginnings or both, and of up to four with "either" and "both". An aside has to leave a list's groupings as they are.
 - **Rule 5.** Generated phrases check that no item is lost or made up, and that rivals differ only in their grouping.
-- **Rule 6.** A model says which items are included, for every phrase of up to six items with eleven kinds of link and exception between them, and for generated ones of up to 13. Every word for "except" is tried with punctuation around it, and items that a pair or a hyphen ties have to be included or left out together. Every pair of such words is tried too. Generated lists after "except:" and inside "(except ...)" have to be left out whole, and those with no exception of their own have to be grouped as they are alone.
+- **Rule 6, for exceptions.** A model says which items are included, for every phrase of up to six items with eleven kinds of link and exception between them, and for generated ones of up to 13. Every word for "except" is tried with punctuation around it, and items that a pair or a hyphen ties have to be included or left out together. Every pair of such words is tried too. Generated lists after "except:" and inside "(except ...)" have to be left out whole, and those with no exception of their own have to be grouped as they are alone.
 - **Rule 7.** Generated phrases with many long endings and beginnings are tried on both sides of the limit.
-- **Rules 8 and 9.** A model gives the rivals, in order, for every phrase of up to four items with seven kinds of link and four of negation, of up to five after "either", and for generated ones of up to seven. Generated phrases with pairs, brackets, hyphens and stray words check that no rival negates what the first includes, that no item is lost and that no rival comes twice. Those in which nothing negates have to be read as they are with a table that has no negating words. Nine negations are put among such phrases, and what they must reach is never included.
-- **Rule 10.** That model also ends exceptions at negations. Eight negations are put after generated exceptions, with pairs, brackets and other exceptions in them. No reading may include the exception's items, and each has to rule out what the negation must reach.
-- **Rule 11.** "Anything but" is put after generated phrases in seven surroundings, and other exceptions are put before negations. What they except has to be ruled out in every reading, and on no none-of group. Lists with five kinds of negation have to be read as they are with an ordinary item in its place.
-- **Rule 12, and lines.** Every list of two or three out of 20 plain items is written with and without bullets, with mixed line breaks, and has to give just those items and their spans. Generated finished lines have to be read as they are with semicolons between them, and a conjunction the same on either side of a break. What an unfinished line rules out is never included, after any such line. A colon that ends a line has to act as one right after the word, and an `OR` with nothing to join as any other item.
-- **Rule 13.** The tests of the other rules use phrases with no bullets, and nearly all on one line.
-- **Rule 14.** Every "free from:" list of up to three entries with eleven kinds of exception has to rule out just its own items, and what rule 11 adds.
-- **Rule 15.** Generated phrases with exceptions, negations, pairs, asides and brackets are broken after commas and beside conjunctions. The first reading may include nothing that the whole line's rules out. That can still happen where joining words run together, and NOTES.md has an example.
+- **Rule 6, for negations, and rule 8.** A model gives the rivals, in order, for every phrase of up to four items with seven kinds of link and four of negation, of up to five after "either", and for generated ones of up to seven. Generated phrases with pairs, brackets, hyphens and stray words check that no rival negates what the first includes, that no item is lost and that no rival comes twice. Those in which nothing negates have to be read as they are with a table that has no negating words. Nine negations are put among such phrases, and what they must reach is never included.
+- **Rule 6, where a negation ends an exception.** That model also ends exceptions at negations. Eight negations are put after generated exceptions, with pairs, brackets and other exceptions in them. No reading may include the exception's items, and each has to rule out what the negation must reach.
+- **Rule 6, for "anything but".** "Anything but" is put after generated phrases in seven surroundings, and other exceptions are put before negations. What they except has to be ruled out in every reading, and on no none-of group. Lists with five kinds of negation have to be read as they are with an ordinary item in its place.
+- **Rule 9, and lines.** Every list of two or three out of 20 plain items is written with and without bullets, with mixed line breaks, and has to give just those items and their spans. Generated finished lines have to be read as they are with semicolons between them, and a conjunction the same on either side of a break. What an unfinished line rules out is never included, after any such line. A colon that ends a line has to act as one right after the word, and an `OR` with nothing to join as any other item.
+- **Rule 6, for "free from:".** Every "free from:" list of up to three entries with eleven kinds of exception has to rule out just its own items, and what "anything but" adds.
+- **Rule 6, for broken lines.** Generated phrases with exceptions, negations, pairs, asides and brackets are broken after commas and beside conjunctions. The first reading may include nothing that the whole line's rules out.
 - **Size.** test/large.stet parses phrases of up to three megabytes, and prints their times, which are about two seconds at most. Wrapped lines cost more in deep brackets: 100,000 of them, 100 deep, took eight seconds. Phrases in which 12,500 items borrow from one long item have to be read or refused within a second. Every rival costs one more pass and one more tree, with its own copy of the shared text.
 
 Indexes and sums that aren't proved are checked at run time.

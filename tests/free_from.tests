@@ -50,7 +50,7 @@ test "an exception with a colon still takes the rest" {
   expect settled("free from: a except: b; c") == "none(a) except(all(b | c))"
 }
 
-// Each A is an item of the list, each E is an exception to one, and each P comes under rule 11.
+// Each A is an item of the list, each E is an exception to one, and each P follows "anything but".
 const entries: List<Text> = [
   "A",
   "A except E",

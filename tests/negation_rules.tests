@@ -1,4 +1,4 @@
-// Rules 8 and 9, and the older rules where they meet negations. These need no model.
+// Rules 6 and 8, and the other rules where they meet negations. These need no model.
 
 import prose_lists { Item, Node, Rivals, Vocabulary }
 import random
@@ -72,7 +72,7 @@ fn check(phrase: Str, words: Vocabulary, plain: Vocabulary) {
   readings = rivals(phrase, words)
   included = wanted(readings[0])
   for at, reading in readings {
-    // Rule 8, as far as the rivals show what a negation may reach.
+    // Rule 6, as far as the rivals show what a negation may reach.
     for item in negated(reading) {
       expect (phrase, included.filter(other => overlap(item, other))) == (phrase, [])
       expect (phrase, reading.items().has(item)) == (phrase, false)
@@ -92,7 +92,7 @@ fn check(phrase: Str, words: Vocabulary, plain: Vocabulary) {
     expect not wanted(reading).any(item => ruled_out.has(item))
   }
 
-  // Rule 9, which goes for negating words that are all text too.
+  // Rule 8, which goes for negating words that are all text too.
   if negated(readings[0]).is_empty() {
     expect (phrase, readings) == (phrase, rivals(phrase, plain))
   }

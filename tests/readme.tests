@@ -80,6 +80,8 @@ test "the table of limits" {
 }
 
 test "the limits of lines" {
+  expect settled("either no a, and\nOR or, say, anything but b")
+    == "all(either no a | all(OR or | say) except(b))"
   expect settled("dark\nblue") == "all(dark | blue)"
   expect settled("1. apples\n2. no pears") == "all(1. apples | 2. no pears)"
   expect settled("- apples\n- no pears") == "all(apples | none(pears))"

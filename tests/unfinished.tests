@@ -1,4 +1,4 @@
-// Rules 6 and 8, where a semicolon in place of a line break would let in what was ruled out.
+// Rule 6, where a semicolon in place of a line break would let in what was ruled out.
 
 import prose_lists
 import ./helpers { readings, settled }

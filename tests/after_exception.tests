@@ -1,8 +1,6 @@
 // A negation that comes after an exception, as in "no pets except guide dogs, no smoking".
 
-import ./helpers { nodes, readings, settled, texts }
-
-fn ruled_out(phrase: Str) -> List<Text> { texts(nodes(phrase)[0].ruled_out()) }
+import ./helpers { readings, ruled_out, settled }
 
 test "a negation after a comma or an and ends an exception" {
   phrase = each(

@@ -1,13 +1,7 @@
 // Exceptions that never belong to a none-of group, as in "no nuts, anything but pork".
 
 import prose_lists { Vocabulary }
-import ./helpers { nodes, readings, sequences, settled, texts }
-
-// Returns what the first reading includes, and what it rules out.
-fn lists(phrase: Str) -> (List<Text>, List<Text>) {
-  reading = nodes(phrase)[0]
-  (texts(reading.items()), texts(reading.ruled_out()))
-}
+import ./helpers { lists, nodes, readings, sequences, settled }
 
 test "anything but goes where it would after an ordinary item" {
   phrase = "vegetarian, no nuts, {each("anything", "Everything", "all")} but pork"

@@ -1,19 +1,40 @@
-import prose_lists { Item, Node, Vocabulary }
+// What the other tests share. phrases.tests has the helpers that make phrases.
 
-pub fn nodes(phrase: Str, vocabulary: Vocabulary = Vocabulary.english()) -> List<Node> {
-  match prose_lists.parse(phrase, vocabulary, limit: 1000) {
+import prose_lists { Item, Limit, Node, Vocabulary }
+import random
+
+// Returns a phrase's one reading, or its rivals.
+pub fn nodes(
+  phrase: Str,
+  vocabulary: Vocabulary = Vocabulary.english(),
+  limit: Limit = 1000,
+) -> List<Node> {
+  match prose_lists.parse(phrase, vocabulary, limit) {
     :settled(node) => [node]
     :ambiguous(rivals) => rivals.readings
   }
 }
 
-pub fn readings(phrase: Str, vocabulary: Vocabulary = Vocabulary.english()) -> List<Text> {
-  nodes(phrase, vocabulary).map(node => "{node}")
+// Returns them as they're printed.
+pub fn readings(
+  phrase: Str,
+  vocabulary: Vocabulary = Vocabulary.english(),
+  limit: Limit = 1000,
+) -> List<Text> {
+  nodes(phrase, vocabulary, limit).map(node => "{node}")
 }
 
 // Returns the reading of a phrase that should have only one.
 pub fn settled(phrase: Str, vocabulary: Vocabulary = Vocabulary.english()) -> Text {
   readings(phrase, vocabulary).join(" <or> ")
+}
+
+// Returns what the first reading rules out.
+pub fn ruled_out(phrase: Str) -> List<Text> { texts(nodes(phrase)[0].ruled_out()) }
+
+// Returns what the first reading includes, and what it rules out.
+pub fn lists(phrase: Str) -> (List<Text>, List<Text>) {
+  (texts(nodes(phrase)[0].items()), ruled_out(phrase))
 }
 
 // The English table as it would be with no words for negations.
@@ -69,3 +90,5 @@ pub fn sequences<T: Owned + Copy>(choices: [T], up_to: Int) -> List<List<T>> {
 
   found
 }
+
+pub fn pick(choices: [Text], edit rng: random.Rng) -> Text { choices[rng.below(choices.size)] }

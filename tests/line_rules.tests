@@ -1,14 +1,12 @@
 // Tries the rules for lines on generated phrases.
 
-import prose_lists { Node, Span, Vocabulary }
+import prose_lists { Span, Vocabulary }
 import random
-import ./helpers { all_items, nodes, readings, sequences }
+import ./helpers { all_items, nodes, pick, readings, sequences }
 import ./phrases { Fragment, add_strays, phrase_of, plain_list, vocabulary }
 
 const breaks: List<Text> = ["\n", "\r", "\r\n", "\n\n", " \r\n\t\r\n"]
 const bullets: List<Text> = ["- ", "* ", "• ", "-\t", "  •  ", "\t* "]
-
-fn pick(choices: [Text], edit rng: random.Rng) -> Text { choices[rng.below(choices.size)] }
 
 // Several of these would make a joining word or a compound with another, if they were on one line.
 const plain_items: List<Text> = [
@@ -49,13 +47,6 @@ fn finished_line(edit rng: random.Rng) -> Text {
   pick(line_starts, edit rng) + phrase_of(fragments).text.trim()
 }
 
-fn shown(phrase: Str, words: Vocabulary) -> List<Text> {
-  match prose_lists.parse(phrase, words, limit: 20) {
-    :settled(node) => ["{node}"]
-    :ambiguous(rivals) => rivals.readings.map(node => "{node}") + ["{rivals.has_more}"]
-  }
-}
-
 // An exception or a negation goes on to a line that begins with a conjunction.
 fn may_go_on(line: Str, next: Str) -> Bool {
   (next.starts_with("and ") or next.starts_with("or "))
@@ -82,7 +73,8 @@ test "finished lines are read as they are with semicolons between them" {
       phrase.add(line + stop + pick(breaks, edit rng))
     }
 
-    expect (phrase, shown(phrase, words)) == (phrase, shown(lines.join("; "), words))
+    expect (phrase, readings(phrase, words, limit: 21))
+      == (phrase, readings(lines.join("; "), words, limit: 21))
   }
 }
 
@@ -109,7 +101,8 @@ test "a conjunction between items is read the same wherever the break beside it 
       expected.add("{mark}\n{word} {line}")
     }
 
-    expect (phrase, shown(phrase, words)) == (phrase, shown(expected, words))
+    expect (phrase, readings(phrase, words, limit: 21))
+      == (phrase, readings(expected, words, limit: 21))
   }
 }
 

@@ -1,9 +1,11 @@
 // Rules 6 and 8, and the other rules where they meet negations. These need no model.
 
-import prose_lists { Item, Node, Rivals, Vocabulary }
+import prose_lists { Item, Node, Vocabulary }
 import random
-import ./helpers { all_items, sequences, texts, wanted, without_negations }
-import ./phrases { Fragment, phrase_of, vocabulary }
+import ./helpers { all_items, nodes, pick, sequences, texts, wanted, without_negations }
+import ./phrases { Fragment, closed, vocabulary }
+
+const limit = 50
 
 const negating: List<Text> = ["no", "without", "with no", "nor", "free from:", "not sure"]
 
@@ -14,44 +16,22 @@ const links: List<Text> = [",", ",", "and", "or", "or", ", and", ", or", ", nor"
 
 const any_words: List<Text> = Fragment.all.map(fragment => fragment.text) + negating
 
-fn draw(edit rng: random.Rng, choices: [Text]) -> Text { choices[rng.below(choices.size)] }
-
 // Returns a list with many negations, pairs and brackets, and a few stray words.
 fn draw_phrase(edit rng: random.Rng) -> Text {
   var words = List<Text>()
   for at in 0..=rng.below(6) {
-    if at > 0 { words.push(draw(edit rng, links)) }
-    if rng.below(4) == 0 { words.push(draw(edit rng, ["either", "both", "("])) }
-    if rng.below(4) == 0 { words.push(draw(edit rng, items)) }
-    if rng.below(2) == 0 { words.push(draw(edit rng, negating)) }
-    words.push(draw(edit rng, items))
+    if at > 0 { words.push(pick(links, edit rng)) }
+    if rng.below(4) == 0 { words.push(pick(["either", "both", "("], edit rng)) }
+    if rng.below(4) == 0 { words.push(pick(items, edit rng)) }
+    if rng.below(2) == 0 { words.push(pick(negating, edit rng)) }
+    words.push(pick(items, edit rng))
   }
 
   for _ in 0..rng.below(4) {
-    words.insert(rng.below(words.size + 1), draw(edit rng, any_words))
+    words.insert(rng.below(words.size + 1), pick(any_words, edit rng))
   }
 
   closed(words)
-}
-
-// Leaves out any bracket that closes nothing, and closes the others.
-fn closed(words: [Text]) -> Text {
-  var phrase = "", depth = 0
-  for word in words {
-    if word == ")" and depth == 0 { continue }
-    if word == "(" { depth += 1 }
-    if word == ")" { depth -= 1 }
-    phrase.add("{word} ")
-  }
-
-  phrase + ")".repeat(depth)
-}
-
-fn rivals(phrase: Str, words: Vocabulary) -> List<Node> {
-  match prose_lists.parse(phrase, words, limit: 50) {
-    :settled(node) => [node]
-    :ambiguous(rivals) => rivals.readings
-  }
 }
 
 fn negated(node: Node) -> List<Item> {
@@ -69,7 +49,7 @@ fn overlap(first: Item, second: Item) -> Bool {
 }
 
 fn check(phrase: Str, words: Vocabulary, plain: Vocabulary) {
-  readings = rivals(phrase, words)
+  readings = nodes(phrase, words, limit)
   included = wanted(readings[0])
   for at, reading in readings {
     // Rule 6, as far as the rivals show what a negation may reach.
@@ -94,7 +74,7 @@ fn check(phrase: Str, words: Vocabulary, plain: Vocabulary) {
 
   // Rule 8, which goes for negating words that are all text too.
   if negated(readings[0]).is_empty() {
-    expect (phrase, readings) == (phrase, rivals(phrase, plain))
+    expect (phrase, readings) == (phrase, nodes(phrase, plain, limit))
   }
 }
 
@@ -132,7 +112,7 @@ test "whatever surrounds a negation, no reading includes what it must reach" (se
   var rng = random.new(seed)
   for negation in must_reach {
     phrase = "{draw_phrase(edit rng)} x; {negation}, x; {draw_phrase(edit rng)}"
-    for reading in rivals(phrase, words) {
+    for reading in nodes(phrase, words, limit) {
       included = wanted(reading).filter(item => item.text.has('A') or item.text.has('B'))
       expect (phrase, included) == (phrase, [])
     }
@@ -150,10 +130,10 @@ fn draw_excepted(edit rng: random.Rng) -> Text {
     "both E and no E",
     "either E, no E or E",
   ]
-  var text = draw(edit rng, forms + ["no E"])
+  var text = pick(forms + ["no E"], edit rng)
   for _ in 0..rng.below(4) {
-    text.add(draw(edit rng, [", ", " and ", " or ", " or no ", ", or no ", " other than no "]))
-    text.add(draw(edit rng, forms[..4]))
+    text.add(pick([", ", " and ", " or ", " or no ", ", or no ", " other than no "], edit rng))
+    text.add(pick(forms[..4], edit rng))
   }
 
   text
@@ -184,13 +164,13 @@ test "whatever an exception holds, it and a negation after it are both kept" (se
   var rng = random.new(seed)
   for negation in resuming {
     (subject, is_negated) = subjects[rng.below(subjects.size)]
-    link = draw(edit rng, [",", " and", ", and"])
+    link = pick([",", " and", ", and"], edit rng)
     clause = "{subject} except {draw_excepted(edit rng)}{link} {negation}"
     middle = if rng.below(2) == 0 { "{clause}, x" } else { "x (x; {clause})" }
 
     // The first exception and the negation that ends it stop any "free from:" that was drawn.
     phrase = "{draw_phrase(edit rng)} x except x, no x; {middle}; {draw_phrase(edit rng)}"
-    for reading in rivals(phrase, words) {
+    for reading in nodes(phrase, words, limit) {
       expect (phrase, wanted(reading).filter(item => item.text.has('E'))) == (phrase, [])
 
       ruled_out = texts(reading.ruled_out())
@@ -222,7 +202,7 @@ fn allows_p(node: Node) -> Bool {
 }
 
 fn check_p_is_ruled_out(phrase: Str, words: Vocabulary) {
-  for reading in rivals(phrase, words) {
+  for reading in nodes(phrase, words, limit) {
     count = reading.ruled_out().sum(item => item.text.count("P"))
     expect (phrase, count, allows_p(reading)) == (phrase, phrase.count("P"), false)
   }
@@ -232,9 +212,9 @@ test "whatever comes before anything but, what it excepts is ruled out" (seed: u
   words = vocabulary()
   var rng = random.new(seed)
   for (start, end) in surroundings {
-    word = draw(edit rng, [", anything but", "; everything but", ", all but:"])
-    excepted = draw(edit rng, ["P", "P, P or P", "P (P, P)", "P other than P", "(P, all but P)"])
-    rest = draw(edit rng, ["", ", no x", " and no x except y", "; {draw_phrase(edit rng)}"])
+    word = pick([", anything but", "; everything but", ", all but:"], edit rng)
+    excepted = pick(["P", "P, P or P", "P (P, P)", "P other than P", "(P, all but P)"], edit rng)
+    rest = pick(["", ", no x", " and no x except y", "; {draw_phrase(edit rng)}"], edit rng)
     for before in [draw_phrase(edit rng), "no x", "(no x)", "no x except y", "x without y"] {
       check_p_is_ruled_out("{start}{before}{word} {excepted}{rest}{end}", words)
     }
@@ -255,6 +235,6 @@ test "everything after except: reads as it does with no negating words" (seed: u
   var rng = random.new(seed)
   for _ in 0..10 {
     phrase = "x except: {draw_phrase(edit rng)}"
-    expect (phrase, rivals(phrase, words)) == (phrase, rivals(phrase, plain))
+    expect (phrase, nodes(phrase, words, limit)) == (phrase, nodes(phrase, plain, limit))
   }
 }

@@ -1,11 +1,5 @@
 import prose_lists { Span, Vocabulary }
-import ./helpers { nodes, readings, settled, texts }
-
-// Returns what the first reading includes, and what it rules out.
-fn lists(phrase: Str) -> (List<Text>, List<Text>) {
-  reading = nodes(phrase)[0]
-  (texts(reading.items()), texts(reading.ruled_out()))
-}
+import ./helpers { lists, nodes, readings, settled }
 
 test "a word at the start of an item begins a none-of group" {
   word = each("no", "Not", "NEVER", "neither", "without", "with no", "but no", "Free  From")

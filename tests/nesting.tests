@@ -2,11 +2,11 @@
 // one item in the list around it. So the whole has every combination of its parts' readings, and no
 // other.
 
-import prose_lists { Kind, Node, Vocabulary }
+import prose_lists { Kind, Vocabulary }
 import random
 import ./grouping_model { Gap, Slot, flattened, groupings }
 import ./helpers { nodes, readings, sequences }
-import ./phrases { Fragment, add_strays, plain_list, vocabulary }
+import ./phrases { Fragment, add_strays, plain_list, text_of, vocabulary }
 
 // A part of a phrase as it's written, and as each of its readings is printed.
 type Part { text: Text, readings: List<Text> }
@@ -17,15 +17,7 @@ fn draw_list(edit rng: random.Rng, words: Vocabulary) -> Part {
   if rng.below(3) == 0 { fragments.extend([:except_word, :number, :or_word, :quoted]) }
   add_strays(edit fragments, rng.below(3), edit rng)
 
-  var kept: List<Fragment> = [:plain], depth = 0
-  for fragment in fragments {
-    if depth == 0 and fragment is :semicolon | :close { continue }
-    if fragment == :open { depth += 1 }
-    if fragment == :close { depth -= 1 }
-    kept.push(fragment)
-  }
-
-  text = phrases.phrase_of(kept).text
+  text = text_of([Fragment.plain] + fragments, only_inside: [";"])
   Part { text, readings: readings(text, words) }
 }
 
@@ -41,16 +33,10 @@ fn combinations(outer: [Text], parts: [Part]) -> List<Text> {
   found
 }
 
+// The limit leaves room for a rival that shouldn't be there.
 fn check(phrase: Str, expected: [Text], words: Vocabulary) {
-  actual: List<Node> = match prose_lists.parse(phrase, words, limit: expected.size) {
-    :settled(node) => [node]
-    :ambiguous(rivals) => {
-      expect not rivals.has_more
-      rivals.readings
-    }
-  }
-
-  expect (phrase, actual.map(node => "{node}").sorted()) == (phrase, expected.sorted())
+  actual = readings(phrase, words, limit: expected.size + 1)
+  expect (phrase, actual.sorted()) == (phrase, expected.sorted())
 }
 
 const clause_gaps: List<Gap> = Gap.all.filter(gap => gap.has_comma)

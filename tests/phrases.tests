@@ -50,6 +50,25 @@ pub fn phrase_of(fragments: [Fragment]) -> Phrase {
   phrase
 }
 
+// Writes words as a phrase with balanced brackets. It leaves out any bracket that closes nothing,
+// and any of `only_inside` that's outside all brackets.
+pub fn closed(words: [Text], only_inside: [Text] = []) -> Text {
+  var phrase = "", depth = 0
+  for word in words {
+    if depth == 0 and (word == ")" or only_inside.has(word)) { continue }
+    if word == "(" { depth += 1 }
+    if word == ")" { depth -= 1 }
+    phrase.add("{word} ")
+  }
+
+  phrase + ")".repeat(depth)
+}
+
+// Does the same with fragments.
+pub fn text_of(fragments: [Fragment], only_inside: [Text] = []) -> Text {
+  closed(fragments.map(fragment => copy fragment.text), only_inside)
+}
+
 const item_fragments: List<Fragment> = Fragment.all.filter(fragment => fragment.is_item)
 
 const plain_links: List<List<Fragment>> = [

@@ -1,7 +1,5 @@
 import prose_lists { Item, Node, Span }
-import ./helpers { nodes, texts }
-
-fn ruled_out(phrase: Str) -> List<Text> { texts(nodes(phrase)[0].ruled_out()) }
+import ./helpers { ruled_out, texts }
 
 test "exceptions are ruled out at any depth, in written order" {
   expect ruled_out("tea or coffee") == []

@@ -1,16 +1,9 @@
 // Tries the rules in NOTES.md on phrases that are made of fragments in any order.
 
-import prose_lists { Item, Node, Parsed, Vocabulary }
+import prose_lists { Item, Vocabulary }
 import random
-import ./helpers { all_items }
+import ./helpers { all_items, nodes, readings }
 import ./phrases { Fragment, add_strays, phrase_of, plain_list, vocabulary }
-
-fn readings_of(parsed: Parsed) -> List<Node> {
-  match parsed {
-    :settled(node) => [node]
-    :ambiguous(rivals) => rivals.readings
-  }
-}
 
 fn text_from_spans(phrase: Str, item: Item) -> Text {
   own = phrase[item.span.start..item.span.end]
@@ -26,8 +19,8 @@ fn check_rules(fragments: [Fragment], words: Vocabulary) {
     return
   }
 
-  readings = readings_of(prose_lists.parse(phrase.text, words, limit: 20))
-  items = all_items(readings[0]).sorted_by(item => item.span.start)
+  rivals = nodes(phrase.text, words, limit: 20)
+  items = all_items(rivals[0]).sorted_by(item => item.span.start)
   for at, item in items {
     expect item.text == text_from_spans(phrase.text, item)
     expect at == 0 or items[at - 1].span.end <= item.span.start
@@ -38,14 +31,14 @@ fn check_rules(fragments: [Fragment], words: Vocabulary) {
   }
 
   // Rivals differ, but only in their grouping, and only if conjunctions are mixed.
-  for at, reading in readings {
-    expect not readings[..at].has(reading)
+  for at, reading in rivals {
+    expect not rivals[..at].has(reading)
     expect all_items(reading).sorted_by(item => item.span.start) == items
-    expect reading.items() == readings[0].items()
+    expect reading.items() == rivals[0].items()
   }
 
   is_mixed = fragments.has(:and_word) and (fragments.has(:or_word) or fragments.has(:or_similar))
-  expect readings.size == 1 or is_mixed
+  expect rivals.size == 1 or is_mixed
 }
 
 test "any fragments" (fragments: List<Fragment>) { check_rules(fragments, vocabulary()) }
@@ -70,19 +63,16 @@ test "lists with a few stray fragments" {
   }
 }
 
-fn shown(phrase: Str, words: Vocabulary) -> List<Text> {
-  readings_of(prose_lists.parse(phrase, words, limit: 10_000)).map(node => "{node}")
-}
-
 test "nothing on one side of a semicolon changes how the other side is grouped" {
   words = vocabulary()
   var rng = random.new(2)
   for _ in 0..500 {
     left = phrase_of(plain_list(edit rng)).text
     right = phrase_of(plain_list(edit rng)).text
-    rights = shown(right, words)
-    expected = shown(left, words).flat_map(first => rights.map(second => "all({first} | {second})"))
-    expect shown("{left}; {right}", words) == expected
+    rights = readings(right, words, limit: 10_000)
+    expected = readings(left, words, limit: 10_000)
+      .flat_map(first => rights.map(second => "all({first} | {second})"))
+    expect readings("{left}; {right}", words, limit: 10_000) == expected
   }
 }
 
@@ -91,14 +81,14 @@ test "a list that follows except is left out whole" {
   var rng = random.new(3)
   for _ in 0..500 {
     excepted = phrase_of(plain_list(edit rng)).text
-    expect shown("a or b except {excepted}", words)
-      == shown(excepted, words).map(list => "one(a | b) except({list})")
+    expect readings("a or b except {excepted}", words, limit: 10_000)
+      == readings(excepted, words, limit: 10_000).map(list => "one(a | b) except({list})")
   }
 }
 
 test "any text is read or refused, and spans stay inside it" (text: Text, name: Text) {
-  parsed = prose_lists.parse(text, Vocabulary.english([name]), limit: 3) catch _ { return }
-  for reading in readings_of(parsed) {
+  rivals = nodes(text, Vocabulary.english([name]), limit: 3) catch _ { return }
+  for reading in rivals {
     for item in all_items(reading) {
       expect text.slice(item.span.start, item.span.end) is not none
     }
@@ -112,8 +102,8 @@ test "odd characters in any order are read or refused" {
   for _ in 0..20_000 {
     var text = ""
     for _ in 0..rng.below(12) { text.push_char(characters[rng.below(characters.size)]) }
-    parsed = prose_lists.parse(text, words, limit: 3) catch _ { continue }
-    spans = all_items(readings_of(parsed)[0]).map(item => item.span)
+    rivals = nodes(text, words, limit: 3) catch _ { continue }
+    spans = all_items(rivals[0]).map(item => item.span)
     for at, byte in text.bytes {
       if byte.is_letter() or byte.is_digit() {
         expect spans.count(span => span.start <= at < span.end) == 1

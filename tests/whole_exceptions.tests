@@ -3,8 +3,8 @@
 
 import prose_lists { Item, Node, Vocabulary }
 import random
-import ./helpers { readings, sequences }
-import ./phrases { Fragment, add_strays, phrase_of, plain_list, vocabulary }
+import ./helpers { nodes, readings, sequences }
+import ./phrases { Fragment, add_strays, plain_list, text_of, vocabulary }
 
 // The items that are in no exception, counting those in details.
 fn not_excepted(node: Node) -> List<Item> {
@@ -15,19 +15,6 @@ fn not_excepted(node: Node) -> List<Item> {
   }
 
   own + node.details.flat_map(not_excepted)
-}
-
-// Leaves out any bracket that would close one from before these fragments.
-fn text_of(fragments: [Fragment]) -> Text {
-  var kept = List<Fragment>(), depth = 0
-  for fragment in fragments {
-    if fragment == :close and depth == 0 { continue }
-    if fragment == :open { depth += 1 }
-    if fragment == :close { depth -= 1 }
-    kept.push(fragment)
-  }
-
-  phrase_of(kept).text
 }
 
 // Returns a few clauses, with stray fragments of every kind.
@@ -58,12 +45,7 @@ const frames: List<(Text, Text)> = [
 
 fn check(start: Str, list: Str, end: Str, words: Vocabulary) {
   phrase = start + list + end
-  parsed: List<Node> = match prose_lists.parse(phrase, words, limit: 5) {
-    :settled(node) => [node]
-    :ambiguous(rivals) => rivals.readings
-  }
-
-  for reading in parsed {
+  for reading in nodes(phrase, words, limit: 5) {
     included = not_excepted(reading)
       .filter(item => item.span.end > start.size and item.span.start < start.size + list.size)
     expect (phrase, included) == (phrase, [])

@@ -2,7 +2,7 @@
 
 import prose_lists { Vocabulary }
 import random
-import ./helpers { nodes, readings, settled, wanted }
+import ./helpers { nodes, pick, readings, settled, wanted }
 
 test "it goes on after a comma, and before a conjunction and its item" {
   expect settled(each("no nuts,\ndairy,\nor eggs", "- no nuts,\n- dairy,\n- or eggs"))
@@ -65,8 +65,6 @@ test "a comma inside a closing mark counts as ending its line" {
   expect settled("books except \"Emma,\"\n\"Dune\"") == `books except(all("Emma," | "Dune"))`
 }
 
-fn pick(choices: [Text], edit rng: random.Rng) -> Text { choices[rng.below(choices.size)] }
-
 // Each # becomes an item of its own, and each _ is a space at which the line may be broken.
 const entries: List<Text> = [
   "#", "#", "#", "#", "no #", "no: #", "# without #", "# except #", "except #", "except,_#",
@@ -96,8 +94,8 @@ test "nothing that one line rules out is included once it's broken in those plac
       broken.add(if byte == '_' { pick([" ", " ", "\n", "\r\n- "], edit rng) } else { part })
     }
 
-    ruled_out = numbers(nodes(line, words)[0].ruled_out())
+    forbidden = numbers(nodes(line, words)[0].ruled_out())
     included = numbers(wanted(nodes(broken, words)[0]))
-    expect (broken, included.filter(number => ruled_out.has(number))) == (broken, [])
+    expect (broken, included.filter(number => forbidden.has(number))) == (broken, [])
   }
 }

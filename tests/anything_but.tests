@@ -22,6 +22,12 @@ test "if that's the group itself, it goes on an all-of group that isn't stated" 
   }
 }
 
+test "it does so after a comma that ends a line too" {
+  phrase = "no nuts,\nanything but pork"
+  expect settled(phrase) == "all(none(nuts)) except(pork)"
+  expect lists(phrase) == ([], ["nuts", "pork"])
+}
+
 test "the group keeps an exception of its own" {
   phrase = "no dairy except butter, anything but pork"
   expect settled(phrase) == "all(none(dairy) except(butter)) except(pork)"

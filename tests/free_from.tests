@@ -1,6 +1,6 @@
 // Exceptions inside a negation that has a colon.
 
-import ./helpers { nodes, sequences, settled, texts }
+import ./helpers { lists, nodes, sequences, settled, texts }
 
 test "the negation goes on when an exception in it ends" {
   phrase = each(
@@ -10,6 +10,12 @@ test "the negation goes on when an exception in it ends" {
   expect settled(phrase) == "none(nuts | dairy except(butter) | eggs)"
   expect nodes(phrase)[0].items() == []
   expect texts(nodes(phrase)[0].ruled_out()) == ["nuts", "dairy", "eggs"]
+}
+
+test "it goes on as far as its closing bracket" {
+  phrase = "cake [free from:\n- nuts\n- dairy except butter\n- eggs]\ntea"
+  expect settled(phrase) == "all(cake details(none(nuts | dairy except(butter) | eggs)) | tea)"
+  expect lists(phrase) == (["cake", "tea"], ["nuts", "dairy", "eggs"])
 }
 
 test "it does so wherever a list would resume" {

@@ -175,6 +175,19 @@ test "a table negates only if it has the words" {
   expect settled("thé, pas de lait ni sucre", french) == "all(thé | none(lait | sucre))"
 }
 
+test "the rules for lines go by the table's words" {
+  french = Vocabulary.new(
+    french_words + [
+      JoiningWord { text: "sans", role: :negates_after_item },
+      JoiningWord { text: "ni", role: :joins_negated },
+    ],
+    names: ["Trinité et Tobago"],
+  )
+  expect settled("fruits sauf\n- figues\n- dattes", french) == "fruits except(all(figues | dattes))"
+  expect settled("café sans lait\nni sucre", french) == "café details(none(lait | sucre))"
+  expect settled("- thé, ou\n- café", french) == "one(thé | café)"
+}
+
 test "a set phrase among the names stays whole" {
   expect settled("1, 2 or 3 or more", Vocabulary.english(["or more"])) == "one(1 | 2 | 3 or more)"
 }

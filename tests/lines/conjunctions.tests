@@ -1,8 +1,9 @@
 // A conjunction beside a line break joins the two lines. If it has nothing to join, it's an item,
 // as the `OR` of Oregon is.
 
+import prose_lists { Rivals, Vocabulary }
 import random
-import ../helpers { pick, readings, settled }
+import ../helpers { nodes, pick, readings, settled }
 import ../phrases { vocabulary }
 import ./layout { breaks, bullets }
 
@@ -12,6 +13,14 @@ test "a conjunction that ends a line, or has one to itself, joins the next" {
   expect settled("- red;\n- green; or\n- blue.") == "one(red | green | blue)"
   expect settled("- soup and bread, or\n- salad") == "one(all(soup | bread) | salad)"
   expect settled("burger (no onions) and\nfries") == "all(burger details(none(onions)) | fries)"
+}
+
+test "mixed conjunctions at the ends of lines give rivals" {
+  phrase = "tea or\ncoffee and\ncake"
+  expect readings(phrase, limit: 4)
+    == ["one(tea | all(coffee | cake))", "all(one(tea | coffee) | cake)"]
+  expect prose_lists.parse(phrase, Vocabulary.english(), limit: 1)
+    == :ambiguous(Rivals { readings: nodes(phrase)[..1], has_more: true })
 }
 
 test "a conjunction is text if it doesn't stand between items" {

@@ -2,7 +2,7 @@
 // was ruled out. That's after its own word, at a colon that it reaches, after a comma, and beside a
 // conjunction, and the tests are in that order.
 
-import prose_lists { Vocabulary }
+import prose_lists { Item, Span, Vocabulary }
 import random
 import ../helpers { nodes, pick, readings, settled, wanted }
 import ../phrases { vocabulary }
@@ -149,6 +149,24 @@ test "a line of an exception or a negation goes on after a conjunction" {
   expect readings("no nuts and{gap}dairy") == readings("no nuts and dairy")
 }
 
+test "items share an ending across a break at which a negation goes on" {
+  phrase = "no pre- or\npost-sale calls"
+  expect settled(phrase) == "none(pre-sale calls | post-sale calls)"
+  expect nodes(phrase)[0].ruled_out() == [
+    Item {
+      text: "pre-sale calls",
+      span: Span { start: 3, end: 7 },
+      shared: Span { start: 15, end: 26 },
+    },
+    Item { text: "post-sale calls", span: Span { start: 11, end: 26 } },
+  ]
+}
+
+test "an exception goes on over lines of quoted titles" {
+  expect settled("any title except 'Rock and Roll 'til Dawn',\n\"War and Peace\"\nor 'Emma'")
+    == `any title except(one('Rock and Roll 'til Dawn' | "War and Peace" | 'Emma'))`
+}
+
 test "a negation goes on at a nor on either side of the break" {
   gap = each(gaps)
   expect settled(each("neither tea nor{gap}coffee", "neither tea{gap}nor coffee"))
@@ -199,7 +217,7 @@ const links: List<Text> = [
 ]
 
 // Returns the numbers of the items that are in these texts.
-fn numbers(items: [prose_lists.Item]) -> List<Int> {
+fn numbers(items: [Item]) -> List<Int> {
   items.flat_map(item => item.text.split('<').filter_map(part => part.cut('>').0.to_int()))
 }
 

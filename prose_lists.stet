@@ -7,7 +7,7 @@ import ./parsing/errors
 import ./parsing/pieces
 import ./parsing/protection
 import ./parsing/reader
-import ./parsing/tokens
+import ./parsing/scanner
 import ./parsing/tree
 import ./parsing/vocabulary as vocabularies
 
@@ -85,7 +85,7 @@ pub fn parse(phrase: Str, vocabulary: Vocabulary, limit: Limit) -> Parsed fails 
     has_run_out() != (result is :ambiguous(rivals) and rivals.has_more)
   }
 
-  source = tokens.scan(phrase, vocabulary)
+  source = scanner.scan(phrase, vocabulary)
   var choices = Choices.new()
   first = reader.read_phrase(source, edit choices)
   if not choices.advance() { return :settled(first) }

@@ -1,6 +1,5 @@
 // Cuts a list's tokens into terms, each of which is an item, a pair of brackets or an "etc.".
 
-import unicode
 import ./chain { Link, Opener }
 import ./tokens { Exception, Token, hold }
 import ./tree { Kind, Span }
@@ -225,11 +224,11 @@ fn is_plain(token: Token) -> Bool {
 // Whether a conjunction comes right after an item, and isn't in capitals. One that is may be an
 // item itself, as it is in "Portland OR, Seattle WA, Boise ID".
 fn can_precede_aside(tokens: [Token], at: Size, phrase: Str, follows_item: Bool) -> Bool {
-  if is_in_capitals(tokens[at], phrase) { return false }
+  if tokens[at].is_in_capitals(phrase) { return false }
   before = tokens.get(at - 1) else return follows_item
   match before.symbol {
     :text | :brackets(_) | :word(:opens(_)) => true
-    :word(:joins(_)) => is_in_capitals(before, phrase)
+    :word(:joins(_)) => before.is_in_capitals(phrase)
     :word(role) => role.is_for_negation()
     else => false
   }
@@ -248,25 +247,19 @@ pub fn end_in_conjunction(tokens: [Token], start: Size, phrase: Str) -> Bool {
 
 // One in capitals may be an item, as it is in "Portland, OR\nSeattle, WA".
 fn can_join_next_line(tokens: [Token], at: Size, phrase: Str) -> Bool {
-  not is_in_capitals(tokens[at], phrase) and has_item_before(tokens, at, phrase)
+  not tokens[at].is_in_capitals(phrase) and has_item_before(tokens, at, phrase)
 }
 
 // Whether what comes before a conjunction that's beside a line break can be an item. A word that
 // needs one next can't, and "no" needs one only if the conjunction is in capitals.
 pub fn has_item_before(tokens: [Token], at: Size, phrase: Str) -> Bool {
   last = tokens[..at].find_last_where(token => not token.is_line_break()) else return true
-  may_be_item = is_in_capitals(tokens[at], phrase)
+  may_be_item = tokens[at].is_in_capitals(phrase)
   match tokens[last].symbol {
     :word(:excepts | :excepts_from_all | :negates_after_item) => false
     :word(:negates | :joins_negated) => not may_be_item and not tokens[last].has_colon
-    :word(:joins(_)) => not may_be_item and is_in_capitals(tokens[last], phrase)
+    :word(:joins(_)) => not may_be_item and tokens[last].is_in_capitals(phrase)
     :comma => tokens.get(last - 1)?.exception is none or (not may_be_item and last == at - 1)
     else => true
   }
-}
-
-pub fn is_in_capitals(token: Token, phrase: Str) -> Bool {
-  text = phrase[token.span.start..token.span.end]
-  text.chars.any(char => unicode.is_upper(char))
-    and not text.chars.any(char => unicode.is_lower(char))
 }

@@ -1,5 +1,6 @@
 // What the scanner makes of a phrase: its joining words, its punctuation and the text between them.
 
+import unicode
 import ./tree { Span }
 import ./vocabulary { Role, Vocabulary }
 
@@ -28,6 +29,25 @@ pub fn Token.is_line_break(self) -> Bool { @symbol is :semicolon and @ends_line 
 pub fn Token.is_divider(self) -> Bool { @symbol is :comma | :semicolon }
 
 pub fn Token.excepts_rest(self) -> Bool { @exception?.runs_to_end == true }
+
+pub fn Token.is_except_or_no(self) -> Bool {
+  @symbol is :word(:excepts | :excepts_from_all | :negates | :negates_after_item)
+}
+
+// Whether there's a word for "except" or "no" among these tokens, even in brackets.
+pub fn any_except_or_no(tokens: [Token]) -> Bool {
+  // allow(may-not-terminate): each round goes inside brackets, which the scanner limits.
+  tokens.any(token => match token.symbol {
+    :brackets(inside) => any_except_or_no(inside)
+    else => token.is_except_or_no()
+  })
+}
+
+pub fn Token.is_in_capitals(self, phrase: Str) -> Bool {
+  text = phrase[@span.start..@span.end]
+  text.chars.any(char => unicode.is_upper(char))
+    and not text.chars.any(char => unicode.is_lower(char))
+}
 
 // Whether `part` is within one token of text, which may be inside brackets.
 pub spec fn hold(tokens: [Token], part: Span) -> Bool {

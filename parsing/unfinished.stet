@@ -3,7 +3,7 @@
 
 import ./negations
 import ./terms
-import ./tokens { Source, Token, are_in_order, hold }
+import ./tokens { Source, Token, any_except_or_no, are_in_order, hold }
 import ./tree { Span }
 import ./wrapped
 
@@ -23,13 +23,13 @@ pub fn join_lines(take tokens: List<Token>, source: Source, follows_item: Bool) 
       tokens[at].symbol = :text
     }
 
-    if wrapped.is_ruling_word(tokens[at]) { words += 1 }
+    if tokens[at].is_except_or_no() { words += 1 }
     if tokens[at].symbol is :semicolon and not wrapped.can_be_space(tokens, at, source.phrase) {
       words = 0
     }
   }
 
-  if not wrapped.may_rule_out(tokens) { return tokens }
+  if not any_except_or_no(tokens) { return tokens }
   for at in wrapped.find_running_on(tokens, source, follows_item) { add_colon(edit tokens[at]) }
   is_space = wrapped.find_spaces(tokens, source, follows_item)
   join(tokens, is_space, source.phrase)
@@ -40,7 +40,7 @@ pub fn join_lines(take tokens: List<Token>, source: Source, follows_item: Bool) 
 fn joins_nothing(tokens: [Token], at: Size, earlier_words: Int, phrase: Str) -> Bool {
   begins_line = at > 0 and tokens[at - 1].is_line_break()
   ends_line = at + 1 < tokens.size and tokens[at + 1].is_line_break()
-  is_in_capitals = terms.is_in_capitals(tokens[at], phrase)
+  is_in_capitals = tokens[at].is_in_capitals(phrase)
   if not begins_line and not (ends_line and is_in_capitals) { return false }
   if terms.has_item_before(tokens, at, phrase) {
     return begins_line and ends_line and is_in_capitals
@@ -110,7 +110,7 @@ fn goes_on(line: [Token], next: Token, phrase: Str) -> Bool {
   if negations.is_nor(next) { return is_negation and line.size > 1 }
 
   is_unfinished = is_heading(line)
-    or (last.symbol is :word(:joins(_)) and terms.is_in_capitals(last, phrase))
+    or (last.symbol is :word(:joins(_)) and last.is_in_capitals(phrase))
     or (is_negation and negations.is_nor(last))
   is_unfinished and begins_item(next)
 }

@@ -1,4 +1,4 @@
-// Finds where a phrase's lines divide it, and drops their bullets.
+// Finds a phrase's line breaks, and drops its bullets. breaks.stet decides which breaks divide.
 
 import ./pieces { Piece, line_break }
 import ./protection { is_covered }

@@ -1,15 +1,14 @@
 // Finds the joining words and the punctuation in a phrase. Everything else is text.
 
 import unicode
+import ./breaks
 import ./errors { ParseError, max_nesting }
 import ./lines
 import ./pieces { Piece, line_break }
 import ./protection { is_covered }
 import ./quotes
-import ./terms { end_in_conjunction }
 import ./tokens { Exception, Source, Symbol, Token, are_in_order, hold }
 import ./tree { Span }
-import ./unfinished
 import ./vocabulary { Role, Vocabulary }
 
 type Scanner { pieces: [Piece], is_protected: [Bool], vocabulary: read Vocabulary }
@@ -80,8 +79,7 @@ pub fn scan(phrase: Str, vocabulary: Vocabulary) -> Source {
       at += 1
     } else if is_free and open.last()?.closer == piece.key {
       bracket = open.remove(open.size - 1)
-      inside =
-        unfinished.join_lines(tokens.split_off(bracket.first_token), source, follows_item: true)
+      inside = breaks.resolve(tokens.split_off(bracket.first_token), source, follows_item: true)
       span = Span { start: bracket.start, end: piece.span.end }
       tokens.push(Token { symbol: :brackets(inside), span })
       at += 1
@@ -120,7 +118,16 @@ pub fn scan(phrase: Str, vocabulary: Vocabulary) -> Source {
 
   if open.last() is some(bracket) { fail ParseError.unclosed_bracket(bracket.start) }
 
-  Source { ..source, tokens: unfinished.join_lines(tokens, source, follows_item: false) }
+  Source { ..source, tokens: breaks.resolve(tokens, source, follows_item: false) }
+}
+
+// Whether the last of these tokens is a conjunction, or a line break that one crosses. It doesn't
+// reach into the brackets whose tokens begin at `start`.
+fn end_in_conjunction(tokens: [Token], start: Size, phrase: Str) -> Bool {
+  tokens.last()?.is_conjunction() == true
+    or (start + 2 <= tokens.size
+      and tokens.size > 2
+      and breaks.is_crossed(tokens, tokens.size - 1, phrase))
 }
 
 spec fn stretch(all: [Piece], first: Int, last: Int) -> Span {

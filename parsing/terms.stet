@@ -71,7 +71,7 @@ pub spec fn any_holds(terms: [Term], part: Span) -> Bool {
 }
 
 // What the next token begins, as seen from the one before it.
-type Ahead = nothing | item | item_after_comma | item_on_next_line | note
+type Ahead = nothing | item | item_after_comma | note
 
 // Whether the tokens of a pair of brackets hold more than plain text.
 pub fn has_list(tokens: [Token], phrase: Str) -> Bool {
@@ -158,9 +158,6 @@ fn find_joining(tokens: [Token], phrase: Str, follows_item: Bool) -> List<Bool> 
         can_precede_aside(tokens, at, phrase, follows_item)
           and keep_aside(tokens, at + 1, phrase, edit is_joining)
       }
-      :word(:joins(_)) if ahead == :item_on_next_line => {
-        not begins_list(tokens, at, follows_item) and can_join_next_line(tokens, at, phrase)
-      }
       :word(:joins(_)) => {
         // In "WA and OR etc.", the first conjunction needs the second as its item.
         is_needed = at > 0
@@ -175,7 +172,7 @@ fn find_joining(tokens: [Token], phrase: Str, follows_item: Bool) -> List<Bool> 
     ahead = match token.symbol {
       _ if not is_joining[at] => :item
       :comma if ahead is :item | :item_after_comma => :item_after_comma
-      :semicolon if token.ends_line and ahead == :item => :item_on_next_line
+      :semicolon if token.is_crossed and ahead == :item => :item
       :word(:excepts | :excepts_from_all | :trails_off(_)) => :note
       else => :nothing
     }
@@ -231,35 +228,5 @@ fn can_precede_aside(tokens: [Token], at: Size, phrase: Str, follows_item: Bool)
     :word(:joins(_)) => before.is_in_capitals(phrase)
     :word(role) => role.is_for_negation()
     else => false
-  }
-}
-
-// Whether the last of these tokens is a conjunction, or a line break that one reaches across. It
-// doesn't reach into the brackets whose tokens begin at `start`.
-pub fn end_in_conjunction(tokens: [Token], start: Size, phrase: Str) -> Bool {
-  if tokens.last()?.symbol is some(:word(:joins(_))) { return true }
-  [_, .., word, last] = tokens else return false
-  word.symbol is :word(:joins(_))
-    and last.is_line_break()
-    and start <= tokens.size - 2
-    and can_join_next_line(tokens, tokens.size - 2, phrase)
-}
-
-// One in capitals may be an item, as it is in "Portland, OR\nSeattle, WA".
-fn can_join_next_line(tokens: [Token], at: Size, phrase: Str) -> Bool {
-  not tokens[at].is_in_capitals(phrase) and has_item_before(tokens, at, phrase)
-}
-
-// Whether what comes before a conjunction that's beside a line break can be an item. A word that
-// needs one next can't, and "no" needs one only if the conjunction is in capitals.
-pub fn has_item_before(tokens: [Token], at: Size, phrase: Str) -> Bool {
-  last = tokens[..at].find_last_where(token => not token.is_line_break()) else return true
-  may_be_item = tokens[at].is_in_capitals(phrase)
-  match tokens[last].symbol {
-    :word(:excepts | :excepts_from_all | :negates_after_item) => false
-    :word(:negates | :joins_negated) => not may_be_item and not tokens[last].has_colon
-    :word(:joins(_)) => not may_be_item and tokens[last].is_in_capitals(phrase)
-    :comma => tokens.get(last - 1)?.exception is none or (not may_be_item and last == at - 1)
-    else => true
   }
 }

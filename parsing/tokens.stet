@@ -15,18 +15,22 @@ pub data Exception {
 }
 
 // A word for "except" or "no" takes in a colon after it, and then `has_colon` is true. A line
-// break is a semicolon with `ends_line`.
+// break is a semicolon with `ends_line`. It `is_crossed` if a conjunction just before it joins the
+// next line.
 pub data Token {
   symbol: Symbol,
   span: Span,
   exception: Exception? = none,
   has_colon: Bool = false,
   ends_line: Bool = false,
+  is_crossed: Bool = false,
 }
 
 pub fn Token.is_line_break(self) -> Bool { @symbol is :semicolon and @ends_line }
 
 pub fn Token.is_divider(self) -> Bool { @symbol is :comma | :semicolon }
+
+pub fn Token.is_conjunction(self) -> Bool { @symbol is :word(:joins(_)) }
 
 pub fn Token.excepts_rest(self) -> Bool { @exception?.runs_to_end == true }
 

@@ -105,7 +105,7 @@ fn judge(tokens: [Token], at: Size, is_wrap: Bool, tail: Tail?, phrase: Str) -> 
 // Whether a word has no item on its own line. A "no" with no colon is an answer in itself.
 fn is_heading(word: Token, last: Token, size: Size) -> Bool {
   match size {
-    1 => word.has_colon or word.symbol is not :word(:negates)
+    1 => word.has_any_colon() or word.symbol is not :word(:negates)
     2 => word.exception is not none and last.symbol is :comma
     else => false
   }
@@ -156,7 +156,7 @@ fn remove_spaces(take tokens: List<Token>, verdicts: [Verdict?]) -> List<Token> 
 }
 
 fn imply_colon(edit word: Token) {
-  word.has_colon = true
+  word.colon = word.colon else :implied
   if edit word.exception is some(exception) { exception.runs_to_end = true }
 }
 
@@ -229,7 +229,7 @@ fn find_running_on(tokens: [Token], source: Source, follows_item: Bool) -> List<
 // Whether a token ends its line with a colon, other than that of "except:".
 fn is_last_colon(tokens: [Token], at: Size, phrase: Str) -> Bool {
   token = tokens[at]
-  has_colon = token.has_colon or phrase[token.span.start..token.span.end] == ":"
+  has_colon = token.colon == :written or phrase[token.span.start..token.span.end] == ":"
   has_colon and token.exception is none and tokens.get(at + 1)?.is_line_break() == true
 }
 
@@ -263,7 +263,7 @@ fn joins_nothing(tokens: [Token], at: Size, earlier_words: Int, phrase: Str) -> 
 
   before = tokens[if begins_line { at - 2 } else { at - 1 }]
   has_item_after = tokens.get(at + 1) is some(next) and begins_item(next)
-  if is_in_capitals { return before.has_colon or not has_item_after }
+  if is_in_capitals { return before.colon == :written or not has_item_after }
 
   // One in lower case may have to carry on an earlier word's list, as in "except tea
   // without\nor\nx".
@@ -297,7 +297,7 @@ fn has_item_before(tokens: [Token], at: Size, phrase: Str) -> Bool {
   may_be_item = tokens[at].is_in_capitals(phrase)
   match tokens[last].symbol {
     :word(:excepts | :excepts_from_all | :negates_after_item) => false
-    :word(:negates | :joins_negated) => not may_be_item and not tokens[last].has_colon
+    :word(:negates | :joins_negated) => not may_be_item and not tokens[last].has_any_colon()
     :word(:joins(_)) => not may_be_item and tokens[last].is_in_capitals(phrase)
     :comma => tokens.get(last - 1)?.exception is none or (not may_be_item and last == at - 1)
     else => true

@@ -8,7 +8,8 @@ import ./tokens { Token, hold }
 import ./tree { Kind, Span }
 
 // A word that negates, unless an earlier negation reaches its term. `at` and `subject` are as in a
-// Negation. One after an aside begins its item, though it has the aside as its subject.
+// Negation. One after an aside begins its item, though it has the aside as its subject. Its colon
+// may be written or implied.
 pub data Word { at: Size, subject: Size, begins_item: Bool, has_colon: Bool }
 
 // Cuts a list in which negating words count into terms, and sets their `ends_exception`.
@@ -77,7 +78,7 @@ fn word_in(term: Term, has_pair: Bool, phrase: Str) -> Word? {
 
     if can_negate and is_item(term.tokens[at + 1..], phrase) {
       subject = if not begins_item { at } else if aside_size > 0 { at - 1 } else { 0 }
-      return Word { at, subject, begins_item, has_colon: token.has_colon }
+      return Word { at, subject, begins_item, has_colon: token.has_any_colon() }
     }
   }
 

@@ -1,21 +1,18 @@
 // Finds the joining words and the punctuation in a phrase. Everything else is text.
 
 import unicode
-import ./breaks
-import ./errors { ParseError, max_nesting }
+import ./brackets { Nest }
 import ./lines
 import ./pieces { Piece, line_break }
 import ./protection { is_covered }
 import ./quotes
-import ./tokens { Exception, Source, Symbol, Token, are_in_order, hold }
+import ./tokens { Exception, Source, Symbol, Token, hold }
 import ./tree { Span }
 import ./vocabulary { Role, Vocabulary }
 
 type Scanner { pieces: [Piece], is_protected: [Bool], vocabulary: read Vocabulary }
 
-type OpenBracket { start: Size, closer: Text, first_token: Size }
-
-// A closing bracket that closes nothing is text, as in "a) red, b) blue".
+// Cuts a phrase into tokens. Full stops that end lines are dropped.
 pub fn scan(phrase: Str, vocabulary: Vocabulary) -> Source {
   claim if succeeds {
     every part: Span {
@@ -30,115 +27,75 @@ pub fn scan(phrase: Str, vocabulary: Vocabulary) -> Source {
   source = Source { phrase, vocabulary, is_protected, tokens: [] }
   all = lines.mark(written, phrase, is_protected)
   scanner = Scanner { pieces: all, is_protected, vocabulary }
-  var tokens = List<Token>(), open = List<OpenBracket>(), at = 0
+  var nest = Nest.new(), at = 0
   while at < all.size {
-    // The tokens are in order, and before the pieces that are left.
-    invariant are_in_order(tokens)
-    invariant every token in tokens {
-      every later in at..all.size {
-        token.span.start <= all[later].span.start and token.span.end <= all[later].span.start
-      }
-    }
-
-    // Each open bracket is in its place among them, so its span will hold those inside it.
-    invariant every bracket in open {
-      bracket.first_token <= tokens.size
-        and every later in at..all.size { bracket.start <= all[later].span.start }
-    }
-
-    invariant every bracket in open {
-      every index, token in tokens {
-        if index < bracket.first_token {
-          token.span.start <= bracket.start
-        } else {
-          bracket.start <= token.span.start
-        }
-      }
-    }
-
-    invariant every depth, outer in open {
-      every inner in depth..open.size {
-        outer.first_token <= open[inner].first_token and outer.start <= open[inner].start
-      }
-    }
+    invariant nest.ends_by(if at == 0 { 0 } else { all[at - 1].span.end })
 
     // Each protected stretch that has begun is within one token.
     invariant every first in 0..at {
       every last in first..all.size {
         if is_covered(is_protected, stretch(all, first, last)) {
-          any token in tokens { token.holds(stretch(all, first, last)) }
+          nest.holds(stretch(all, first, last))
         }
       }
     }
 
-    piece = all[at]
-    is_free = scanner.is_free(at, 1)
-    if is_free and closer_of(piece.key) is some(closer) {
-      if open.size == max_nesting { fail ParseError.too_deep(piece.span.start) }
-      open.push(OpenBracket { start: piece.span.start, closer, first_token: tokens.size })
-      at += 1
-    } else if is_free and open.last()?.closer == piece.key {
-      bracket = open.remove(open.size - 1)
-      inside = breaks.resolve(tokens.split_off(bracket.first_token), source, follows_item: true)
-      span = Span { start: bracket.start, end: piece.span.end }
-      tokens.push(Token { symbol: :brackets(inside), span })
+    if scanner.is_free(at, 1) and nest.is_bracket(all[at]) {
+      nest.add_bracket(all[at], source)
       at += 1
     } else if scanner.is_full_stop(at) or scanner.repeats_break(at) {
       at += 1
     } else {
-      if scanner.follows_quoted_comma(at) {
-        tokens.push(Token { symbol: :comma, span: Span { ..piece.span, end: piece.span.start } })
-      }
-
-      (symbol, size) = scanner.symbol_at(at)
-      var span = Span { start: piece.span.start, end: all[at + size - 1].span.end }
-
-      // In "red or anything but blue", the second option is "anything".
-      if symbol is :word(:excepts_from_all)
-          and size > 1
-          and end_in_conjunction(tokens, start: open.last()?.first_token else 0, phrase) {
-        tokens.push(Token { symbol: :text, span: piece.span })
-        span.start = all[at + 1].span.start
-      }
-
-      exception: Exception? = if symbol is :word(:excepts | :excepts_from_all) {
-        is_first = open.last() is some(bracket)
-          and tokens[bracket.first_token..].last_where(token => not token.is_divider()) is none
-        scanner.exception_of(all[at..at + size], is_first)
-      } else {
-        none
-      }
-
-      has_colon = symbol is :word(_) and all[at + size - 1].key == ":"
-      tokens.push(Token { symbol, span, exception, has_colon, ends_line: piece.key == line_break })
-
-      at += size
+      at += scanner.add_token(at, edit nest, phrase)
     }
   }
 
-  if open.last() is some(bracket) { fail ParseError.unclosed_bracket(bracket.start) }
-
-  Source { ..source, tokens: breaks.resolve(tokens, source, follows_item: false) }
-}
-
-// Whether the last of these tokens is a conjunction, or a line break that one crosses. It doesn't
-// reach into the brackets whose tokens begin at `start`.
-fn end_in_conjunction(tokens: [Token], start: Size, phrase: Str) -> Bool {
-  tokens.last()?.is_conjunction() == true
-    or (start + 2 <= tokens.size
-      and tokens.size > 2
-      and breaks.is_crossed(tokens, tokens.size - 1, phrase))
+  Source { ..source, tokens: nest.finish(source) }
 }
 
 spec fn stretch(all: [Piece], first: Int, last: Int) -> Span {
   Span { start: all[first].span.start, end: all[last].span.end }
 }
 
-table closer_of(opener: Str) -> Str? {
-  "("  => ")"
-  "["  => "]"
-  "\{" => "}"
-  else => none
+// Adds the token that begins at a piece, and returns how many pieces it takes.
+fn Scanner.add_token(self, at: Size, edit nest: Nest, phrase: Str) -> Size {
+  start = @pieces[at].span.start
+  if @follows_quoted_comma(at) {
+    nest.push(Token { symbol: :comma, span: Span { start, end: start } })
+  }
+
+  (symbol, size) = @symbol_at(at)
+  last = @pieces[at + size - 1]
+  token = Token {
+    symbol,
+    span: Span { start, end: last.span.end },
+    colon: if symbol is :word(_) and last.key == ":" { :written } else { none },
+    ends_line: @pieces[at].key == line_break,
+  }
+
+  if symbol is :word(:excepts | :excepts_from_all) {
+    @add_except(token, @pieces[at..at + size], edit nest, phrase)
+  } else {
+    nest.push(token)
+  }
+
+  size
+}
+
+// `own` has the pieces of a word for "except", and of any colon or dash that it took.
+fn Scanner.add_except(self, take token: Token, own: [Piece], edit nest: Nest, phrase: Str) {
+  // In "red or anything but blue", the second option is "anything".
+  if token.symbol is :word(:excepts_from_all)
+      and own.size > 1
+      and nest.ends_in_conjunction(phrase) {
+    nest.push(Token { symbol: :text, span: own[0].span })
+    token.span.start = own[1].span.start
+  }
+
+  word = @vocabulary.words.matches(own).last() else panic("the token begins with a joining word")
+  runs_to_end = token.colon == :written or nest.is_at_start_of_brackets()
+  token.exception = Exception { word: word.id, runs_to_end }
+  nest.push(token)
 }
 
 // Returns the symbol that begins at a piece, and how many pieces it takes.
@@ -169,12 +126,6 @@ fn Scanner.symbol_at(self, at: Size) -> (Symbol, Size) {
   }
 
   (:text, 1)
-}
-
-// `token` has the pieces of a word for "except", and of any colon or dash that it took.
-fn Scanner.exception_of(self, token: [Piece], is_first_in_brackets: Bool) -> Exception {
-  word = @vocabulary.words.matches(token).last() else panic("the token begins with a joining word")
-  Exception { word: word.id, runs_to_end: is_first_in_brackets or token.last()?.key == ":" }
 }
 
 // Returns how many pieces there are in the unbroken stretch of protected text that begins here.

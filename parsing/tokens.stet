@@ -14,17 +14,22 @@ pub data Exception {
   runs_to_end: Bool,
 }
 
-// A word for "except" or "no" takes in a colon after it, and then `has_colon` is true. A line
-// break is a semicolon with `ends_line`. It `is_crossed` if a conjunction just before it joins the
-// next line.
+// A word for "except" or "no" takes in a colon that's written after it. breaks.stet implies one
+// where the word's items are on later lines.
+pub type Colon = written | implied
+
+// A line break is a semicolon with `ends_line`. It `is_crossed` if a conjunction just before it
+// joins the next line.
 pub data Token {
   symbol: Symbol,
   span: Span,
   exception: Exception? = none,
-  has_colon: Bool = false,
+  colon: Colon? = none,
   ends_line: Bool = false,
   is_crossed: Bool = false,
 }
+
+pub fn Token.has_any_colon(self) -> Bool { @colon is not none }
 
 pub fn Token.is_line_break(self) -> Bool { @symbol is :semicolon and @ends_line }
 

@@ -37,6 +37,10 @@ pub spec fn Operand.keeps(self, part: Span) -> Bool {
   holders(@node, part) > 0 and (is_after_opener or is_elsewhere)
 }
 
+pub spec fn any_keeps(operands: [Operand], part: Span) -> Bool {
+  any operand in operands { operand.keeps(part) }
+}
+
 // `leading` has the kinds of the groups that begin with the first operand, outermost first. It
 // stops short of one that has an opening word, since nothing from before that word can join it.
 pub data Chain { node: Node, leading: List<Kind> }

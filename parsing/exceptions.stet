@@ -1,21 +1,50 @@
-// Decides how far an exception such as "except apples and pears" runs.
+// Decides how far an exception such as "except apples and pears" runs, and so where a clause ends.
 
 import ./hyphens
 import ./terms { Term, any_holds }
 import ./tree { Span }
+
+// One exception's terms, by their positions in its clause. One that comes after one that stands
+// apart is inside it, and stands apart too.
+pub data Extent { start: Size, end: Size, stands_apart: Bool }
+
+// Returns the position just past the clause that begins at `start`. The semicolons in a negation,
+// or in an exception that runs to the end, are its own.
+pub fn clause_end(list: [Term], start: Size) -> Size {
+  require start < list.size
+  claim start < result <= list.size
+
+  var negated_to = 0
+  for at in start..list.size {
+    if at > start and at >= negated_to and list[at].begins_clause { return at }
+    if list[at].excepts_rest() { break }
+    if list[at].negation is some(negation) { negated_to = at + negation.size }
+  }
+
+  list.size
+}
+
+// Returns the exceptions that follow each other from `start`, with no item of the list between
+// them.
+pub fn row_at(clause: [Term], start: Size, phrase: Str) -> List<Extent> {
+  var row = List<Extent>(), at = start, are_alike = true, stands_apart = false
+  while at < clause.size and clause[at].begins_exception() {
+    are_alike = are_alike and have_same_word(clause[start], clause[at])
+    stands_apart = stands_apart or clause[at].stands_apart
+    end = end_of(clause, at, follows_item: start > 0, are_alike, phrase)
+    row.push(Extent { start: at, end, stands_apart })
+    at = end
+  }
+
+  row
+}
 
 // Returns the position just past the exception that begins at `start`. It runs to the end of its
 // clause unless something shows that the list resumes, since leaving out too much does less harm
 // than including what was ruled out. `follows_item` says that the list has an item earlier in the
 // clause, and `are_alike` that any other exceptions since the last one have the same joining word
 // as this one.
-pub fn end_of(
-  clause: [Term],
-  start: Size,
-  follows_item: Bool,
-  are_alike: Bool,
-  phrase: Str,
-) -> Size {
+fn end_of(clause: [Term], start: Size, follows_item: Bool, are_alike: Bool, phrase: Str) -> Size {
   require start < clause.size
   claim start < result <= clause.size
 
@@ -76,35 +105,26 @@ pub fn end_of(
   end
 }
 
-// Says which of a list's terms are in an exception.
+// Says which of a list's terms are in an exception. Its negations mustn't have been marked yet.
 pub fn find_excepted(list: [Term], phrase: Str) -> List<Bool> {
-  last_start = list.find_where(Term.excepts_rest) else list.size
   var is_excepted = List.filled(list.size, true), start = 0
-  for end in 1..list.size + 1 {
-    if end < list.size and (end > last_start or not list[end].begins_clause) { continue }
-    clause = list[start..end]
+  while start < list.size {
+    clause = list[start..clause_end(list, start)]
     var at = 0
     while at < clause.size {
-      at = skip(clause, at, phrase)
-      if at < clause.size { is_excepted[start + at] = false }
-      at += 1
+      if clause[at].begins_exception() {
+        row = row_at(clause, at, phrase)
+        at = row[row.size - 1].end
+      } else {
+        is_excepted[start + at] = false
+        at += 1
+      }
     }
 
-    start = end
+    start += clause.size
   }
 
   is_excepted
-}
-
-// Returns the position just past any exceptions that follow each other from `start`.
-fn skip(clause: [Term], start: Size, phrase: Str) -> Size {
-  var at = start, are_alike = true
-  while at < clause.size and clause[at].begins_exception() {
-    are_alike = are_alike and have_same_word(clause[start], clause[at])
-    at = end_of(clause, at, follows_item: start > 0, are_alike, phrase)
-  }
-
-  at
 }
 
 // Sorts the terms of an exception that runs to the end into lists: its own, and then one for each
@@ -133,7 +153,7 @@ pub fn divide(excepted: [Term]) -> List<List<Term>> {
   lists
 }
 
-pub fn have_same_word(first: Term, second: Term) -> Bool {
+fn have_same_word(first: Term, second: Term) -> Bool {
   first.exception?.word == second.exception?.word
 }
 

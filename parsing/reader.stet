@@ -5,12 +5,13 @@
 
 import ./apart
 import ./borrowing
-import ./chain { Link, Operand }
+import ./chain { Link, Operand, any_keeps }
 import ./choices { Choices }
-import ./exceptions
+import ./exceptions { Extent }
 import ./hyphens
 import ./negations
 import ./pairs
+import ./placing { Clause }
 import ./reach
 import ./series
 import ./terms { Negation, Term, any_holds }
@@ -82,7 +83,6 @@ fn read_terms(source: Source, take list: List<Term>, scope: Scope, edit choices:
 }
 
 // Each clause is finished before the clauses are joined, so no comma reaches past a semicolon.
-// The semicolons in a negation, or in an exception that runs to the end, are its own.
 fn read_list(source: Source, list: [Term], scope: Scope, edit choices: Choices) -> Node {
   claim if succeeds {
     every part: Span {
@@ -90,17 +90,13 @@ fn read_list(source: Source, list: [Term], scope: Scope, edit choices: Choices) 
     }
   }
 
-  last_start = list.find_where(Term.excepts_rest) else list.size
-  var clauses = List<Operand>(), start = 0, negated_to = 0
-  for end in 1..list.size + 1 {
-    invariant start < end and (end <= list.size or start == list.size)
+  var clauses = List<Operand>(), start = 0
+  while start < list.size {
     invariant every part: Span {
       if any_holds(list[..start], part) { any_keeps(clauses, part) }
     }
 
-    if list[end - 1].negation is some(negation) { negated_to = end - 1 + negation.size }
-    is_inside = end < negated_to or end > last_start
-    if end < list.size and (is_inside or not list[end].begins_clause) { continue }
+    end = exceptions.clause_end(list, start)
     node = read_clause(source, list[start..end], scope, edit choices)
     clauses.push(Operand { link: list[start].link, node })
     start = end
@@ -109,9 +105,6 @@ fn read_list(source: Source, list: [Term], scope: Scope, edit choices: Choices) 
   gather(clauses).join(scope, edit choices)
 }
 
-// An exception that the list goes on after belongs to the item before it. One at the end belongs to
-// the whole clause, unless earlier items have their own. One right after a none-of group is its
-// own, unless it stands apart.
 fn read_clause(source: Source, clause: [Term], scope: Scope, edit choices: Choices) -> Node {
   claim if succeeds {
     every part: Span {
@@ -119,102 +112,42 @@ fn read_clause(source: Source, clause: [Term], scope: Scope, edit choices: Choic
     }
   }
 
-  var operands = List<Operand>(), pending = List<Node>(), notes = Node.empty()
-  var items_have_own = false, follows_negation = false, at = 0
-
-  // Where the pending exceptions begin, whether they all have the same joining word, and whether
-  // one stands apart, in which case those after it are inside it.
-  var first = 0, are_alike = true, stands_apart = false
+  var so_far = Clause.new(), at = 0
   while at < clause.size {
-    invariant pending.is_empty() or (at < clause.size and clause[at].begins_exception())
     invariant every part: Span {
-      if any_holds(clause[..at], part) {
-        any_keeps(operands, part)
-          or holders(notes, part) > 0
-          or pending.sum(node => holders(node, part)) > 0
-      }
+      if any_holds(clause[..at], part) { so_far.keeps(part) }
     }
 
     if clause[at].begins_exception() {
-      if pending.is_empty() { first = at }
-      are_alike =
-        first == at or (are_alike and exceptions.have_same_word(clause[first], clause[at]))
-      stands_apart = clause[at].stands_apart or (first != at and stands_apart)
-      end = exceptions.end_of(clause, at, follows_item: first > 0, are_alike, source.phrase)
-
-      pending.append(read_exception(source, clause[at..end], stands_apart, edit choices))
-      at = end
-      if at < clause.size and clause[at].begins_exception() { continue }
-
-      if operands.is_empty() {
-        notes.exceptions.append(replace(edit pending, []))
-        continue
-      }
-
-      if at < clause.size { items_have_own = true }
-      edit last = operands[operands.size - 1]
-      place(replace(edit pending, []), edit last, edit notes, follows_negation, items_have_own)
+      row = exceptions.row_at(clause, at, source.phrase)
+      at = row[row.size - 1].end
+      so_far.place(read_row(source, clause, row, edit choices), goes_on: at < clause.size)
     } else if clause[at].negation is some(negation) {
       // allow(slow-guard): it looks at one or two tokens.
-      operands.push(read_negation(source, clause[at..at + negation.size], negation, edit choices))
-      follows_negation = true
+      operand = read_negation(source, clause[at..at + negation.size], negation, edit choices)
+      so_far.add(operand, is_negation: true)
       at += negation.size
     } else {
-      operands.push(read_operand(source, clause[at], scope, edit choices))
-      follows_negation = false
+      so_far.add(read_operand(source, clause[at], scope, edit choices), is_negation: false)
       at += 1
     }
   }
 
+  (operands, notes) = so_far.finish()
   var node = join_terms(source, operands, scope, edit choices)
   node.add_notes(notes)
   node
 }
 
-// Gives the exceptions after an operand to its none-of group, or else to it or its clause's notes.
-fn place(
-  take excepted: List<Node>,
-  edit last: Operand,
-  edit notes: Node,
-  is_negation: Bool,
-  items_have_own: Bool,
-) {
-  claim every part: Span {
-    is_held = (old excepted).sum(exception => holders(exception, part)) > 0
-    if is_held or (old last).keeps(part) or holders(old notes, part) > 0 {
-      last.keeps(part) or holders(notes, part) > 0
-    }
+fn read_row(source: Source, clause: [Term], row: [Extent], edit choices: Choices) -> List<Node> {
+  var nodes = List<Node>()
+  for extent in row {
+    nodes.append(
+      read_exception(source, clause[extent.start..extent.end], extent.stands_apart, edit choices)
+    )
   }
 
-  claim notes.content == old notes.content
-
-  if is_negation {
-    except_negated(edit last.node, apart.take_unmarked(edit excepted))
-  }
-
-  if items_have_own {
-    last.node.exceptions.append(excepted)
-  } else {
-    notes.exceptions.append(excepted)
-  }
-}
-
-// Gives exceptions to the none-of group that a node ends with, which is a detail or the node
-// itself.
-fn except_negated(edit node: Node, take excepted: List<Node>) {
-  claim every part: Span {
-    added = (old excepted).sum(exception => holders(exception, part))
-    holders(node, part) == holders(old node, part) + added
-      and node.held_by_notes(part) == (old node).held_by_notes(part) + added
-  }
-
-  claim node.content == old node.content
-
-  if edit node.details.get(node.details.size - 1) is some(last) and last.content is :none_of(_) {
-    last.exceptions.append(excepted)
-  } else {
-    node.exceptions.append(excepted)
-  }
+  nodes
 }
 
 // Any exceptions inside this one come back beside it, so that none of them lets an item back in.
@@ -334,10 +267,6 @@ type Gathered { members: List<Operand>, notes: Node }
 
 spec fn Gathered.keeps(self, part: Span) -> Bool {
   any_keeps(@members, part) or holders(@notes, part) > 0
-}
-
-spec fn any_keeps(operands: [Operand], part: Span) -> Bool {
-  any operand in operands { operand.keeps(part) }
 }
 
 fn gather(take operands: List<Operand>) -> Gathered {

@@ -48,14 +48,15 @@ fn end_of(clause: [Term], start: Size, follows_item: Bool, are_alike: Bool, phra
   require start < clause.size
   claim start < result <= clause.size
 
-  // One that runs to the end does, and any other stops at the next exception, or at a negation that
-  // ends it. If it stops sooner, there was a list before it, and either commas set it off or the
-  // item at which it stops has an exception of its own, with the same joining word.
+  // One that runs to the end does, and any other stops at the next exception, at a negation that
+  // ends it, or where it has been found to end. If it stops sooner, there was a list before it, and
+  // either commas set it off or the item at which it stops has an exception of its own, with the
+  // same joining word.
   claim if clause[start].excepts_rest() {
     result == clause.size
   } else {
     every term in clause[start + 1..result] {
-      not term.begins_exception() and not term.ends_exception
+      not term.begins_exception() and not term.ends_exception and not term.follows_exception
     }
   }
 
@@ -70,14 +71,15 @@ fn end_of(clause: [Term], start: Size, follows_item: Bool, are_alike: Bool, phra
       and not next.link.has_punctuation
       and next.exception?.word == clause[start].exception?.word
       and are_alike
-    resumed.ends_exception or (follows_item and (is_set_off or has_own))
+    resumed.ends_exception
+      or resumed.follows_exception
+      or (follows_item and (is_set_off or has_own))
   }
 
   if clause[start].excepts_rest() { return clause.size }
 
   rest = clause[start + 1..]
-  inside =
-    rest[..rest.find_where(term => term.begins_exception() or term.ends_exception) else rest.size]
+  inside = rest[..rest.find_where(stops_exception) else rest.size]
   end = start + 1 + inside.size
 
   // In "anything but nuts and dairy other than butter", there's no list to resume.
@@ -155,6 +157,10 @@ pub fn divide(excepted: [Term]) -> List<List<Term>> {
 
 fn have_same_word(first: Term, second: Term) -> Bool {
   first.exception?.word == second.exception?.word
+}
+
+fn stops_exception(term: Term) -> Bool {
+  term.begins_exception() or term.ends_exception or term.follows_exception
 }
 
 fn has_comma(term: Term) -> Bool { term.link.has_punctuation }

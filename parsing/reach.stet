@@ -9,8 +9,8 @@ import ./terms { Negation, Term }
 import ./tokens { Source }
 import ./tree { Item, Kind, Node, Span }
 
-// Sets `negation` on each term at which a none-of group begins. One that has several ends is a
-// choice, and `pick` is given their count. They come longest first.
+// Sets `negation` on each term at which a none-of group begins, and `follows_exception`. A negation
+// that has several ends is a choice, and `pick` is given their count. They come longest first.
 pub fn mark(edit list: [Term], source: Source, pick: fn(Size) -> Size) {
   claim list.size == (old list).size
   claim every at, term in old list { identical(list[at].tokens, term.tokens) }
@@ -34,9 +34,7 @@ pub fn mark(edit list: [Term], source: Source, pick: fn(Size) -> Size) {
 
   for at, negation in survey.walk(limits, pick) {
     list[at].negation = negation
-
-    // A group's terms are read by themselves, so they have to show where its exceptions end.
-    if at > 0 and is_excepted[at - 1] and not is_excepted[at] { list[at].ends_exception = true }
+    list[at].follows_exception = at > 0 and is_excepted[at - 1] and not is_excepted[at]
   }
 }
 

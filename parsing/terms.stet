@@ -24,9 +24,11 @@ pub data Term {
   is_after_nor: Bool = false,
   // Whether its exception has "anything but" right after a comma or a semicolon.
   stands_apart: Bool = false,
-  // Whether the list resumes here, if an exception gets this far. Until `reach.mark` has run,
-  // that's only said of a term that begins with a negation.
+  // Whether it begins with a negation that ends any exception that gets this far.
   ends_exception: Bool = false,
+  // Whether `reach.mark` found that an exception ends just before it, for whatever reason. A
+  // none-of group's terms are read by themselves, and that reason may lie outside them.
+  follows_exception: Bool = false,
   tokens: [Token],
 }
 

@@ -1,8 +1,19 @@
-// Decides which node each exception belongs to.
+// Decides which node each exception belongs to. An exception takes this route:
+//
+// 1. `exceptions.row_at` finds its terms, and the reader makes a node of them. It *stands apart* if
+//    it has "anything but" right after a comma or a semicolon. Such a one is kept from any none-of
+//    group, where the pork of "no nuts, anything but pork" would be the one thing that's allowed.
+// 2. `Clause.place` gives it to the none-of group or the item before it, or to its whole clause.
+// 3. If that clause names nothing, as in "a; except b" and "a (except b)", the reader's `gather` or
+//    `add_details` passes it on, to the list around it or to the item before its brackets.
+// 4. If it's in what a negation reaches, `negate` gives it to the group or to one of its items. One
+//    that stands apart goes to the negation's own operand, unless the reader found it in a negated
+//    item's brackets, and called `keep_in_place`.
+// 5. A clause or a list with one member is just that member, so steps 2 to 4 can leave an exception
+//    on a none-of group that it isn't to. Once the phrase has been read, `settle` moves those out.
 
-import ./apart
 import ./chain { Operand, any_keeps }
-import ./tree { Node, Span, holders }
+import ./tree { Group, Node, Span, holders, holders_among }
 
 // What has been read of a clause. `notes` has the exceptions that belong to the whole of it.
 pub type Clause {
@@ -35,7 +46,7 @@ pub fn Clause.place(edit self, take excepted: List<Node>, goes_on: Bool) {
 
   edit last = @operands.get(@operands.size - 1) else return @notes.exceptions.append(excepted)
   if @ends_in_negation {
-    except_negated(edit last.node, apart.take_unmarked(edit excepted))
+    except_negated(edit last.node, take_where(edit excepted, other => not is_marked(other)))
   }
 
   if goes_on { @items_have_own = true }
@@ -65,4 +76,195 @@ fn except_negated(edit node: Node, take excepted: List<Node>) {
   } else {
     node.exceptions.append(excepted)
   }
+}
+
+// Makes a none-of group of the list that a negation reaches, and moves the exceptions that stand
+// apart to `apart`. `has_exceptions` says that the list has some outside brackets.
+pub fn negate(take list: Node, has_exceptions: Bool, edit apart: List<Node>) -> Node {
+  claim result.content is :none_of(_) or result.is_empty()
+  claim every part: Span {
+    holders(result, part) + holders_among(apart, part)
+      == holders(old list, part) + holders_among(old apart, part)
+  }
+
+  lift(edit list, group_start: 0, edit apart)
+  var group = none_of(list)
+  if has_exceptions { return_to_items(edit group) }
+  group
+}
+
+// Makes a none-of group of a list's items. It takes the notes of the groups that they were in, and
+// any "etc." or exception after the last one. A list with no items stays empty.
+fn none_of(take list: Node) -> Node {
+  claim result.content is :none_of(_) or result.is_empty()
+  claim every part: Span { holders(result, part) == holders(old list, part) }
+
+  var members = List<Node>(), notes = Node.empty()
+  flatten(list, edit members, edit notes)
+  edit last = members.get(members.size - 1) else return notes
+  notes.exceptions = replace(edit last.exceptions, []) + notes.exceptions
+  notes.trails_off = last.trails_off.take() else notes.trails_off
+  var group = Node { content: :none_of(members) }
+  group.add_notes(notes)
+  group
+}
+
+// Gives each exception that was written between a none-of group's items to the item before it.
+fn return_to_items(edit group: Node) {
+  claim if old group.content is :none_of(_) {
+    group.content is :none_of(_)
+  } else {
+    group == old group
+  }
+
+  claim every part: Span { holders(group, part) == holders(old group, part) }
+
+  :none_of(members) = edit group.content else return
+  group.exceptions = share_out(replace(edit group.exceptions, []), edit members)
+}
+
+// Returns the exceptions that don't come between two of the items.
+fn share_out(take exceptions: List<Node>, edit items: List<Node>) -> List<Node> {
+  claim every part: Span {
+    holders_among(items, part) + holders_among(result, part)
+      == holders_among(old items, part) + holders_among(old exceptions, part)
+  }
+
+  var left = List<Node>()
+  for at, exception in take exceptions {
+    invariant every part: Span {
+      holders_among(items, part) + holders_among(left, part)
+        == holders_among(old items, part) + holders_among((old exceptions)[..at], part)
+    }
+
+    start = exception.start()
+    count = items.partition_point(item => item.start() < start)
+    if 0 < count < items.size {
+      items[count - 1].exceptions.push(exception)
+    } else {
+      left.push(exception)
+    }
+  }
+
+  left
+}
+
+fn flatten(take node: Node, edit items: List<Node>, edit notes: Node) {
+  proved require notes.is_empty()
+  claim notes.is_empty()
+  claim every part: Span {
+    holders_among(items, part) + holders(notes, part)
+      == holders_among(old items, part) + holders(old notes, part) + holders(old node, part)
+  }
+
+  :group(group) = edit node.content else return items.push(node)
+  members = replace(edit group.members, [])
+  spec all = members
+  for at, member in take members {
+    invariant every part: Span {
+      holders_among(items, part) + holders(notes, part)
+        == holders_among(old items, part)
+          + holders(old notes, part)
+          + all[..at].sum(done => holders(done, part))
+    }
+
+    // allow(may-not-terminate): it walks a finished tree, whose depth the reader limits.
+    flatten(member, edit items, edit notes)
+  }
+
+  notes.add_notes(node)
+}
+
+pub fn marked(take exception: Node) -> Node {
+  claim every part: Span { holders(result, part) == holders(old exception, part) }
+
+  group_of_one(exception)
+}
+
+// Removes the marks in a node, and leaves each exception where it is.
+pub fn keep_in_place(edit node: Node) {
+  claim every part: Span { holders(node, part) == holders(old node, part) }
+
+  if is_marked(node) and edit node.content is :group(group) { node = group.members.remove(0) }
+
+  // allow(may-not-terminate): it walks a finished tree, whose depth the reader limits.
+  if edit node.content is :group(group) {
+    for edit member in group.members { keep_in_place(edit member) }
+  }
+
+  for edit detail in node.details { keep_in_place(edit detail) }
+  for edit exception in node.exceptions { keep_in_place(edit exception) }
+}
+
+// Moves the exceptions that a none-of group can't have to an all-of group around it.
+pub fn settle(edit node: Node) {
+  claim every part: Span { holders(node, part) == holders(old node, part) }
+
+  if node.content is :none_of(_) {
+    var lifted = List<Node>()
+    lift(edit node, group_start: node.start(), edit lifted)
+    if lifted.is_empty() { return }
+    for edit exception in lifted { keep_in_place(edit exception) }
+    node = group_of_one(replace(edit node, Node.empty()))
+    node.exceptions = lifted
+    return
+  }
+
+  // allow(may-not-terminate): it walks a finished tree, whose depth the reader limits.
+  if edit node.content is :group(group) {
+    for edit member in group.members { settle(edit member) }
+  }
+
+  for edit detail in node.details { settle(edit detail) }
+  for edit exception in node.exceptions { keep_in_place(edit exception) }
+}
+
+// Takes out the exceptions that are marked or come before the group. It looks inside the others,
+// for the tuna of "no meat except (fish, anything but tuna)".
+fn lift(edit node: Node, group_start: Size, edit lifted: List<Node>) {
+  claim every part: Span {
+    holders(node, part) + holders_among(lifted, part)
+      == holders(old node, part) + holders_among(old lifted, part)
+  }
+
+  // allow(may-not-terminate): it walks a finished tree, whose depth the reader limits.
+  if edit node.content is :group(group) { lift_all(edit group.members, group_start, edit lifted) }
+  lift_all(edit node.details, group_start, edit lifted)
+
+  // Only an exception that names nothing starts at 0.
+  found =
+    take_where(edit node.exceptions, other => is_marked(other) or 0 < other.start() < group_start)
+  lift_all(edit node.exceptions, group_start, edit lifted)
+  lifted.append(found)
+}
+
+fn lift_all(edit nodes: [Node], group_start: Size, edit lifted: List<Node>) {
+  claim every part: Span {
+    holders_among(nodes, part) + holders_among(lifted, part)
+      == holders_among(old nodes, part) + holders_among(old lifted, part)
+  }
+
+  for edit node in nodes { lift(edit node, group_start, edit lifted) }
+}
+
+fn take_where(edit nodes: List<Node>, is_taken: pure fn(Node) -> Bool) -> List<Node> {
+  claim every part: Span {
+    holders_among(result, part) + holders_among(nodes, part) == holders_among(old nodes, part)
+  }
+
+  var taken = List<Node>()
+  for node in replace(edit nodes, []) {
+    if is_taken(node) { taken.push(node) } else { nodes.push(node) }
+  }
+
+  taken
+}
+
+fn is_marked(node: Node) -> Bool {
+  has_notes = not node.details.is_empty() or not node.exceptions.is_empty()
+  node.content is :group(group) and group.members.size == 1 and not has_notes
+}
+
+fn group_of_one(take member: Node) -> Node {
+  Node { content: :group(Group { kind: :all_of, members: [member], is_stated: false }) }
 }

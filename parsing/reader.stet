@@ -3,7 +3,6 @@
 // Each step claims that text which was within one token is still within one item. The scanner puts
 // each name, passage and number's comma within a token, so together they show that none is split.
 
-import ./apart
 import ./borrowing
 import ./chain { Link, Operand, any_keeps }
 import ./choices { Choices }
@@ -32,7 +31,7 @@ pub fn read_phrase(source: Source, edit choices: Choices) -> Node {
   claim if succeeds { tree.borrowed(result) <= 100 * source.phrase.size }
 
   var reading = read_tokens(source, source.tokens, :wanted, edit choices)
-  apart.settle(edit reading)
+  placing.settle(edit reading)
   borrowing.write_out(edit reading, source.phrase)
   reading
 }
@@ -167,7 +166,7 @@ fn read_exception(
     lists = exceptions.divide(excepted)
     nodes = lists.map(list => {
       node = read_list(source, list, :excepted, edit choices)
-      if stands_apart or list[0].stands_apart { apart.marked(node) } else { node }
+      if stands_apart or list[0].stands_apart { placing.marked(node) } else { node }
     })
 
     prove every part: Span {
@@ -185,7 +184,7 @@ fn read_exception(
   }
 
   node = join_terms(source, operands, :excepted, edit choices)
-  [if stands_apart { apart.marked(node) } else { node }]
+  [if stands_apart { placing.marked(node) } else { node }]
 }
 
 // `reached` begins with the term that has the negating word.
@@ -216,12 +215,10 @@ fn read_negation(
   }
 
   members = negations.members(reached, negation.word, source.phrase)
-  var list = read_list(source, members, :negated, edit choices), lifted = List<Node>()
-  apart.lift(edit list, group_start: 0, edit lifted)
-  var group = list.negated()
-  if reached[1..].any(Term.begins_exception) { group.return_exceptions() }
-  add_details(edit node, group)
-  node.exceptions.append(lifted)
+  list = read_list(source, members, :negated, edit choices)
+  var apart = List<Node>()
+  add_details(edit node, placing.negate(list, reached[1..].any(Term.begins_exception), edit apart))
+  node.exceptions.append(apart)
   Operand { link: first.link, node, opener: first.opener() }
 }
 
@@ -239,7 +236,7 @@ fn read_operand(source: Source, term: Term, scope: Scope, edit choices: Choices)
   }
 
   // No exception stands apart in a negated item's brackets.
-  if scope == :negated { apart.unmark(edit node) }
+  if scope == :negated { placing.keep_in_place(edit node) }
   Operand { link: term.link, node, opener: term.opener() }
 }
 
@@ -350,7 +347,7 @@ fn read_term(source: Source, tokens: [Token], scope: Scope, edit choices: Choice
   var details = read_terms(source, list, inner, edit choices)
   if is_opener and not details.is_empty() { return details }
 
-  if node.content is :none_of(_) { apart.unmark(edit details) }
+  if node.content is :none_of(_) { placing.keep_in_place(edit details) }
   add_details(edit node, details)
   node
 }

@@ -55,6 +55,11 @@ pub spec fn holders(node: Node, part: Span) -> Int {
     + node.exceptions.sum(exception => holders(exception, part))
 }
 
+// How many items of these nodes do.
+internal spec fn holders_among(nodes: [Node], part: Span) -> Int {
+  nodes.sum(node => holders(node, part))
+}
+
 // How many of those are in the node's own details and exceptions.
 internal spec fn Node.held_by_notes(self, part: Span) -> Int {
   @details.sum(detail => holders(detail, part))
@@ -100,86 +105,6 @@ internal fn Node.add_notes(edit self, take notes: Node) {
   @details.append(take notes.details)
   @exceptions.append(take notes.exceptions)
   @trails_off = @trails_off else notes.trails_off
-}
-
-// Makes a none-of group of a list's items. It takes the notes of the groups that they were in, and
-// any "etc." or exception after the last one. A list with no items stays empty.
-internal fn Node.negated(take self) -> Node {
-  claim result.content is :none_of(_) or result.is_empty()
-  claim every part: Span { holders(result, part) == holders(old self, part) }
-
-  var members = List<Node>(), notes = Node.empty()
-  flatten(self, edit members, edit notes)
-  edit last = members.get(members.size - 1) else return notes
-  notes.exceptions = replace(edit last.exceptions, []) + notes.exceptions
-  notes.trails_off = last.trails_off.take() else notes.trails_off
-  var group = Node { content: :none_of(members) }
-  group.add_notes(notes)
-  group
-}
-
-// Gives each exception that was written between a none-of group's items to the item before it.
-internal fn Node.return_exceptions(edit self) {
-  claim if old @content is :none_of(_) { @content is :none_of(_) } else { self == old self }
-  claim every part: Span { holders(self, part) == holders(old self, part) }
-
-  :none_of(members) = edit @content else return
-  @exceptions = share_out(replace(edit @exceptions, []), edit members)
-}
-
-// Returns the exceptions that don't come between two of the items.
-fn share_out(take exceptions: List<Node>, edit items: List<Node>) -> List<Node> {
-  claim every part: Span {
-    held_by_all(items, part) + held_by_all(result, part)
-      == held_by_all(old items, part) + held_by_all(old exceptions, part)
-  }
-
-  var left = List<Node>()
-  for at, exception in take exceptions {
-    invariant every part: Span {
-      held_by_all(items, part) + held_by_all(left, part)
-        == held_by_all(old items, part) + held_by_all((old exceptions)[..at], part)
-    }
-
-    start = exception.start()
-    count = items.partition_point(item => item.start() < start)
-    if 0 < count < items.size {
-      items[count - 1].exceptions.push(exception)
-    } else {
-      left.push(exception)
-    }
-  }
-
-  left
-}
-
-spec fn held_by_all(nodes: [Node], part: Span) -> Int { nodes.sum(node => holders(node, part)) }
-
-fn flatten(take node: Node, edit items: List<Node>, edit notes: Node) {
-  proved require notes.is_empty()
-  claim notes.is_empty()
-  claim every part: Span {
-    held_by(items, notes, part) == held_by(old items, old notes, part) + holders(old node, part)
-  }
-
-  :group(group) = edit node.content else return items.push(node)
-  members = replace(edit group.members, [])
-  spec all = members
-  for at, member in take members {
-    invariant every part: Span {
-      held_by(items, notes, part)
-        == held_by(old items, old notes, part) + all[..at].sum(done => holders(done, part))
-    }
-
-    // allow(may-not-terminate): it walks a finished tree, whose depth the reader limits.
-    flatten(member, edit items, edit notes)
-  }
-
-  notes.add_notes(node)
-}
-
-spec fn held_by(items: [Node], notes: Node, part: Span) -> Int {
-  items.sum(item => holders(item, part)) + holders(notes, part)
 }
 
 // Returns the items in the order that they were written, without their grouping. Those in

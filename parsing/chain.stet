@@ -5,8 +5,9 @@
 // grouping comes from exactly one series of such choices, so there are no repeats or dead ends.
 
 import ./choices { Choices }
+import ./draft { Draft, DraftGroup, holders }
 import ./errors { ParseError, max_nesting }
-import ./tree { Group, Kind, Node, Span, holders }
+import ./tree { Kind, Span }
 
 // What joins an operand to the one before it.
 pub data Link {
@@ -28,7 +29,7 @@ pub fn Link.is_absent(self) -> Bool { @kind is none and not @has_punctuation }
 pub data Opener { kind: Kind, rest: Size, has_inner_partner: Bool }
 
 // The first operand's link is ignored. `ending` is the kind of an "or similar" that follows it.
-pub data Operand { link: Link, node: Node, opener: Opener? = none, ending: Kind? = none }
+pub data Operand { link: Link, node: Draft, opener: Opener? = none, ending: Kind? = none }
 
 // Whether an item of this operand holds all of `part`, and still will without its opening word.
 pub spec fn Operand.keeps(self, part: Span) -> Bool {
@@ -43,11 +44,11 @@ pub spec fn any_keeps(operands: [Operand], part: Span) -> Bool {
 
 // `leading` has the kinds of the groups that begin with the first operand, outermost first. It
 // stops short of one that has an opening word, since nothing from before that word can join it.
-pub data Chain { node: Node, leading: List<Kind> }
+pub data Chain { node: Draft, leading: List<Kind> }
 
 // A finished part of the tree, with the position of its first operand and whether that has a tight
 // link.
-type Member { node: Node, start: Size, is_tied: Bool }
+type Member { node: Draft, start: Size, is_tied: Bool }
 
 // A group that's still waiting for its last member. `cuts` has the positions of the members at
 // which a link may choose to begin its left side.
@@ -86,7 +87,9 @@ pub fn group(take operands: List<Operand>, edit choices: Choices) -> Chain {
       }
 
       builder.join(kind, is_stated: link.kind is not none)
-      if builder.open.size > max_nesting { fail ParseError.too_deep(operand.node.start()) }
+      if builder.open.size > max_nesting {
+        fail ParseError.too_deep(operand.node.start() else panic("every operand names an item"))
+      }
     }
 
     builder.last = Member {
@@ -112,7 +115,7 @@ spec fn Builder.holders(self, part: Span) -> Int {
   @open.sum(open => open.holders(part)) + holders(@last.node, part)
 }
 
-fn Member.blank() -> Member { Member { node: Node.empty(), start: 0, is_tied: false } }
+fn Member.blank() -> Member { Member { node: Draft.empty(), start: 0, is_tied: false } }
 
 // In the first reading "and" reaches back as little as it can and "or" as far as it can, which is
 // the usual precedence.
@@ -175,10 +178,13 @@ fn Builder.close_to(edit self, depth: Int) {
 
   while @open.size > depth and @open.pop() is some(open) {
     (start, is_tied) = (open.members[0].start, open.members[0].is_tied)
-    var members = List<Node>()
+    var members = List<Draft>()
     for member in take open.members { members.push(take member.node) }
-    members.push(replace(edit @last.node, Node.empty()))
-    node = Node { content: :group(Group { kind: open.kind, members, is_stated: open.is_stated }) }
+    members.push(replace(edit @last.node, Draft.empty()))
+    node = Draft {
+      content: :group(DraftGroup { kind: open.kind, members, is_stated: open.is_stated }),
+    }
+
     @last = Member { node, start, is_tied }
   }
 }

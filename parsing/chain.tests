@@ -1,15 +1,16 @@
-import ./tree { Item, Span }
+import ./draft { DraftItem }
+import ./tree { Span }
 
 // Groups the operands 0, 1, 2 and so on in every way, with these kinds of link between them.
 fn groupings(kinds: [Kind]) -> List<Text> {
   operands = List.filled_by(kinds.size + 1, index => Operand {
     link: Link { kind: if index == 0 { none } else { kinds[index - 1] } },
-    node: Node { content: :item(Item { text: "{index}", span: Span { start: 0, end: 0 } }) },
+    node: Draft { content: :item(DraftItem { span: Span { start: index, end: index + 1 } }) },
   })
 
   var choices = Choices.new(), found = List<Text>()
   loop {
-    found.push("{group(operands, edit choices).node}")
+    found.push("{draft.finish(group(operands, edit choices).node, "0123456789")}")
     if not choices.advance() { return found }
   }
 }

@@ -3,9 +3,10 @@
 
 import unicode
 import ./chain { Operand }
+import ./draft { Draft }
 import ./pieces
 import ./tokens { Source }
-import ./tree { Item, Kind, Node, Span }
+import ./tree { Kind, Span }
 
 // The item that's written in full is the donor. This sets each sharer's `shared`, and leaves its
 // text until the whole reading has been measured. Nothing is shared across a negating word.
@@ -35,7 +36,7 @@ pub fn restore(edit operands: [Operand], source: Source) {
     if beginning_of(operands[donor], source) is some(beginning) {
       while end < operands.size and share_beginning(edit operands[end], beginning, source) {
         end += 1
-        if operands[end - 1].node.details.any(Node.has_negation) { break }
+        if operands[end - 1].node.details.any(Draft.has_negation) { break }
       }
     }
 
@@ -86,7 +87,7 @@ fn ending_of(donor: Operand, source: Source) -> Ending? {
 
 fn beginning_of(donor: Operand, source: Source) -> Beginning? {
   :item(full) = donor.node.content else return none
-  if donor.node.details.any(Node.has_negation) { return none }
+  if donor.node.details.any(Draft.has_negation) { return none }
   hyphen = try hyphens_in(source, full.span).last()
   is_in_last_word =
     not source.phrase[hyphen.span.end..full.span.end].chars.any(char => char.is_space())
@@ -102,7 +103,7 @@ fn share_ending(edit operand: Operand, ending: Ending, source: Source) -> Bool {
   :item(item) = edit operand.node.content else return false
   hyphen = hyphens_in(source, item.span).last() else return false
   if hyphen.span.end != item.span.end or not is_attached(hyphen.before) { return false }
-  if operand.node.details.any(Node.has_negation) { return false }
+  if operand.node.details.any(Draft.has_negation) { return false }
 
   stem = source.phrase[item.span.start..hyphen.span.start]
   start =

@@ -5,7 +5,7 @@ import ./chain { Link, Opener, Operand }
 import ./tree { Kind, Span }
 
 // Returns the positions of each pair's opening word and its partner.
-pub fn settle(edit operands: [Operand], phrase: Str) -> List<(Size, Size)> {
+pub fn settle(edit operands: [Operand]) -> List<(Size, Size)> {
   claim every part: Span {
     every at in 0..operands.size {
       if (old operands)[at].keeps(part) { operands[at].keeps(part) }
@@ -31,7 +31,7 @@ pub fn settle(edit operands: [Operand], phrase: Str) -> List<(Size, Size)> {
 
     // Pairs can't overlap, so an opening word inside this one has missed its chance.
     waiting.truncate(position)
-    drop_opener(edit operands[start], phrase)
+    drop_opener(edit operands[start])
     operands[at].link.kind = kind
     found.push((start, at))
 
@@ -72,7 +72,7 @@ pub fn can_pass(link: Link, kind: Kind) -> Bool {
   not link.has_punctuation or (kind == :one_of and link.kind is none)
 }
 
-fn drop_opener(edit operand: Operand, phrase: Str) {
+fn drop_opener(edit operand: Operand) {
   claim every part: Span {
     if (old operand).keeps(part) { operand.keeps(part) }
   }
@@ -80,7 +80,6 @@ fn drop_opener(edit operand: Operand, phrase: Str) {
   opener = operand.opener.take() else return
   if edit operand.node.content is :item(item) and item.span.start < opener.rest < item.span.end {
     item.span.start = opener.rest
-    item.text = phrase[item.span.start..item.span.end]
   }
 }
 

@@ -13,12 +13,13 @@
 //    on a none-of group that it isn't to. Once the phrase has been read, `settle` moves those out.
 
 import ./chain { Operand, any_keeps }
-import ./tree { Group, Node, Span, holders, holders_among }
+import ./draft { Draft, holders, holders_among }
+import ./tree { Span }
 
 // What has been read of a clause. `notes` has the exceptions that belong to the whole of it.
 pub type Clause {
   operands: List<Operand> = [],
-  notes: Node,
+  notes: Draft,
   ends_in_negation: Bool = false,
   items_have_own: Bool = false,
 }
@@ -28,7 +29,7 @@ pub spec fn Clause.keeps(self, part: Span) -> Bool {
   any_keeps(@operands, part) or holders(@notes, part) > 0
 }
 
-pub fn Clause.new() -> Clause { Clause { notes: Node.empty() } }
+pub fn Clause.new() -> Clause { Clause { notes: Draft.empty() } }
 
 pub fn Clause.add(edit self, take operand: Operand, is_negation: Bool) {
   @operands.push(operand)
@@ -38,7 +39,7 @@ pub fn Clause.add(edit self, take operand: Operand, is_negation: Bool) {
 // Places the exceptions that come next. Right after a none-of group they're its own, unless they
 // stand apart. If the list goes on after them, they belong to the item before. At the end they
 // belong to the whole clause, unless earlier items have their own.
-pub fn Clause.place(edit self, take excepted: List<Node>, goes_on: Bool) {
+pub fn Clause.place(edit self, take excepted: List<Draft>, goes_on: Bool) {
   claim every part: Span {
     is_held = (old excepted).sum(exception => holders(exception, part)) > 0
     if is_held or (old self).keeps(part) { @keeps(part) }
@@ -46,7 +47,7 @@ pub fn Clause.place(edit self, take excepted: List<Node>, goes_on: Bool) {
 
   edit last = @operands.get(@operands.size - 1) else return @notes.exceptions.append(excepted)
   if @ends_in_negation {
-    except_negated(edit last.node, take_where(edit excepted, other => not is_marked(other)))
+    except_negated(edit last.node, take_where(edit excepted, other => not other.stands_apart))
   }
 
   if goes_on { @items_have_own = true }
@@ -58,11 +59,11 @@ pub fn Clause.place(edit self, take excepted: List<Node>, goes_on: Bool) {
 }
 
 // Returns the operands and the notes.
-pub fn Clause.finish(take self) -> (List<Operand>, Node) { (take @operands, take @notes) }
+pub fn Clause.finish(take self) -> (List<Operand>, Draft) { (take @operands, take @notes) }
 
 // Gives exceptions to the none-of group that a node ends with, which is a detail or the node
 // itself.
-fn except_negated(edit node: Node, take excepted: List<Node>) {
+fn except_negated(edit node: Draft, take excepted: List<Draft>) {
   claim every part: Span {
     added = (old excepted).sum(exception => holders(exception, part))
     holders(node, part) == holders(old node, part) + added
@@ -80,14 +81,14 @@ fn except_negated(edit node: Node, take excepted: List<Node>) {
 
 // Makes a none-of group of the list that a negation reaches, and moves the exceptions that stand
 // apart to `apart`. `has_exceptions` says that the list has some outside brackets.
-pub fn negate(take list: Node, has_exceptions: Bool, edit apart: List<Node>) -> Node {
+pub fn negate(take list: Draft, has_exceptions: Bool, edit apart: List<Draft>) -> Draft {
   claim result.content is :none_of(_) or result.is_empty()
   claim every part: Span {
     holders(result, part) + holders_among(apart, part)
       == holders(old list, part) + holders_among(old apart, part)
   }
 
-  lift(edit list, group_start: 0, edit apart)
+  lift(edit list, group_start: none, edit apart)
   var group = none_of(list)
   if has_exceptions { return_to_items(edit group) }
   group
@@ -95,22 +96,22 @@ pub fn negate(take list: Node, has_exceptions: Bool, edit apart: List<Node>) -> 
 
 // Makes a none-of group of a list's items. It takes the notes of the groups that they were in, and
 // any "etc." or exception after the last one. A list with no items stays empty.
-fn none_of(take list: Node) -> Node {
+fn none_of(take list: Draft) -> Draft {
   claim result.content is :none_of(_) or result.is_empty()
   claim every part: Span { holders(result, part) == holders(old list, part) }
 
-  var members = List<Node>(), notes = Node.empty()
+  var members = List<Draft>(), notes = Draft.empty()
   flatten(list, edit members, edit notes)
   edit last = members.get(members.size - 1) else return notes
   notes.exceptions = replace(edit last.exceptions, []) + notes.exceptions
   notes.trails_off = last.trails_off.take() else notes.trails_off
-  var group = Node { content: :none_of(members) }
+  var group = Draft { content: :none_of(members) }
   group.add_notes(notes)
   group
 }
 
 // Gives each exception that was written between a none-of group's items to the item before it.
-fn return_to_items(edit group: Node) {
+fn return_to_items(edit group: Draft) {
   claim if old group.content is :none_of(_) {
     group.content is :none_of(_)
   } else {
@@ -124,13 +125,13 @@ fn return_to_items(edit group: Node) {
 }
 
 // Returns the exceptions that don't come between two of the items.
-fn share_out(take exceptions: List<Node>, edit items: List<Node>) -> List<Node> {
+fn share_out(take exceptions: List<Draft>, edit items: List<Draft>) -> List<Draft> {
   claim every part: Span {
     holders_among(items, part) + holders_among(result, part)
       == holders_among(old items, part) + holders_among(old exceptions, part)
   }
 
-  var left = List<Node>()
+  var left = List<Draft>()
   for at, exception in take exceptions {
     invariant every part: Span {
       holders_among(items, part) + holders_among(left, part)
@@ -138,7 +139,7 @@ fn share_out(take exceptions: List<Node>, edit items: List<Node>) -> List<Node> 
     }
 
     start = exception.start()
-    count = items.partition_point(item => item.start() < start)
+    count = items.partition_point(item => starts_before(item, start))
     if 0 < count < items.size {
       items[count - 1].exceptions.push(exception)
     } else {
@@ -149,7 +150,7 @@ fn share_out(take exceptions: List<Node>, edit items: List<Node>) -> List<Node> 
   left
 }
 
-fn flatten(take node: Node, edit items: List<Node>, edit notes: Node) {
+fn flatten(take node: Draft, edit items: List<Draft>, edit notes: Draft) {
   proved require notes.is_empty()
   claim notes.is_empty()
   claim every part: Span {
@@ -175,17 +176,11 @@ fn flatten(take node: Node, edit items: List<Node>, edit notes: Node) {
   notes.add_notes(node)
 }
 
-pub fn marked(take exception: Node) -> Node {
-  claim every part: Span { holders(result, part) == holders(old exception, part) }
-
-  group_of_one(exception)
-}
-
-// Removes the marks in a node, and leaves each exception where it is.
-pub fn keep_in_place(edit node: Node) {
+// Says that no exception in a node stands apart, so that each stays where it is.
+pub fn keep_in_place(edit node: Draft) {
   claim every part: Span { holders(node, part) == holders(old node, part) }
 
-  if is_marked(node) and edit node.content is :group(group) { node = group.members.remove(0) }
+  node.stands_apart = false
 
   // allow(may-not-terminate): it walks a finished tree, whose depth the reader limits.
   if edit node.content is :group(group) {
@@ -197,15 +192,14 @@ pub fn keep_in_place(edit node: Node) {
 }
 
 // Moves the exceptions that a none-of group can't have to an all-of group around it.
-pub fn settle(edit node: Node) {
+pub fn settle(edit node: Draft) {
   claim every part: Span { holders(node, part) == holders(old node, part) }
 
   if node.content is :none_of(_) {
-    var lifted = List<Node>()
+    var lifted = List<Draft>()
     lift(edit node, group_start: node.start(), edit lifted)
     if lifted.is_empty() { return }
-    for edit exception in lifted { keep_in_place(edit exception) }
-    node = group_of_one(replace(edit node, Node.empty()))
+    node = Draft.unstated([replace(edit node, Draft.empty())])
     node.exceptions = lifted
     return
   }
@@ -216,12 +210,11 @@ pub fn settle(edit node: Node) {
   }
 
   for edit detail in node.details { settle(edit detail) }
-  for edit exception in node.exceptions { keep_in_place(edit exception) }
 }
 
-// Takes out the exceptions that are marked or come before the group. It looks inside the others,
-// for the tuna of "no meat except (fish, anything but tuna)".
-fn lift(edit node: Node, group_start: Size, edit lifted: List<Node>) {
+// Takes out the exceptions that stand apart, or start before any `group_start`. It looks inside the
+// others, for the tuna of "no meat except (fish, anything but tuna)".
+fn lift(edit node: Draft, group_start: Size?, edit lifted: List<Draft>) {
   claim every part: Span {
     holders(node, part) + holders_among(lifted, part)
       == holders(old node, part) + holders_among(old lifted, part)
@@ -231,14 +224,15 @@ fn lift(edit node: Node, group_start: Size, edit lifted: List<Node>) {
   if edit node.content is :group(group) { lift_all(edit group.members, group_start, edit lifted) }
   lift_all(edit node.details, group_start, edit lifted)
 
-  // Only an exception that names nothing starts at 0.
-  found =
-    take_where(edit node.exceptions, other => is_marked(other) or 0 < other.start() < group_start)
+  found = take_where(
+    edit node.exceptions,
+    other => other.stands_apart or starts_before(other, group_start),
+  )
   lift_all(edit node.exceptions, group_start, edit lifted)
   lifted.append(found)
 }
 
-fn lift_all(edit nodes: [Node], group_start: Size, edit lifted: List<Node>) {
+fn lift_all(edit nodes: [Draft], group_start: Size?, edit lifted: List<Draft>) {
   claim every part: Span {
     holders_among(nodes, part) + holders_among(lifted, part)
       == holders_among(old nodes, part) + holders_among(old lifted, part)
@@ -247,24 +241,19 @@ fn lift_all(edit nodes: [Node], group_start: Size, edit lifted: List<Node>) {
   for edit node in nodes { lift(edit node, group_start, edit lifted) }
 }
 
-fn take_where(edit nodes: List<Node>, is_taken: pure fn(Node) -> Bool) -> List<Node> {
+fn starts_before(node: Draft, offset: Size?) -> Bool {
+  offset is some(limit) and node.start() is some(start) and start < limit
+}
+
+fn take_where(edit nodes: List<Draft>, is_taken: pure fn(Draft) -> Bool) -> List<Draft> {
   claim every part: Span {
     holders_among(result, part) + holders_among(nodes, part) == holders_among(old nodes, part)
   }
 
-  var taken = List<Node>()
+  var taken = List<Draft>()
   for node in replace(edit nodes, []) {
     if is_taken(node) { taken.push(node) } else { nodes.push(node) }
   }
 
   taken
-}
-
-fn is_marked(node: Node) -> Bool {
-  has_notes = not node.details.is_empty() or not node.exceptions.is_empty()
-  node.content is :group(group) and group.members.size == 1 and not has_notes
-}
-
-fn group_of_one(take member: Node) -> Node {
-  Node { content: :group(Group { kind: :all_of, members: [member], is_stated: false }) }
 }

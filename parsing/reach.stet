@@ -1,13 +1,14 @@
 // Decides how far a negation such as "no nuts, dairy or eggs" reaches.
 
 import ./chain { Operand }
+import ./draft { Draft, DraftItem }
 import ./exceptions
 import ./hyphens
 import ./negations { Word }
 import ./pairs { Waiting }
 import ./terms { Negation, Term }
 import ./tokens { Source }
-import ./tree { Item, Kind, Node, Span }
+import ./tree { Kind, Span }
 
 // Sets `negation` on each term at which a none-of group begins, and `follows_exception`. A negation
 // that has several ends is a choice, and `pick` is given their count. They come longest first.
@@ -280,7 +281,7 @@ fn sketch_items(list: [Term], phrase: Str) -> Items {
 
   var is_untied = List.filled(list.size, false)
   for at in positions { is_untied[at] = true }
-  for (opener, partner) in pairs.settle(edit operands, phrase) {
+  for (opener, partner) in pairs.settle(edit operands) {
     for at in positions[opener + 1..partner + 1] { is_untied[at] = false }
   }
 
@@ -302,6 +303,6 @@ fn sketch(term: Term, phrase: Str) -> Operand {
   }
 
   span = Span { start: tokens[0].span.start, end: tokens[tokens.size - 1].span.end }
-  node = Node { content: :item(Item { text: phrase[span.start..span.end], span }) }
+  node = Draft { content: :item(DraftItem { span }) }
   Operand { link: term.link, node, opener: term.opener() }
 }

@@ -6,6 +6,7 @@
 import ./borrowing
 import ./chain { Link, Operand, any_keeps }
 import ./choices { Choices }
+import ./draft { Draft, DraftItem, holders }
 import ./exceptions { Extent }
 import ./hyphens
 import ./negations
@@ -15,7 +16,7 @@ import ./reach
 import ./series
 import ./terms { Negation, Term, any_holds }
 import ./tokens { Source, Token, hold }
-import ./tree { Group, Item, Node, Span, holders }
+import ./tree { Node, Span }
 
 // What a list is inside. Negating words count only where its items are wanted. The members of a
 // none-of group have no grouping, but those of their details do.
@@ -24,19 +25,20 @@ type Scope = wanted | excepted | negated | negated_detail
 pub fn read_phrase(source: Source, edit choices: Choices) -> Node {
   claim if succeeds {
     every part: Span {
-      if hold(source.tokens, part) { holders(result, part) > 0 }
+      if hold(source.tokens, part) { tree.holders(result, part) > 0 }
     }
   }
 
   claim if succeeds { tree.borrowed(result) <= 100 * source.phrase.size }
 
-  var reading = read_tokens(source, source.tokens, :wanted, edit choices)
-  placing.settle(edit reading)
+  var list = read_tokens(source, source.tokens, :wanted, edit choices)
+  placing.settle(edit list)
+  var reading = draft.finish(list, source.phrase)
   borrowing.write_out(edit reading, source.phrase)
   reading
 }
 
-fn read_tokens(source: Source, tokens: [Token], scope: Scope, edit choices: Choices) -> Node {
+fn read_tokens(source: Source, tokens: [Token], scope: Scope, edit choices: Choices) -> Draft {
   claim if succeeds {
     every part: Span {
       if hold(tokens, part) { holders(result, part) > 0 }
@@ -70,7 +72,7 @@ fn has_list(source: Source, tokens: [Token], scope: Scope) -> Bool {
   }
 }
 
-fn read_terms(source: Source, take list: List<Term>, scope: Scope, edit choices: Choices) -> Node {
+fn read_terms(source: Source, take list: List<Term>, scope: Scope, edit choices: Choices) -> Draft {
   claim if succeeds {
     every part: Span {
       if any_holds(old list, part) { holders(result, part) > 0 }
@@ -82,7 +84,7 @@ fn read_terms(source: Source, take list: List<Term>, scope: Scope, edit choices:
 }
 
 // Each clause is finished before the clauses are joined, so no comma reaches past a semicolon.
-fn read_list(source: Source, list: [Term], scope: Scope, edit choices: Choices) -> Node {
+fn read_list(source: Source, list: [Term], scope: Scope, edit choices: Choices) -> Draft {
   claim if succeeds {
     every part: Span {
       if any_holds(list, part) { holders(result, part) > 0 }
@@ -104,7 +106,7 @@ fn read_list(source: Source, list: [Term], scope: Scope, edit choices: Choices) 
   gather(clauses).join(scope, edit choices)
 }
 
-fn read_clause(source: Source, clause: [Term], scope: Scope, edit choices: Choices) -> Node {
+fn read_clause(source: Source, clause: [Term], scope: Scope, edit choices: Choices) -> Draft {
   claim if succeeds {
     every part: Span {
       if any_holds(clause, part) { holders(result, part) > 0 }
@@ -138,8 +140,8 @@ fn read_clause(source: Source, clause: [Term], scope: Scope, edit choices: Choic
   node
 }
 
-fn read_row(source: Source, clause: [Term], row: [Extent], edit choices: Choices) -> List<Node> {
-  var nodes = List<Node>()
+fn read_row(source: Source, clause: [Term], row: [Extent], edit choices: Choices) -> List<Draft> {
+  var nodes = List<Draft>()
   for extent in row {
     nodes.append(
       read_exception(source, clause[extent.start..extent.end], extent.stands_apart, edit choices)
@@ -155,7 +157,7 @@ fn read_exception(
   excepted: [Term],
   stands_apart: Bool,
   edit choices: Choices,
-) -> List<Node> {
+) -> List<Draft> {
   claim if succeeds {
     every part: Span {
       if any_holds(excepted, part) { result.sum(node => holders(node, part)) > 0 }
@@ -165,8 +167,9 @@ fn read_exception(
   if excepted[0].excepts_rest() {
     lists = exceptions.divide(excepted)
     nodes = lists.map(list => {
-      node = read_list(source, list, :excepted, edit choices)
-      if stands_apart or list[0].stands_apart { placing.marked(node) } else { node }
+      var node = read_list(source, list, :excepted, edit choices)
+      node.stands_apart = stands_apart or list[0].stands_apart
+      node
     })
 
     prove every part: Span {
@@ -183,8 +186,9 @@ fn read_exception(
     if any_holds(excepted, part) { any_keeps(operands, part) }
   }
 
-  node = join_terms(source, operands, :excepted, edit choices)
-  [if stands_apart { placing.marked(node) } else { node }]
+  var node = join_terms(source, operands, :excepted, edit choices)
+  node.stands_apart = stands_apart
+  [node]
 }
 
 // `reached` begins with the term that has the negating word.
@@ -209,14 +213,14 @@ fn read_negation(
   first = reached[0]
   subject = first.tokens[..negation.subject]
   var node = if subject.is_empty() {
-    Node.empty()
+    Draft.empty()
   } else {
     read_term(source, subject, :wanted, edit choices)
   }
 
   members = negations.members(reached, negation.word, source.phrase)
   list = read_list(source, members, :negated, edit choices)
-  var apart = List<Node>()
+  var apart = List<Draft>()
   add_details(edit node, placing.negate(list, reached[1..].any(Term.begins_exception), edit apart))
   node.exceptions.append(apart)
   Operand { link: first.link, node, opener: first.opener() }
@@ -230,7 +234,7 @@ fn read_operand(source: Source, term: Term, scope: Scope, edit choices: Choices)
   }
 
   var node = if term.trails_off() {
-    Node { ..Node.empty(), trails_off: term.tokens[0].span }
+    Draft { ..Draft.empty(), trails_off: term.tokens[0].span }
   } else {
     read_term(source, term.tokens, scope, edit choices)
   }
@@ -245,7 +249,7 @@ fn join_terms(
   take operands: List<Operand>,
   scope: Scope,
   edit choices: Choices,
-) -> Node {
+) -> Draft {
   claim if succeeds {
     every part: Span {
       if any_keeps(old operands, part) { holders(result, part) > 0 }
@@ -253,13 +257,13 @@ fn join_terms(
   }
 
   var list = gather(operands)
-  _ = pairs.settle(edit list.members, source.phrase)
+  _ = pairs.settle(edit list.members)
   hyphens.restore(edit list.members, source)
   list.join(scope, edit choices)
 }
 
 // An operand that names nothing, such as "etc.", is a note on the list and not a member of it.
-type Gathered { members: List<Operand>, notes: Node }
+type Gathered { members: List<Operand>, notes: Draft }
   claim @notes.is_empty()
 
 spec fn Gathered.keeps(self, part: Span) -> Bool {
@@ -271,7 +275,7 @@ fn gather(take operands: List<Operand>) -> Gathered {
     if any_keeps(old operands, part) { result.keeps(part) }
   }
 
-  var members = List<Operand>(), notes = Node.empty()
+  var members = List<Operand>(), notes = Draft.empty()
   for operand in take operands {
     if not operand.node.is_empty() {
       members.push(operand)
@@ -293,7 +297,7 @@ fn gather(take operands: List<Operand>) -> Gathered {
   Gathered { members, notes }
 }
 
-fn Gathered.join(take self, scope: Scope, edit choices: Choices) -> Node {
+fn Gathered.join(take self, scope: Scope, edit choices: Choices) -> Draft {
   claim if succeeds {
     every part: Span {
       if (old self).keeps(part) { holders(result, part) > 0 }
@@ -302,9 +306,9 @@ fn Gathered.join(take self, scope: Scope, edit choices: Choices) -> Node {
 
   // A none-of group is flat, so rival groupings of its members would all come out the same.
   var node = if scope == :negated and @members.size > 1 {
-    var members = List<Node>()
+    var members = List<Draft>()
     for operand in take @members { members.push(take operand.node) }
-    Node { content: :group(Group { kind: :all_of, members, is_stated: false }) }
+    Draft.unstated(members)
   } else {
     series.group(take @members, edit choices)
   }
@@ -316,7 +320,7 @@ fn Gathered.join(take self, scope: Scope, edit choices: Choices) -> Node {
 // Brackets are looked into if they're the whole term, or if they end it and hold a list or a
 // negation. Others are part of the item's text, as in "item(s)" and "juice (apple or pear) in
 // cartons".
-fn read_term(source: Source, tokens: [Token], scope: Scope, edit choices: Choices) -> Node {
+fn read_term(source: Source, tokens: [Token], scope: Scope, edit choices: Choices) -> Draft {
   claim if succeeds {
     every part: Span {
       if hold(tokens, part) { holders(result, part) > 0 }
@@ -324,9 +328,9 @@ fn read_term(source: Source, tokens: [Token], scope: Scope, edit choices: Choice
   }
 
   head = tokens[..tokens.size - 1]
-  :brackets(inside) = tokens[head.size].symbol else return read_item(source, tokens)
+  :brackets(inside) = tokens[head.size].symbol else return read_item(tokens)
   if head.is_empty() { return read_tokens(source, inside, scope, edit choices) }
-  if not has_list(source, inside, scope) { return read_item(source, tokens) }
+  if not has_list(source, inside, scope) { return read_item(tokens) }
 
   // Only the last brackets are looked into, so that a row of them doesn't deepen the tree.
   text = [Token { symbol: :text, span: span_of(head) }]
@@ -353,7 +357,7 @@ fn read_term(source: Source, tokens: [Token], scope: Scope, edit choices: Choice
 }
 
 // Details with no item before them take its place.
-fn add_details(edit node: Node, take details: Node) {
+fn add_details(edit node: Draft, take details: Draft) {
   claim every part: Span {
     holders(node, part) == holders(old node, part) + holders(old details, part)
   }
@@ -362,13 +366,12 @@ fn add_details(edit node: Node, take details: Node) {
   if details.is_empty() { node.add_notes(details) } else { node.details.push(details) }
 }
 
-fn read_item(source: Source, tokens: [Token]) -> Node {
+fn read_item(tokens: [Token]) -> Draft {
   claim every part: Span {
     if hold(tokens, part) { holders(result, part) > 0 }
   }
 
-  span = span_of(tokens)
-  Node { content: :item(Item { text: source.phrase[span.start..span.end], span }) }
+  Draft { content: :item(DraftItem { span: span_of(tokens) }) }
 }
 
 fn span_of(tokens: [Token]) -> Span {

@@ -7,7 +7,8 @@
 
 import ./chain { Chain, Link, Operand, holders_in }
 import ./choices { Choices }
-import ./tree { Group, Kind, Node, Span, holders }
+import ./draft { Draft, DraftGroup, holders }
+import ./tree { Kind, Span }
 
 // `kinds` has each kind of conjunction that's inside the segment, and `size` counts its operands.
 // `ending` is the kind of an "or similar" at its end, which is in `kinds` too.
@@ -25,12 +26,12 @@ type Commas =
   // The conjunction of the last segment's ending, as in "a, b or similar".
   | ending(Kind)
 
-pub fn group(take operands: List<Operand>, edit choices: Choices) -> Node {
+pub fn group(take operands: List<Operand>, edit choices: Choices) -> Draft {
   claim if succeeds {
     every part: Span { holders(result, part) == holders_in(old operands, part) }
   }
 
-  if operands.is_empty() { return Node.empty() }
+  if operands.is_empty() { return Draft.empty() }
 
   var segments = List<Segment>()
   pieces = cut_before(operands, operand => operand.link.has_punctuation)
@@ -131,15 +132,15 @@ fn options_without_ending(leading: [Kind], earlier: [Kind], kind: Kind?) -> List
 }
 
 // Returns the members that a run adds to the list.
-fn apply(commas: Commas, take run: List<Segment>) -> List<Node> {
+fn apply(commas: Commas, take run: List<Segment>) -> List<Draft> {
   claim every part: Span {
     result.sum(node => holders(node, part)) == holders_in_run(old run, part)
   }
 
-  var nodes = List<Node>()
+  var nodes = List<Draft>()
   for segment in take run { nodes.push(take segment.grouped.node) }
   if commas is :ending(kind) {
-    return [Node { content: :group(Group { kind, members: nodes, is_stated: true }) }]
+    return [Draft { content: :group(DraftGroup { kind, members: nodes, is_stated: true }) }]
   }
 
   :joining(depth) = commas else return nodes
@@ -149,7 +150,7 @@ fn apply(commas: Commas, take run: List<Segment>) -> List<Node> {
   [last]
 }
 
-fn prepend(edit node: Node, depth: Size, take members: List<Node>) {
+fn prepend(edit node: Draft, depth: Size, take members: List<Draft>) {
   claim every part: Span {
     holders(node, part)
       == holders(old node, part) + (old members).sum(member => holders(member, part))

@@ -55,17 +55,6 @@ pub spec fn holders(node: Node, part: Span) -> Int {
     + node.exceptions.sum(exception => holders(exception, part))
 }
 
-// How many items of these nodes do.
-internal spec fn holders_among(nodes: [Node], part: Span) -> Int {
-  nodes.sum(node => holders(node, part))
-}
-
-// How many of those are in the node's own details and exceptions.
-internal spec fn Node.held_by_notes(self, part: Span) -> Int {
-  @details.sum(detail => holders(detail, part))
-    + @exceptions.sum(exception => holders(exception, part))
-}
-
 // How many bytes the items take from others, counting those in details and exceptions.
 pub spec fn borrowed(node: Node) -> Int {
   claim result >= 0
@@ -87,25 +76,6 @@ pub fn Node.empty() -> Node {
 }
 
 pub fn Node.is_empty(self) -> Bool { @content is :group(group) and group.members.is_empty() }
-
-internal fn Node.has_negation(self) -> Bool {
-  @content is :none_of(_)
-    or (@content is :group(group) and group.members.any(Node.has_negation))
-    or @details.any(Node.has_negation)
-}
-
-// Takes over what an empty node says about the list that it's in.
-internal fn Node.add_notes(edit self, take notes: Node) {
-  claim every part: Span {
-    if (old notes).is_empty() {
-      holders(self, part) == holders(old self, part) + holders(old notes, part)
-    }
-  }
-
-  @details.append(take notes.details)
-  @exceptions.append(take notes.exceptions)
-  @trails_off = @trails_off else notes.trails_off
-}
 
 // Returns the items in the order that they were written, without their grouping. Those in
 // `details`, `exceptions` and none-of groups aren't included.
@@ -141,17 +111,6 @@ fn add_ruled_out(edit found: List<Item>, node: Node, around: Standing) {
   for detail in node.details { add_ruled_out(edit found, detail, standing) }
   if standing == :negated { return }
   for exception in node.exceptions { add_ruled_out(edit found, exception, :excepted) }
-}
-
-// Returns the offset of a node's first item, wanted or not. One with no items goes by its notes.
-internal fn Node.start(self) -> Size {
-  first = match @content {
-    :item(item) => return item.span.start
-    :group(group) => group.members.first() else @exceptions.first()
-    :none_of(members) => members.first()
-  }
-
-  if first is some(node) { node.start() } else { @trails_off?.start else 0 }
 }
 
 // A node prints as `one(red | all(black | white))`. That's for people, and can't be read back.

@@ -87,11 +87,11 @@ pub fn Draft.start(self) -> Size? {
 }
 
 // Returns the tree that a caller gets. Each item has just its own text, without what it shares.
-pub fn finish(node: Draft, phrase: Str) -> Node {
-  claim every part: Span { tree.holders(result, part) == holders(node, part) }
+pub fn finish(take node: Draft, phrase: Str) -> Node {
+  claim every part: Span { tree.holders(result, part) == holders(old node, part) }
 
   // allow(may-not-terminate): it walks a finished tree, whose depth the reader limits.
-  content: tree.Content = match node.content {
+  content: tree.Content = match take node.content {
     :item(item) => :item(Item {
       text: phrase[item.span.start..item.span.end],
       span: item.span,
@@ -99,7 +99,7 @@ pub fn finish(node: Draft, phrase: Str) -> Node {
     })
     :group(group) => :group(tree.Group {
       kind: group.kind,
-      members: finish_all(group.members, phrase),
+      members: finish_all(take group.members, phrase),
       is_stated: group.is_stated,
     })
     :none_of(members) => :none_of(finish_all(members, phrase))
@@ -107,16 +107,20 @@ pub fn finish(node: Draft, phrase: Str) -> Node {
 
   Node {
     content,
-    details: finish_all(node.details, phrase),
-    exceptions: finish_all(node.exceptions, phrase),
+    details: finish_all(take node.details, phrase),
+    exceptions: finish_all(take node.exceptions, phrase),
     trails_off: node.trails_off,
   }
 }
 
-fn finish_all(nodes: [Draft], phrase: Str) -> List<Node> {
+// It uses the drafts up as it goes, so that the tree can have their memory.
+fn finish_all(take drafts: List<Draft>, phrase: Str) -> List<Node> {
   claim every part: Span {
-    result.sum(node => tree.holders(node, part)) == holders_among(nodes, part)
+    result.sum(node => tree.holders(node, part)) == holders_among(old drafts, part)
   }
 
-  nodes.map(node => finish(node, phrase))
+  var nodes = List<Node>()
+  nodes.reserve(drafts.size)
+  for node in take drafts { nodes.push(finish(node, phrase)) }
+  nodes
 }

@@ -17,6 +17,8 @@ pub fn restore(edit operands: [Operand], source: Source) {
     }
   }
 
+  if not operands.any(operand => has_hanging_hyphen(operand, source.phrase)) { return }
+
   var donor = operands.size - 1
   while donor > 0 {
     var first = donor
@@ -44,6 +46,13 @@ pub fn restore(edit operands: [Operand], source: Source) {
     row_start = end
     donor = end
   }
+}
+
+// Whether an operand is an item that ends or begins with a hyphen.
+fn has_hanging_hyphen(operand: Operand, phrase: Str) -> Bool {
+  :item(item) = operand.node.content else return false
+  text = phrase[item.span.start..item.span.end]
+  may_share(before: text, after: text)
 }
 
 // Whether a hyphen hangs between the texts of two neighboring items.

@@ -141,8 +141,10 @@ fn name_at(all: [Piece], at: Size, vocabulary: Vocabulary) -> Span? {
   Span { start: all[at].span.start, end: all[at + name.size - 1].span.end }
 }
 
-// One that crosses lines doesn't count, since its hyphen may be a bullet.
+// Each compound has a hyphen after its first word. One that crosses lines doesn't count, since its
+// hyphen may be a bullet.
 fn compound_at(phrase: Str, all: [Piece], at: Size, vocabulary: Vocabulary) -> Span? {
+  if all.get(at + 1)?.key != "-" { return none }
   compound = try vocabulary.compounds.matches(all[at..]).last()
   span = Span { start: all[at].span.start, end: all[at + compound.size - 1].span.end }
   if lines.find_break(phrase, span) is none { span } else { none }

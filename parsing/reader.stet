@@ -275,6 +275,10 @@ fn gather(take operands: List<Operand>) -> Gathered {
     if any_keeps(old operands, part) { result.keeps(part) }
   }
 
+  if not operands.any(operand => operand.node.is_empty()) {
+    return Gathered { members: operands, notes: Draft.empty() }
+  }
+
   var members = List<Operand>(), notes = Draft.empty()
   for operand in take operands {
     if not operand.node.is_empty() {

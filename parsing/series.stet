@@ -32,6 +32,7 @@ pub fn group(take operands: List<Operand>, edit choices: Choices) -> Draft {
   }
 
   if operands.is_empty() { return Draft.empty() }
+  if operands.size == 1 { return operands.remove(0).node }
 
   var segments = List<Segment>()
   pieces = cut_before(operands, operand => operand.link.has_punctuation)

@@ -91,7 +91,7 @@ pub VocabularyError is Shown {
 pub type Vocabulary {
   internal words: PhraseTable<Role>,
   internal names: PhraseTable<Name>,
-  // These are protected as names are, but only within a line.
+  // Two words with a hyphen between them. These are protected as names are, but only within a line.
   internal compounds: PhraseTable<Name>,
   prefixes: List<List<Text>>,
 }

@@ -27,7 +27,10 @@ pub type Role = vocabularies.Role
 pub type Vocabulary = vocabularies.Vocabulary
 pub type VocabularyError = vocabularies.VocabularyError
 
-// The tables that `Vocabulary.english` uses, to start your own from.
+// The English joining words and prefixes, to start your own table from. `Vocabulary.english` also
+// knows the compounds "out-of" and "twenty-one" to "ninety-nine". A table that's made from these
+// doesn't, so it gives "in-of-state" for "in- or out-of-state" unless you list "out-of" among its
+// names.
 pub const english_words: List<JoiningWord> = vocabularies.english_words
 pub const english_prefixes: List<List<Text>> = vocabularies.english_prefixes
 

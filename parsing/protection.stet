@@ -1,5 +1,5 @@
-// Marks the parts of a phrase that are never split: known names, quoted passages, and commas within
-// numbers.
+// Marks the parts of a phrase that are never split: known names, quoted passages, commas within
+// numbers, and compounds such as "out-of" and "twenty-five".
 
 import unicode
 import ./errors { ParseError }

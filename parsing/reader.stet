@@ -1,4 +1,4 @@
-// Builds one reading of a phrase from its tokens.
+// Builds one reading of a phrase from its tokens. placing.stet says where its exceptions end up.
 //
 // Each step claims that text which was within one token is still within one item. The scanner puts
 // each name, passage and number's comma within a token, so together they show that none is split.

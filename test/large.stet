@@ -1,4 +1,5 @@
-// Parses phrases of about a megabyte, in the shapes that could take more than linear time or stack.
+// Parses phrases of up to three megabytes, in the shapes that could take more than linear time or
+// stack.
 
 import prose_lists { Vocabulary }
 

@@ -27,8 +27,21 @@ pub fn clause_end(list: [Term], start: Size) -> Size {
 // Returns the exceptions that follow each other from `start`, with no item of the list between
 // them.
 pub fn row_at(clause: [Term], start: Size, phrase: Str) -> List<Extent> {
+  // They leave out no term from `start` to the last one's end.
+  claim if result.last() is some(last) {
+    start < last.end <= clause.size and are_covered(start, last.end, result)
+  }
+
   var row = List<Extent>(), at = start, are_alike = true, stands_apart = false
   while at < clause.size and clause[at].begins_exception() {
+    invariant if row.last() is some(last) {
+      last.end == at and start < at <= clause.size
+    } else {
+      at == start
+    }
+
+    invariant are_covered(start, at, row)
+
     are_alike = are_alike and have_same_word(clause[start], clause[at])
     stands_apart = stands_apart or clause[at].stands_apart
     end = end_of(clause, at, follows_item: start > 0, are_alike, phrase)
@@ -37,6 +50,12 @@ pub fn row_at(clause: [Term], start: Size, phrase: Str) -> List<Extent> {
   }
 
   row
+}
+
+spec fn are_covered(start: Int, end: Int, row: [Extent]) -> Bool {
+  every at in start..end {
+    any extent in row { extent.start <= at < extent.end }
+  }
 }
 
 // Returns the position just past the exception that begins at `start`. It runs to the end of its

@@ -6,7 +6,7 @@
 import ./borrowing
 import ./chain { Link, Operand, any_keeps }
 import ./choices { Choices }
-import ./draft { Draft, DraftItem, holders }
+import ./draft { Draft, DraftItem, holders, holders_among }
 import ./exceptions { Extent }
 import ./hyphens
 import ./negations
@@ -141,14 +141,30 @@ fn read_clause(source: Source, clause: [Term], scope: Scope, edit choices: Choic
 }
 
 fn read_row(source: Source, clause: [Term], row: [Extent], edit choices: Choices) -> List<Draft> {
+  claim if succeeds {
+    every part: Span {
+      if is_in_row(clause, row, part) { holders_among(result, part) > 0 }
+    }
+  }
+
   var nodes = List<Draft>()
-  for extent in row {
+  for index, extent in row {
+    invariant every part: Span {
+      if is_in_row(clause, row[..index], part) { holders_among(nodes, part) > 0 }
+    }
+
     nodes.append(
       read_exception(source, clause[extent.start..extent.end], extent.stands_apart, edit choices)
     )
   }
 
   nodes
+}
+
+spec fn is_in_row(clause: [Term], row: [Extent], part: Span) -> Bool {
+  any extent in row {
+    any at in extent.start..extent.end { at < clause.size and hold(clause[at].tokens, part) }
+  }
 }
 
 // Any exceptions inside this one come back beside it, so that none of them lets an item back in.

@@ -1,5 +1,5 @@
 import prose_lists { JoiningWord, Vocabulary }
-import ./helpers { readings, settled }
+import ./helpers { lists, readings, settled }
 
 test "the table of phrases" {
   expect settled("red, black and white") == "all(red | black | white)"
@@ -28,7 +28,7 @@ test "the table of phrases" {
     == ["one(all(soup | bread) | salad)", "all(soup | one(bread | salad))"]
 }
 
-test "the table of limits" {
+test "the limits of exceptions, asides, hyphens and apostrophes" {
   expect settled("cities except Paris; Rome") == "all(cities except(Paris) | Rome)"
   expect settled("cities except these: Paris; Rome") == "all(cities except(these: Paris) | Rome)"
   expect settled("cities except: Paris; Rome") == "cities except(all(Paris | Rome))"
@@ -144,6 +144,102 @@ test "the limits of negations" {
   expect settled("blue, not red") == "all(blue | none(red))"
   expect settled("No 5, No Doubt") == "all(none(5) | none(Doubt))"
   expect settled(`No. 5, "No Doubt"`) == `all(No. 5 | "No Doubt")`
+}
+
+test "the limits that miss an exception, or end it too soon" {
+  expect lists("all colours but red, blue or green")
+    == (["all colours but red", "blue", "green"], [])
+  expect lists("all colours except red, blue or green")
+    == (["all colours"], ["red", "blue", "green"])
+  expect settled("fruit *except* figs") == "fruit *except* figs"
+  expect lists("everything except dairy, other than butter, and eggs")
+    == (["everything", "eggs"], ["dairy", "butter"])
+  expect lists("everything except: dairy, other than butter, and eggs")
+    == (["everything"], ["dairy", "butter", "eggs"])
+  expect lists("vegan or (anything but pork; beef)") == (["vegan", "anything", "beef"], ["pork"])
+  expect lists("vegan or anything but: pork; beef") == (["vegan", "anything"], ["pork", "beef"])
+  expect lists("anything but not pork") == ([], ["not pork"])
+  expect lists("anything but no nuts") == ([], ["no nuts"])
+  expect lists("fruit (except figs) (except dates)") == (["fruit (except figs)"], ["dates"])
+  expect lists("burger (no onions) (no pickles)") == (["burger (no onions)"], ["pickles"])
+  expect lists("tea (no milk) (or coffee)") == (["tea (no milk)", "coffee"], [])
+  expect lists("fruit (except figs, dates)") == (["fruit"], ["figs", "dates"])
+}
+
+test "the limits that miss a negation, or end it too soon" {
+  whole = each(
+    "pizza with neither ham nor olives",
+    "nuts，no dairy",
+    "nuts، no dairy",
+    "juice (no pulp)!",
+    "-no nuts",
+    "– no nuts",
+    "'95 Camry\nno pets\n6' bed",
+  )
+  expect lists(whole) == ([whole], [])
+  expect lists("Extra cheese. No onions.") == (["Extra cheese. No onions"], [])
+  expect lists("Extra cheese; no onions") == (["Extra cheese"], ["onions"])
+  expect lists("'95 Camry\nno pets\n6 ft bed") == (["'95 Camry", "6 ft bed"], ["pets"])
+  expect lists("no nuts; nor dairy") == (["nor dairy"], ["nuts"])
+  expect lists("no meat, except fish, or dairy") == (["dairy"], ["meat"])
+  expect settled("neither meat except fish nor dairy") == "none(meat) except(fish nor dairy)"
+  expect lists("no meat (except fish) or dairy") == ([], ["meat", "dairy"])
+  expect lists("no meat except fish but not tuna") == ([], ["meat"])
+  expect lists("no meat except fish; no tuna") == ([], ["meat", "tuna"])
+  expect lists("free from: dairy except butter; no nuts") == ([], ["dairy", "no nuts"])
+}
+
+test "the limit of a line with just a bullet" {
+  expect lists("fruit except\n- \n- figs") == (["fruit except", "figs"], [])
+  expect lists("no nuts,\n- \n- dairy") == (["dairy"], ["nuts"])
+  expect lists("fruit except:\n- \n- figs") == (["fruit"], ["figs"])
+}
+
+test "the limits that rule out the wrong thing" {
+  expect lists("€10 excl. VAT, €12 incl. VAT") == (["€10"], ["VAT", "€12 incl. VAT"])
+  expect lists("€10 (excl. VAT), €12 (incl. VAT)") == (["€10", "€12 (incl. VAT)"], ["VAT"])
+  expect lists("nothing except water") == (["nothing"], ["water"])
+  expect lists("Sugar: without\nMilk: yes") == (["Sugar:"], ["Milk: yes"])
+}
+
+test "the limits of grouping" {
+  expect settled("Focus, Golf, or similar and insurance")
+    == "one(Focus | all(Golf | insurance)) etc"
+  expect settled("pens, paper, and so on or cash") == "all(pens | one(paper | cash)) etc"
+  expect settled("(Focus, Golf, or similar) and insurance")
+    == "all(one(Focus | Golf) etc | insurance)"
+  expect settled("fruit （figs, dates）") == "all(fruit （figs | dates）)"
+  expect settled("- New\n- York", Vocabulary.english(["New York"])) == "all(New | York)"
+}
+
+test "the limits of shared words" {
+  expect settled("pre- or middle-aged") == "one(predle-aged | middle-aged)"
+  expect settled("3-year- and 4-year-olds") == "all(3-year-year-olds | 4-year-olds)"
+  expect settled("English- and non-English-speaking")
+    == "all(English-English-speaking | non-English-speaking)"
+  expect settled("one- or one-and-a-half-hour") == "one(one-and-a-half-hour | one-and-a-half-hour)"
+  expect settled("A+, A-, B-, O-positive") == "all(A+ | A-positive | B-positive | O-positive)"
+
+  (words, prefixes) = (prose_lists.english_words, prose_lists.english_prefixes)
+  expect settled("in- or out-of-state", Vocabulary.new(words, [], prefixes))
+    == "one(in-of-state | out-of-state)"
+  expect settled("in- or out-of-state", Vocabulary.new(words, ["out-of"], prefixes))
+    == "one(in-state | out-of-state)"
+}
+
+test "the limits of quotation marks" {
+  whole = each(
+    "'95 Camry, '98 Civic, 'Best Offer'",
+    `"'80s Hits, Vol. 2"`,
+    "“The 12-inch Singles, Vol. 1”",
+  )
+  expect settled(whole) == whole
+  expect settled("'80s Hits, Vol. 2'") == "all('80s Hits | Vol. 2')"
+  expect settled("1.'Salt, Pepper'") == "all(1.'Salt | Pepper')"
+  expect settled("“The 12” Singles, Vol. 1”") == "all(“The 12” Singles | Vol. 1”)"
+  expect settled(`"Yesterday," Abbey Road, and "Help!"`) == `all("Yesterday," Abbey Road | "Help!")`
+  expect settled(`"Yesterday", Abbey Road, and "Help!"`)
+    == `all("Yesterday" | Abbey Road | "Help!")`
 }
 
 const french_words: List<JoiningWord> = [

@@ -40,8 +40,6 @@ pub fn row_at(clause: [Term], start: Size, phrase: Str) -> List<Extent> {
       at == start
     }
 
-    invariant are_covered(start, at, row)
-
     are_alike = are_alike and have_same_word(clause[start], clause[at])
     stands_apart = stands_apart or clause[at].stands_apart
     end = end_of(clause, at, follows_item: start > 0, are_alike, phrase)

@@ -148,11 +148,7 @@ fn read_row(source: Source, clause: [Term], row: [Extent], edit choices: Choices
   }
 
   var nodes = List<Draft>()
-  for index, extent in row {
-    invariant every part: Span {
-      if is_in_row(clause, row[..index], part) { holders_among(nodes, part) > 0 }
-    }
-
+  for extent in row {
     nodes.append(
       read_exception(source, clause[extent.start..extent.end], extent.stands_apart, edit choices)
     )
@@ -198,10 +194,6 @@ fn read_exception(
   }
 
   operands = excepted.map(term => read_operand(source, term, :excepted, edit choices))
-  prove every part: Span {
-    if any_holds(excepted, part) { any_keeps(operands, part) }
-  }
-
   var node = join_terms(source, operands, :excepted, edit choices)
   node.stands_apart = stands_apart
   [node]

@@ -1,6 +1,19 @@
 import ./draft { DraftItem }
 import ./tree { Span }
 
+// These drafts come from no phrase, so each item is printed as its offset.
+fn shown(node: Draft) -> Text {
+  expect node.details.is_empty() and node.exceptions.is_empty() and node.trails_off is none
+  match node.content {
+    :item(item) => "{item.span.start}"
+    :group(inner) => {
+      label = if inner.kind == :all_of { "all" } else { "one" }
+      "{label}({inner.members.map(shown).join(" | ")})"
+    }
+    :none_of(_) => panic("a chain makes no none-of group")
+  }
+}
+
 // Groups the operands 0, 1, 2 and so on in every way, with these kinds of link between them.
 fn groupings(kinds: [Kind]) -> List<Text> {
   operands = List.filled_by(kinds.size + 1, index => Operand {
@@ -10,7 +23,7 @@ fn groupings(kinds: [Kind]) -> List<Text> {
 
   var choices = Choices.new(), found = List<Text>()
   loop {
-    found.push("{draft.finish(group(operands, edit choices).node, "0123456789")}")
+    found.push(shown(group(operands, edit choices).node))
     if not choices.advance() { return found }
   }
 }

@@ -86,7 +86,8 @@ pub fn Draft.start(self) -> Size? {
   if first is some(node) { node.start() } else { @trails_off?.start }
 }
 
-// Returns the tree that a caller gets. Each item has just its own text, without what it shares.
+// Returns the tree that a caller gets, given the phrase that the draft was read from. Each item has
+// just its own text, without what it shares.
 pub fn finish(take node: Draft, phrase: Str) -> Node {
   claim every part: Span { tree.holders(result, part) == holders(old node, part) }
 
